@@ -1,0 +1,147 @@
+// One app's screens, and where each of their actions leads.
+import json { Json }
+
+pub type ScreenId = Int
+pub type Name = Text where not it.is_blank(), "can't be blank"
+
+// The comparison goes by a screen's kind, and never by its title, which each team words its own
+// way.
+pub table Kind | label: Str       | phrase: Str {
+  ordinary     | "Ordinary"       | "an ordinary screen"
+  confirmation | "Confirmation"   | "a confirmation"
+  identity     | "Identity check" | "an identity check"
+  success      | "Success"        | "a success message"
+  error        | "Error"          | "an error message"
+}
+
+pub fn Kind.is_safeguard(self) -> Bool {
+  claim result == (self == :confirmation or self == :identity)
+
+  self is :confirmation | :identity
+}
+
+// `actions` has each action's name, and the screen that it leads to.
+pub data Screen {
+  title: Name,
+  kind: Kind = :ordinary,
+  is_skippable: Bool = false,
+  actions: Map<Text, ScreenId> = Map(),
+}
+  where not (is_skippable and kind.is_safeguard()),
+    "is a confirmation or an identity check, so it can't be skippable"
+
+// An id is never given out twice, so a decision about one screen can't pass to another.
+pub type Flow {
+  pub readonly name: Name,
+  pub readonly start: ScreenId,
+  pub readonly screens: Map<ScreenId, Screen>,
+  next_id: ScreenId,
+}
+  claim @screens.has(@start), "has no screen to open on"
+  claim every id, _ in @screens { id < @next_id }, "has a screen whose id is too high"
+  claim every _, screen in @screens {
+    every _, destination in screen.actions { @screens.has(destination) }
+  },
+    "has an action that leads nowhere"
+
+pub Flow is Json
+
+// An edit that's refused leaves the flow as it was.
+pub type Refusal = no_such_screen | no_such_action | name_taken | safeguard | opening_screen
+
+pub fn Flow.new(name: Name, opening_title: Name) -> Flow {
+  var screens = Map<ScreenId, Screen>()
+  screens[0] = Screen { title: opening_title }
+  Flow { name, start: 0, screens, next_id: 1 }
+}
+
+pub fn Flow.rename(edit self, name: Name) { @name = name }
+
+pub fn Flow.open_on(edit self, id: ScreenId) {
+  if not @screens.has(id) { fail Refusal.no_such_screen }
+  @start = id
+}
+
+pub fn Flow.add_screen(edit self, title: Name, kind: Kind = :ordinary) -> ScreenId {
+  claim not (old @screens).has(result) and @screens.has(result)
+
+  id = @next_id
+  @next_id += 1
+  @screens[id] = Screen { title, kind }
+  id
+}
+
+// The actions that led to the screen go with it.
+pub fn Flow.remove_screen(edit self, id: ScreenId) {
+  if id == @start { fail Refusal.opening_screen }
+
+  var kept = Map<ScreenId, Screen>()
+  for other, screen in @screens {
+    invariant every seen, _ in @screens { seen == id or _rest.has(seen) or kept.has(seen) }
+    invariant every seen, left in kept {
+      @screens.has(seen) and every _, to in left.actions { to != id and @screens.has(to) }
+    }
+
+    if other == id { continue }
+    kept[other] = Screen { ..screen, actions: screen.actions.filter((_, to) => to != id) }
+  }
+
+  @screens = kept
+}
+
+pub fn Flow.retitle(edit self, id: ScreenId, title: Name) {
+  edit screen = @screens.get(id) else fail Refusal.no_such_screen
+  screen.title = title
+}
+
+// A screen that becomes a safeguard stops being skippable.
+pub fn Flow.set_kind(edit self, id: ScreenId, kind: Kind) {
+  edit screen = @screens.get(id) else fail Refusal.no_such_screen
+  if kind.is_safeguard() { screen.is_skippable = false }
+  screen.kind = kind
+}
+
+pub fn Flow.set_skippable(edit self, id: ScreenId, is_skippable: Bool) {
+  edit screen = @screens.get(id) else fail Refusal.no_such_screen
+  if is_skippable and screen.kind.is_safeguard() { fail Refusal.safeguard }
+  screen.is_skippable = is_skippable
+}
+
+// Adds the action, or changes where it leads if the screen already has it.
+pub fn Flow.link(edit self, id: ScreenId, name: Name, destination: ScreenId) {
+  if not @screens.has(destination) { fail Refusal.no_such_screen }
+  edit screen = @screens.get(id) else fail Refusal.no_such_screen
+  screen.actions[name] = destination
+}
+
+pub fn Flow.remove_action(edit self, id: ScreenId, name: Str) {
+  edit screen = @screens.get(id) else fail Refusal.no_such_screen
+  screen.actions.retain((other, _) => other != name)
+}
+
+// The action keeps its place among the screen's others.
+pub fn Flow.rename_action(edit self, id: ScreenId, name: Text, new_name: Name) {
+  screen = @screens.get(id) else fail Refusal.no_such_screen
+  if not screen.actions.has(name) { fail Refusal.no_such_action }
+  if new_name != name and screen.actions.has(new_name) { fail Refusal.name_taken }
+
+  var actions = Map<Text, ScreenId>()
+  for other, destination in screen.actions {
+    actions[if other == name { new_name } else { other }] = destination
+  }
+
+  @screens[id] = Screen { ..screen, actions }
+}
+
+// Returns the screens that a customer can get to, nearest first.
+pub fn Flow.reachable(self) -> Set<ScreenId> {
+  var found = Set.of([@start]), queue = Deque<ScreenId>()
+  queue.push_back(@start)
+  while queue.pop_front() is some(id) {
+    for _, destination in @screens[id].actions {
+      if found.add(destination) { queue.push_back(destination) }
+    }
+  }
+
+  found
+}
