@@ -1,0 +1,151 @@
+// The two apps side by side: what it means to tap both at once, and what counts as a difference.
+import json { Json }
+import ./flow { Flow, Screen, ScreenId }
+import ./skipping { arrive }
+
+pub type Side = left | right
+
+pub fn Side.other(self) -> Side {
+  if self == :left { :right } else { :left }
+}
+
+// The screen that each app is showing.
+pub data Pair { left: ScreenId, right: ScreenId }
+
+pub fn Pair.on(self, side: Side) -> ScreenId {
+  if side == :left { @left } else { @right }
+}
+
+// One tap, by the name that each app gives it.
+pub data Tap { left: Text, right: Text }
+
+pub fn Tap.on(self, side: Side) -> Str {
+  if side == :left { @left } else { @right }
+}
+
+// A name may be in several `pairings`, as when one app says "Continue" where the other says "Next"
+// on one screen and "Proceed" on another.
+pub data Twins { left: Flow, right: Flow, pairings: List<Tap> = [] }
+
+pub Twins is Json
+
+pub fn Twins.flow(self, side: Side) -> edit Flow {
+  if side == :left { @left } else { @right }
+}
+
+pub fn Twins.has(self, pair: Pair) -> Bool {
+  @left.screens.has(pair.left) and @right.screens.has(pair.right)
+}
+
+pub fn Twins.screen(self, side: Side, pair: Pair) -> read Screen {
+  require @has(pair)
+
+  if side == :left { @left.screens[pair.left] } else { @right.screens[pair.right] }
+}
+
+// A name that both apps use needs no pairing.
+pub fn Twins.are_paired(self, left: Str, right: Str) -> Bool {
+  left == right or @pairings.any(tap => tap.left == left and tap.right == right)
+}
+
+pub fn Twins.opening(self) -> Pair {
+  claim @has(result)
+
+  Pair { left: arrive(@left, @left.start).screen, right: arrive(@right, @right.start).screen }
+}
+
+// Returns where a tap takes the two apps, or none if it can't be made on both.
+pub fn Twins.after(self, pair: Pair, tap: Tap) -> Pair? {
+  claim if result is some(next) { @has(next) }
+
+  left = try (try @left.screens.get(pair.left)).actions.get(tap.left)
+  right = try (try @right.screens.get(pair.right)).actions.get(tap.right)
+  if not @are_paired(tap.left, tap.right) { return none }
+  Pair { left: arrive(@left, left).screen, right: arrive(@right, right).screen }
+}
+
+// Opens both apps and makes each tap in turn. It's none if one of them can't be made.
+pub spec fn Twins.replay(self, route: [Tap]) -> Pair? {
+  claim if result is some(pair) { @has(pair) }
+
+  last = route.last() else return @opening()
+  @after(try @replay(route[..route.size - 1]), last)
+}
+
+// Returns every tap that can be made on both screens, in the left one's order.
+pub fn Twins.taps(self, pair: Pair) -> List<Tap> {
+  require @has(pair)
+  claim every tap: Tap { result.has(tap) == (@after(pair, tap) is not none) }
+
+  var taps = List<Tap>()
+  (lefts, rights) = (@screen(:left, pair).actions.keys(), @screen(:right, pair).actions.keys())
+  for i, left in lefts {
+    invariant every tap: Tap {
+      taps.has(tap)
+        == (lefts[..i].has(tap.left) and rights.has(tap.right) and @are_paired(tap.left, tap.right))
+    }
+
+    for j, right in rights {
+      invariant every tap: Tap {
+        taps.has(tap)
+          == (@are_paired(tap.left, tap.right)
+            and (lefts[..i].has(tap.left) and rights.has(tap.right)
+              or tap.left == left and rights[..j].has(tap.right)))
+      }
+
+      if @are_paired(left, right) { taps.push(Tap { left, right }) }
+    }
+  }
+
+  taps
+}
+
+// Whether one app offers this action here, and the other has nothing that's paired with it.
+pub fn Twins.is_unmatched(self, pair: Pair, side: Side, name: Text) -> Bool {
+  require @has(pair)
+
+  (left, right) = (@screen(:left, pair), @screen(:right, pair))
+  match side {
+    :left =>
+      left.actions.has(name) and not right.actions.any((other, _) => @are_paired(name, other))
+    :right =>
+      right.actions.has(name) and not left.actions.any((other, _) => @are_paired(other, name))
+  }
+}
+
+pub fn Twins.unmatched(self, pair: Pair, side: Side) -> List<Text> {
+  require @has(pair)
+  claim every name: Text { result.has(name) == @is_unmatched(pair, side, name) }
+
+  @screen(side, pair).actions.keys().filter(name => @is_unmatched(pair, side, name))
+}
+
+// This is what a real difference is. Two screens are alike if they're of the same kind, and each
+// action on either one is paired with an action on the other.
+pub spec fn Twins.are_alike(self, pair: Pair) -> Bool {
+  left = @left.screens.get(pair.left) else return false
+  right = @right.screens.get(pair.right) else return false
+  left.kind == right.kind
+    and (every name, _ in left.actions {
+      any other, _ in right.actions { @are_paired(name, other) }
+    })
+    and (every name, _ in right.actions {
+      any other, _ in left.actions { @are_paired(other, name) }
+    })
+}
+
+// Whether two screens can be taken for the same one, give or take an action. Where they can't, the
+// apps have parted ways, and to go on from there would only list that one difference many times.
+pub fn Twins.are_in_step(self, pair: Pair) -> Bool {
+  require @has(pair)
+  claim if @are_alike(pair) { result }
+  claim if result { @screen(:left, pair).kind == @screen(:right, pair).kind }
+
+  (left, right) = (@screen(:left, pair), @screen(:right, pair))
+  only_left = left.actions.count((name, _) => @is_unmatched(pair, :left, name))
+  only_right = right.actions.count((name, _) => @is_unmatched(pair, :right, name))
+  unmatched = only_left + only_right
+  matched = left.actions.size + right.actions.size - unmatched
+  has_only_extras = matched > 0 and min(only_left, only_right) == 0
+  left.kind == right.kind and (unmatched == 0 or has_only_extras or matched > unmatched)
+}
