@@ -1,0 +1,161 @@
+// Every difference between the two apps, each with a shortest route to it.
+import ./flow { Kind }
+import ./twins { Pair, Side, Tap, Twins }
+import ./walk { Step, Walk, keeps_in_step }
+
+part proofs/comparison
+
+// In a parting, the apps go to screens that aren't counterparts. `by` is the tap that took them
+// there, or none if that's how they open. In the other case, one app has an action to itself.
+pub type Gap = parting(by: Step?, left: Kind, right: Kind) | extra(side: Side, action: Text)
+
+pub data Difference { pair: Pair, gap: Gap }
+
+pub data Finding { difference: Difference, route: List<Tap> }
+
+// The route can be replayed, it ends on screens that aren't alike, and the gap is as it's
+// described.
+pub spec fn leads_to(twins: Twins, route: [Tap], difference: Difference) -> Bool {
+  pair = difference.pair
+  twins.replay(route) == pair and not twins.are_alike(pair) and match difference.gap {
+    :extra(side, action) => twins.are_in_step(pair) and twins.is_unmatched(pair, side, action)
+    :parting(by, left, right) => not twins.are_in_step(pair)
+      and left == twins.screen(:left, pair).kind
+      and right == twins.screen(:right, pair).kind
+      and by == last_step(twins, route)
+  }
+}
+
+pub spec fn last_step(twins: Twins, route: [Tap]) -> Step? {
+  tap = try route.last()
+  Step { from: try twins.replay(route[..route.size - 1]), tap }
+}
+
+// One of the findings is this difference, by a route of at most so many taps.
+pub spec fn reports(findings: [Finding], difference: Difference, taps: Int) -> Bool {
+  any finding in findings {
+    finding.difference == difference and finding.route.size <= taps
+  }
+}
+
+pub type Comparison { pub readonly walk: Walk, pub readonly findings: List<Finding> }
+  // Every reported route can be replayed exactly, and ends in a real difference.
+  claim every finding in @findings { leads_to(@walk.twins, finding.route, finding.difference) }
+  // The shortest come first.
+  claim every j in 0..@findings.size {
+    every i in 0..j { @findings[i].route.size <= @findings[j].route.size }
+  }
+  // Every pair that the walk came to was checked.
+  claim reports_opening(@walk.twins, @findings)
+  claim every pair, visit in @walk.visits {
+    reports_all_at(@walk.twins, @findings, pair, visit.taps)
+  }
+
+pub fn Comparison.new(take twins: Twins) -> Comparison {
+  claim identical(result.walk.twins, twins)
+
+  walk = Walk(twins)
+  var findings = List<Finding>()
+  if not walk.twins.are_in_step(walk.twins.opening()) {
+    findings.push(Finding {
+      difference: parting(walk.twins, none, walk.twins.opening()),
+      route: [],
+    })
+  }
+
+  for pair, _ in walk.visits {
+    invariant every finding in findings { leads_to(walk.twins, finding.route, finding.difference) }
+    invariant reports_opening(walk.twins, findings)
+    invariant every done, visit in walk.visits {
+      _rest.has(done) or reports_all_at(walk.twins, findings, done, visit.taps)
+    }
+
+    if not walk.twins.are_in_step(pair) { continue }
+    findings.append(extras_at(walk, pair, :left))
+    findings.append(extras_at(walk, pair, :right))
+    findings.append(partings_from(walk, pair))
+  }
+
+  findings.sort_by(finding => finding.route.size)
+  Comparison { walk, findings }
+}
+
+pub fn Comparison.is_equivalent(self) -> Bool {
+  // The apps are called equivalent just when no series of taps, however long, can tell them apart.
+  claim result == every route: List<Tap> {
+    if @walk.twins.replay(route) is some(pair) { @walk.twins.are_alike(pair) }
+  }
+
+  prove every route: List<Tap> {
+    if @walk.twins.replay(route) is some(pair) { @walk.twins.are_alike(pair) or @findings.size > 0 }
+  } by {
+    first_is_shortest(self, route)
+  }
+
+  @findings.is_empty()
+}
+
+fn parting(twins: Twins, by: Step?, pair: Pair) -> Difference {
+  require twins.has(pair)
+
+  (left, right) = (twins.screen(:left, pair), twins.screen(:right, pair))
+  Difference { pair, gap: :parting(by, left.kind, right.kind) }
+}
+
+fn extras_at(walk: Walk, pair: Pair, side: Side) -> List<Finding> {
+  proved require walk.visits.has(pair) and walk.twins.are_in_step(pair)
+  claim every finding in result { leads_to(walk.twins, finding.route, finding.difference) }
+  claim reports_extras(walk.twins, result, pair, side, walk.visits[pair].taps)
+
+  var findings = List<Finding>()
+  for action in walk.twins.unmatched(pair, side) {
+    difference = Difference { pair, gap: :extra(side, action) }
+    findings.push(Finding { difference, route: walk.route_to(pair) })
+  }
+
+  findings
+}
+
+fn partings_from(walk: Walk, from: Pair) -> List<Finding> {
+  proved require walk.visits.has(from)
+  claim every finding in result { leads_to(walk.twins, finding.route, finding.difference) }
+  claim reports_partings(walk.twins, result, from, walk.visits[from].taps + 1)
+
+  var findings = List<Finding>()
+  taps = walk.twins.taps(from)
+  for i, tap in taps {
+    invariant every finding in findings { leads_to(walk.twins, finding.route, finding.difference) }
+    invariant every done in taps[..i] {
+      reports_parting(walk.twins, findings, Step { from, tap: done }, walk.visits[from].taps + 1)
+    }
+
+    next = walk.twins.after(from, tap) else never
+    if walk.twins.are_in_step(next) { continue }
+    difference = parting(walk.twins, Step { from, tap }, next)
+    findings.push(Finding { difference, route: walk.route_to(from) + [tap] })
+  }
+
+  findings
+}
+
+// No series of taps shows a difference sooner than the first finding does.
+pub proof fn first_is_shortest(comparison: Comparison, route: [Tap]) {
+  claim if comparison.walk.twins.replay(route) is some(pair)
+      and not comparison.walk.twins.are_alike(pair) {
+    comparison.findings.first() is some(first) and first.route.size <= route.size
+  }
+
+  is_alike_until_a_finding(comparison, route)
+}
+
+// Each difference that can be reached before the apps part ways is reported, by a shortest route.
+pub proof fn none_is_missed(comparison: Comparison, route: [Tap], difference: Difference) {
+  require keeps_in_step(comparison.walk.twins, route)
+  require leads_to(comparison.walk.twins, route, difference)
+  claim reports(comparison.findings, difference, route.size)
+
+  walk.misses_nothing(comparison.walk, route)
+  if not route.is_empty() {
+    walk.misses_nothing(comparison.walk, route[..route.size - 1])
+  }
+}
