@@ -1,0 +1,48 @@
+// All that the analyst has entered, and the verdict that follows from it.
+import json { Json }
+import ./comparison { Comparison, Difference }
+import ./flow { Flow, Name, ScreenId }
+import ./skipping { arrive }
+import ./twins { Side, Twins }
+
+// Either one app is correct and the other has to change, or the difference is intended.
+pub type Ruling = correct(Side) | exception(reason: Name)
+
+// A ruling is about one exact difference. If an edit changes that difference in any way, the ruling
+// no longer applies to it.
+pub data Project { twins: Twins, rulings: Map<Difference, Ruling> = Map() }
+
+pub Project is Json
+
+pub fn Project.blank() -> Project {
+  Project { twins: Twins { left: Flow("First app", "Home"), right: Flow("Second app", "Home") } }
+}
+
+pub type Verdict = equivalent | undecided | changes_due | only_exceptions
+
+pub fn verdict(comparison: Comparison, rulings: Map<Difference, Ruling>) -> Verdict {
+  // No ruling can make two apps equivalent, or hide that they are.
+  claim (result == :equivalent) == comparison.is_equivalent()
+  claim (result == :undecided)
+    == any finding in comparison.findings { not rulings.has(finding.difference) }
+  claim if result == :only_exceptions {
+    every finding in comparison.findings { rulings.get(finding.difference) is some(:exception(_)) }
+  }
+
+  findings = comparison.findings
+  if comparison.is_equivalent() { return :equivalent }
+  if findings.any(it => not rulings.has(it.difference)) { return :undecided }
+  if findings.any(it => rulings.get(it.difference) is some(:correct(_))) { return :changes_due }
+  :only_exceptions
+}
+
+// Returns the screens that a customer can stop on, but which lie beyond a difference, so that the
+// walk never saw them.
+pub fn unchecked_screens(comparison: Comparison, side: Side) -> List<ScreenId> {
+  flow = comparison.walk.twins.flow(side)
+  checked = Set.of(comparison.walk.visits.map((pair, _) => pair.on(side)))
+  reachable = flow.reachable()
+  flow.screens.keys().filter(id => {
+    reachable.has(id) and not checked.has(id) and arrive(flow, id).screen == id
+  })
+}

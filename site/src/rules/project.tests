@@ -1,0 +1,61 @@
+import json
+import ./example { example_twins }
+
+fn ruling_on_all(comparison: Comparison, ruling: Ruling) -> Map<Difference, Ruling> {
+  Map.of(comparison.findings, finding => (finding.difference, ruling))
+}
+
+test "the example's differences are found, shortest first" {
+  routes = Comparison(example_twins()).findings.map(it => it.route.map(tap => tap.left).join(", "))
+  expect routes == [
+    "Unlock, Cards, Show PIN",
+    "Unlock, Cards, Freeze",
+    "Unlock, Pay someone, New payee, Continue",
+    "Unlock, Pay someone, New payee, Continue",
+    "Unlock, Pay someone, Choose payee, Continue, Cancel",
+    "Unlock, Pay someone, Choose payee, Continue, Send",
+  ]
+}
+
+test "the verdict follows the rulings, but exceptions don't make apps equivalent" {
+  comparison = Comparison(example_twins())
+  var rulings = ruling_on_all(comparison, :exception("Agreed"))
+  expect verdict(comparison, rulings) == :only_exceptions
+  rulings[comparison.findings[2].difference] = :correct(:left)
+  expect verdict(comparison, rulings) == :changes_due
+  rulings.swap_remove(comparison.findings[5].difference)
+  expect verdict(comparison, rulings) == :undecided
+  expect verdict(Comparison(Project.blank().twins), rulings) == :equivalent
+}
+
+test "an exception doesn't cover a new way to the same two screens" {
+  var twins = example_twins()
+  rulings = ruling_on_all(Comparison(twins), :exception("Agreed"))
+  pair = Comparison(twins).findings[0].difference.pair
+  twins.left.link(1, "PIN", pair.left)
+  twins.right.link(2, "PIN", pair.right)
+  expect verdict(Comparison(twins), rulings) == :undecided
+}
+
+test "an exception lapses when one of its screens changes kind" {
+  var twins = example_twins()
+  rulings = ruling_on_all(Comparison(twins), :exception("Agreed"))
+  twins.left.set_kind(Comparison(twins).findings[0].difference.pair.left, :confirmation)
+  expect verdict(Comparison(twins), rulings) == :undecided
+}
+
+test "the screens beyond a difference are listed as unchecked, but not the skipped ones" {
+  twins = example_twins()
+  comparison = Comparison(twins)
+  titles = [Side.left, Side.right].map(side => {
+    unchecked_screens(comparison, side).map(id => twins.flow(side).screens[id].title).join(", ")
+  })
+
+  expect titles == ["Your PIN", "Receipt, Card locked"]
+}
+
+test "a project reads back as it was saved" {
+  twins = example_twins()
+  project = Project { twins, rulings: ruling_on_all(Comparison(twins), :exception("Agreed")) }
+  expect json.try_decode<Project>(json.encode(project)) == project
+}
