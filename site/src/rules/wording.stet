@@ -1,0 +1,57 @@
+// A difference, in words.
+import ./comparison { Difference }
+import ./flow { Kind }
+import ./twins { Side, Twins }
+import ./walk { Step }
+
+// Whether one app has a confirmation or an identity check that the other doesn't have here.
+pub fn concerns_safeguard(difference: Difference) -> Bool {
+  :parting(_, left, right) = difference.gap else return false
+  left != right and (left.is_safeguard() or right.is_safeguard())
+}
+
+pub fn headline(twins: Twins, difference: Difference) -> Text {
+  match difference.gap {
+    :extra(side, action) => "Only {twins.flow(side).name} offers “{action}”"
+    :parting(by, left, right) => {
+      if left.is_safeguard() and not right.is_safeguard() {
+        return only_asks(twins, :left, left, by)
+      }
+
+      if right.is_safeguard() and not left.is_safeguard() {
+        return only_asks(twins, :right, right, by)
+      }
+
+      step = by else return "The apps open on different screens"
+      "“{step.tap.left}” leads to different screens"
+    }
+  }
+}
+
+fn only_asks(twins: Twins, side: Side, kind: Kind, by: Step?) -> Text {
+  what = if kind == :identity { "checks identity" } else { "asks to confirm" }
+  moment = if by is some(step) { "after “{step.tap.on(side)}”" } else { "on opening" }
+  "Only {twins.flow(side).name} {what} {moment}"
+}
+
+pub fn explanation(twins: Twins, difference: Difference) -> Text {
+  match difference.gap {
+    :extra(side, _) => {
+      (here, there) = (place(twins, difference, side), place(twins, difference, side.other()))
+      "It's on {here}, and nothing on {there} is paired with it."
+    }
+    :parting(_, left_kind, right_kind) => {
+      (left, right) = (shows(twins, difference, :left), shows(twins, difference, :right))
+      if left_kind == right_kind { return "{left} and {right}, which offer different actions." }
+      "{left}, {left_kind.phrase}. {right}, {right_kind.phrase}."
+    }
+  }
+}
+
+fn place(twins: Twins, difference: Difference, side: Side) -> Text {
+  "“{twins.screen(side, difference.pair).title}” in {twins.flow(side).name}"
+}
+
+fn shows(twins: Twins, difference: Difference, side: Side) -> Text {
+  "{twins.flow(side).name} shows “{twins.screen(side, difference.pair).title}”"
+}
