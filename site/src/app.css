@@ -1,0 +1,16 @@
+.page { max-width: 90rem; margin-inline: auto; padding: 0 1.5rem 3rem }
+
+header {
+  display: flex;
+  flex-wrap: wrap;
+  align-items: center;
+  gap: 0.25rem 2rem;
+  padding-block: 0.75rem;
+}
+
+h1 { display: flex; align-items: center; gap: 0.5rem; margin: 0; font-size: 1.45rem }
+main { margin: 0; padding: 0; max-width: none }
+
+@media (max-width: 48rem) {
+  .page { padding-inline: 0.75rem }
+}

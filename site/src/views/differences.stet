@@ -1,0 +1,43 @@
+// The main tab: the verdict, the list of differences, and the phones that play them.
+import ../player
+import ../rules/comparison { Finding }
+import ../rules/wording
+import ../state
+import ./stage { Stage }
+import ./summary { Summary }
+
+pub view Differences() {
+  <div class="differences">
+    <Summary/>
+    <section class="panel findings" aria-label="Differences">
+      <h2 class="eyebrow">"Shortest route first"</h2>
+      if state.findings.is_empty() { <p class="muted">"There are no differences to list."</p> }
+      <ol>
+        for finding in state.findings key finding.difference { <FindingRow finding={finding}/> }
+      </ol>
+    </section>
+    <Stage/>
+  </div>
+}
+
+view FindingRow(finding: Finding) {
+  live is_open = player.finding?.difference == finding.difference
+
+  <li>
+    <button
+      class="plain finding"
+      aria-current={@is_open}
+      on.click={player.open(finding.difference)}
+    >
+      <span class="length">
+        <b>"{finding.route.size}"</b>if finding.route.size == 1 { " tap" } else { " taps" }
+      </span>
+      <span class="headline">{wording.headline(state.twins, finding.difference)}</span>
+      <span class="tags">
+        if wording.concerns_safeguard(finding.difference) {
+          <span class="badge danger">"Safeguard"</span>
+        }
+      </span>
+    </button>
+  </li>
+}
