@@ -3,6 +3,7 @@ import icons { Icon }
 import ../player
 import ../rules/twins { Side }
 import ../state
+import ./controls { Controls }
 import ./phone { Phone }
 
 table Match | label: Str {
@@ -39,6 +40,7 @@ pub view Stage() {
       </p>
       <Twin side={:right} unmatched={@unmatched_right}/>
     </div>
+    <Controls/>
   </section>
 }
 
@@ -53,5 +55,6 @@ view Twin(side: Side, unmatched: List<Text>) {
     is_skipped={@showing.is_skipped}
     pressed={@showing.pressed}
     unmatched={if @match_now == :differ and @is_in_step { unmatched } else { [] }}
+    on.press={player.press(side, value)}
   />
 }

@@ -1,0 +1,68 @@
+import test_tabs { css, open_tab, wait }
+import ./reading { open_finding, phones }
+
+with test_tabs
+
+test "a replay shows each screen on the route, notices included, and stops at the difference" {
+  tab = open_tab("/")
+  expect tab.texts(css(".stop")) == ["Open", "Unlock / Sign in", "Cards / Wallet", "Show PIN"]
+  tab.click("Replay route")
+  expect tab.texts(css(".action.next")) == ["Unlock", "Sign in"]
+  var seen = List<Text>()
+  for _ in 0..5 {
+    seen.push(phones(tab))
+    wait(1100ms)
+  }
+
+  expect seen == [
+    "Face check | Fingerprint | Alike",
+    "Home | What's new | Skipping",
+    "Home | Overview | Alike",
+    "Your card | Wallet | Alike",
+    "Passcode | Card PIN | Differ",
+  ]
+
+  expect tab.is_visible("Replay route") and tab.is_disabled("Step forward")
+}
+
+test "a replay can be paused and stepped through" {
+  tab = open_tab("/")
+  tab.click("Replay route")
+  wait(2300ms)
+  tab.click("Pause")
+  wait(10s)
+  expect phones(tab) == "Home | Overview | Alike"
+  tab.click("Step back")
+  expect phones(tab) == "Home | What's new | Skipping"
+  tab.click(css(".stop", showing: "Cards"))
+  expect phones(tab) == "Your card | Wallet | Alike"
+  tab.click("Step forward")
+  expect phones(tab) == "Passcode | Card PIN | Differ"
+}
+
+test "opening another difference stops the replay" {
+  tab = open_tab("/")
+  tab.click("Replay route")
+  open_finding(tab, "Cancel")
+  wait(2s)
+  expect phones(tab) == "Home | Recipients | Differ" and tab.is_visible("Replay route")
+}
+
+test "a press on either phone moves both, even off the route" {
+  tab = open_tab("/")
+  tab.click(css(".stop", showing: "Unlock"))
+  tab.click("Send money on Android")
+  expect phones(tab) == "Payees | Recipients | Alike"
+  tab.click("Choose payee on iPhone")
+  expect phones(tab) == "Scam tips | How much? | Skipping"
+  tab.click("Next on Android")
+  expect phones(tab) == "Review payment | Check and send | Alike"
+  expect tab.count(css(".stop")) == 5
+}
+
+test "an action with no partner moves neither phone, and says why" {
+  tab = open_tab("/")
+  tab.click("Copy PIN on Android")
+  expect phones(tab) == "Passcode | Card PIN | Differ"
+  expect tab.is_visible("iPhone has nothing here that's paired with “Copy PIN”.")
+}

@@ -1,0 +1,9 @@
+// What page tests read from the page, and steps that several of them take.
+import test_tabs { BrowserTab, css }
+
+// The titles on the two phones, and what the sign between them says.
+pub fn phones(tab: BrowserTab) -> Text {
+  (tab.texts(css(".phone h3")) + tab.texts(css(".match"))).join(" | ")
+}
+
+pub fn open_finding(tab: BrowserTab, words: Str) { tab.click(css(".finding", showing: words)) }
