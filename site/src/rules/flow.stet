@@ -133,10 +133,12 @@ pub fn Flow.rename_action(edit self, id: ScreenId, name: Text, new_name: Name) {
   @screens[id] = Screen { ..screen, actions }
 }
 
-// Returns the screens that a customer can get to, nearest first.
-pub fn Flow.reachable(self) -> Set<ScreenId> {
-  var found = Set.of([@start]), queue = Deque<ScreenId>()
-  queue.push_back(@start)
+pub fn Flow.reachable(self) -> Set<ScreenId> { @reachable_from(@start) }
+
+// Returns the screens that a customer can get to from this one, nearest first.
+pub fn Flow.reachable_from(self, first: ScreenId) -> Set<ScreenId> {
+  var found = Set.of([first]), queue = Deque<ScreenId>()
+  queue.push_back(first)
   while queue.pop_front() is some(id) {
     for _, destination in @screens[id].actions {
       if found.add(destination) { queue.push_back(destination) }
@@ -144,4 +146,15 @@ pub fn Flow.reachable(self) -> Set<ScreenId> {
   }
 
   found
+}
+
+// Adds a number to a title that's taken, since a change list names screens by their titles.
+pub fn Flow.free_title(self, title: Name) -> Name {
+  var free: Name = title, number = 1
+  while @screens.any((_, screen) => screen.title == free) {
+    number += 1
+    free = "{title} {number}"
+  }
+
+  free
 }

@@ -1,0 +1,71 @@
+import ./example { example_twins }
+import ./outline { notice, outline, screen }
+import ./random_apps { Sample }
+
+// Each of a screen's actions, and the title of where it leads.
+fn links(flow: Flow, title: Str) -> List<Text> {
+  found = flow.screens.values().first_where(it => it.title == title) else return ["no such screen"]
+  found.actions.map((name, to) => "{name}: {flow.screens[to].title}")
+}
+
+fn repair_first(twins: Twins, correct: Side) -> Flow {
+  comparison = Comparison(twins)
+  repaired(comparison, comparison.findings[0].difference, correct)
+}
+
+test "a missing identity check is put in front of the screen that the app already has" {
+  android = repair_first(example_twins(), :left)
+  expect links(android, "Wallet")[0] == "Show PIN: Passcode"
+  expect links(android, "Passcode") == ["Verify: Card PIN", "Cancel: Wallet"]
+  expect android.screens.size == example_twins().right.screens.size + 1
+}
+
+test "a screen that nothing leads to any more is removed" {
+  iphone = repair_first(example_twins(), :right)
+  expect links(iphone, "Your card")[0] == "Show PIN: Your PIN"
+  expect links(iphone, "Passcode") == ["no such screen"]
+}
+
+test "a notice on the way to the wrong screen is kept" {
+  left = outline("iPhone", [
+    screen("Home", [("Pay", "Code")]),
+    screen("Code", [("Verify", "Amount")], kind: :identity),
+    screen("Amount", [("Back", "Home")]),
+  ])
+
+  right = outline("Android", [
+    screen("Home", [("Pay", "Tip")]),
+    notice("Tip", "OK", "How much?"),
+    screen("How much?", [("Back", "Home")]),
+  ])
+
+  android = repair_first(Twins { left, right }, :left)
+  expect links(android, "Home") == ["Pay: Tip"] and links(android, "Tip") == ["OK: Code"]
+  expect links(android, "Code") == ["Verify: How much?"]
+}
+
+test "a screen that's nearly right is reworked, and not replaced" {
+  left = outline("iPhone", [
+    screen("Home", [("Pay", "Review")]),
+    screen("Review", [("Back", "Home"), ("Edit", "Home")], kind: :confirmation),
+  ])
+
+  right = outline("Android", [
+    screen("Home", [("Pay", "Summary")]),
+    screen("Summary", [("Back", "Home"), ("Help", "Home")]),
+  ])
+
+  android = repair_first(Twins { left, right }, :left)
+  expect android.screens.size == 2 and android.screens[1].kind == :confirmation
+  expect links(android, "Summary") == ["Back: Home", "Edit: Home"]
+}
+
+test "a repair removes the difference that it's for" (sample: Sample, correct: Side) {
+  comparison = Comparison(sample.twins())
+  for finding in comparison.findings {
+    var twins = sample.twins()
+    edit flow = twins.flow(correct.other())
+    flow = repaired(comparison, finding.difference, correct)
+    expect not Comparison(twins).findings.any(it => it.difference == finding.difference)
+  }
+}
