@@ -25,7 +25,7 @@ pub data Screen {
   title: Name,
   kind: Kind = :ordinary,
   is_skippable: Bool = false,
-  actions: Map<Text, ScreenId> = Map(),
+  actions: Map<Name, ScreenId> = Map(),
 }
   where not (is_skippable and kind.is_safeguard()),
     "is a confirmation or an identity check, so it can't be skippable"
@@ -125,7 +125,7 @@ pub fn Flow.rename_action(edit self, id: ScreenId, name: Text, new_name: Name) {
   if not screen.actions.has(name) { fail Refusal.no_such_action }
   if new_name != name and screen.actions.has(new_name) { fail Refusal.name_taken }
 
-  var actions = Map<Text, ScreenId>()
+  var actions = Map<Name, ScreenId>()
   for other, destination in screen.actions {
     actions[if other == name { new_name } else { other }] = destination
   }

@@ -114,6 +114,8 @@ fn ways_into(flow: Flow, id: ScreenId) -> Int {
 // The action keeps its name, which pairs it with the original.
 fn Repair.copy_action(edit self, from: ScreenId, to: ScreenId, action: Text) {
   destination = @counterpart(arrive(@model, @model.screens[from].actions[action]).screen)
+
+  // allow(slow-guard): The name comes from the model, and is only a few words long.
   @flow.link(to, action, destination)
 }
 
