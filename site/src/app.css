@@ -9,6 +9,7 @@ header {
 }
 
 h1 { display: flex; align-items: center; gap: 0.5rem; margin: 0; font-size: 1.45rem }
+.tools { display: flex; gap: 0.15rem; margin-inline-start: auto }
 main { margin: 0; padding: 0; max-width: none }
 
 @media (max-width: 48rem) {

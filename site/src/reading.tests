@@ -7,3 +7,12 @@ pub fn phones(tab: BrowserTab) -> Text {
 }
 
 pub fn open_finding(tab: BrowserTab, words: Str) { tab.click(css(".finding", showing: words)) }
+
+// How many differences are undecided, to change and intended.
+pub fn tally(tab: BrowserTab) -> Text { tab.texts(css(".tally dd")).join(" ") }
+
+pub fn record_exception(tab: BrowserTab, reason: Str) {
+  tab.click("It's an intended exception")
+  tab.type("Why is it intended?", reason)
+  tab.click("Record exception")
+}

@@ -1,13 +1,51 @@
 // The project, which is saved in the browser, and what's worked out from it.
 import storage
-import ./rules/comparison { Comparison }
+import extra/undo
+import ./rules/comparison { Comparison, Difference }
 import ./rules/example { example_twins }
-import ./rules/project { Project }
+import ./rules/project { Project, Ruling }
 
-live saved = storage.slot("project", Project { twins: example_twins() })
+var history = undo.History<Project>.new(max_steps: 200)
+
+// Undo would erase another tab's work, so that ends the history.
+live saved =
+  storage.slot("project", Project { twins: example_twins() }, on.outside_change: @history.clear())
 
 pub live twins = @saved.value.twins
 pub live rulings = @saved.value.rulings
 pub live compared = Comparison(@twins)
 pub live findings = @compared.findings
 pub live verdict = project.verdict(@compared, @rulings)
+pub live can_undo = @history.can_undo()
+pub live can_redo = @history.can_redo()
+
+// Makes a change as one step that can be undone. If it fails, nothing is changed.
+fn change<R: Owned, E>(make_change: pure fn(edit Project) -> R fails E) -> R fails E {
+  @saved.read_again()
+  var changed = copy @saved.value
+  outcome = make_change(edit changed)
+  if changed != @saved.value {
+    @history.record(@saved.value)
+    @saved.set(changed)
+  }
+
+  outcome
+}
+
+pub fn undo_change() {
+  var earlier = copy @saved.value
+  if @history.undo(edit earlier) { @saved.set(earlier) }
+}
+
+pub fn redo_change() {
+  var later = copy @saved.value
+  if @history.redo(edit later) { @saved.set(later) }
+}
+
+pub fn rule(difference: Difference, ruling: Ruling) {
+  change(it => it.rulings[difference] = ruling)
+}
+
+pub fn withdraw_ruling(difference: Difference) {
+  change(it => it.rulings.retain((other, _) => other != difference))
+}

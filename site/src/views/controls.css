@@ -26,3 +26,4 @@ li + li::before { content: ""; flex: none; width: 0.7rem; border-top: 2px solid 
 .stop[aria-current="true"] { border-color: var(--foreground); box-shadow: 0 0 0 1px var(--foreground) }
 .hint { margin: 0; font-size: 0.82rem; text-align: center }
 .hint:not(.danger) { color: var(--muted-foreground) }
+.hint .link { font-size: inherit }

@@ -46,7 +46,17 @@ pub view Controls() {
       }
     </ol>
     <p class="hint" class.danger={player.refusal is not none} role="status">
-      {player.refusal else "Press a button on either phone, and both will follow."}
+      if player.refusal is some(refusal) {
+        {refusal}
+      } else if player.is_on_detour {
+        "This is a route of your own."
+      } else {
+        "Press a button on either phone, and both will follow."
+      }
+      if player.is_on_detour and player.finding is not none {
+        " "
+        <button class="link" on.click={player.return_to_finding()}>"Back to the difference"</button>
+      }
     </p>
   </div>
 }

@@ -26,6 +26,8 @@ li { margin: 0 }
 .length b { display: block; color: var(--foreground); font: 600 1.35rem/1.1 var(--font-heading) }
 .headline { font-size: 0.9rem; font-weight: 500; line-height: 1.3 }
 .tags { display: flex; flex-wrap: wrap; gap: 0.3rem }
+.badge { font-size: 0.72rem; white-space: normal }
+.ruling { background: var(--app-soft, var(--accent)); color: var(--app, var(--foreground)) }
 
 @media (max-width: 70rem) {
   .differences { grid-template-columns: minmax(0, 1fr) }

@@ -3,6 +3,7 @@ import ../player
 import ../rules/comparison { Finding }
 import ../rules/wording
 import ../state
+import ./decision { Decision }
 import ./stage { Stage }
 import ./summary { Summary }
 
@@ -17,6 +18,9 @@ pub view Differences() {
       </ol>
     </section>
     <Stage/>
+    if player.finding is some(finding) {
+      <Decision key={finding.difference} finding={finding}/>
+    }
   </div>
 }
 
@@ -34,6 +38,13 @@ view FindingRow(finding: Finding) {
       </span>
       <span class="headline">{wording.headline(state.twins, finding.difference)}</span>
       <span class="tags">
+        match state.rulings.get(finding.difference) {
+          some(:correct(side)) => <span class="badge ruling" data-side={side.other()}>
+            "{state.twins.flow(side.other()).name} to change"
+          </span>
+          some(:exception(_)) => <span class="badge ruling">"Intended"</span>
+          none => {}
+        }
         if wording.concerns_safeguard(finding.difference) {
           <span class="badge danger">"Safeguard"</span>
         }
