@@ -41,3 +41,14 @@ h2 { margin: 0; font: 600 1.35rem/1.2 var(--font-heading) }
 }
 
 .app-name { color: var(--app); font-weight: 600 }
+
+.tab-page { display: grid; grid-template-columns: minmax(0, 1fr); gap: 1rem }
+.tab-page > hgroup h2 { font-size: 1.75rem }
+.tab-page > hgroup p { max-width: 52rem; margin: 0; color: var(--muted-foreground) }
+
+.halves {
+  display: grid;
+  grid-template-columns: repeat(auto-fit, minmax(min(100%, 27rem), 1fr));
+  align-items: start;
+  gap: 1rem;
+}

@@ -5,13 +5,17 @@ header {
   flex-wrap: wrap;
   align-items: center;
   gap: 0.25rem 2rem;
-  padding-block: 0.75rem;
+  margin-bottom: 1rem;
+  padding-top: 0.4rem;
+  border-bottom: 1px solid var(--accent);
 }
 
 h1 { display: flex; align-items: center; gap: 0.5rem; margin: 0; font-size: 1.45rem }
+.steps { align-self: end; border: 0; box-shadow: none }
 .tools { display: flex; gap: 0.15rem; margin-inline-start: auto }
 main { margin: 0; padding: 0; max-width: none }
 
 @media (max-width: 48rem) {
   .page { padding-inline: 0.75rem }
+  .steps { order: 1; flex-basis: 100% }
 }

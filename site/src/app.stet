@@ -1,7 +1,11 @@
 import icons { Icon }
 import widgets/shortcuts
+import widgets/tabs
+import widgets/toasts
 import widgets/tooltips
+import ./navigation { Tab }
 import ./state
+import ./views/change_lists { ChangeLists }
 import ./views/differences { Differences }
 
 type Command = undo | redo
@@ -20,6 +24,16 @@ view Page() {
   >
     <header>
       <h1><Icon name={icons.footprints}/>"In Step"</h1>
+      <tabs.Tabs
+        id="steps"
+        class="steps"
+        aria-label="Steps"
+        items={Tab.all}
+        selected={navigation.tab}
+        on.select={navigation.show(value)}
+      >
+        view label(tab) { {tab.label} }
+      </tabs.Tabs>
       <div class="tools">
         <button
           class="ghost icon"
@@ -41,7 +55,15 @@ view Page() {
         </button>
       </div>
     </header>
-    <main><Differences/></main>
+    <main>
+      <tabs.Panel id="steps">
+        match navigation.tab {
+          :differences => <Differences/>
+          :changes => <ChangeLists/>
+        }
+      </tabs.Panel>
+    </main>
+    <toasts.ToastList/>
     <tooltips.Tooltips/>
   </div>
 }

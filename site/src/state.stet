@@ -1,6 +1,7 @@
 // The project, which is saved in the browser, and what's worked out from it.
 import storage
 import extra/undo
+import ./rules/changes
 import ./rules/comparison { Comparison, Difference }
 import ./rules/example { example_twins }
 import ./rules/project { Project, Ruling }
@@ -49,3 +50,5 @@ pub fn rule(difference: Difference, ruling: Ruling) {
 pub fn withdraw_ruling(difference: Difference) {
   change(it => it.rulings.retain((other, _) => other != difference))
 }
+
+pub fn ship(difference: Difference) { change(it => changes.ship(edit it, difference)) }

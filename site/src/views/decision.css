@@ -17,6 +17,7 @@ p, h3 { margin: 0 }
 .choice > .plain {
   display: flex;
   align-items: center;
+  justify-content: start;
   gap: 0.6rem;
   padding: 0.65rem 0.75rem;
   border-radius: 10px;

@@ -1,6 +1,7 @@
 // What the open difference is, and the analyst's ruling on it.
 import icons { Icon }
 import unicode
+import ../navigation
 import ../player
 import ../rules/changes
 import ../rules/comparison { Finding }
@@ -97,6 +98,10 @@ view Onward() {
   if state.findings.first_where(it => not state.rulings.has(it.difference)) is some(next) {
     <button class="onward" on.click={player.open(next.difference)}>
       "Next undecided"<Icon name={icons.arrow_right}/>
+    </button>
+  } else {
+    <button class="onward" on.click={navigation.show(:changes)}>
+      "See the change lists"<Icon name={icons.arrow_right}/>
     </button>
   }
 }

@@ -1,0 +1,9 @@
+// Which of the page's tabs is showing.
+pub table Tab | label: Str {
+  differences | "Differences"
+  changes     | "Change lists"
+}
+
+pub var tab = Tab.differences
+
+pub fn show(next: Tab) { @tab = next }

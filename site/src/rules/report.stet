@@ -1,0 +1,49 @@
+// A team's change list as Markdown, to paste into a ticket or to send as a file.
+import ./changes { change_for, due }
+import ./comparison { Comparison, Difference, Finding }
+import ./playback
+import ./project { Ruling }
+import ./twins { Side, Twins }
+import ./wording
+
+pub data Exception { finding: Finding, reason: Text }
+
+pub fn exceptions(comparison: Comparison, rulings: Map<Difference, Ruling>) -> List<Exception> {
+  comparison.findings.filter_map(finding => match rulings.get(finding.difference) {
+    some(:exception(reason)) => Exception { finding, reason }
+    else => none
+  })
+}
+
+// Uses the team's own names for its actions, and includes the presses that dismiss its notices.
+pub fn how_to_see(twins: Twins, finding: Finding, team: Side) -> Text {
+  frames = playback.frames(twins, finding.route) else panic("a finding always replays")
+  (["Open the app"] + playback.presses(frames, team)).join(" → ")
+}
+
+pub fn markdown(comparison: Comparison, rulings: Map<Difference, Ruling>, team: Side) -> Text {
+  twins = comparison.walk.twins
+  var blocks: List<Text> = ["# Changes for the {twins.flow(team).name} team"]
+  for i, finding in due(comparison, rulings, team) {
+    change = change_for(comparison, finding, team)
+    blocks.push("## {i + 1}. {wording.headline(twins, finding.difference)}")
+    blocks.push(wording.explanation(twins, finding.difference))
+    blocks.push("To see it: {how_to_see(twins, finding, team)}")
+    blocks.push(change.edits.map(sentence => "- [ ] {sentence}").join("\n"))
+    if change.drops_safeguard { blocks.push("**This weakens a safeguard.**") }
+  }
+
+  intended = exceptions(comparison, rulings)
+  if not intended.is_empty() {
+    blocks.push("## Intended exceptions, to leave as they are")
+    blocks.push(
+      intended
+        .map(it => {
+          "- {wording.headline(twins, it.finding.difference)}: {it.reason.replace("\n", " ")}"
+        })
+        .join("\n")
+    )
+  }
+
+  blocks.join("\n\n") + "\n"
+}

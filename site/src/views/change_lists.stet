@@ -1,0 +1,146 @@
+// The tab with each team's work, and the exceptions that both should leave alone.
+import browser
+import icons { Icon }
+import widgets/toasts
+import ../navigation
+import ../player
+import ../rules/changes
+import ../rules/comparison { Comparison, Difference, Finding }
+import ../rules/project { Project }
+import ../rules/report
+import ../rules/twins { Side }
+import ../rules/wording
+import ../state
+
+pub view ChangeLists() {
+  live exceptions = report.exceptions(state.compared, state.rulings)
+
+  <div class="tab-page">
+    <hgroup><h2>"A change list for each team"</h2><Outlook/></hgroup>
+    <div class="halves">
+      for side in Side.all { <TeamList team={side}/> }
+    </div>
+    if not @exceptions.is_empty() {
+      <section class="panel exceptions">
+        <h2>"Intended exceptions"</h2>
+        for exception in @exceptions key exception.finding.difference {
+          <article>
+            <Heading finding={exception.finding}/>
+            <p class="reason">{exception.reason}</p>
+          </article>
+        }
+      </section>
+    }
+  </div>
+}
+
+// The changes are tried on a copy, since mending one difference can uncover another behind it.
+view Outlook() {
+  live undecided = state.findings.count(it => not state.rulings.has(it.difference))
+  live is_any_due =
+    Side.all.any(it => not changes.due(state.compared, state.rulings, it).is_empty())
+  live future = Comparison(
+    changes.with_all_shipped(Project { twins: state.twins, rulings: state.rulings }).twins
+  )
+  live uncovered =
+    @future.findings.count(later => not state.findings.any(it => it.difference == later.difference))
+
+  <p class="outlook">
+    if @undecided > 0 {
+      "{@undecided.with_noun("difference is", "differences are")} still undecided. "
+    }
+    if state.verdict == :equivalent {
+      "The flows are equivalent, so neither team has anything to do."
+    } else if not @is_any_due {
+      "No changes are due."
+    } else if @future.is_equivalent() {
+      "Once these are shipped, the flows will be equivalent."
+    } else {
+      "Once these are shipped, {@future.findings.size.with_noun("difference", "differences")} will remain"
+      if @uncovered > 0 { ", including {@uncovered} not seen so far." } else { "." }
+    }
+  </p>
+}
+
+view TeamList(team: Side) {
+  live name = state.twins.flow(team).name
+  live due = changes.due(state.compared, state.rulings, team)
+
+  <section class="panel team" data-side={team}>
+    <header>
+      <h2 class="app-name">"{@name} team"</h2>
+      if not @due.is_empty() {
+        <button class="small ghost" aria-label="Copy the {@name} list" on.click={copy_list(team)}>
+          <Icon name={icons.copy_icon}/>"Copy"
+        </button>
+        <button
+          class="small ghost"
+          aria-label="Download the {@name} list"
+          on.click={download_list(team)}
+        >
+          <Icon name={icons.download}/>"Download"
+        </button>
+      }
+    </header>
+    if @due.is_empty() {
+      <p class="muted">
+        "Nothing to change. Where you pick {state.twins.flow(team.other()).name} as correct, the work appears here."
+      </p>
+    }
+    for finding in @due key finding.difference { <ChangeCard finding={finding} team={team}/> }
+  </section>
+}
+
+view ChangeCard(finding: Finding, team: Side) {
+  live change = changes.change_for(state.compared, finding, team)
+
+  <article>
+    <Heading finding={finding}/>
+    <p class="steps">{report.how_to_see(state.twins, finding, team)}</p>
+    <ul>
+      for i, sentence in @change.edits key i { <li>{sentence}</li> }
+    </ul>
+    <div class="row">
+      // The next card's button slides under the pointer, so a double click mustn't count twice.
+      <button class="small" on.click={if event.click_count < 2 { ship(finding.difference, team) }}>
+        <Icon name={icons.check}/>"Mark as shipped"
+      </button>
+      if @change.drops_safeguard { <span class="badge warning">"Weakens a safeguard"</span> }
+    </div>
+  </article>
+}
+
+view Heading(finding: Finding) {
+  fn show_on_phones() {
+    player.open(finding.difference)
+    navigation.show(:differences)
+  }
+
+  <header>
+    <h3>{wording.headline(state.twins, finding.difference)}</h3>
+    <button class="link" on.click={show_on_phones()}>"Show on the phones"</button>
+  </header>
+}
+
+fn ship(difference: Difference, team: Side) {
+  state.ship(difference)
+  toasts.show(
+    "{state.twins.flow(team).name}'s screens are updated, and compared again.",
+    kind: :success,
+  )
+}
+
+action copy_list(team: Side) {
+  skip if running
+
+  if await Clipboard.write(report.markdown(state.compared, state.rulings, team)) {
+    toasts.show("Copied.", kind: :success)
+  } else {
+    toasts.show("This browser wouldn't copy it. Use Download instead.", kind: :error)
+  }
+}
+
+fn download_list(team: Side) {
+  text = report.markdown(state.compared, state.rulings, team)
+  Files.download(File([text], "{state.twins.flow(team).name} changes.md"))
+}

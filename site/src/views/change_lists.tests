@@ -1,0 +1,87 @@
+import test_tabs { css, in_row, open_tab }
+import ../reading { open_finding, phones, record_exception }
+
+with test_tabs
+
+test "each change goes to the team whose app isn't correct" {
+  tab = open_tab("/")
+  tab.click("Change lists")
+  expect tab.texts(css(".outlook")) == ["6 differences are still undecided. No changes are due."]
+  tab.click("Differences")
+  tab.click("iPhone is correct")
+  open_finding(tab, "Share receipt")
+  tab.click("Android is correct")
+  tab.click("Change lists")
+  expect tab.texts(css("[data-side=left] h3")) == ["Only Android offers “Share receipt”"]
+  expect tab.texts(css("[data-side=left] .steps"))
+    == ["Open the app → Unlock → Pay someone → Choose payee → Got it → Continue → Send"]
+  expect tab.texts(css("[data-side=right] h3")) == ["Only iPhone checks identity after “Show PIN”"]
+  expect tab.texts(css(".outlook")) == [
+    "4 differences are still undecided. Once these are shipped, 5 differences will remain, including 1 not seen so far.",
+  ]
+
+  tab.click(in_row("Only Android offers “Share receipt”", "Show on the phones"))
+  expect phones(tab) == "Payment sent | On its way | Differ"
+}
+
+test "a team's list can be copied or downloaded, with its warnings and the exceptions" {
+  tab = open_tab("/")
+  tab.click("Android is correct")
+  open_finding(tab, "Share receipt")
+  record_exception(tab, "A trial")
+  tab.click("Change lists")
+  expect tab.is_visible("Weakens a safeguard") and tab.texts(css(".reason")) == ["A trial"]
+  tab.click("Copy the iPhone list")
+  expected = """
+    # Changes for the iPhone team
+
+    ## 1. Only iPhone checks identity after “Show PIN”
+
+    iPhone shows “Passcode”, an identity check. Android shows “Card PIN”, an ordinary screen.
+
+    To see it: Open the app → Unlock → Cards → Show PIN
+
+    - [ ] On “Your card”, make “Show PIN” lead to “Your PIN” instead of “Passcode”.
+    - [ ] Remove “Passcode”, which is no longer reached.
+
+    **This weakens a safeguard.**
+
+    ## Intended exceptions, to leave as they are
+
+    - Only Android offers “Share receipt”: A trial
+
+    """
+  expect tab.copied() == expected
+  tab.click("Download the iPhone list")
+  expect tab.downloads().map(it => it.name) == ["iPhone changes.md"]
+}
+
+test "a double click ships one change" {
+  tab = open_tab("/")
+  tab.click("iPhone is correct")
+  tab.click("Next undecided")
+  tab.click("iPhone is correct")
+  tab.click("Change lists")
+  tab.double_click(in_row("Only iPhone checks identity after “Show PIN”", "Mark as shipped"))
+  expect tab.count(css("article")) == 1
+}
+
+test "shipping every change uncovers one more difference, and then the flows are equivalent" {
+  tab = open_tab("/")
+  for number in 1..=6 {
+    tab.click("iPhone is correct")
+    tab.click(if number < 6 { "Next undecided" } else { "See the change lists" })
+  }
+
+  for headline in tab.texts(css("h3")) { tab.click(in_row(headline, "Mark as shipped")) }
+  tab.click("Differences")
+  expect tab.texts(css(".headline")) == ["Only Android offers “Copy PIN”"]
+  tab.click("iPhone is correct")
+  tab.click("See the change lists")
+  expect tab.is_visible("Once these are shipped, the flows will be equivalent.")
+  tab.click("Mark as shipped")
+  tab.click("Differences")
+  expect tab.is_visible("The flows are equivalent")
+  expect tab.texts(css(".checked"))
+    == ["Every reachable pair of screens was checked, 12 pairs in all, and none differs."]
+}
