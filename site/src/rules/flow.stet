@@ -1,8 +1,11 @@
 // One app's screens, and where each of their actions leads.
 import json { Json }
+import unicode
 
 pub type ScreenId = Int
 pub type Name = Text where not it.is_blank(), "can't be blank"
+
+pub fn read_name(typed: Str) -> Name? { Name.of(Text(unicode.trim(typed))) }
 
 // The comparison goes by a screen's kind, and never by its title, which each team words its own
 // way.
@@ -25,7 +28,7 @@ pub data Screen {
   title: Name,
   kind: Kind = :ordinary,
   is_skippable: Bool = false,
-  actions: Map<Name, ScreenId> = Map(),
+  actions: Map<Text, ScreenId> = Map(),
 }
   where not (is_skippable and kind.is_safeguard()),
     "is a confirmation or an identity check, so it can't be skippable"
@@ -43,6 +46,10 @@ pub type Flow {
     every _, destination in screen.actions { @screens.has(destination) }
   },
     "has an action that leads nowhere"
+  claim every _, screen in @screens {
+    every name, _ in screen.actions { not name.is_blank() }
+  },
+    "has an action with no name"
 
 pub Flow is Json
 
@@ -82,6 +89,10 @@ pub fn Flow.remove_screen(edit self, id: ScreenId) {
       @screens.has(seen) and every _, to in left.actions { to != id and @screens.has(to) }
     }
 
+    invariant every _, left in kept {
+      every name, _ in left.actions { not name.is_blank() }
+    }
+
     if other == id { continue }
     kept[other] = Screen { ..screen, actions: screen.actions.filter((_, to) => to != id) }
   }
@@ -90,6 +101,7 @@ pub fn Flow.remove_screen(edit self, id: ScreenId) {
 }
 
 pub fn Flow.retitle(edit self, id: ScreenId, title: Name) {
+  if @find(title) is some(other) and other != id { fail Refusal.name_taken }
   edit screen = @screens.get(id) else fail Refusal.no_such_screen
   screen.title = title
 }
@@ -114,6 +126,14 @@ pub fn Flow.link(edit self, id: ScreenId, name: Name, destination: ScreenId) {
   screen.actions[name] = destination
 }
 
+// A destination that the flow doesn't have yet is added, so screens can be listed as they're met.
+pub fn Flow.add_action(edit self, id: ScreenId, name: Name, destination: Name) {
+  screen = @screens.get(id) else fail Refusal.no_such_screen
+  if screen.actions.has(name) { fail Refusal.name_taken }
+  to = @find(destination) else @add_screen(destination)
+  @link(id, name, to)
+}
+
 pub fn Flow.remove_action(edit self, id: ScreenId, name: Str) {
   edit screen = @screens.get(id) else fail Refusal.no_such_screen
   screen.actions.retain((other, _) => other != name)
@@ -125,7 +145,7 @@ pub fn Flow.rename_action(edit self, id: ScreenId, name: Text, new_name: Name) {
   if not screen.actions.has(name) { fail Refusal.no_such_action }
   if new_name != name and screen.actions.has(new_name) { fail Refusal.name_taken }
 
-  var actions = Map<Name, ScreenId>()
+  var actions = Map<Text, ScreenId>()
   for other, destination in screen.actions {
     actions[if other == name { new_name } else { other }] = destination
   }
@@ -148,10 +168,16 @@ pub fn Flow.reachable_from(self, first: ScreenId) -> Set<ScreenId> {
   found
 }
 
+// Capitals don't count, since a destination is typed from memory.
+pub fn Flow.find(self, title: Str) -> ScreenId? {
+  key = unicode.name_key(title)
+  @screens.keys().first_where(id => unicode.name_key(@screens[id].title) == key)
+}
+
 // Adds a number to a title that's taken, since a change list names screens by their titles.
 pub fn Flow.free_title(self, title: Name) -> Name {
   var free: Name = title, number = 1
-  while @screens.any((_, screen) => screen.title == free) {
+  while @find(free) is not none {
     number += 1
     free = "{title} {number}"
   }

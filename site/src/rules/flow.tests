@@ -57,4 +57,21 @@ test "a file can't bring in a skippable safeguard or an action that leads nowher
   expect json.try_decode<Flow>(text) == flow
   expect json.try_decode<Flow>(text.replace("success", "identity")) is none
   expect json.try_decode<Flow>(text.replace(`"Help":2`, `"Help":7`)) is none
+  expect json.try_decode<Flow>(text.replace(`"Help":2`, `" ":2`)) is none
+}
+
+test "an action finds its destination by title, or else adds it" {
+  var flow = small_flow()
+  flow.add_action(1, "Questions", "HELP")
+  flow.add_action(1, "Freeze", "Frozen")
+  expect flow.screens[1].actions.values() == [0, 2, 3] and flow.screens[3].title == "Frozen"
+  expect flow.add_action(1, "Freeze", "Elsewhere") fails Refusal.name_taken
+  expect flow.screens.size == 4
+}
+
+test "two screens can't be given one title" {
+  var flow = small_flow()
+  expect flow.retitle(1, "help") fails Refusal.name_taken
+  flow.retitle(1, "CARDS")
+  expect flow.free_title("Cards") == "Cards 2" and flow.free_title("Offers") == "Offers"
 }

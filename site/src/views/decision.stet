@@ -1,11 +1,10 @@
 // What the open difference is, and the analyst's ruling on it.
 import icons { Icon }
-import unicode
 import ../navigation
 import ../player
 import ../rules/changes
 import ../rules/comparison { Finding }
-import ../rules/flow { Name }
+import ../rules/flow { Name, read_name }
 import ../rules/project { Ruling }
 import ../rules/twins { Side }
 import ../rules/wording
@@ -83,7 +82,7 @@ view Choice(finding: Finding, side: Side, is_picked: Bool, on.pick) {
 
 view ReasonForm(first: Str, on.record: Name, on.cancel) {
   var reason = Text(first)
-  live given = Name.of(Text(unicode.trim(@reason)))
+  live given = read_name(@reason)
 
   <form on.submit={if @given is some(name) { on.record(name) }}>
     <label>"Why is it intended?" <textarea autofocus value={edit @reason}></textarea></label>

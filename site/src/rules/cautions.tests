@@ -1,0 +1,18 @@
+import ./example { example_twins }
+import ./outline { notice, outline, screen }
+
+expect cautions(example_twins().left).is_empty() and cautions(example_twins().right).is_empty()
+
+test "each doubtful screen gets its caution" {
+  var flow = outline("App", [
+    screen("Home", [("Pay", "Are you sure?"), ("Tour", "Tip"), ("Shop", "Shopping")]),
+    notice("Are you sure?", "Yes", "Home"),
+    notice("Tip", "Again", "Tip"),
+    notice("Shopping", "OK", "Home"),
+    screen("Orphan", [("Back", "Home")]),
+  ])
+
+  flow.set_skippable(0, true)
+  expect cautions(flow).into_list()
+    == [(0, :not_one_way), (1, :sounds_like_safeguard), (2, :endless), (4, :unreachable)]
+}
