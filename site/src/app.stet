@@ -7,6 +7,7 @@ import ./navigation { Tab }
 import ./state
 import ./views/change_lists { ChangeLists }
 import ./views/differences { Differences }
+import ./views/screens { Screens }
 
 type Command = undo | redo
 
@@ -58,6 +59,7 @@ view Page() {
     <main>
       <tabs.Panel id="steps">
         match navigation.tab {
+          :screens => <Screens/>
           :differences => <Differences/>
           :changes => <ChangeLists/>
         }

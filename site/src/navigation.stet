@@ -1,5 +1,6 @@
 // Which of the page's tabs is showing.
 pub table Tab | label: Str {
+  screens     | "Screens"
   differences | "Differences"
   changes     | "Change lists"
 }

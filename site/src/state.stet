@@ -4,7 +4,9 @@ import extra/undo
 import ./rules/changes
 import ./rules/comparison { Comparison, Difference }
 import ./rules/example { example_twins }
+import ./rules/flow { Flow }
 import ./rules/project { Project, Ruling }
+import ./rules/twins { Side }
 
 var history = undo.History<Project>.new(max_steps: 200)
 
@@ -21,7 +23,7 @@ pub live can_undo = @history.can_undo()
 pub live can_redo = @history.can_redo()
 
 // Makes a change as one step that can be undone. If it fails, nothing is changed.
-fn change<R: Owned, E>(make_change: pure fn(edit Project) -> R fails E) -> R fails E {
+fn change<R: Owned, E>(make_change: fn(edit Project) -> R fails E) -> R fails E {
   @saved.read_again()
   var changed = copy @saved.value
   outcome = make_change(edit changed)
@@ -52,3 +54,7 @@ pub fn withdraw_ruling(difference: Difference) {
 }
 
 pub fn ship(difference: Difference) { change(it => changes.ship(edit it, difference)) }
+
+pub fn edit_flow<R: Owned, E>(side: Side, make_change: fn(edit Flow) -> R fails E) -> R fails E {
+  change(it => make_change(edit it.twins.flow(side)))
+}

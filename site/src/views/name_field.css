@@ -1,0 +1,2 @@
+input { width: 100% }
+small { display: block }
