@@ -5,6 +5,7 @@ import widgets/toasts
 import widgets/tooltips
 import ./navigation { Tab }
 import ./state
+import ./views/action_names { ActionNames }
 import ./views/change_lists { ChangeLists }
 import ./views/differences { Differences }
 import ./views/screens { Screens }
@@ -60,6 +61,7 @@ view Page() {
       <tabs.Panel id="steps">
         match navigation.tab {
           :screens => <Screens/>
+          :names => <ActionNames/>
           :differences => <Differences/>
           :changes => <ChangeLists/>
         }

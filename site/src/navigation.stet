@@ -1,6 +1,7 @@
 // Which of the page's tabs is showing.
 pub table Tab | label: Str {
   screens     | "Screens"
+  names       | "Action names"
   differences | "Differences"
   changes     | "Change lists"
 }

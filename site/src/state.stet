@@ -5,8 +5,9 @@ import ./rules/changes
 import ./rules/comparison { Comparison, Difference }
 import ./rules/example { example_twins }
 import ./rules/flow { Flow }
+import ./rules/pairing
 import ./rules/project { Project, Ruling }
-import ./rules/twins { Side }
+import ./rules/twins { Side, Tap }
 
 var history = undo.History<Project>.new(max_steps: 200)
 
@@ -19,6 +20,7 @@ pub live rulings = @saved.value.rulings
 pub live compared = Comparison(@twins)
 pub live findings = @compared.findings
 pub live verdict = project.verdict(@compared, @rulings)
+pub live suggestions = pairing.suggestions(@compared)
 pub live can_undo = @history.can_undo()
 pub live can_redo = @history.can_redo()
 
@@ -57,4 +59,10 @@ pub fn ship(difference: Difference) { change(it => changes.ship(edit it, differe
 
 pub fn edit_flow<R: Owned, E>(side: Side, make_change: fn(edit Flow) -> R fails E) -> R fails E {
   change(it => make_change(edit it.twins.flow(side)))
+}
+
+pub fn pair(tap: Tap) { _ = change(it => it.twins.pairings.add(tap)) }
+
+pub fn unpair(tap: Tap) {
+  change(it => it.twins.pairings.retain(other => other != tap))
 }

@@ -20,7 +20,7 @@ pub fn example_twins() -> Twins {
   Twins {
     left: iphone(),
     right: android(),
-    pairings: pairings.map(((left, right)) => Tap { left, right }),
+    pairings: Set.of(pairings.map(((left, right)) => Tap { left, right })),
   }
 }
 

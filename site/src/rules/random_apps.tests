@@ -21,7 +21,7 @@ pub fn Sample.twins(self) -> Twins {
   for slip in @shared { make(edit app, slip) }
 
   pairings = @pairings.map(((left, right)) => Tap { left: left.name, right: right.name })
-  var twins = Twins { left: app, right: app, pairings }
+  var twins = Twins { left: app, right: app, pairings: Set.of(pairings) }
   for (side, slip) in @slips { make(edit twins.flow(side), slip) }
   twins
 }

@@ -25,7 +25,7 @@ pub fn Tap.on(self, side: Side) -> Str {
 
 // A name may be in several `pairings`, as when one app says "Continue" where the other says "Next"
 // on one screen and "Proceed" on another.
-pub data Twins { left: Flow, right: Flow, pairings: List<Tap> = [] }
+pub data Twins { left: Flow, right: Flow, pairings: Set<Tap> = Set() }
 
 pub Twins is Json
 
@@ -45,7 +45,7 @@ pub fn Twins.screen(self, side: Side, pair: Pair) -> read Screen {
 
 // A name that both apps use needs no pairing.
 pub fn Twins.are_paired(self, left: Str, right: Str) -> Bool {
-  left == right or @pairings.any(tap => tap.left == left and tap.right == right)
+  left == right or @pairings.has(Tap { left, right })
 }
 
 pub fn Twins.opening(self) -> Pair {

@@ -18,14 +18,14 @@ test "a tap needs the same name on both sides, or a pairing" {
   expect twins.taps(home) == [Tap { left: "Back", right: "Back" }]
   expect twins.unmatched(home, :left) == ["Continue"] and twins.unmatched(home, :right) == ["Next"]
 
-  twins.pairings.push(Tap { left: "Continue", right: "Next" })
+  twins.pairings.add(Tap { left: "Continue", right: "Next" })
   expect twins.taps(home).map(tap => tap.right) == ["Back", "Next"]
   expect twins.unmatched(home, :left).is_empty() and twins.unmatched(home, :right).is_empty()
 }
 
 test "a pairing doesn't work the other way round" {
   var twins = offering(["Continue"], ["Next"])
-  twins.pairings.push(Tap { left: "Next", right: "Continue" })
+  twins.pairings.add(Tap { left: "Next", right: "Continue" })
   expect twins.after(home, Tap { left: "Continue", right: "Next" }) is none
 }
 

@@ -3,12 +3,14 @@ import icons { Icon }
 import ../navigation
 import ../player
 import ../rules/changes
-import ../rules/comparison { Finding }
+import ../rules/comparison { Difference, Finding }
 import ../rules/flow { Name, read_name }
+import ../rules/pairing { Suggestion }
 import ../rules/project { Ruling }
 import ../rules/twins { Side }
 import ../rules/wording
 import ../state
+import ./action_names { Offer }
 
 pub view Decision(finding: Finding) {
   var is_explaining = false
@@ -35,6 +37,9 @@ pub view Decision(finding: Finding) {
   <section class="panel decision" aria-label="Decision">
     <h2>{wording.headline(state.twins, finding.difference)}</h2>
     <p class="explanation">{wording.explanation(state.twins, finding.difference)}</p>
+    for suggestion in state.suggestions key (suggestion.pair, suggestion.tap) {
+      if bears_on(suggestion, finding.difference) { <Offer suggestion={suggestion}/> }
+    }
     <h3 class="eyebrow">"Which is correct?"</h3>
     for side in Side.all {
       <Choice
@@ -58,6 +63,13 @@ pub view Decision(finding: Finding) {
     </div>
     if @ruling is not none { <Onward/> }
   </section>
+}
+
+fn bears_on(suggestion: Suggestion, difference: Difference) -> Bool {
+  suggestion.pair == difference.pair and match difference.gap {
+    :extra(side, action) => suggestion.tap.on(side) == action
+    :parting(_, _, _) => true
+  }
 }
 
 view Choice(finding: Finding, side: Side, is_picked: Bool, on.pick) {

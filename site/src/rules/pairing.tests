@@ -1,0 +1,28 @@
+import ./example { example_twins }
+import ./outline { outline, screen }
+
+test "the example's lone names leave out those that dismiss a notice" {
+  expect without_partner(example_twins(), :left) == ["Resend code"]
+  expect without_partner(example_twins(), :right)
+    == ["Close", "Copy PIN", "Send again", "Share receipt"]
+}
+
+test "names are suggested only where they may be the same action" {
+  expect suggestions(Comparison(example_twins())).map(it => it.tap)
+    == [Tap { left: "Resend code", right: "Send again" }]
+}
+
+test "names are matched by their words and destinations, and not by their order" {
+  left = outline("iPhone", [
+    screen("Home", [("Log Out", "Home"), ("Cards", "Your cards"), ("Pay", "Home")]),
+    screen("Your cards", []),
+  ])
+
+  right = outline("Android", [
+    screen("Main", [("Send", "Main"), ("Wallet", "Cards"), ("Log out", "Main")]),
+    screen("Cards", []),
+  ])
+
+  expect suggestions(Comparison(Twins { left, right })).map(it => "{it.tap.left} = {it.tap.right}")
+    == ["Log Out = Log out", "Cards = Wallet", "Pay = Send"]
+}
