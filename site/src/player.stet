@@ -1,7 +1,7 @@
 // Which difference is open, and what the two phones are showing of it.
 import ./rules/comparison { Difference }
 import ./rules/playback
-import ./rules/twins { Side, Tap }
+import ./rules/twins { Pair, Side, Tap }
 import ./state
 
 const frame_time = 1100ms
@@ -44,6 +44,16 @@ task settle_after_edits {
 pub fn open(difference: Difference) {
   @chosen = difference
   return_to_finding()
+}
+
+// Opens a difference on these screens if there is one, and otherwise just goes there.
+pub fn show(pair: Pair) {
+  if state.findings.first_where(it => it.difference.pair == pair) is some(found) {
+    return open(found.difference)
+  }
+
+  return_to_finding()
+  @detour = state.compared.walk.route_to(pair)
 }
 
 pub fn return_to_finding() {

@@ -2,6 +2,7 @@
 import ./flow { Flow, ScreenId }
 import ./skipping { Arrival, arrive }
 import ./twins { Pair, Side, Tap, Twins }
+import ./walk { Step }
 
 // `pressed` is the action that's taken next, if there is one.
 pub data Showing { screen: ScreenId, pressed: Text? = none, is_skipped: Bool = false }
@@ -16,6 +17,12 @@ pub fn Frame.on(self, side: Side) -> read Showing {
 pub fn Frame.pair(self) -> Pair { Pair { left: @left.screen, right: @right.screen } }
 
 pub fn Frame.is_skipping(self) -> Bool { @left.is_skipped or @right.is_skipped }
+
+// Returns the tap that's made next on both phones, unless this frame is a notice or the last.
+pub fn Frame.step(self) -> Step? {
+  if @is_skipping() { return none }
+  Step { from: @pair(), tap: Tap { left: try @left.pressed, right: try @right.pressed } }
+}
 
 // Returns none if the route can't be replayed, as may happen to one that was kept over an edit.
 pub fn frames(twins: Twins, route: [Tap]) -> List<Frame>? {

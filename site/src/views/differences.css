@@ -33,3 +33,4 @@ li { margin: 0 }
   .differences { grid-template-columns: minmax(0, 1fr) }
   ol { max-height: 15rem }
 }
+.settled p { margin-top: 0.5rem }

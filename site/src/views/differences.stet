@@ -6,6 +6,7 @@ import ../state
 import ./decision { Decision }
 import ./stage { Stage }
 import ./summary { Summary }
+import ./walk_map { WalkMap }
 
 pub view Differences() {
   <div class="differences">
@@ -20,7 +21,15 @@ pub view Differences() {
     <Stage/>
     if player.finding is some(finding) {
       <Decision key={finding.difference} finding={finding}/>
+    } else {
+      <section class="panel settled">
+        <h2>"Nothing to decide"</h2>
+        <p class="muted">
+          "Whatever a customer taps, both apps show the same kind of screen with the same actions. Try it on the phones."
+        </p>
+      </section>
     }
+    <WalkMap/>
   </div>
 }
 
