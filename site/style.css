@@ -31,7 +31,8 @@ body { background: var(--desk) }
   overflow-wrap: anywhere;
 }
 
-h2 { margin: 0; font: 600 1.35rem/1.2 var(--font-heading) }
+h2 { font: 600 1.35rem/1.2 var(--font-heading) }
+:where(main) h2 { margin: 0 }
 
 .eyebrow {
   color: var(--muted-foreground);

@@ -1,4 +1,5 @@
 import icons { Icon }
+import widgets/dialog
 import widgets/shortcuts
 import widgets/tabs
 import widgets/toasts
@@ -9,6 +10,7 @@ import ./views/action_names { ActionNames }
 import ./views/change_lists { ChangeLists }
 import ./views/differences { Differences }
 import ./views/screens { Screens }
+import ./views/toolbar { Toolbar }
 
 type Command = undo | redo
 
@@ -36,28 +38,14 @@ view Page() {
       >
         view label(tab) { {tab.label} }
       </tabs.Tabs>
-      <div class="tools">
-        <button
-          class="ghost icon"
-          aria-label="Undo"
-          data-tip="Undo"
-          disabled={not state.can_undo}
-          on.click={run(:undo)}
-        >
-          <Icon name={icons.undo_2}/>
-        </button>
-        <button
-          class="ghost icon"
-          aria-label="Redo"
-          data-tip="Redo"
-          disabled={not state.can_redo}
-          on.click={run(:redo)}
-        >
-          <Icon name={icons.redo_2}/>
-        </button>
-      </div>
+      <Toolbar/>
     </header>
     <main>
+      if state.is_unreadable {
+        <p class="alert warning" role="alert">
+          "The project that this browser had saved can't be read, so this is the example."
+        </p>
+      }
       <tabs.Panel id="steps">
         match navigation.tab {
           :screens => <Screens/>
@@ -67,6 +55,7 @@ view Page() {
         }
       </tabs.Panel>
     </main>
+    <dialog.ConfirmDialog/>
     <toasts.ToastList/>
     <tooltips.Tooltips/>
   </div>

@@ -15,6 +15,8 @@ var history = undo.History<Project>.new(max_steps: 200)
 live saved =
   storage.slot("project", Project { twins: example_twins() }, on.outside_change: @history.clear())
 
+pub live current = @saved.value
+pub live is_unreadable = @saved.is_unreadable
 pub live twins = @saved.value.twins
 pub live rulings = @saved.value.rulings
 pub live compared = Comparison(@twins)
@@ -46,6 +48,8 @@ pub fn redo_change() {
   var later = copy @saved.value
   if @history.redo(edit later) { @saved.set(later) }
 }
+
+pub fn replace_project(next: Project) { change(it => it = next) }
 
 pub fn rule(difference: Difference, ruling: Ruling) {
   change(it => it.rulings[difference] = ruling)

@@ -138,16 +138,19 @@ view NewAction(side: Side, id: ScreenId, screen: Screen) {
       value={edit @name}
     />
     <Icon name={icons.arrow_right} class="arrow"/>
-    <combobox.Combobox
-      aria-label="Where it leads"
-      placeholder="A screen, old or new"
-      text={@destination}
-      options={@titles}
-      on.input={@destination = value}
-      on.pick={@destination = value}
-    >
-      view row(title) { {title} }
-    </combobox.Combobox>
+    // The list has a box of its own, or it would take a cell of the grid while it's open.
+    <div>
+      <combobox.Combobox
+        aria-label="Where it leads"
+        placeholder="A screen, old or new"
+        text={@destination}
+        options={@titles}
+        on.input={@destination = value}
+        on.pick={@destination = value}
+      >
+        view row(title) { {title} }
+      </combobox.Combobox>
+    </div>
     <button class="icon" aria-label="Add action" disabled={not @is_ready}>
       <Icon name={icons.plus}/>
     </button>

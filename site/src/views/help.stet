@@ -1,0 +1,28 @@
+import widgets/dialog
+
+pub view Help(on.close) {
+  <dialog.Dialog aria-label="How it works" on.close={on.close()}>
+    <h2>"How it works"</h2>
+    <p>
+      "List the screens of two apps that should behave alike, and pair the action names that mean the same. "
+      "The page then opens both apps and makes every tap on both at once, shortest routes first."
+    </p>
+    <h3>"What counts as a difference"</h3>
+    <p>
+      "The two screens are of different kinds, or one has an action that nothing on the other is paired with. "
+      "Titles aren't compared. Where the screens are mostly unlike, the walk goes no further that way, so mending one difference can uncover another."
+    </p>
+    <h3>"What can be skipped"</h3>
+    <p>
+      "A screen that you mark as purely informational, if it has exactly one action. "
+      "A confirmation or an identity check never can be."
+    </p>
+    <h3>"When the flows are equivalent"</h3>
+    <p>
+      "Only when every reachable pair of screens has been checked, and none differs. "
+      "An intended exception is still a difference."
+    </p>
+    <p class="muted">"Your work is saved in this browser, and isn't sent anywhere."</p>
+    <footer><button on.click={on.close()}>"Close"</button></footer>
+  </dialog.Dialog>
+}

@@ -1,0 +1,86 @@
+import json
+import test_tabs { BrowserTab, css, open_tab }
+import ../reading { phones, tally }
+import ../rules/example { example_twins }
+import ../rules/project { Project }
+
+with test_tabs
+
+fn open_text(tab: BrowserTab, text: Str) {
+  tab.add_file("flows.json", "application/json", text.bytes)
+  tab.type(css("input[type=file]"), "flows.json")
+}
+
+fn add_action(tab: BrowserTab, screen: Str, name: Str, destination: Str) {
+  tab.click(screen)
+  tab.type("New action", name)
+  tab.type("Where it leads", destination)
+  tab.click("Add action")
+  tab.click(screen)
+}
+
+test "two apps can be listed from nothing, paired and compared" {
+  tab = open_tab("/")
+  tab.click("New")
+  tab.click("Two blank apps")
+  add_action(tab, "Home in First app", "Pay", "Sure?")
+  add_action(tab, "Home in Second app", "Send", "Sent")
+  tab.click("Sure? in First app")
+  tab.type("Kind", "Confirmation")
+  tab.click("Action names")
+  expect tab.is_visible("No names are paired yet.")
+  tab.click("Pair Pay with Send")
+  tab.click("Differences")
+  expect tab.texts(css(".headline")) == ["Only First app asks to confirm after “Pay”"]
+  expect phones(tab) == "Sure? | Sent | Differ"
+}
+
+test "work is only replaced after a question, and Undo brings it back" {
+  tab = open_tab("/")
+  tab.click("iPhone is correct")
+  for answer in ["Cancel", "Replace"] {
+    expect tally(tab) == "5 1 0"
+    tab.click("New")
+    tab.click("The example bank")
+    tab.click(answer)
+  }
+
+  expect tally(tab) == "6 0 0"
+  tab.click("Undo")
+  expect tally(tab) == "5 1 0"
+}
+
+test "a saved file opens in another browser, with its decisions" {
+  tab = open_tab("/")
+  tab.click("iPhone is correct")
+  tab.click("Save to a file")
+  saved = tab.downloads()[0]
+  expect saved.name == "iPhone and Android.json"
+  other = open_tab("/", browser: "laptop")
+  open_text(other, saved.text())
+  expect tally(other) == "5 1 0"
+}
+
+test "a file that marks an identity check as skippable is refused" {
+  var twins = example_twins()
+  twins.left.set_kind(3, :error)
+  tab = open_tab("/")
+  open_text(tab, json.encode(Project { twins }).replace(`"error"`, `"identity"`))
+  expect tab.has_text(css(".toast"), "can't be skippable") and tab.is_disabled("Undo")
+}
+
+test "a saved project that's damaged is reported" {
+  tab = open_tab("/")
+  expect tab.count(css(".alert")) == 0
+  tab.store(:local, "project", "\{")
+  tab.reload()
+  expect tab.has_text(css(".alert"), "can't be read") and tally(tab) == "6 0 0"
+}
+
+test "the help opens and closes" {
+  tab = open_tab("/")
+  tab.click("How it works")
+  expect tab.is_visible("What counts as a difference")
+  tab.click("Close")
+  expect not tab.is_visible("What counts as a difference")
+}
