@@ -1,4 +1,10 @@
-import test_tabs { css, open_tab }
+import json
+import test_tabs { BrowserTab, css, open_tab }
+import ./reading { phones }
+import ./rules/flow { Flow }
+import ./rules/outline { outline, screen }
+import ./rules/project { Project }
+import ./rules/twins { Twins }
 
 with test_tabs
 
@@ -15,4 +21,64 @@ test "an action that only one app has is marked on its phone" {
   tab.click(css(".finding", showing: "Share receipt"))
   expect tab.texts(css(".phone h3")) == ["Payment sent", "On its way"]
   expect tab.attribute(css(".action.unmatched"), "aria-label") == "Share receipt on Android"
+}
+
+fn open_with(twins: Twins) -> BrowserTab {
+  tab = open_tab("/")
+  tab.store(:local, "project", json.encode(Project { twins }))
+  tab.reload()
+  tab
+}
+
+// Each screen's "Next" leads to the one after it, and the last leads back to the first.
+fn ring(name: Str, size: Int) -> Flow {
+  outline(name, List.filled_by(size, i => screen("Step {i}", [("Next", "Step {(i + 1) % size}")])))
+}
+
+test "the verdict waits for every pair, however many there are" {
+  tab = open_with(Twins { left: ring("iPhone", 100), right: ring("Android", 101) })
+  expect tab.texts(css(".checked"))
+    == ["Every reachable pair of screens was checked, 10,100 pairs in all, and none differs."]
+  expect tab.count(css(".pair")) == 300 and tab.has_text(css(".walk"), "Only the nearest 300")
+}
+
+// A tree of menus, in which each screen has three below it and a way back.
+fn menus(name: Str, size: Int) -> Flow {
+  outline(name, List.filled_by(size, i => {
+    below = [3 * i + 1, 3 * i + 2, 3 * i + 3].filter(child => child < size)
+    screen(
+      "Menu {i}",
+      below.map(child => ("Item {child}", "Menu {child}")) + [("Back", "Menu {max(i - 1, 0) / 3}")],
+    )
+  }))
+}
+
+test "a difference deep in two large apps is found and mended" {
+  var twins = Twins { left: menus("iPhone", 250), right: menus("Android", 250) }
+  twins.left.set_kind(249, :confirmation)
+  tab = open_with(twins)
+  expect tab.texts(css(".stop")) == ["Open", "Item 2", "Item 8", "Item 27", "Item 82", "Item 249"]
+  expect phones(tab) == "Menu 249 | Menu 249 | Differ"
+  tab.click("iPhone is correct")
+  expect tab.texts(css(".edits li")) == ["Make “Menu 249” a confirmation."]
+}
+
+test "no tab is wider than a phone" {
+  tab = open_tab("/")
+  tab.click("iPhone is correct")
+  tab.resize(360, 740)
+  for name in ["Screens", "Action names", "Differences", "Change lists"] {
+    tab.click(name)
+    expect not tab.overflows_horizontally(css("html"))
+  }
+}
+
+test "the page survives random use" {
+  set_time_limit(120s)
+  tab = open_tab("/")
+  for name in ["Differences", "Screens", "Action names", "Change lists"] {
+    tab.reload()
+    tab.click(name)
+    tab.run_random_steps(30)
+  }
 }
