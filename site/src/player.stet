@@ -34,7 +34,7 @@ pub live position = min(@moved_to else @frames.size, @frames.size - 1)
 pub live frame = @frames[@position]
 pub live is_at_end = @position == @frames.size - 1
 
-// A new view of the project starts on the end of the open finding, and not partway along it.
+// An edit may change any route, so the phones go back to the end of the open finding.
 task settle_after_edits {
   restart on state.twins
 
@@ -83,13 +83,11 @@ pub action play() {
 
 // A press on either phone moves both. One that leaves the route begins a detour.
 pub fn press(side: Side, name: Str) {
+  // The other phone may still be on a notice, which has to be passed before both can be tapped.
+  if not @frame.on(side).is_skipped { go_to_tap(@frame.taps) }
   if @frame.on(side).pressed == name { return go_to(@position + 1) }
 
-  // The other phone is still on a notice, which has to be passed before both can be tapped.
-  if @frame.is_skipping() { go_to_tap(@frame.taps) }
-
   tap = state.twins.taps(@frame.pair()).first_where(it => it.on(side) == name) else {
-    play.stop()
     @refusal = "{state.twins.flow(side.other()).name} has nothing here that's paired with “{name}”."
     return
   }

@@ -66,3 +66,11 @@ test "an action with no partner moves neither phone, and says why" {
   expect phones(tab) == "Passcode | Card PIN | Differ"
   expect tab.is_visible("iPhone has nothing here that's paired with “Copy PIN”.")
 }
+
+test "a press that the route makes next keeps to it, even while the other phone is on a notice" {
+  tab = open_tab("/")
+  tab.click(css(".stop", text: "Open"))
+  tab.click("Unlock on iPhone")
+  tab.click("Cards on iPhone")
+  expect phones(tab) == "Your card | Wallet | Alike" and tab.count(css(".stop")) == 4
+}

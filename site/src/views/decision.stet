@@ -17,7 +17,7 @@ pub view Decision(finding: Finding) {
   live ruling = state.rulings.get(finding.difference)
   live is_exception = @ruling is some(:exception(_))
 
-  // Picking what's already picked takes it back.
+  // Picking what's already picked takes it back, which is why a double click only counts once.
   fn pick(side: Side) {
     @is_explaining = false
     if @ruling == Ruling.correct(side) { return state.withdraw_ruling(finding.difference) }
@@ -50,7 +50,11 @@ pub view Decision(finding: Finding) {
       />
     }
     <div class="choice" class.picked={@is_exception}>
-      <button class="plain" aria-pressed={@is_exception} on.click={pick_exception()}>
+      <button
+        class="plain"
+        aria-pressed={@is_exception}
+        on.click={if event.click_count < 2 { pick_exception() }}
+      >
         "It's an intended exception"
       </button>
       reason = if @ruling is some(:exception(given)) { Text(given) } else { "" }
@@ -77,7 +81,11 @@ view Choice(finding: Finding, side: Side, is_picked: Bool, on.pick) {
   live team = state.twins.flow(side.other()).name
 
   <div class="choice" class.picked={is_picked} data-side={side}>
-    <button class="plain" aria-pressed={is_picked} on.click={on.pick()}>
+    <button
+      class="plain"
+      aria-pressed={is_picked}
+      on.click={if event.click_count < 2 { on.pick() }}
+    >
       "{state.twins.flow(side).name} is correct"
     </button>
     if @change.drops_safeguard {

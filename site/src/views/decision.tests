@@ -77,3 +77,9 @@ test "there's a way back from a route of one's own" {
   tab.click("Back to the difference")
   expect phones(tab) == "Passcode | Card PIN | Differ"
 }
+
+test "a double click makes a ruling, and doesn't take it back" {
+  tab = open_tab("/")
+  tab.double_click("iPhone is correct")
+  expect tally(tab) == "5 1 0"
+}

@@ -3,7 +3,7 @@ import icons { Icon }
 import unicode
 import widgets/combobox
 import widgets/toasts
-import ../rules/flow { Kind, Screen, ScreenId, read_name }
+import ../rules/flow { Kind, Name, Screen, ScreenId, read_name }
 import ../rules/twins { Side }
 import ../state
 import ./name_field { NameField }
@@ -77,7 +77,7 @@ view ActionRow(side: Side, id: ScreenId, screen: Screen, action: Text) {
   live screens = state.twins.flow(side).screens
 
   fn redirect(destination: ScreenId) {
-    name = read_name(action) else return
+    name = Name.of(action) else return
     state.edit_flow(side, it => it.link(id, name, destination))
   }
 
