@@ -54,9 +54,9 @@ view Outlook() {
     } else if not @is_any_due {
       "No changes are due."
     } else if @future.is_equivalent() {
-      "Once these are shipped, the flows will be equivalent."
+      "Once the changes below are shipped, the flows will be equivalent."
     } else {
-      "Once these are shipped, {@future.findings.size.with_noun("difference", "differences")} will remain"
+      "Once the changes below are shipped, {@future.findings.size.with_noun("difference", "differences")} will remain"
       if @uncovered > 0 { ", including {@uncovered} not seen so far." } else { "." }
     }
   </p>

@@ -17,7 +17,7 @@ test "each change goes to the team whose app isn't correct" {
     == ["Open the app → Unlock → Pay someone → Choose payee → Got it → Continue → Send"]
   expect tab.texts(css("[data-side=right] h3")) == ["Only iPhone checks identity after “Show PIN”"]
   expect tab.texts(css(".outlook")) == [
-    "4 differences are still undecided. Once these are shipped, 5 differences will remain, including 1 not seen so far.",
+    "4 differences are still undecided. Once the changes below are shipped, 5 differences will remain, including 1 not seen so far.",
   ]
 
   tab.click(in_row("Only Android offers “Share receipt”", "Show on the phones"))
@@ -78,7 +78,7 @@ test "shipping every change uncovers one more difference, and then the flows are
   expect tab.texts(css(".headline")) == ["Only Android offers “Copy PIN”"]
   tab.click("iPhone is correct")
   tab.click("See the change lists")
-  expect tab.is_visible("Once these are shipped, the flows will be equivalent.")
+  expect tab.is_visible("Once the changes below are shipped, the flows will be equivalent.")
   tab.click("Mark as shipped")
   tab.click("Differences")
   expect tab.is_visible("The flows are equivalent")

@@ -1,6 +1,7 @@
 .decision { display: flex; flex-direction: column; gap: 0.55rem }
 p, h3 { margin: 0 }
-.explanation { margin-bottom: 0.5rem; color: var(--muted-foreground) }
+h3 { margin-top: 0.5rem }
+.explanation { color: var(--muted-foreground) }
 
 .choice {
   --tone: var(--app, var(--foreground));

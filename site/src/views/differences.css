@@ -30,7 +30,12 @@ li { margin: 0 }
 .ruling { background: var(--app-soft, var(--accent)); color: var(--app, var(--foreground)) }
 
 @media (max-width: 70rem) {
+  .differences { grid-template-columns: minmax(30rem, 1fr) minmax(16rem, 21rem) }
+  .findings { grid-column: 1 / -1 }
+  ol { display: grid; grid-template-columns: repeat(auto-fill, minmax(15rem, 1fr)); max-height: 14rem }
+}
+
+@media (max-width: 52rem) {
   .differences { grid-template-columns: minmax(0, 1fr) }
-  ol { max-height: 15rem }
 }
 .settled p { margin-top: 0.5rem }

@@ -113,13 +113,26 @@ h3 {
 .action:hover { background: var(--app-soft) }
 .action.unmatched { border: 1.5px dashed var(--destructive); background: var(--destructive-soft); color: var(--destructive) }
 .action small { display: block; color: inherit; font-size: 0.68rem; font-weight: 500 }
-.action.next { border-color: var(--app); background: var(--app); color: var(--background); animation: beckon 1.1s ease-out infinite }
+.action.next { border-color: var(--app); background: var(--app); color: var(--background) }
+
+/* This is the fingertip that's about to press. */
+.action.next::after {
+  content: "";
+  position: absolute;
+  inset: calc(50% - 0.6rem) 0.6rem auto auto;
+  width: 1.2rem;
+  height: 1.2rem;
+  border-radius: 50%;
+  background: currentColor;
+  opacity: 0.5;
+  animation: beckon 1.1s ease-out infinite;
+}
 
 @keyframes slide-in { from { opacity: 0; translate: 1.5rem } }
-@keyframes beckon { from { box-shadow: 0 0 0 0 var(--app) } to { box-shadow: 0 0 0 7px transparent } }
+@keyframes beckon { from { transform: scale(0.4); opacity: 0.9 } to { transform: scale(1.2); opacity: 0.1 } }
 
 @media (prefers-reduced-motion: reduce) {
-  .glass, .action.next { animation: none }
+  .glass, .action.next::after { animation: none }
 }
 
 @media (max-width: 34rem) {

@@ -142,7 +142,7 @@ view NewAction(side: Side, id: ScreenId, screen: Screen) {
     <div>
       <combobox.Combobox
         aria-label="Where it leads"
-        placeholder="A screen, old or new"
+        placeholder="Where it leads"
         text={@destination}
         options={@titles}
         on.input={@destination = value}

@@ -2,7 +2,7 @@
 header { display: flex; align-items: baseline; justify-content: space-between; gap: 1rem }
 .count { flex: none; padding-inline-end: 0.5rem }
 .app-title :global(input) { color: var(--app); font: 600 1.35rem var(--font-heading) }
-.app-title :global(input:not(:hover, :focus)) { border-color: transparent; background: none; box-shadow: none }
+.app-title :global(input:not(:hover, :focus)) { border: 1px dashed var(--accent); background: none; box-shadow: none }
 ul { margin: 0; padding: 0; list-style: none; outline: none }
 li { margin: 0; border: 1px solid transparent; border-radius: 10px }
 li.open { margin-block: 0.4rem; border-color: var(--app) }

@@ -13,7 +13,7 @@ pub view Screens() {
     <hgroup>
       <h2>"List each app's screens"</h2>
       <p>
-        "Open a screen to say what kind it is and where its actions lead. Titles are only for you, and needn't match."
+        "Open a screen to say what kind it is and where its actions lead. A destination that isn't listed yet is added for you."
       </p>
     </hgroup>
     <div class="halves">

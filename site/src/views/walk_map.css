@@ -1,7 +1,7 @@
 .walk { grid-column: 1 / -1; display: grid; grid-template-columns: minmax(0, 1fr); gap: 0.25rem }
 header { display: flex; flex-wrap: wrap; align-items: baseline; justify-content: space-between; gap: 0 1.5rem }
 p { margin: 0; font-size: 0.85rem }
-.frame { width: 100%; min-height: 11rem; max-height: 80vh; margin-block: 0.5rem }
+.frame { width: 100%; min-height: 11rem; margin-block: 0.5rem }
 path { fill: none; stroke: var(--input); stroke-width: 1.25 }
 path.taken { stroke: var(--foreground); stroke-width: 2.5 }
 text { fill: var(--app); font-size: 12.5px; font-weight: 600 }
