@@ -84,4 +84,5 @@ test "shipping every change uncovers one more difference, and then the flows are
   expect tab.is_visible("The flows are equivalent")
   expect tab.texts(css(".checked"))
     == ["Every reachable pair of screens was checked, 12 pairs in all, and none differs."]
+  expect tab.texts(css(".left-out li")) == ["Scam tips Skipped", "What's new Skipped"]
 }

@@ -5,7 +5,7 @@
 }
 
 .findings { display: flex; flex-direction: column; gap: 0.5rem; padding-inline: 0.5rem }
-.findings > :not(ol) { padding-inline: 0.75rem }
+.findings > .eyebrow { padding-inline: 0.75rem }
 ol { max-height: 36rem; margin: 0; padding: 2px; overflow-y: auto; list-style: none }
 li { margin: 0 }
 

@@ -4,6 +4,7 @@ import ../rules/comparison { Finding }
 import ../rules/wording
 import ../state
 import ./decision { Decision }
+import ./left_out { LeftOut }
 import ./stage { Stage }
 import ./summary { Summary }
 import ./walk_map { WalkMap }
@@ -11,13 +12,16 @@ import ./walk_map { WalkMap }
 pub view Differences() {
   <div class="differences">
     <Summary/>
-    <section class="panel findings" aria-label="Differences">
-      <h2 class="eyebrow">"Shortest route first"</h2>
-      if state.findings.is_empty() { <p class="muted">"There are no differences to list."</p> }
-      <ol>
-        for finding in state.findings key finding.difference { <FindingRow finding={finding}/> }
-      </ol>
-    </section>
+    if state.findings.is_empty() {
+      <LeftOut class="panel findings"/>
+    } else {
+      <section class="panel findings" aria-label="Differences">
+        <h2 class="eyebrow">"Shortest route first"</h2>
+        <ol>
+          for finding in state.findings key finding.difference { <FindingRow finding={finding}/> }
+        </ol>
+      </section>
+    }
     <Stage/>
     if player.finding is some(finding) {
       <Decision key={finding.difference} finding={finding}/>
@@ -25,7 +29,7 @@ pub view Differences() {
       <section class="panel settled">
         <h2>"Nothing to decide"</h2>
         <p class="muted">
-          "Whatever a customer taps, both apps show the same kind of screen with the same actions. Try it on the phones."
+          "Apart from the skipped screens, whatever a customer taps, both apps show the same kind of screen with the same actions. Try it on the phones."
         </p>
       </section>
     }

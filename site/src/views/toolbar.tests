@@ -84,3 +84,14 @@ test "the help opens and closes" {
   tab.click("Close")
   expect not tab.is_visible("What counts as a difference")
 }
+
+test "a verdict of equivalence names the screens that it never came to" {
+  tab = open_tab("/")
+  tab.click("New")
+  tab.click("Two blank apps")
+  tab.type("New screen in Second app", "Loans")
+  tab.click("Add screen to Second app")
+  tab.click("Differences")
+  expect tab.is_visible("The flows are equivalent")
+  expect tab.texts(css(".left-out li")) == ["Loans Unreachable"]
+}
