@@ -159,3 +159,19 @@ pub proof fn none_is_missed(comparison: Comparison, route: [Tap], difference: Di
     walk.misses_nothing(comparison.walk, route[..route.size - 1])
   }
 }
+
+// This is the harm that the verdict must never do. If a tap sends a customer of either app straight
+// to a confirmation or an identity check, then a customer of the other is stopped by one too.
+pub proof fn equivalent_apps_share_safeguards(comparison: Comparison, route: [Tap], side: Side) {
+  spec twins = comparison.walk.twins
+
+  require comparison.is_equivalent()
+
+  claim if twins.replay(route) is some(pair) and last_step(twins, route) is some(step) {
+    sent_to = twins.screen(side, step.from).actions[Text(step.tap.on(side))]
+    kind = twins.flow(side).screens[sent_to].kind
+    if kind is :confirmation | :identity { twins.screen(side.other(), pair).kind == kind }
+  }
+
+  first_is_shortest(comparison, route)
+}
