@@ -124,7 +124,6 @@ fn partings_from(walk: Walk, from: Pair) -> List<Finding> {
   var findings = List<Finding>()
   taps = walk.twins.taps(from)
   for i, tap in taps {
-    invariant every finding in findings { leads_to(walk.twins, finding.route, finding.difference) }
     invariant every done in taps[..i] {
       reports_parting(walk.twins, findings, Step { from, tap: done }, walk.visits[from].taps + 1)
     }

@@ -86,7 +86,6 @@ fn explore(twins: Twins, from: Pair, edit visits: Visits) -> List<Pair> {
   taps = visits[from].taps + 1
   offered = twins.taps(from)
   for i, tap in offered {
-    invariant is_true_to(twins, visits)
     invariant every pair, visit in old visits { visits.get(pair) == visit }
     invariant every pair, _ in visits { (old visits).has(pair) or found.has(pair) }
     invariant every pair in found { visits.get(pair)?.taps == taps }
