@@ -77,3 +77,11 @@ test "no change is empty" (sample: Sample, team: Side) {
     expect not change_for(comparison, finding, team).edits.is_empty()
   }
 }
+
+test "swapping an identity check for a mere confirmation is flagged" {
+  var twins = example_twins()
+  twins.right.set_kind(0, :confirmation)
+  comparison = Comparison(twins)
+  change = change_for(comparison, comparison.findings[0], :left)
+  expect change.edits == ["Make “Face check” a confirmation."] and change.drops_safeguard
+}

@@ -69,3 +69,20 @@ test "a repair removes the difference that it's for" (sample: Sample, correct: S
     expect not Comparison(twins).findings.any(it => it.difference == finding.difference)
   }
 }
+
+test "a notice that another way passes through is left as it is" {
+  left = outline("iPhone", [
+    screen("Home", [("Pay", "Amount"), ("Cards", "Home")]),
+    screen("Amount", [("Back", "Home")]),
+  ])
+
+  right = outline("Android", [
+    screen("Home", [("Pay", "Tip"), ("Cards", "Tip")]),
+    notice("Tip", "OK", "Amount"),
+    screen("Amount", [("Back", "Home")]),
+  ])
+
+  android = repair_first(Twins { left, right }, :left)
+  expect links(android, "Home") == ["Pay: Tip", "Cards: Home"]
+  expect links(android, "Tip") == ["OK: Amount"]
+}

@@ -54,6 +54,7 @@ test "a team's list can be copied or downloaded, with its warnings and the excep
   expect tab.copied() == expected
   tab.click("Download the iPhone list")
   expect tab.downloads().map(it => it.name) == ["iPhone changes.md"]
+  expect tab.downloads()[0].text() == expected
 }
 
 test "a double click ships one change" {

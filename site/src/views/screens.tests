@@ -108,3 +108,13 @@ test "deleting a screen that the phones were partway to leaves them on a real ro
   expect headlines(tab)[0] == "Only Android offers “Wallet”"
   expect phones(tab) == "Home | Overview | Differ"
 }
+
+test "an app can be renamed, but not to the other's name" {
+  tab = editing("Home in iPhone")
+  tab.type("Name of the first app", "android")
+  tab.press("enter")
+  expect tab.is_visible("“android” is already in use.")
+  tab.type("Name of the first app", "iPad")
+  tab.press("enter")
+  expect headlines(tab)[0] == "Only iPad checks identity after “Show PIN”"
+}

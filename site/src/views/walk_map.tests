@@ -1,5 +1,5 @@
 import test_tabs { css, open_tab }
-import ../reading { phones, record_exception }
+import ../reading { open_finding, phones, record_exception }
 
 with test_tabs
 
@@ -24,4 +24,14 @@ test "picking a pair takes the phones there, and draws the route to it" {
   expect tab.texts(css(".taken + .tap")) == ["Unlock", "Pay someone", "Choose payee"]
   tab.click("Home and Recipients: differ")
   expect tab.texts(css(".decision h2")) == ["“Cancel” leads to different screens"]
+}
+
+test "a pair is only drawn as intended once all of its differences are" {
+  tab = open_tab("/")
+  open_finding(tab, "Resend code")
+  record_exception(tab, "Agreed")
+  expect tab.is_visible("Text code and One-time code: differ")
+  open_finding(tab, "Send again")
+  record_exception(tab, "Agreed")
+  expect tab.is_visible("Text code and One-time code: differ as intended")
 }
