@@ -8,8 +8,8 @@ import ./twins { Side, Twins }
 // Either one app is correct and the other has to change, or the difference is intended.
 pub type Ruling = correct(Side) | exception(reason: Name)
 
-// A ruling is about one exact difference. If an edit changes that difference in any way, the ruling
-// no longer applies to it.
+// A ruling is about one exact difference. It is kept if an edit removes that difference, but only
+// applies while the comparison finds it.
 pub data Project { twins: Twins, rulings: Map<Difference, Ruling> = Map() }
 
 pub Project is Json
