@@ -1,3 +1,4 @@
+import ./cases { following, links }
 import ./example { example_twins }
 import ./outline { outline, screen }
 import ./random_apps { Sample }
@@ -84,4 +85,15 @@ test "swapping an identity check for a mere confirmation is flagged" {
   comparison = Comparison(twins)
   change = change_for(comparison, comparison.findings[0], :left)
   expect change.edits == ["Make “Face check” a confirmation."] and change.drops_safeguard
+}
+
+test "an app that lacks a step of a payment can still pay afterwards" {
+  android = with_all_shipped(following(cases.missing_purpose(), :left)).twins.right
+  expect links(android, "Review") == ["Send: Sent"] and links(android, "Sent") == ["Done: Home"]
+  expect not links(android, "Amount").has("Next: Amount")
+}
+
+test "a Back that goes to the wrong list doesn't cost that list its own link" {
+  android = with_all_shipped(following(cases.wrong_list(), :left)).twins.right
+  expect links(android, "Cards") == ["Open: Card", "Back: Home"]
 }

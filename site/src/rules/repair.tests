@@ -1,12 +1,7 @@
+import ./cases { links }
 import ./example { example_twins }
 import ./outline { notice, outline, screen }
 import ./random_apps { Sample }
-
-// Each of a screen's actions, and the title of where it leads.
-fn links(flow: Flow, title: Str) -> List<Text> {
-  found = flow.screens.values().first_where(it => it.title == title) else return ["no such screen"]
-  found.actions.map((name, to) => "{name}: {flow.screens[to].title}")
-}
 
 fn repair_first(twins: Twins, correct: Side) -> Flow {
   comparison = Comparison(twins)

@@ -1,0 +1,58 @@
+// Pairs of small apps that several tests share. iPhone is on the left.
+import ./comparison { Comparison }
+import ./flow { Flow }
+import ./outline { Entry, outline, screen }
+import ./project { Project, Ruling }
+import ./twins { Side, Twins }
+
+pub fn apps(iphone: [Entry], android: [Entry]) -> Twins {
+  Twins { left: outline("iPhone", iphone), right: outline("Android", android) }
+}
+
+// One app is picked as correct at every difference.
+pub fn following(twins: Twins, correct: Side) -> Project {
+  rulings = Map.of(Comparison(twins).findings, it => (it.difference, Ruling.correct(correct)))
+  Project { twins, rulings }
+}
+
+// Each of a screen's actions, and the title of where it leads.
+pub fn links(flow: Flow, title: Str) -> List<Text> {
+  found = flow.screens.values().first_where(it => it.title == title) else return ["no such screen"]
+  found.actions.map((name, to) => "{name}: {flow.screens[to].title}")
+}
+
+pub fn ending() -> List<Entry> {
+  [
+    screen("Review", [("Send", "Sent")], kind: :confirmation),
+    screen("Sent", [("Done", "Home")], kind: :success),
+  ]
+}
+
+pub fn short_payment() -> List<Entry> {
+  [screen("Home", [("Pay", "Amount")]), screen("Amount", [("Next", "Review"), ("Back", "Home")])]
+    + ending()
+}
+
+// Android lacks a step that looks just like the one after it.
+pub fn missing_purpose() -> Twins {
+  steps: List<Entry> = [
+    screen("Home", [("Pay", "Purpose")]),
+    screen("Purpose", [("Next", "Amount"), ("Back", "Home")]),
+    screen("Amount", [("Next", "Review"), ("Back", "Purpose")]),
+  ]
+
+  apps(steps + ending(), short_payment())
+}
+
+fn cards_and_loans(back_from_loan: Literal) -> List<Entry> {
+  [
+    screen("Home", [("Cards", "Cards"), ("Loans", "Loans")]),
+    screen("Cards", [("Open", "Card"), ("Back", "Home")]),
+    screen("Loans", [("Open", "Loan"), ("Back", "Home")]),
+    screen("Card", [("Freeze", "Card"), ("Back", "Cards")]),
+    screen("Loan", [("Repay", "Loan"), ("Back", back_from_loan)]),
+  ]
+}
+
+// In Android, one "Back" goes to a list that looks just like the right one.
+pub fn wrong_list() -> Twins { apps(cards_and_loans("Loans"), cards_and_loans("Cards")) }
