@@ -2,6 +2,8 @@ import ./cases { following, links }
 import ./example { example_twins }
 import ./outline { outline, screen }
 import ./random_apps { Sample }
+import ./random_banks { Draw, slipped_bank }
+import ./skipping { arrive }
 import ./twins { Twins }
 
 fn example_change(number: Int, team: Side) -> Change {
@@ -96,4 +98,46 @@ test "an app that lacks a step of a payment can still pay afterwards" {
 test "a Back that goes to the wrong list doesn't cost that list its own link" {
   android = with_all_shipped(following(cases.wrong_list(), :left)).twins.right
   expect links(android, "Cards") == ["Open: Card", "Back: Home"]
+}
+
+// Every link that a customer follows on this tap, or on opening the app, through any notices.
+fn links_followed(flow: Flow, from: ScreenId?, action: Str) -> List<(ScreenId?, Text, ScreenId)> {
+  first = if from is some(id) {
+    flow.screens[id].actions.get(action) else return []
+  } else {
+    flow.start
+  }
+
+  var followed: List<(ScreenId?, Text, ScreenId)> = [(from, action, first)]
+  for id in arrive(flow, first).skipped {
+    followed.push((id, flow.screens[id].actions.key_at(0), flow.screens[id].actions.value_at(0)))
+  }
+
+  followed
+}
+
+fn expect_changed_taps_to_work(project: Project) {
+  for difference, ruling in project.rulings {
+    :correct(side) = ruling else continue
+    var shipped = project
+    ship(edit shipped, difference)
+    team = side.other()
+    (before, after) = (project.twins.flow(team), shipped.twins.flow(team))
+    for finding in Comparison(copy shipped.twins).findings {
+      :parting(by, _, _) = finding.difference.gap else continue
+      (from, action) = (by.map(it => it.from.on(team)), by.map(it => Text(it.tap.on(team))) else "")
+      for (id, name, to) in links_followed(after, from, action) {
+        was = if id is some(on) { before.screens.get(on)?.actions.get(name) } else { before.start }
+        expect was == to
+      }
+    }
+  }
+}
+
+test "the apps never part ways on a tap that was just added or redirected" (draw: Draw) {
+  expect_changed_taps_to_work(draw.project())
+}
+
+test "nor do they in any of 300 copies of a bank" {
+  for seed in 0..300 { expect_changed_taps_to_work(slipped_bank(seed).project()) }
 }
