@@ -1,9 +1,7 @@
-import json
-import test_tabs { BrowserTab, css, open_tab }
-import ./reading { phones }
+import test_tabs { css, open_tab }
+import ./reading { open_with, phones }
 import ./rules/flow { Flow }
 import ./rules/outline { outline, screen }
-import ./rules/project { Project }
 import ./rules/twins { Twins }
 
 with test_tabs
@@ -21,13 +19,6 @@ test "an action that only one app has is marked on its phone" {
   tab.click(css(".finding", showing: "Share receipt"))
   expect tab.texts(css(".phone h3")) == ["Payment sent", "On its way"]
   expect tab.attribute(css(".action.unmatched"), "aria-label") == "Share receipt on Android"
-}
-
-fn open_with(twins: Twins) -> BrowserTab {
-  tab = open_tab("/")
-  tab.store(:local, "project", json.encode(Project { twins }))
-  tab.reload()
-  tab
 }
 
 // Each screen's "Next" leads to the one after it, and the last leads back to the first.

@@ -1,5 +1,15 @@
 // What page tests read from the page, and steps that several of them take.
-import test_tabs { BrowserTab, css }
+import json
+import test_tabs { BrowserTab, css, open_tab }
+import ./rules/project { Project }
+import ./rules/twins { Twins }
+
+pub fn open_with(twins: Twins) -> BrowserTab {
+  tab = open_tab("/")
+  tab.store(:local, "project", json.encode(Project { twins }))
+  tab.reload()
+  tab
+}
 
 // The titles on the two phones, and what the sign between them says.
 pub fn phones(tab: BrowserTab) -> Text {

@@ -1,12 +1,18 @@
 // Each team's change list, and what the apps will be like once it's carried out.
 import ./comparison { Comparison, Difference, Finding }
 import ./flow { Flow, Screen, ScreenId }
+import ./mending { mended }
 import ./project { Project, Ruling }
-import ./repair { repaired }
 import ./twins { Side }
 
+// Whether a change has edits, and what's said in their place if it hasn't.
+pub table Status | note: Str? {
+  worked_out     | none
+  unknown        | "The page can't work out this change."
+}
+
 // What one team has to do about one difference. It doesn't rely on any other change.
-pub data Change { finding: Finding, edits: List<Text>, drops_safeguard: Bool }
+pub data Change { finding: Finding, status: Status, edits: List<Text>, drops_safeguard: Bool }
 
 // Returns the findings at which the other app was picked as correct.
 pub fn due(comparison: Comparison, rulings: Map<Difference, Ruling>, team: Side) -> List<Finding> {
@@ -22,23 +28,29 @@ pub fn due(comparison: Comparison, rulings: Map<Difference, Ruling>, team: Side)
 
 pub fn change_for(comparison: Comparison, finding: Finding, team: Side) -> Change {
   before = comparison.walk.twins.flow(team)
-  after = repaired(comparison, finding.difference, team.other())
+  compared = mended(comparison, finding.difference, team) else {
+    drops_safeguard = replaces_safeguard(finding.difference, team)
+    return Change { finding, status: :unknown, edits: [], drops_safeguard }
+  }
+
+  after = compared.walk.twins.flow(team)
   Change {
     finding,
+    status: :worked_out,
     edits: edits_between(before, after),
     drops_safeguard: replaces_safeguard(finding.difference, team)
       or opens_a_way_round(before, after),
   }
 }
 
-// Makes the change that was ruled for this difference, if it's still due.
+// Makes the change that was ruled for this difference, if it's still due and can be worked out.
 pub fn ship(edit project: Project, difference: Difference) {
   some(:correct(side)) = project.rulings.get(difference) else return
   comparison = Comparison(project.twins)
   if not comparison.findings.any(it => it.difference == difference) { return }
 
-  edit flow = project.twins.flow(side.other())
-  flow = repaired(comparison, difference, side)
+  after = mended(comparison, difference, side.other()) else return
+  project.twins = after.walk.twins
   project.rulings.retain((other, _) => other != difference)
 }
 
@@ -46,9 +58,11 @@ pub fn ship(edit project: Project, difference: Difference) {
 pub fn with_all_shipped(take project: Project) -> Project {
   var future = project
   loop {
-    next = Comparison(copy future.twins).findings
-        .first_where(finding => { future.rulings.get(finding.difference) is some(:correct(_)) })
-      else return future
+    comparison = Comparison(copy future.twins)
+    next = comparison.findings.first_where(finding => {
+      future.rulings.get(finding.difference) is some(:correct(side))
+        and mended(comparison, finding.difference, side.other()) is not none
+    }) else return future
 
     ship(edit future, next.difference)
   }

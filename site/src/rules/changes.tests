@@ -74,10 +74,11 @@ test "shipping a change twice does nothing more" {
   expect project == once and project.rulings.is_empty() and project.twins != example_twins()
 }
 
-test "no change is empty" (sample: Sample, team: Side) {
+test "a change has edits unless it says that it can't be worked out" (sample: Sample, team: Side) {
   comparison = Comparison(sample.twins())
   for finding in comparison.findings {
-    expect not change_for(comparison, finding, team).edits.is_empty()
+    change = change_for(comparison, finding, team)
+    expect change.edits.is_empty() == (change.status == :unknown)
   }
 }
 

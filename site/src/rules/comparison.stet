@@ -174,3 +174,22 @@ pub proof fn equivalent_apps_share_safeguards(comparison: Comparison, route: [Ta
 
   first_is_shortest(comparison, route)
 }
+
+// If the apps part ways on this route's last tap, then a finding names that tap.
+pub spec fn has_parting_of(comparison: Comparison, route: [Tap]) -> Bool {
+  twins = comparison.walk.twins
+  pair = twins.replay(route) else return true
+  not keeps_in_step(twins, route) or twins.are_in_step(pair) or any finding in comparison.findings {
+    finding.difference.gap is :parting(by, _, _) and by == last_step(twins, route)
+  }
+}
+
+pub proof fn lists_each_parting(comparison: Comparison, route: [Tap]) {
+  claim has_parting_of(comparison, route)
+
+  twins = comparison.walk.twins
+  pair = twins.replay(route) else return
+  if keeps_in_step(twins, route) and not twins.are_in_step(pair) {
+    none_is_missed(comparison, route, parting(twins, last_step(twins, route), pair))
+  }
+}

@@ -29,7 +29,7 @@ pub fn markdown(comparison: Comparison, rulings: Map<Difference, Ruling>, team: 
     blocks.push("## {i + 1}. {wording.headline(twins, finding.difference)}")
     blocks.push(wording.explanation(twins, finding.difference))
     blocks.push("To see it: {how_to_see(twins, finding, team)}")
-    blocks.push(change.edits.map(sentence => "- [ ] {sentence}").join("\n"))
+    blocks.push(change.status.note else change.edits.map(it => "- [ ] {it}").join("\n"))
     if change.drops_safeguard { blocks.push("**This weakens a safeguard.**") }
   }
 

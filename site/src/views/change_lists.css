@@ -10,3 +10,4 @@ li { margin: 0 }
 li::marker { color: var(--app) }
 .steps { justify-self: start; padding: 0.25rem 0.6rem; border-radius: 0.5rem; background: var(--app-soft); color: var(--app); font-size: 0.82rem }
 .reason { color: var(--muted-foreground); white-space: pre-wrap }
+.note { font-weight: 600 }

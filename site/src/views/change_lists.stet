@@ -97,14 +97,24 @@ view ChangeCard(finding: Finding, team: Side) {
   <article>
     <Heading finding={finding}/>
     <p class="steps">{report.how_to_see(state.twins, finding, team)}</p>
-    <ul>
-      for i, sentence in @change.edits key i { <li>{sentence}</li> }
-    </ul>
+    if @change.status.note is some(note) {
+      <p>{wording.explanation(state.twins, finding.difference)}</p>
+      <p class="note">{note}</p>
+    } else {
+      <ul>
+        for i, sentence in @change.edits key i { <li>{sentence}</li> }
+      </ul>
+    }
     <div class="row">
       // The next card's button slides under the pointer, so a double click mustn't count twice.
-      <button class="small" on.click={if event.click_count < 2 { ship(finding.difference, team) }}>
-        <Icon name={icons.check}/>"Mark as shipped"
-      </button>
+      if @change.status == :worked_out {
+        <button
+          class="small"
+          on.click={if event.click_count < 2 { ship(finding.difference, team) }}
+        >
+          <Icon name={icons.check}/>"Mark as shipped"
+        </button>
+      }
       if @change.drops_safeguard { <span class="badge warning">"Weakens a safeguard"</span> }
     </div>
   </article>

@@ -1,5 +1,6 @@
 import test_tabs { css, in_row, open_tab }
-import ../reading { open_finding, phones, record_exception }
+import ../reading { open_finding, open_with, phones, record_exception, tally }
+import ../rules/cases
 
 with test_tabs
 
@@ -86,4 +87,36 @@ test "shipping every change uncovers one more difference, and then the flows are
   expect tab.texts(css(".checked"))
     == ["Every reachable pair of screens was checked, 12 pairs in all, and none differs."]
   expect tab.texts(css(".left-out li")) == ["Scam tips Skipped", "What's new Skipped"]
+}
+
+test "a change that can't be worked out says so, has no edits and can't be shipped" {
+  tab = open_with(cases.wrong_list())
+  tab.click("iPhone is correct")
+  expect tab.texts(css(".choice .note")) == ["The page can't work out this change."]
+  expect tally(tab) == "0 1 0"
+  tab.click("Change lists")
+  expect tab.texts(css("article p")) == [
+    "Open the app → Loans → Open → Back → Open",
+    "iPhone shows “Loan” and Android shows “Card”, which offer different actions.",
+    "The page can't work out this change.",
+  ]
+
+  expect tab.count(css("article li")) == 0 and not tab.is_visible("Mark as shipped")
+  expect tab.is_visible("Once the changes below are shipped, 1 difference will remain.")
+  tab.click("Copy the Android list")
+  expected = """
+    # Changes for the Android team
+
+    ## 1. “Open” leads to different screens
+
+    iPhone shows “Loan” and Android shows “Card”, which offer different actions.
+
+    To see it: Open the app → Loans → Open → Back → Open
+
+    The page can't work out this change.
+
+    """
+  expect tab.copied() == expected
+  tab.click("Download the Android list")
+  expect tab.downloads()[0].text() == expected
 }

@@ -93,9 +93,13 @@ view Choice(finding: Finding, side: Side, is_picked: Bool, on.pick) {
     }
     if is_picked {
       <p class="muted">"For the {@team} team:"</p>
-      <ul class="edits">
-        for i, sentence in @change.edits key i { <li>{sentence}</li> }
-      </ul>
+      if @change.status.note is some(note) {
+        <p class="note">{note}</p>
+      } else {
+        <ul class="edits">
+          for i, sentence in @change.edits key i { <li>{sentence}</li> }
+        </ul>
+      }
     }
   </div>
 }

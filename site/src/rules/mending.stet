@@ -1,0 +1,61 @@
+// Tries a proposed repair, and only lets it through if the taps that it touches then work.
+import ./comparison { Comparison, Difference, has_parting_of, last_step, lists_each_parting }
+import ./flow { Flow, ScreenId }
+import ./repair { repaired }
+import ./skipping { arrive }
+import ./twins { Side, Tap, Twins }
+import ./walk { Step, keeps_in_step }
+
+// Returns how the apps compare once the team has made its change, or none if the page can't work
+// one out.
+pub fn mended(comparison: Comparison, difference: Difference, team: Side) -> Comparison? {
+  claim if result is some(after) {
+    changed_taps_work(comparison.walk.twins.flow(team), after.walk.twins, team)
+  }
+
+  var twins = copy comparison.walk.twins
+  edit flow = twins.flow(team)
+  flow = repaired(comparison, difference, team.other())
+  after = Comparison(twins)
+  if parts_on_a_changed_tap(comparison.walk.twins.flow(team), after, team) { return none }
+  after
+}
+
+// By whatever route a tap that was added or redirected is reached, the apps are in step after it.
+pub spec fn changed_taps_work(before: Flow, twins: Twins, team: Side) -> Bool {
+  every route: List<Tap> {
+    if keeps_in_step(twins, route)
+        and twins.replay(route) is some(pair)
+        and is_changed(before, twins.flow(team), last_step(twins, route), team) {
+      twins.are_in_step(pair)
+    }
+  }
+}
+
+pub fn parts_on_a_changed_tap(before: Flow, after: Comparison, team: Side) -> Bool {
+  claim result or changed_taps_work(before, after.walk.twins, team)
+
+  prove every route: List<Tap> { has_parting_of(after, route) } by {
+    lists_each_parting(after, route)
+  }
+
+  after.findings.any(finding => {
+    finding.difference.gap is :parting(by, _, _)
+      and is_changed(before, after.walk.twins.flow(team), by, team)
+  })
+}
+
+// Whether a tap, or else the opening of the app, has a new link of its own or in a notice that it
+// passes.
+fn is_changed(before: Flow, after: Flow, by: Step?, team: Side) -> Bool {
+  first = first_screen(after, by, team) else return false
+  first != first_screen(before, by, team) or arrive(after, first).skipped.any(notice => {
+    before.screens.get(notice)?.actions.get(after.screens[notice].actions.key_at(0))
+      != after.screens[notice].actions.value_at(0)
+  })
+}
+
+fn first_screen(flow: Flow, by: Step?, team: Side) -> ScreenId? {
+  step = by else return flow.start
+  (try flow.screens.get(step.from.on(team))).actions.get(step.tap.on(team))
+}
