@@ -56,3 +56,25 @@ fn cards_and_loans(back_from_loan: Literal) -> List<Entry> {
 
 // In Android, one "Back" goes to a list that looks just like the right one.
 pub fn wrong_list() -> Twins { apps(cards_and_loans("Loans"), cards_and_loans("Cards")) }
+
+// Android has the two links on its home screen the wrong way round.
+pub fn swapped_links() -> Twins {
+  others: List<Entry> = [screen("Card", [("Freeze", "Home")]), screen("Help", [("Call", "Home")])]
+  apps(
+    [screen("Home", [("Cards", "Card"), ("Help", "Help")])] + others,
+    [screen("Home", [("Cards", "Help"), ("Help", "Card")])] + others,
+  )
+}
+
+// Android lacks an identity check that two taps lead to.
+pub fn missing_passcode() -> Twins {
+  pin = screen("PIN", [("Hide", "Home")])
+  apps(
+    [
+      screen("Home", [("Show PIN", "Passcode"), ("Quick PIN", "Passcode")]),
+      screen("Passcode", [("Verify", "PIN")], kind: :identity),
+      pin,
+    ],
+    [screen("Home", [("Show PIN", "PIN"), ("Quick PIN", "PIN")]), pin],
+  )
+}
