@@ -1,4 +1,5 @@
 // Pairs of small apps that several tests share. iPhone is on the left.
+import ./changes { change_list, forecast }
 import ./comparison { Comparison }
 import ./flow { Flow }
 import ./outline { Entry, outline, screen }
@@ -13,6 +14,13 @@ pub fn apps(iphone: [Entry], android: [Entry]) -> Twins {
 pub fn following(twins: Twins, correct: Side) -> Project {
   rulings = Map.of(Comparison(twins).findings, it => (it.difference, Ruling.correct(correct)))
   Project { twins, rulings }
+}
+
+// The project with the apps that the page forecasts.
+pub fn with_all_shipped(project: Project) -> Project {
+  comparison = Comparison(copy project.twins)
+  lists = Side.all.map(team => change_list(comparison, project.rulings, team))
+  Project { ..project, twins: forecast(project.twins, lists) }
 }
 
 // Each of a screen's actions, and the title of where it leads.

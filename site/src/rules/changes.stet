@@ -1,18 +1,29 @@
 // Each team's change list, and what the apps will be like once it's carried out.
 import ./comparison { Comparison, Difference, Finding }
 import ./flow { Flow, Screen, ScreenId }
-import ./mending { mended }
+import ./mending { mended, parts_on_a_changed_tap }
+import ./playback
 import ./project { Project, Ruling }
-import ./twins { Side }
+import ./twins { Side, Twins }
 
 // Whether a change has edits, and what's said in their place if it hasn't.
 pub table Status | note: Str? {
   worked_out     | none
+  covered        | "The other changes in this list take care of this."
   unknown        | "The page can't work out this change."
 }
 
-// What one team has to do about one difference. It doesn't rely on any other change.
-pub data Change { finding: Finding, status: Status, edits: List<Text>, drops_safeguard: Bool }
+// What one team has to do about one difference, once it has made the changes above this one.
+pub data Change {
+  finding: Finding,
+  status: Status = :unknown,
+  edits: List<Text> = [],
+  can_ship: Bool = false,
+  drops_safeguard: Bool,
+}
+
+// `outcome` is the team's app, once the list is carried out.
+pub data ChangeList { team: Side, changes: List<Change>, outcome: Flow }
 
 // Returns the findings at which the other app was picked as correct.
 pub fn due(comparison: Comparison, rulings: Map<Difference, Ruling>, team: Side) -> List<Finding> {
@@ -26,46 +37,139 @@ pub fn due(comparison: Comparison, rulings: Map<Difference, Ruling>, team: Side)
   comparison.findings.filter(it => rulings.get(it.difference) == Ruling.correct(team.other()))
 }
 
-pub fn change_for(comparison: Comparison, finding: Finding, team: Side) -> Change {
-  before = comparison.walk.twins.flow(team)
-  compared = mended(comparison, finding.difference, team) else {
-    drops_safeguard = replaces_safeguard(finding.difference, team)
-    return Change { finding, status: :unknown, edits: [], drops_safeguard }
+// Each item is worked out on the screens that the ones above it leave, by the same steps as `ship`.
+// Since items can be shipped in any order, it's also tried as if it came first.
+pub fn change_list(
+  comparison: Comparison,
+  rulings: Map<Difference, Ruling>,
+  team: Side,
+) -> ChangeList {
+  original = comparison.walk.twins.flow(team)
+  findings = due(comparison, rulings, team)
+  if_first = findings.map(it => {
+    shipped(comparison, rulings, it.difference, team).map(after => after.walk.twins.flow(team))
+  })
+
+  var now = copy comparison, unshipped = copy rulings, changes = List<Change>()
+  for i, finding in findings {
+    difference = finding.difference
+    early = if_first[i] else {
+      changes.push(Change { finding, drops_safeguard: replaces_safeguard(difference, team) })
+      continue
+    }
+
+    changes.push(Change {
+      finding,
+      can_ship: true,
+      drops_safeguard: weakens(original, early, difference, team),
+    })
+
+    next = shipped(now, unshipped, difference, team) else continue
+    (before, after) = (now.walk.twins.flow(team), next.walk.twins.flow(team))
+    needed = screens_needed(before, after).filter(id => original.screens.has(id))
+    could_lose_a_screen = any j, flow in if_first {
+      j != i and flow is some(other) and not needed.all(id => other.screens.has(id))
+    }
+
+    if could_lose_a_screen or undoes_any(changes, original, next, team) { continue }
+    changes[i].status = :worked_out
+    changes[i].edits = edits_between(before, after)
+    if weakens(before, after, difference, team) { changes[i].drops_safeguard = true }
+    now = next
+    unshipped.swap_remove(difference)
   }
 
-  after = compared.walk.twins.flow(team)
-  Change {
-    finding,
-    status: :worked_out,
-    edits: edits_between(before, after),
-    drops_safeguard: replaces_safeguard(finding.difference, team)
-      or opens_a_way_round(before, after),
+  for edit change in changes {
+    if change.status == :worked_out { continue }
+    if is_gone(change.finding, now) { change.status = :covered } else { change.can_ship = false }
   }
+
+  ChangeList { team, changes, outcome: now.walk.twins.flow(team) }
+}
+
+// Returns the item that the team's list has, or would have, with the other app picked as correct.
+pub fn change_for(
+  comparison: Comparison,
+  rulings: Map<Difference, Ruling>,
+  finding: Finding,
+  team: Side,
+) -> Change {
+  var picked = copy rulings
+  picked[finding.difference] = :correct(team.other())
+  change_list(comparison, picked, team).changes.first_where(it => it.finding == finding)
+    else panic("a finding that's ruled on is due")
+}
+
+// Returns the apps as they'll be once each team has carried out its list as it's written.
+pub fn forecast(take twins: Twins, lists: [ChangeList]) -> Twins {
+  var future = twins
+  for list in lists {
+    edit flow = future.flow(list.team)
+    flow = list.outcome
+  }
+
+  future
 }
 
 // Makes the change that was ruled for this difference, if it's still due and can be worked out.
 pub fn ship(edit project: Project, difference: Difference) {
   some(:correct(side)) = project.rulings.get(difference) else return
-  comparison = Comparison(project.twins)
-  if not comparison.findings.any(it => it.difference == difference) { return }
-
-  after = mended(comparison, difference, side.other()) else return
+  after =
+    shipped(Comparison(copy project.twins), project.rulings, difference, side.other()) else return
   project.twins = after.walk.twins
   project.rulings.retain((other, _) => other != difference)
 }
 
-// Each change uses up its ruling, so this ends.
-pub fn with_all_shipped(take project: Project) -> Project {
-  var future = project
-  loop {
-    comparison = Comparison(copy future.twins)
-    next = comparison.findings.first_where(finding => {
-      future.rulings.get(finding.difference) is some(:correct(side))
-        and mended(comparison, finding.difference, side.other()) is not none
-    }) else return future
+fn shipped(
+  comparison: Comparison,
+  rulings: Map<Difference, Ruling>,
+  difference: Difference,
+  team: Side,
+) -> Comparison? {
+  all = due(comparison, rulings, team).map(it => it.difference)
+  if not all.has(difference) { return none }
+  mended(comparison, difference, team, all.filter(other => other != difference))
+}
 
-    ship(edit future, next.difference)
+// Returns the screens that a change edits, or makes a new link to.
+fn screens_needed(before: Flow, after: Flow) -> List<ScreenId> {
+  var needed: List<ScreenId> = if after.start == before.start { [] } else { [after.start] }
+  for id, screen in after.screens {
+    was: read Screen? = before.screens.get(id)
+    if was == screen { continue }
+    needed.push(id)
+    for action, to in screen.actions {
+      if was?.actions.get(action) != to { needed.push(to) }
+    }
   }
+
+  needed
+}
+
+// An earlier change is undone if one of its edits no longer stands, if it no longer works, or if a
+// screen that it removed is added again.
+fn undoes_any(earlier: [Change], original: Flow, next: Comparison, team: Side) -> Bool {
+  after = next.walk.twins.flow(team)
+  standing = Set.of(edits_between(original, after))
+  removed =
+    original.screens.filter((id, _) => not after.screens.has(id)).values().map(it => it.title)
+  after.screens.any((id, screen) => not original.screens.has(id) and removed.has(screen.title))
+    or parts_on_a_changed_tap(original, next, team)
+    or earlier.any(change => {
+      change.status == :worked_out
+        and not (change.edits.all(it => standing.has(it)) and is_gone(change.finding, next))
+    })
+}
+
+// A difference isn't gone if its route still parts the apps, though in some other way.
+fn is_gone(finding: Finding, later: Comparison) -> Bool {
+  if later.findings.any(it => it.difference == finding.difference) { return false }
+  last = playback.frames(later.walk.twins, finding.route)?.last() else return true
+  later.walk.twins.are_in_step(last.pair())
+}
+
+fn weakens(before: Flow, after: Flow, difference: Difference, team: Side) -> Bool {
+  replaces_safeguard(difference, team) or opens_a_way_round(before, after)
 }
 
 // The sentences come from comparing the two flows, so they can't say one thing while `ship` does

@@ -1,4 +1,4 @@
-import ./cases { following, links }
+import ./cases { following, links, with_all_shipped }
 import ./example { example_twins }
 import ./outline { outline, screen }
 import ./random_apps { Sample }
@@ -8,7 +8,7 @@ import ./twins { Twins }
 
 fn example_change(number: Int, team: Side) -> Change {
   comparison = Comparison(example_twins())
-  change_for(comparison, comparison.findings[number], team)
+  change_for(comparison, Map(), comparison.findings[number], team)
 }
 
 test "a change says what to add, redirect and remove" {
@@ -46,8 +46,8 @@ test "copying a shortcut round a confirmation is flagged" {
   var right = left
   right.link(0, "Quick pay", 2)
   comparison = Comparison(Twins { left, right })
-  expect change_for(comparison, comparison.findings[0], :left).drops_safeguard
-  expect not change_for(comparison, comparison.findings[0], :right).drops_safeguard
+  expect change_for(comparison, Map(), comparison.findings[0], :left).drops_safeguard
+  expect not change_for(comparison, Map(), comparison.findings[0], :right).drops_safeguard
 }
 
 test "following one app throughout makes the example equivalent, in two rounds" (correct: Side) {
@@ -77,7 +77,7 @@ test "shipping a change twice does nothing more" {
 test "a change has edits unless it says that it can't be worked out" (sample: Sample, team: Side) {
   comparison = Comparison(sample.twins())
   for finding in comparison.findings {
-    change = change_for(comparison, finding, team)
+    change = change_for(comparison, Map(), finding, team)
     expect change.edits.is_empty() == (change.status == :unknown)
   }
 }
@@ -86,7 +86,7 @@ test "swapping an identity check for a mere confirmation is flagged" {
   var twins = example_twins()
   twins.right.set_kind(0, :confirmation)
   comparison = Comparison(twins)
-  change = change_for(comparison, comparison.findings[0], :left)
+  change = change_for(comparison, Map(), comparison.findings[0], :left)
   expect change.edits == ["Make “Face check” a confirmation."] and change.drops_safeguard
 }
 

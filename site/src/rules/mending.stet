@@ -8,14 +8,19 @@ import ./walk { Step, keeps_in_step }
 
 // Returns how the apps compare once the team has made its change, or none if the page can't work
 // one out.
-pub fn mended(comparison: Comparison, difference: Difference, team: Side) -> Comparison? {
+pub fn mended(
+  comparison: Comparison,
+  difference: Difference,
+  team: Side,
+  others: [Difference],
+) -> Comparison? {
   claim if result is some(after) {
     changed_taps_work(comparison.walk.twins.flow(team), after.walk.twins, team)
   }
 
   var twins = copy comparison.walk.twins
   edit flow = twins.flow(team)
-  flow = repaired(comparison, difference, team.other())
+  flow = repaired(comparison, difference, team.other(), others: others)
   after = Comparison(twins)
   if parts_on_a_changed_tap(comparison.walk.twins.flow(team), after, team) { return none }
   after

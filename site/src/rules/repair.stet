@@ -10,7 +10,8 @@ import ./walk { Step }
 
 // `model` is the correct app, and `flow` is the other one as it's being changed. `counterparts` has
 // the screen of `flow` that stands for each of the model's, and `spare` are those that stand for
-// none yet but might.
+// none yet but might. `unreached` are those that nothing leads to, such as one that an earlier
+// change left for a later one.
 type Repair {
   twins: Twins,
   correct: Side,
@@ -18,12 +19,26 @@ type Repair {
   flow: Flow,
   counterparts: Map<ScreenId, ScreenId>,
   spare: List<ScreenId> = [],
+  unreached: List<ScreenId>,
+  used: Set<ScreenId> = Set(),
 }
 
-// Returns the new flow of the app that isn't correct.
-pub fn repaired(comparison: Comparison, difference: Difference, correct: Side) -> Flow {
+// Returns the new flow of the app that isn't correct. A screen that's no longer reached is removed,
+// unless it's needed for one of the `others` that the team has to mend.
+pub fn repaired(
+  comparison: Comparison,
+  difference: Difference,
+  correct: Side,
+  others: [Difference] = [],
+) -> Flow {
   var repair = Repair(comparison, correct)
-  repair.close(difference) catch _ { panic("a repair only names screens that exist") }
+  {
+    repair.close(difference)
+    repair.remove_cut_off(others)
+  } catch _ {
+    panic("a repair only names screens that exist")
+  }
+
   repair.flow
 }
 
@@ -42,33 +57,80 @@ fn Repair.new(comparison: Comparison, correct: Side) -> Repair {
     model: twins.flow(correct),
     flow: twins.flow(correct.other()),
     counterparts,
+    unreached: unreached_in(twins.flow(correct.other())),
   }
+}
+
+fn unreached_in(flow: Flow) -> List<ScreenId> {
+  reachable = flow.reachable()
+  flow.screens.keys().filter(id => not reachable.has(id))
 }
 
 fn Repair.close(edit self, difference: Difference) {
   (wanted, shown) = (difference.pair.on(@correct), difference.pair.on(@correct.other()))
-  was_reachable = @flow.reachable()
   match difference.gap {
     :extra(side, action) if side == @correct => @copy_action(wanted, shown, action)
     :extra(_, action) => @flow.remove_action(shown, action)
-    :parting(by, _, _) => @rejoin(by, wanted, shown)
-  }
-
-  is_reachable = @flow.reachable()
-  for id in was_reachable {
-    if not is_reachable.has(id) { @flow.remove_screen(id) }
+    :parting(by, _, _) => if @rejoin(wanted, shown) is some(id) { @redirect(by, id) }
   }
 }
 
-// The right screen may be one that the app already has, a new one, or the one it shows, reworked.
-fn Repair.rejoin(edit self, by: Step?, wanted: ScreenId, shown: ScreenId) {
-  taken = Set.of(@counterparts.values())
-  for id in @flow.reachable_from(shown) {
-    if not taken.has(id) and arrive(@flow, id).screen == id { @spare.push(id) }
+fn Repair.remove_cut_off(edit self, others: [Difference]) {
+  cut_off = unreached_in(@flow).filter(id => not @unreached.has(id))
+  if cut_off.is_empty() { return }
+
+  var kept = Set<ScreenId>()
+  for id in @needed_for(others) {
+    if not kept.has(id) { kept.add_all(@flow.reachable_from(id)) }
   }
 
-  if @is_rough_copy(wanted, shown) { return @rework(wanted, shown) }
-  @redirect(by, @counterpart(wanted))
+  for id in cut_off {
+    if not kept.has(id) { @flow.remove_screen(id) }
+  }
+}
+
+// Returns the unreached screens that these repairs would edit or lead to, by trying them on a copy.
+fn Repair.needed_for(self, others: [Difference]) -> List<ScreenId> {
+  var trial = Repair { ..self, unreached: unreached_in(@flow), used: Set() }
+  for other in others {
+    (wanted, shown) = (other.pair.on(@correct), other.pair.on(@correct.other()))
+    trial.spare = []
+    match other.gap {
+      :extra(_, _) => {
+        trial.used.add(shown)
+        trial.close(other)
+      }
+      :parting(by, _, _) => {
+        if by is some(step) { trial.used.add(step.from.on(@correct.other())) }
+        _ = trial.rejoin(wanted, shown)
+      }
+    }
+  }
+
+  trial.unreached.filter(id => trial.used.has(id))
+}
+
+// The right screen may be one that the app already has, a new one, or the one it shows, reworked.
+// Returns where the tap has to lead instead, unless it can stay as it is.
+fn Repair.rejoin(edit self, wanted: ScreenId, shown: ScreenId) -> ScreenId? {
+  taken = Set.of(@counterparts.values())
+  before = @twins.flow(@correct.other())
+
+  // A screen that nothing leads to may be an old draft, so its actions have to bear the guess out.
+  strays = @unreached.filter(id => @leads_alike(wanted, id))
+  @spare = (before.reachable_from(shown).into_list() + strays).filter(id => {
+    not taken.has(id) and arrive(before, id).screen == id
+  })
+
+  if not @is_rough_copy(wanted, shown) { return @counterpart(wanted) }
+  @rework(wanted, shown)
+  none
+}
+
+// Whether each tap that the two screens share keeps the apps in step.
+fn Repair.leads_alike(self, wanted: ScreenId, id: ScreenId) -> Bool {
+  pair = @pair(wanted, id)
+  @twins.taps(pair).all(tap => @twins.after(pair, tap) is some(next) and @twins.are_in_step(next))
 }
 
 // Whether `shown` looks meant to be `wanted`, and not one of the screens that come after it.
@@ -126,6 +188,11 @@ fn Repair.counterpart(edit self, wanted: ScreenId) -> ScreenId {
     return id
   }
 
+  if @namesakes(wanted).first_where(id => @unreached.has(id)) is some(id) {
+    @rework(wanted, id)
+    return id
+  }
+
   original = copy @model.screens[wanted]
   id = @flow.add_screen(@flow.free_title(original.title), kind: original.kind)
   @match_up(wanted, id)
@@ -136,16 +203,28 @@ fn Repair.counterpart(edit self, wanted: ScreenId) -> ScreenId {
 fn Repair.existing_counterpart(self, wanted: ScreenId) -> ScreenId? {
   if @counterparts.get(wanted) is some(id) { return id }
 
+  namesake = @namesakes(wanted).first_where(id => @twins.are_in_step(@pair(wanted, id)))
+  if namesake is some(id) { return id }
+
+  // Any two screens with little but "Back" are in step, so the closest match is the one to take.
+  @spare.filter(id => @twins.are_in_step(@pair(wanted, id))).min_by(id => {
+    (
+      Side.all.sum(side => @twins.unmatched(@pair(wanted, id), side).size),
+      not @leads_alike(wanted, id),
+    )
+  })
+}
+
+fn Repair.namesakes(self, wanted: ScreenId) -> List<ScreenId> {
   before = @twins.flow(@correct.other())
-  namesakes = before.screens.keys().filter(id => {
+  before.screens.keys().filter(id => {
     before.screens[id].title == @model.screens[wanted].title and arrive(before, id).screen == id
   })
-
-  (namesakes + @spare).first_where(id => @twins.are_in_step(@pair(wanted, id)))
 }
 
 fn Repair.match_up(edit self, wanted: ScreenId, id: ScreenId) {
   @counterparts[wanted] = id
+  @used.add(id)
   @spare.retain(other => other != id)
 }
 

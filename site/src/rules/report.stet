@@ -1,5 +1,5 @@
 // A team's change list as Markdown, to paste into a ticket or to send as a file.
-import ./changes { change_for, due }
+import ./changes { change_list }
 import ./comparison { Comparison, Difference, Finding }
 import ./playback
 import ./project { Ruling }
@@ -24,8 +24,8 @@ pub fn how_to_see(twins: Twins, finding: Finding, team: Side) -> Text {
 pub fn markdown(comparison: Comparison, rulings: Map<Difference, Ruling>, team: Side) -> Text {
   twins = comparison.walk.twins
   var blocks: List<Text> = ["# Changes for the {twins.flow(team).name} team"]
-  for i, finding in due(comparison, rulings, team) {
-    change = change_for(comparison, finding, team)
+  for i, change in change_list(comparison, rulings, team).changes {
+    finding = change.finding
     blocks.push("## {i + 1}. {wording.headline(twins, finding.difference)}")
     blocks.push(wording.explanation(twins, finding.difference))
     blocks.push("To see it: {how_to_see(twins, finding, team)}")

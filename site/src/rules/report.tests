@@ -1,5 +1,6 @@
-import ./cases { following }
-import ./changes { ship, with_all_shipped }
+import ./cases { apps, following, with_all_shipped }
+import ./changes { due, ship }
+import ./outline { notice, screen }
 import ./project { Project }
 import ./random_banks { Draw, slipped_bank }
 import ./team { app_of, carry_out, read_items, screens_needed }
@@ -41,6 +42,99 @@ test "a screen that two items need is added once" {
   ]
 
   expect_three_screens_in_either_order(project)
+}
+
+test "swapped links are mended the same way when each app has its own titles" {
+  var twins = cases.swapped_links()
+  twins.right.retitle(1, "Wallet")
+  twins.right.retitle(2, "Support")
+  project = following(twins, :left)
+  expect listed_edits(project) == [
+    "On “Home”, make “Cards” lead to “Wallet” instead of “Support”.",
+    "On “Home”, make “Help” lead to “Support” instead of “Wallet”.",
+  ]
+
+  expect_three_screens_in_either_order(project)
+}
+
+test "a screen that one item cuts off is reworked by the next, and not removed and added again" {
+  var twins = cases.swapped_links()
+  twins.right.set_kind(2, :error)
+  expect listed_edits(following(twins, :left)) == [
+    "On “Home”, make “Cards” lead to “Card” instead of “Help”.",
+    "On “Home”, make “Help” lead to “Help” instead of “Card”.",
+    "Make “Help” an ordinary screen.",
+  ]
+}
+
+test "a screen that's cut off is still removed if no item that's due needs it" {
+  var project = following(cases.swapped_links(), :left)
+  project.rulings[project.rulings.key_at(1)] = :exception("Agreed")
+  expect listed_edits(project).last() == "Remove “Help”, which is no longer reached."
+}
+
+test "an old draft isn't taken for a missing screen whose actions lead elsewhere" {
+  (home, help) = (screen("Home", [("Help", "Help")]), screen("Help", [("Call", "Home")]))
+  twins = apps(
+    [screen("Home", [("Help", "Topics")]), screen("Topics", [("Next", "Help")]), help],
+    [home, help, screen("Draft", [("Next", "Home")])],
+  )
+
+  expect listed_edits(following(twins, :left))[0].starts_with("Add an ordinary screen, “Topics”")
+}
+
+test "an item that would undo one above it isn't worked out" {
+  // Android has one screen where iPhone has two, and only one of them offers "Save".
+  twins = apps(
+    [
+      screen("Home", [("Cards", "Card"), ("Loans", "Loans")]),
+      screen("Card", [("Save", "Home"), ("Back", "Home")]),
+      screen("Loans", [("Open", "Loan")]),
+      screen("Loan", [("Back", "Home")]),
+    ],
+    [
+      screen("Home", [("Cards", "Details"), ("Loans", "Loans")]),
+      screen("Loans", [("Open", "Details")]),
+      screen("Details", [("Save", "Loans"), ("Back", "Home")]),
+    ],
+  )
+
+  project = following(twins, :left)
+  expect items_of(project, :right)
+    == [["On “Details”, make “Save” lead to “Home” instead of “Loans”."], []]
+  expect Comparison(with_all_shipped(project).twins).findings.size == 1
+}
+
+test "a list never adds a screen under the title of a notice that it removed" {
+  twins = apps(
+    [
+      screen("Home", [("Cards", "Card")]),
+      screen("Card", [("Back", "Home"), ("Tips", "Tips")]),
+      screen("Tips", []),
+    ],
+    [
+      screen("Home", [("Cards", "Card"), ("News", "Tips")]),
+      screen("Card", [("Back", "Home")]),
+      notice("Tips", "OK", "Home"),
+    ],
+  )
+
+  expect_lists_to_work(following(twins, :left))
+}
+
+test "an item doesn't count on a screen that another would remove if it were shipped first" {
+  expect_lists_to_work(following(slipped_bank(353).project().twins, :right))
+}
+
+test "the forecast is of both lists as they're written, even where they cross" {
+  var twins = cases.missing_passcode()
+  twins.right = twins.left
+  twins.right.set_kind(1, :confirmation)
+  var project = following(twins, :left)
+  project.rulings[project.rulings.key_at(1)] = :correct(:right)
+  expect_lists_to_work(project)
+  future = with_all_shipped(project).twins
+  expect future.left.screens[1].kind == :confirmation and future.right.screens[1].kind == :identity
 }
 
 fn expect_lists_to_work(project: Project) {

@@ -4,9 +4,8 @@ import icons { Icon }
 import widgets/toasts
 import ../navigation
 import ../player
-import ../rules/changes
+import ../rules/changes { Change, ChangeList }
 import ../rules/comparison { Comparison, Difference, Finding }
-import ../rules/project { Project }
 import ../rules/report
 import ../rules/twins { Side }
 import ../rules/wording
@@ -14,11 +13,12 @@ import ../state
 
 pub view ChangeLists() {
   live exceptions = report.exceptions(state.compared, state.rulings)
+  live lists = Side.all.map(team => changes.change_list(state.compared, state.rulings, team))
 
   <div class="tab-page">
-    <hgroup><h2>"A change list for each team"</h2><Outlook/></hgroup>
+    <hgroup><h2>"A change list for each team"</h2><Outlook lists={@lists}/></hgroup>
     <div class="halves">
-      for side in Side.all { <TeamList team={side}/> }
+      for list in @lists key list.team { <TeamList team={list.team} due={list.changes}/> }
     </div>
     if not @exceptions.is_empty() {
       <section class="panel exceptions">
@@ -35,13 +35,10 @@ pub view ChangeLists() {
 }
 
 // The changes are tried on a copy, since mending one difference can uncover another behind it.
-view Outlook() {
+view Outlook(lists: [ChangeList]) {
   live undecided = state.findings.count(it => not state.rulings.has(it.difference))
-  live is_any_due =
-    Side.all.any(it => not changes.due(state.compared, state.rulings, it).is_empty())
-  live future = Comparison(
-    changes.with_all_shipped(Project { twins: state.twins, rulings: state.rulings }).twins
-  )
+  live is_any_due = lists.any(it => not it.changes.is_empty())
+  live future = Comparison(changes.forecast(state.twins, lists))
   live uncovered =
     @future.findings.count(later => not state.findings.any(it => it.difference == later.difference))
 
@@ -62,14 +59,13 @@ view Outlook() {
   </p>
 }
 
-view TeamList(team: Side) {
+view TeamList(team: Side, due: [Change]) {
   live name = state.twins.flow(team).name
-  live due = changes.due(state.compared, state.rulings, team)
 
   <section class="panel team" data-side={team}>
     <header>
       <h2 class="app-name">"{@name} team"</h2>
-      if not @due.is_empty() {
+      if not due.is_empty() {
         <button class="small ghost" aria-label="Copy the {@name} list" on.click={copy_list(team)}>
           <Icon name={icons.copy_icon}/>"Copy"
         </button>
@@ -82,32 +78,32 @@ view TeamList(team: Side) {
         </button>
       }
     </header>
-    if @due.is_empty() {
+    if due.is_empty() {
       <p class="muted">
         "Nothing to change. Where you pick {state.twins.flow(team.other()).name} as correct, the work appears here."
       </p>
     }
-    for finding in @due key finding.difference { <ChangeCard finding={finding} team={team}/> }
+    for change in due key change.finding.difference { <ChangeCard change={change} team={team}/> }
   </section>
 }
 
-view ChangeCard(finding: Finding, team: Side) {
-  live change = changes.change_for(state.compared, finding, team)
+view ChangeCard(change: Change, team: Side) {
+  finding = change.finding
 
   <article>
     <Heading finding={finding}/>
     <p class="steps">{report.how_to_see(state.twins, finding, team)}</p>
-    if @change.status.note is some(note) {
+    if change.status.note is some(note) {
       <p>{wording.explanation(state.twins, finding.difference)}</p>
       <p class="note">{note}</p>
     } else {
       <ul>
-        for i, sentence in @change.edits key i { <li>{sentence}</li> }
+        for i, sentence in change.edits key i { <li>{sentence}</li> }
       </ul>
     }
     <div class="row">
       // The next card's button slides under the pointer, so a double click mustn't count twice.
-      if @change.status == :worked_out {
+      if change.can_ship {
         <button
           class="small"
           on.click={if event.click_count < 2 { ship(finding.difference, team) }}
@@ -115,7 +111,7 @@ view ChangeCard(finding: Finding, team: Side) {
           <Icon name={icons.check}/>"Mark as shipped"
         </button>
       }
-      if @change.drops_safeguard { <span class="badge warning">"Weakens a safeguard"</span> }
+      if change.drops_safeguard { <span class="badge warning">"Weakens a safeguard"</span> }
     </div>
   </article>
 }

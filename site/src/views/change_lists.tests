@@ -1,4 +1,4 @@
-import test_tabs { css, in_row, open_tab }
+import test_tabs { BrowserTab, css, in_row, open_tab }
 import ../reading { open_finding, open_with, phones, record_exception, tally }
 import ../rules/cases
 
@@ -119,4 +119,48 @@ test "a change that can't be worked out says so, has no edits and can't be shipp
   expect tab.copied() == expected
   tab.click("Download the Android list")
   expect tab.downloads()[0].text() == expected
+}
+
+fn follow_iphone_twice(tab: BrowserTab) {
+  for label in [
+    "iPhone is correct",
+    "Next undecided",
+    "iPhone is correct",
+    "See the change lists",
+  ] {
+    tab.click(label)
+  }
+}
+
+test "a list adds a screen once, and its last item can be shipped first" {
+  tab = open_with(cases.missing_passcode())
+  follow_iphone_twice(tab)
+  add = "Add an identity check, “Passcode”, where “Verify” leads to “PIN”."
+  show = "On “Home”, make “Show PIN” lead to “Passcode” instead of “PIN”."
+  quick = "On “Home”, make “Quick PIN” lead to “Passcode” instead of “PIN”."
+  expect tab.texts(css("article li")) == [add, show, quick]
+  expect tab.is_visible("Once the changes below are shipped, the flows will be equivalent.")
+  tab.click(in_row("Only iPhone checks identity after “Quick PIN”", "Mark as shipped"))
+  expect tab.texts(css("article li")) == [show]
+  tab.click("Mark as shipped")
+  expect tab.is_visible("The flows are equivalent, so neither team has anything to do.")
+}
+
+test "a choice shows the edits that the list has" {
+  tab = open_with(cases.swapped_links())
+  for label in ["iPhone is correct", "Next undecided", "iPhone is correct"] { tab.click(label) }
+  expect tab.texts(css(".edits li")) == ["On “Home”, make “Help” lead to “Help” instead of “Card”."]
+}
+
+test "an item that another one takes care of says so, and can be shipped in its place" {
+  var twins = cases.missing_passcode()
+  twins.right = twins.left
+  twins.right.rename("Android")
+  twins.right.set_kind(1, :ordinary)
+  tab = open_with(twins)
+  follow_iphone_twice(tab)
+  expect tab.texts(css("article li")) == ["Make “Passcode” an identity check."]
+  expect tab.texts(css(".note")) == ["The other changes in this list take care of this."]
+  tab.click(in_row("Only iPhone checks identity after “Quick PIN”", "Mark as shipped"))
+  expect tab.is_visible("The flows are equivalent, so neither team has anything to do.")
 }

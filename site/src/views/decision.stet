@@ -77,7 +77,7 @@ fn bears_on(suggestion: Suggestion, difference: Difference) -> Bool {
 }
 
 view Choice(finding: Finding, side: Side, is_picked: Bool, on.pick) {
-  live change = changes.change_for(state.compared, finding, side.other())
+  live change = changes.change_for(state.compared, state.rulings, finding, side.other())
   live team = state.twins.flow(side.other()).name
 
   <div class="choice" class.picked={is_picked} data-side={side}>
