@@ -1,7 +1,7 @@
 // Pairs of small apps that several tests share. iPhone is on the left.
 import ./changes { change_list, forecast }
 import ./comparison { Comparison }
-import ./flow { Flow }
+import ./flow { Flow, Name }
 import ./outline { Entry, outline, screen }
 import ./project { Project, Ruling }
 import ./twins { Side, Twins }
@@ -85,4 +85,32 @@ pub fn missing_passcode() -> Twins {
     ],
     [screen("Home", [("Show PIN", "PIN"), ("Quick PIN", "PIN")]), pin],
   )
+}
+
+// Only iPhone checks identity for a new payee, on the second screen after the tap. With
+// `can_edit_payee`, both apps have another way to that check.
+pub fn unchecked_payee(can_edit_payee: Bool) -> Twins {
+  edit_payee: List<(Name, Name)> = if can_edit_payee { [("Edit payee", "Text code")] } else { [] }
+  code = screen("Text code", [("Verify", "Amount")], kind: :identity)
+  payment = short_payment()[1..]
+  apps(
+    [
+      screen("Home", [("Choose", "Amount"), ("New payee", "Details")] + edit_payee),
+      screen("Details", [("Save", "Text code"), ("Cancel", "Home")]),
+      code,
+    ] + payment,
+    [screen("Home", [("Choose", "Amount"), ("New payee", "Amount")] + edit_payee)] + payment
+      + if can_edit_payee { [code] } else { [] },
+  )
+}
+
+// Android lacks the step before the confirmation.
+pub fn missing_reference() -> Twins {
+  steps: List<Entry> = [
+    screen("Home", [("Pay", "Amount")]),
+    screen("Amount", [("Next", "Reference"), ("Back", "Home")]),
+    screen("Reference", [("Next", "Review"), ("Back", "Amount")]),
+  ]
+
+  apps(steps + ending(), short_payment())
 }

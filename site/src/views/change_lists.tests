@@ -164,3 +164,33 @@ test "an item that another one takes care of says so, and can be shipped in its 
   tab.click(in_row("Only iPhone checks identity after “Quick PIN”", "Mark as shipped"))
   expect tab.is_visible("The flows are equivalent, so neither team has anything to do.")
 }
+
+test "a change that drops an identity check further on, or goes round it, has both warnings" {
+  for can_edit_payee in [false, true] {
+    tab = open_with(cases.unchecked_payee(can_edit_payee))
+    expect tab.texts(css(".choice[data-side=right] .caution"))
+      == ["This weakens a safeguard in iPhone."]
+    expect tab.count(css(".caution")) == 1
+    tab.click("Android is correct")
+    tab.click("Change lists")
+    removal = "Remove “Text code”, which is no longer reached."
+    expect tab.texts(css("article li")).has(removal) == not can_edit_payee
+    expect tab.is_visible("Weakens a safeguard")
+    tab.click("Copy the iPhone list")
+    expect tab.copied() is some(text) and text.contains("**This weakens a safeguard.**")
+    tab.close()
+  }
+}
+
+test "a step that's only added before a confirmation has no warning" {
+  tab = open_with(cases.missing_reference())
+  expect tab.count(css(".caution")) == 0
+  tab.click("iPhone is correct")
+  tab.click("Change lists")
+  expect tab.texts(css("article li")) == [
+    "Add an ordinary screen, “Reference”, where “Next” leads to “Review” and “Back” leads to “Amount”.",
+    "On “Amount”, make “Next” lead to “Reference” instead of “Review”.",
+  ]
+
+  expect not tab.is_visible("Weakens a safeguard")
+}
