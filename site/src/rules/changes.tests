@@ -1,5 +1,6 @@
 import ./cases { following, links, with_all_shipped }
 import ./example { example_twins }
+import ./flow { Kind }
 import ./outline { outline, screen }
 import ./random_apps { Sample }
 import ./random_banks { Draw, slipped_bank }
@@ -141,4 +142,93 @@ test "the apps never part ways on a tap that was just added or redirected" (draw
 
 test "nor do they in any of 300 copies of a bank" {
   for seed in 0..300 { expect_changed_taps_to_work(slipped_bank(seed).project()) }
+}
+
+// Returns each screen that a tap on `from` can get to without coming back through it, and whether a
+// safeguard was passed on that way.
+fn ways_on(flow: Flow, from: ScreenId, first: ScreenId) -> Set<(ScreenId, Bool)> {
+  var ways = Set.of([(first, false)]), done = 0
+  while done < ways.size {
+    (id, has_passed) = copy ways.key_at(done)
+    done += 1
+    if id == from { continue }
+    for _, to in flow.screens[id].actions {
+      ways.add((to, has_passed or flow.screens[id].kind is :confirmation | :identity))
+    }
+  }
+
+  ways
+}
+
+fn needs_warning(before: Flow, after: Flow) -> Bool {
+  before.screens.any((id, was) => {
+    now = after.screens.get(id) else return was.kind is :confirmation | :identity
+    if was.kind is :confirmation | :identity and now.kind != was.kind { return true }
+    arrive(before, id).screen == id and was.actions.any((action, old_to) => {
+      to = now.actions.get(action) else return false
+      if links_followed(before, id, action) == links_followed(after, id, action) { return false }
+      (ways, stop) = (ways_on(before, id, old_to), arrive(after, to).screen)
+      ways.has((stop, true)) and not ways.has((stop, false))
+    })
+  })
+}
+
+fn expect_warnings(project: Project) {
+  comparison = Comparison(copy project.twins)
+  for team in Side.all {
+    var in_order = project
+    for change in change_list(comparison, project.rulings, team).changes {
+      difference = change.finding.difference
+      before = copy in_order.twins.flow(team)
+      if not change.edits.is_empty() { ship(edit in_order, difference) }
+      var early = project
+      if change.can_ship { ship(edit early, difference) }
+      if needs_warning(before, in_order.twins.flow(team))
+          or needs_warning(project.twins.flow(team), early.twins.flow(team)) {
+        undecided = project.rulings.filter((other, _) => other != difference)
+        expect change.drops_safeguard
+        expect change_for(comparison, undecided, change.finding, team).drops_safeguard
+      }
+    }
+  }
+}
+
+test "no change removes a safeguard or goes round one without a warning" (draw: Draw) {
+  expect_warnings(draw.project())
+}
+
+test "nor does any change between a bank and 300 copies of it" {
+  correct = each(Side.left, Side.right)
+  for seed in 0..300 {
+    expect_warnings(following(slipped_bank(seed).project().twins, correct))
+  }
+}
+
+type Retreat = back | cancel | both
+
+test "steps in front of any of a bank's safeguards bring no warning" {
+  retreat = each(Retreat.back, Retreat.cancel, Retreat.both)
+  steps = each(1, 2)
+  kind = each(Kind.ordinary, Kind.error)
+  bank = slipped_bank(0).project().twins.left
+  home = bank.find("Home") else panic("the bank has one")
+  for id, from in bank.screens {
+    for action, safeguard in from.actions {
+      if not bank.screens[safeguard].kind.is_safeguard() { continue }
+      var longer = bank, last = id, onward: Text = action
+      for _ in 0..steps {
+        step = longer.add_screen(longer.free_title("Step"), kind: kind)
+        longer.link(last, onward, step)
+        longer.link(step, "Onward", safeguard)
+        if retreat != :cancel { longer.link(step, "Return", last) }
+        if retreat != :back { longer.link(step, "Quit", home) }
+        last = step
+        onward = "Onward"
+      }
+
+      comparison = Comparison(Twins { left: longer, right: bank })
+      change = change_for(comparison, Map(), comparison.findings[0], :right)
+      expect change.edits.size == steps + 1 and not change.drops_safeguard
+    }
+  }
 }
