@@ -4,6 +4,7 @@ import ./flow { Flow, Screen, ScreenId }
 import ./mending { mended, parts_on_a_changed_tap }
 import ./playback
 import ./project { Project, Ruling }
+import ./safeguards { is_at_stake, weakens }
 import ./twins { Side, Twins }
 
 // Whether a change has edits, and what's said in their place if it hasn't.
@@ -44,7 +45,8 @@ pub fn change_list(
   rulings: Map<Difference, Ruling>,
   team: Side,
 ) -> ChangeList {
-  original = comparison.walk.twins.flow(team)
+  twins = comparison.walk.twins
+  original = twins.flow(team)
   findings = due(comparison, rulings, team)
   if_first = findings.map(it => {
     shipped(comparison, rulings, it.difference, team).map(after => after.walk.twins.flow(team))
@@ -54,14 +56,14 @@ pub fn change_list(
   for i, finding in findings {
     difference = finding.difference
     early = if_first[i] else {
-      changes.push(Change { finding, drops_safeguard: replaces_safeguard(difference, team) })
+      changes.push(Change { finding, drops_safeguard: is_at_stake(twins, finding, team) })
       continue
     }
 
     changes.push(Change {
       finding,
       can_ship: true,
-      drops_safeguard: weakens(original, early, difference, team),
+      drops_safeguard: weakens(original, early, twins, finding, team),
     })
 
     next = shipped(now, unshipped, difference, team) else continue
@@ -74,7 +76,7 @@ pub fn change_list(
     if could_lose_a_screen or undoes_any(changes, original, next, team) { continue }
     changes[i].status = :worked_out
     changes[i].edits = edits_between(before, after)
-    if weakens(before, after, difference, team) { changes[i].drops_safeguard = true }
+    if weakens(before, after, twins, finding, team) { changes[i].drops_safeguard = true }
     now = next
     unshipped.swap_remove(difference)
   }
@@ -88,6 +90,7 @@ pub fn change_list(
 }
 
 // Returns the item that the team's list has, or would have, with the other app picked as correct.
+// It also warns if it's this pick that leaves another item to drop a safeguard.
 pub fn change_for(
   comparison: Comparison,
   rulings: Map<Difference, Ruling>,
@@ -96,8 +99,17 @@ pub fn change_for(
 ) -> Change {
   var picked = copy rulings
   picked[finding.difference] = :correct(team.other())
-  change_list(comparison, picked, team).changes.first_where(it => it.finding == finding)
-    else panic("a finding that's ruled on is due")
+  changes = change_list(comparison, picked, team).changes
+  change = changes.first_where(it => it.finding == finding) else panic("a picked finding is due")
+  if change.drops_safeguard or not changes.any(it => it.drops_safeguard) { return change }
+
+  picked.swap_remove(finding.difference)
+  without = change_list(comparison, picked, team).changes
+  Change {
+    ..change,
+    drops_safeguard: changes.count(it => it.drops_safeguard)
+      > without.count(it => it.drops_safeguard),
+  }
 }
 
 // Returns the apps as they'll be once each team has carried out its list as it's written.
@@ -168,10 +180,6 @@ fn is_gone(finding: Finding, later: Comparison) -> Bool {
   later.walk.twins.are_in_step(last.pair())
 }
 
-fn weakens(before: Flow, after: Flow, difference: Difference, team: Side) -> Bool {
-  replaces_safeguard(difference, team) or opens_a_way_round(before, after)
-}
-
 // The sentences come from comparing the two flows, so they can't say one thing while `ship` does
 // another.
 fn edits_between(before: Flow, after: Flow) -> List<Text> {
@@ -224,33 +232,4 @@ fn edits_to_screen(before: Flow, after: Flow, id: ScreenId) -> List<Text> {
   }
 
   edits
-}
-
-fn replaces_safeguard(difference: Difference, team: Side) -> Bool {
-  :parting(_, left, right) = difference.gap else return false
-  left != right and (if team == :left { left } else { right }).is_safeguard()
-}
-
-// A new shortcut can weaken an app without taking any screen away.
-fn opens_a_way_round(before: Flow, after: Flow) -> Bool {
-  needed = safeguards_needed(before)
-  safeguards_needed(after)
-    .any((id, count) => needed.get(id) is some(old_count) and count < old_count)
-}
-
-// Returns the fewest confirmations and identity checks that come before each screen.
-fn safeguards_needed(flow: Flow) -> Map<ScreenId, Int> {
-  var fewest = Map<ScreenId, Int>(), queue = Deque<ScreenId>()
-  fewest[flow.start] = 0
-  queue.push_back(flow.start)
-  while queue.pop_front() is some(id) {
-    count = fewest[id] + if flow.screens[id].kind.is_safeguard() { 1 } else { 0 }
-    for _, next in flow.screens[id].actions {
-      if fewest.get(next) is some(known) and known <= count { continue }
-      fewest[next] = count
-      queue.push_back(next)
-    }
-  }
-
-  fewest
 }

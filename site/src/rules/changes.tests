@@ -28,6 +28,29 @@ test "a change says what to add, redirect and remove" {
   ]
 }
 
+test "each of the example's other changes is worked out too" {
+  expect example_change(0, :left).edits == [
+    "On “Your card”, make “Show PIN” lead to “Your PIN” instead of “Passcode”.",
+    "Remove “Passcode”, which is no longer reached.",
+  ]
+
+  expect example_change(1, :left).edits == [
+    "Add a confirmation, “Lock this card?”, where “Confirm” leads to “Card frozen” and “Cancel” leads to “Your card”.",
+    "On “Your card”, make “Freeze” lead to “Lock this card?” instead of “Card frozen”.",
+  ]
+
+  expect example_change(1, :right).edits == [
+    "On “Wallet”, make “Lock card” lead to “Card locked” instead of “Lock this card?”.",
+    "Remove “Lock this card?”, which is no longer reached.",
+  ]
+
+  expect example_change(2, :left).edits == ["On “Text code”, remove “Resend code”."]
+  expect example_change(2, :right).edits == ["On “One-time code”, add “Resend code”, leading to “One-time code”."]
+  expect example_change(3, :left).edits == ["On “Text code”, add “Send again”, leading to “Text code”."]
+  expect example_change(3, :right).edits == ["On “One-time code”, remove “Send again”."]
+  expect example_change(4, :left).edits == ["On “Review payment”, make “Cancel” lead to “Payees” instead of “Home”."]
+}
+
 test "a change that takes away a safeguard is flagged, and one that adds one isn't" {
   flags = [Side.left, Side.right].map(team => {
     List.filled_by(6, number => example_change(number, team).drops_safeguard)

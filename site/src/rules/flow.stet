@@ -157,9 +157,15 @@ pub fn Flow.reachable(self) -> Set<ScreenId> { @reachable_from(@start) }
 
 // Returns the screens that a customer can get to from this one, nearest first.
 pub fn Flow.reachable_from(self, first: ScreenId) -> Set<ScreenId> {
+  @reachable_through(first, _ => true)
+}
+
+// A screen that can't be passed is still reached, but its actions aren't followed.
+pub fn Flow.reachable_through(self, first: ScreenId, can_pass: fn(ScreenId) -> Bool) -> Set<ScreenId> {
   var found = Set.of([first]), queue = Deque<ScreenId>()
   queue.push_back(first)
   while queue.pop_front() is some(id) {
+    if not can_pass(id) { continue }
     for _, destination in @screens[id].actions {
       if found.add(destination) { queue.push_back(destination) }
     }

@@ -60,7 +60,8 @@ fn is_changed(before: Flow, after: Flow, by: Step?, team: Side) -> Bool {
   })
 }
 
-fn first_screen(flow: Flow, by: Step?, team: Side) -> ScreenId? {
+// Returns the screen that a tap leads to, or that the app opens on, before any notice is skipped.
+pub fn first_screen(flow: Flow, by: Step?, team: Side) -> ScreenId? {
   step = by else return flow.start
   (try flow.screens.get(step.from.on(team))).actions.get(step.tap.on(team))
 }

@@ -138,6 +138,12 @@ fn Repair.is_rough_copy(self, wanted: ScreenId, shown: ScreenId) -> Bool {
   if not @spare.has(shown) or @existing_counterpart(wanted) is not none { return false }
   if @model.screens[wanted].title == @flow.screens[shown].title { return true }
 
+  // A safeguard isn't made into a step that belongs in front of it, however many of those there are.
+  if @flow.screens[shown].kind.is_safeguard() {
+    ahead = @model.reachable_through(wanted, id => not @counterparts.has(id))
+    if ahead.any(id => not @counterparts.has(id) and @twins.are_in_step(@pair(id, shown))) { return false }
+  }
+
   comes_later = @model.screens[wanted].actions.any((_, next) => {
     @twins.are_in_step(@pair(arrive(@model, next).screen, shown))
   })
@@ -229,8 +235,5 @@ fn Repair.match_up(edit self, wanted: ScreenId, id: ScreenId) {
 }
 
 fn Repair.pair(self, in_model: ScreenId, in_flow: ScreenId) -> Pair {
-  match @correct {
-    :left => Pair { left: in_model, right: in_flow }
-    :right => Pair { left: in_flow, right: in_model }
-  }
+  Pair.of(@correct, in_model, in_flow)
 }

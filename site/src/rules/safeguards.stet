@@ -1,0 +1,106 @@
+// Whether a change weakens a confirmation or an identity check.
+import ./comparison { Difference, Finding }
+import ./flow { Flow, ScreenId }
+import ./mending { first_screen }
+import ./playback
+import ./skipping { arrive }
+import ./twins { Pair, Side, Twins }
+
+// `before` and `after` are the team's app on either side of its change for this finding.
+pub fn weakens(before: Flow, after: Flow, twins: Twins, finding: Finding, team: Side) -> Bool {
+  // No safeguard is removed, or turned into another kind of screen, without a warning.
+  claim result or every id, screen in before.screens {
+    if screen.kind is :confirmation | :identity { after.screens.get(id)?.kind == screen.kind }
+  }
+
+  before.screens.any(
+    (id, was) => was.kind.is_safeguard() and after.screens.get(id)?.kind != was.kind
+  )
+    or sends_tap_round(before, after, finding.difference, way_back(twins, finding, team), team)
+    or opens_a_way_round(before, after)
+}
+
+// This is for a change that can't be worked out. Whatever the team does, it has to drop the
+// safeguard that its app shows here, unless the correct app only comes to it later.
+pub fn is_at_stake(twins: Twins, finding: Finding, team: Side) -> Bool {
+  if not shows_other_safeguard(finding.difference, team) { return false }
+
+  (pair, correct) = (finding.difference.pair, team.other())
+  back = way_back(twins, finding, correct)
+  ahead = twins.flow(correct).reachable_through(pair.on(correct), id => not back.has(id))
+  not ahead.any(id => twins.are_in_step(Pair.of(correct, id, pair.on(team))))
+}
+
+fn shows_other_safeguard(difference: Difference, team: Side) -> Bool {
+  :parting(_, left, right) = difference.gap else return false
+  left != right and (if team == :left { left } else { right }).is_safeguard()
+}
+
+// Returns the screens that a customer has come through. To go to one of those is only to give up.
+fn way_back(twins: Twins, finding: Finding, side: Side) -> Set<ScreenId> {
+  frames = playback.frames(twins, finding.route) else panic("a finding always replays")
+  Set.of(frames.filter(it => it.taps < finding.route.size).map(it => it.on(side).screen))
+}
+
+fn sends_tap_round(
+  before: Flow,
+  after: Flow,
+  difference: Difference,
+  back: Set<ScreenId>,
+  team: Side,
+) -> Bool {
+  :parting(by, _, _) = difference.gap else return false
+  (some(old_first), some(first)) =
+    (first_screen(before, by, team), first_screen(after, by, team)) else return false
+  stop = arrive(after, first).screen
+  tapped_on = by.map(step => step.from.on(team))
+  if guarded(before, old_first, id => id != tapped_on).has(stop) { return true }
+
+  // New steps can open a way round too.
+  behind = guarded(before, old_first, id => not back.has(id)).difference(back)
+  past_new_steps = after.reachable_through(stop, id => {
+    not before.screens.has(id) and not after.screens[id].kind.is_safeguard()
+  })
+
+  if past_new_steps.has_any(behind) { return true }
+  if not shows_other_safeguard(difference, team) { return false }
+
+  // The tap led straight to a safeguard, which the customer should still have to pass. A
+  // success message in front of it would mean that the deed is already done.
+  safeguard = difference.pair.on(team)
+  in_front = after.reachable_through(stop, id => id != safeguard and not back.has(id))
+  steps =
+    after.reachable_through(stop, id => not back.has(id) and after.screens[id].kind != :success)
+  not steps.has(safeguard) or in_front.has_any(behind)
+}
+
+// Returns the screens that are only reached from `first` by passing a safeguard.
+fn guarded(flow: Flow, first: ScreenId, can_pass: fn(ScreenId) -> Bool) -> Set<ScreenId> {
+  open =
+    flow.reachable_through(first, id => can_pass(id) and not flow.screens[id].kind.is_safeguard())
+  flow.reachable_through(first, can_pass).difference(open)
+}
+
+// A new shortcut can weaken an app without taking any screen away.
+fn opens_a_way_round(before: Flow, after: Flow) -> Bool {
+  needed = safeguards_needed(before)
+  safeguards_needed(after)
+    .any((id, count) => needed.get(id) is some(old_count) and count < old_count)
+}
+
+// Returns the fewest confirmations and identity checks that come before each screen.
+fn safeguards_needed(flow: Flow) -> Map<ScreenId, Int> {
+  var fewest = Map<ScreenId, Int>(), queue = Deque<ScreenId>()
+  fewest[flow.start] = 0
+  queue.push_back(flow.start)
+  while queue.pop_front() is some(id) {
+    count = fewest[id] + if flow.screens[id].kind.is_safeguard() { 1 } else { 0 }
+    for _, next in flow.screens[id].actions {
+      if fewest.get(next) is some(known) and known <= count { continue }
+      fewest[next] = count
+      queue.push_back(next)
+    }
+  }
+
+  fewest
+}

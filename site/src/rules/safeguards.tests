@@ -1,0 +1,92 @@
+import ./cases { apps, ending, following, short_payment }
+import ./changes { change_for, change_list }
+import ./comparison { Comparison }
+import ./outline { Entry, screen }
+
+// Whether picking the other app as correct, at the first difference, warns about this team's app.
+fn warns(twins: Twins, team: Side) -> Bool {
+  comparison = Comparison(copy twins)
+  change_for(comparison, Map(), comparison.findings[0], team).drops_safeguard
+}
+
+test "a new step that lets a customer skip a safeguard is flagged" {
+  // "Amount" could always be reached by "Choose", so only this tap gets any weaker.
+  var twins = cases.unchecked_payee(true)
+  twins.right.link(0, "New payee", twins.right.find("Text code") else panic("it's listed"))
+  expect not warns(twins, :right)
+  twins.left.link(1, "Skip", twins.left.find("Amount") else panic("it's listed"))
+  expect warns(twins, :right)
+}
+
+test "so is one that takes the place of the steps that led to it" {
+  var twins = cases.unchecked_payee(true)
+  step = twins.right.add_screen("Nickname")
+  twins.right.link(step, "Go on", twins.right.find("Amount") else panic("it's listed"))
+  twins.right.link(0, "New payee", step)
+  expect warns(twins, :left)
+}
+
+test "a safeguard is kept as it is behind two new steps, though they share its Back" {
+  var twins = cases.missing_reference()
+  date = twins.left.add_screen("Date")
+  twins.left.link(2, "Next", date)
+  for (action, to) in [("Next", 3), ("Back", 2)] { twins.left.link(date, action, to) }
+  twins.left.link(3, "Back", 1)
+  twins.right.link(2, "Back", 1)
+  expect not warns(twins, :right)
+  expect Comparison(cases.with_all_shipped(following(twins, :left)).twins).is_equivalent()
+}
+
+test "a change that can't be worked out is flagged only if the correct app lacks the safeguard" {
+  var twins = cases.missing_purpose()
+  expect not warns(twins, :right)
+  twins.left.set_kind(3, :ordinary)
+  comparison = Comparison(copy twins)
+  change = change_for(comparison, Map(), comparison.findings[0], :right)
+  expect change.status == :unknown and change.drops_safeguard
+}
+
+test "a pick is flagged if it leaves a later item to remove a confirmation" {
+  twins = apps(
+    [screen("Home", [("Stay", "Home"), ("Pay", "Review"), ("Pay again", "Review")])] + ending(),
+    [screen("Home", [("Stay", "Home")])],
+  )
+
+  comparison = Comparison(copy twins)
+  rulings = following(twins, :right).rulings
+  expect not warns(twins, :left)
+  expect change_list(comparison, rulings, :left).changes.map(it => it.drops_safeguard)
+    == [false, true]
+  for finding in comparison.findings {
+    others = rulings.filter((difference, _) => difference != finding.difference)
+    expect change_for(comparison, others, finding, :left).drops_safeguard
+  }
+}
+
+test "a confirmation that one item cuts off and the next brings back isn't flagged" {
+  others = short_payment()[1..] + [screen("Help", [("Call", "Home")])]
+  twins = apps(
+    [screen("Home", [("Help", "Help"), ("Pay", "Amount")])] + others,
+    [screen("Home", [("Help", "Amount"), ("Pay", "Help")])] + others,
+  )
+
+  list = change_list(Comparison(copy twins), following(twins, :left).rulings, :right)
+  expect list.changes.map(it => (it.edits.size, it.drops_safeguard)) == [(1, false), (1, false)]
+}
+
+test "a safeguard that only comes after the success message isn't still in the way" {
+  others: List<Entry> = [
+    screen("Sure?", [("Yes", "Home"), ("No", "Home")], kind: :confirmation),
+    screen("Settings", [("Freeze all", "Sure?")]),
+  ]
+
+  twins = apps(
+    [screen("Home", [("Freeze", "Sure?"), ("Settings", "Settings")])] + others,
+    [
+      screen("Home", [("Freeze", "Frozen"), ("Settings", "Settings")]),
+      screen("Frozen", [("Done", "Settings")], kind: :success),
+    ] + others,
+  )
+
+  expect warns(twins, :left)
+}
