@@ -99,7 +99,8 @@ pub fn unchecked_payee(can_edit_payee: Bool) -> Twins {
       screen("Details", [("Save", "Text code"), ("Cancel", "Home")]),
       code,
     ] + payment,
-    [screen("Home", [("Choose", "Amount"), ("New payee", "Amount")] + edit_payee)] + payment
+    [screen("Home", [("Choose", "Amount"), ("New payee", "Amount")] + edit_payee)]
+      + payment
       + if can_edit_payee { [code] } else { [] },
   )
 }

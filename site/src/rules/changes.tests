@@ -45,10 +45,13 @@ test "each of the example's other changes is worked out too" {
   ]
 
   expect example_change(2, :left).edits == ["On “Text code”, remove “Resend code”."]
-  expect example_change(2, :right).edits == ["On “One-time code”, add “Resend code”, leading to “One-time code”."]
-  expect example_change(3, :left).edits == ["On “Text code”, add “Send again”, leading to “Text code”."]
+  expect example_change(2, :right).edits
+    == ["On “One-time code”, add “Resend code”, leading to “One-time code”."]
+  expect example_change(3, :left).edits
+    == ["On “Text code”, add “Send again”, leading to “Text code”."]
   expect example_change(3, :right).edits == ["On “One-time code”, remove “Send again”."]
-  expect example_change(4, :left).edits == ["On “Review payment”, make “Cancel” lead to “Payees” instead of “Home”."]
+  expect example_change(4, :left).edits
+    == ["On “Review payment”, make “Cancel” lead to “Payees” instead of “Home”."]
 }
 
 test "a change that takes away a safeguard is flagged, and one that adds one isn't" {

@@ -161,7 +161,11 @@ pub fn Flow.reachable_from(self, first: ScreenId) -> Set<ScreenId> {
 }
 
 // A screen that can't be passed is still reached, but its actions aren't followed.
-pub fn Flow.reachable_through(self, first: ScreenId, can_pass: fn(ScreenId) -> Bool) -> Set<ScreenId> {
+pub fn Flow.reachable_through(
+  self,
+  first: ScreenId,
+  can_pass: fn(ScreenId) -> Bool,
+) -> Set<ScreenId> {
   var found = Set.of([first]), queue = Deque<ScreenId>()
   queue.push_back(first)
   while queue.pop_front() is some(id) {

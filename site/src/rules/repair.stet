@@ -138,10 +138,13 @@ fn Repair.is_rough_copy(self, wanted: ScreenId, shown: ScreenId) -> Bool {
   if not @spare.has(shown) or @existing_counterpart(wanted) is not none { return false }
   if @model.screens[wanted].title == @flow.screens[shown].title { return true }
 
-  // A safeguard isn't made into a step that belongs in front of it, however many of those there are.
+  // A safeguard isn't made into a step that belongs in front of it, however many of those there
+  // are.
   if @flow.screens[shown].kind.is_safeguard() {
     ahead = @model.reachable_through(wanted, id => not @counterparts.has(id))
-    if ahead.any(id => not @counterparts.has(id) and @twins.are_in_step(@pair(id, shown))) { return false }
+    if ahead.any(id => not @counterparts.has(id) and @twins.are_in_step(@pair(id, shown))) {
+      return false
+    }
   }
 
   comes_later = @model.screens[wanted].actions.any((_, next) => {

@@ -14,7 +14,11 @@ pub data Pair { left: ScreenId, right: ScreenId }
 
 // `side` shows `screen`, and the other app shows `other`.
 pub fn Pair.of(side: Side, screen: ScreenId, other: ScreenId) -> Pair {
-  if side == :left { Pair { left: screen, right: other } } else { Pair { left: other, right: screen } }
+  if side == :left {
+    Pair { left: screen, right: other }
+  } else {
+    Pair { left: other, right: screen }
+  }
 }
 
 pub fn Pair.on(self, side: Side) -> ScreenId {
