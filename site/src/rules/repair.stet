@@ -113,6 +113,8 @@ fn Repair.needed_for(self, others: [Difference]) -> List<ScreenId> {
 // The right screen may be one that the app already has, a new one, or the one it shows, reworked.
 // Returns where the tap has to lead instead, unless it can stay as it is.
 fn Repair.rejoin(edit self, wanted: ScreenId, shown: ScreenId) -> ScreenId? {
+  if @existing_counterpart(wanted) is not none { return @counterpart(wanted) }
+
   taken = Set.of(@counterparts.values())
   before = @twins.flow(@correct.other())
 
