@@ -168,16 +168,16 @@ fn undoes_any(earlier: [Change], original: Flow, next: Comparison, team: Side) -
   after.screens.any((id, screen) => not original.screens.has(id) and removed.has(screen.title))
     or parts_on_a_changed_tap(original, next, team)
     or earlier.any(change => {
-      change.status == :worked_out
-        and not (change.edits.all(it => standing.has(it)) and is_gone(change.finding, next))
+      is_back = next.findings.any(it => it.difference == change.finding.difference)
+      change.status == :worked_out and (is_back or not change.edits.all(it => standing.has(it)))
     })
 }
 
-// A difference isn't gone if its route still parts the apps, though in some other way.
+// A difference isn't gone if another one now blocks its route, or has taken its place.
 fn is_gone(finding: Finding, later: Comparison) -> Bool {
   if later.findings.any(it => it.difference == finding.difference) { return false }
-  last = playback.frames(later.walk.twins, finding.route)?.last() else return true
-  later.walk.twins.are_in_step(last.pair())
+  frames = playback.frames(later.walk.twins, finding.route) else return false
+  frames.all(frame => frame.is_skipping() or later.walk.twins.are_in_step(frame.pair()))
 }
 
 // The sentences come from comparing the two flows, so they can't say one thing while `ship` does

@@ -105,6 +105,24 @@ test "an item that would undo one above it isn't worked out" {
   expect Comparison(with_all_shipped(project).twins).findings.size == 1
 }
 
+test "an item isn't said to be taken care of when its tap has merely been removed" {
+  twins = apps(
+    [
+      screen("Home", [("Loans", "Loan"), ("Cards", "Card")]),
+      screen("Loan", [("Back", "Home")]),
+      screen("Card", [("Save", "Home"), ("Back", "Home")]),
+    ],
+    [
+      screen("Home", [("Loans", "Details"), ("Cards", "Details")]),
+      screen("Details", [("Save", "Details"), ("Back", "Home")]),
+    ],
+  )
+
+  list = change_list(Comparison(copy twins), following(twins, :left).rulings, :right)
+  expect list.changes[0].edits == ["On “Details”, remove “Save”."]
+  expect list.changes[1].status == :unknown and not list.changes[1].can_ship
+}
+
 test "a list never adds a screen under the title of a notice that it removed" {
   twins = apps(
     [
