@@ -45,6 +45,8 @@ pub fn change_list(
   rulings: Map<Difference, Ruling>,
   team: Side,
 ) -> ChangeList {
+  claim result.changes.map(it => it.finding) == due(comparison, rulings, team)
+
   twins = comparison.walk.twins
   original = twins.flow(team)
   findings = due(comparison, rulings, team)
@@ -54,6 +56,8 @@ pub fn change_list(
 
   var now = copy comparison, unshipped = copy rulings, changes = List<Change>()
   for i, finding in findings {
+    invariant changes.map(it => it.finding) == findings[..i]
+
     difference = finding.difference
     early = if_first[i] else {
       changes.push(Change { finding, drops_safeguard: is_at_stake(twins, finding, team) })
@@ -81,12 +85,21 @@ pub fn change_list(
     unshipped.swap_remove(difference)
   }
 
-  for edit change in changes {
-    if change.status == :worked_out { continue }
-    if is_gone(change.finding, now) { change.status = :covered } else { change.can_ship = false }
+  ChangeList {
+    team,
+    changes: changes.map(it => settled(it, now)),
+    outcome: now.walk.twins.flow(team),
   }
+}
 
-  ChangeList { team, changes, outcome: now.walk.twins.flow(team) }
+// An item with no edits of its own can only be shipped if the rest of the list takes care of it.
+fn settled(change: Change, at_end: Comparison) -> Change {
+  if change.status == :worked_out { return change }
+  if is_gone(change.finding, at_end) {
+    Change { ..change, status: :covered }
+  } else {
+    Change { ..change, can_ship: false }
+  }
 }
 
 // Returns the item that the team's list has, or would have, with the other app picked as correct.
