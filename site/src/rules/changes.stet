@@ -15,6 +15,7 @@ pub table Status | note: Str? {
 }
 
 // What one team has to do about one difference, once it has made the changes above this one.
+// Until it's been worked out, it has no edits.
 pub data Change {
   finding: Finding,
   status: Status = :unknown,

@@ -258,3 +258,16 @@ test "steps in front of any of a bank's safeguards bring no warning" {
     }
   }
 }
+
+// A page that worked nothing out would keep every other rule here.
+test "more than nine in ten of the items for 300 copies of a bank are worked out or taken care of" {
+  var items = 0, unknown = 0
+  for seed in 0..300 {
+    project = slipped_bank(seed).project()
+    changes = change_list(Comparison(copy project.twins), project.rulings, :right).changes
+    items += changes.size
+    unknown += changes.count(it => it.status == :unknown)
+  }
+
+  expect unknown * 10 < items
+}

@@ -11,7 +11,7 @@ import ./walk { Step }
 // `model` is the correct app, and `flow` is the other one as it's being changed. `counterparts` has
 // the screen of `flow` that stands for each of the model's, and `spare` are those that stand for
 // none yet but might. `unreached` are those that nothing leads to, such as one that an earlier
-// change left for a later one.
+// change left for a later one. `used` are those that have been matched up in this repair.
 type Repair {
   twins: Twins,
   correct: Side,
@@ -111,7 +111,7 @@ fn Repair.needed_for(self, others: [Difference]) -> List<ScreenId> {
 }
 
 // The right screen may be one that the app already has, a new one, or the one it shows, reworked.
-// Returns where the tap has to lead instead, unless it can stay as it is.
+// Returns where the tap has to lead instead, or none if it can stay as it is.
 fn Repair.rejoin(edit self, wanted: ScreenId, shown: ScreenId) -> ScreenId? {
   if @existing_counterpart(wanted) is not none { return @counterpart(wanted) }
 
@@ -192,7 +192,8 @@ fn Repair.copy_action(edit self, from: ScreenId, to: ScreenId, action: Text) {
   @flow.link(to, action, destination)
 }
 
-// Copies the screen if the app has nothing like it, and so on for the ones that it leads to.
+// Copies the screen if the app has nothing like it, and so on for the ones that it leads to. One
+// with the same title that nothing leads to is reworked, so that the app doesn't end up with both.
 fn Repair.counterpart(edit self, wanted: ScreenId) -> ScreenId {
   if @existing_counterpart(wanted) is some(id) {
     @match_up(wanted, id)

@@ -13,9 +13,11 @@ pub fn weakens(before: Flow, after: Flow, twins: Twins, finding: Finding, team: 
     if screen.kind is :confirmation | :identity { after.screens.get(id)?.kind == screen.kind }
   }
 
-  before.screens.any(
-    (id, was) => was.kind.is_safeguard() and after.screens.get(id)?.kind != was.kind
-  )
+  loses_one = before.screens.any((id, was) => {
+    was.kind.is_safeguard() and after.screens.get(id)?.kind != was.kind
+  })
+
+  loses_one
     or sends_tap_round(before, after, finding.difference, way_back(twins, finding, team), team)
     or opens_a_way_round(before, after)
 }

@@ -102,8 +102,8 @@ view ChangeCard(change: Change, team: Side) {
       </ul>
     }
     <div class="row">
-      // The next card's button slides under the pointer, so a double click mustn't count twice.
       if change.can_ship {
+        // The next card's button slides under the pointer, so a double click mustn't count twice.
         <button
           class="small"
           on.click={if event.click_count < 2 { ship(finding.difference, team) }}

@@ -83,3 +83,15 @@ test "a double click makes a ruling, and doesn't take it back" {
   tab.double_click("iPhone is correct")
   expect tally(tab) == "5 1 0"
 }
+
+test "the choices follow along when Redo takes the open difference away" {
+  tab = open_tab("/")
+  for label in ["iPhone is correct", "Change lists", "Mark as shipped", "Differences", "Undo"] {
+    tab.click(label)
+  }
+
+  open_finding(tab, "Show PIN")
+  expect tab.count(css(".edits li")) == 2
+  tab.click("Redo")
+  expect tally(tab) == "6 0 0" and tab.count(css(".choice")) == 3
+}
