@@ -200,7 +200,10 @@ fn Repair.counterpart(edit self, wanted: ScreenId) -> ScreenId {
     return id
   }
 
-  if @namesakes(wanted).first_where(id => @unreached.has(id)) is some(id) {
+  // One that's marked as skippable might be passed over once its actions have changed.
+  stray =
+    @namesakes(wanted).first_where(id => @unreached.has(id) and not @flow.screens[id].is_skippable)
+  if stray is some(id) {
     @rework(wanted, id)
     return id
   }

@@ -81,3 +81,12 @@ test "a notice that another way passes through is left as it is" {
   expect links(android, "Home") == ["Pay: Tip", "Cards: Home"]
   expect links(android, "Tip") == ["OK: Amount"]
 }
+
+test "an unreached screen isn't reworked into one that would be skipped" {
+  sorry = screen("Sorry", [], kind: :error)
+  left = outline("iPhone", [screen("Home", [("Pay", "Sorry")]), sorry])
+  var right = outline("Android", [sorry, screen("Home", [])])
+  right.set_skippable(1, true)
+  expect Comparison(Twins { left, right: repair_first(Twins { left, right }, :left) })
+    .is_equivalent()
+}
