@@ -17,9 +17,19 @@ pub fn way_onward(flow: Flow, id: ScreenId) -> ScreenId? {
   screen.actions.value_at(0)
 }
 
+// Each of these screens may be passed over, but only on to another of them.
+pub spec fn is_endless(flow: Flow, ids: [ScreenId]) -> Bool {
+  every id in ids { way_onward(flow, id) is some(next) and ids.has(next) }
+}
+
+pub spec fn leads_into_ring(flow: Flow, id: ScreenId) -> Bool {
+  any ids: List<ScreenId> { ids.has(id) and is_endless(flow, ids) }
+}
+
 // Skippable screens that lead round in a ring would never end, so none of those is passed over.
 pub fn arrive(flow: Flow, id: ScreenId) -> Arrival {
   claim never panics
+  claim terminates
   claim if flow.screens.has(id) { flow.screens.has(result.screen) }
 
   // A confirmation or an identity check is never passed over.
@@ -33,12 +43,32 @@ pub fn arrive(flow: Flow, id: ScreenId) -> Arrival {
     way_onward(flow, skipped) == (result.skipped.get(i + 1) else result.screen)
   }
 
+  // Marked screens do get skipped: nobody stops on one that has one action, except before a ring.
+  claim if leads_into_ring(flow, id) {
+    result.skipped.is_empty()
+  } else {
+    way_onward(flow, result.screen) is none
+  }
+
   var skipped = List<ScreenId>(), screen = id
-  for _ in 0..flow.screens.size {
+  for count in 0..flow.screens.size {
+    invariant skipped.size == count and (skipped.has(screen) or skipped.all_distinct(it => it))
+    invariant every it in skipped {
+      way_onward(flow, it) is some(next) and (next == screen or skipped.has(next))
+    }
+
+    invariant every ids: List<ScreenId> {
+      if ids.has(id) and is_endless(flow, ids) { ids.has(screen) }
+    }
+
     next = way_onward(flow, screen) else return Arrival { skipped, screen }
     skipped.push(screen)
     screen = next
   }
+
+  // As many screens were passed over as the app has, so they must have come round again.
+  proof if not skipped.has(screen) { pigeonhole(skipped, it => it, flow.screens.keys()) }
+  prove is_endless(flow, skipped)
 
   Arrival { skipped: [], screen: id }
 }
