@@ -143,16 +143,49 @@ pub spec fn Twins.are_alike(self, pair: Pair) -> Bool {
     })
 }
 
+// How many of the actions on one side's screen are paired with an action on the other's.
+pub spec fn Twins.paired_count(self, pair: Pair, side: Side) -> Int {
+  require @has(pair)
+
+  (lefts, rights) = (@screen(:left, pair).actions, @screen(:right, pair).actions)
+  match side {
+    :left => lefts.count((name, _) => any other, _ in rights { @are_paired(name, other) })
+    :right => rights.count((name, _) => any other, _ in lefts { @are_paired(other, name) })
+  }
+}
+
+// More than half of the actions on the two screens are paired, or one screen has actions and the
+// other offers them all.
+pub spec fn Twins.mostly_agree(self, pair: Pair) -> Bool {
+  require @has(pair)
+
+  (left, right) = (@screen(:left, pair).actions.size, @screen(:right, pair).actions.size)
+  (left_paired, right_paired) = (@paired_count(pair, :left), @paired_count(pair, :right))
+  2 * (left_paired + right_paired) > left + right
+    or 0 < left_paired == left
+    or 0 < right_paired == right
+}
+
 // Whether two screens can be taken for the same one, give or take an action. Where they can't, the
 // apps have parted ways, and to go on from there would only list that one difference many times.
 pub fn Twins.are_in_step(self, pair: Pair) -> Bool {
   require @has(pair)
   claim if @are_alike(pair) { result }
   claim if result { @screen(:left, pair).kind == @screen(:right, pair).kind }
+  claim result
+    == (@are_alike(pair)
+      or @screen(:left, pair).kind == @screen(:right, pair).kind and @mostly_agree(pair))
+
+  // Screens that differ, and have no tap in common, are never taken for the same one.
+  claim if result and not @are_alike(pair) {
+    any tap: Tap { @after(pair, tap) is not none }
+  }
 
   (left, right) = (@screen(:left, pair), @screen(:right, pair))
   only_left = left.actions.count((name, _) => @is_unmatched(pair, :left, name))
   only_right = right.actions.count((name, _) => @is_unmatched(pair, :right, name))
+  prove only_left == left.actions.size - @paired_count(pair, :left)
+  prove only_right == right.actions.size - @paired_count(pair, :right)
   unmatched = only_left + only_right
   matched = left.actions.size + right.actions.size - unmatched
   has_only_extras = matched > 0 and min(only_left, only_right) == 0

@@ -47,3 +47,16 @@ test "screens are in step if they're of one kind and mostly agree" {
   expect not offering([], ["Done"]).are_in_step(home)
   expect not offering(["Done"], ["Done"], right_kind: :error).are_in_step(home)
 }
+
+test "screens part ways once half of their actions have no partner" {
+  expect offering(["A", "B", "C"], ["A", "B", "X", "Y"]).are_in_step(home)  // 3 of 7 have none.
+  expect not offering(["A", "B", "C", "D"], ["A", "B", "X", "Y"]).are_in_step(home)  // 4 of 8.
+}
+
+test "each of a name's partners counts as paired" {
+  var twins = offering(["Continue", "Help"], ["Next", "Proceed", "Offers"])
+  twins.pairings.add(Tap { left: "Continue", right: "Next" })
+  expect not twins.are_in_step(home)
+  twins.pairings.add(Tap { left: "Continue", right: "Proceed" })
+  expect twins.are_in_step(home)
+}
