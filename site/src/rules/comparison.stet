@@ -53,6 +53,8 @@ pub type Comparison { pub readonly walk: Walk, pub readonly findings: List<Findi
 
 pub fn Comparison.new(take twins: Twins) -> Comparison {
   claim identical(result.walk.twins, twins)
+  claim terminates
+  claim never panics
 
   walk = Walk(twins)
   var findings = List<Finding>()

@@ -1,6 +1,8 @@
 // Walks both apps in step, breadth first, and keeps a shortest route to each pair of screens.
 import ./twins { Pair, Tap, Twins }
 
+part proofs/walk
+
 pub data Step { from: Pair, tap: Tap }
 
 // `taps` is how many it takes to get here, and `last_step` is none for the opening screens.
@@ -39,13 +41,22 @@ pub spec fn is_within(visits: Visits, pair: Pair, taps: Int) -> Bool {
   visits.get(pair) is some(visit) and visit.taps <= taps
 }
 
+pub spec fn pair_count(twins: Twins) -> Int { twins.left.screens.size * twins.right.screens.size }
+
 pub fn Walk.new(take twins: Twins) -> Walk {
   claim identical(result.twins, twins)
+
+  // The walk always ends, and visits no more pairs than the two apps' screens can make.
+  claim terminates
+  claim never panics
+  claim result.visits.size <= pair_count(twins)
 
   var visits = Visits(), frontier: List<Pair> = [twins.opening()], taps = 0
   visits[twins.opening()] = Visit { taps: 0, last_step: none }
   while not frontier.is_empty() {
+    decreases pair_count(twins) - taps
     invariant taps >= 0 and is_true_to(twins, visits)
+    invariant taps + frontier.size <= visits.size <= pair_count(twins)
     invariant every pair in frontier { visits.get(pair)?.taps == taps }
     invariant every pair, visit in visits {
       visit.taps <= taps and (frontier.has(pair) or is_explored(twins, visits, pair))
@@ -53,7 +64,7 @@ pub fn Walk.new(take twins: Twins) -> Walk {
 
     var found = List<Pair>()
     for i, from in frontier {
-      invariant is_true_to(twins, visits)
+      invariant is_true_to(twins, visits) and taps + frontier.size + found.size <= visits.size
       invariant every pair in frontier { visits.get(pair)?.taps == taps }
       invariant every pair in found { visits.get(pair)?.taps == taps + 1 }
       invariant every pair, visit in visits {
@@ -64,6 +75,7 @@ pub fn Walk.new(take twins: Twins) -> Walk {
       found.append(explore(twins, from, edit visits))
     }
 
+    proof visits_fit(twins, visits)
     frontier = found
     taps += 1
   }
@@ -76,8 +88,13 @@ fn explore(twins: Twins, from: Pair, edit visits: Visits) -> List<Pair> {
   proved require is_true_to(twins, visits) and visits.has(from)
   proved require every _, visit in visits { visit.taps <= visits[from].taps + 1 }
   claim is_true_to(twins, visits) and is_explored(twins, visits, from)
+  claim visits.size == (old visits).size + result.size
   claim every pair, visit in old visits { visits.get(pair) == visit }
   claim every pair, _ in visits { (old visits).has(pair) or result.has(pair) }
+  claim every pair, _ in old visits {
+    if is_explored(twins, old visits, pair) { is_explored(twins, visits, pair) }
+  }
+
   claim every pair in result { visits.get(pair)?.taps == (old visits)[from].taps + 1 }
 
   var found = List<Pair>()
@@ -104,10 +121,12 @@ fn explore(twins: Twins, from: Pair, edit visits: Visits) -> List<Pair> {
 
 pub fn Walk.route_to(self, pair: Pair) -> List<Tap> {
   require @visits.has(pair)
+  claim terminates
   claim @twins.replay(result) == pair and result.size == @visits[pair].taps
 
   var steps = List<Step>(), at = pair
   while @visits[at].last_step is some(step) {
+    decreases @visits[at].taps
     invariant @visits.has(at) and @visits[at].taps + steps.size == @visits[pair].taps
     invariant at == (steps.last()?.from else pair)
     invariant every i, back in steps {
