@@ -1,8 +1,10 @@
 // Turns a route into what the two phones show, one frame at a time, with no screen left out.
 import ./flow { Flow, ScreenId }
-import ./skipping { Arrival, arrive }
+import ./skipping { Arrival, arrive, way_onward }
 import ./twins { Pair, Side, Tap, Twins }
 import ./walk { Step }
+
+part proofs/playback
 
 // `pressed` is the action that's taken next, if there is one.
 pub data Showing { screen: ScreenId, pressed: Text? = none, is_skipped: Bool = false }
@@ -24,17 +26,85 @@ pub fn Frame.step(self) -> Step? {
   Step { from: @pair(), tap: Tap { left: try @left.pressed, right: try @right.pressed } }
 }
 
+// A phone is either dismissing a screen that may be passed over, or on the screen where the route's
+// first taps leave it. There it waits for the other phone, and then makes the route's next tap.
+pub spec fn is_on_route(twins: Twins, route: [Tap], frame: Frame, side: Side) -> Bool {
+  if frame.taps > route.size { return false }
+  showing = frame.on(side)
+  if showing.is_skipped {
+    return way_onward(twins.flow(side), showing.screen) is not none and showing.pressed is not none
+  }
+
+  twins.replay(route[..frame.taps]) is some(pair)
+    and showing.screen == pair.on(side)
+    and if frame.is_skipping() or frame.taps == route.size {
+      showing.pressed is none
+    } else {
+      showing.pressed is some(name) and name == route[frame.taps].on(side)
+    }
+}
+
+// Returns the screen that an app shows next, going by its own links alone.
+pub spec fn next_screen(flow: Flow, showing: Showing) -> ScreenId? {
+  name = showing.pressed else return showing.screen
+  (try flow.screens.get(showing.screen)).actions.get(name)
+}
+
+// Each phone does just what its app would, and only a tap on both counts as one.
+pub spec fn leads_on(twins: Twins, frame: Frame, next: Frame) -> Bool {
+  next_screen(twins.left, frame.left) == next.left.screen
+    and next_screen(twins.right, frame.right) == next.right.screen
+    and next.taps == if frame.is_skipping() { frame.taps } else { frame.taps + 1 }
+}
+
+// The frames begin where the apps open, each is on the route, and each leads on to the next.
+pub spec fn is_replay(twins: Twins, route: [Tap], all: [Frame]) -> Bool {
+  (if all.first() is some(first) {
+    first.taps == 0
+      and first.left.screen == twins.left.start
+      and first.right.screen == twins.right.start
+  })
+    and (every frame in all {
+      is_on_route(twins, route, frame, :left) and is_on_route(twins, route, frame, :right)
+    })
+    and every i in 1..all.size { leads_on(twins, all[i - 1], all[i]) }
+}
+
 // Returns none if the route can't be replayed, as may happen to one that was kept over an edit.
 pub fn frames(twins: Twins, route: [Tap]) -> List<Frame>? {
+  claim terminates
+  claim never panics
   claim (result is none) == (twins.replay(route) is none)
   claim if result is some(all) {
     all.last() is some(last) and last.pair() == twins.replay(route)
+  }
+
+  // Every frame is right, and they go on until the whole route has been played.
+  claim if result is some(all) {
+    is_replay(twins, route, all)
+      and all.last() is some(last)
+      and last.taps == route.size
+      and not last.is_skipping()
+  }
+
+  // A replay never shows a confirmation or an identity check as skipped.
+  claim if result is some(all) {
+    every frame in all {
+      every side: Side {
+        if frame.on(side).is_skipped {
+          twins.flow(side).screens.get(frame.on(side).screen) is some(screen)
+            and screen.kind is not :confirmation | :identity
+        }
+      }
+    }
   }
 
   var all = List<Frame>(), left = arrive(twins.left, twins.left.start)
   var right = arrive(twins.right, twins.right.start)
   for taps, tap in route {
     invariant twins.replay(route[..taps]) == Pair { left: left.screen, right: right.screen }
+    invariant is_replay(twins, route, all) and is_ready_for(twins, all, left, right, taps)
+    invariant is_arrival(twins.left, left) and is_arrival(twins.right, right)
 
     pair = Pair { left: left.screen, right: right.screen }
     if twins.after(pair, tap) is none {
@@ -42,7 +112,9 @@ pub fn frames(twins: Twins, route: [Tap]) -> List<Frame>? {
       return none
     }
 
-    all.append(skipping_frames(twins, left, right, taps))
+    notices = skipping_frames(twins, left, right, taps)
+    proof adds_notices(twins, route, all, notices, left, right, taps)
+    all.append(notices)
     all.push(Frame {
       left: Showing { screen: pair.left, pressed: tap.left },
       right: Showing { screen: pair.right, pressed: tap.right },
@@ -53,7 +125,9 @@ pub fn frames(twins: Twins, route: [Tap]) -> List<Frame>? {
     right = arrive(twins.right, twins.right.screens[pair.right].actions[tap.right])
   }
 
-  all.append(skipping_frames(twins, left, right, route.size))
+  notices = skipping_frames(twins, left, right, route.size)
+  proof adds_notices(twins, route, all, notices, left, right, route.size)
+  all.append(notices)
   all.push(Frame {
     left: Showing { screen: left.screen },
     right: Showing { screen: right.screen },
@@ -65,6 +139,9 @@ pub fn frames(twins: Twins, route: [Tap]) -> List<Frame>? {
 
 // The app that has fewer screens to pass over waits for the other.
 fn skipping_frames(twins: Twins, left: Arrival, right: Arrival, taps: Size) -> List<Frame> {
+  proved require is_arrival(twins.left, left) and is_arrival(twins.right, right)
+  claim are_notices(twins, result, left, right, taps)
+
   List.filled_by(max(left.skipped.size, right.skipped.size), i => Frame {
     left: passing(twins.left, left, i),
     right: passing(twins.right, right, i),
@@ -73,6 +150,9 @@ fn skipping_frames(twins: Twins, left: Arrival, right: Arrival, taps: Size) -> L
 }
 
 fn passing(flow: Flow, arrival: Arrival, position: Int) -> Showing {
+  proved require is_arrival(flow, arrival) and position >= 0
+  claim is_passing(flow, arrival, position, result)
+
   screen = arrival.skipped.get(position) else return Showing { screen: arrival.screen }
   Showing { screen, pressed: flow.screens[screen].actions.key_at(0), is_skipped: true }
 }
