@@ -4,7 +4,7 @@ import ./flow { Flow, Screen, ScreenId }
 import ./mending { mended, parts_on_a_changed_tap }
 import ./playback
 import ./project { Project, Ruling }
-import ./safeguards { is_at_stake, weakens }
+import ./safeguards { is_at_stake, loses_safeguard, weakens }
 import ./twins { Side, Twins }
 
 // Whether a change has edits, and what's said in their place if it hasn't.
@@ -113,16 +113,18 @@ pub fn change_for(
 ) -> Change {
   var picked = copy rulings
   picked[finding.difference] = :correct(team.other())
-  changes = change_list(comparison, picked, team).changes
-  change = changes.first_where(it => it.finding == finding) else panic("a picked finding is due")
-  if change.drops_safeguard or not changes.any(it => it.drops_safeguard) { return change }
+  list = change_list(comparison, picked, team)
+  change =
+    list.changes.first_where(it => it.finding == finding) else panic("a picked finding is due")
+  if change.drops_safeguard or not list.changes.any(it => it.drops_safeguard) { return change }
 
   picked.swap_remove(finding.difference)
-  without = change_list(comparison, picked, team).changes
+  without = change_list(comparison, picked, team)
+  warned = without.changes.filter(it => it.drops_safeguard).map(it => it.finding)
   Change {
     ..change,
-    drops_safeguard: changes.count(it => it.drops_safeguard)
-      > without.count(it => it.drops_safeguard),
+    drops_safeguard: list.changes.any(it => it.drops_safeguard and not warned.has(it.finding))
+      or loses_safeguard(comparison.walk.twins.flow(team), without.outcome, list.outcome),
   }
 }
 

@@ -13,13 +13,18 @@ pub fn weakens(before: Flow, after: Flow, twins: Twins, finding: Finding, team: 
     if screen.kind is :confirmation | :identity { after.screens.get(id)?.kind == screen.kind }
   }
 
-  loses_one = before.screens.any((id, was) => {
-    was.kind.is_safeguard() and after.screens.get(id)?.kind != was.kind
-  })
-
-  loses_one
+  loses_safeguard(before, before, after)
     or sends_tap_round(before, after, finding.difference, way_back(twins, finding, team), team)
     or opens_a_way_round(before, after)
+}
+
+// Whether one of the `original` app's safeguards is still there `before`, and not `after`.
+pub fn loses_safeguard(original: Flow, before: Flow, after: Flow) -> Bool {
+  original.screens.any((id, was) => {
+    was.kind.is_safeguard()
+      and before.screens.get(id)?.kind == was.kind
+      and after.screens.get(id)?.kind != was.kind
+  })
 }
 
 // This is for a change that can't be worked out. Whatever the team does, it has to drop the

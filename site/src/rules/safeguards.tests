@@ -90,3 +90,53 @@ test "a safeguard that only comes after the success message isn't still in the w
 
   expect warns(twins, :left)
 }
+
+// Whether a pick warns, when the same app is already picked as correct at every other difference.
+fn warns_last(twins: Twins, number: Int, team: Side) -> Bool {
+  comparison = Comparison(copy twins)
+  finding = comparison.findings[number]
+  rulings = following(twins, team.other()).rulings
+  others = rulings.filter((difference, _) => difference != finding.difference)
+  change_for(comparison, others, finding, team).drops_safeguard
+}
+
+test "a pick is flagged if it costs a second safeguard, in an item that already drops one" {
+  twins = apps(
+    [
+      screen("Home", [("Stay", "Home"), ("Pay again", "Review"), ("Pay", "Passcode")]),
+      screen("Passcode", [("Verify", "Review")], kind: :identity),
+    ] + ending(),
+    [screen("Home", [("Stay", "Home")])],
+  )
+
+  list = change_list(Comparison(copy twins), following(twins, :right).rulings, :left)
+  expect list.changes[0].edits == ["On “Home”, remove “Pay again”."]
+  expect list.changes[1].edits.has("Remove “Review”, which is no longer reached.")
+  expect warns_last(twins, 0, :left)
+}
+
+test "a pick is flagged if it moves the loss of a safeguard from one item to another" {
+  home = screen("Home", [("Info", "Info"), ("More", "More")])
+  twins = apps(
+    [home, screen("More", [("Info", "Info")]), screen("Info", [])],
+    [
+      home,
+      screen("More", [("Info", "Info"), ("Pay", "Sure?")]),
+      screen("Info", [("Pay", "Sure?")], kind: :error),
+      screen("Sure?", [], kind: :confirmation),
+    ],
+  )
+
+  list = change_list(Comparison(copy twins), following(twins, :left).rulings, :right)
+  expect list.changes.map(it => it.drops_safeguard) == [false, true, false]
+  expect warns_last(twins, 0, :right)
+}
+
+test "a pick isn't flagged for a safeguard that another item drops either way" {
+  twins = apps(
+    [screen("Home", [("Stay", "Home"), ("Again", "Home"), ("Pay", "Review")])] + ending(),
+    [screen("Home", [("Stay", "Home")])],
+  )
+
+  expect not warns_last(twins, 0, :left) and warns_last(twins, 1, :left)
+}
