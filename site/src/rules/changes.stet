@@ -88,18 +88,19 @@ pub fn change_list(
 
   ChangeList {
     team,
-    changes: changes.map(it => settled(it, now)),
+    changes: changes.map(it => settled(it, twins, now, team)),
     outcome: now.walk.twins.flow(team),
   }
 }
 
 // An item with no edits of its own can only be shipped if the rest of the list takes care of it.
-fn settled(change: Change, at_end: Comparison) -> Change {
+fn settled(change: Change, twins: Twins, at_end: Comparison, team: Side) -> Change {
   if change.status == :worked_out { return change }
-  if is_gone(change.finding, at_end) {
-    Change { ..change, status: :covered }
-  } else {
-    Change { ..change, can_ship: false }
+  if is_gone(change.finding, at_end) { return Change { ..change, status: :covered } }
+  Change {
+    ..change,
+    can_ship: false,
+    drops_safeguard: change.drops_safeguard or is_at_stake(twins, change.finding, team),
   }
 }
 

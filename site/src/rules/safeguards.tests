@@ -140,3 +140,24 @@ test "a pick isn't flagged for a safeguard that another item drops either way" {
 
   expect not warns_last(twins, 0, :left) and warns_last(twins, 1, :left)
 }
+
+test "an item that clashes with one above it is flagged if its safeguard is at stake" {
+  // Alone, the second item would only put "Card" back in front of the confirmation.
+  twins = apps(
+    [
+      screen("Home", [("Pay", "Failed"), ("Cards", "Cards")]),
+      screen("Failed", [("OK", "Home")], kind: :error),
+      screen("Cards", [("Open", "Card")]),
+      screen("Card", [("Pay", "Failed")]),
+    ],
+    [
+      screen("Home", [("Pay", "Sure?"), ("Cards", "Cards")]),
+      screen("Sure?", [("OK", "Home")], kind: :confirmation),
+      screen("Cards", [("Open", "Sure?")]),
+      screen("Card", [("Pay", "Sure?")]),
+    ],
+  )
+
+  change = change_list(Comparison(copy twins), following(twins, :left).rulings, :right).changes[1]
+  expect change.status == :unknown and change.drops_safeguard
+}
