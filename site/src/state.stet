@@ -1,7 +1,7 @@
 // The project, which is saved in the browser, and what's worked out from it.
 import storage
 import extra/undo
-import ./rules/changes
+import ./rules/changes { Change }
 import ./rules/comparison { Comparison, Difference }
 import ./rules/example { example_twins }
 import ./rules/flow { Flow }
@@ -59,7 +59,7 @@ pub fn withdraw_ruling(difference: Difference) {
   change(it => it.rulings.retain((other, _) => other != difference))
 }
 
-pub fn ship(difference: Difference) { change(it => changes.ship(edit it, difference)) }
+pub fn ship(item: Change) { change(it => changes.ship(edit it, item)) }
 
 pub fn edit_flow<R: Owned, E>(side: Side, make_change: fn(edit Flow) -> R fails E) -> R fails E {
   change(it => make_change(edit it.twins.flow(side)))

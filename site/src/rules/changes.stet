@@ -16,13 +16,17 @@ pub table Status | note: Str? {
 
 // What one team has to do about one difference, once it has made the changes above this one.
 // Until it's been worked out, it has no edits.
-pub data Change {
-  finding: Finding,
-  status: Status = :unknown,
-  edits: List<Text> = [],
-  can_ship: Bool = false,
-  drops_safeguard: Bool,
+pub type Change {
+  pub readonly finding: Finding,
+  pub readonly status: Status = :unknown,
+  pub readonly edits: List<Text> = [],
+  pub readonly can_ship: Bool = false,
+  pub readonly drops_safeguard: Bool,
 }
+  // An item that can't be worked out has no edits, and can't be shipped.
+  claim if @status == :unknown { @edits.is_empty() and not @can_ship }
+  claim if @status == :covered { @edits.is_empty() }
+  claim if @status == :worked_out { @can_ship }
 
 // `outcome` is the team's app, once the list is carried out.
 pub data ChangeList { team: Side, changes: List<Change>, outcome: Flow }
@@ -65,11 +69,8 @@ pub fn change_list(
       continue
     }
 
-    changes.push(Change {
-      finding,
-      can_ship: true,
-      drops_safeguard: weakens(original, early, twins, finding, team),
-    })
+    weakens_if_first = weakens(original, early, twins, finding, team)
+    changes.push(Change { finding, drops_safeguard: weakens_if_first })
 
     next = shipped(now, unshipped, difference, team) else continue
     (before, after) = (now.walk.twins.flow(team), next.walk.twins.flow(team))
@@ -79,27 +80,43 @@ pub fn change_list(
     }
 
     if could_lose_a_screen or undoes_any(changes, original, next, team) { continue }
-    changes[i].status = :worked_out
-    changes[i].edits = edits_between(before, after)
-    if weakens(before, after, twins, finding, team) { changes[i].drops_safeguard = true }
+    changes[i] = Change {
+      finding,
+      status: :worked_out,
+      edits: edits_between(before, after),
+      can_ship: true,
+      drops_safeguard: weakens_if_first or weakens(before, after, twins, finding, team),
+    }
+
     now = next
     unshipped.swap_remove(difference)
   }
 
   ChangeList {
     team,
-    changes: changes.map(it => settled(it, twins, now, team)),
+    changes: List.filled_by(
+      changes.size,
+      i => settled(changes[i], if_first[i] is not none, twins, now, team),
+    ),
     outcome: now.walk.twins.flow(team),
   }
 }
 
 // An item with no edits of its own can only be shipped if the rest of the list takes care of it.
-fn settled(change: Change, twins: Twins, at_end: Comparison, team: Side) -> Change {
+fn settled(
+  change: Change,
+  works_first: Bool,
+  twins: Twins,
+  at_end: Comparison,
+  team: Side,
+) -> Change {
   if change.status == :worked_out { return change }
-  if is_gone(change.finding, at_end) { return Change { ..change, status: :covered } }
+  if is_gone(change.finding, at_end) {
+    return Change { ..change, status: :covered, can_ship: works_first }
+  }
+
   Change {
     ..change,
-    can_ship: false,
     drops_safeguard: change.drops_safeguard or is_at_stake(twins, change.finding, team),
   }
 }
@@ -140,8 +157,14 @@ pub fn forecast(take twins: Twins, lists: [ChangeList]) -> Twins {
   future
 }
 
-// Makes the change that was ruled for this difference, if it's still due and can be worked out.
-pub fn ship(edit project: Project, difference: Difference) {
+// Makes an item's change, if it's still due and can be worked out.
+pub fn ship(edit project: Project, change: Change) {
+  claim if not change.can_ship { identical(project, old project) }
+
+  if change.can_ship { make_change(edit project, change.finding.difference) }
+}
+
+fn make_change(edit project: Project, difference: Difference) {
   some(:correct(side)) = project.rulings.get(difference) else return
   after =
     shipped(Comparison(copy project.twins), project.rulings, difference, side.other()) else return

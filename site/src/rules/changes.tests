@@ -93,11 +93,11 @@ test "following one app throughout makes the example equivalent, in two rounds" 
 
 test "shipping a change twice does nothing more" {
   var project = Project { twins: example_twins() }
-  difference = example_change(0, :right).finding.difference
-  project.rulings[difference] = :correct(:left)
-  ship(edit project, difference)
+  change = example_change(0, :right)
+  project.rulings[change.finding.difference] = :correct(:left)
+  ship(edit project, change)
   once = project
-  ship(edit project, difference)
+  ship(edit project, change)
   expect project == once and project.rulings.is_empty() and project.twins != example_twins()
 }
 
@@ -148,7 +148,7 @@ fn expect_changed_taps_to_work(project: Project) {
   for difference, ruling in project.rulings {
     :correct(side) = ruling else continue
     var shipped = project
-    ship(edit shipped, difference)
+    make_change(edit shipped, difference)
     team = side.other()
     (before, after) = (project.twins.flow(team), shipped.twins.flow(team))
     for finding in Comparison(copy shipped.twins).findings {
@@ -206,9 +206,9 @@ fn expect_warnings(project: Project) {
     for change in change_list(comparison, project.rulings, team).changes {
       difference = change.finding.difference
       before = copy in_order.twins.flow(team)
-      if not change.edits.is_empty() { ship(edit in_order, difference) }
+      if not change.edits.is_empty() { ship(edit in_order, change) }
       var early = project
-      if change.can_ship { ship(edit early, difference) }
+      ship(edit early, change)
       if needs_warning(before, in_order.twins.flow(team))
           or needs_warning(project.twins.flow(team), early.twins.flow(team)) {
         undecided = project.rulings.filter((other, _) => other != difference)

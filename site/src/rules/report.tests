@@ -1,5 +1,5 @@
 import ./cases { apps, following, with_all_shipped }
-import ./changes { due, ship }
+import ./changes { ship }
 import ./outline { notice, screen }
 import ./project { Project }
 import ./random_banks { Draw, slipped_bank }
@@ -13,8 +13,8 @@ fn items_of(project: Project, team: Side) -> List<List<Text>> {
 fn listed_edits(project: Project) -> List<Text> { items_of(project, :right).flat_map(it => it) }
 
 fn expect_three_screens_in_either_order(project: Project) {
-  differences = project.rulings.keys()
-  for order in [differences, differences.reversed()] {
+  changes = change_list(Comparison(copy project.twins), project.rulings, :right).changes
+  for order in [changes, changes.reversed()] {
     var shipped = project
     ship(edit shipped, order[0])
     expect shipped.twins.right.screens.size == 3
@@ -103,6 +103,11 @@ test "an item that would undo one above it isn't worked out" {
   expect items_of(project, :right)
     == [["On “Details”, make “Save” lead to “Home” instead of “Loans”."], []]
   expect Comparison(with_all_shipped(project).twins).findings.size == 1
+
+  // Its change would work by itself, but the list doesn't say what that is.
+  var shipped = copy project
+  ship(edit shipped, change_list(Comparison(twins), project.rulings, :right).changes[1])
+  expect shipped == project
 }
 
 test "an item isn't said to be taken care of when its tap has merely been removed" {
@@ -164,12 +169,12 @@ fn expect_lists_to_work(project: Project) {
     expect built == app_of(future.flow(team))
 
     var in_order = project
-    for i, finding in due(comparison, project.rulings, team) {
-      if not items[i].is_empty() { ship(edit in_order, finding.difference) }
+    for i, change in change_list(comparison, project.rulings, team).changes {
+      if not items[i].is_empty() { ship(edit in_order, change) }
 
       // Shipped out of its turn, an item still leaves each screen that another one needs.
       var early = project
-      ship(edit early, finding.difference)
+      ship(edit early, change)
       (had, has) = (app_of(project.twins.flow(team)), app_of(early.twins.flow(team)))
       expect items[i].is_empty() or early.twins != project.twins
       for j, item in items {

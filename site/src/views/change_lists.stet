@@ -5,7 +5,7 @@ import widgets/toasts
 import ../navigation
 import ../player
 import ../rules/changes { Change, ChangeList }
-import ../rules/comparison { Comparison, Difference, Finding }
+import ../rules/comparison { Comparison, Finding }
 import ../rules/report
 import ../rules/twins { Side }
 import ../rules/wording
@@ -104,10 +104,7 @@ view ChangeCard(change: Change, team: Side) {
     <div class="row">
       if change.can_ship {
         // The next card's button slides under the pointer, so a double click mustn't count twice.
-        <button
-          class="small"
-          on.click={if event.click_count < 2 { ship(finding.difference, team) }}
-        >
+        <button class="small" on.click={if event.click_count < 2 { ship(change, team) }}>
           <Icon name={icons.check}/>"Mark as shipped"
         </button>
       }
@@ -128,8 +125,8 @@ view Heading(finding: Finding) {
   </header>
 }
 
-fn ship(difference: Difference, team: Side) {
-  state.ship(difference)
+fn ship(change: Change, team: Side) {
+  state.ship(change)
   toasts.show(
     "{state.twins.flow(team).name}'s screens are updated, and compared again.",
     kind: :success,
