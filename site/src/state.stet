@@ -59,7 +59,16 @@ pub fn withdraw_ruling(difference: Difference) {
   change(it => it.rulings.retain((other, _) => other != difference))
 }
 
-pub fn ship(item: Change) { change(it => changes.ship(edit it, item)) }
+// An item's edits and warning only hold for the project that it was written for. So this returns
+// false, and ships nothing, if another tab has changed that without this one hearing.
+pub fn ship(item: Change) -> Bool {
+  drawn = copy @saved.value
+  change(it => {
+    if it != drawn { return false }
+    changes.ship(edit it, item)
+    true
+  })
+}
 
 pub fn edit_flow<R: Owned, E>(side: Side, make_change: fn(edit Flow) -> R fails E) -> R fails E {
   change(it => make_change(edit it.twins.flow(side)))

@@ -126,7 +126,13 @@ view Heading(finding: Finding) {
 }
 
 fn ship(change: Change, team: Side) {
-  state.ship(change)
+  if not state.ship(change) {
+    return toasts.show(
+      "Nothing was shipped, since the project has changed in another tab.",
+      kind: :warning,
+    )
+  }
+
   toasts.show(
     "{state.twins.flow(team).name}'s screens are updated, and compared again.",
     kind: :success,

@@ -1,6 +1,8 @@
+import json
 import test_tabs { BrowserTab, css, in_row, open_tab }
 import ../reading { open_finding, open_with, phones, record_exception, tally }
 import ../rules/cases
+import ../rules/outline { screen }
 
 with test_tabs
 
@@ -193,4 +195,29 @@ test "a step that's only added before a confirmation has no warning" {
   ]
 
   expect not tab.is_visible("Weakens a safeguard")
+}
+
+test "an item isn't shipped if the screens have changed in another tab since it was drawn" {
+  var twins = cases.apps(
+    [screen("Home", [("Stay", "Home"), ("Pay again", "Review"), ("Pay", "Review")])]
+      + cases.ending(),
+    [screen("Home", [("Stay", "Home")])],
+  )
+
+  tab = open_with(twins)
+  tab.click("Android is correct")
+  tab.click("Change lists")
+  expect tab.texts(css("article li")) == ["On “Home”, remove “Pay again”."]
+  expect not tab.is_visible("Weakens a safeguard")
+
+  // This tab is asleep while the other way to "Review" goes, so the item would now remove it.
+  twins.left.remove_action(0, "Pay")
+  tab.store(:local, "project", json.encode(cases.following(twins, :right)), is_heard: false)
+  tab.click("Mark as shipped")
+  expect tab.texts(css("article li")).has("Remove “Review”, which is no longer reached.")
+  expect tab.is_visible("Weakens a safeguard")
+  expect tab.is_visible("Nothing was shipped, since the project has changed in another tab.")
+
+  tab.click("Mark as shipped")
+  expect tab.is_visible("The flows are equivalent, so neither team has anything to do.")
 }
