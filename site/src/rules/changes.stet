@@ -1,11 +1,13 @@
 // Each team's change list, and what the apps will be like once it's carried out.
 import ./comparison { Comparison, Difference, Finding }
 import ./flow { Flow, Screen, ScreenId }
-import ./mending { mended, parts_on_a_changed_tap }
+import ./mending { mended, only_changes, parts_on_a_changed_tap }
 import ./playback
 import ./project { Project, Ruling }
 import ./safeguards { is_at_stake, loses_safeguard, weakens }
 import ./twins { Side, Twins }
+
+part proofs/changes
 
 // Whether a change has edits, and what's said in their place if it hasn't.
 pub table Status | note: Str? {
@@ -31,6 +33,33 @@ pub type Change {
 // `outcome` is the team's app, once the list is carried out.
 pub data ChangeList { team: Side, changes: List<Change>, outcome: Flow }
 
+// A project and its comparison, before an item is shipped or after.
+pub data Stage { comparison: Comparison, rulings: Map<Difference, Ruling> }
+
+fn Stage.flow(self, team: Side) -> read Flow { @comparison.walk.twins.flow(team) }
+
+// Both the lists and "Mark as shipped" go by this step.
+fn Stage.shipping(self, difference: Difference, team: Side) -> Stage? {
+  claim if result is some(next) {
+    @rulings.get(difference) == Ruling.correct(team.other())
+      and only_changes(team, @comparison.walk.twins, next.comparison.walk.twins)
+      and identical(next.comparison, Comparison(next.comparison.walk.twins))
+  }
+
+  Stage {
+    comparison: try shipped(@comparison, @rulings, difference, team),
+    rulings: @rulings.filter((other, _) => other != difference),
+  }
+}
+
+// Ships each of these items that has edits, from top to bottom. It's none if one can't be shipped.
+pub spec fn in_turn(start: Stage, changes: [Change], team: Side) -> Stage? {
+  last = changes.last() else return start
+  before = try in_turn(start, changes[..changes.size - 1], team)
+  if last.status != :worked_out { return before }
+  if before.shipping(last.finding.difference, team) is some(after) { after } else { none }
+}
+
 // Returns the findings at which the other app was picked as correct.
 pub fn due(comparison: Comparison, rulings: Map<Difference, Ruling>, team: Side) -> List<Finding> {
   claim every finding: Finding {
@@ -50,7 +79,13 @@ pub fn change_list(
   rulings: Map<Difference, Ruling>,
   team: Side,
 ) -> ChangeList {
-  claim result.changes.map(it => it.finding) == due(comparison, rulings, team)
+  spec start = Stage { comparison, rulings }
+  claim result.team == team
+    and result.changes.map(it => it.finding) == due(comparison, rulings, team)
+
+  // The outcome is what shipping the items in order gives.
+  claim in_turn(start, result.changes, team) is some(end)
+    and identical(result.outcome, end.flow(team))
 
   twins = comparison.walk.twins
   original = twins.flow(team)
@@ -59,46 +94,72 @@ pub fn change_list(
     shipped(comparison, rulings, it.difference, team).map(after => after.walk.twins.flow(team))
   })
 
-  var now = copy comparison, unshipped = copy rulings, changes = List<Change>()
+  var now = Stage { comparison, rulings }, changes = List<Change>()
   for i, finding in findings {
     invariant changes.map(it => it.finding) == findings[..i]
+    invariant in_turn(start, changes, team) is some(stage) and identical(stage, now)
 
-    difference = finding.difference
-    early = if_first[i] else {
-      changes.push(Change { finding, drops_safeguard: is_at_stake(twins, finding, team) })
-      continue
-    }
-
-    weakens_if_first = weakens(original, early, twins, finding, team)
-    changes.push(Change { finding, drops_safeguard: weakens_if_first })
-
-    next = shipped(now, unshipped, difference, team) else continue
-    (before, after) = (now.walk.twins.flow(team), next.walk.twins.flow(team))
-    needed = screens_needed(before, after).filter(id => original.screens.has(id))
-    could_lose_a_screen = any j, flow in if_first {
-      j != i and flow is some(other) and not needed.all(id => other.screens.has(id))
-    }
-
-    if could_lose_a_screen or undoes_any(changes, original, next, team) { continue }
-    changes[i] = Change {
-      finding,
-      status: :worked_out,
-      edits: edits_between(before, after),
-      can_ship: true,
-      drops_safeguard: weakens_if_first or weakens(before, after, twins, finding, team),
-    }
-
-    now = next
-    unshipped.swap_remove(difference)
+    next = next_stage(now, changes, finding, original, if_first, team)
+    changes.push(item(finding, twins, if_first[i], now, next, team))
+    if take next is some(later) { now = later }
   }
 
-  ChangeList {
-    team,
-    changes: List.filled_by(
-      changes.size,
-      i => settled(changes[i], if_first[i] is not none, twins, now, team),
-    ),
-    outcome: now.walk.twins.flow(team),
+  listed = List.filled_by(changes.size, i => {
+    settled(changes[i], if_first[i] is not none, twins, now.comparison, team)
+  })
+
+  proof have_the_same_turns(start, changes, listed, team, listed.size)
+  ChangeList { team, changes: listed, outcome: now.flow(team) }
+}
+
+// Returns where shipping an item in its turn leads, or none if it doesn't work beside the others.
+// `if_first` has the team's app after each of the list's items, if that one were shipped first.
+fn next_stage(
+  now: Stage,
+  earlier: [Change],
+  finding: Finding,
+  original: Flow,
+  if_first: [Flow?],
+  team: Side,
+) -> Stage? {
+  require earlier.size < if_first.size
+  claim if result is some(next) {
+    if_first[earlier.size] is not none and ships_to(now, finding.difference, team, next)
+  }
+
+  if if_first[earlier.size] is none { return none }
+  next = try now.shipping(finding.difference, team)
+  needed = screens_needed(now.flow(team), next.flow(team)).filter(id => original.screens.has(id))
+  could_lose_a_screen = any j, flow in if_first {
+    j != earlier.size and flow is some(other) and not needed.all(id => other.screens.has(id))
+  }
+
+  if could_lose_a_screen or undoes_any(earlier, original, next.comparison, team) { return none }
+  next
+}
+
+fn item(
+  finding: Finding,
+  twins: Twins,
+  if_first: Flow?,
+  now: Stage,
+  next: Stage?,
+  team: Side,
+) -> Change {
+  claim identical(result.finding, finding)
+  claim (result.status == :worked_out) == (if_first is not none and next is not none)
+
+  early = if_first
+    else return Change { finding, drops_safeguard: is_at_stake(twins, finding, team) }
+  weakens_if_first = weakens(twins.flow(team), early, twins, finding, team)
+  later = next else return Change { finding, drops_safeguard: weakens_if_first }
+  (before, after) = (now.flow(team), later.flow(team))
+  Change {
+    finding,
+    status: :worked_out,
+    edits: edits_between(before, after),
+    can_ship: true,
+    drops_safeguard: weakens_if_first or weakens(before, after, twins, finding, team),
   }
 }
 
@@ -110,6 +171,9 @@ fn settled(
   at_end: Comparison,
   team: Side,
 ) -> Change {
+  claim identical(result.finding, change.finding)
+  claim (result.status == :worked_out) == (change.status == :worked_out)
+
   if change.status == :worked_out { return change }
   if is_gone(change.finding, at_end) {
     return Change { ..change, status: :covered, can_ship: works_first }
@@ -148,6 +212,11 @@ pub fn change_for(
 
 // Returns the apps as they'll be once each team has carried out its list as it's written.
 pub fn forecast(take twins: Twins, lists: [ChangeList]) -> Twins {
+  claim every i, list in lists {
+    lists[i + 1..].any(later => later.team == list.team)
+      or identical(result.flow(list.team), list.outcome)
+  }
+
   var future = twins
   for list in lists {
     edit flow = future.flow(list.team)
@@ -160,16 +229,42 @@ pub fn forecast(take twins: Twins, lists: [ChangeList]) -> Twins {
 // Makes an item's change, if it's still due and can be worked out.
 pub fn ship(edit project: Project, change: Change) {
   claim if not change.can_ship { identical(project, old project) }
+  claim if change.can_ship { is_shipped(old project, change.finding.difference, project) }
 
   if change.can_ship { make_change(edit project, change.finding.difference) }
 }
 
+// This makes the page's own calls, and is only here to be proved. Marking a list's items as
+// shipped, from top to bottom, leaves the team with the list's outcome, and the other app as it
+// was.
+pub fn shipping_in_order_gives_the_outcome(project: Project, team: Side) -> ProofOnly<Bool> {
+  claim result
+
+  start = Stage { comparison: Comparison(copy project.twins), rulings: project.rulings }
+  list = change_list(start.comparison, start.rulings, team)
+  var now = copy project
+  for i, change in list.changes {
+    invariant in_turn(start, list.changes[..i], team) is some(stage) and is_stage_of(now, stage)
+    invariant in_turn(start, list.changes[..i], team) is some(stage)
+      and identical(stage.comparison.walk.twins, now.twins)
+    invariant only_changes(team, project.twins, now.twins)
+
+    proof earlier_turns_succeed(start, list.changes, team, i + 1)
+    if change.status == :worked_out { ship(edit now, change) }
+  }
+
+  proof_only(
+    identical(now.twins.flow(team), list.outcome) and only_changes(team, project.twins, now.twins)
+  )
+}
+
 fn make_change(edit project: Project, difference: Difference) {
+  claim is_shipped(old project, difference, project)
+
   some(:correct(side)) = project.rulings.get(difference) else return
-  after =
-    shipped(Comparison(copy project.twins), project.rulings, difference, side.other()) else return
-  project.twins = after.walk.twins
-  project.rulings.retain((other, _) => other != difference)
+  now = Stage { comparison: Comparison(copy project.twins), rulings: project.rulings }
+  next = now.shipping(difference, side.other()) else return
+  project = Project { twins: next.comparison.walk.twins, rulings: next.rulings }
 }
 
 fn shipped(

@@ -18,12 +18,23 @@ pub fn mended(
     changed_taps_work(comparison.walk.twins.flow(team), after.walk.twins, team)
   }
 
+  // Only this team's app changes, and the result is a fresh comparison.
+  claim if result is some(after) {
+    only_changes(team, comparison.walk.twins, after.walk.twins)
+      and identical(after, Comparison(after.walk.twins))
+  }
+
   var twins = copy comparison.walk.twins
   edit flow = twins.flow(team)
   flow = repaired(comparison, difference, team.other(), others: others)
   after = Comparison(twins)
   if parts_on_a_changed_tap(comparison.walk.twins.flow(team), after, team) { return none }
   after
+}
+
+pub spec fn only_changes(team: Side, before: Twins, after: Twins) -> Bool {
+  identical(after.flow(team.other()), before.flow(team.other()))
+    and identical(after.pairings, before.pairings)
 }
 
 // By whatever route a tap that was added or redirected is reached, the apps are in step after it.

@@ -195,3 +195,32 @@ test "a list that's carried out as written gives the app that was forecast" (dra
 test "so does the list for each of 300 copies of a bank" {
   for seed in 0..300 { expect_lists_to_work(slipped_bank(seed).project()) }
 }
+
+// The page works the list out again after each item is shipped, so this takes each item from the
+// list of that moment. Returns how many of them had lost their "Mark as shipped" by then.
+fn ship_from_fresh_lists(project: Project, team: Side) -> Int {
+  first = change_list(Comparison(copy project.twins), project.rulings, team)
+  var now = copy project, lost = 0
+  for change in first.changes.filter(it => it.status == :worked_out) {
+    fresh = change_list(Comparison(copy now.twins), now.rulings, team).changes
+    item = fresh.first_where(it => it.finding.difference == change.finding.difference)
+    if item is some(shown) and shown.can_ship { ship(edit now, shown) } else { lost += 1 }
+  }
+
+  expect lost > 0 or now.twins.flow(team) == first.outcome
+  lost
+}
+
+test "the lists for 300 copies of a bank can be shipped in order, though each is worked out again" {
+  team = each(Side.left, Side.right)
+  for seed in 0..300 {
+    expect ship_from_fresh_lists(following(slipped_bank(seed).project().twins, team.other()), team)
+      == 0
+  }
+}
+
+// README.md gives this limit. Shipping the first items lets two that clashed with them be worked
+// out, and a later item then clashes with those.
+test "in a rare list, an item can no longer be worked out once those above it are shipped" {
+  expect ship_from_fresh_lists(following(slipped_bank(5830).project().twins, :right), :left) == 1
+}
