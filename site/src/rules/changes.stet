@@ -4,7 +4,7 @@ import ./flow { Flow, Screen, ScreenId }
 import ./mending { mended, only_changes, parts_on_a_changed_tap }
 import ./playback
 import ./project { Project, Ruling }
-import ./safeguards { is_at_stake, loses_safeguard, weakens }
+import ./safeguards { is_at_stake, keeps_safeguards, loses_safeguard, weakens }
 import ./twins { Side, Twins }
 
 part proofs/changes
@@ -60,6 +60,34 @@ pub spec fn in_turn(start: Stage, changes: [Change], team: Side) -> Stage? {
   if before.shipping(last.finding.difference, team) is some(after) { after } else { none }
 }
 
+// Shipping the change for this finding, at this stage, weakens a safeguard.
+pub spec fn Stage.weakens(self, twins: Twins, finding: Finding, team: Side) -> Bool {
+  opaque
+
+  shipped(@comparison, @rulings, finding.difference, team) is some(after)
+    and weakens(@flow(team), after.walk.twins.flow(team), twins, finding, team)
+}
+
+// These edits describe what shipping the change for this finding does, at this stage.
+pub spec fn Stage.has_edits(self, finding: Finding, edits: [Text], team: Side) -> Bool {
+  opaque
+
+  shipped(@comparison, @rulings, finding.difference, team) is some(after)
+    and edits == edits_between(@flow(team), after.walk.twins.flow(team))
+}
+
+// An item has the edits of its turn, which comes at the stage `now`. It warns just when it weakens
+// a safeguard then or if it's shipped first, or when it can't be shipped and a safeguard is at
+// stake.
+pub spec fn is_written_for(change: Change, start: Stage, now: Stage, team: Side) -> Bool {
+  (twins, finding) = (start.comparison.walk.twins, change.finding)
+  (change.status != :worked_out or now.has_edits(finding, change.edits, team))
+    and change.drops_safeguard
+      == (start.weakens(twins, finding, team)
+        or (change.status == :worked_out and now.weakens(twins, finding, team))
+        or (not change.can_ship and is_at_stake(twins, finding, team)))
+}
+
 // Returns the findings at which the other app was picked as correct.
 pub fn due(comparison: Comparison, rulings: Map<Difference, Ruling>, team: Side) -> List<Finding> {
   claim every finding: Finding {
@@ -79,28 +107,43 @@ pub fn change_list(
   rulings: Map<Difference, Ruling>,
   team: Side,
 ) -> ChangeList {
-  spec start = Stage { comparison, rulings }
+  spec first = Stage { comparison, rulings }
   claim result.team == team
     and result.changes.map(it => it.finding) == due(comparison, rulings, team)
 
   // The outcome is what shipping the items in order gives.
-  claim in_turn(start, result.changes, team) is some(end)
+  claim in_turn(first, result.changes, team) is some(end)
     and identical(result.outcome, end.flow(team))
 
+  // Each item's edits and warning are those of the change that shipping it makes.
+  claim every i, change in result.changes {
+    in_turn(first, result.changes[..i], team) is some(turn)
+      and is_written_for(change, first, turn, team)
+  }
+
+  // A team whose list has no warning ends up with every confirmation and identity check that it
+  // had.
+  claim result.changes.any(it => it.drops_safeguard)
+    or keeps_safeguards(first.flow(team), result.outcome)
+
+  start = Stage { comparison, rulings }
   twins = comparison.walk.twins
   original = twins.flow(team)
   findings = due(comparison, rulings, team)
-  if_first = findings.map(it => {
-    shipped(comparison, rulings, it.difference, team).map(after => after.walk.twins.flow(team))
-  })
+  if_first = flows_after(start, findings, team)
 
-  var now = Stage { comparison, rulings }, changes = List<Change>()
+  var now = copy start, changes = List<Change>()
   for i, finding in findings {
     invariant changes.map(it => it.finding) == findings[..i]
     invariant in_turn(start, changes, team) is some(stage) and identical(stage, now)
+    invariant every j, change in changes {
+      in_turn(start, changes[..j], team) is some(turn) and is_drafted_for(change, start, turn, team)
+    }
+
+    invariant changes.any(it => it.drops_safeguard) or keeps_safeguards(original, now.flow(team))
 
     next = next_stage(now, changes, finding, original, if_first, team)
-    changes.push(item(finding, twins, if_first[i], now, next, team))
+    changes.push(draft(finding, start, if_first[i], now, next, team))
     if take next is some(later) { now = later }
   }
 
@@ -110,6 +153,23 @@ pub fn change_list(
 
   proof have_the_same_turns(start, changes, listed, team, listed.size)
   ChangeList { team, changes: listed, outcome: now.flow(team) }
+}
+
+// Returns the team's app after each finding's change, if that one is shipped alone.
+fn flows_after(stage: Stage, findings: [Finding], team: Side) -> List<Flow?> {
+  claim result.size == findings.size
+  claim every i, finding in findings { is_flow_after(stage, finding, team, result[i]) }
+
+  var flows = List<Flow?>()
+  for i, finding in findings {
+    invariant flows.size == i
+      and every j in 0..i { is_flow_after(stage, findings[j], team, flows[j]) }
+
+    after = shipped(stage.comparison, stage.rulings, finding.difference, team)
+    flows.push(after.map(it => it.walk.twins.flow(team)))
+  }
+
+  flows
 }
 
 // Returns where shipping an item in its turn leads, or none if it doesn't work beside the others.
@@ -138,20 +198,29 @@ fn next_stage(
   next
 }
 
-fn item(
+// Returns an item as it stands in its turn, before the rest of the list is known.
+fn draft(
   finding: Finding,
-  twins: Twins,
+  start: Stage,
   if_first: Flow?,
   now: Stage,
   next: Stage?,
   team: Side,
 ) -> Change {
-  claim identical(result.finding, finding)
-  claim (result.status == :worked_out) == (if_first is not none and next is not none)
+  proved require is_flow_after(start, finding, team, if_first)
+  proved require if next is some(later) {
+    if_first is not none and ships_to(now, finding.difference, team, later)
+  }
 
-  early = if_first
-    else return Change { finding, drops_safeguard: is_at_stake(twins, finding, team) }
-  weakens_if_first = weakens(twins.flow(team), early, twins, finding, team)
+  claim identical(result.finding, finding) and (result.status == :worked_out) == (next is not none)
+  claim is_drafted_for(result, start, now, team)
+  claim if next is some(later) {
+    result.drops_safeguard or keeps_safeguards(now.flow(team), later.flow(team))
+  }
+
+  twins = start.comparison.walk.twins
+  weakens_if_first =
+    if_first is some(early) and weakens(start.flow(team), early, twins, finding, team)
   later = next else return Change { finding, drops_safeguard: weakens_if_first }
   (before, after) = (now.flow(team), later.flow(team))
   Change {
@@ -171,17 +240,17 @@ fn settled(
   at_end: Comparison,
   team: Side,
 ) -> Change {
-  claim identical(result.finding, change.finding)
-  claim (result.status == :worked_out) == (change.status == :worked_out)
+  claim is_settled(change, twins, team, result)
 
   if change.status == :worked_out { return change }
-  if is_gone(change.finding, at_end) {
-    return Change { ..change, status: :covered, can_ship: works_first }
-  }
-
+  is_covered = is_gone(change.finding, at_end)
+  can_ship = is_covered and works_first
   Change {
-    ..change,
-    drops_safeguard: change.drops_safeguard or is_at_stake(twins, change.finding, team),
+    finding: change.finding,
+    status: if is_covered { :covered } else { :unknown },
+    can_ship,
+    drops_safeguard: change.drops_safeguard
+      or (not can_ship and is_at_stake(twins, change.finding, team)),
   }
 }
 

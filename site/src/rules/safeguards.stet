@@ -6,12 +6,16 @@ import ./playback
 import ./skipping { arrive }
 import ./twins { Pair, Side, Twins }
 
+pub spec fn keeps_safeguards(before: Flow, after: Flow) -> Bool {
+  every id, screen in before.screens {
+    if screen.kind is :confirmation | :identity { after.screens.get(id)?.kind == screen.kind }
+  }
+}
+
 // `before` and `after` are the team's app on either side of its change for this finding.
 pub fn weakens(before: Flow, after: Flow, twins: Twins, finding: Finding, team: Side) -> Bool {
   // No safeguard is removed, or turned into another kind of screen, without a warning.
-  claim result or every id, screen in before.screens {
-    if screen.kind is :confirmation | :identity { after.screens.get(id)?.kind == screen.kind }
-  }
+  claim result or keeps_safeguards(before, after)
 
   loses_safeguard(before, before, after)
     or sends_tap_round(before, after, finding.difference, way_back(twins, finding, team), team)

@@ -4,7 +4,33 @@ part of changes
 spec fn ships_to(before: Stage, difference: Difference, team: Side, after: Stage) -> Bool {
   opaque
 
-  before.shipping(difference, team) is some(next) and identical(next, after)
+  before.shipping(difference, team) is some(next)
+    and identical(next, after)
+    and shipped(before.comparison, before.rulings, difference, team) is some(compared)
+    and identical(compared, after.comparison)
+}
+
+spec fn is_flow_after(stage: Stage, finding: Finding, team: Side, flow: Flow?) -> Bool {
+  after =
+    shipped(stage.comparison, stage.rulings, finding.difference, team) else return flow is none
+  flow is some(given) and identical(given, after.walk.twins.flow(team))
+}
+
+spec fn is_drafted_for(change: Change, start: Stage, now: Stage, team: Side) -> Bool {
+  (twins, finding) = (start.comparison.walk.twins, change.finding)
+  (change.status != :worked_out or now.has_edits(finding, change.edits, team))
+    and change.drops_safeguard
+      == (start.weakens(twins, finding, team)
+        or (change.status == :worked_out and now.weakens(twins, finding, team)))
+}
+
+spec fn is_settled(draft: Change, twins: Twins, team: Side, change: Change) -> Bool {
+  if draft.status == :worked_out { return identical(change, draft) }
+  identical(change.finding, draft.finding)
+    and change.status != :worked_out
+    and change.drops_safeguard
+      == (draft.drops_safeguard
+        or (not change.can_ship and is_at_stake(twins, change.finding, team)))
 }
 
 spec fn is_shipped(before: Project, difference: Difference, after: Project) -> Bool {
