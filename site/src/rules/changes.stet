@@ -48,7 +48,7 @@ fn Stage.shipping(self, difference: Difference, team: Side) -> Stage? {
 
   Stage {
     comparison: try shipped(@comparison, @rulings, difference, team),
-    rulings: @rulings.filter((other, _) => other != difference),
+    rulings: without_ruling(@rulings, difference),
   }
 }
 
@@ -63,6 +63,11 @@ pub spec fn in_turn(start: Stage, changes: [Change], team: Side) -> Stage? {
 // Shipping the change for this finding, at this stage, weakens a safeguard.
 pub spec fn Stage.weakens(self, twins: Twins, finding: Finding, team: Side) -> Bool {
   opaque
+
+  claim result
+    or if @shipping(finding.difference, team) is some(next) {
+      keeps_safeguards(@flow(team), next.flow(team))
+    }
 
   shipped(@comparison, @rulings, finding.difference, team) is some(after)
     and weakens(@flow(team), after.walk.twins.flow(team), twins, finding, team)
@@ -262,21 +267,67 @@ pub fn change_for(
   finding: Finding,
   team: Side,
 ) -> Change {
-  var picked = copy rulings
-  picked[finding.difference] = :correct(team.other())
-  list = change_list(comparison, picked, team)
+  spec picked = Stage { comparison, rulings: with_pick(rulings, finding.difference, team) }
+  spec listed = change_list(comparison, picked.rulings, team)
+  spec unpicked = change_list(comparison, without_ruling(rulings, finding.difference), team)
+
+  // The pick shows what its item in the list will, and warns if that does.
+  claim any item in listed.changes {
+    item.finding == finding
+      and (result.status, result.edits) == (item.status, item.edits)
+      and (result.drops_safeguard or not item.drops_safeguard)
+  }
+
+  claim result.drops_safeguard or not picked.weakens(comparison.walk.twins, finding, team)
+  claim not result.drops_safeguard or listed.changes.any(it => it.drops_safeguard)
+
+  // A pick with no warning costs the team no safeguard that its list would otherwise have kept.
+  claim result.drops_safeguard or every id, screen in picked.flow(team).screens {
+    if screen.kind is :confirmation | :identity
+        and unpicked.outcome.screens.get(id)?.kind == screen.kind {
+      listed.outcome.screens.get(id)?.kind == screen.kind
+    }
+  }
+
+  list = change_list(comparison, with_pick(rulings, finding.difference, team), team)
   change =
     list.changes.first_where(it => it.finding == finding) else panic("a picked finding is due")
   if change.drops_safeguard or not list.changes.any(it => it.drops_safeguard) { return change }
 
-  picked.swap_remove(finding.difference)
-  without = change_list(comparison, picked, team)
+  without = change_list(comparison, without_ruling(rulings, finding.difference), team)
   warned = without.changes.filter(it => it.drops_safeguard).map(it => it.finding)
   Change {
     ..change,
     drops_safeguard: list.changes.any(it => it.drops_safeguard and not warned.has(it.finding))
       or loses_safeguard(comparison.walk.twins.flow(team), without.outcome, list.outcome),
   }
+}
+
+fn with_pick(
+  rulings: Map<Difference, Ruling>,
+  difference: Difference,
+  team: Side,
+) -> Map<Difference, Ruling> {
+  claim result.get(difference) == Ruling.correct(team.other())
+  claim every other: Difference {
+    other == difference or result.get(other) == rulings.get(other)
+  }
+
+  var picked = copy rulings
+  picked[difference] = :correct(team.other())
+  picked
+}
+
+fn without_ruling(
+  rulings: Map<Difference, Ruling>,
+  difference: Difference,
+) -> Map<Difference, Ruling> {
+  claim not result.has(difference)
+  claim every other: Difference {
+    other == difference or result.get(other) == rulings.get(other)
+  }
+
+  rulings.filter((other, _) => other != difference)
 }
 
 // Returns the apps as they'll be once each team has carried out its list as it's written.
@@ -324,6 +375,32 @@ pub fn shipping_in_order_gives_the_outcome(project: Project, team: Side) -> Proo
 
   proof_only(
     identical(now.twins.flow(team), list.outcome) and only_changes(team, project.twins, now.twins)
+  )
+}
+
+// This too is only here to be proved. Whichever item of a list is marked as shipped, neither app
+// loses a confirmation or an identity check unless that item has the warning.
+pub fn only_a_warned_item_costs_a_safeguard(
+  project: Project,
+  team: Side,
+  position: Int,
+) -> ProofOnly<Bool> {
+  claim result
+
+  start = Stage { comparison: Comparison(copy project.twins), rulings: project.rulings }
+  list = change_list(start.comparison, start.rulings, team)
+  change = list.changes.get(position) else return proof_only(true)
+  prove due(start.comparison, start.rulings, team)[position] == change.finding
+  prove project.rulings.get(change.finding.difference) == Ruling.correct(team.other())
+  prove change.drops_safeguard or not start.weakens(project.twins, change.finding, team)
+  var after = copy project
+  ship(edit after, change)
+  prove only_changes(team, project.twins, after.twins)
+  prove change.drops_safeguard or keeps_safeguards(project.twins.flow(team), after.twins.flow(team))
+  proof_only(
+    only_changes(team, project.twins, after.twins)
+      and (change.drops_safeguard
+        or keeps_safeguards(project.twins.flow(team), after.twins.flow(team)))
   )
 }
 
