@@ -6,9 +6,46 @@ import ./playback
 import ./skipping { arrive }
 import ./twins { Pair, Side, Twins }
 
+part proofs/safeguards
+
 pub spec fn keeps_safeguards(before: Flow, after: Flow) -> Bool {
   every id, screen in before.screens {
     if screen.kind is :confirmation | :identity { after.screens.get(id)?.kind == screen.kind }
+  }
+}
+
+// The screens that a customer of one app sees, in order, notices included.
+pub spec data Journey { screens: List<ScreenId> }
+
+// Returns how many safeguards a journey passes on its way from the opening screen to `end`, or none
+// if the app has no such journey.
+pub spec fn safeguards_passed(flow: Flow, earlier: [ScreenId], end: ScreenId) -> Int? {
+  last = earlier.last() else return if end == flow.start { 0 } else { none }
+  screen = try flow.screens.get(last)
+  if not screen.actions.values().has(end) { return none }
+  passed = try safeguards_passed(flow, earlier[..earlier.size - 1], last)
+  if screen.kind is :confirmation | :identity { passed + 1 } else { passed }
+}
+
+pub spec fn can_reach(flow: Flow, end: ScreenId) -> Bool {
+  any way: Journey { safeguards_passed(flow, way.screens, end) is not none }
+}
+
+pub spec fn can_reach_past(flow: Flow, end: ScreenId, at_most: Int) -> Bool {
+  any way: Journey {
+    safeguards_passed(flow, way.screens, end) is some(passed) and passed <= at_most
+  }
+}
+
+// However a customer now gets to a screen that they could get to before, there was already a way
+// there that passed no more safeguards.
+pub spec fn has_no_new_shortcut(before: Flow, after: Flow) -> Bool {
+  every way: Journey {
+    every end, _ in after.screens {
+      if safeguards_passed(after, way.screens, end) is some(passed) and can_reach(before, end) {
+        can_reach_past(before, end, passed)
+      }
+    }
   }
 }
 
@@ -16,6 +53,9 @@ pub spec fn keeps_safeguards(before: Flow, after: Flow) -> Bool {
 pub fn weakens(before: Flow, after: Flow, twins: Twins, finding: Finding, team: Side) -> Bool {
   // No safeguard is removed, or turned into another kind of screen, without a warning.
   claim result or keeps_safeguards(before, after)
+
+  // Nor is a way round one opened.
+  claim result or has_no_new_shortcut(before, after)
 
   loses_safeguard(before, before, after)
     or sends_tap_round(before, after, finding.difference, way_back(twins, finding, team), team)
@@ -94,6 +134,8 @@ fn guarded(flow: Flow, first: ScreenId, can_pass: fn(ScreenId) -> Bool) -> Set<S
 
 // A new shortcut can weaken an app without taking any screen away.
 fn opens_a_way_round(before: Flow, after: Flow) -> Bool {
+  claim result or has_no_new_shortcut(before, after)
+
   needed = safeguards_needed(before)
   safeguards_needed(after)
     .any((id, count) => needed.get(id) is some(old_count) and count < old_count)
@@ -101,16 +143,56 @@ fn opens_a_way_round(before: Flow, after: Flow) -> Bool {
 
 // Returns the fewest confirmations and identity checks that come before each screen.
 fn safeguards_needed(flow: Flow) -> Map<ScreenId, Int> {
+  claim every id, count in result { can_reach_past(flow, id, count) }
+  claim every way: Journey {
+    every end, _ in flow.screens { is_bounded(flow, result, way.screens, end) }
+  }
+
   var fewest = Map<ScreenId, Int>(), queue = Deque<ScreenId>()
   fewest[flow.start] = 0
   queue.push_back(flow.start)
+  proof opening_is_reached(flow)
   while queue.pop_front() is some(id) {
-    count = fewest[id] + if flow.screens[id].kind.is_safeguard() { 1 } else { 0 }
-    for _, next in flow.screens[id].actions {
+    invariant fewest.get(flow.start) is some(opening) and opening <= 0
+    invariant every waiting in queue.items() { fewest.has(waiting) }
+    invariant every seen, passed in fewest {
+      flow.screens.has(seen) and can_reach_past(flow, seen, passed)
+    }
+
+    invariant every seen, _ in fewest {
+      queue.items().has(seen) or is_passed_on(flow, fewest, seen)
+    }
+
+    spec at_id = fewest[id]
+    screen = flow.screens[id]
+    count = fewest[id] + if screen.kind.is_safeguard() { 1 } else { 0 }
+    proof reaches_onward(flow, id, at_id)
+    for _, next in screen.actions {
+      invariant fewest.get(flow.start) is some(opening) and opening <= 0
+      invariant fewest.get(id) == at_id
+      invariant every waiting in queue.items() { fewest.has(waiting) }
+      invariant every seen, passed in fewest {
+        flow.screens.has(seen) and can_reach_past(flow, seen, passed)
+      }
+
+      invariant every seen, _ in fewest {
+        seen == id or queue.items().has(seen) or is_passed_on(flow, fewest, seen)
+      }
+
+      invariant every done, to in screen.actions {
+        _rest.has(done) or fewest.get(to) is some(there) and there <= count
+      }
+
       if fewest.get(next) is some(known) and known <= count { continue }
       fewest[next] = count
       queue.push_back(next)
     }
+  }
+
+  prove every way: Journey {
+    every end, _ in flow.screens { is_bounded(flow, fewest, way.screens, end) }
+  } by {
+    bounds_each_journey(flow, fewest, way.screens)
   }
 
   fewest

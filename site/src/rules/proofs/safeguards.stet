@@ -1,0 +1,66 @@
+// Why the counts of safeguards are the fewest that any journey passes.
+part of safeguards
+
+spec fn toll(flow: Flow, id: ScreenId) -> Int {
+  if flow.screens.get(id) is some(screen) and screen.kind is :confirmation | :identity {
+    1
+  } else {
+    0
+  }
+}
+
+// Each screen that this one leads to has a count that's no higher than the way through this one.
+spec fn is_passed_on(flow: Flow, fewest: Map<ScreenId, Int>, id: ScreenId) -> Bool {
+  (some(screen), some(here)) = (flow.screens.get(id), fewest.get(id)) else return false
+  every _, next in screen.actions {
+    fewest.get(next) is some(there) and there <= here + toll(flow, id)
+  }
+}
+
+spec fn is_bounded(
+  flow: Flow,
+  fewest: Map<ScreenId, Int>,
+  earlier: [ScreenId],
+  end: ScreenId,
+) -> Bool {
+  passed = safeguards_passed(flow, earlier, end) else return true
+  fewest.get(end) is some(count) and count <= passed
+}
+
+proof fn bounds_each_journey(flow: Flow, fewest: Map<ScreenId, Int>, earlier: [ScreenId]) {
+  require fewest.get(flow.start) is some(opening) and opening <= 0
+  require every id, _ in fewest { is_passed_on(flow, fewest, id) }
+  claim every end, _ in flow.screens { is_bounded(flow, fewest, earlier, end) }
+
+  if not earlier.is_empty() {
+    bounds_each_journey(flow, fewest, earlier[..earlier.size - 1])
+  }
+}
+
+proof fn is_a_way(flow: Flow, way: Journey, end: ScreenId, at_most: Int) {
+  require safeguards_passed(flow, way.screens, end) is some(passed) and passed <= at_most
+  claim can_reach_past(flow, end, at_most)
+}
+
+proof fn opening_is_reached(flow: Flow) {
+  claim can_reach_past(flow, flow.start, 0)
+
+  is_a_way(flow, Journey { screens: [] }, flow.start, 0)
+}
+
+proof fn reaches_onward(flow: Flow, id: ScreenId, count: Int) {
+  require flow.screens.has(id) and can_reach_past(flow, id, count)
+  claim every _, next in flow.screens[id].actions {
+    can_reach_past(flow, next, count + toll(flow, id))
+  }
+
+  prove every way: Journey {
+    every _, next in flow.screens[id].actions {
+      if safeguards_passed(flow, way.screens, id) is some(passed) and passed <= count {
+        can_reach_past(flow, next, count + toll(flow, id))
+      }
+    }
+  } by {
+    is_a_way(flow, Journey { screens: way.screens + [id] }, next, count + toll(flow, id))
+  }
+}
