@@ -1,7 +1,7 @@
 // Each team's change list, and what the apps will be like once it's carried out.
 import ./comparison { Comparison, Difference, Finding }
 import ./flow { Flow, Screen, ScreenId }
-import ./mending { mended, only_changes, parts_on_a_changed_tap }
+import ./mending { changed_taps_work, mended, only_changes, parts_on_a_changed_tap }
 import ./playback
 import ./project { Project, Ruling }
 import ./safeguards { is_at_stake, keeps_safeguards, loses_safeguard, weakens }
@@ -120,6 +120,12 @@ pub fn change_list(
   claim in_turn(first, result.changes, team) is some(end)
     and identical(result.outcome, end.flow(team))
 
+  // Once it's all carried out, the apps don't part ways on any tap that it added or redirected.
+  claim if result.changes.any(it => it.status == :worked_out) {
+    in_turn(first, result.changes, team) is some(end)
+      and changed_taps_work(first.flow(team), end.comparison.walk.twins, team)
+  }
+
   // Each item's edits and warning are those of the change that shipping it makes.
   claim every i, change in result.changes {
     in_turn(first, result.changes[..i], team) is some(turn)
@@ -143,6 +149,10 @@ pub fn change_list(
     invariant in_turn(start, changes, team) is some(stage) and identical(stage, now)
     invariant every j, change in changes {
       in_turn(start, changes[..j], team) is some(turn) and is_drafted_for(change, start, turn, team)
+    }
+
+    invariant if changes.any(it => it.status == :worked_out) {
+      changed_taps_work(original, now.comparison.walk.twins, team)
     }
 
     invariant changes.any(it => it.drops_safeguard) or keeps_safeguards(original, now.flow(team))
@@ -189,7 +199,9 @@ fn next_stage(
 ) -> Stage? {
   require earlier.size < if_first.size
   claim if result is some(next) {
-    if_first[earlier.size] is not none and ships_to(now, finding.difference, team, next)
+    if_first[earlier.size] is not none
+      and ships_to(now, finding.difference, team, next)
+      and changed_taps_work(original, next.comparison.walk.twins, team)
   }
 
   if if_first[earlier.size] is none { return none }
@@ -442,6 +454,8 @@ fn screens_needed(before: Flow, after: Flow) -> List<ScreenId> {
 // An earlier change is undone if one of its edits no longer stands, if it no longer works, or if a
 // screen that it removed is added again.
 fn undoes_any(earlier: [Change], original: Flow, next: Comparison, team: Side) -> Bool {
+  claim result or changed_taps_work(original, next.walk.twins, team)
+
   after = next.walk.twins.flow(team)
   standing = Set.of(edits_between(original, after))
   removed =

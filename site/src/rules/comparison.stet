@@ -177,6 +177,22 @@ pub proof fn equivalent_apps_share_safeguards(comparison: Comparison, route: [Ta
   first_is_shortest(comparison, route)
 }
 
+// Nor may the verdict leave part of an app out. Whatever a customer of either app can tap, the
+// comparison taps too.
+pub proof fn equivalent_apps_share_actions(comparison: Comparison, route: [Tap], side: Side) {
+  spec twins = comparison.walk.twins
+
+  require comparison.is_equivalent()
+
+  claim if twins.replay(route) is some(pair) {
+    every name, _ in twins.screen(side, pair).actions {
+      any tap: Tap { tap.on(side) == name and twins.after(pair, tap) is not none }
+    }
+  }
+
+  first_is_shortest(comparison, route)
+}
+
 // If the apps part ways on this route's last tap, then a finding names that tap.
 pub spec fn has_parting_of(comparison: Comparison, route: [Tap]) -> Bool {
   twins = comparison.walk.twins

@@ -25,9 +25,10 @@ pub fn verdict(comparison: Comparison, rulings: Map<Difference, Ruling>) -> Verd
   claim (result == :equivalent) == comparison.is_equivalent()
   claim (result == :undecided)
     == any finding in comparison.findings { not rulings.has(finding.difference) }
-  claim if result == :only_exceptions {
-    every finding in comparison.findings { rulings.get(finding.difference) is some(:exception(_)) }
-  }
+  claim (result == :only_exceptions)
+    == (not comparison.is_equivalent() and every finding in comparison.findings {
+      rulings.get(finding.difference) is some(:exception(_))
+    })
 
   findings = comparison.findings
   if comparison.is_equivalent() { return :equivalent }

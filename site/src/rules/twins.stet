@@ -67,6 +67,13 @@ pub fn Twins.opening(self) -> Pair {
 pub fn Twins.after(self, pair: Pair, tap: Tap) -> Pair? {
   claim if result is some(next) { @has(next) }
 
+  // A tap that both screens offer, under names that are paired, can always be made.
+  claim (result is not none)
+    == (@has(pair)
+      and @screen(:left, pair).actions.has(tap.left)
+      and @screen(:right, pair).actions.has(tap.right)
+      and (tap.left == tap.right or @pairings.has(tap)))
+
   left = try (try @left.screens.get(pair.left)).actions.get(tap.left)
   right = try (try @right.screens.get(pair.right)).actions.get(tap.right)
   if not @are_paired(tap.left, tap.right) { return none }
