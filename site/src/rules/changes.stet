@@ -81,12 +81,14 @@ pub spec fn Stage.has_edits(self, finding: Finding, edits: [Text], team: Side) -
     and edits == edits_between(@flow(team), after.walk.twins.flow(team))
 }
 
-// An item has the edits of its turn, which comes at the stage `now`. It warns just when it weakens
-// a safeguard then or if it's shipped first, or when it can't be shipped and a safeguard is at
-// stake.
+// An item has the edits of its turn, which comes at the stage `now`. It's only offered for shipping
+// if it also works as the first. It warns just when it weakens a safeguard at either time, or when
+// it can't be shipped and a safeguard is at stake.
 pub spec fn is_written_for(change: Change, start: Stage, now: Stage, team: Side) -> Bool {
   (twins, finding) = (start.comparison.walk.twins, change.finding)
+  works_first = shipped(start.comparison, start.rulings, finding.difference, team) is not none
   (change.status != :worked_out or now.has_edits(finding, change.edits, team))
+    and change.can_ship == (works_first and change.status != :unknown)
     and change.drops_safeguard
       == (start.weakens(twins, finding, team)
         or (change.status == :worked_out and now.weakens(twins, finding, team))
@@ -257,7 +259,7 @@ fn settled(
   at_end: Comparison,
   team: Side,
 ) -> Change {
-  claim is_settled(change, twins, team, result)
+  claim is_settled(change, works_first, twins, team, result)
 
   if change.status == :worked_out { return change }
   is_covered = is_gone(change.finding, at_end)

@@ -59,3 +59,9 @@ test "a project reads back as it was saved" {
   project = Project { twins, rulings: ruling_on_all(Comparison(twins), :exception("Agreed")) }
   expect json.try_decode<Project>(json.encode(project)) == project
 }
+
+test "a screen that nothing leads to isn't counted as unchecked" {
+  var twins = Project.blank().twins
+  _ = twins.left.add_screen("Draft")
+  expect unchecked_screens(Comparison(twins), :left).is_empty()
+}

@@ -82,6 +82,15 @@ test "a notice that another way passes through is left as it is" {
   expect links(android, "Tip") == ["OK: Amount"]
 }
 
+test "so is a notice that the app opens on" {
+  others = [screen("Home", [("Help", "Help")]), screen("Help", [("Call", "Home")])]
+  left = outline("iPhone", others)
+  var right = outline("Android", [notice("Hello", "OK", "Home")] + others)
+  right.link(1, "Help", 0)
+  android = repair_first(Twins { left, right }, :left)
+  expect links(android, "Home") == ["Help: Help"] and links(android, "Hello") == ["OK: Home"]
+}
+
 test "an unreached screen isn't reworked into one that would be skipped" {
   sorry = screen("Sorry", [], kind: :error)
   left = outline("iPhone", [screen("Home", [("Pay", "Sorry")]), sorry])
@@ -89,4 +98,10 @@ test "an unreached screen isn't reworked into one that would be skipped" {
   right.set_skippable(1, true)
   expect Comparison(Twins { left, right: repair_first(Twins { left, right }, :left) })
     .is_equivalent()
+}
+
+test "a screen that nothing led to before the change isn't removed by it" {
+  var twins = example_twins()
+  draft = twins.left.add_screen("Draft")
+  expect repair_first(twins, :right).screens.has(draft)
 }

@@ -128,6 +128,36 @@ test "an item isn't said to be taken care of when its tap has merely been remove
   expect list.changes[1].status == :unknown and not list.changes[1].can_ship
 }
 
+test "an item is taken care of even if only one app has a notice on its route" {
+  var twins = cases.missing_passcode()
+  twins.right = twins.left
+  twins.right.set_kind(1, :ordinary)
+  tip = twins.right.add_screen("Tip")
+  twins.right.link(tip, "OK", 1)
+  twins.right.set_skippable(tip, true)
+  twins.right.link(0, "Quick PIN", tip)
+  list = change_list(Comparison(copy twins), following(twins, :left).rulings, :right)
+  expect list.changes.map(it => it.status) == [:worked_out, :covered]
+}
+
+test "an item doesn't edit a screen that another would remove if it were shipped first" {
+  twins = apps(
+    [
+      screen("Home", [("Next", "Tip"), ("Help", "Tip")]),
+      screen("Tip", [("Next", "End")]),
+      screen("End", []),
+    ],
+    [
+      screen("Home", [("Next", "Home"), ("Help", "Tip")]),
+      notice("Tip", "Next", "Last"),
+      screen("Last", [("Next", "End")]),
+      screen("End", []),
+    ],
+  )
+
+  expect_lists_to_work(following(twins, :left))
+}
+
 test "a list never adds a screen under the title of a notice that it removed" {
   twins = apps(
     [

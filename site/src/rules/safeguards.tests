@@ -161,3 +161,50 @@ test "an item that clashes with one above it is flagged if its safeguard is at s
   change = change_list(Comparison(copy twins), following(twins, :left).rulings, :right).changes[1]
   expect change.status == :unknown and change.drops_safeguard
 }
+
+test "a tap that's sent to a screen with a way round its safeguard is flagged" {
+  // "Menu" always had that way round, so only this tap gets any weaker.
+  others = [screen("Menu", [("Check", "Review"), ("Quick pay", "Sent")])] + ending()
+  twins = apps(
+    [screen("Home", [("Pay", "Menu"), ("More", "Menu")])] + others,
+    [screen("Home", [("Pay", "Review"), ("More", "Menu")])] + others,
+  )
+
+  expect warns(twins, :right)
+}
+
+fn is_first_at_stake(twins: Twins) -> Bool {
+  is_at_stake(twins, Comparison(copy twins).findings[0], :right)
+}
+
+test "a safeguard is at stake if the correct app only comes to it by going back" {
+  twins = apps(
+    [
+      screen("Home", [("Pay", "Amount"), ("Repeat", "Review")]),
+      screen("Amount", [("Back", "Home")]),
+    ] + ending(),
+    [screen("Home", [("Pay", "Review"), ("Repeat", "Review")])] + ending(),
+  )
+
+  expect is_first_at_stake(twins)
+}
+
+test "none is at stake where both apps show the same kind of safeguard" {
+  home = screen("Home", [("Pay", "Sure?")])
+  twins = apps(
+    [home, screen("Sure?", [("Yes", "Home")], kind: :confirmation)],
+    [home, screen("Sure?", [("Send", "Home")], kind: :confirmation)],
+  )
+
+  expect not is_first_at_stake(twins)
+}
+
+test "a shortcut round the second of two safeguards is flagged" {
+  start = screen("Sign in", [("Unlock", "Home")], kind: :identity)
+  twins = apps(
+    [start, screen("Home", [("Pay", "Review"), ("Quick pay", "Sent")])] + ending(),
+    [start, screen("Home", [("Pay", "Review")])] + ending(),
+  )
+
+  expect warns(twins, :right)
+}

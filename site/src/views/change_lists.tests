@@ -123,6 +123,20 @@ test "a change that can't be worked out says so, has no edits and can't be shipp
   expect tab.downloads()[0].text() == expected
 }
 
+test "a change that can't be worked out still has its warning, wherever it's shown" {
+  var twins = cases.missing_purpose()
+  twins.left.set_kind(3, :ordinary)
+  tab = open_with(twins)
+  expect tab.texts(css(".choice[data-side=left] .caution"))
+    == ["This weakens a safeguard in Android."]
+  tab.click("iPhone is correct")
+  tab.click("Change lists")
+  expect tab.texts(css(".note")) == ["The page can't work out this change."]
+  expect tab.is_visible("Weakens a safeguard")
+  tab.click("Copy the Android list")
+  expect tab.copied() is some(text) and text.ends_with("**This weakens a safeguard.**\n")
+}
+
 fn follow_iphone_twice(tab: BrowserTab) {
   for label in [
     "iPhone is correct",
@@ -165,6 +179,24 @@ test "an item that another one takes care of says so, and can be shipped in its 
   expect tab.texts(css(".note")) == ["The other changes in this list take care of this."]
   tab.click(in_row("Only iPhone checks identity after “Quick PIN”", "Mark as shipped"))
   expect tab.is_visible("The flows are equivalent, so neither team has anything to do.")
+}
+
+test "one that's taken care of, but can't be worked out by itself, can't be shipped" {
+  // Android goes round in a circle where iPhone has three steps.
+  tab = open_with(
+    cases.apps(
+      [
+        screen("Home", [("Next", "Amount")]),
+        screen("Amount", [("Next", "Done"), ("Back", "Home")]),
+        screen("Done", [("Back", "Done")]),
+      ],
+      [screen("Home", [("Next", "Home")])],
+    )
+  )
+
+  follow_iphone_twice(tab)
+  expect tab.texts(css(".note")) == ["The other changes in this list take care of this."]
+  expect tab.count(css("button", text: "Mark as shipped")) == 1
 }
 
 test "a change that drops an identity check further on, or goes round it, has both warnings" {

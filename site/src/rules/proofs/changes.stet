@@ -18,16 +18,24 @@ spec fn is_flow_after(stage: Stage, finding: Finding, team: Side, flow: Flow?) -
 
 spec fn is_drafted_for(change: Change, start: Stage, now: Stage, team: Side) -> Bool {
   (twins, finding) = (start.comparison.walk.twins, change.finding)
-  (change.status != :worked_out or now.has_edits(finding, change.edits, team))
+  works_first = shipped(start.comparison, start.rulings, finding.difference, team) is not none
+  (change.status != :worked_out or works_first and now.has_edits(finding, change.edits, team))
     and change.drops_safeguard
       == (start.weakens(twins, finding, team)
         or (change.status == :worked_out and now.weakens(twins, finding, team)))
 }
 
-spec fn is_settled(draft: Change, twins: Twins, team: Side, change: Change) -> Bool {
+spec fn is_settled(
+  draft: Change,
+  works_first: Bool,
+  twins: Twins,
+  team: Side,
+  change: Change,
+) -> Bool {
   if draft.status == :worked_out { return identical(change, draft) }
   identical(change.finding, draft.finding)
     and change.status != :worked_out
+    and change.can_ship == (works_first and change.status != :unknown)
     and change.drops_safeguard
       == (draft.drops_safeguard
         or (not change.can_ship and is_at_stake(twins, change.finding, team)))
