@@ -140,21 +140,25 @@ test "an item is taken care of even if only one app has a notice on its route" {
   expect list.changes.map(it => it.status) == [:worked_out, :covered]
 }
 
-test "an item doesn't edit a screen that another would remove if it were shipped first" {
+test "an item doesn't edit a notice that another would remove if it were shipped first" {
+  (home, end) = (screen("Home", [("Pay", "Amount")]), screen("End", []))
   twins = apps(
     [
-      screen("Home", [("Next", "Tip"), ("Help", "Tip")]),
+      home,
+      screen("Amount", [("Next", "Tip"), ("Help", "Tip")]),
       screen("Tip", [("Next", "End")]),
-      screen("End", []),
+      end,
     ],
     [
-      screen("Home", [("Next", "Home"), ("Help", "Tip")]),
-      notice("Tip", "Next", "Last"),
-      screen("Last", [("Next", "End")]),
-      screen("End", []),
+      home,
+      screen("Amount", [("Next", "Amount"), ("Help", "Tip")]),
+      notice("Tip", "Next", "End"),
+      end,
     ],
   )
 
+  expect items_of(following(twins, :left), :right)
+    == [[], ["On “Amount”, remove “Help”.", "Remove “Tip”, which is no longer reached."], []]
   expect_lists_to_work(following(twins, :left))
 }
 
