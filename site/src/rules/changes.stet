@@ -406,11 +406,8 @@ pub fn only_a_warned_item_costs_a_safeguard(
   change = list.changes.get(position) else return proof_only(true)
   prove due(start.comparison, start.rulings, team)[position] == change.finding
   prove project.rulings.get(change.finding.difference) == Ruling.correct(team.other())
-  prove change.drops_safeguard or not start.weakens(project.twins, change.finding, team)
   var after = copy project
   ship(edit after, change)
-  prove only_changes(team, project.twins, after.twins)
-  prove change.drops_safeguard or keeps_safeguards(project.twins.flow(team), after.twins.flow(team))
   proof_only(
     only_changes(team, project.twins, after.twins)
       and (change.drops_safeguard

@@ -159,6 +159,17 @@ pub proof fn none_is_missed(comparison: Comparison, route: [Tap], difference: Di
   if not route.is_empty() {
     walk.misses_nothing(comparison.walk, route[..route.size - 1])
   }
+
+  // An extra action is reported where the route ends, and a parting from the tap before.
+  (twins, visits, findings) = (comparison.walk.twins, comparison.walk.visits, comparison.findings)
+  if difference.gap is :extra(side, _) {
+    prove reports_extras(twins, findings, difference.pair, side, visits[difference.pair].taps)
+  } else if difference.gap is :parting(some(step), _, _) {
+    (from, tap) = (step.from, step.tap)
+    prove twins.after(from, tap) == difference.pair and twins.are_in_step(from)
+    prove reports_partings(twins, findings, from, visits[from].taps + 1)
+    prove reports_parting(twins, findings, Step { from, tap }, visits[from].taps + 1)
+  }
 }
 
 // This is the harm that the verdict must never do. If a tap sends a customer of either app straight

@@ -68,6 +68,8 @@ pub fn arrive(flow: Flow, id: ScreenId) -> Arrival {
 
   // As many screens were passed over as the app has, so they must have come round again.
   proof if not skipped.has(screen) { pigeonhole(skipped, it => it, flow.screens.keys()) }
+
+  // Those screens are the ones that show that there's a ring.
   prove is_endless(flow, skipped)
 
   Arrival { skipped: [], screen: id }

@@ -59,10 +59,4 @@ proof fn adds_notices(
   require are_notices(twins, notices, left, right, taps)
   claim is_replay(twins, route, all + notices)
   claim goes_on_to(twins, all + notices, left.screen, right.screen, taps)
-
-  prove every frame in notices {
-    is_on_route(twins, route, frame, :left) and is_on_route(twins, route, frame, :right)
-  }
-
-  prove every i in 1..notices.size { leads_on(twins, notices[i - 1], notices[i]) }
 }

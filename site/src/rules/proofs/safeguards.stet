@@ -42,11 +42,7 @@ proof fn is_a_way(flow: Flow, way: Journey, end: ScreenId, at_most: Int) {
   claim can_reach_past(flow, end, at_most)
 }
 
-proof fn opening_is_reached(flow: Flow) {
-  claim can_reach_past(flow, flow.start, 0)
-
-  is_a_way(flow, Journey { screens: [] }, flow.start, 0)
-}
+proof fn opening_is_reached(flow: Flow) { claim can_reach_past(flow, flow.start, 0) }
 
 proof fn reaches_onward(flow: Flow, id: ScreenId, count: Int) {
   require flow.screens.has(id) and can_reach_past(flow, id, count)
