@@ -80,6 +80,16 @@ pub fn Twins.after(self, pair: Pair, tap: Tap) -> Pair? {
   Pair { left: arrive(@left, left).screen, right: arrive(@right, right).screen }
 }
 
+// On opening and on each tap, each app follows its own link and passes over its skippable screens.
+pub proof fn each_app_skips(twins: Twins, pair: Pair, tap: Tap, side: Side) {
+  spec flow = twins.flow(side)
+
+  claim twins.opening().on(side) == arrive(flow, flow.start).screen
+  claim if twins.after(pair, tap) is some(next) {
+    next.on(side) == arrive(flow, twins.screen(side, pair).actions[Text(tap.on(side))]).screen
+  }
+}
+
 // Opens both apps and makes each tap in turn. It's none if one of them can't be made.
 pub spec fn Twins.replay(self, route: [Tap]) -> Pair? {
   claim if result is some(pair) { @has(pair) }
