@@ -43,3 +43,34 @@ test "deleting a screen doesn't delete another, in a project that this tab hasn'
   expect tab.is_visible("Review in iPhone")
   expect tab.count(css(".toast", showing: "Deleted")) == 0
 }
+
+// Each is a way to change the project: the controls that lead there, and last the one that saves.
+const ways_to_save: List<List<Text>> = [
+  ["iPhone is correct"],
+  ["iPhone is correct", "iPhone is correct"],
+  ["iPhone is correct", "Undo"],
+  ["iPhone is correct", "Undo", "Redo"],
+  ["iPhone is correct", "Change lists", "Mark as shipped"],
+  ["iPhone is correct", "New", "The example bank", "Replace"],
+  ["New", "Two blank apps"],
+  ["Action names", "Pair Resend code with Send again"],
+  ["Action names", "Unpair Cards and Wallet"],
+  ["Screens", "Payees in iPhone", "Remove Back"],
+  ["Screens", "Payees in iPhone", "Open the app here"],
+  ["Screens", "Payees in iPhone", "Delete screen"],
+  ["Screens", "Payees in iPhone", "Purely informational, so skip it"],
+]
+
+test "no control saves over a change that this tab hasn't shown, and each says so" {
+  steps = ways_to_save[each(0..ways_to_save.size)]
+  tab = open_tab("/")
+  for label in steps[..steps.size - 1] { tab.click(label) }
+  var other = cases.following(example_twins(), :right)
+  other.twins.left.rename("iPad")
+  text = save_unheard(tab, other)
+  tab.click(steps[steps.size - 1])
+  expect tab.stored(:local, "project") == text
+  expect tab.count(css(".toast", showing: "the project has changed in another tab")) == 1
+  tab.click("Differences")
+  expect tally(tab) == "0 6 0" and tab.is_disabled("Undo") and tab.is_disabled("Redo")
+}
