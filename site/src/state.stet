@@ -1,6 +1,7 @@
 // The project, which is saved in the browser, and what's worked out from it.
 import storage
 import extra/undo
+import widgets/toasts
 import ./rules/changes { Change }
 import ./rules/comparison { Comparison, Difference }
 import ./rules/example { example_twins }
@@ -26,32 +27,46 @@ pub live suggestions = pairing.suggestions(@compared)
 pub live can_undo = @history.can_undo()
 pub live can_redo = @history.can_redo()
 
-// Makes a change as one step that can be undone. If it fails, nothing is changed.
-fn change<R: Owned, E>(make_change: fn(edit Project) -> R fails E) -> R fails E {
+// What the analyst asks for only makes sense in the project that's drawn. So this returns false,
+// and says that nothing was `done`, if another tab has changed that without this one hearing.
+fn is_up_to_date(done: Str = "changed") -> Bool {
+  drawn = copy @saved.value
   @saved.read_again()
+  if @saved.value == drawn { return true }
+  toasts.show("Nothing was {done}, since the project has changed in another tab.", kind: :warning)
+  false
+}
+
+// Makes a change as one step that can be undone. If it fails, nothing is changed. Returns false if
+// the tab was out of date, as the functions that call this do.
+fn change<E>(make_change: fn(edit Project) fails E, done: Str = "changed") -> ignorable Bool
+    fails E {
+  if not is_up_to_date(done: done) { return false }
   var changed = copy @saved.value
-  outcome = make_change(edit changed)
+  make_change(edit changed)
   if changed != @saved.value {
     @history.record(@saved.value)
     @saved.set(changed)
   }
 
-  outcome
+  true
 }
 
 pub fn undo_change() {
+  if not is_up_to_date() { return }
   var earlier = copy @saved.value
   if @history.undo(edit earlier) { @saved.set(earlier) }
 }
 
 pub fn redo_change() {
+  if not is_up_to_date() { return }
   var later = copy @saved.value
   if @history.redo(edit later) { @saved.set(later) }
 }
 
-pub fn replace_project(next: Project) { change(it => it = next) }
+pub fn replace_project(next: Project) -> Bool { change(it => it = next) }
 
-pub fn rule(difference: Difference, ruling: Ruling) {
+pub fn rule(difference: Difference, ruling: Ruling) -> ignorable Bool {
   change(it => it.rulings[difference] = ruling)
 }
 
@@ -59,22 +74,15 @@ pub fn withdraw_ruling(difference: Difference) {
   change(it => it.rulings.retain((other, _) => other != difference))
 }
 
-// An item's edits and warning only hold for the project that it was written for. So this returns
-// false, and ships nothing, if another tab has changed that without this one hearing.
-pub fn ship(item: Change) -> Bool {
-  drawn = copy @saved.value
-  change(it => {
-    if it != drawn { return false }
-    changes.ship(edit it, item)
-    true
-  })
-}
+pub fn ship(item: Change) -> Bool { change(it => changes.ship(edit it, item), done: "shipped") }
 
-pub fn edit_flow<R: Owned, E>(side: Side, make_change: fn(edit Flow) -> R fails E) -> R fails E {
+pub fn edit_flow<E>(side: Side, make_change: fn(edit Flow) fails E) -> ignorable Bool fails E {
   change(it => make_change(edit it.twins.flow(side)))
 }
 
-pub fn pair(tap: Tap) { _ = change(it => it.twins.pairings.add(tap)) }
+pub fn pair(tap: Tap) -> ignorable Bool {
+  change(it => { _ = it.twins.pairings.add(tap) })
+}
 
 pub fn unpair(tap: Tap) {
   change(it => it.twins.pairings.retain(other => other != tap))

@@ -74,3 +74,15 @@ test "no control saves over a change that this tab hasn't shown, and each says s
   tab.click("Differences")
   expect tally(tab) == "0 6 0" and tab.is_disabled("Undo") and tab.is_disabled("Redo")
 }
+
+test "a title that wasn't saved isn't shown as if it were, and the next try works" {
+  tab = open_tab("/")
+  tab.click("Screens")
+  tab.click("Payees in iPhone")
+  _ = save_unheard(tab, cases.following(example_twins(), :right))
+  for shown in ["Payees", "People"] {
+    tab.type("Title", "People")
+    tab.press("enter")
+    expect tab.value("Title") == shown and tab.is_visible("{shown} in iPhone")
+  }
+}

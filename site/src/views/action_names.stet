@@ -85,8 +85,7 @@ view NewPair() {
 
   fn add() {
     if not @is_chosen { return }
-    state.pair(Tap { left: @left, right: @right })
-    (@left, @right) = ("", "")
+    if state.pair(Tap { left: @left, right: @right }) { (@left, @right) = ("", "") }
   }
 
   <form on.submit={add()}>

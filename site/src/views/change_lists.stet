@@ -126,13 +126,7 @@ view Heading(finding: Finding) {
 }
 
 fn ship(change: Change, team: Side) {
-  if not state.ship(change) {
-    return toasts.show(
-      "Nothing was shipped, since the project has changed in another tab.",
-      kind: :warning,
-    )
-  }
-
+  if not state.ship(change) { return }
   toasts.show(
     "{state.twins.flow(team).name}'s screens are updated, and compared again.",
     kind: :success,

@@ -30,8 +30,7 @@ pub view Decision(finding: Finding) {
   }
 
   fn record(reason: Name) {
-    state.rule(finding.difference, :exception(reason))
-    @is_explaining = false
+    if state.rule(finding.difference, :exception(reason)) { @is_explaining = false }
   }
 
   <section class="panel decision" aria-label="Decision">

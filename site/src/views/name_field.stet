@@ -21,7 +21,8 @@ pub view NameField(label: Str, name: Str, taken: List<Text>, on.rename: Name, ..
       return refuse("“{typed}” is already in use.")
     }
 
-    (@draft, @problem) = (Text(typed), none)
+    // The field only shows the new name once it's been saved.
+    (@draft, @problem) = (Text(name), none)
     on.rename(typed)
   }
 

@@ -15,7 +15,7 @@ pub view ScreenEditor(side: Side, id: ScreenId, screen: Screen) {
 
   fn remove() {
     title = copy screen.title
-    state.edit_flow(side, it => it.remove_screen(id))
+    if not state.edit_flow(side, it => it.remove_screen(id)) { return }
     toasts.show("Deleted “{title}” and the actions that led to it. Undo brings them back.")
   }
 
@@ -124,8 +124,7 @@ view NewAction(side: Side, id: ScreenId, screen: Screen) {
 
   fn add() {
     (some(action), some(title)) = (read_name(@name), read_name(@destination)) else return
-    if @is_taken { return }
-    state.edit_flow(side, it => it.add_action(id, action, title))
+    if @is_taken or not state.edit_flow(side, it => it.add_action(id, action, title)) { return }
     (@name, @destination) = ("", "")
     Window.focus("new-action-{side.name}")
   }

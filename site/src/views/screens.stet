@@ -88,7 +88,9 @@ view NewScreen(side: Side, on.add: ScreenId) {
   fn add() {
     name = read_name(@title) else return
     if @is_taken { return }
-    on.add(state.edit_flow(side, it => it.add_screen(name)))
+    var id = 0
+    if not state.edit_flow(side, it => id = it.add_screen(name)) { return }
+    on.add(id)
     @title = ""
   }
 

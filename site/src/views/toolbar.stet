@@ -89,8 +89,7 @@ action switch_to(next: Project, tab: Tab) {
     }
   }
 
-  state.replace_project(next)
-  navigation.show(tab)
+  if state.replace_project(next) { navigation.show(tab) }
 }
 
 action open_file(file: File) {
