@@ -208,3 +208,24 @@ test "a shortcut round the second of two safeguards is flagged" {
 
   expect warns(twins, :right)
 }
+
+test "a confirmation doesn't make up for the identity check that a new way goes round" {
+  pin = screen("PIN", [("Hide", "Home")])
+  others = [
+    screen("Card", [("Show PIN", "Passcode")]),
+    screen("Passcode", [("Verify", "PIN")], kind: :identity),
+    pin,
+  ]
+
+  home = screen("Home", [("Card", "Card"), ("Help", "Help")])
+  twins = apps(
+    [home, screen("Help", [("Back", "Home")])] + others,
+    [
+      home,
+      screen("Help", [("Back", "Home"), ("Forgot PIN", "Sure?")]),
+      screen("Sure?", [("Yes", "PIN")], kind: :confirmation),
+    ] + others,
+  )
+
+  expect warns(twins, :left)
+}
