@@ -1,6 +1,6 @@
 // Whether a change weakens a confirmation or an identity check.
 import ./comparison { Difference, Finding }
-import ./flow { Flow, ScreenId }
+import ./flow { Flow, Kind, ScreenId }
 import ./mending { first_screen }
 import ./playback
 import ./skipping { arrive }
@@ -17,33 +17,51 @@ pub spec fn keeps_safeguards(before: Flow, after: Flow) -> Bool {
 // The screens that a customer of one app sees, in order, notices included.
 pub spec data Journey { screens: List<ScreenId> }
 
+// A confirmation doesn't make up for an identity check, or the other way round, so each kind is
+// counted by itself too.
+pub type Counted = both | confirmations | identity_checks
+
+table is_counted(counted: Counted, kind: Kind) -> Bool {
+  :both or :confirmations   | :confirmation => true
+  :both or :identity_checks | :identity     => true
+  _                         | _             => false
+}
+
 // Returns how many safeguards a journey passes on its way from the opening screen to `end`, or none
 // if the app has no such journey.
-pub spec fn safeguards_passed(flow: Flow, earlier: [ScreenId], end: ScreenId) -> Int? {
+pub spec fn safeguards_passed(
+  flow: Flow,
+  counted: Counted,
+  earlier: [ScreenId],
+  end: ScreenId,
+) -> Int? {
   last = earlier.last() else return if end == flow.start { 0 } else { none }
   screen = try flow.screens.get(last)
   if not screen.actions.values().has(end) { return none }
-  passed = try safeguards_passed(flow, earlier[..earlier.size - 1], last)
-  if screen.kind is :confirmation | :identity { passed + 1 } else { passed }
+  passed = try safeguards_passed(flow, counted, earlier[..earlier.size - 1], last)
+  if is_counted(counted, screen.kind) { passed + 1 } else { passed }
 }
 
-pub spec fn can_reach(flow: Flow, end: ScreenId) -> Bool {
-  any way: Journey { safeguards_passed(flow, way.screens, end) is not none }
-}
-
-pub spec fn can_reach_past(flow: Flow, end: ScreenId, at_most: Int) -> Bool {
+pub spec fn can_reach(flow: Flow, counted: Counted, end: ScreenId) -> Bool {
   any way: Journey {
-    safeguards_passed(flow, way.screens, end) is some(passed) and passed <= at_most
+    safeguards_passed(flow, counted, way.screens, end) is not none
+  }
+}
+
+pub spec fn can_reach_past(flow: Flow, counted: Counted, end: ScreenId, at_most: Int) -> Bool {
+  any way: Journey {
+    safeguards_passed(flow, counted, way.screens, end) is some(passed) and passed <= at_most
   }
 }
 
 // However a customer now gets to a screen that they could get to before, there was already a way
 // there that passed no more safeguards.
-pub spec fn has_no_new_shortcut(before: Flow, after: Flow) -> Bool {
+pub spec fn has_no_new_shortcut(before: Flow, after: Flow, counted: Counted) -> Bool {
   every way: Journey {
     every end, _ in after.screens {
-      if safeguards_passed(after, way.screens, end) is some(passed) and can_reach(before, end) {
-        can_reach_past(before, end, passed)
+      if safeguards_passed(after, counted, way.screens, end) is some(passed)
+          and can_reach(before, counted, end) {
+        can_reach_past(before, counted, end, passed)
       }
     }
   }
@@ -54,12 +72,12 @@ pub fn weakens(before: Flow, after: Flow, twins: Twins, finding: Finding, team: 
   // No safeguard is removed, or turned into another kind of screen, without a warning.
   claim result or keeps_safeguards(before, after)
 
-  // Nor is a way round one opened.
-  claim result or has_no_new_shortcut(before, after)
+  // Nor is a way round one opened, even if that way has a safeguard of the other kind.
+  claim result or every counted: Counted { has_no_new_shortcut(before, after, counted) }
 
   loses_safeguard(before, before, after)
     or sends_tap_round(before, after, finding.difference, way_back(twins, finding, team), team)
-    or opens_a_way_round(before, after)
+    or opens_a_way_round(before, after, :both)
 }
 
 // Whether one of the `original` app's safeguards is still there `before`, and not `after`.
@@ -133,50 +151,50 @@ fn guarded(flow: Flow, first: ScreenId, can_pass: fn(ScreenId) -> Bool) -> Set<S
 }
 
 // A new shortcut can weaken an app without taking any screen away.
-fn opens_a_way_round(before: Flow, after: Flow) -> Bool {
-  claim result or has_no_new_shortcut(before, after)
+fn opens_a_way_round(before: Flow, after: Flow, counted: Counted) -> Bool {
+  claim result or has_no_new_shortcut(before, after, counted)
 
-  needed = safeguards_needed(before)
-  safeguards_needed(after)
+  needed = safeguards_needed(before, counted)
+  safeguards_needed(after, counted)
     .any((id, count) => needed.get(id) is some(old_count) and count < old_count)
 }
 
-// Returns the fewest confirmations and identity checks that come before each screen.
-fn safeguards_needed(flow: Flow) -> Map<ScreenId, Int> {
-  claim every id, count in result { can_reach_past(flow, id, count) }
+// Returns the fewest of the counted safeguards that come before each screen.
+fn safeguards_needed(flow: Flow, counted: Counted) -> Map<ScreenId, Int> {
+  claim every id, count in result { can_reach_past(flow, counted, id, count) }
   claim every way: Journey {
-    every end, _ in flow.screens { is_bounded(flow, result, way.screens, end) }
+    every end, _ in flow.screens { is_bounded(flow, counted, result, way.screens, end) }
   }
 
   var fewest = Map<ScreenId, Int>(), queue = Deque<ScreenId>()
   fewest[flow.start] = 0
   queue.push_back(flow.start)
-  proof opening_is_reached(flow)
+  proof opening_is_reached(flow, counted)
   while queue.pop_front() is some(id) {
     invariant fewest.get(flow.start) is some(opening) and opening <= 0
     invariant every waiting in queue.items() { fewest.has(waiting) }
     invariant every seen, passed in fewest {
-      flow.screens.has(seen) and can_reach_past(flow, seen, passed)
+      flow.screens.has(seen) and can_reach_past(flow, counted, seen, passed)
     }
 
     invariant every seen, _ in fewest {
-      queue.items().has(seen) or is_passed_on(flow, fewest, seen)
+      queue.items().has(seen) or is_passed_on(flow, counted, fewest, seen)
     }
 
     spec at_id = fewest[id]
     screen = flow.screens[id]
-    count = fewest[id] + if screen.kind.is_safeguard() { 1 } else { 0 }
-    proof reaches_onward(flow, id, at_id)
+    count = fewest[id] + if is_counted(counted, screen.kind) { 1 } else { 0 }
+    proof reaches_onward(flow, counted, id, at_id)
     for _, next in screen.actions {
       invariant fewest.get(flow.start) is some(opening) and opening <= 0
       invariant fewest.get(id) == at_id
       invariant every waiting in queue.items() { fewest.has(waiting) }
       invariant every seen, passed in fewest {
-        flow.screens.has(seen) and can_reach_past(flow, seen, passed)
+        flow.screens.has(seen) and can_reach_past(flow, counted, seen, passed)
       }
 
       invariant every seen, _ in fewest {
-        seen == id or queue.items().has(seen) or is_passed_on(flow, fewest, seen)
+        seen == id or queue.items().has(seen) or is_passed_on(flow, counted, fewest, seen)
       }
 
       invariant every done, to in screen.actions {
@@ -190,9 +208,9 @@ fn safeguards_needed(flow: Flow) -> Map<ScreenId, Int> {
   }
 
   prove every way: Journey {
-    every end, _ in flow.screens { is_bounded(flow, fewest, way.screens, end) }
+    every end, _ in flow.screens { is_bounded(flow, counted, fewest, way.screens, end) }
   } by {
-    bounds_each_journey(flow, fewest, way.screens)
+    bounds_each_journey(flow, counted, fewest, way.screens)
   }
 
   fewest
