@@ -77,7 +77,7 @@ pub fn weakens(before: Flow, after: Flow, twins: Twins, finding: Finding, team: 
 
   loses_safeguard(before, before, after)
     or sends_tap_round(before, after, finding.difference, way_back(twins, finding, team), team)
-    or opens_a_way_round(before, after, :both)
+    or Counted.all.any(counted => opens_a_way_round(before, after, counted))
 }
 
 // Whether one of the `original` app's safeguards is still there `before`, and not `after`.
