@@ -229,3 +229,18 @@ test "a confirmation doesn't make up for the identity check that a new way goes 
 
   expect warns(twins, :left)
 }
+
+test "an added action that goes round the check for a new payee is flagged" {
+  // "Amount" could always be reached by "Choose", so no screen is behind fewer safeguards.
+  twins = cases.unchecked_payee(false)
+  var right = twins.left
+  right.link(1, "Skip", right.find("Amount") else panic("it's listed"))
+  expect warns(Twins { left: twins.left, right }, :left)
+}
+
+test "so is a Cancel that's sent round it" {
+  twins = cases.unchecked_payee(false)
+  var right = twins.left
+  right.link(1, "Cancel", right.find("Amount") else panic("it's listed"))
+  expect warns(Twins { left: twins.left, right }, :left)
+}
