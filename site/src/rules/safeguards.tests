@@ -2,6 +2,7 @@ import ./cases { apps, ending, following, short_payment }
 import ./changes { change_for, change_list }
 import ./comparison { Comparison }
 import ./outline { Entry, screen }
+import ./random_banks
 
 // Whether picking the other app as correct, at the first difference, warns about this team's app.
 fn warns(twins: Twins, team: Side) -> Bool {
@@ -244,3 +245,43 @@ test "so is a Cancel that's sent round it" {
   right.link(1, "Cancel", right.find("Amount") else panic("it's listed"))
   expect warns(Twins { left: twins.left, right }, :left)
 }
+
+type Bypass = added | added_with_a_step | redirected
+
+test "any new link round a bank's safeguard is flagged, though a menu already leads past it" {
+  bypass = each(Bypass.added, Bypass.added_with_a_step, Bypass.redirected)
+  (form, safeguard) =
+    each(("Details", "Text code"), ("Amount", "Review"), ("Card", "Passcode"), ("Card", "Sure?"))
+  var bank = random_banks.slipped_bank(0).project().twins.left
+  (from, past) = (id_of(bank, form), bank.screens[id_of(bank, safeguard)].actions.value_at(0))
+  bank.link(id_of(bank, "Home"), "Shortcut", past)
+
+  var weaker = bank
+  match bypass {
+    :added => weaker.link(from, "Skip", past)
+    :added_with_a_step => {
+      weaker.add_action(from, "Skip", "Step")
+      weaker.link(id_of(weaker, "Step"), "Onward", past)
+    }
+    :redirected => weaker.link(from, if form == "Details" { "Cancel" } else { "Back" }, past)
+  }
+
+  expect warns(Twins { left: bank, right: weaker }, :left)
+}
+
+test "so is one that's added to the safeguard itself, but not a way back from it" {
+  safeguard = each("Text code", "Review", "Passcode", "Sure?")
+  bank = random_banks.slipped_bank(0).project().twins.left
+  id = id_of(bank, safeguard)
+  for (to, is_weaker) in [
+    (bank.screens[id].actions.value_at(0), true),
+    (id_of(bank, "Home"), false),
+    (id, false),
+  ] {
+    var other = bank
+    other.link(id, "Not now", to)
+    expect warns(Twins { left: bank, right: other }, :left) == is_weaker
+  }
+}
+
+fn id_of(flow: Flow, title: Str) -> ScreenId { flow.find(title) else panic("it's listed") }
