@@ -75,8 +75,10 @@ pub fn weakens(before: Flow, after: Flow, twins: Twins, finding: Finding, team: 
   // Nor is a way round one opened, even if that way has a safeguard of the other kind.
   claim result or every counted: Counted { has_no_new_shortcut(before, after, counted) }
 
+  back = way_back(twins, finding, team)
   loses_safeguard(before, before, after)
-    or sends_tap_round(before, after, finding.difference, way_back(twins, finding, team), team)
+    or sends_tap_round(before, after, finding.difference, back, team)
+    or before.screens.any((id, _) => links_round(before, after, id, back))
     or Counted.all.any(counted => opens_a_way_round(before, after, counted))
 }
 
@@ -127,11 +129,7 @@ fn sends_tap_round(
 
   // New steps can open a way round too.
   behind = guarded(before, old_first, id => not back.has(id)).difference(back)
-  past_new_steps = after.reachable_through(stop, id => {
-    not before.screens.has(id) and not after.screens[id].kind.is_safeguard()
-  })
-
-  if past_new_steps.has_any(behind) { return true }
+  if past_new_steps(before, after, stop).has_any(behind) { return true }
   if not shows_other_safeguard(difference, team) { return false }
 
   // The tap led straight to a safeguard, which the customer should still have to pass. A
@@ -141,6 +139,60 @@ fn sends_tap_round(
   steps =
     after.reachable_through(stop, id => not back.has(id) and after.screens[id].kind != :success)
   not steps.has(safeguard) or in_front.has_any(behind)
+}
+
+// Whether a screen has a new link to one that it only reached by passing a safeguard, which may be
+// the screen itself.
+fn links_round(before: Flow, after: Flow, id: ScreenId, back: Set<ScreenId>) -> Bool {
+  was = before.screens[id]
+  now = after.screens.get(id) else return false
+  now.actions.any((action, to) => {
+    if was.actions.get(action) is some(old_to) {
+      // A safeguard's action is taken to be the way to pass it, unless it went back.
+      is_way_to_pass =
+        was.kind.is_safeguard() and not is_short_of(before, id, arrive(before, old_to).screen, back)
+      if old_to == to or is_way_to_pass { return false }
+    }
+
+    past_new_steps(before, after, arrive(after, to).screen).has_any(protected(before, id, back))
+  })
+}
+
+// Returns the screens that `first` only reaches by going on from a safeguard, and not back from it.
+fn protected(flow: Flow, first: ScreenId, back: Set<ScreenId>) -> Set<ScreenId> {
+  open = flow.reachable_through(first, id => {
+    (id == first or not back.has(id)) and not flow.screens[id].kind.is_safeguard()
+  })
+
+  var found = Set<ScreenId>()
+  for safeguard in open {
+    if not flow.screens[safeguard].kind.is_safeguard() { continue }
+    if safeguard != first and back.has(safeguard) { continue }
+    onward = flow.reachable_through(safeguard, id => {
+      id == safeguard or not is_short_of(flow, safeguard, id, back)
+    })
+
+    for id in onward {
+      if not open.has(id) and not is_short_of(flow, safeguard, id, back) { found.add(id) }
+    }
+  }
+
+  found
+}
+
+// A customer hasn't got past a safeguard while on it, on a screen that leads to it, or further
+// back.
+fn is_short_of(flow: Flow, safeguard: ScreenId, id: ScreenId, back: Set<ScreenId>) -> Bool {
+  id == safeguard
+    or back.has(id)
+    or flow.screens[id].actions.any((_, to) => arrive(flow, to).screen == safeguard)
+}
+
+// Returns the screens that are reached from `first` through new ones that aren't safeguards.
+fn past_new_steps(before: Flow, after: Flow, first: ScreenId) -> Set<ScreenId> {
+  after.reachable_through(first, id => {
+    not before.screens.has(id) and not after.screens[id].kind.is_safeguard()
+  })
 }
 
 // Returns the screens that are only reached from `first` by passing a safeguard.

@@ -284,4 +284,25 @@ test "so is one that's added to the safeguard itself, but not a way back from it
   }
 }
 
+test "a safeguard's Cancel that's sent on is flagged, but a step that's added after it isn't" {
+  bank = random_banks.slipped_bank(0).project().twins.left
+  (passcode, pin) = (id_of(bank, "Passcode"), id_of(bank, "PIN"))
+  var careless = bank, longer = bank
+  careless.link(passcode, "Cancel", pin)
+  expect warns(Twins { left: bank, right: careless }, :left)
+
+  step = longer.add_screen("Look around")
+  longer.link(step, "Show", pin)
+  longer.link(passcode, "Verify", step)
+  expect not warns(Twins { left: bank, right: longer }, :left)
+}
+
+test "a screen that a safeguard's Cancel leads to isn't taken to be behind it" {
+  // The shortest route to "Passcode" is from "Settings", so "Card" isn't on it.
+  bank = random_banks.slipped_bank(0).project().twins.left
+  var other = bank
+  other.link(id_of(bank, "Settings"), "My card", id_of(bank, "Card"))
+  expect not warns(Twins { left: bank, right: other }, :left)
+}
+
 fn id_of(flow: Flow, title: Str) -> ScreenId { flow.find(title) else panic("it's listed") }
