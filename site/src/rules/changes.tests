@@ -1,6 +1,6 @@
 import ./cases { following, links, with_all_shipped }
 import ./example { example_twins }
-import ./flow { Kind }
+import ./flow { Kind, Name }
 import ./outline { outline, screen }
 import ./random_apps { Sample }
 import ./random_banks { Draw, slipped_bank }
@@ -126,6 +126,24 @@ test "an app that lacks a step of a payment can still pay afterwards" {
 test "a Back that goes to the wrong list doesn't cost that list its own link" {
   android = with_all_shipped(following(cases.wrong_list(), :left)).twins.right
   expect links(android, "Cards") == ["Open: Card", "Back: Home"]
+}
+
+fn with_tab_bar(cards_lead_to: Name) -> Flow {
+  bar: List<(Name, Name)> = [("Home", "Home"), ("Help", "Help")]
+  outline("App", [
+    screen("Home", [("Cards", cards_lead_to), ("Loans", "Loan"), ("Wallet", "Card")] + bar),
+    screen("Card", [("Freeze", "Home")] + bar),
+    screen("Loan", [("Repay", "Repaid")] + bar),
+    screen("Repaid", bar, kind: :success),
+    screen("Help", bar),
+  ])
+}
+
+test "one wrong link in an app with a tab bar doesn't cost another screen its action" {
+  // The bar keeps "Card" and "Loan" in step, so the link shows up as two actions with no partner.
+  twins = Twins { left: with_tab_bar("Card"), right: with_tab_bar("Loan") }
+  android = with_all_shipped(following(twins, :left)).twins.right
+  expect links(android, "Loan") == ["Repay: Repaid", "Home: Home", "Help: Help"]
 }
 
 // Every link that a customer follows on this tap, or on opening the app, through any notices.
