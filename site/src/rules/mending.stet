@@ -18,6 +18,15 @@ pub fn mended(
     changed_taps_work(comparison.walk.twins.flow(team), after.walk.twins, team)
   }
 
+  // Two screens that were reached together and were alike stay so, wherever they're still reached.
+  claim if result is some(after) {
+    every pair, _ in after.walk.visits {
+      if comparison.walk.visits.has(pair) and comparison.walk.twins.are_alike(pair) {
+        after.walk.twins.are_alike(pair)
+      }
+    }
+  }
+
   // Only this team's app changes, and the result is a fresh comparison.
   claim if result is some(after) {
     only_changes(team, comparison.walk.twins, after.walk.twins)
