@@ -1,4 +1,5 @@
-// Tries a proposed repair, and only lets it through if the taps that it touches then work.
+// Tries a proposed repair, and only lets it through if the taps that it touches then work, and no
+// screens that were alike then differ.
 import ./comparison { Comparison, Difference, has_parting_of, last_step, lists_each_parting }
 import ./flow { Flow, ScreenId }
 import ./repair { repaired }
@@ -38,7 +39,17 @@ pub fn mended(
   flow = repaired(comparison, difference, team.other(), others: others)
   after = Comparison(twins)
   if parts_on_a_changed_tap(comparison.walk.twins.flow(team), after, team) { return none }
+  if spoils_a_match(comparison, after) { return none }
   after
+}
+
+// A wrong link can put a screen beside a stranger, and to make it like that one would break it.
+fn spoils_a_match(before: Comparison, after: Comparison) -> Bool {
+  after.walk.visits.any((pair, _) => {
+    before.walk.visits.has(pair)
+      and after.walk.twins.differ(pair)
+      and not before.walk.twins.differ(pair)
+  })
 }
 
 pub spec fn only_changes(team: Side, before: Twins, after: Twins) -> Bool {

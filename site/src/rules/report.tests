@@ -110,12 +110,19 @@ test "an item that would undo one above it isn't worked out" {
   expect shipped == project
 }
 
+// "Share" is left undecided. It's only there so that its screen differs, and may be changed.
+fn without_sharing(twins: Twins) -> Project {
+  var project = following(twins, :left)
+  project.rulings.retain((difference, _) => difference.gap != :extra(:left, "Share"))
+  project
+}
+
 test "an item isn't said to be taken care of when its tap has merely been removed" {
   twins = apps(
     [
       screen("Home", [("Loans", "Loan"), ("Cards", "Card")]),
       screen("Loan", [("Back", "Home")]),
-      screen("Card", [("Save", "Home"), ("Back", "Home")]),
+      screen("Card", [("Save", "Home"), ("Back", "Home"), ("Share", "Card")]),
     ],
     [
       screen("Home", [("Loans", "Details"), ("Cards", "Details")]),
@@ -123,7 +130,7 @@ test "an item isn't said to be taken care of when its tap has merely been remove
     ],
   )
 
-  list = change_list(Comparison(copy twins), following(twins, :left).rulings, :right)
+  list = change_list(Comparison(copy twins), without_sharing(twins).rulings, :right)
   expect list.changes[0].edits == ["On “Details”, remove “Save”."]
   expect list.changes[1].status == :unknown and not list.changes[1].can_ship
 }
@@ -145,7 +152,7 @@ test "an item doesn't edit a notice that another would remove if it were shipped
   twins = apps(
     [
       home,
-      screen("Amount", [("Next", "Tip"), ("Help", "Tip")]),
+      screen("Amount", [("Next", "Tip"), ("Help", "Tip"), ("Share", "Amount")]),
       screen("Tip", [("Next", "End")]),
       end,
     ],
@@ -157,9 +164,9 @@ test "an item doesn't edit a notice that another would remove if it were shipped
     ],
   )
 
-  expect items_of(following(twins, :left), :right)
+  expect items_of(without_sharing(twins), :right)
     == [[], ["On “Amount”, remove “Help”.", "Remove “Tip”, which is no longer reached."], []]
-  expect_lists_to_work(following(twins, :left))
+  expect_lists_to_work(without_sharing(twins))
 }
 
 test "a list never adds a screen under the title of a notice that it removed" {
@@ -253,8 +260,20 @@ test "the lists for 300 copies of a bank can be shipped in order, though each is
   }
 }
 
-// README.md gives this limit. Shipping the first items lets two that clashed with them be worked
-// out, and a later item then clashes with those.
+// README.md gives this limit. Shipping the first items lets one that clashed with them be worked
+// out, and a later item then clashes with that.
 test "in a rare list, an item can no longer be worked out once those above it are shipped" {
-  expect ship_from_fresh_lists(following(slipped_bank(5830).project().twins, :right), :left) == 1
+  home = screen("Home", [("Pay", "Tip"), ("Help", "Help")])
+  var twins = apps(
+    [home, notice("Tip", "Next", "Help"), screen("Help", [("Next", "Help")])],
+    [
+      home,
+      screen("Tip", [("Next", "Help"), ("Back", "Tip"), ("Help", "Help")]),
+      screen("Help", [("Next", "Help")], kind: :error),
+    ],
+  )
+
+  twins.right.set_skippable(1, true)
+  expect ship_from_fresh_lists(following(twins, :left), :right) == 1
+  expect ship_from_fresh_lists(following(slipped_bank(5830).project().twins, :right), :left) == 0
 }

@@ -160,6 +160,15 @@ pub spec fn Twins.are_alike(self, pair: Pair) -> Bool {
     })
 }
 
+pub fn Twins.differ(self, pair: Pair) -> Bool {
+  require @has(pair)
+  claim result == not @are_alike(pair)
+
+  @screen(:left, pair).kind != @screen(:right, pair).kind
+    or @screen(:left, pair).actions.any((name, _) => @is_unmatched(pair, :left, name))
+    or @screen(:right, pair).actions.any((name, _) => @is_unmatched(pair, :right, name))
+}
+
 // How many of the actions on one side's screen are paired with an action on the other's.
 pub spec fn Twins.paired_count(self, pair: Pair, side: Side) -> Int {
   require @has(pair)

@@ -186,15 +186,20 @@ test "one that's taken care of, but can't be worked out by itself, can't be ship
   tab = open_with(
     cases.apps(
       [
-        screen("Home", [("Next", "Amount")]),
-        screen("Amount", [("Next", "Done"), ("Back", "Home")]),
+        screen("Home", [("Next", "Amount"), ("Help", "Home"), ("Share", "Home")]),
+        screen("Amount", [("Next", "Done"), ("Help", "Home"), ("Back", "Home")]),
         screen("Done", [("Back", "Done")]),
       ],
-      [screen("Home", [("Next", "Home")])],
+      [screen("Home", [("Next", "Home"), ("Help", "Home")])],
     )
   )
 
-  follow_iphone_twice(tab)
+  for difference in ["“Back”", "leads to different screens"] {
+    open_finding(tab, difference)
+    tab.click("iPhone is correct")
+  }
+
+  tab.click("Change lists")
   expect tab.texts(css(".note")) == ["The other changes in this list take care of this."]
   expect tab.count(css("button", text: "Mark as shipped")) == 1
 }
