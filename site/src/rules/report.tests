@@ -201,6 +201,16 @@ test "the forecast is of both lists as they're written, even where they cross" {
   expect future.left.screens[1].kind == :confirmation and future.right.screens[1].kind == :identity
 }
 
+test "a list doesn't make the very change that it says to leave alone" {
+  // Android asks for a mere confirmation. That's agreed for "Quick PIN", but not for "Show PIN".
+  var twins = cases.missing_passcode()
+  twins.right = twins.left
+  twins.right.set_kind(1, :confirmation)
+  var project = following(twins, :left)
+  project.rulings[project.rulings.key_at(1)] = :exception("Agreed")
+  expect exceptions(Comparison(with_all_shipped(project).twins), project.rulings).size == 1
+}
+
 fn expect_lists_to_work(project: Project) {
   comparison = Comparison(copy project.twins)
   future = with_all_shipped(project).twins
