@@ -38,8 +38,19 @@ pub data Stage { comparison: Comparison, rulings: Map<Difference, Ruling> }
 
 fn Stage.flow(self, team: Side) -> read Flow { @comparison.walk.twins.flow(team) }
 
+// Each intended exception that was found `before` is still found `after`, and is still intended.
+pub spec fn keeps_exceptions(before: Stage, after: Stage) -> Bool {
+  every finding in before.comparison.findings {
+    if before.rulings.get(finding.difference) is some(:exception(_)) {
+      after.rulings.get(finding.difference) == before.rulings.get(finding.difference)
+        and any later in after.comparison.findings { later.difference == finding.difference }
+    }
+  }
+}
+
 // Both the lists and "Mark as shipped" go by this step.
 fn Stage.shipping(self, difference: Difference, team: Side) -> Stage? {
+  claim if result is some(next) { keeps_exceptions(self, next) }
   claim if result is some(next) {
     @rulings.get(difference) == Ruling.correct(team.other())
       and only_changes(team, @comparison.walk.twins, next.comparison.walk.twins)
@@ -122,6 +133,9 @@ pub fn change_list(
   claim in_turn(first, result.changes, team) is some(end)
     and identical(result.outcome, end.flow(team))
 
+  // The list leaves every intended exception as it is.
+  claim in_turn(first, result.changes, team) is some(end) and keeps_exceptions(first, end)
+
   // Once it's all carried out, the apps don't part ways on any tap that it added or redirected.
   claim if result.changes.any(it => it.status == :worked_out) {
     in_turn(first, result.changes, team) is some(end)
@@ -149,6 +163,7 @@ pub fn change_list(
   for i, finding in findings {
     invariant changes.map(it => it.finding) == findings[..i]
     invariant in_turn(start, changes, team) is some(stage) and identical(stage, now)
+    invariant keeps_exceptions(start, now)
     invariant every j, change in changes {
       in_turn(start, changes[..j], team) is some(turn) and is_drafted_for(change, start, turn, team)
     }
@@ -203,6 +218,7 @@ fn next_stage(
   claim if result is some(next) {
     if_first[earlier.size] is not none
       and ships_to(now, finding.difference, team, next)
+      and keeps_exceptions(now, next)
       and changed_taps_work(original, next.comparison.walk.twins, team)
   }
 
