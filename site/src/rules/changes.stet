@@ -448,7 +448,20 @@ fn shipped(
 ) -> Comparison? {
   all = due(comparison, rulings, team).map(it => it.difference)
   if not all.has(difference) { return none }
-  mended(comparison, difference, team, all.filter(other => other != difference))
+  after = try mended(comparison, difference, team, all.filter(other => other != difference))
+  if undoes_an_exception(comparison, rulings, after) { none } else { after }
+}
+
+// Two differences may share a screen, so that one can't be mended without touching the other.
+fn undoes_an_exception(
+  before: Comparison,
+  rulings: Map<Difference, Ruling>,
+  after: Comparison,
+) -> Bool {
+  before.findings.any(finding => {
+    rulings.get(finding.difference) is some(:exception(_))
+      and not after.findings.any(it => it.difference == finding.difference)
+  })
 }
 
 // Returns the screens that a change edits, or makes a new link to.

@@ -75,9 +75,9 @@ pub fn weakens(before: Flow, after: Flow, twins: Twins, finding: Finding, team: 
   // Nor is a way round one opened, even if that way has a safeguard of the other kind.
   claim result or every counted: Counted { has_no_new_shortcut(before, after, counted) }
 
+  if loses_safeguard(before, before, after) { return true }
   back = way_back(twins, finding, team)
-  loses_safeguard(before, before, after)
-    or sends_tap_round(before, after, finding.difference, back, team)
+  sends_tap_round(before, after, finding.difference, back, team)
     or before.screens.any((id, _) => links_round(before, after, id, back))
     or Counted.all.any(counted => opens_a_way_round(before, after, counted))
 }
