@@ -306,3 +306,25 @@ test "a screen that a safeguard's Cancel leads to isn't taken to be behind it" {
 }
 
 fn id_of(flow: Flow, title: Str) -> ScreenId { flow.find(title) else panic("it's listed") }
+
+test "an item that cuts off a safeguard is flagged, if it's only kept for one that can't be worked out" {
+  others: List<Entry> = [
+    screen("Cards", [("Open", "Card"), ("Back", "Home")]),
+    screen("Card", [("Freeze", "Home")]),
+    screen("Code", [("Verify", "Loan")], kind: :identity),
+    screen("Loan", [("Repay", "Home")]),
+  ]
+
+  twins = apps(
+    [
+      screen("Home", [("Cards", "Cards"), ("Loans", "Loans")]),
+      screen("Loans", [("Open", "Code"), ("Back", "Home")]),
+    ] + others,
+    [screen("Home", [("Cards", "Cards"), ("Loans", "Cards"), ("Quick loan", "Code")])] + others,
+  )
+
+  changes = change_list(Comparison(copy twins), following(twins, :left).rulings, :right).changes
+  expect changes[0].edits == ["On “Home”, remove “Quick loan”."] and changes[1].status == :unknown
+  expect changes.map(it => it.drops_safeguard) == [true, false]
+  expect warns_last(twins, 0, :right)
+}
