@@ -4,7 +4,9 @@ import ./flow { Flow, Screen, ScreenId }
 import ./mending { changed_taps_work, mended, only_changes, parts_on_a_changed_tap }
 import ./playback
 import ./project { Project, Ruling }
-import ./safeguards { is_at_stake, keeps_safeguards, loses_safeguard, weakens }
+import ./safeguards {
+  is_at_stake, keeps_safeguards, keeps_safeguards_in_reach, loses_safeguard, weakens,
+}
 import ./twins { Side, Twins }
 
 part proofs/changes
@@ -149,9 +151,11 @@ pub fn change_list(
   }
 
   // A team whose list has no warning ends up with every confirmation and identity check that it
-  // had.
+  // had, and with a way to each that had one.
   claim result.changes.any(it => it.drops_safeguard)
     or keeps_safeguards(first.flow(team), result.outcome)
+  claim result.changes.any(it => it.drops_safeguard)
+    or keeps_safeguards_in_reach(first.flow(team), result.outcome)
 
   start = Stage { comparison, rulings }
   twins = comparison.walk.twins

@@ -54,6 +54,15 @@ pub spec fn can_reach_past(flow: Flow, counted: Counted, end: ScreenId, at_most:
   }
 }
 
+// Being listed isn't enough: a customer can still get to each safeguard that they could before.
+pub spec fn keeps_safeguards_in_reach(before: Flow, after: Flow) -> Bool {
+  every id, screen in before.screens {
+    if screen.kind is :confirmation | :identity and can_reach(before, :both, id) {
+      can_reach(after, :both, id)
+    }
+  }
+}
+
 // However a customer now gets to a screen that they could get to before, there was already a way
 // there that passed no more safeguards.
 pub spec fn has_no_new_shortcut(before: Flow, after: Flow, counted: Counted) -> Bool {
