@@ -5,7 +5,8 @@ import ./mending { changed_taps_work, mended, only_changes, parts_on_a_changed_t
 import ./playback
 import ./project { Project, Ruling }
 import ./safeguards {
-  is_at_stake, keeps_safeguards, keeps_safeguards_in_reach, loses_safeguard, weakens,
+  can_reach, cut_off, in_reach, is_at_stake, is_cut_off, keeps_safeguards,
+  keeps_safeguards_in_reach, loses_safeguard, weakens,
 }
 import ./twins { Side, Twins }
 
@@ -19,13 +20,15 @@ pub table Status | note: Str? {
 }
 
 // What one team has to do about one difference, once it has made the changes above this one.
-// Until it's been worked out, it has no edits.
+// Until it's been worked out, it has no edits. `cuts_off` has the safeguards that it leaves no way
+// to, in its turn or shipped first, though another item may bring them back.
 pub type Change {
   pub readonly finding: Finding,
   pub readonly status: Status = :unknown,
   pub readonly edits: List<Text> = [],
   pub readonly can_ship: Bool = false,
   pub readonly drops_safeguard: Bool,
+  cuts_off: List<ScreenId>,
 }
   // An item that can't be worked out has no edits, and can't be shipped.
   claim if @status == :unknown { @edits.is_empty() and not @can_ship }
@@ -86,6 +89,14 @@ pub spec fn Stage.weakens(self, twins: Twins, finding: Finding, team: Side) -> B
     and weakens(@flow(team), after.walk.twins.flow(team), twins, finding, team)
 }
 
+// Shipping the change for this finding, at this stage, leaves no way to this safeguard.
+pub spec fn Stage.cuts_off(self, finding: Finding, id: ScreenId, team: Side) -> Bool {
+  opaque
+
+  shipped(@comparison, @rulings, finding.difference, team) is some(after)
+    and is_cut_off(@flow(team), after.walk.twins.flow(team), id)
+}
+
 // These edits describe what shipping the change for this finding does, at this stage.
 pub spec fn Stage.has_edits(self, finding: Finding, edits: [Text], team: Side) -> Bool {
   opaque
@@ -95,17 +106,34 @@ pub spec fn Stage.has_edits(self, finding: Finding, edits: [Text], team: Side) -
 }
 
 // An item has the edits of its turn, which comes at the stage `now`. It's only offered for shipping
-// if it also works as the first. It warns just when it weakens a safeguard at either time, or when
-// it can't be shipped and a safeguard is at stake.
-pub spec fn is_written_for(change: Change, start: Stage, now: Stage, team: Side) -> Bool {
+// if it also works as the first. It warns just when it weakens a safeguard at either time, or cuts
+// one off that the `outcome` has no way to, or when it can't be shipped and a safeguard is at
+// stake.
+pub spec fn is_written_for(
+  change: Change,
+  start: Stage,
+  now: Stage,
+  outcome: Flow,
+  team: Side,
+) -> Bool {
   (twins, finding) = (start.comparison.walk.twins, change.finding)
   works_first = shipped(start.comparison, start.rulings, finding.difference, team) is not none
   (change.status != :worked_out or now.has_edits(finding, change.edits, team))
     and change.can_ship == (works_first and change.status != :unknown)
+    and lists_what_it_cuts_off(change, start, now, team)
     and change.drops_safeguard
       == (start.weakens(twins, finding, team)
         or (change.status == :worked_out and now.weakens(twins, finding, team))
+        or (any id in change.cuts_off { not can_reach(outcome, :both, id) })
         or (not change.can_ship and is_at_stake(twins, finding, team)))
+}
+
+pub spec fn lists_what_it_cuts_off(change: Change, start: Stage, now: Stage, team: Side) -> Bool {
+  every id: ScreenId {
+    change.cuts_off.has(id)
+      == (start.cuts_off(change.finding, id, team)
+        or (change.status == :worked_out and now.cuts_off(change.finding, id, team)))
+  }
 }
 
 // Returns the findings at which the other app was picked as correct.
@@ -147,7 +175,7 @@ pub fn change_list(
   // Each item's edits and warning are those of the change that shipping it makes.
   claim every i, change in result.changes {
     in_turn(first, result.changes[..i], team) is some(turn)
-      and is_written_for(change, first, turn, team)
+      and is_written_for(change, first, turn, result.outcome, team)
   }
 
   // A team whose list has no warning ends up with every confirmation and identity check that it
@@ -177,14 +205,18 @@ pub fn change_list(
     }
 
     invariant changes.any(it => it.drops_safeguard) or keeps_safeguards(original, now.flow(team))
+    invariant changes.any(it => it.drops_safeguard) or every id: ScreenId {
+      if is_cut_off(original, now.flow(team), id) { changes.any(it => it.cuts_off.has(id)) }
+    }
 
     next = next_stage(now, changes, finding, original, if_first, team)
     changes.push(draft(finding, start, if_first[i], now, next, team))
     if take next is some(later) { now = later }
   }
 
+  reached = in_reach(now.flow(team))
   listed = List.filled_by(changes.size, i => {
-    settled(changes[i], if_first[i] is not none, twins, now.comparison, team)
+    settled(changes[i], if_first[i] is not none, twins, now.comparison, reached, team)
   })
 
   proof have_the_same_turns(start, changes, listed, team, listed.size)
@@ -257,10 +289,22 @@ fn draft(
     result.drops_safeguard or keeps_safeguards(now.flow(team), later.flow(team))
   }
 
+  claim if next is some(later) {
+    every id: ScreenId {
+      if is_cut_off(now.flow(team), later.flow(team), id) { result.cuts_off.has(id) }
+    }
+  }
+
   twins = start.comparison.walk.twins
   weakens_if_first =
     if_first is some(early) and weakens(start.flow(team), early, twins, finding, team)
-  later = next else return Change { finding, drops_safeguard: weakens_if_first }
+  cuts_off: List<ScreenId> = if if_first is some(early) {
+    cut_off(start.flow(team), early)
+  } else {
+    []
+  }
+
+  later = next else return Change { finding, drops_safeguard: weakens_if_first, cuts_off }
   (before, after) = (now.flow(team), later.flow(team))
   Change {
     finding,
@@ -268,28 +312,32 @@ fn draft(
     edits: edits_between(before, after),
     can_ship: true,
     drops_safeguard: weakens_if_first or weakens(before, after, twins, finding, team),
+    cuts_off: cuts_off + cut_off(before, after),
   }
 }
 
 // An item with no edits of its own can only be shipped if the rest of the list takes care of it.
+// `reached` has the screens that a customer can get to once the whole list is carried out.
 fn settled(
   change: Change,
   works_first: Bool,
   twins: Twins,
   at_end: Comparison,
+  reached: [ScreenId],
   team: Side,
 ) -> Change {
-  claim is_settled(change, works_first, twins, team, result)
+  claim is_settled(change, works_first, twins, reached, team, result)
 
-  if change.status == :worked_out { return change }
+  drops_safeguard = change.drops_safeguard or change.cuts_off.any(id => not reached.has(id))
+  if change.status == :worked_out { return Change { ..change, drops_safeguard } }
   is_covered = is_gone(change.finding, at_end)
   can_ship = is_covered and works_first
   Change {
     finding: change.finding,
     status: if is_covered { :covered } else { :unknown },
     can_ship,
-    drops_safeguard: change.drops_safeguard
-      or (not can_ship and is_at_stake(twins, change.finding, team)),
+    drops_safeguard: drops_safeguard or (not can_ship and is_at_stake(twins, change.finding, team)),
+    cuts_off: change.cuts_off,
   }
 }
 
@@ -329,11 +377,13 @@ pub fn change_for(
   if change.drops_safeguard or not list.changes.any(it => it.drops_safeguard) { return change }
 
   without = change_list(comparison, without_ruling(rulings, finding.difference), team)
+  original = comparison.walk.twins.flow(team)
   warned = without.changes.filter(it => it.drops_safeguard).map(it => it.finding)
   Change {
     ..change,
     drops_safeguard: list.changes.any(it => it.drops_safeguard and not warned.has(it.finding))
-      or loses_safeguard(comparison.walk.twins.flow(team), without.outcome, list.outcome),
+      or loses_safeguard(original, without.outcome, list.outcome)
+      or cut_off(without.outcome, list.outcome).any(id => original.screens.has(id)),
   }
 }
 

@@ -63,6 +63,13 @@ pub spec fn keeps_safeguards_in_reach(before: Flow, after: Flow) -> Bool {
   }
 }
 
+pub spec fn is_cut_off(before: Flow, after: Flow, id: ScreenId) -> Bool {
+  before.screens.get(id) is some(screen)
+    and screen.kind is :confirmation | :identity
+    and can_reach(before, :both, id)
+    and not can_reach(after, :both, id)
+}
+
 // However a customer now gets to a screen that they could get to before, there was already a way
 // there that passed no more safeguards.
 pub spec fn has_no_new_shortcut(before: Flow, after: Flow, counted: Counted) -> Bool {
@@ -98,6 +105,22 @@ pub fn loses_safeguard(original: Flow, before: Flow, after: Flow) -> Bool {
       and before.screens.get(id)?.kind == was.kind
       and after.screens.get(id)?.kind != was.kind
   })
+}
+
+// Returns the safeguards that a customer can get to `before`, and not `after`.
+pub fn cut_off(before: Flow, after: Flow) -> List<ScreenId> {
+  claim every id: ScreenId { result.has(id) == is_cut_off(before, after, id) }
+
+  (could, can) = (in_reach(before), in_reach(after))
+  before.screens.keys().filter(id => {
+    before.screens[id].kind.is_safeguard() and could.has(id) and not can.has(id)
+  })
+}
+
+pub fn in_reach(flow: Flow) -> List<ScreenId> {
+  claim every id: ScreenId { result.has(id) == can_reach(flow, :both, id) }
+
+  safeguards_needed(flow, :both).keys()
 }
 
 // This is for a change that can't be worked out. Whatever the team does, it has to drop the

@@ -20,6 +20,7 @@ spec fn is_drafted_for(change: Change, start: Stage, now: Stage, team: Side) -> 
   (twins, finding) = (start.comparison.walk.twins, change.finding)
   works_first = shipped(start.comparison, start.rulings, finding.difference, team) is not none
   (change.status != :worked_out or works_first and now.has_edits(finding, change.edits, team))
+    and lists_what_it_cuts_off(change, start, now, team)
     and change.drops_safeguard
       == (start.weakens(twins, finding, team)
         or (change.status == :worked_out and now.weakens(twins, finding, team)))
@@ -29,15 +30,21 @@ spec fn is_settled(
   draft: Change,
   works_first: Bool,
   twins: Twins,
+  reached: [ScreenId],
   team: Side,
   change: Change,
 ) -> Bool {
-  if draft.status == :worked_out { return identical(change, draft) }
   identical(change.finding, draft.finding)
-    and change.status != :worked_out
-    and change.can_ship == (works_first and change.status != :unknown)
+    and identical(change.cuts_off, draft.cuts_off)
+    and (if draft.status == :worked_out {
+      change.status == :worked_out and identical(change.edits, draft.edits)
+    } else {
+      change.status != :worked_out
+        and change.can_ship == (works_first and change.status != :unknown)
+    })
     and change.drops_safeguard
       == (draft.drops_safeguard
+        or (any id in draft.cuts_off { not reached.has(id) })
         or (not change.can_ship and is_at_stake(twins, change.finding, team)))
 }
 
