@@ -258,3 +258,27 @@ test "an item isn't shipped if the screens have changed in another tab since it 
   tab.click("Mark as shipped")
   expect tab.is_visible("The flows are equivalent, so neither team has anything to do.")
 }
+
+test "an item says so if shipping it out of its turn would make another change than it lists" {
+  others = [screen("Card", [("Show PIN", "Code")]), screen("PIN", [("Hide", "Home")])]
+  tab = open_with(
+    cases.apps(
+      [
+        screen("Home", [("Cards", "Card"), ("Quick PIN", "Code")]),
+        screen("Code", [("Verify", "PIN")], kind: :identity),
+      ] + others,
+      [screen("Home", [("Cards", "Card")]), screen("Code", [("Verify", "PIN")])] + others,
+    )
+  )
+
+  follow_iphone_twice(tab)
+  expect tab.texts(css("article > ul > li"))[2..] == [
+    "On “Card”, make “Show PIN” lead to “Code 2” instead of “Code”.",
+    "Remove “Code”, which is no longer reached.",
+  ]
+
+  expect tab.texts(css(".if-first li")) == ["Make “Code” an identity check."]
+  tab.click(in_row("Only iPhone checks identity after “Show PIN”", "Mark as shipped"))
+  tab.click("Screens")
+  expect tab.is_visible("Code in Android") and not tab.is_visible("Code 2 in Android")
+}
