@@ -3,6 +3,9 @@ import test_tabs { BrowserTab, css, in_row, open_tab }
 import ../reading { open_finding, open_with, phones, record_exception, tally }
 import ../rules/cases
 import ../rules/outline { screen }
+import ../rules/project { Project }
+import ../rules/random_banks { slipped_bank }
+import ../rules/team { app_of }
 
 with test_tabs
 
@@ -281,4 +284,33 @@ test "an item says so if shipping it out of its turn would make another change t
   tab.click(in_row("Only iPhone checks identity after “Show PIN”", "Mark as shipped"))
   tab.click("Screens")
   expect tab.is_visible("Code in Android") and not tab.is_visible("Code 2 in Android")
+}
+
+test "whichever item of a bank's list is shipped first, the page has said what it would do" {
+  project = slipped_bank(each(1, 271, 358, 790, 1290)).project()
+  tab = open_tab("/")
+  tab.store(:local, "project", json.encode(project))
+  tab.click("Change lists")
+  (before, said) = (app_of(project.twins.right), tab.texts(css("article li")))
+  for i in 0..tab.count(css("article")) {
+    button = css("article:nth-of-type({i + 1}) .row button")
+    if tab.count(button) == 0 { continue }
+    tab.click(button)
+    saved = json.decode<Project>(tab.stored(:local, "project") else "")
+    for title, now in app_of(saved.twins.right).screens {
+      was = before.screens.get(title) else {
+        expect said.any(it => it.starts_with("Add {now.kind.phrase}, “{title}”"))
+        continue
+      }
+
+      expect now.kind == was.kind or said.has("Make “{title}” {now.kind.phrase}.")
+      for action, to in now.actions {
+        expect was.actions.get(action) == to
+          or said.has("On “{title}”, add “{action}”, leading to “{to}”.")
+          or said.any(it => it.starts_with("On “{title}”, make “{action}” lead to “{to}”"))
+      }
+    }
+
+    tab.click("Undo")
+  }
 }
