@@ -20,12 +20,14 @@ pub table Status | note: Str? {
 }
 
 // What one team has to do about one difference, once it has made the changes above this one.
-// Until it's been worked out, it has no edits. `cuts_off` has the safeguards that it leaves no way
-// to, in its turn or shipped first, though another item may bring them back.
+// Until it's been worked out, it has no edits. `edits_if_first` are those that `ship` would make
+// now. `cuts_off` has the safeguards that it leaves no way to, in its turn or shipped first, though
+// another item may bring them back.
 pub type Change {
   pub readonly finding: Finding,
   pub readonly status: Status = :unknown,
   pub readonly edits: List<Text> = [],
+  pub readonly edits_if_first: List<Text> = [],
   pub readonly can_ship: Bool = false,
   pub readonly drops_safeguard: Bool,
   cuts_off: List<ScreenId>,
@@ -34,6 +36,13 @@ pub type Change {
   claim if @status == :unknown { @edits.is_empty() and not @can_ship }
   claim if @status == :covered { @edits.is_empty() }
   claim if @status == :worked_out { @can_ship }
+
+// Whether shipping this item now would leave out one of its edits, or make one that no item lists.
+pub fn Change.differs_if_first(self, list: [Change]) -> Bool {
+  @can_ship
+    and not (@edits.all(sentence => @edits_if_first.has(sentence))
+      and @edits_if_first.all(sentence => list.any(it => it.edits.has(sentence))))
+}
 
 // `outcome` is the team's app, once the list is carried out.
 pub data ChangeList { team: Side, changes: List<Change>, outcome: Flow }
@@ -120,6 +129,7 @@ pub spec fn is_written_for(
   works_first = shipped(start.comparison, start.rulings, finding.difference, team) is not none
   (change.status != :worked_out or now.has_edits(finding, change.edits, team))
     and change.can_ship == (works_first and change.status != :unknown)
+    and (not change.can_ship or start.has_edits(finding, change.edits_if_first, team))
     and lists_what_it_cuts_off(change, start, now, team)
     and change.drops_safeguard
       == (start.weakens(twins, finding, team)
@@ -296,23 +306,23 @@ fn draft(
   }
 
   twins = start.comparison.walk.twins
-  weakens_if_first =
-    if_first is some(early) and weakens(start.flow(team), early, twins, finding, team)
-  cuts_off: List<ScreenId> = if if_first is some(early) {
-    cut_off(start.flow(team), early)
-  } else {
-    []
+  early = if_first else return Change { finding, drops_safeguard: false, cuts_off: [] }
+  alone = Change {
+    finding,
+    edits_if_first: edits_between(start.flow(team), early),
+    drops_safeguard: weakens(start.flow(team), early, twins, finding, team),
+    cuts_off: cut_off(start.flow(team), early),
   }
 
-  later = next else return Change { finding, drops_safeguard: weakens_if_first, cuts_off }
+  later = next else return alone
   (before, after) = (now.flow(team), later.flow(team))
   Change {
-    finding,
+    ..alone,
     status: :worked_out,
     edits: edits_between(before, after),
     can_ship: true,
-    drops_safeguard: weakens_if_first or weakens(before, after, twins, finding, team),
-    cuts_off: cuts_off + cut_off(before, after),
+    drops_safeguard: alone.drops_safeguard or weakens(before, after, twins, finding, team),
+    cuts_off: alone.cuts_off + cut_off(before, after),
   }
 }
 
@@ -335,6 +345,7 @@ fn settled(
   Change {
     finding: change.finding,
     status: if is_covered { :covered } else { :unknown },
+    edits_if_first: change.edits_if_first,
     can_ship,
     drops_safeguard: drops_safeguard or (not can_ship and is_at_stake(twins, change.finding, team)),
     cuts_off: change.cuts_off,

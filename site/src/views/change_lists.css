@@ -11,3 +11,4 @@ li::marker { color: var(--app) }
 .steps { justify-self: start; padding: 0.25rem 0.6rem; border-radius: 0.5rem; background: var(--app-soft); color: var(--app); font-size: 0.82rem }
 .reason { color: var(--muted-foreground); white-space: pre-wrap }
 .note { font-weight: 600 }
+.if-first { display: grid; gap: 0.25rem; padding-inline-start: 0.75rem; border-inline-start: 3px solid var(--border); color: var(--muted-foreground); font-size: 0.9rem }

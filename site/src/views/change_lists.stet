@@ -83,11 +83,13 @@ view TeamList(team: Side, due: [Change]) {
         "Nothing to change. Where you pick {state.twins.flow(team.other()).name} as correct, the work appears here."
       </p>
     }
-    for change in due key change.finding.difference { <ChangeCard change={change} team={team}/> }
+    for change in due key change.finding.difference {
+      <ChangeCard change={change} list={due} team={team}/>
+    }
   </section>
 }
 
-view ChangeCard(change: Change, team: Side) {
+view ChangeCard(change: Change, list: [Change], team: Side) {
   finding = change.finding
 
   <article>
@@ -100,6 +102,14 @@ view ChangeCard(change: Change, team: Side) {
       <ul>
         for i, sentence in change.edits key i { <li>{sentence}</li> }
       </ul>
+    }
+    if change.differs_if_first(list) {
+      <div class="if-first">
+        <p>"If you mark this as shipped before the others, the page makes these edits instead:"</p>
+        <ul>
+          for i, sentence in change.edits_if_first key i { <li>{sentence}</li> }
+        </ul>
+      </div>
     }
     <div class="row">
       if change.can_ship {

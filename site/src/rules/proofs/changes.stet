@@ -20,6 +20,7 @@ spec fn is_drafted_for(change: Change, start: Stage, now: Stage, team: Side) -> 
   (twins, finding) = (start.comparison.walk.twins, change.finding)
   works_first = shipped(start.comparison, start.rulings, finding.difference, team) is not none
   (change.status != :worked_out or works_first and now.has_edits(finding, change.edits, team))
+    and (not works_first or start.has_edits(finding, change.edits_if_first, team))
     and lists_what_it_cuts_off(change, start, now, team)
     and change.drops_safeguard
       == (start.weakens(twins, finding, team)
@@ -35,6 +36,7 @@ spec fn is_settled(
   change: Change,
 ) -> Bool {
   identical(change.finding, draft.finding)
+    and identical(change.edits_if_first, draft.edits_if_first)
     and identical(change.cuts_off, draft.cuts_off)
     and (if draft.status == :worked_out {
       change.status == :worked_out and identical(change.edits, draft.edits)
