@@ -95,3 +95,12 @@ test "the choices follow along when Redo takes the open difference away" {
   tab.click("Redo")
   expect tally(tab) == "6 0 0" and tab.count(css(".choice")) == 3
 }
+
+test "a half-written reason is still there after a look at the screens" {
+  tab = open_tab("/")
+  tab.click("It's an intended exception")
+  tab.type("Why is it intended?", "Agreed with")
+  tab.click("Screens")
+  tab.click("Differences")
+  expect tab.value("Why is it intended?") == "Agreed with"
+}
