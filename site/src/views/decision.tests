@@ -104,3 +104,22 @@ test "a half-written reason is still there after a look at the screens" {
   tab.click("Differences")
   expect tab.value("Why is it intended?") == "Agreed with"
 }
+
+test "it outlasts every way of leaving its difference, until it's recorded or canceled" {
+  away = each("Screens", "Action names", "Change lists", "another difference", "the map")
+  tab = open_tab("/")
+  tab.click("It's an intended exception")
+  tab.type("Why is it intended?", "Agreed with")
+  match away {
+    "another difference" => open_finding(tab, "Share receipt")
+    "the map" => tab.press_in(css(".pair[data-standing=differs]", showing: "Payment sent"), "enter")
+    else => tab.click(away)
+  }
+
+  tab.click("Differences")
+  open_finding(tab, "Show PIN")
+  expect tab.value("Why is it intended?") == "Agreed with"
+  tab.click("Cancel")
+  tab.click("It's an intended exception")
+  expect tab.value("Why is it intended?") == ""
+}
