@@ -12,6 +12,9 @@ import ./rules/twins { Side, Tap }
 
 var history = undo.History<Project>.new(max_steps: 200)
 
+// The reasons that are being written, which wait here while the analyst looks at something else.
+pub var drafts = Map<Difference, Text>()
+
 // Undo would erase another tab's work, so that ends the history.
 live saved =
   storage.slot("project", Project { twins: example_twins() }, on.outside_change: @history.clear())
@@ -64,7 +67,15 @@ pub fn redo_change() {
   if @history.redo(edit later) { @saved.set(later) }
 }
 
-pub fn replace_project(next: Project) -> Bool { change(it => it = next) }
+pub fn replace_project(next: Project) -> Bool {
+  is_replaced = change(it => it = next)
+  if is_replaced { @drafts.clear() }
+  is_replaced
+}
+
+pub fn write_draft(difference: Difference, reason: Str) { @drafts[difference] = reason }
+
+pub fn drop_draft(difference: Difference) { @drafts.retain((other, _) => other != difference) }
 
 pub fn rule(difference: Difference, ruling: Ruling) -> ignorable Bool {
   change(it => it.rulings[difference] = ruling)

@@ -13,24 +13,32 @@ import ../state
 import ./action_names { Offer }
 
 pub view Decision(finding: Finding) {
-  var is_explaining = false
+  // A form that's only come back into view mustn't take the focus.
+  var was_form_opened = false
+  live draft = state.drafts.get(finding.difference)
   live ruling = state.rulings.get(finding.difference)
   live is_exception = @ruling is some(:exception(_))
 
   // Picking what's already picked takes it back, which is why a double click only counts once.
   fn pick(side: Side) {
-    @is_explaining = false
+    state.drop_draft(finding.difference)
     if @ruling == Ruling.correct(side) { return state.withdraw_ruling(finding.difference) }
     state.rule(finding.difference, :correct(side))
   }
 
   fn pick_exception() {
-    if @is_exception and not @is_explaining { return state.withdraw_ruling(finding.difference) }
-    @is_explaining = not @is_explaining
+    if @draft is not none { return state.drop_draft(finding.difference) }
+    if @is_exception { return state.withdraw_ruling(finding.difference) }
+    open_form("")
+  }
+
+  fn open_form(reason: Str) {
+    @was_form_opened = true
+    state.write_draft(finding.difference, reason)
   }
 
   fn record(reason: Name) {
-    if state.rule(finding.difference, :exception(reason)) { @is_explaining = false }
+    if state.rule(finding.difference, :exception(reason)) { state.drop_draft(finding.difference) }
   }
 
   <section class="panel decision" aria-label="Decision">
@@ -56,12 +64,17 @@ pub view Decision(finding: Finding) {
       >
         "It's an intended exception"
       </button>
-      reason = if @ruling is some(:exception(given)) { Text(given) } else { "" }
-      if @is_explaining {
-        <ReasonForm first={reason} on.record={record(value)} on.cancel={@is_explaining = false}/>
-      } else if @is_exception {
+      if @draft is some(draft) {
+        <ReasonForm
+          reason={draft}
+          takes_focus={@was_form_opened}
+          on.write={state.write_draft(finding.difference, value)}
+          on.record={record(value)}
+          on.cancel={state.drop_draft(finding.difference)}
+        />
+      } else if @ruling is some(:exception(reason)) {
         <p class="reason">{reason}</p>
-        <button class="link" on.click={@is_explaining = true}>"Change the reason"</button>
+        <button class="link" on.click={open_form(reason)}>"Change the reason"</button>
       }
     </div>
     if @ruling is not none { <Onward/> }
@@ -105,12 +118,14 @@ view Choice(finding: Finding, side: Side, is_picked: Bool, on.pick) {
   </div>
 }
 
-view ReasonForm(first: Str, on.record: Name, on.cancel) {
-  var reason = Text(first)
-  live given = read_name(@reason)
+view ReasonForm(reason: Str, takes_focus: Bool, on.write: Text, on.record: Name, on.cancel) {
+  live given = read_name(reason)
 
   <form on.submit={if @given is some(name) { on.record(name) }}>
-    <label>"Why is it intended?" <textarea autofocus value={edit @reason}></textarea></label>
+    <label>
+      "Why is it intended?"
+      <textarea autofocus={takes_focus} value={reason} on.input={on.write(value)}></textarea>
+    </label>
     <div class="row">
       <button class="small primary" disabled={@given is none}>"Record exception"</button>
       <button type="button" class="small ghost" on.click={on.cancel()}>"Cancel"</button>

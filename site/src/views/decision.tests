@@ -99,10 +99,12 @@ test "the choices follow along when Redo takes the open difference away" {
 test "a half-written reason is still there after a look at the screens" {
   tab = open_tab("/")
   tab.click("It's an intended exception")
+  expect tab.is_focused("Why is it intended?")
   tab.type("Why is it intended?", "Agreed with")
   tab.click("Screens")
   tab.click("Differences")
   expect tab.value("Why is it intended?") == "Agreed with"
+  expect not tab.is_focused("Why is it intended?")
 }
 
 test "it outlasts every way of leaving its difference, until it's recorded or canceled" {
@@ -122,4 +124,14 @@ test "it outlasts every way of leaving its difference, until it's recorded or ca
   tab.click("Cancel")
   tab.click("It's an intended exception")
   expect tab.value("Why is it intended?") == ""
+}
+
+test "but it doesn't follow into another project" {
+  tab = open_tab("/")
+  tab.click("It's an intended exception")
+  tab.type("Why is it intended?", "Agreed with")
+  expect tab.is_visible("Record exception")
+  tab.click("New")
+  tab.click("The example bank")
+  expect not tab.is_visible("Record exception")
 }
