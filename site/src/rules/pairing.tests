@@ -1,5 +1,5 @@
 import ./example { example_twins }
-import ./outline { outline, screen }
+import ./outline { notice, outline, screen }
 
 test "the example's lone names leave out those that dismiss a notice" {
   expect without_partner(example_twins(), :left) == ["Resend code"]
@@ -25,4 +25,16 @@ test "names are matched by their words and destinations, and not by their order"
 
   expect suggestions(Comparison(Twins { left, right })).map(it => "{it.tap.left} = {it.tap.right}")
     == ["Log Out = Log out", "Cards = Wallet", "Pay = Send"]
+}
+
+test "a marked screen that isn't skipped has an action that can be paired" {
+  home = screen("Home", [("Pay", "Wait")])
+  twins = Twins {
+    left: outline("iPhone", [home, notice("Wait", "Retry", "Wait")]),
+    right: outline("Android", [home, notice("Wait", "Try again", "Wait")]),
+  }
+
+  expect action_names(twins, :left) == ["Pay", "Retry"]
+  expect suggestions(Comparison(twins)).map(it => it.tap)
+    == [Tap { left: "Retry", right: "Try again" }]
 }
