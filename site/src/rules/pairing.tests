@@ -1,5 +1,6 @@
 import ./example { example_twins }
 import ./outline { notice, outline, screen }
+import ./random_apps { Sample }
 
 test "the example's lone names leave out those that dismiss a notice" {
   expect without_partner(example_twins(), :left) == ["Resend code"]
@@ -37,4 +38,12 @@ test "a marked screen that isn't skipped has an action that can be paired" {
   expect action_names(twins, :left) == ["Pay", "Retry"]
   expect suggestions(Comparison(twins)).map(it => it.tap)
     == [Tap { left: "Retry", right: "Try again" }]
+}
+
+test "every action that the comparison meets can be paired" (sample: Sample, side: Side) {
+  twins = sample.twins()
+  names = action_names(twins, side)
+  for pair, _ in Comparison(copy twins).walk.visits {
+    expect twins.screen(side, pair).actions.all((name, _) => names.has(name))
+  }
 }
