@@ -1,7 +1,7 @@
 // The action names that each app uses, and guesses at which of them mean the same.
 import unicode
 import ./comparison { Comparison }
-import ./skipping { way_onward }
+import ./skipping { arrive }
 import ./twins { Pair, Side, Tap, Twins }
 
 // Leaves out the action that dismisses a skipped screen, which needs no partner.
@@ -9,7 +9,7 @@ pub fn action_names(twins: Twins, side: Side) -> List<Text> {
   flow = twins.flow(side)
   var names = Set<Text>()
   for id, screen in flow.screens {
-    if way_onward(flow, id) is not none { continue }
+    if arrive(flow, id).screen != id { continue }
     for name, _ in screen.actions { names.add(name) }
   }
 
