@@ -16,3 +16,16 @@ test "each doubtful screen gets its caution" {
   expect cautions(flow).into_list()
     == [(0, :not_one_way), (1, :sounds_like_safeguard), (2, :endless), (4, :unreachable)]
 }
+
+test "a safeguard's word is heard whatever punctuation is round it" {
+  title = each(
+    "Enter your “PIN”",
+    "Re-confirm",
+    "Sign in (password)",
+    "PIN/passcode",
+    "Verify…",
+    "Face-ID",
+  )
+  flow = outline("App", [screen("Home", [("Pay", title)]), notice(title, "OK", "Home")])
+  expect cautions(flow).into_list() == [(1, :sounds_like_safeguard)]
+}
