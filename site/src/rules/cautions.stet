@@ -10,8 +10,6 @@ pub table Caution       | text: Str {
   sounds_like_safeguard | "This is skipped, but it sounds like a confirmation or an identity check. If it is one, change its kind."
 }
 
-const punctuation = ascii_set("?!.,:")
-
 const safeguard_words: List<Text> = [
   "approve", "authenticate", "authorise", "authorize", "biometrics", "code", "confirm",
   "confirmation", "face", "fingerprint", "identity", "otp", "passcode", "password", "pin", "sure",
@@ -42,6 +40,10 @@ fn about_skipping(flow: Flow, id: ScreenId) -> Caution? {
 
 // The rules can only protect a safeguard that's listed as one, so this looks for one that isn't.
 fn sounds_like_safeguard(screen: Screen) -> Bool {
-  words = unicode.lower("{screen.title} {screen.actions.keys().join(" ")}")
-  words.split(' ').any(word => safeguard_words.has(Text(word.trim_chars(punctuation))))
+  var letters = ""
+  for char in unicode.lower("{screen.title} {screen.actions.keys().join(" ")}").chars {
+    letters.push_char(if unicode.is_letter(char) { char } else { ' ' })
+  }
+
+  letters.words().any(word => safeguard_words.has(Text(word)))
 }
