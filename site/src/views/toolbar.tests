@@ -1,6 +1,7 @@
 import json
 import test_tabs { BrowserTab, css, open_tab }
 import ../reading { phones, tally }
+import ../rules/cases
 import ../rules/example { example_twins }
 import ../rules/project { Project }
 
@@ -94,4 +95,20 @@ test "a verdict of equivalence names the screens that it never came to" {
   tab.click("Differences")
   expect tab.is_visible("The flows are equivalent")
   expect tab.texts(css(".left-out li")) == ["Loans Unreachable"]
+}
+
+test "a file in which two of an app's screens have one title is refused" {
+  tab = open_tab("/")
+  text = json.encode(Project { twins: cases.swapped_links() })
+  open_text(tab, text.replace(`"title":"Help"`, `"title":"Card"`))
+  expect tab.has_text(css(".toast"), "iPhone has two screens titled “Card”")
+  expect tab.is_disabled("Undo")
+}
+
+test "so is one that has no ids left for new screens" {
+  tab = open_tab("/")
+  text = json.encode(Project { twins: cases.missing_passcode() })
+  open_text(tab, text.replace(`"next_id":2`, `"next_id":9223372036854775807`))
+  expect tab.has_text(css(".toast"), "Android has an id that's too high")
+    and tab.is_disabled("Undo")
 }
