@@ -112,3 +112,15 @@ test "so is one that has no ids left for new screens" {
   expect tab.has_text(css(".toast"), "Android has an id that's too high")
     and tab.is_disabled("Undo")
 }
+
+test "a file can't repeat a name that the editor would call taken" {
+  (name, repeated) = each(
+    (`"title":"Payees"`, `"title":"HOME"`),
+    (`"title":"Receipt"`, `"title":" Wallet "`),
+    (`"name":"Android"`, `"name":"iphone"`),
+  )
+
+  tab = open_tab("/")
+  open_text(tab, json.encode(Project { twins: example_twins() }).replace(name, repeated))
+  expect tab.count(css(".toast", showing: "can't be opened")) == 1 and tab.is_disabled("Undo")
+}
