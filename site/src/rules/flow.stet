@@ -184,6 +184,23 @@ pub fn Flow.find(self, title: Str) -> ScreenId? {
   @screens.keys().first_where(id => unicode.name_key(@screens[id].title) == key)
 }
 
+// No file that the page wrote comes near this, and it leaves room for any number of new screens.
+const highest_id = 1_000_000_000_000
+
+// Returns what's wrong with a flow from a file, beyond what its type refuses.
+pub fn Flow.flaw(self) -> Text? {
+  if @next_id > highest_id { return "{@name} has an id that's too high" }
+
+  var titles = Set<Text>()
+  for _, screen in @screens {
+    if not titles.add(unicode.name_key(screen.title)) {
+      return "{@name} has two screens titled “{screen.title}”"
+    }
+  }
+
+  none
+}
+
 // Adds a number to a title that's taken, since a change list names screens by their titles.
 pub fn Flow.free_title(self, title: Name) -> Name {
   var free: Name = title, number = 1

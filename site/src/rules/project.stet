@@ -1,5 +1,6 @@
 // All that the analyst has entered, and the verdict that follows from it.
 import json { Json }
+import unicode
 import ./comparison { Comparison, Difference }
 import ./flow { Flow, Name, ScreenId }
 import ./skipping { arrive }
@@ -16,6 +17,22 @@ pub Project is Json
 
 pub fn Project.blank() -> Project {
   Project { twins: Twins { left: Flow("First app", "Home"), right: Flow("Second app", "Home") } }
+}
+
+pub data BadFile { why: Text }
+
+// A change list goes by titles and by the apps' names, so a file can't repeat one, just as the
+// editor can't. The types don't say so, since a browser's saved project would be lost if it broke
+// their rules.
+pub fn read_file(text: Str) -> Project {
+  project = json.decode<Project>(text) catch e { fail BadFile { why: "{e}" } }
+  (left, right) = (project.twins.left, project.twins.right)
+  if (left.flaw() else right.flaw()) is some(why) { fail BadFile { why } }
+  if unicode.name_key(left.name) == unicode.name_key(right.name) {
+    fail BadFile { why: "both apps are called “{left.name}”" }
+  }
+
+  project
 }
 
 pub type Verdict = equivalent | undecided | changes_due | only_exceptions

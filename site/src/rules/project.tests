@@ -1,5 +1,6 @@
 import json
 import ./example { example_twins }
+import ./report
 
 fn ruling_on_all(comparison: Comparison, ruling: Ruling) -> Map<Difference, Ruling> {
   Map.of(comparison.findings, finding => (finding.difference, ruling))
@@ -64,4 +65,13 @@ test "a screen that nothing leads to isn't counted as unchecked" {
   var twins = Project.blank().twins
   _ = twins.left.add_screen("Draft")
   expect unchecked_screens(Comparison(twins), :left).is_empty()
+}
+
+const saved_file: Str = embed "saved_project.json"
+
+test "a file with every part of the format is read" {
+  project = read_file(saved_file)
+  text = report.markdown(Comparison(copy project.twins), project.rulings, :right)
+  expect text.contains("- [ ] On “Home”, make “Show PIN” lead to “Passcode” instead of “PIN”.")
+  expect text.contains("- Only Android offers “Copy”: A trial")
 }

@@ -8,7 +8,7 @@ import widgets/menus
 import widgets/toasts
 import ../navigation { Tab }
 import ../rules/example { example_twins }
-import ../rules/project { Project }
+import ../rules/project { Project, read_file }
 import ../state
 import ./help { Help }
 
@@ -96,7 +96,7 @@ action open_file(file: File) {
   restart if running
 
   text = await Files.read_text(file) else return refuse_file("it isn't text")
-  opened = json.decode<Project>(text) catch e { return refuse_file("{e}") }
+  opened = read_file(text) catch e { return refuse_file(e.why) }
   switch_to(opened, :differences)
 }
 
