@@ -1,6 +1,6 @@
 import ./cases { apps, following, with_all_shipped }
 import ./changes { ship }
-import ./outline { notice, screen }
+import ./outline { Entry, notice, screen }
 import ./project { Project }
 import ./random_banks { Draw, slipped_bank }
 import ./team { app_of, carry_out, read_items, screens_needed }
@@ -133,6 +133,21 @@ test "an item isn't said to be taken care of when its tap has merely been remove
   list = change_list(Comparison(copy twins), without_sharing(twins).rulings, :right)
   expect list.changes[0].edits == ["On “Details”, remove “Save”."]
   expect list.changes[1].status == :unknown and not list.changes[1].can_ship
+}
+
+test "nor when its route then ends on another screen that lacks the same action" {
+  home = screen("Home", [("Pay", "Amount"), ("Help", "Chat"), ("Next", "Tips")])
+  others: List<Entry> = [screen("Tips", [("Help", "Tips")]), screen("Chat", [])]
+  twins = apps(
+    [home, screen("Amount", [("Next", "Home")])] + others,
+    [home, screen("Amount", [("Next", "Amount")])] + others,
+  )
+
+  // The last item sends "Next" to "Tips", which has "Help" but not "Pay".
+  list = change_list(Comparison(copy twins), following(twins, :left).rulings, :right)
+  expect list.changes.map(it => wording.headline(twins, it.finding.difference))[..2]
+    == ["Only iPhone offers “Pay”", "Only iPhone offers “Help”"]
+  expect list.changes.map(it => it.status) == [:unknown, :covered, :worked_out]
 }
 
 test "an item is taken care of even if only one app has a notice on its route" {
