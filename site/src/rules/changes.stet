@@ -1,5 +1,5 @@
 // Each team's change list, and what the apps will be like once it's carried out.
-import ./comparison { Comparison, Difference, Finding }
+import ./comparison { Comparison, Difference, Finding, leads_to }
 import ./flow { Flow, Screen, ScreenId }
 import ./mending { changed_taps_work, mended, only_changes, parts_on_a_changed_tap }
 import ./playback
@@ -8,7 +8,7 @@ import ./safeguards {
   can_reach, cut_off, in_reach, is_at_stake, is_cut_off, keeps_safeguards,
   keeps_safeguards_in_reach, loses_safeguard, weakens,
 }
-import ./twins { Side, Twins }
+import ./twins { Pair, Side, Twins }
 
 part proofs/changes
 
@@ -337,6 +337,14 @@ fn settled(
   team: Side,
 ) -> Change {
   claim is_settled(change, works_first, twins, reached, team, result)
+
+  // If it's said to be taken care of, its route no longer shows that gap, on whichever screens.
+  claim if result.status == :covered {
+    (route, gap) = (change.finding.route, change.finding.difference.gap)
+    every pair: Pair {
+      not leads_to(at_end.walk.twins, route, Difference { pair, gap })
+    }
+  }
 
   drops_safeguard = change.drops_safeguard or change.cuts_off.any(id => not reached.has(id))
   if change.status == :worked_out { return Change { ..change, drops_safeguard } }
