@@ -573,7 +573,12 @@ fn undoes_any(earlier: [Change], original: Flow, next: Comparison, team: Side) -
 fn is_gone(finding: Finding, later: Comparison) -> Bool {
   if later.findings.any(it => it.difference == finding.difference) { return false }
   frames = playback.frames(later.walk.twins, finding.route) else return false
-  frames.all(frame => frame.is_skipping() or later.walk.twins.are_in_step(frame.pair()))
+  (twins, end) = (later.walk.twins, frames[frames.size - 1].pair())
+  if finding.difference.gap is :extra(side, action) and twins.is_unmatched(end, side, action) {
+    return false
+  }
+
+  frames.all(frame => frame.is_skipping() or twins.are_in_step(frame.pair()))
 }
 
 // The sentences come from comparing the two flows, so they can't say one thing while `ship` does
