@@ -1,6 +1,7 @@
 import ./cases { apps, ending, following, short_payment }
 import ./changes { change_for, change_list }
 import ./comparison { Comparison }
+import ./flow { Name }
 import ./outline { Entry, screen }
 import ./random_banks
 
@@ -307,7 +308,9 @@ test "a screen that a safeguard's Cancel leads to isn't taken to be behind it" {
 
 fn id_of(flow: Flow, title: Str) -> ScreenId { flow.find(title) else panic("it's listed") }
 
-test "an item that cuts off a safeguard is flagged, if it's only kept for one that can't be worked out" {
+// Android's "Loans" goes to the list of cards, which can't be worked out. So only its `extras` lead
+// to "Code", which is kept for that item.
+fn with_stray_code(extras: List<(Name, Name)>) -> Twins {
   others: List<Entry> = [
     screen("Cards", [("Open", "Card"), ("Back", "Home")]),
     screen("Card", [("Freeze", "Home")]),
@@ -315,16 +318,29 @@ test "an item that cuts off a safeguard is flagged, if it's only kept for one th
     screen("Loan", [("Repay", "Home")]),
   ]
 
-  twins = apps(
+  apps(
     [
       screen("Home", [("Cards", "Cards"), ("Loans", "Loans")]),
       screen("Loans", [("Open", "Code"), ("Back", "Home")]),
     ] + others,
-    [screen("Home", [("Cards", "Cards"), ("Loans", "Cards"), ("Quick loan", "Code")])] + others,
+    [
+      screen("Home", [("Cards", "Cards"), ("Loans", "Cards")] + extras),
+      screen("Sure?", [("Yes", "Code")], kind: :confirmation),
+    ] + others,
   )
+}
 
+test "an item that cuts off a safeguard is flagged, if it's only kept for one that can't be worked out" {
+  twins = with_stray_code([("Quick loan", "Code")])
   changes = change_list(Comparison(copy twins), following(twins, :left).rulings, :right).changes
   expect changes[0].edits == ["On “Home”, remove “Quick loan”."] and changes[1].status == :unknown
   expect changes.map(it => it.drops_safeguard) == [true, false]
+  expect warns_last(twins, 0, :right)
+}
+
+test "so is a pick that leaves it to be cut off by an item that already warns" {
+  twins = with_stray_code([("Quick loan", "Code"), ("Top up", "Sure?")])
+  changes = change_list(Comparison(copy twins), following(twins, :left).rulings, :right).changes
+  expect changes.map(it => it.drops_safeguard) == [false, true, false]
   expect warns_last(twins, 0, :right)
 }
