@@ -6,6 +6,7 @@ import ../rules/outline { screen }
 import ../rules/project { Project }
 import ../rules/random_banks { slipped_bank }
 import ../rules/team { app_of }
+import ../rules/twins { Side }
 
 with test_tabs
 
@@ -287,17 +288,18 @@ test "an item says so if shipping it out of its turn would make another change t
 }
 
 test "whichever item of a bank's list is shipped first, the page has said what it would do" {
-  project = slipped_bank(each(1, 271, 358, 790, 1290)).project()
+  team = each(Side.left, Side.right)
+  project = cases.following(slipped_bank(each(1, 271, 358, 790)).project().twins, team.other())
   tab = open_tab("/")
   tab.store(:local, "project", json.encode(project))
   tab.click("Change lists")
-  (before, said) = (app_of(project.twins.right), tab.texts(css("article li")))
+  (before, said) = (app_of(project.twins.flow(team)), tab.texts(css("article li")))
   for i in 0..tab.count(css("article")) {
     button = css("article:nth-of-type({i + 1}) .row button")
     if tab.count(button) == 0 { continue }
     tab.click(button)
     saved = json.decode<Project>(tab.stored(:local, "project") else "")
-    for title, now in app_of(saved.twins.right).screens {
+    for title, now in app_of(saved.twins.flow(team)).screens {
       was = before.screens.get(title) else {
         expect said.any(it => it.starts_with("Add {now.kind.phrase}, “{title}”"))
         continue
