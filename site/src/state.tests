@@ -86,3 +86,15 @@ test "a title that wasn't saved isn't shown as if it were, and the next try work
     expect tab.value("Title") == shown and tab.is_visible("{shown} in iPhone")
   }
 }
+
+test "a save that fails isn't taken for another tab's change" {
+  tab = open_tab("/")
+  tab.click("iPhone is correct")
+  tab.set_storage_full(true)
+  for _ in 0..2 {
+    tab.click("Next undecided")
+    tab.click("iPhone is correct")
+  }
+
+  expect tally(tab) == "3 3 0"
+}
