@@ -2,7 +2,7 @@
 import ./changes { change_list, forecast }
 import ./comparison { Comparison }
 import ./flow { Flow, Name }
-import ./outline { Entry, outline, screen }
+import ./outline { Entry, notice, outline, screen }
 import ./project { Project, Ruling }
 import ./twins { Side, Twins }
 
@@ -114,4 +114,17 @@ pub fn missing_reference() -> Twins {
   ]
 
   apps(steps + ending(), short_payment())
+}
+
+// iPhone's passcode is marked skippable by mistake, and Android has none.
+pub fn skipped_passcode() -> Twins {
+  pin = screen("Your PIN", [("Hide", "Home")])
+  apps(
+    [
+      screen("Home", [("Show PIN", "Enter passcode")]),
+      notice("Enter passcode", "OK", "Your PIN"),
+      pin,
+    ],
+    [screen("Home", [("Show PIN", "Your PIN")]), pin],
+  )
 }

@@ -1,0 +1,71 @@
+import test_tabs { BrowserTab, css, open_tab }
+import ../reading { open_with, record_exception }
+import ../rules/cases
+import ../rules/outline { screen }
+
+with test_tabs
+
+fn shown(tab: BrowserTab) -> List<Text> { tab.texts(css(".skip-caution span")) }
+
+const about_passcode =
+  "“Enter passcode” in iPhone is skipped, but it sounds like a confirmation or an identity check."
+
+test "the verdict has a caution for a skipped passcode, which leads to where that's mended" {
+  tab = open_with(cases.skipped_passcode())
+  expect tab.is_visible("The flows are equivalent") and shown(tab) == [about_passcode]
+  tab.click("Open Enter passcode in iPhone")
+  expect tab.value("Title") == "Enter passcode" and tab.is_focused("Enter passcode in iPhone")
+  tab.type("Kind", "Identity check")
+  tab.click("Differences")
+  expect shown(tab).is_empty()
+  expect tab.texts(css(".headline")) == ["Only iPhone checks identity after “Show PIN”"]
+}
+
+test "so have the other verdicts, and the forecast" {
+  var twins = cases.skipped_passcode()
+  twins.right.link(0, "Help", 0)
+  tab = open_with(twins)
+  expect tab.is_visible("The apps differ as soon as they open") and shown(tab) == [about_passcode]
+  record_exception(tab, "A trial")
+  expect tab.is_visible("Not equivalent, but every difference found is intended")
+  expect shown(tab) == [about_passcode]
+  tab.click("iPhone is correct")
+  expect shown(tab) == [about_passcode]
+  tab.click("Change lists")
+  expect tab.is_visible("Once the changes below are shipped, the flows will be equivalent.")
+  expect shown(tab) == [about_passcode]
+}
+
+test "the forecast has one for a screen that's only skipped once the changes are shipped" {
+  (home, pin) =
+    (screen("Home", [("Show PIN", "Your PIN")]), screen("Your PIN", [("OK", "Your PIN")]))
+  var twins = cases.apps(
+    [home, pin],
+    [
+      screen("Home", [("Show PIN", "Enter passcode")]),
+      screen("Enter passcode", [("OK", "Your PIN"), ("Help", "Home")]),
+      pin,
+    ],
+  )
+
+  twins.right.set_skippable(1, true)
+  tab = open_with(twins)
+  tab.click("iPhone is correct")
+  expect shown(tab).is_empty()
+  tab.click("Change lists")
+  expect tab.is_visible("Once the changes below are shipped, the flows will be equivalent.")
+  expect shown(tab) == [
+    "“Enter passcode” in Android will be skipped once the changes are shipped, but it sounds like a confirmation or an identity check.",
+  ]
+
+  tab.click("Open Enter passcode in Android")
+  expect tab.count(css("[data-side=right] .open")) == 1 and tab.value("Title") == "Enter passcode"
+}
+
+test "the example bank has no such caution" {
+  tab = open_tab("/")
+  tab.click("iPhone is correct")
+  expect shown(tab).is_empty()
+  tab.click("Change lists")
+  expect shown(tab).is_empty()
+}
