@@ -4,9 +4,11 @@ import test_tabs { BrowserTab, css, open_tab }
 import ./rules/project { Project }
 import ./rules/twins { Twins }
 
-pub fn open_with(twins: Twins) -> BrowserTab {
+pub fn open_with(twins: Twins) -> BrowserTab { open_project(Project { twins }) }
+
+pub fn open_project(project: Project) -> BrowserTab {
   tab = open_tab("/")
-  tab.store(:local, "project", json.encode(Project { twins }))
+  tab.store(:local, "project", json.encode(project))
   tab.reload()
   tab
 }

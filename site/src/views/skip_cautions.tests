@@ -1,7 +1,10 @@
 import test_tabs { BrowserTab, css, open_tab }
-import ../reading { open_with, record_exception }
+import ../reading { open_project, open_with, record_exception }
 import ../rules/cases
 import ../rules/outline { screen }
+import ../rules/random_apps { Place, Sample }
+import ../rules/skipping { arrive }
+import ../rules/twins { Side, Twins }
 
 with test_tabs
 
@@ -68,4 +71,49 @@ test "the example bank has no such caution" {
   expect shown(tab).is_empty()
   tab.click("Change lists")
   expect shown(tab).is_empty()
+}
+
+// Each screen with "code" in its title that a customer is sent to, and that's then passed over.
+fn skipped_codes(twins: Twins) -> Set<Text> {
+  var names = Set<Text>()
+  for side in Side.all {
+    flow = twins.flow(side)
+    for id in flow.reachable() {
+      for skipped in arrive(flow, id).skipped {
+        title = flow.screens[skipped].title
+        if title.contains("code") { names.add("“{title}” in {flow.name}") }
+      }
+    }
+  }
+
+  names
+}
+
+// Makes the screens at these places sound like a safeguard, and marks them skippable.
+fn with_codes(sample: Sample, places: [(Side, Place)]) -> Twins {
+  var twins = sample.twins()
+  twins.right.rename("Android")
+  for (side, id) in places {
+    edit flow = twins.flow(side)
+    flow.retitle(id, "Enter code {id}")
+    flow.set_skippable(id, not flow.screens[id].kind.is_safeguard())
+  }
+
+  twins
+}
+
+test "the verdict and the forecast name each skipped screen that sounds like a safeguard" (
+  sample: Sample,
+  places: List<(Side, Place)>,
+  correct: Side,
+) {
+  project = cases.following(with_codes(sample, places), correct)
+  now = skipped_codes(project.twins)
+  later = skipped_codes(cases.with_all_shipped(project).twins)
+  tab = open_project(project)
+  for (label, expected) in [("Differences", now), ("Change lists", now.union(later))] {
+    tab.click(label)
+    named = shown(tab).map(it => Text(it.cut_text(" is skipped").0.cut_text(" will be").0))
+    expect named.sorted() == expected.keys().sorted()
+  }
 }
