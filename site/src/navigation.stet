@@ -1,4 +1,7 @@
 // Which of the page's tabs is showing.
+import ./rules/flow { ScreenId }
+import ./rules/twins { Side }
+
 pub table Tab | label: Str {
   screens     | "Screens"
   names       | "Action names"
@@ -8,4 +11,9 @@ pub table Tab | label: Str {
 
 pub var tab = Tab.differences
 
-pub fn show(next: Tab) { @tab = next }
+// The screen that the Screens tab opens on, if the analyst came there for one.
+pub var sought: (Side, ScreenId)? = none
+
+pub fn show(next: Tab) { (@tab, @sought) = (next, none) }
+
+pub fn show_screen(side: Side, id: ScreenId) { (@tab, @sought) = (Tab.screens, (side, id)) }

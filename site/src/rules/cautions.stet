@@ -2,6 +2,7 @@
 import unicode
 import ./flow { Flow, Screen, ScreenId }
 import ./skipping { arrive }
+import ./twins { Side, Twins }
 
 pub table Caution       | text: Str {
   unreachable           | "Nothing leads here from the opening screen, so it isn't compared."
@@ -16,10 +17,27 @@ const safeguard_words: List<Text> = [
   "verification", "verify",
 ]
 
+// A customer can be sent to this screen, it's then passed over, and it sounds like a safeguard.
+pub spec fn is_doubtful_skip(flow: Flow, id: ScreenId) -> Bool {
+  flow.screens.get(id) is some(screen)
+    and flow.reachable().has(id)
+    and arrive(flow, id).skipped.has(id)
+    and sounds_like_safeguard(screen)
+}
+
 pub fn cautions(flow: Flow) -> Map<ScreenId, Caution> {
+  claim every id: ScreenId {
+    (result.get(id) is some(:sounds_like_safeguard)) == is_doubtful_skip(flow, id)
+  }
+
   reachable = flow.reachable()
   var found = Map<ScreenId, Caution>()
   for id, _ in flow.screens {
+    invariant every done: ScreenId {
+      (found.get(done) is some(:sounds_like_safeguard))
+        == (is_doubtful_skip(flow, done) and not _rest.has(done))
+    }
+
     if not reachable.has(id) {
       found[id] = :unreachable
     } else if about_skipping(flow, id) is some(caution) {
@@ -28,6 +46,37 @@ pub fn cautions(flow: Flow) -> Map<ScreenId, Caution> {
   }
 
   found
+}
+
+// A skipped screen that sounds like a safeguard. A verdict is only as good as the kinds that it was
+// given, so these are shown beside it.
+pub data DoubtfulSkip { side: Side, id: ScreenId }
+
+pub fn doubtful_skips(twins: Twins) -> List<DoubtfulSkip> {
+  claim every skip: DoubtfulSkip {
+    result.has(skip) == is_doubtful_skip(twins.flow(skip.side), skip.id)
+  }
+
+  doubtful_skips_in(twins.left, :left) + doubtful_skips_in(twins.right, :right)
+}
+
+fn doubtful_skips_in(flow: Flow, side: Side) -> List<DoubtfulSkip> {
+  claim every skip: DoubtfulSkip {
+    result.has(skip) == (skip.side == side and is_doubtful_skip(flow, skip.id))
+  }
+
+  found = cautions(flow)
+  var skips = List<DoubtfulSkip>()
+  for id, caution in found {
+    invariant every skip: DoubtfulSkip {
+      skips.has(skip)
+        == (skip.side == side and is_doubtful_skip(flow, skip.id) and not _rest.has(skip.id))
+    }
+
+    if caution == :sounds_like_safeguard { skips.push(DoubtfulSkip { side, id }) }
+  }
+
+  skips
 }
 
 fn about_skipping(flow: Flow, id: ScreenId) -> Caution? {

@@ -7,16 +7,21 @@ import ../player
 import ../rules/changes { Change, ChangeList }
 import ../rules/comparison { Comparison, Finding }
 import ../rules/report
-import ../rules/twins { Side }
+import ../rules/twins { Side, Twins }
 import ../rules/wording
 import ../state
+import ./skip_cautions { SkipCautions }
 
 pub view ChangeLists() {
   live exceptions = report.exceptions(state.compared, state.rulings)
   live lists = Side.all.map(team => changes.change_list(state.compared, state.rulings, team))
+  live forecast = changes.forecast(state.twins, @lists)
 
   <div class="tab-page">
-    <hgroup><h2>"A change list for each team"</h2><Outlook lists={@lists}/></hgroup>
+    <hgroup>
+      <h2>"A change list for each team"</h2><Outlook lists={@lists} forecast={@forecast}/>
+    </hgroup>
+    <SkipCautions judged={@forecast}/>
     <div class="halves">
       for list in @lists key list.team { <TeamList team={list.team} due={list.changes}/> }
     </div>
@@ -35,10 +40,10 @@ pub view ChangeLists() {
 }
 
 // The changes are tried on a copy, since mending one difference can uncover another behind it.
-view Outlook(lists: [ChangeList]) {
+view Outlook(lists: [ChangeList], forecast: Twins) {
   live undecided = state.findings.count(it => not state.rulings.has(it.difference))
   live is_any_due = lists.any(it => not it.changes.is_empty())
-  live future = Comparison(changes.forecast(state.twins, lists))
+  live future = Comparison(forecast)
   live uncovered =
     @future.findings.count(later => not state.findings.any(it => it.difference == later.difference))
 

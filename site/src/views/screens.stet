@@ -1,5 +1,6 @@
 // The tab where each app's screens are listed.
 import icons { Icon }
+import ../navigation
 import ../rules/cautions { Caution, cautions }
 import ../rules/flow { Flow, Name, Screen, ScreenId, read_name }
 import ../rules/twins { Side }
@@ -23,9 +24,20 @@ pub view Screens() {
 }
 
 view AppScreens(side: Side) {
-  var open_id: ScreenId? = none
+  var open_id: ScreenId? = if navigation.sought is some((app, id)) and app == side {
+    id
+  } else {
+    none
+  }
+
   live flow = state.twins.flow(side)
   live doubts = cautions(@flow)
+
+  task go_to_sought_screen {
+    id = @open_id else return
+    Window.focus("screen-{side.name}-{id}")
+    Window.scroll_to("screen-{side.name}-{id}")
+  }
 
   <section class="panel app" data-side={side} aria-label="{@flow.name} screens">
     <header>
@@ -43,6 +55,7 @@ view AppScreens(side: Side) {
         screen = @flow.screens.get(id) else continue
         <li class.open={@open_id == id}>
           <button
+            id="screen-{side.name}-{id}"
             class="plain summary"
             aria-label="{screen.title} in {@flow.name}"
             aria-expanded={@open_id == id}

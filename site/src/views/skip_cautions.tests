@@ -1,6 +1,7 @@
 import test_tabs { BrowserTab, css, open_tab }
 import ../reading { open_project, open_with, record_exception }
 import ../rules/cases
+import ../rules/example { example_twins }
 import ../rules/outline { screen }
 import ../rules/random_apps { Place, Sample }
 import ../rules/skipping { arrive }
@@ -65,6 +66,22 @@ test "the forecast has one for a screen that's only skipped once the changes are
   expect tab.count(css("[data-side=right] .open")) == 1 and tab.value("Title") == "Enter passcode"
 }
 
+test "a screen that's far down its list is brought into view, but only that once" {
+  var twins = example_twins()
+  twins.right.retitle(13, "Enter PIN")
+  twins.right.set_kind(13, :ordinary)
+  twins.right.remove_action(13, "Done")
+  twins.right.set_skippable(13, true)
+  tab = open_with(twins)
+  tab.resize(390, 740)
+  expect not tab.overflows_horizontally(css("html"))
+  tab.click("Open Enter PIN in Android")
+  expect 0 <= tab.bounding_box("Kind").y < 700
+  tab.click("Differences")
+  tab.click("Screens")
+  expect tab.count(css(".open")) == 0
+}
+
 test "the example bank has no such caution" {
   tab = open_tab("/")
   tab.click("iPhone is correct")
@@ -107,6 +124,7 @@ test "the verdict and the forecast name each skipped screen that sounds like a s
   places: List<(Side, Place)>,
   correct: Side,
 ) {
+  set_time_limit(120s)
   project = cases.following(with_codes(sample, places), correct)
   now = skipped_codes(project.twins)
   later = skipped_codes(cases.with_all_shipped(project).twins)

@@ -3,6 +3,7 @@ import icons { Icon }
 import ../rules/project { unchecked_screens }
 import ../rules/twins { Side }
 import ../state
+import ./skip_cautions { SkipCautions }
 
 live rulings = state.findings.map(finding => state.rulings.get(finding.difference))
 live exceptions = @rulings.count(ruling => ruling is some(:exception(_)))
@@ -44,5 +45,6 @@ pub view Summary() {
         <div><dt>"Intended"</dt><dd>"{@exceptions}"</dd></div>
       </dl>
     }
+    <SkipCautions judged={state.twins}/>
   </section>
 }
