@@ -1,5 +1,6 @@
 import test_tabs { css, open_tab }
 import ./reading { open_with, phones }
+import ./rules/cases
 import ./rules/flow { Flow }
 import ./rules/outline { outline, screen }
 import ./rules/twins { Twins }
@@ -19,6 +20,21 @@ test "an action that only one app has is marked on its phone" {
   tab.click(css(".finding", showing: "Share receipt"))
   expect tab.texts(css(".phone h3")) == ["Payment sent", "On its way"]
   expect tab.attribute(css(".action.unmatched"), "aria-label") == "Share receipt on Android"
+}
+
+test "the verdict that the flows are equivalent adds that titles aren't compared" {
+  tab = open_with(cases.skipped_passcode())
+  for label in ["Change lists", "Differences"] {
+    tab.click(label)
+    expect tab.is_visible("Titles aren't compared.")
+  }
+
+  tab.click("Open Enter passcode in iPhone")
+  tab.type("Kind", "Identity check")
+  for label in ["Change lists", "Differences"] {
+    tab.click(label)
+    expect not tab.is_visible("Titles aren't compared.")
+  }
 }
 
 // Each screen's "Next" leads to the one after it, and the last leads back to the first.

@@ -4,6 +4,9 @@ import ./flow { Kind }
 import ./twins { Side, Twins }
 import ./walk { Step }
 
+// Goes with the verdict that the flows are equivalent.
+pub const about_titles = "Titles aren't compared."
+
 // Whether one app has a confirmation or an identity check that the other doesn't have here.
 pub fn concerns_safeguard(difference: Difference) -> Bool {
   :parting(_, left, right) = difference.gap else return false

@@ -62,6 +62,7 @@ view Outlook(lists: [ChangeList], forecast: Twins) {
       if @uncovered > 0 { ", including {@uncovered} not seen so far." } else { "." }
     }
   </p>
+  if state.verdict == :equivalent { <p>{wording.about_titles}</p> }
 }
 
 view TeamList(team: Side, due: [Change]) {

@@ -2,6 +2,7 @@
 import icons { Icon }
 import ../rules/project { unchecked_screens }
 import ../rules/twins { Side }
+import ../rules/wording
 import ../state
 import ./skip_cautions { SkipCautions }
 
@@ -37,6 +38,7 @@ pub view Summary() {
           " {@unchecked.with_noun("screen lies", "screens lie")} beyond a difference, unchecked."
         }
       </p>
+      if state.verdict == :equivalent { <p>{wording.about_titles}</p> }
     </div>
     if state.verdict != :equivalent {
       <dl class="tally">
