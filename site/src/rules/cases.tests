@@ -4,7 +4,7 @@ import ./comparison { Comparison }
 import ./flow { Flow, Name }
 import ./outline { Entry, notice, outline, screen }
 import ./project { Project, Ruling }
-import ./twins { Side, Twins }
+import ./twins { Side, Tap, Twins }
 
 pub fn apps(iphone: [Entry], android: [Entry]) -> Twins {
   Twins { left: outline("iPhone", iphone), right: outline("Android", android) }
@@ -127,4 +127,21 @@ pub fn skipped_passcode() -> Twins {
     ],
     [screen("Home", [("Show PIN", "Your PIN")]), pin],
   )
+}
+
+// iPhone's "Back" goes to a list, where Android's "Up" goes home, from a card and from a loan.
+pub fn back_and_up() -> Twins {
+  lists: List<Entry> = [
+    screen("Home", [("Cards", "Cards"), ("Loans", "Loans")]),
+    screen("Cards", [("Open", "Card"), ("Home", "Home")]),
+    screen("Loans", [("Apply", "Loan"), ("Close", "Home")]),
+  ]
+
+  var twins = apps(
+    lists + [screen("Card", [("Freeze", "Card"), ("Back", "Cards")]), screen("Loan", [("Repay", "Loan"), ("Back", "Loans")])],
+    lists + [screen("Card", [("Freeze", "Card"), ("Up", "Home")]), screen("Loan", [("Repay", "Loan"), ("Up", "Home")])],
+  )
+
+  twins.pairings.add(Tap { left: "Back", right: "Up" })
+  twins
 }

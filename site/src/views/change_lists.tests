@@ -1,7 +1,8 @@
 import json
 import test_tabs { BrowserTab, css, in_row, open_tab }
-import ../reading { open_finding, open_with, phones, record_exception, tally }
+import ../reading { open_finding, open_project, open_with, phones, record_exception, tally }
 import ../rules/cases
+import ../rules/example { example_twins }
 import ../rules/outline { screen }
 import ../rules/project { Project }
 import ../rules/random_banks { slipped_bank }
@@ -315,4 +316,31 @@ test "whichever item of a bank's list is shipped first, the page has said what i
 
     tab.click("Undo")
   }
+}
+
+test "a team's headlines use its own name for a tap, and the other tabs' stay" {
+  tab = open_with(cases.back_and_up())
+  follow_iphone_twice(tab)
+  (back, up) = ("“Back” leads to different screens", "“Up” leads to different screens")
+  expect tab.texts(css("[data-side=right] h3")) == [up, up]
+  expect tab.texts(css("article li")) == [
+    "On “Card”, make “Up” lead to “Cards” instead of “Home”.",
+    "On “Loan”, make “Up” lead to “Loans” instead of “Home”.",
+  ]
+
+  tab.click("Copy the Android list")
+  expect (tab.copied() else "").lines().filter(it => it.starts_with("## "))
+    == ["## 1. {up}", "## 2. {up}"]
+  tab.click("Differences")
+  expect tab.texts(css(".headline")) == [back, back] and tab.texts(css(".decision h2")) == [back]
+}
+
+test "so does a headline about the other app's safeguard, but not one about its extra action" {
+  tab = open_project(cases.following(example_twins(), :right))
+  tab.click("Change lists")
+  expect tab.texts(css("[data-side=left] h3"))[1..4] == [
+    "Only Android asks to confirm after “Freeze”",
+    "Only iPhone offers “Resend code”",
+    "Only Android offers “Send again”",
+  ]
 }
