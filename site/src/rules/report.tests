@@ -4,6 +4,7 @@ import ./outline { Entry, notice, screen }
 import ./project { Project }
 import ./random_banks { Draw, slipped_bank }
 import ./team { app_of, carry_out, read_items, screens_needed }
+import ./twins { Tap }
 
 fn items_of(project: Project, team: Side) -> List<List<Text>> {
   read_items(markdown(Comparison(copy project.twins), project.rulings, team))
@@ -301,4 +302,50 @@ test "in a rare list, an item can no longer be worked out once those above it ar
   twins.right.set_skippable(1, true)
   expect ship_from_fresh_lists(following(twins, :left), :right) == 1
   expect ship_from_fresh_lists(following(slipped_bank(5830).project().twins, :right), :left) == 0
+}
+
+// The second app is called Android and has "A " before each action's name, so that the two apps
+// share no name, but pair the same actions as they did.
+fn in_own_words(draw: Draw) -> Twins {
+  drawn = draw.project().twins
+  var twins = Twins { left: drawn.left, right: drawn.right }
+  twins.right.rename("Android")
+  for id, screen in drawn.right.screens {
+    for name, _ in screen.actions {
+      twins.right.rename_action(id, name, "A {name}")
+      twins.pairings.add(Tap { left: name, right: "A {name}" })
+    }
+  }
+
+  for tap in drawn.pairings {
+    twins.pairings.add(Tap { left: tap.left, right: "A {tap.right}" })
+  }
+
+  twins
+}
+
+test "each headline in a list names an action as its team does, or as the app that offers it" (
+  draw: Draw,
+  team: Side,
+) {
+  twins = in_own_words(draw)
+  comparison = Comparison(copy twins)
+  var rulings = following(twins, team.other()).rulings
+  for i, finding in comparison.findings {
+    if i % 2 == 1 { rulings[finding.difference] = :exception("Agreed") }
+  }
+
+  headlines = markdown(comparison, rulings, team)
+    .lines()
+    .filter(it => it.starts_with("## ") or it.starts_with("- ") and not it.starts_with("- [ ]"))
+  for line in headlines {
+    (before, some(name)) = line.cut_text("“") else continue
+    is_androids = if before.contains(" offers ") {
+      before.contains("Android")
+    } else {
+      team == :right
+    }
+
+    expect name.starts_with("A ") == is_androids
+  }
 }
