@@ -26,7 +26,7 @@ pub fn markdown(comparison: Comparison, rulings: Map<Difference, Ruling>, team: 
   var blocks: List<Text> = ["# Changes for the {twins.flow(team).name} team"]
   for i, change in change_list(comparison, rulings, team).changes {
     finding = change.finding
-    blocks.push("## {i + 1}. {wording.headline(twins, finding.difference)}")
+    blocks.push("## {i + 1}. {wording.headline(twins, finding.difference, team: team)}")
     blocks.push(wording.explanation(twins, finding.difference))
     blocks.push("To see it: {how_to_see(twins, finding, team)}")
     blocks.push(change.status.note else change.edits.map(it => "- [ ] {it}").join("\n"))
@@ -39,7 +39,7 @@ pub fn markdown(comparison: Comparison, rulings: Map<Difference, Ruling>, team: 
     blocks.push(
       intended
         .map(it => {
-          "- {wording.headline(twins, it.finding.difference)}: {it.reason.replace("\n", " ")}"
+          "- {wording.headline(twins, it.finding.difference, team: team)}: {it.reason.replace("\n", " ")}"
         })
         .join("\n")
     )

@@ -13,27 +13,28 @@ pub fn concerns_safeguard(difference: Difference) -> Bool {
   left != right and (left.is_safeguard() or right.is_safeguard())
 }
 
-pub fn headline(twins: Twins, difference: Difference) -> Text {
+// In a `team`'s list, a tap goes by that team's name for it.
+pub fn headline(twins: Twins, difference: Difference, team: Side? = none) -> Text {
   match difference.gap {
     :extra(side, action) => "Only {twins.flow(side).name} offers “{action}”"
     :parting(by, left, right) => {
       if left.is_safeguard() and not right.is_safeguard() {
-        return only_asks(twins, :left, left, by)
+        return only_asks(twins, :left, left, by, team)
       }
 
       if right.is_safeguard() and not left.is_safeguard() {
-        return only_asks(twins, :right, right, by)
+        return only_asks(twins, :right, right, by, team)
       }
 
       step = by else return "The apps open on different screens"
-      "“{step.tap.left}” leads to different screens"
+      "“{step.tap.on(team else :left)}” leads to different screens"
     }
   }
 }
 
-fn only_asks(twins: Twins, side: Side, kind: Kind, by: Step?) -> Text {
+fn only_asks(twins: Twins, side: Side, kind: Kind, by: Step?, team: Side?) -> Text {
   what = if kind == :identity { "checks identity" } else { "asks to confirm" }
-  moment = if by is some(step) { "after “{step.tap.on(side)}”" } else { "on opening" }
+  moment = if by is some(step) { "after “{step.tap.on(team else side)}”" } else { "on opening" }
   "Only {twins.flow(side).name} {what} {moment}"
 }
 

@@ -99,7 +99,7 @@ view ChangeCard(change: Change, list: [Change], team: Side) {
   finding = change.finding
 
   <article>
-    <Heading finding={finding}/>
+    <Heading finding={finding} team={team}/>
     <p class="steps">{report.how_to_see(state.twins, finding, team)}</p>
     if change.status.note is some(note) {
       <p>{wording.explanation(state.twins, finding.difference)}</p>
@@ -129,14 +129,14 @@ view ChangeCard(change: Change, list: [Change], team: Side) {
   </article>
 }
 
-view Heading(finding: Finding) {
+view Heading(finding: Finding, team: Side? = none) {
   fn show_on_phones() {
     player.open(finding.difference)
     navigation.show(:differences)
   }
 
   <header>
-    <h3>{wording.headline(state.twins, finding.difference)}</h3>
+    <h3>{wording.headline(state.twins, finding.difference, team: team)}</h3>
     <button class="link" on.click={show_on_phones()}>"Show on the phones"</button>
   </header>
 }
