@@ -28,3 +28,10 @@ pub fn record_exception(tab: BrowserTab, reason: Str) {
   tab.type("Why is it intended?", reason)
   tab.click("Record exception")
 }
+
+// Records the two differences of `cases.back_and_up` as exceptions, each with its own reason.
+pub fn excuse_card_and_loan(tab: BrowserTab) {
+  record_exception(tab, "Cards are being redone")
+  tab.click("Next undecided")
+  record_exception(tab, "Loans are closing")
+}

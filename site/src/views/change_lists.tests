@@ -1,6 +1,8 @@
 import json
 import test_tabs { BrowserTab, css, in_row, open_tab }
-import ../reading { open_finding, open_project, open_with, phones, record_exception, tally }
+import ../reading {
+  excuse_card_and_loan, open_finding, open_project, open_with, phones, record_exception, tally,
+}
 import ../rules/cases
 import ../rules/example { example_twins }
 import ../rules/outline { screen }
@@ -343,4 +345,49 @@ test "so does a headline about the other app's safeguard, but not one about its 
     "Only iPhone offers “Resend code”",
     "Only Android offers “Send again”",
   ]
+}
+
+test "two exceptions with one headline each say what the apps show" {
+  tab = open_with(cases.back_and_up())
+  excuse_card_and_loan(tab)
+  tab.click("Change lists")
+  expect tab.texts(css(".exceptions :is(h3, p)")) == [
+    "“Back” leads to different screens",
+    "iPhone shows “Cards” and Android shows “Home”, which offer different actions.",
+    "Cards are being redone",
+    "“Back” leads to different screens",
+    "iPhone shows “Loans” and Android shows “Home”, which offer different actions.",
+    "Loans are closing",
+  ]
+}
+
+test "a team with only exceptions can copy and download them, each with its own route" {
+  (team, tap) = each(("iPhone", "Back"), ("Android", "Up"))
+  tab = open_with(cases.back_and_up())
+  tab.click("Change lists")
+  expect not tab.is_visible("Copy the {team} list")
+  tab.click("Differences")
+  excuse_card_and_loan(tab)
+  tab.click("Change lists")
+  tab.click("Copy the {team} list")
+  expected = """
+    # Changes for the {team} team
+
+    Nothing to change.
+
+    ## Intended exceptions, to leave as they are
+
+    - “{tap}” leads to different screens
+      - iPhone shows “Cards” and Android shows “Home”, which offer different actions.
+      - To see it: Open the app → Cards → Open → {tap}
+      - Reason: Cards are being redone
+    - “{tap}” leads to different screens
+      - iPhone shows “Loans” and Android shows “Home”, which offer different actions.
+      - To see it: Open the app → Loans → Apply → {tap}
+      - Reason: Loans are closing
+
+    """
+  expect tab.copied() == expected
+  tab.click("Download the {team} list")
+  expect tab.downloads()[0].text() == expected
 }
