@@ -349,3 +349,32 @@ test "each headline in a list names an action as its team does, or as the app th
     expect name.starts_with("A ") == is_androids
   }
 }
+
+test "a team that follows an exception's route in its own app comes to the screen that it names" (
+  draw: Draw,
+  team: Side,
+) {
+  twins = in_own_words(draw)
+  comparison = Comparison(copy twins)
+  var rulings = Map<Difference, Ruling>()
+  for i, finding in comparison.findings {
+    rulings[finding.difference] = :exception("Agreed\nin {i}.")
+  }
+
+  app = app_of(twins.flow(team))
+  entries = markdown(comparison, rulings, team).split_text("\n- ").list()[1..]
+  expect entries.size == comparison.findings.size
+  for i, entry in entries {
+    expect entry.contains("Agreed in {i}.") and entry.contains("Open the app")
+    var title = copy app.start
+    route = (entry.cut_text("Open the app").1 else "").cut('\n').0
+    for action in route.split_text(" → ").list()[1..] { title = app.screens[title].actions[action] }
+
+    pair = comparison.findings[i].difference.pair
+    expect title == twins.screen(team, pair).title
+    for side in Side.all {
+      (name, shown) = (twins.flow(side).name, twins.screen(side, pair).title)
+      expect entry.contains("{name} shows “{shown}”") or entry.contains("“{shown}” in {name}")
+    }
+  }
+}
