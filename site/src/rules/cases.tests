@@ -138,8 +138,14 @@ pub fn back_and_up() -> Twins {
   ]
 
   var twins = apps(
-    lists + [screen("Card", [("Freeze", "Card"), ("Back", "Cards")]), screen("Loan", [("Repay", "Loan"), ("Back", "Loans")])],
-    lists + [screen("Card", [("Freeze", "Card"), ("Up", "Home")]), screen("Loan", [("Repay", "Loan"), ("Up", "Home")])],
+    lists + [
+      screen("Card", [("Freeze", "Card"), ("Back", "Cards")]),
+      screen("Loan", [("Repay", "Loan"), ("Back", "Loans")]),
+    ],
+    lists + [
+      screen("Card", [("Freeze", "Card"), ("Up", "Home")]),
+      screen("Loan", [("Repay", "Loan"), ("Up", "Home")]),
+    ],
   )
 
   twins.pairings.add(Tap { left: "Back", right: "Up" })

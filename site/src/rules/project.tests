@@ -73,5 +73,5 @@ test "a file with every part of the format is read" {
   project = read_file(saved_file)
   text = report.markdown(Comparison(copy project.twins), project.rulings, :right)
   expect text.contains("- [ ] On “Home”, make “Show PIN” lead to “Passcode” instead of “PIN”.")
-  expect text.contains("- Only Android offers “Copy”: A trial")
+  expect text.contains("- Only Android offers “Copy”\n") and text.ends_with("- Reason: A trial\n")
 }

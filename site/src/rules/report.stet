@@ -24,7 +24,9 @@ pub fn how_to_see(twins: Twins, finding: Finding, team: Side) -> Text {
 pub fn markdown(comparison: Comparison, rulings: Map<Difference, Ruling>, team: Side) -> Text {
   twins = comparison.walk.twins
   var blocks: List<Text> = ["# Changes for the {twins.flow(team).name} team"]
-  for i, change in change_list(comparison, rulings, team).changes {
+  changes = change_list(comparison, rulings, team).changes
+  if changes.is_empty() { blocks.push("Nothing to change.") }
+  for i, change in changes {
     finding = change.finding
     blocks.push("## {i + 1}. {wording.headline(twins, finding.difference, team: team)}")
     blocks.push(wording.explanation(twins, finding.difference))
@@ -36,14 +38,18 @@ pub fn markdown(comparison: Comparison, rulings: Map<Difference, Ruling>, team: 
   intended = exceptions(comparison, rulings)
   if not intended.is_empty() {
     blocks.push("## Intended exceptions, to leave as they are")
-    blocks.push(
-      intended
-        .map(it => {
-          "- {wording.headline(twins, it.finding.difference, team: team)}: {it.reason.replace("\n", " ")}"
-        })
-        .join("\n")
-    )
+    blocks.push(intended.map(it => exception_entry(twins, it, team)).join("\n"))
   }
 
   blocks.join("\n\n") + "\n"
+}
+
+fn exception_entry(twins: Twins, exception: Exception, team: Side) -> Text {
+  finding = exception.finding
+  """
+    - {wording.headline(twins, finding.difference, team: team)}
+      - {wording.explanation(twins, finding.difference)}
+      - To see it: {how_to_see(twins, finding, team)}
+      - Reason: {exception.reason.replace("\n", " ")}
+    """
 }

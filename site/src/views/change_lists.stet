@@ -23,7 +23,9 @@ pub view ChangeLists() {
     </hgroup>
     <SkipCautions judged={@forecast}/>
     <div class="halves">
-      for list in @lists key list.team { <TeamList team={list.team} due={list.changes}/> }
+      for list in @lists key list.team {
+        <TeamList team={list.team} due={list.changes} has_exceptions={not @exceptions.is_empty()}/>
+      }
     </div>
     if not @exceptions.is_empty() {
       <section class="panel exceptions">
@@ -31,6 +33,7 @@ pub view ChangeLists() {
         for exception in @exceptions key exception.finding.difference {
           <article>
             <Heading finding={exception.finding}/>
+            <p>{wording.explanation(state.twins, exception.finding.difference)}</p>
             <p class="reason">{exception.reason}</p>
           </article>
         }
@@ -65,13 +68,13 @@ view Outlook(lists: [ChangeList], forecast: Twins) {
   if state.verdict == :equivalent { <p>{wording.about_titles}</p> }
 }
 
-view TeamList(team: Side, due: [Change]) {
+view TeamList(team: Side, due: [Change], has_exceptions: Bool) {
   live name = state.twins.flow(team).name
 
   <section class="panel team" data-side={team}>
     <header>
       <h2 class="app-name">"{@name} team"</h2>
-      if not due.is_empty() {
+      if has_exceptions or not due.is_empty() {
         <button class="small ghost" aria-label="Copy the {@name} list" on.click={copy_list(team)}>
           <Icon name={icons.copy_icon}/>"Copy"
         </button>

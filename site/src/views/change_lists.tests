@@ -58,7 +58,10 @@ test "a team's list can be copied or downloaded, with its warnings and the excep
 
     ## Intended exceptions, to leave as they are
 
-    - Only Android offers “Share receipt”: A trial
+    - Only Android offers “Share receipt”
+      - It's on “On its way” in Android, and nothing on “Payment sent” in iPhone is paired with it.
+      - To see it: Open the app → Unlock → Pay someone → Choose payee → Got it → Continue → Send
+      - Reason: A trial
 
     """
   expect tab.copied() == expected
