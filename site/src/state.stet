@@ -5,9 +5,10 @@ import widgets/toasts
 import ./rules/changes { Change }
 import ./rules/comparison { Comparison, Difference }
 import ./rules/example { example_twins }
-import ./rules/flow { Flow }
+import ./rules/flow { Flow, Name }
 import ./rules/pairing
 import ./rules/project { Project, Ruling }
+import ./rules/renaming { Action }
 import ./rules/twins { Side, Tap }
 
 var history = undo.History<Project>.new(max_steps: 200)
@@ -89,6 +90,10 @@ pub fn ship(item: Change) -> Bool { change(it => changes.ship(edit it, item), do
 
 pub fn edit_flow<E>(side: Side, make_change: fn(edit Flow) fails E) -> ignorable Bool fails E {
   change(it => make_change(edit it.twins.flow(side)))
+}
+
+pub fn rename_action(action: Action, new_name: Name) {
+  change(it => renaming.rename_action(edit it, action, new_name))
 }
 
 pub fn pair(tap: Tap) -> ignorable Bool {

@@ -28,6 +28,11 @@ pub fn Pair.on(self, side: Side) -> ScreenId {
 // One tap, by the name that each app gives it.
 pub data Tap { left: Text, right: Text }
 
+// `side` calls it `name`, and the other app calls it `other`.
+pub fn Tap.of(side: Side, name: Str, other: Str) -> Tap {
+  if side == :left { Tap { left: name, right: other } } else { Tap { left: other, right: name } }
+}
+
 pub fn Tap.on(self, side: Side) -> Str {
   if side == :left { @left } else { @right }
 }

@@ -4,6 +4,7 @@ import unicode
 import widgets/combobox
 import widgets/toasts
 import ../rules/flow { Kind, Name, Screen, ScreenId, read_name }
+import ../rules/renaming { Action }
 import ../rules/twins { Side }
 import ../state
 import ./name_field { NameField }
@@ -86,7 +87,7 @@ view ActionRow(side: Side, id: ScreenId, screen: Screen, action: Text) {
       label="Name of {action}"
       name={action}
       taken={screen.actions.keys().filter(other => other != action)}
-      on.rename={state.edit_flow(side, it => it.rename_action(id, action, value))}
+      on.rename={state.rename_action(Action { side, screen: id, name: action }, value)}
     />
     <Icon name={icons.arrow_right} class="arrow"/>
     <select
