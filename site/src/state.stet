@@ -93,7 +93,12 @@ pub fn edit_flow<E>(side: Side, make_change: fn(edit Flow) fails E) -> ignorable
 }
 
 pub fn rename_action(action: Action, new_name: Name) {
-  change(it => renaming.rename_action(edit it, action, new_name))
+  if not change(it => renaming.rename_action(edit it, action, new_name)) { return }
+
+  // Undo doesn't reach a half-written reason, so that also stays under the old name.
+  moved = renaming.following(@drafts, action, new_name)
+  @drafts.retain((difference, _) => renaming.subject(difference, action.side) == action)
+  for difference, reason in moved { @drafts[difference] = reason }
 }
 
 pub fn pair(tap: Tap) -> ignorable Bool {

@@ -139,8 +139,11 @@ pub fn Flow.remove_action(edit self, id: ScreenId, name: Str) {
   screen.actions.retain((other, _) => other != name)
 }
 
-// The action keeps its place among the screen's others.
+// The action keeps its place among the screen's others. The page renames through renaming.stet,
+// which brings the rulings and pairings along.
 pub fn Flow.rename_action(edit self, id: ScreenId, name: Text, new_name: Name) {
+  claim if fails { identical(self, old self) }
+
   screen = @screens.get(id) else fail Refusal.no_such_screen
   if not screen.actions.has(name) { fail Refusal.no_such_action }
   if new_name != name and screen.actions.has(new_name) { fail Refusal.name_taken }

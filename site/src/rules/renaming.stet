@@ -28,6 +28,7 @@ pub fn with_name(difference: Difference, side: Side, name: Text) -> Difference {
   claim result.pair == difference.pair
   claim subject(result, side) == subject(difference, side).map(it => Action { ..it, name })
   claim subject(result, side.other()) == subject(difference, side.other())
+  claim if subject(result, side) == subject(difference, side) { result == difference }
 
   Difference {
     ..difference,
@@ -46,23 +47,36 @@ pub fn has_namesake(twins: Twins, action: Action) -> Bool {
     .any((id, screen) => id != action.screen and screen.actions.has(action.name))
 }
 
+// Returns what a difference was before the action was renamed. It's none if the difference is
+// about the old name, which the screen no longer has.
+pub spec fn formerly(difference: Difference, action: Action, new_name: Text) -> Difference? {
+  about = subject(difference, action.side)
+  if about == Action { ..action, name: new_name } {
+    return with_name(difference, action.side, action.name)
+  }
+
+  if about == action { none } else { difference }
+}
+
 pub fn rename_action(edit project: Project, action: Action, new_name: Name) {
   spec side = action.side
   spec renamed = Action { ..action, name: new_name }
   spec before = old project
 
+  claim succeeds
+    == (before.twins.flow(side).screens.get(action.screen) is some(screen)
+      and screen.actions.has(action.name)
+      and (renamed == action or not screen.actions.has(new_name)))
   claim if fails { identical(project, before) }
 
   // The renamed action has just the rulings that it had, and so has every other action.
   claim if succeeds {
     every difference: Difference {
       project.rulings.get(difference)
-        == if subject(difference, side) == renamed {
-          before.rulings.get(with_name(difference, side, action.name))
-        } else if subject(difference, side) == action {
-          none
+        == if formerly(difference, action, new_name) is some(was) {
+          before.rulings.get(was)
         } else {
-          before.rulings.get(difference)
+          none
         }
     }
   }
@@ -96,5 +110,81 @@ pub fn rename_action(edit project: Project, action: Action, new_name: Name) {
     }
   }
 
+  is_in_use = has_namesake(project.twins, Action { ..action, name: new_name })
+  stays_in_use = has_namesake(project.twins, action)
   project.twins.flow(action.side).rename_action(action.screen, action.name, new_name)
+  if new_name == action.name { return }
+
+  project.rulings = following(project.rulings, action, new_name)
+
+  // A pairing holds on every screen, so a name that's in use can't be given new partners.
+  if is_in_use { return }
+  project.twins.pairings = passed_on(project.twins.pairings, action, new_name, stays_in_use)
+}
+
+// Moves each entry about the action to its new name. One that was already under that name is about
+// an action that has gone, and mustn't pass to this one.
+pub fn following<T: Copy + Equal>(
+  entries: Map<Difference, T>,
+  action: Action,
+  new_name: Text,
+) -> Map<Difference, T> {
+  claim every difference: Difference {
+    result.get(difference)
+      == if formerly(difference, action, new_name) is some(was) { entries.get(was) } else { none }
+  }
+
+  renamed = Action { ..action, name: new_name }
+  var moved = Map<Difference, T>()
+  for difference, entry in entries {
+    invariant every key: Difference {
+      moved.get(key)
+        == if formerly(key, action, new_name) is some(was) and not _rest.has(was) {
+          entries.get(was)
+        } else {
+          none
+        }
+    }
+
+    about = subject(difference, action.side)
+    if about == action {
+      moved[with_name(difference, action.side, new_name)] = entry
+    } else if about != renamed {
+      moved[difference] = entry
+    }
+  }
+
+  moved
+}
+
+fn passed_on(pairings: Set<Tap>, action: Action, new_name: Text, stays_in_use: Bool) -> Set<Tap> {
+  spec side = action.side
+  claim every tap: Tap {
+    result.has(tap)
+      == (pairings.has(tap) and (stays_in_use or tap.on(side) != action.name)
+        or tap.on(side) == new_name
+          and tap.on(side.other()) != new_name
+          and pairings.has(Tap.of(side, action.name, tap.on(side.other()))))
+  }
+
+  var passed = Set<Tap>()
+  for tap in pairings {
+    invariant every it: Tap {
+      source = Tap.of(side, action.name, it.on(side.other()))
+      passed.has(it)
+        == (pairings.has(it) and not _rest.has(it) and (stays_in_use or it.on(side) != action.name)
+          or it.on(side) == new_name
+            and it.on(side.other()) != new_name
+            and pairings.has(source)
+            and not _rest.has(source))
+    }
+
+    (name, partner) = (tap.on(action.side), tap.on(action.side.other()))
+    if stays_in_use or name != action.name { passed.add(tap) }
+    if name == action.name and partner != new_name {
+      passed.add(Tap.of(action.side, new_name, partner))
+    }
+  }
+
+  passed
 }

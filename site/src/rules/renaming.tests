@@ -1,3 +1,4 @@
+import ./cases
 import ./comparison { Comparison }
 import ./random_apps { Place, Sample, Word }
 
@@ -57,4 +58,47 @@ test "new names for actions that were paired by hand change no difference and no
     )
     expect decisions(project) == before and project.rulings.values() == reasons
   }
+}
+
+fn rename_back(edit project: Project, new_name: Name) {
+  rename_action(edit project, Action { side: :left, screen: 3, name: "Back" }, new_name)
+}
+
+test "a ruling that doesn't apply just now follows, and replaces an old one under the new name" {
+  var project = Project { twins: cases.back_and_up() }
+  with_reasons(edit project, "Agreed")
+  at_card = project.rulings.key_at(0)
+  project.rulings[with_name(at_card, :left, "Return")] = :correct(:left)
+  project.twins.right.link(3, "Up", 1)
+  rename_back(edit project, "Return")
+  expect decisions(project) == ["2, 0: Agreed 1"]
+  project.twins.right.link(3, "Up", 0)
+  expect decisions(project) == ["1, 0: Agreed 0", "2, 0: Agreed 1"] and project.rulings.size == 2
+}
+
+test "a name that's typed again as it was changes nothing" {
+  var project = Project { twins: cases.back_and_up() }
+  project.twins.left.remove_action(4, "Back")
+  with_reasons(edit project, "Agreed")
+  before = copy project
+  rename_back(edit project, "Back")
+  expect project == before
+}
+
+test "a notice's action counts as using a name, even if nothing leads to it" {
+  name = each("Back", "Return")
+  var project = Project { twins: cases.back_and_up() }
+  project.twins.left.remove_action(4, "Back")
+  tip = project.twins.left.add_screen("Tip")
+  project.twins.left.link(tip, name, 0)
+  project.twins.left.set_skippable(tip, true)
+  rename_back(edit project, "Return")
+  expect project.twins.pairings.map(it => it.left)
+    == if name == "Back" { ["Back", "Return"] } else { ["Back"] }
+}
+
+test "names that were only spelled alike get no pairing" {
+  var project = Project { twins: cases.back_and_up() }
+  rename_action(edit project, Action { side: :right, screen: 3, name: "Freeze" }, "Lock")
+  expect project.twins.pairings.keys() == [Tap { left: "Back", right: "Up" }]
 }
