@@ -87,6 +87,20 @@ test "a title that wasn't saved isn't shown as if it were, and the next try work
   }
 }
 
+test "a rename doesn't drop a ruling that this tab hasn't shown" {
+  tab = open_tab("/")
+  tab.click("Screens")
+  tab.click("On its way in Android")
+  text = save_unheard(tab, cases.following(example_twins(), :right))
+  tab.type("Name of Share receipt", "Share")
+  tab.press("enter")
+  expect tab.stored(:local, "project") == text
+  tab.type("Name of Share receipt", "Share")
+  tab.press("enter")
+  tab.click("Differences")
+  expect tab.is_visible("Only Android offers “Share”") and tally(tab) == "0 6 0"
+}
+
 test "a save that fails isn't taken for another tab's change" {
   tab = open_tab("/")
   tab.click("iPhone is correct")
