@@ -1,7 +1,7 @@
 // Which difference is open, and what the two phones are showing of it.
 import ./rules/comparison { Difference }
 import ./rules/playback
-import ./rules/twins { Pair, Side, Tap }
+import ./rules/twins { Move, Pair, Side }
 import ./state
 
 const frame_time = 1100ms
@@ -9,7 +9,7 @@ const frame_time = 1100ms
 var chosen: Difference? = none
 
 // A route of the analyst's own, which the phones follow in place of the finding's.
-var detour: List<Tap>? = none
+var detour: List<Move>? = none
 
 // The phones rest on the last frame until they're moved, so that the difference shows at once.
 var moved_to: Size? = none
@@ -93,6 +93,6 @@ pub fn press(side: Side, name: Str) {
   }
 
   next = @position + 1
-  @detour = @route[..@frame.taps] + [tap]
+  @detour = @route[..@frame.taps] + [Move.both(tap)]
   go_to(next)
 }

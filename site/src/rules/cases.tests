@@ -151,3 +151,23 @@ pub fn back_and_up() -> Twins {
   twins.pairings.add(Tap { left: "Back", right: "Up" })
   twins
 }
+
+// The apps sign in differently, and only iPhone asks to confirm a payment.
+pub fn sign_in() -> Twins {
+  apps(
+    [
+      screen("Face ID", [("Look", "Home")], kind: :identity),
+      screen("Home", [("Pay", "Amount")]),
+      screen("Amount", [("Next", "Review"), ("Back", "Home")]),
+      screen("Review", [("Send", "Sent"), ("Edit", "Amount")], kind: :confirmation),
+      screen("Sent", [("Done", "Home")], kind: :success),
+    ],
+    [
+      screen("Welcome", [("Sign in", "PIN")]),
+      screen("PIN", [("Enter PIN", "Home")], kind: :identity),
+      screen("Home", [("Pay", "Amount")]),
+      screen("Amount", [("Next", "Sent"), ("Back", "Home")]),
+      screen("Sent", [("Done", "Home")], kind: :success),
+    ],
+  )
+}

@@ -1,6 +1,6 @@
 // Every difference between the two apps, each with a shortest route to it.
 import ./flow { Kind }
-import ./twins { Pair, Side, Tap, Twins }
+import ./twins { Move, Pair, Side, Tap, Twins }
 import ./walk { Step, Walk, keeps_in_step }
 
 part proofs/comparison
@@ -11,11 +11,11 @@ pub type Gap = parting(by: Step?, left: Kind, right: Kind) | extra(side: Side, a
 
 pub data Difference { pair: Pair, gap: Gap }
 
-pub data Finding { difference: Difference, route: List<Tap> }
+pub data Finding { difference: Difference, route: List<Move> }
 
 // The route can be replayed, it ends on screens that aren't alike, and the gap is as it's
 // described.
-pub spec fn leads_to(twins: Twins, route: [Tap], difference: Difference) -> Bool {
+pub spec fn leads_to(twins: Twins, route: [Move], difference: Difference) -> Bool {
   pair = difference.pair
   twins.replay(route) == pair and not twins.are_alike(pair) and match difference.gap {
     :extra(side, action) => twins.are_in_step(pair) and twins.is_unmatched(pair, side, action)
@@ -26,8 +26,8 @@ pub spec fn leads_to(twins: Twins, route: [Tap], difference: Difference) -> Bool
   }
 }
 
-pub spec fn last_step(twins: Twins, route: [Tap]) -> Step? {
-  tap = try route.last()
+pub spec fn last_step(twins: Twins, route: [Move]) -> Step? {
+  some(:both(tap)) = route.last() else return none
   Step { from: try twins.replay(route[..route.size - 1]), tap }
 }
 
@@ -84,11 +84,11 @@ pub fn Comparison.new(take twins: Twins) -> Comparison {
 
 pub fn Comparison.is_equivalent(self) -> Bool {
   // The apps are called equivalent just when no series of taps, however long, can tell them apart.
-  claim result == every route: List<Tap> {
+  claim result == every route: List<Move> {
     if @walk.twins.replay(route) is some(pair) { @walk.twins.are_alike(pair) }
   }
 
-  prove every route: List<Tap> {
+  prove every route: List<Move> {
     if @walk.twins.replay(route) is some(pair) { @walk.twins.are_alike(pair) or @findings.size > 0 }
   } by {
     first_is_shortest(self, route)
@@ -133,14 +133,14 @@ fn partings_from(walk: Walk, from: Pair) -> List<Finding> {
     next = walk.twins.after(from, tap) else never
     if walk.twins.are_in_step(next) { continue }
     difference = parting(walk.twins, Step { from, tap }, next)
-    findings.push(Finding { difference, route: walk.route_to(from) + [tap] })
+    findings.push(Finding { difference, route: walk.route_to(from) + [Move.both(tap)] })
   }
 
   findings
 }
 
 // No series of taps shows a difference sooner than the first finding does.
-pub proof fn first_is_shortest(comparison: Comparison, route: [Tap]) {
+pub proof fn first_is_shortest(comparison: Comparison, route: [Move]) {
   claim if comparison.walk.twins.replay(route) is some(pair)
       and not comparison.walk.twins.are_alike(pair) {
     comparison.findings.first() is some(first) and first.route.size <= route.size
@@ -150,7 +150,7 @@ pub proof fn first_is_shortest(comparison: Comparison, route: [Tap]) {
 }
 
 // Each difference that can be reached before the apps part ways is reported, by a shortest route.
-pub proof fn none_is_missed(comparison: Comparison, route: [Tap], difference: Difference) {
+pub proof fn none_is_missed(comparison: Comparison, route: [Move], difference: Difference) {
   require keeps_in_step(comparison.walk.twins, route)
   require leads_to(comparison.walk.twins, route, difference)
   claim reports(comparison.findings, difference, route.size)
@@ -174,7 +174,7 @@ pub proof fn none_is_missed(comparison: Comparison, route: [Tap], difference: Di
 
 // This is the harm that the verdict must never do. If a tap sends a customer of either app straight
 // to a confirmation or an identity check, then a customer of the other is stopped by one too.
-pub proof fn equivalent_apps_share_safeguards(comparison: Comparison, route: [Tap], side: Side) {
+pub proof fn equivalent_apps_share_safeguards(comparison: Comparison, route: [Move], side: Side) {
   spec twins = comparison.walk.twins
 
   require comparison.is_equivalent()
@@ -190,7 +190,7 @@ pub proof fn equivalent_apps_share_safeguards(comparison: Comparison, route: [Ta
 
 // Nor may the verdict leave part of an app out. Whatever a customer of either app can tap, the
 // comparison taps too.
-pub proof fn equivalent_apps_share_actions(comparison: Comparison, route: [Tap], side: Side) {
+pub proof fn equivalent_apps_share_actions(comparison: Comparison, route: [Move], side: Side) {
   spec twins = comparison.walk.twins
 
   require comparison.is_equivalent()
@@ -205,7 +205,7 @@ pub proof fn equivalent_apps_share_actions(comparison: Comparison, route: [Tap],
 }
 
 // If the apps part ways on this route's last tap, then a finding names that tap.
-pub spec fn has_parting_of(comparison: Comparison, route: [Tap]) -> Bool {
+pub spec fn has_parting_of(comparison: Comparison, route: [Move]) -> Bool {
   twins = comparison.walk.twins
   pair = twins.replay(route) else return true
   not keeps_in_step(twins, route) or twins.are_in_step(pair) or any finding in comparison.findings {
@@ -213,7 +213,7 @@ pub spec fn has_parting_of(comparison: Comparison, route: [Tap]) -> Bool {
   }
 }
 
-pub proof fn lists_each_parting(comparison: Comparison, route: [Tap]) {
+pub proof fn lists_each_parting(comparison: Comparison, route: [Move]) {
   claim has_parting_of(comparison, route)
 
   twins = comparison.walk.twins

@@ -11,7 +11,7 @@ fn paying(name: Str, middle: outline.Entry) -> Flow {
 }
 
 fn routes(comparison: Comparison) -> List<Text> {
-  comparison.findings.map(finding => finding.route.map(tap => tap.left).join(", "))
+  comparison.findings.map(finding => finding.route.map(it => it.on(:left) else "").join(", "))
 }
 
 test "different notices make no difference" {

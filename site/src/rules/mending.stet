@@ -4,7 +4,7 @@ import ./comparison { Comparison, Difference, has_parting_of, last_step, lists_e
 import ./flow { Flow, ScreenId }
 import ./repair { repaired }
 import ./skipping { arrive }
-import ./twins { Side, Tap, Twins }
+import ./twins { Move, Side, Twins }
 import ./walk { Step, keeps_in_step }
 
 // Returns how the apps compare once the team has made its change, or none if the page can't work
@@ -59,7 +59,7 @@ pub spec fn only_changes(team: Side, before: Twins, after: Twins) -> Bool {
 
 // By whatever route a tap that was added or redirected is reached, the apps are in step after it.
 pub spec fn changed_taps_work(before: Flow, twins: Twins, team: Side) -> Bool {
-  every route: List<Tap> {
+  every route: List<Move> {
     if keeps_in_step(twins, route)
         and twins.replay(route) is some(pair)
         and is_changed(before, twins.flow(team), last_step(twins, route), team) {
@@ -71,7 +71,7 @@ pub spec fn changed_taps_work(before: Flow, twins: Twins, team: Side) -> Bool {
 pub fn parts_on_a_changed_tap(before: Flow, after: Comparison, team: Side) -> Bool {
   claim result or changed_taps_work(before, after.walk.twins, team)
 
-  prove every route: List<Tap> { has_parting_of(after, route) } by {
+  prove every route: List<Move> { has_parting_of(after, route) } by {
     lists_each_parting(after, route)
   }
 

@@ -1,7 +1,7 @@
 // Turns a route into what the two phones show, one frame at a time, with no screen left out.
 import ./flow { Flow, ScreenId }
-import ./skipping { Arrival, arrive, way_onward }
-import ./twins { Pair, Side, Tap, Twins }
+import ./skipping { Arrival, arrival_after, arrive, way_onward }
+import ./twins { Move, Pair, Side, Twins }
 import ./walk { Step }
 
 part proofs/playback
@@ -20,15 +20,21 @@ pub fn Frame.pair(self) -> Pair { Pair { left: @left.screen, right: @right.scree
 
 pub fn Frame.is_skipping(self) -> Bool { @left.is_skipped or @right.is_skipped }
 
-// Returns the tap that's made next on both phones, unless this frame is a notice or the last.
-pub fn Frame.step(self) -> Step? {
-  if @is_skipping() { return none }
-  Step { from: @pair(), tap: Tap { left: try @left.pressed, right: try @right.pressed } }
+// Returns the move of this route that's made next, unless this frame is a notice or the last.
+pub fn Frame.next_move(self, route: [Move]) -> Move? {
+  if @is_skipping() { none } else { route.get(@taps) }
+}
+
+// Returns that move if it's one tap on both phones.
+pub fn Frame.step(self, route: [Move]) -> Step? {
+  some(:both(tap)) = @next_move(route) else return none
+  Step { from: @pair(), tap }
 }
 
 // A phone is either dismissing a screen that may be passed over, or on the screen where the route's
-// first taps leave it. There it waits for the other phone, and then makes the route's next tap.
-pub spec fn is_on_route(twins: Twins, route: [Tap], frame: Frame, side: Side) -> Bool {
+// first taps leave it. There it waits for the other phone, and then makes the route's next tap,
+// if it has one.
+pub spec fn is_on_route(twins: Twins, route: [Move], frame: Frame, side: Side) -> Bool {
   if frame.taps > route.size { return false }
   showing = frame.on(side)
   if showing.is_skipped {
@@ -40,7 +46,7 @@ pub spec fn is_on_route(twins: Twins, route: [Tap], frame: Frame, side: Side) ->
     and if frame.is_skipping() or frame.taps == route.size {
       showing.pressed is none
     } else {
-      showing.pressed is some(name) and name == route[frame.taps].on(side)
+      showing.pressed == route[frame.taps].on(side)
     }
 }
 
@@ -50,7 +56,7 @@ pub spec fn next_screen(flow: Flow, showing: Showing) -> ScreenId? {
   (try flow.screens.get(showing.screen)).actions.get(name)
 }
 
-// Each phone does just what its app would, and only a tap on both counts as one.
+// Each phone does just what its app would, and only a move of the route counts as a tap.
 pub spec fn leads_on(twins: Twins, frame: Frame, next: Frame) -> Bool {
   next_screen(twins.left, frame.left) == next.left.screen
     and next_screen(twins.right, frame.right) == next.right.screen
@@ -58,7 +64,7 @@ pub spec fn leads_on(twins: Twins, frame: Frame, next: Frame) -> Bool {
 }
 
 // The frames begin where the apps open, each is on the route, and each leads on to the next.
-pub spec fn is_replay(twins: Twins, route: [Tap], all: [Frame]) -> Bool {
+pub spec fn is_replay(twins: Twins, route: [Move], all: [Frame]) -> Bool {
   (if all.first() is some(first) {
     first.taps == 0
       and first.left.screen == twins.left.start
@@ -71,7 +77,7 @@ pub spec fn is_replay(twins: Twins, route: [Tap], all: [Frame]) -> Bool {
 }
 
 // Returns none if the route can't be replayed, as may happen to one that was kept over an edit.
-pub fn frames(twins: Twins, route: [Tap]) -> List<Frame>? {
+pub fn frames(twins: Twins, route: [Move]) -> List<Frame>? {
   claim terminates
   claim never panics
   claim (result is none) == (twins.replay(route) is none)
@@ -101,13 +107,13 @@ pub fn frames(twins: Twins, route: [Tap]) -> List<Frame>? {
 
   var all = List<Frame>(), left = arrive(twins.left, twins.left.start)
   var right = arrive(twins.right, twins.right.start)
-  for taps, tap in route {
+  for taps, move in route {
     invariant twins.replay(route[..taps]) == Pair { left: left.screen, right: right.screen }
     invariant is_replay(twins, route, all) and is_ready_for(twins, all, left, right, taps)
     invariant is_arrival(twins.left, left) and is_arrival(twins.right, right)
 
     pair = Pair { left: left.screen, right: right.screen }
-    if twins.after(pair, tap) is none {
+    if twins.after_move(route[..taps], pair, move) is none {
       prove every end in taps + 1..=route.size { twins.replay(route[..end]) is none }
       return none
     }
@@ -116,13 +122,13 @@ pub fn frames(twins: Twins, route: [Tap]) -> List<Frame>? {
     proof adds_notices(twins, route, all, notices, left, right, taps)
     all.append(notices)
     all.push(Frame {
-      left: Showing { screen: pair.left, pressed: tap.left },
-      right: Showing { screen: pair.right, pressed: tap.right },
+      left: Showing { screen: pair.left, pressed: move.on(:left) },
+      right: Showing { screen: pair.right, pressed: move.on(:right) },
       taps,
     })
 
-    left = arrive(twins.left, twins.left.screens[pair.left].actions[tap.left])
-    right = arrive(twins.right, twins.right.screens[pair.right].actions[tap.right])
+    left = arrival_after(twins.left, pair.left, move.on(:left)) else never
+    right = arrival_after(twins.right, pair.right, move.on(:right)) else never
   }
 
   notices = skipping_frames(twins, left, right, route.size)

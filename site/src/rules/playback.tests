@@ -1,6 +1,8 @@
+import ./cases
 import ./comparison { Comparison }
 import ./example { example_twins }
 import ./random_apps { Sample }
+import ./twins { Tap }
 
 test "a phone waits while the other passes over a notice" {
   twins = example_twins()
@@ -21,8 +23,25 @@ test "a phone waits while the other passes over a notice" {
   ]
 }
 
+test "where the apps have parted ways, each phone can make its own taps or wait" {
+  var twins = cases.sign_in()
+  tip = twins.left.add_screen("Tip")
+  twins.left.link(tip, "OK", 1)
+  twins.left.set_skippable(tip, true)
+  twins.left.link(0, "Look", tip)
+  route: List<Move> = [:apart("Look", "Sign in"), :apart(none, "Enter PIN")]
+  all = frames(twins, route) else panic("the route replays")
+  expect all.map(it => (it.taps, it.left.screen, it.right.screen))
+    == [(0, 0, 0), (1, tip, 1), (1, 1, 1), (2, 1, 2)]
+  expect presses(all, :left) == ["Look", "OK"] and presses(all, :right) == ["Sign in", "Enter PIN"]
+}
+
+test "phones that are in step can't move apart" {
+  expect frames(example_twins(), [Move.apart("Unlock", none)]) is none
+}
+
 test "a route with a tap that isn't offered has no frames" {
-  expect frames(example_twins(), [Tap { left: "Cards", right: "Wallet" }]) is none
+  expect frames(example_twins(), [Move.both(Tap { left: "Cards", right: "Wallet" })]) is none
 }
 
 test "the presses, made on one app alone, end on the reported screen" (sample: Sample, side: Side) {

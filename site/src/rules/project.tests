@@ -7,7 +7,8 @@ fn ruling_on_all(comparison: Comparison, ruling: Ruling) -> Map<Difference, Ruli
 }
 
 test "the example's differences are found, shortest first" {
-  routes = Comparison(example_twins()).findings.map(it => it.route.map(tap => tap.left).join(", "))
+  routes = Comparison(example_twins()).findings
+    .map(it => it.route.map(move => move.on(:left) else "").join(", "))
   expect routes == [
     "Unlock, Cards, Show PIN",
     "Unlock, Cards, Freeze",

@@ -74,3 +74,14 @@ pub fn arrive(flow: Flow, id: ScreenId) -> Arrival {
 
   Arrival { skipped: [], screen: id }
 }
+
+// Returns what one phone goes through when this action is tapped, or none if its screen has no such
+// action. With no action, the phone stays put.
+pub fn arrival_after(flow: Flow, id: ScreenId, action: Text?) -> Arrival? {
+  name = action else return Arrival { skipped: [], screen: id }
+  arrive(flow, try (try flow.screens.get(id)).actions.get(name))
+}
+
+pub fn stop_after(flow: Flow, id: ScreenId, action: Text?) -> ScreenId? {
+  arrival_after(flow, id, action)?.screen
+}

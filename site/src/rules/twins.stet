@@ -1,7 +1,7 @@
 // The two apps side by side: what it means to tap both at once, and what counts as a difference.
 import json { Json }
 import ./flow { Flow, Screen, ScreenId }
-import ./skipping { arrive }
+import ./skipping { arrive, stop_after }
 
 pub type Side = left | right
 
@@ -36,6 +36,18 @@ pub fn Tap.of(side: Side, name: Str, other: Str) -> Tap {
 pub fn Tap.on(self, side: Side) -> Str {
   if side == :left { @left } else { @right }
 }
+
+// What counts as one tap of a route. On a bridge each phone makes a tap of its own, or else waits.
+pub type Move = both(Tap) | apart(left: Text?, right: Text?)
+
+pub fn Move.on(self, side: Side) -> Text? {
+  match self {
+    :both(tap) => Text(tap.on(side))
+    :apart(left, right) => if side == :left { left } else { right }
+  }
+}
+
+pub fn ends_apart(route: [Move]) -> Bool { route.last() is some(:apart(_, _)) }
 
 // A name may be in several `pairings`, as when one app says "Continue" where the other says "Next"
 // on one screen and "Proceed" on another.
@@ -95,12 +107,30 @@ pub proof fn each_app_skips(twins: Twins, pair: Pair, tap: Tap, side: Side) {
   }
 }
 
+// Returns where the move that follows this route takes the apps, from the pair that it left them
+// on. The phones only begin to move apart where the apps have parted ways.
+pub fn Twins.after_move(self, route: [Move], pair: Pair, move: Move) -> Pair? {
+  claim if result is some(next) { @has(next) }
+
+  match move {
+    :both(tap) => @after(pair, tap)
+    :apart(left, right) => {
+      if not @has(pair) or (not ends_apart(route) and @are_in_step(pair)) { return none }
+      Pair {
+        left: try stop_after(@left, pair.left, left),
+        right: try stop_after(@right, pair.right, right),
+      }
+    }
+  }
+}
+
 // Opens both apps and makes each tap in turn. It's none if one of them can't be made.
-pub spec fn Twins.replay(self, route: [Tap]) -> Pair? {
+pub spec fn Twins.replay(self, route: [Move]) -> Pair? {
   claim if result is some(pair) { @has(pair) }
 
   last = route.last() else return @opening()
-  @after(try @replay(route[..route.size - 1]), last)
+  before = route[..route.size - 1]
+  @after_move(before, try @replay(before), last)
 }
 
 // Returns every tap that can be made on both screens, in the left one's order.

@@ -1,5 +1,5 @@
 // Walks both apps in step, breadth first, and keeps a shortest route to each pair of screens.
-import ./twins { Pair, Tap, Twins }
+import ./twins { Move, Pair, Tap, Twins }
 
 part proofs/walk
 
@@ -119,7 +119,7 @@ fn explore(twins: Twins, from: Pair, edit visits: Visits) -> List<Pair> {
   found
 }
 
-pub fn Walk.route_to(self, pair: Pair) -> List<Tap> {
+pub fn Walk.route_to(self, pair: Pair) -> List<Move> {
   require @visits.has(pair)
   claim terminates
   claim @twins.replay(result) == pair and result.size == @visits[pair].taps
@@ -137,26 +137,26 @@ pub fn Walk.route_to(self, pair: Pair) -> List<Tap> {
     at = step.from
   }
 
-  var route = List<Tap>()
+  var route = List<Move>()
   for i, step in reverse steps {
     invariant route.size == steps.size - i
     invariant @twins.replay(route) == (if i == 0 { pair } else { steps[i - 1].from })
 
-    route.push(step.tap)
+    route.push(:both(step.tap))
   }
 
   route
 }
 
 // The apps are in step on every pair of screens that this route taps on.
-pub spec fn keeps_in_step(twins: Twins, route: [Tap]) -> Bool {
+pub spec fn keeps_in_step(twins: Twins, route: [Move]) -> Bool {
   if route.is_empty() { return true }
   before = route[..route.size - 1]
   keeps_in_step(twins, before) and twins.replay(before) is some(pair) and twins.are_in_step(pair)
 }
 
 // Wherever such a route ends, the walk has been there, and in no more taps.
-pub proof fn misses_nothing(walk: Walk, route: [Tap]) {
+pub proof fn misses_nothing(walk: Walk, route: [Move]) {
   require keeps_in_step(walk.twins, route)
   claim if walk.twins.replay(route) is some(pair) { is_within(walk.visits, pair, route.size) }
 

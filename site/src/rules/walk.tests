@@ -1,7 +1,7 @@
 import ./flow
 import ./outline { outline, screen }
 
-fn tap(name: Str) -> Tap { Tap { left: name, right: name } }
+fn tap(name: Str) -> Move { :both(Tap { left: name, right: name }) }
 
 // Each screen's "Next" leads to the one after it, and the last leads back to the first.
 fn ring(size: Int) -> flow.Flow {

@@ -22,6 +22,8 @@ li + li::before { content: ""; flex: none; width: 0.7rem; border-top: 2px solid 
   text-align: center;
 }
 
+.stop:has(.on-bridge) { border-color: var(--warning); background: var(--warning-soft) }
+.on-bridge { color: var(--muted-foreground); font-size: 0.62rem; letter-spacing: 0.06em; text-transform: uppercase }
 .stop:hover { background: var(--secondary) }
 .stop[aria-current="true"] { border-color: var(--foreground); box-shadow: 0 0 0 1px var(--foreground) }
 .hint { margin: 0; font-size: 0.82rem; text-align: center }

@@ -1,6 +1,8 @@
 // The route under the phones, and the buttons that play it.
 import icons { Icon }
 import ../player
+import ../rules/twins { Move, Side }
+import ../state
 
 pub view Controls() {
   <div class="controls">
@@ -33,16 +35,8 @@ pub view Controls() {
     </div>
     <ol class="route" aria-label="Route">
       <Stop taps={0}>"Open"</Stop>
-      for i, tap in player.route key i {
-        <Stop taps={i + 1}>
-          if tap.left == tap.right {
-            {tap.left}
-          } else {
-            <span class="app-name" data-side="left">{tap.left}</span>
-            <span class="sr-only">" / "</span>
-            <span class="app-name" data-side="right">{tap.right}</span>
-          }
-        </Stop>
+      for i, move in player.route key i {
+        <Stop taps={i + 1}><MoveName move={move}/></Stop>
       }
     </ol>
     <p class="hint" class.danger={player.refusal is not none} role="status">
@@ -63,6 +57,32 @@ pub view Controls() {
 
 fn toggle_play() {
   if player.play.running { player.play.stop() } else { player.play() }
+}
+
+view MoveName(move: Move) {
+  match move {
+    :both(tap) => if tap.left == tap.right {
+      {tap.left}
+    } else {
+      <span class="app-name" data-side="left">{tap.left}</span>
+      <span class="sr-only">" / "</span>
+      <span class="app-name" data-side="right">{tap.right}</span>
+    }
+    :apart(left, right) => {
+      <small class="on-bridge">"Bridge "</small>
+      <OwnTap side={:left} action={left}/>
+      <span class="sr-only">" / "</span>
+      <OwnTap side={:right} action={right}/>
+    }
+  }
+}
+
+view OwnTap(side: Side, action: Text?) {
+  live app = state.twins.flow(side).name
+
+  <span class="app-name" data-side={side}>
+    if action is some(name) { "{@app}: {name}" } else { "{@app} waits" }
+  </span>
 }
 
 view Stop(taps: Int, children: view()) {

@@ -27,7 +27,7 @@ live walk = state.compared.walk
 live spots = lay_out(@walk, most_drawn)
 live width = max(least_width, (@spots.values().map(left_of).max() else 0) + box_width + margin)
 live height = (@spots.values().map(top_of).max() else 0) + box_height + room_for_zoom_buttons
-live steps_taken = Set.of(player.frames.filter_map(frame => frame.step()))
+live steps_taken = Set.of(player.frames.filter_map(frame => frame.step(player.route)))
 
 fn left_of(spot: Spot) -> Int { margin + spot.column * column_width }
 

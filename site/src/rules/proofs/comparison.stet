@@ -38,7 +38,7 @@ spec fn reports_all_at(twins: Twins, findings: [Finding], pair: Pair, taps: Int)
 }
 
 // A route that's shorter than the first finding's stays on screens that are alike.
-proof fn is_alike_until_a_finding(comparison: Comparison, route: [Tap]) {
+proof fn is_alike_until_a_finding(comparison: Comparison, route: [Move]) {
   spec twins = comparison.walk.twins
   claim if twins.replay(route) is some(pair) {
     (comparison.findings.first() is some(first) and first.route.size <= route.size)
@@ -56,7 +56,7 @@ proof fn is_alike_until_a_finding(comparison: Comparison, route: [Tap]) {
 }
 
 // Screens that aren't alike have a difference that can be named.
-spec fn difference_at(twins: Twins, route: [Tap], pair: Pair) -> Difference {
+spec fn difference_at(twins: Twins, route: [Move], pair: Pair) -> Difference {
   require twins.replay(route) == pair and not twins.are_alike(pair)
   claim leads_to(twins, route, result)
 

@@ -45,7 +45,7 @@ spec fn is_ready_for(twins: Twins, all: [Frame], left: Arrival, right: Arrival, 
 
 proof fn adds_notices(
   twins: Twins,
-  route: [Tap],
+  route: [Move],
   all: [Frame],
   notices: [Frame],
   left: Arrival,
