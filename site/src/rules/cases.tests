@@ -1,4 +1,5 @@
 // Pairs of small apps that several tests share. iPhone is on the left.
+import ./bridges { Bridge }
 import ./changes { change_list, forecast }
 import ./comparison { Comparison }
 import ./flow { Flow, Name }
@@ -170,4 +171,24 @@ pub fn sign_in() -> Twins {
       screen("Sent", [("Done", "Home")], kind: :success),
     ],
   )
+}
+
+// Records the difference at this place in the list as an exception, and gives it a bridge.
+pub fn bridged(take project: Project, position: Int, iphone: [Text], android: [Text]) -> Project {
+  var bridge = Bridge { from: Comparison(copy project.twins).findings[position].difference }
+  for action in iphone { bridge.press(project.twins, :left, action) }
+  for action in android { bridge.press(project.twins, :right, action) }
+  project.rulings[bridge.from] = :exception("Agreed")
+  project.twins.bridges.add(bridge)
+  project
+}
+
+// Both apps are led to their home screens.
+pub fn signed_in(twins: Twins) -> Project {
+  bridged(Project { twins }, 0, ["Look"], ["Sign in", "Enter PIN"])
+}
+
+// Both apps are led on through a payment, past iPhone's confirmation.
+pub fn paid(project: Project) -> Project {
+  bridged(project, 0, ["Look", "Pay", "Next", "Send"], ["Sign in", "Enter PIN", "Pay", "Next"])
 }

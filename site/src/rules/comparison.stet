@@ -1,6 +1,6 @@
 // Every difference between the two apps, each with a shortest route to it.
 import ./flow { Kind }
-import ./twins { Move, Pair, Side, Tap, Twins }
+import ./twins { Move, Pair, Side, Tap, Twins, ends_apart }
 import ./walk { Step, Walk, keeps_in_step }
 
 part proofs/comparison
@@ -23,6 +23,7 @@ pub spec fn leads_to(twins: Twins, route: [Move], difference: Difference) -> Boo
       and left == twins.screen(:left, pair).kind
       and right == twins.screen(:right, pair).kind
       and by == last_step(twins, route)
+      and not ends_apart(route)
   }
 }
 
@@ -41,6 +42,8 @@ pub spec fn reports(findings: [Finding], difference: Difference, taps: Int) -> B
 pub type Comparison { pub readonly walk: Walk, pub readonly findings: List<Finding> }
   // Every reported route can be replayed exactly, and ends in a real difference.
   claim every finding in @findings { leads_to(@walk.twins, finding.route, finding.difference) }
+  // It only goes on from where the apps part ways by a working bridge of that very difference.
+  claim every finding in @findings { keeps_in_step(@walk.twins, finding.route) }
   // The shortest come first.
   claim every j in 0..@findings.size {
     every i in 0..j { @findings[i].route.size <= @findings[j].route.size }
@@ -149,7 +152,7 @@ pub proof fn first_is_shortest(comparison: Comparison, route: [Move]) {
   is_alike_until_a_finding(comparison, route)
 }
 
-// Each difference that can be reached before the apps part ways is reported, by a shortest route.
+// Each difference that can be reached in step, or over bridges, is reported by a shortest route.
 pub proof fn none_is_missed(comparison: Comparison, route: [Move], difference: Difference) {
   require keeps_in_step(comparison.walk.twins, route)
   require leads_to(comparison.walk.twins, route, difference)

@@ -1,6 +1,8 @@
+import ./bridges { Bridge }
 import ./flow { Flow }
 import ./outline { notice, outline, screen }
-import ./random_apps { Sample }
+import ./playback
+import ./random_apps { Bridged, Sample, tangle }
 
 fn paying(name: Str, middle: outline.Entry) -> Flow {
   outline(name, [
@@ -88,4 +90,109 @@ test "the first finding is as short as a plain model's, and none is listed twice
   comparison = Comparison(sample.twins())
   expect comparison.findings.first()?.route.size == model_fewest_taps(sample.twins())
   expect Set.of(comparison.findings.map(it => it.difference)).size == comparison.findings.size
+}
+
+// From here on, the model follows the ticket on bridges. It takes only "in step" from the rules.
+fn model_end(twins: Twins, bridge: Bridge) -> Pair? {
+  var ends = List<Int>()
+  for (app, start, taps) in [
+    (twins.left, bridge.from.pair.left, bridge.left),
+    (twins.right, bridge.from.pair.right, bridge.right),
+  ] {
+    var id = start
+    for tap in taps {
+      id = model_stop(app, try app.screens[id].actions.get(tap.action))
+      if id != tap.stop { return none }
+    }
+
+    ends.push(id)
+  }
+
+  end = Pair { left: ends[0], right: ends[1] }
+  if twins.are_in_step(end) { end } else { none }
+}
+
+// Tries every route of one tap, then of two, and so on, and returns the fewest taps to each
+// difference. No route needs more than a tap for each of 25 pairs, and each bridge once.
+fn model_differences(twins: Twins) -> Map<Difference, Int> {
+  var fewest = Map<Difference, Int>(), arrivals = Map<Int, Set<(Pair, Step?)>>()
+  (left_app, right_app) = (twins.left, twins.right)
+  opening = Pair {
+    left: model_stop(left_app, left_app.start),
+    right: model_stop(right_app, right_app.start),
+  }
+
+  arrivals.get_or_insert(0, Set()).add((opening, none))
+  for taps in 0..=25 + twins.bridges.keys().sum(it => it.left.size + it.right.size) {
+    for (pair, by) in copy arrivals.get_or_insert(taps, Set()) {
+      (left, right) = (left_app.screens[pair.left], right_app.screens[pair.right])
+      if not twins.are_in_step(pair) {
+        difference = Difference { pair, gap: :parting(by, left.kind, right.kind) }
+        _ = fewest.get_or_insert(difference, taps)
+        for bridge in twins.bridges {
+          if bridge.from != difference { continue }
+          end = model_end(twins, bridge) else continue
+          later = taps + max(bridge.left.size, bridge.right.size)
+          arrivals.get_or_insert(later, Set()).add((end, none))
+        }
+
+        continue
+      }
+
+      var used = Set<(Side, Text)>()
+      for a, left_to in left.actions {
+        for b, right_to in right.actions {
+          tap = Tap { left: a, right: b }
+          if a != b and not twins.pairings.has(tap) { continue }
+          used.extend([(Side.left, a), (Side.right, b)])
+          next = Pair {
+            left: model_stop(left_app, left_to),
+            right: model_stop(right_app, right_to),
+          }
+
+          arrivals.get_or_insert(taps + 1, Set()).add((next, Step { from: pair, tap }))
+        }
+      }
+
+      for (side, screen) in [(Side.left, left), (Side.right, right)] {
+        for name, _ in screen.actions {
+          if used.has((side, name)) { continue }
+          _ = fewest.get_or_insert(Difference { pair, gap: :extra(side, name) }, taps)
+        }
+      }
+    }
+  }
+
+  fewest
+}
+
+// Returns how many of the routes go over a bridge.
+fn expect_the_model_to_agree(twins: Twins) -> Int {
+  findings = Comparison(copy twins).findings
+  expected = model_differences(twins)
+  expect Map.of(findings, it => (it.difference, Int(it.route.size))) == expected
+  expect findings.size == expected.size
+  for finding in findings {
+    frames = playback.frames(twins, finding.route) else panic("a finding replays")
+    for side in Side.all {
+      var id = twins.flow(side).start
+      for name in playback.presses(frames, side) { id = twins.flow(side).screens[id].actions[name] }
+      expect id == finding.difference.pair.on(side)
+    }
+  }
+
+  findings.count(finding => finding.route.any(it => it is :apart(_, _)))
+}
+
+test "with bridges, the differences and their lengths are a plain model's" (bridged: Bridged) {
+  _ = expect_the_model_to_agree(bridged.project().twins)
+}
+
+test "so they are in 2,000 tangled apps, where many a route goes over a bridge" {
+  var over_bridges = 0
+  for seed in 0..2000 {
+    over_bridges += expect_the_model_to_agree(tangle(seed).project().twins)
+  }
+
+  expect over_bridges > 500
 }

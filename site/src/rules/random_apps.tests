@@ -1,6 +1,10 @@
 // Small pairs of apps for generated tests. The second app is the first with a few slips made in it,
 // since two unrelated apps would part ways on the opening screen.
+import random
+import ./bridges { Bridge }
+import ./comparison { Comparison }
 import ./flow { Flow, Kind }
+import ./project { Project }
 import ./twins { Side, Tap, Twins }
 
 pub type Place = Int where 0 <= it < 5
@@ -33,5 +37,74 @@ fn make(edit app: Flow, slip: Slip) {
     :rekind(id, kind) => app.set_kind(id, kind)
     :mark_skippable(id) => app.set_skippable(id, not app.screens[id].kind.is_safeguard())
     :open_on(id) => app.open_on(id)
+  }
+}
+
+// Which of the partings gets a bridge, and which of its buttons each phone presses in turn.
+pub data Plan { parting: u8, presses: List<(Side, u8)> }
+
+// Each plan's parting becomes an exception. Its bridge has as many of the presses as leave the apps
+// in step, or all of them if none do, so that it's broken.
+pub fn with_bridges(take project: Project, plans: [Plan]) -> Project {
+  for plan in plans {
+    partings =
+      Comparison(copy project.twins).findings.filter(it => it.difference.gap is :parting(_, _, _))
+    if partings.is_empty() { break }
+    var bridge = Bridge { from: partings[Int(plan.parting) % partings.size].difference }
+    var working: Bridge? = none
+    for (side, button) in plan.presses {
+      names = project.twins.screen(side, bridge.end()).actions.keys()
+      if names.is_empty() { continue }
+      bridge.press(project.twins, side, names[Int(button) % names.size])
+      if project.twins.are_in_step(bridge.end()) { working = bridge }
+    }
+
+    project.rulings[bridge.from] = :exception("Agreed")
+    project.twins.bridges.add(working else bridge)
+  }
+
+  project
+}
+
+// Small apps that were given bridges, and then edited.
+pub data Bridged { sample: Sample, plans: List<Plan>, edits: List<(Side, Slip)> }
+
+pub fn Bridged.project(self) -> Project {
+  var project = with_bridges(Project { twins: @sample.twins() }, @plans)
+  for (side, slip) in @edits { make(edit project.twins.flow(side), slip) }
+  project
+}
+
+// The same draws on every run. Few generated ones have a bridge that's the only way to a pair.
+pub fn tangle(seed: Int) -> Bridged {
+  var rng = random.new(seed)
+  sample = Sample {
+    shared: List.filled_by(6, _ => any_slip(edit rng)),
+    slips: List.filled_by(3, _ => (Side.all[rng.below(2)], any_slip(edit rng))),
+    pairings: [],
+  }
+
+  Bridged {
+    sample,
+    plans: any_plans(edit rng),
+    edits: List.filled_by(rng.below(2), _ => (Side.all[rng.below(2)], any_slip(edit rng))),
+  }
+}
+
+pub fn any_plans(edit rng: random.Rng) -> List<Plan> {
+  List.filled_by(1 + rng.below(3), _ => Plan {
+    parting: u8(rng.below(6)),
+    presses: List.filled_by(1 + rng.below(6), _ => (Side.all[rng.below(2)], u8(rng.below(6)))),
+  })
+}
+
+fn any_slip(edit rng: random.Rng) -> Slip {
+  (place, word) = (Place(rng.below(5)), Word.all[rng.below(3)])
+  match rng.below(10) {
+    0 => :unlink(place, word)
+    1 => :mark_skippable(place)
+    2 => :open_on(place)
+    3..=5 => :rekind(place, Kind.all[rng.below(3)])
+    else => :link(place, word, Place(rng.below(5)))
   }
 }

@@ -1,5 +1,6 @@
 // The two apps side by side: what it means to tap both at once, and what counts as a difference.
 import json { Json }
+import ./bridges { Bridge }
 import ./flow { Flow, Screen, ScreenId }
 import ./skipping { arrive, stop_after }
 
@@ -50,8 +51,9 @@ pub fn Move.on(self, side: Side) -> Text? {
 pub fn ends_apart(route: [Move]) -> Bool { route.last() is some(:apart(_, _)) }
 
 // A name may be in several `pairings`, as when one app says "Continue" where the other says "Next"
-// on one screen and "Proceed" on another.
-pub data Twins { left: Flow, right: Flow, pairings: Set<Tap> = Set() }
+// on one screen and "Proceed" on another. The `bridges` include those that are broken, and those
+// whose exceptions aren't found just now.
+pub data Twins { left: Flow, right: Flow, pairings: Set<Tap> = Set(), bridges: Set<Bridge> = Set() }
 
 pub Twins is Json
 

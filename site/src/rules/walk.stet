@@ -1,31 +1,67 @@
 // Walks both apps in step, breadth first, and keeps a shortest route to each pair of screens.
-import ./twins { Move, Pair, Tap, Twins }
+import ./bridges { Bridge }
+import ./comparison { leads_to }
+import ./twins { Move, Pair, Tap, Twins, ends_apart }
 
 part proofs/walk
 
 pub data Step { from: Pair, tap: Tap }
 
-// `taps` is how many it takes to get here, and `last_step` is none for the opening screens.
-pub data Visit { taps: Int, last_step: Step? }
+// The last part of a route. A bridge comes straight after the tap on which the apps part ways.
+pub type Way = opening | step(Step) | bridge(Bridge)
+
+// `taps` is how many it takes to get here.
+pub data Visit { taps: Size, way: Way }
 
 pub type Visits = Map<Pair, Visit>
+
+// Returns the last tap that's made on both phones, if there is one.
+pub fn Way.last_step(self) -> Step? {
+  match self {
+    :opening => none
+    :step(step) => step
+    :bridge(bridge) => bridge.by()
+  }
+}
+
+// Returns the moves from where that tap is made, or else from the opening screens.
+pub fn Way.moves(self) -> List<Move> {
+  var moves = List<Move>()
+  if @last_step() is some(step) { moves.push(:both(step.tap)) }
+  if self is :bridge(bridge) { moves.append(bridge.moves()) }
+  moves
+}
 
 // A Walk can only exist once it's finished, so whatever is said about one is said about every pair
 // that can be reached.
 pub type Walk { pub readonly twins: Twins, pub readonly visits: Visits }
   claim is_true_to(@twins, @visits)
   claim every pair, _ in @visits { is_explored(@twins, @visits, pair) }
+  claim every bridge in @twins.bridges {
+    if can_cross(@twins, bridge) and taps_over(@visits, bridge) is some(taps) {
+      is_within(@visits, bridge.end(), taps)
+    }
+  }
 
-// The opening screens were visited, and each other visit is one real tap on from an earlier one.
+// The opening screens were visited, and each other visit is one real tap on from an earlier one, or
+// at the end of a working bridge.
 pub spec fn is_true_to(twins: Twins, visits: Visits) -> Bool {
-  visits.get(twins.opening()) == Visit { taps: 0, last_step: none }
+  visits.get(twins.opening()) == Visit { taps: 0, way: :opening }
     and every pair, visit in visits { twins.has(pair) and follows(twins, visits, pair, visit) }
 }
 
 pub spec fn follows(twins: Twins, visits: Visits, pair: Pair, visit: Visit) -> Bool {
-  step = visit.last_step else return pair == twins.opening() and visit.taps == 0
-  earlier = visits.get(step.from) else return false
-  visit.taps == earlier.taps + 1 and earlier.taps >= 0 and twins.after(step.from, step.tap) == pair
+  match visit.way {
+    :opening => pair == twins.opening() and visit.taps == 0
+    :step(step) => visits.get(step.from) is some(earlier)
+      and visit.taps == earlier.taps + 1
+      and twins.after(step.from, step.tap) == pair
+      and twins.are_in_step(step.from)
+    :bridge(bridge) => twins.bridges.has(bridge)
+      and can_cross(twins, bridge)
+      and pair == bridge.end()
+      and taps_over(visits, bridge) == visit.taps
+  }
 }
 
 // Unless the apps have parted ways here, every tap from this pair was followed.
@@ -43,6 +79,17 @@ pub spec fn is_within(visits: Visits, pair: Pair, taps: Int) -> Bool {
 
 pub spec fn pair_count(twins: Twins) -> Int { twins.left.screens.size * twins.right.screens.size }
 
+pub fn can_cross(twins: Twins, bridge: Bridge) -> Bool {
+  bridge.has_its_parting(twins) and bridge.works(twins)
+}
+
+// Returns how many taps it takes to get to the end of a bridge by crossing it, or none if the walk
+// hasn't come to it. Another tap may lead to the same two screens sooner, but it has no bridge.
+pub fn taps_over(visits: Visits, bridge: Bridge) -> Int? {
+  step = bridge.by() else return bridge.size()
+  Int((try visits.get(step.from)).taps) + 1 + bridge.size()
+}
+
 pub fn Walk.new(take twins: Twins) -> Walk {
   claim identical(result.twins, twins)
 
@@ -51,42 +98,46 @@ pub fn Walk.new(take twins: Twins) -> Walk {
   claim never panics
   claim result.visits.size <= pair_count(twins)
 
-  var visits = Visits(), frontier: List<Pair> = [twins.opening()], taps = 0
-  visits[twins.opening()] = Visit { taps: 0, last_step: none }
-  while not frontier.is_empty() {
-    decreases pair_count(twins) - taps
-    invariant taps >= 0 and is_true_to(twins, visits)
-    invariant taps + frontier.size <= visits.size <= pair_count(twins)
-    invariant every pair in frontier { visits.get(pair)?.taps == taps }
+  bridges = twins.bridges.keys().filter(bridge => can_cross(twins, bridge))
+  longest = bridges.map(bridge => bridge.size()).max() else 0
+
+  // Each round has the pairs that take one more tap. A round that finds none isn't the last while a
+  // bridge may still be on its way across.
+  var visits = Visits(), rounds: List<List<Pair>> = [[twins.opening()]], empty_rounds = 0
+  visits[twins.opening()] = Visit { taps: 0, way: :opening }
+  while empty_rounds <= longest {
+    decreases (pair_count(twins) - visits.size, longest - empty_rounds)
+    invariant 0 <= empty_rounds < rounds.size and is_true_to(twins, visits)
+    invariant visits.size <= pair_count(twins)
+    invariant every pair in rounds[rounds.size - 1] { visits.get(pair)?.taps == rounds.size - 1 }
     invariant every pair, visit in visits {
-      visit.taps <= taps and (frontier.has(pair) or is_explored(twins, visits, pair))
+      visit.taps < rounds.size - empty_rounds
+        and (rounds[rounds.size - 1].has(pair) or is_explored(twins, visits, pair))
     }
 
-    var found = List<Pair>()
-    for i, from in frontier {
-      invariant is_true_to(twins, visits) and taps + frontier.size + found.size <= visits.size
-      invariant every pair in frontier { visits.get(pair)?.taps == taps }
-      invariant every pair in found { visits.get(pair)?.taps == taps + 1 }
-      invariant every pair, visit in visits {
-        visit.taps <= taps + 1
-          and (frontier[i..].has(pair) or found.has(pair) or is_explored(twins, visits, pair))
-      }
+    invariant every bridge in bridges { is_crossed_within(visits, bridge, rounds.size - 1) }
 
-      found.append(explore(twins, from, edit visits))
-    }
-
+    taps = rounds.size
+    found =
+      explore_all(twins, rounds[taps - 1], taps, edit visits) + cross(bridges, taps, edit visits)
     proof visits_fit(twins, visits)
-    frontier = found
-    taps += 1
+    empty_rounds = if found.is_empty() { empty_rounds + 1 } else { 0 }
+    rounds.push(found)
   }
 
   Walk { twins, visits }
 }
 
+fn explore_all(twins: Twins, frontier: [Pair], taps: Size, edit visits: Visits) -> List<Pair> {
+  var found = List<Pair>()
+  for from in frontier { found.append(explore(twins, from, taps, edit visits)) }
+  found
+}
+
 // Follows each tap from one pair, and returns the pairs that hadn't been seen before.
-fn explore(twins: Twins, from: Pair, edit visits: Visits) -> List<Pair> {
-  proved require is_true_to(twins, visits) and visits.has(from)
-  proved require every _, visit in visits { visit.taps <= visits[from].taps + 1 }
+fn explore(twins: Twins, from: Pair, taps: Size, edit visits: Visits) -> List<Pair> {
+  proved require is_true_to(twins, visits) and visits.get(from)?.taps == taps - 1
+  proved require every _, visit in visits { visit.taps <= taps }
   claim is_true_to(twins, visits) and is_explored(twins, visits, from)
   claim visits.size == (old visits).size + result.size
   claim every pair, visit in old visits { visits.get(pair) == visit }
@@ -95,12 +146,11 @@ fn explore(twins: Twins, from: Pair, edit visits: Visits) -> List<Pair> {
     if is_explored(twins, old visits, pair) { is_explored(twins, visits, pair) }
   }
 
-  claim every pair in result { visits.get(pair)?.taps == (old visits)[from].taps + 1 }
+  claim every pair in result { visits.get(pair)?.taps == taps }
 
   var found = List<Pair>()
   if not twins.are_in_step(from) { return found }
 
-  taps = visits[from].taps + 1
   offered = twins.taps(from)
   for i, tap in offered {
     invariant every pair, visit in old visits { visits.get(pair) == visit }
@@ -112,8 +162,21 @@ fn explore(twins: Twins, from: Pair, edit visits: Visits) -> List<Pair> {
 
     next = twins.after(from, tap) else never
     if visits.has(next) { continue }
-    visits[next] = Visit { taps, last_step: Step { from, tap } }
+    visits[next] = Visit { taps, way: :step(Step { from, tap }) }
     found.push(next)
+  }
+
+  found
+}
+
+// Visits the end of each bridge that takes just so many taps to get across, and returns those that
+// hadn't been seen before.
+fn cross(bridges: [Bridge], taps: Size, edit visits: Visits) -> List<Pair> {
+  var found = List<Pair>()
+  for bridge in bridges {
+    if taps_over(visits, bridge) != taps or visits.has(bridge.end()) { continue }
+    visits[bridge.end()] = Visit { taps, way: :bridge(bridge) }
+    found.push(bridge.end())
   }
 
   found
@@ -123,36 +186,44 @@ pub fn Walk.route_to(self, pair: Pair) -> List<Move> {
   require @visits.has(pair)
   claim terminates
   claim @twins.replay(result) == pair and result.size == @visits[pair].taps
+  claim keeps_in_step(@twins, result)
 
-  var steps = List<Step>(), at = pair
-  while @visits[at].last_step is some(step) {
+  var trail: List<Pair> = [pair], at = pair
+  while @visits[at].way.last_step() is some(step) {
     decreases @visits[at].taps
-    invariant @visits.has(at) and @visits[at].taps + steps.size == @visits[pair].taps
-    invariant at == (steps.last()?.from else pair)
-    invariant every i, back in steps {
-      @twins.after(back.from, back.tap) == (if i == 0 { pair } else { steps[i - 1].from })
-    }
 
-    steps.push(step)
     at = step.from
+    trail.push(at)
   }
 
   var route = List<Move>()
-  for i, step in reverse steps {
-    invariant route.size == steps.size - i
-    invariant @twins.replay(route) == (if i == 0 { pair } else { steps[i - 1].from })
-
-    route.push(:both(step.tap))
-  }
-
+  for stop in reverse trail { route.append(@visits[stop].way.moves()) }
   route
 }
 
-// The apps are in step on every pair of screens that this route taps on.
+// The apps are in step on every pair of screens that this route taps on, except where it goes over
+// a working bridge from end to end.
 pub spec fn keeps_in_step(twins: Twins, route: [Move]) -> Bool {
   if route.is_empty() { return true }
+  if ends_apart(route) {
+    return any bridge in twins.bridges {
+      0 < bridge.size() <= route.size
+        and keeps_in_step(twins, route[..route.size - bridge.size()])
+        and ends_over(twins, route, bridge)
+    }
+  }
+
   before = route[..route.size - 1]
   keeps_in_step(twins, before) and twins.replay(before) is some(pair) and twins.are_in_step(pair)
+}
+
+// The route comes to this bridge's own difference, and then makes just the bridge's moves.
+pub spec fn ends_over(twins: Twins, route: [Move], bridge: Bridge) -> Bool {
+  start = route.size - bridge.size()
+  start >= 0
+    and bridge.works(twins)
+    and leads_to(twins, route[..start], bridge.from)
+    and every i in 0..bridge.size() { route[start + i] == bridge.move_at(i) }
 }
 
 // Wherever such a route ends, the walk has been there, and in no more taps.

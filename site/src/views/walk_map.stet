@@ -55,7 +55,7 @@ pub view WalkMap() {
 }
 
 view Branch(pair: Pair) {
-  step = @walk.visits.get(pair)?.last_step else return
+  some(:step(step)) = @walk.visits.get(pair)?.way else return
   (some(from), some(to)) = (@spots.get(step.from), @spots.get(pair)) else return
   (x1, y1) = (left_of(from) + box_width, top_of(from) + box_height / 2)
   (x2, y2) = (left_of(to), top_of(to) + box_height / 2)

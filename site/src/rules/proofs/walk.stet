@@ -18,3 +18,10 @@ proof fn visits_fit(twins: Twins, visits: Visits) {
   all = pairs_of(twins.left.screens.keys(), twins.right.screens.keys())
   pigeonhole(visits.keys(), pair => (pair.left, pair.right), all)
 }
+
+// If it takes no more than so many taps to get across the bridge, the walk has been to its end.
+spec fn is_crossed_within(visits: Visits, bridge: Bridge, most: Int) -> Bool {
+  if taps_over(visits, bridge) is some(taps) and taps <= most {
+    is_within(visits, bridge.end(), taps)
+  }
+}
