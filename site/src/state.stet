@@ -79,12 +79,10 @@ pub fn write_draft(difference: Difference, reason: Str) { @drafts[difference] = 
 pub fn drop_draft(difference: Difference) { @drafts.retain((other, _) => other != difference) }
 
 pub fn rule(difference: Difference, ruling: Ruling) -> ignorable Bool {
-  change(it => it.rulings[difference] = ruling)
+  change(it => it.decide(difference, ruling))
 }
 
-pub fn withdraw_ruling(difference: Difference) {
-  change(it => it.rulings.retain((other, _) => other != difference))
-}
+pub fn withdraw_ruling(difference: Difference) { change(it => it.decide(difference, none)) }
 
 pub fn ship(item: Change) -> Bool { change(it => changes.ship(edit it, item), done: "shipped") }
 

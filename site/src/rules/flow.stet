@@ -140,7 +140,7 @@ pub fn Flow.remove_action(edit self, id: ScreenId, name: Str) {
 }
 
 // The action keeps its place among the screen's others. The page renames through renaming.stet,
-// which brings the rulings and pairings along.
+// which brings the rulings, bridges and pairings along.
 pub fn Flow.rename_action(edit self, id: ScreenId, name: Text, new_name: Name) {
   claim if fails { identical(self, old self) }
 

@@ -1,6 +1,7 @@
 // All that the analyst has entered, and the verdict that follows from it.
 import json { Json }
 import unicode
+import ./bridges { Bridge }
 import ./comparison { Comparison, Difference }
 import ./flow { Flow, Name, ScreenId }
 import ./skipping { arrive }
@@ -12,11 +13,49 @@ pub type Ruling = correct(Side) | exception(reason: Name)
 // A ruling is about one exact difference. It is kept if an edit removes that difference, but only
 // applies while the comparison finds it.
 pub data Project { twins: Twins, rulings: Map<Difference, Ruling> = Map() }
+  where twins.bridges.all(bridge => rulings.get(bridge.from) is some(:exception(_))),
+    "has a bridge with no exception"
 
 pub Project is Json
 
 pub fn Project.blank() -> Project {
   Project { twins: Twins { left: Flow("First app", "Home"), right: Flow("Second app", "Home") } }
+}
+
+// With no ruling, the difference is undecided again. Its bridges only last as long as its
+// exception.
+pub fn Project.decide(edit self, difference: Difference, ruling: Ruling?) {
+  claim @rulings.get(difference) == ruling
+  claim every other: Difference {
+    other == difference or @rulings.get(other) == (old @rulings).get(other)
+  }
+
+  claim every bridge: Bridge {
+    @twins.bridges.has(bridge)
+      == ((old @twins.bridges).has(bridge)
+        and (bridge.from != difference or ruling is some(:exception(_))))
+  }
+
+  if ruling is not some(:exception(_)) { @twins.bridges.retain(it => it.from != difference) }
+  match ruling {
+    some(given) => @rulings[difference] = given
+    none => @rulings.retain((other, _) => other != difference)
+  }
+}
+
+// Does nothing unless the bridge works and has an exception, and isn't there already.
+pub fn Project.add_bridge(edit self, bridge: Bridge) {
+  claim every other: Bridge {
+    @twins.bridges.has(other)
+      == ((old @twins.bridges).has(other)
+        or other == bridge
+          and bridge.works(old @twins)
+          and @rulings.get(bridge.from) is some(:exception(_)))
+  }
+
+  if bridge.works(@twins) and @rulings.get(bridge.from) is some(:exception(_)) {
+    @twins.bridges.add(bridge)
+  }
 }
 
 pub data BadFile { why: Text }

@@ -1,4 +1,5 @@
 import json
+import ./cases
 import ./example { example_twins }
 import ./report
 
@@ -75,4 +76,34 @@ test "a file with every part of the format is read" {
   text = report.markdown(Comparison(copy project.twins), project.rulings, :right)
   expect text.contains("- [ ] On “Home”, make “Show PIN” lead to “Passcode” instead of “PIN”.")
   expect text.contains("- Only Android offers “Copy”\n") and text.ends_with("- Reason: A trial\n")
+}
+
+test "a project's bridges read back, but not without their exception" {
+  project = cases.paid(cases.signed_in(cases.sign_in()))
+  text = json.encode(project)
+  expect read_file(text) == project and project.twins.bridges.size == 2
+  expect read_file(text.replace(`{"exception":"Agreed"}`, `{"correct":"left"}`)) fails BadFile {
+    ..,
+  }
+}
+
+test "a new reason keeps an exception's bridges, and any other decision removes just those" {
+  var project = cases.bridged(cases.signed_in(cases.sign_in()), 1, ["Send"], [])
+  (first, second) = (copy project.twins.bridges.key_at(0), copy project.twins.bridges.key_at(1))
+  project.decide(first.from, Ruling.exception("Agreed again"))
+  expect project.twins.bridges.keys() == [first, second]
+  decisions: List<Ruling?> = [none, Ruling.correct(:left), Ruling.correct(:right)]
+  project.decide(first.from, decisions[each(0..3)])
+  expect project.twins.bridges.keys() == [second]
+}
+
+test "a bridge is only added if it ends in step and has an exception, and only once" {
+  bridge = copy cases.signed_in(cases.sign_in()).twins.bridges.key_at(0)
+  var project = Project { twins: cases.sign_in() }
+  project.add_bridge(bridge)
+  project.decide(bridge.from, Ruling.exception("Agreed"))
+  project.add_bridge(Bridge { ..bridge, right: bridge.right[..1] })
+  expect project.twins.bridges.is_empty()
+  for _ in 0..2 { project.add_bridge(bridge) }
+  expect project.twins.bridges.keys() == [bridge]
 }

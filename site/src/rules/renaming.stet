@@ -1,5 +1,6 @@
-// An action that's renamed is still the same action. Rulings and pairings go by its name, so they
-// have to follow it.
+// An action that's renamed is still the same action. Rulings, bridges and pairings go by its name,
+// so they have to follow it.
+import ./bridges { Bridge, OwnTap }
 import ./comparison { Difference }
 import ./flow { Name, ScreenId }
 import ./project { Project }
@@ -81,6 +82,17 @@ pub fn rename_action(edit project: Project, action: Action, new_name: Name) {
     }
   }
 
+  // Each bridge follows, unless its exception is dropped, and no other appears.
+  claim if succeeds and renamed != action {
+    (every bridge in before.twins.bridges {
+      subject(bridge.from, side) == renamed
+        or project.twins.bridges.has(with_new_name(bridge, action, new_name))
+    })
+      and every bridge in project.twins.bridges {
+        any was in before.twins.bridges { bridge == with_new_name(was, action, new_name) }
+      }
+  }
+
   // A name that's new to the app gets the old one's partners, except itself. The old name keeps
   // them only while it's still used. No other pairing changes.
   claim if succeeds {
@@ -115,7 +127,11 @@ pub fn rename_action(edit project: Project, action: Action, new_name: Name) {
   project.twins.flow(action.side).rename_action(action.screen, action.name, new_name)
   if new_name == action.name { return }
 
-  project.rulings = following(project.rulings, action, new_name)
+  bridges = bridges_following(project.twins.bridges, action, new_name)
+  project = Project {
+    twins: Twins { ..project.twins, bridges },
+    rulings: following(project.rulings, action, new_name),
+  }
 
   // A pairing holds on every screen, so a name that's in use can't be given new partners.
   if is_in_use { return }
@@ -155,6 +171,31 @@ pub fn following<T: Copy + Equal>(
   }
 
   moved
+}
+
+// The bridges of an exception that's dropped go with it.
+fn bridges_following(bridges: Set<Bridge>, action: Action, new_name: Text) -> Set<Bridge> {
+  renamed = Action { ..action, name: new_name }
+  kept = bridges.keys().filter(bridge => subject(bridge.from, action.side) != renamed)
+  Set.of(kept.map(bridge => with_new_name(bridge, action, new_name)))
+}
+
+// Returns the same bridge, with another name for the action in its difference and in its taps.
+fn with_new_name(bridge: Bridge, action: Action, new_name: Text) -> Bridge {
+  side = action.side
+  taps = List.filled_by(bridge.taps(side).size, i => {
+    tap = bridge.taps(side)[i]
+    is_renamed = Action { side, screen: bridge.screen_after(side, i), name: tap.action } == action
+    OwnTap { ..tap, action: if is_renamed { new_name } else { tap.action } }
+  })
+
+  is_about_it = subject(bridge.from, side) == action
+  from = if is_about_it { with_name(bridge.from, side, new_name) } else { bridge.from }
+  if side == :left {
+    Bridge { ..bridge, from, left: taps }
+  } else {
+    Bridge { ..bridge, from, right: taps }
+  }
 }
 
 fn passed_on(pairings: Set<Tap>, action: Action, new_name: Text, stays_in_use: Bool) -> Set<Tap> {

@@ -1,6 +1,6 @@
 import ./cases
 import ./comparison { Comparison }
-import ./random_apps { Place, Sample, Word }
+import ./random_apps { Place, Sample, Word, tangle, with_bridges }
 
 // A ruling with a reason of its own at each difference.
 fn with_reasons(edit project: Project, about: Str) {
@@ -101,4 +101,44 @@ test "names that were only spelled alike get no pairing" {
   var project = Project { twins: cases.back_and_up() }
   rename_action(edit project, Action { side: :right, screen: 3, name: "Freeze" }, "Lock")
   expect project.twins.pairings.keys() == [Tap { left: "Back", right: "Up" }]
+}
+
+test "nor do they change which bridges work, in 500 tangled apps" {
+  var working = 0
+  for seed in 0..500 {
+    drawn = tangle(seed)
+    var project = with_bridges(Project { twins: paired_by_hand(drawn.sample) }, drawn.plans)
+    (before, works) = (decisions(project), project.twins.bridges.map(it => it.works(project.twins)))
+    working += works.count(it => it)
+    for side in Side.all {
+      for screen, shown in copy project.twins.flow(side).screens {
+        for name, _ in shown.actions {
+          rename_action(edit project, Action { side, screen, name }, "{name} on {screen}")
+          expect decisions(project) == before
+          expect project.twins.bridges.map(it => it.works(project.twins)) == works
+        }
+      }
+    }
+  }
+
+  expect working > 200
+}
+
+test "a bridge goes with an old exception that a rename drops" {
+  var project = cases.bridged(Project { twins: cases.missing_passcode() }, 1, ["Verify"], [])
+  project.twins.left.remove_action(0, "Quick PIN")
+  rename_action(edit project, Action { side: :left, screen: 0, name: "Show PIN" }, "Quick PIN")
+  expect project.rulings.is_empty() and project.twins.bridges.is_empty()
+}
+
+test "a broken bridge is kept when another action takes its tap's name, but never twice" {
+  var project = cases.signed_in(cases.sign_in())
+  project.twins.left.remove_action(0, "Look")
+  project.twins.left.link(0, "Scan", 1)
+  if each(false, true) {
+    project = cases.bridged(project, 0, ["Scan"], ["Sign in", "Enter PIN"])
+  }
+
+  rename_action(edit project, Action { side: :left, screen: 0, name: "Scan" }, "Look")
+  expect project.twins.bridges.map(it => it.works(project.twins)) == [true]
 }
