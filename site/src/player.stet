@@ -1,6 +1,7 @@
 // Which difference is open, and what the two phones are showing of it.
+import ./rules/bridges { Bridge }
 import ./rules/comparison { Difference }
-import ./rules/playback
+import ./rules/playback { Frame, Showing }
 import ./rules/twins { Move, Pair, Side }
 import ./state
 
@@ -14,12 +15,25 @@ var detour: List<Move>? = none
 // The phones rest on the last frame until they're moved, so that the difference shows at once.
 var moved_to: Size? = none
 
+// The taps so far of a bridge that's being made.
+var begun: Bridge? = none
+
 // Why the last press on a phone did nothing.
 pub var refusal: Text? = none
 
 // If the chosen difference has gone, the shortest one takes its place.
 pub live finding =
   state.findings.first_where(it => it.difference == @chosen) else state.findings.first()
+
+// A bridge can only be made from the open difference, while that's an exception.
+pub live draft = if @begun is some(bridge)
+    and @finding?.difference == bridge.from
+    and state.rulings.get(bridge.from) is some(:exception(_))
+    and state.twins.has(bridge.end()) {
+  bridge
+} else {
+  none
+}
 
 pub live is_on_detour = @detour is some(taps) and playback.frames(state.twins, taps) is not none
 
@@ -31,14 +45,30 @@ pub live route = if @is_on_detour and @detour is some(taps) {
 
 pub live frames = playback.frames(state.twins, @route) else panic("a finding always replays")
 pub live position = min(@moved_to else @frames.size, @frames.size - 1)
-pub live frame = @frames[@position]
 pub live is_at_end = @position == @frames.size - 1
+
+pub live frame = if @draft is some(bridge) {
+  Frame {
+    left: Showing { screen: bridge.end().left },
+    right: Showing { screen: bridge.end().right },
+    taps: @route.size,
+  }
+} else {
+  @frames[@position]
+}
 
 // An edit may change any route, so the phones go back to the end of the open finding.
 task settle_after_edits {
   restart on state.twins
 
   return_to_finding()
+}
+
+// Taps that have lost their exception mustn't come back with it.
+task drop_lapsed_draft {
+  run while @begun is not none and @draft is none
+
+  @begun = none
 }
 
 pub fn open(difference: Difference) {
@@ -58,7 +88,16 @@ pub fn show(pair: Pair) {
 
 pub fn return_to_finding() {
   play.stop()
-  (@detour, @moved_to, @refusal) = (none, none, none)
+  (@detour, @moved_to, @refusal, @begun) = (none, none, none, none)
+}
+
+pub fn begin_bridge(difference: Difference) {
+  open(difference)
+  @begun = Bridge { from: difference }
+}
+
+pub fn take_back(side: Side) {
+  if edit @begun is some(bridge) { _ = bridge.taps(side).pop() }
 }
 
 pub fn go_to(target: Int) {
@@ -81,8 +120,11 @@ pub action play() {
   }
 }
 
-// A press on either phone moves both. One that leaves the route begins a detour.
+// A press on either phone moves both, unless a bridge is being made. One that leaves the route
+// begins a detour.
 pub fn press(side: Side, name: Str) {
+  if edit @begun is some(bridge) { return bridge.press(state.twins, side, name) }
+
   // The other phone may still be on a notice, which has to be passed before both can be tapped.
   if not @frame.on(side).is_skipped { go_to_tap(@frame.taps) }
   if @frame.on(side).pressed == name { return go_to(@position + 1) }

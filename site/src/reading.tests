@@ -35,3 +35,18 @@ pub fn excuse_card_and_loan(tab: BrowserTab) {
   tab.click("Next undecided")
   record_exception(tab, "Loans are closing")
 }
+
+// Each listed difference, after its number of taps.
+pub fn differences(tab: BrowserTab) -> List<Text> {
+  tab.texts(css(".finding .length b, .finding .headline")).chunks(2).map(it => it.join(" "))
+}
+
+// Both apps' taps on each bridge that's listed.
+pub fn bridges(tab: BrowserTab) -> List<Text> {
+  tab.texts(css(".bridge .app-name")).chunks(2).map(it => it.join("; "))
+}
+
+pub fn press_all(tab: BrowserTab, iphone: [Text], android: [Text]) {
+  for action in iphone { tab.click("{action} on iPhone") }
+  for action in android { tab.click("{action} on Android") }
+}

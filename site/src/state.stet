@@ -2,6 +2,7 @@
 import storage
 import extra/undo
 import widgets/toasts
+import ./rules/bridges { Bridge }
 import ./rules/changes { Change }
 import ./rules/comparison { Comparison, Difference }
 import ./rules/example { example_twins }
@@ -83,6 +84,12 @@ pub fn rule(difference: Difference, ruling: Ruling) -> ignorable Bool {
 }
 
 pub fn withdraw_ruling(difference: Difference) { change(it => it.decide(difference, none)) }
+
+pub fn add_bridge(bridge: Bridge) -> Bool { change(it => it.add_bridge(bridge)) }
+
+pub fn remove_bridge(bridge: Bridge) {
+  change(it => it.twins.bridges.retain(other => other != bridge))
+}
 
 pub fn ship(item: Change) -> Bool { change(it => changes.ship(edit it, item), done: "shipped") }
 

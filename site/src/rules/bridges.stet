@@ -11,7 +11,7 @@ pub data OwnTap { action: Text, stop: ScreenId }
 pub data Bridge { from: Difference, left: List<OwnTap> = [], right: List<OwnTap> = [] }
   where from.gap is :parting(_, _, _), "doesn't begin where the apps part ways"
 
-pub fn Bridge.taps(self, side: Side) -> read List<OwnTap> {
+pub fn Bridge.taps(self, side: Side) -> edit List<OwnTap> {
   if side == :left { @left } else { @right }
 }
 
@@ -82,6 +82,5 @@ pub fn Bridge.has_its_parting(self, twins: Twins) -> Bool {
 // phone's screen has the action.
 pub fn Bridge.press(edit self, twins: Twins, side: Side, action: Text) {
   stop = stop_after(twins.flow(side), @end().on(side), action) else return
-  edit taps = if side == :left { @left } else { @right }
-  taps.push(OwnTap { action, stop })
+  @taps(side).push(OwnTap { action, stop })
 }

@@ -100,7 +100,7 @@ pub fn Comparison.is_equivalent(self) -> Bool {
   @findings.is_empty()
 }
 
-fn parting(twins: Twins, by: Step?, pair: Pair) -> Difference {
+pub fn parting(twins: Twins, by: Step?, pair: Pair) -> Difference {
   require twins.has(pair)
 
   (left, right) = (twins.screen(:left, pair), twins.screen(:right, pair))

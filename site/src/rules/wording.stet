@@ -1,4 +1,5 @@
-// A difference, in words.
+// A difference or a bridge, in words.
+import ./bridges { Bridge }
 import ./comparison { Difference }
 import ./flow { Kind }
 import ./twins { Side, Twins }
@@ -58,4 +59,10 @@ fn place(twins: Twins, difference: Difference, side: Side) -> Text {
 
 fn shows(twins: Twins, difference: Difference, side: Side) -> Text {
   "{twins.flow(side).name} shows “{twins.screen(side, difference.pair).title}”"
+}
+
+pub fn own_taps(twins: Twins, bridge: Bridge, side: Side) -> Text {
+  (app, taps) = (twins.flow(side).name, bridge.taps(side))
+  if taps.is_empty() { return "{app} stays put" }
+  "{app}: {taps.map(tap => tap.action).join(" → ")}"
 }

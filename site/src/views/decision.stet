@@ -11,6 +11,7 @@ import ../rules/twins { Side }
 import ../rules/wording
 import ../state
 import ./action_names { Offer }
+import ./bridge_list { BridgesFrom }
 
 pub view Decision(finding: Finding) {
   // A form that's only come back into view mustn't take the focus.
@@ -75,6 +76,9 @@ pub view Decision(finding: Finding) {
       } else if @ruling is some(:exception(reason)) {
         <p class="reason">{reason}</p>
         <button class="link" on.click={open_form(reason)}>"Change the reason"</button>
+      }
+      if @is_exception and finding.difference.gap is :parting(_, _, _) {
+        <div><BridgesFrom difference={finding.difference}/></div>
       }
     </div>
     if @ruling is not none { <Onward/> }

@@ -3,6 +3,7 @@ import icons { Icon }
 import ../player
 import ../rules/twins { Side }
 import ../state
+import ./bridge_maker { BridgeMaker }
 import ./controls { Controls }
 import ./phone { Phone }
 
@@ -40,7 +41,7 @@ pub view Stage() {
       </p>
       <Twin side={:right} unmatched={@unmatched_right}/>
     </div>
-    <Controls/>
+    if player.draft is some(bridge) { <BridgeMaker bridge={bridge}/> } else { <Controls/> }
   </section>
 }
 

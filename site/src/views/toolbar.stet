@@ -9,10 +9,12 @@ import widgets/toasts
 import ../navigation { Tab }
 import ../rules/example { example_twins }
 import ../rules/project { Project, read_file }
+import ../rules/twins { Twins }
 import ../state
 import ./help { Help }
 
-live is_example = state.twins == example_twins()
+// A bridge is part of a decision, and leaves the apps as they are.
+live is_example = Twins { ..state.twins, bridges: Set() } == example_twins()
 
 pub view Toolbar() {
   var shows_help = false
