@@ -1,5 +1,6 @@
 import test_tabs { css, open_tab, wait }
-import ./reading { open_finding, phones }
+import ./reading { open_finding, open_project, phones }
+import ./rules/cases
 
 with test_tabs
 
@@ -73,4 +74,41 @@ test "a press that the route makes next keeps to it, even while the other phone 
   tab.click("Unlock on iPhone")
   tab.click("Cards on iPhone")
   expect phones(tab) == "Your card | Wallet | Alike" and tab.count(css(".stop")) == 4
+}
+
+test "a replay shows each tap of a bridge, and the phone with fewer waits" {
+  tab = open_project(cases.signed_in(cases.sign_in()))
+  open_finding(tab, "asks to confirm")
+  expect tab.texts(css(".stop")) == [
+    "Open",
+    "Bridge iPhone: Look / Android: Sign in",
+    "Bridge iPhone waits / Android: Enter PIN",
+    "Pay",
+    "Next",
+  ]
+
+  tab.click("Replay route")
+  var seen = List<Text>()
+  for _ in 0..5 {
+    seen.push("{phones(tab)}: {tab.texts(css(".action.next")).join(", ")}")
+    wait(1100ms)
+  }
+
+  expect seen == [
+    "Face ID | Welcome | Bridge: Look, Sign in",
+    "Home | PIN | Bridge: Enter PIN",
+    "Home | Home | Alike: Pay, Pay",
+    "Amount | Amount | Alike: Next, Next",
+    "Review | Sent | Differ: ",
+  ]
+}
+
+test "a bridge can be crossed by pressing its taps, and left once it's crossed" {
+  tab = open_project(cases.signed_in(cases.sign_in()))
+  open_finding(tab, "asks to confirm")
+  tab.click(css(".stop", text: "Open"))
+  for label in ["Look on iPhone", "Pay on iPhone"] { tab.click(label) }
+  expect phones(tab) == "Home | PIN | Bridge"
+  for label in ["Enter PIN on Android", "Pay on iPhone", "Back on Android"] { tab.click(label) }
+  expect phones(tab) == "Home | Home | Alike" and tab.is_visible("Back to the difference")
 }

@@ -1,5 +1,5 @@
 import ./outline { outline, screen }
-import ./random_apps { Sample }
+import ./random_apps { Sample, tangle }
 import ./twins { Twins }
 
 test "a pair sits midway along the leaves that hang from it" {
@@ -16,7 +16,16 @@ test "a pair sits midway along the leaves that hang from it" {
 }
 
 test "no two pairs overlap, whatever the limit" (sample: Sample, limit: u8) {
-  walk = Walk(sample.twins())
+  expect_no_overlap(Walk(sample.twins()), limit)
+}
+
+test "nor do they beyond a bridge" {
+  for seed in 0..500 {
+    expect_no_overlap(Walk(tangle(seed).project().twins), u8(1 + seed % 12))
+  }
+}
+
+fn expect_no_overlap(walk: Walk, limit: u8) {
   spots = lay_out(walk, limit).values()
   expect spots.size == min(Int(limit), walk.visits.size)
   for i, spot in spots {

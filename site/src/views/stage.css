@@ -16,6 +16,7 @@
 .match { display: grid; justify-items: center; gap: 0.2rem; margin: 0; font-size: 0.75rem; font-weight: 600 }
 .match[data-match="alike"] { color: var(--success); --soft: var(--success-soft) }
 .match[data-match="differ"] { color: var(--destructive); --soft: var(--destructive-soft) }
+.match[data-match="bridge"] { color: var(--warning); --soft: var(--warning-soft) }
 .match[data-match="skipping"] { color: var(--muted-foreground); --soft: var(--secondary) }
 
 .match :global(svg) {

@@ -11,6 +11,7 @@ table Match | label: Str {
   alike     | "Alike"
   differ    | "Differ"
   skipping  | "Skipping"
+  bridge    | "Bridge"
 }
 
 live unmatched_left = unmatched(:left)
@@ -19,6 +20,8 @@ live is_in_step = state.twins.are_in_step(player.frame.pair())
 
 live match_now = if player.frame.is_skipping() {
   Match.skipping
+} else if player.frame.next_move(player.route) is some(:apart(_, _)) {
+  Match.bridge
 } else if @is_in_step and @unmatched_left.is_empty() and @unmatched_right.is_empty() {
   Match.alike
 } else {
@@ -36,6 +39,7 @@ pub view Stage() {
           :alike => <Icon name={icons.equal}/>
           :differ => <Icon name={icons.equal_not}/>
           :skipping => <Icon name={icons.fast_forward}/>
+          :bridge => <Icon name={icons.merge}/>
         }
         {@match_now.label}
       </p>

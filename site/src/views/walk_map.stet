@@ -2,8 +2,8 @@
 import extra/zoomable { Zoomable }
 import ../player
 import ../rules/project { unchecked_screens }
-import ../rules/tree_layout { Spot, lay_out }
-import ../rules/twins { Pair, Side }
+import ../rules/tree_layout { Spot, lay_out, parent_of }
+import ../rules/twins { Move, Pair, Side }
 import ../state
 
 // A browser slows down with many more than this. The comparison itself has no limit.
@@ -28,6 +28,7 @@ live spots = lay_out(@walk, most_drawn)
 live width = max(least_width, (@spots.values().map(left_of).max() else 0) + box_width + margin)
 live height = (@spots.values().map(top_of).max() else 0) + box_height + room_for_zoom_buttons
 live steps_taken = Set.of(player.frames.filter_map(frame => frame.step(player.route)))
+live has_bridge = @spots.any((pair, _) => @walk.visits.get(pair)?.way is some(:bridge(_)))
 
 fn left_of(spot: Spot) -> Int { margin + spot.column * column_width }
 
@@ -50,21 +51,54 @@ pub view WalkMap() {
         </svg>
       </Zoomable>
     </div>
+    if @has_bridge {
+      <p class="legend muted">
+        "A dashed line is a bridge, with the taps of "
+        <span class="app-name" data-side="left">{state.twins.left.name}</span>
+        " above it and those of "
+        <span class="app-name" data-side="right">{state.twins.right.name}</span>
+        " below."
+      </p>
+    }
     for side in Side.all { <Unchecked side={side}/> }
   </section>
 }
 
 view Branch(pair: Pair) {
-  some(:step(step)) = @walk.visits.get(pair)?.way else return
-  (some(from), some(to)) = (@spots.get(step.from), @spots.get(pair)) else return
+  visit = @walk.visits.get(pair) else return
+  parent = parent_of(@walk, pair) else return
+  (some(from), some(to)) = (@spots.get(parent), @spots.get(pair)) else return
   (x1, y1) = (left_of(from) + box_width, top_of(from) + box_height / 2)
   (x2, y2) = (left_of(to), top_of(to) + box_height / 2)
 
   <path
-    class.taken={@steps_taken.has(step)}
+    class.taken={is_taken(pair)}
+    class.over-bridge={visit.way is :bridge(_)}
     d="M{x1} {y1} C{x1 + 14} {y1} {x1 + 4} {y2} {x1 + 20} {y2} H{x2}"
   />
-  <text class="tap" x={x2 - 5} y={y2 - 6}>{shorten(step.tap.left, 13)}</text>
+  for i, move in visit.way.moves().last_items(to.column - from.column) key i {
+    <MoveLabel move={move} x={left_of(from) + (i + 1) * column_width - 5} y={y2}/>
+  }
+}
+
+// Whether the route on the phones comes to this pair by the way that's drawn.
+fn is_taken(pair: Pair) -> Bool {
+  if @walk.visits[pair].way is :step(step) { return @steps_taken.has(step) }
+  player.route.starts_with(@walk.route_to(pair))
+}
+
+view MoveLabel(move: Move, x: Int, y: Int) {
+  match move {
+    :both(tap) => <text class="tap" x={x} y={y - 6}>{shorten(tap.left, 13)}</text>
+    :apart(left, right) => {
+      <text class="tap own" data-side="left" x={x} y={y - 6}>
+        {shorten(left else "(waits)", 13)}
+      </text>
+      <text class="tap own" data-side="right" x={x} y={y + 15}>
+        {shorten(right else "(waits)", 13)}
+      </text>
+    }
+  }
 }
 
 view PairBox(pair: Pair) {

@@ -1,5 +1,7 @@
 import test_tabs { css, open_tab }
-import ../reading { open_finding, phones, record_exception }
+import ../reading { open_finding, open_project, phones, record_exception }
+import ../rules/cases
+import ../rules/project { Project }
 
 with test_tabs
 
@@ -34,4 +36,21 @@ test "a pair is only drawn as intended once all of its differences are" {
   open_finding(tab, "Send again")
   record_exception(tab, "Agreed")
   expect tab.is_visible("Text code and One-time code: differ as intended")
+}
+
+test "a bridge is marked, with each app's taps, and the screens that it goes through aren't drawn" {
+  tab = open_project(cases.signed_in(cases.sign_in()))
+  expect tab.count(css(".pair")) == 4 and tab.count(css(".over-bridge")) == 1
+  expect tab.texts(css(".tap[data-side=left]")) == ["Look", "(waits)"]
+  expect tab.texts(css(".tap[data-side=right]")) == ["Sign in", "Enter PIN"]
+  expect tab.texts(css(".legend .app-name")) == ["iPhone", "Android"]
+  expect tab.count(css(".taken")) == 0
+  tab.click("Amount and Amount: alike")
+  expect phones(tab) == "Amount | Amount | Alike"
+  expect tab.count(css(".taken")) == 2 and tab.count(css(".taken.over-bridge")) == 1
+}
+
+test "a bridge is drawn after its own tap, where another leads to the same screens" {
+  tab = open_project(cases.bridged(Project { twins: cases.missing_passcode() }, 1, ["Verify"], []))
+  expect tab.texts(css(".tap")) == ["Show PIN", "Quick PIN", "Verify", "(waits)"]
 }
