@@ -43,6 +43,23 @@ h2 { font: 600 1.35rem/1.2 var(--font-heading) }
 
 .app-name { color: var(--app); font-weight: 600 }
 
+.cautions { display: grid; flex-basis: 100%; gap: 0.4rem; margin: 0; padding: 0; list-style: none }
+
+.cautions > li {
+  display: flex;
+  flex-wrap: wrap;
+  align-items: center;
+  gap: 0.2rem 0.6rem;
+  margin: 0;
+  padding: 0.55rem 0.9rem;
+  border: 1px solid var(--warning);
+  border-radius: 10px;
+  background: var(--warning-soft);
+}
+
+.cautions .sign { flex: none; color: var(--warning) }
+.cautions > li > span { flex: 1 1 14rem; min-width: 0; overflow-wrap: anywhere }
+
 .tab-page { display: grid; grid-template-columns: minmax(0, 1fr); gap: 1rem }
 .tab-page > hgroup h2 { font-size: 1.75rem }
 .tab-page > hgroup p { max-width: 52rem; margin: 0; color: var(--muted-foreground) }

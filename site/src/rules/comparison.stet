@@ -100,6 +100,10 @@ pub fn Comparison.is_equivalent(self) -> Bool {
   @findings.is_empty()
 }
 
+pub fn Comparison.has(self, difference: Difference) -> Bool {
+  @findings.any(finding => finding.difference == difference)
+}
+
 pub fn parting(twins: Twins, by: Step?, pair: Pair) -> Difference {
   require twins.has(pair)
 

@@ -1,4 +1,5 @@
 // A difference or a bridge, in words.
+import ./concerns { Concern }
 import ./bridges { Bridge }
 import ./comparison { Difference }
 import ./flow { Kind }
@@ -65,4 +66,31 @@ pub fn own_taps(twins: Twins, bridge: Bridge, side: Side) -> Text {
   (app, taps) = (twins.flow(side).name, bridge.taps(side))
   if taps.is_empty() { return "{app} stays put" }
   "{app}: {taps.map(tap => tap.action).join(" → ")}"
+}
+
+pub fn both_taps(twins: Twins, bridge: Bridge) -> Text {
+  "{own_taps(twins, bridge, :left)}. {own_taps(twins, bridge, :right)}."
+}
+
+pub fn concern(twins: Twins, bridge: Bridge, about: Concern) -> Text {
+  :passes_more(side, kind, screens) =
+    about else return "This bridge is broken, and isn't crossed. {why_broken(twins, bridge)}"
+
+  (flow, other) = (twins.flow(side), twins.flow(side.other()))
+  what = if kind == :identity { "identity checks" } else { "confirmations" }
+  titles = screens.map(id => "“{flow.screens[id].title}”").join(", ")
+  "On this bridge, {flow.name} passes more {what} than {other.name}: {titles}."
+}
+
+fn why_broken(twins: Twins, bridge: Bridge) -> Text {
+  for side in Side.all {
+    flow = twins.flow(side)
+    stray = bridge.stray_tap(flow, side) else continue
+    tap = "“{stray.action}” in {flow.name}"
+    stop =
+      flow.screens.get(stray.stop) else return "{tap} stopped on a screen that has been deleted."
+    return "{tap} no longer stops on “{stop.title}”."
+  }
+
+  "It no longer ends in step."
 }

@@ -1,10 +1,12 @@
 // The bridges that are listed with an exception.
 import ../player
+import ../rules/concerns { concerns_about }
 import ../rules/bridges { Bridge }
 import ../rules/comparison { Difference }
 import ../rules/twins { Side }
 import ../rules/wording
 import ../state
+import ./bridge_cautions { Concerns }
 
 // This has the broken ones too, and the way to make another.
 pub view BridgesFrom(difference: Difference) {
@@ -41,5 +43,6 @@ pub view BridgeCard(bridge: Bridge, children: view()) {
     for side in Side.all {
       <p class="app-name" data-side={side}>{wording.own_taps(state.twins, bridge, side)}</p>
     }
+    <Concerns bridge={bridge} concerns={concerns_about(state.twins, bridge)}/>
   </div>
 }

@@ -7,21 +7,23 @@ import ../player
 import ../rules/changes { Change, ChangeList }
 import ../rules/comparison { Comparison, Finding }
 import ../rules/report
-import ../rules/twins { Side, Twins }
+import ../rules/twins { Side }
 import ../rules/wording
 import ../state
+import ./bridge_cautions { BridgeCautions }
 import ./skip_cautions { SkipCautions }
 
 pub view ChangeLists() {
   live exceptions = report.exceptions(state.compared, state.rulings)
   live lists = Side.all.map(team => changes.change_list(state.compared, state.rulings, team))
-  live forecast = changes.forecast(state.twins, @lists)
+  live future = Comparison(changes.forecast(state.twins, @lists))
 
   <div class="tab-page">
     <hgroup>
-      <h2>"A change list for each team"</h2><Outlook lists={@lists} forecast={@forecast}/>
+      <h2>"A change list for each team"</h2><Outlook lists={@lists} future={@future}/>
     </hgroup>
-    <SkipCautions judged={@forecast}/>
+    <SkipCautions judged={@future.walk.twins}/>
+    <BridgeCautions judged={@future}/>
     <div class="halves">
       for list in @lists key list.team {
         <TeamList team={list.team} due={list.changes} has_exceptions={not @exceptions.is_empty()}/>
@@ -43,12 +45,11 @@ pub view ChangeLists() {
 }
 
 // The changes are tried on a copy, since mending one difference can uncover another behind it.
-view Outlook(lists: [ChangeList], forecast: Twins) {
+view Outlook(lists: [ChangeList], future: Comparison) {
   live undecided = state.findings.count(it => not state.rulings.has(it.difference))
   live is_any_due = lists.any(it => not it.changes.is_empty())
-  live future = Comparison(forecast)
   live uncovered =
-    @future.findings.count(later => not state.findings.any(it => it.difference == later.difference))
+    future.findings.count(later => not state.findings.any(it => it.difference == later.difference))
 
   <p class="outlook">
     if @undecided > 0 {
@@ -58,10 +59,10 @@ view Outlook(lists: [ChangeList], forecast: Twins) {
       "The flows are equivalent, so neither team has anything to do."
     } else if not @is_any_due {
       "No changes are due."
-    } else if @future.is_equivalent() {
+    } else if future.is_equivalent() {
       "Once the changes below are shipped, the flows will be equivalent."
     } else {
-      "Once the changes below are shipped, {@future.findings.size.with_noun("difference", "differences")} will remain"
+      "Once the changes below are shipped, {future.findings.size.with_noun("difference", "differences")} will remain"
       if @uncovered > 0 { ", including {@uncovered} not seen so far." } else { "." }
     }
   </p>

@@ -1,4 +1,4 @@
-// The cautions that go beside a verdict or a forecast.
+// The cautions about skipped screens that go beside a verdict or a forecast.
 import icons { Icon }
 import ../navigation
 import ../rules/cautions { DoubtfulSkip, doubtful_skips }
@@ -12,7 +12,7 @@ pub view SkipCautions(judged: Twins) {
   live later = doubtful_skips(judged).filter(skip => not @now.has(skip))
 
   if not (@now.is_empty() and @later.is_empty()) {
-    <ul class="skip-cautions" aria-label="Cautions">
+    <ul class="cautions" aria-label="Cautions">
       for skip in @now key skip {
         <SkipCaution twins={state.twins} skip={skip} verb="is skipped"/>
       }

@@ -4,6 +4,7 @@ import ../rules/project { unchecked_screens }
 import ../rules/twins { Side }
 import ../rules/wording
 import ../state
+import ./bridge_cautions { BridgeCautions }
 import ./skip_cautions { SkipCautions }
 
 live rulings = state.findings.map(finding => state.rulings.get(finding.difference))
@@ -48,5 +49,6 @@ pub view Summary() {
       </dl>
     }
     <SkipCautions judged={state.twins}/>
+    <BridgeCautions judged={state.compared}/>
   </section>
 }
