@@ -2,13 +2,14 @@
 import ./comparison { Comparison, Difference, Finding, leads_to }
 import ./flow { Flow, Screen, ScreenId }
 import ./mending { changed_taps_work, mended, only_changes, parts_on_a_changed_tap }
-import ./playback
+import ./playback { Frame }
 import ./project { Project, Ruling }
 import ./safeguards {
   can_reach, cut_off, in_reach, is_at_stake, is_cut_off, keeps_safeguards,
   keeps_safeguards_in_reach, loses_safeguard, weakens,
 }
-import ./twins { Pair, Side, Twins }
+import ./twins { Move, Pair, Side, Twins, ends_apart }
+import ./walk { can_cross }
 
 part proofs/changes
 
@@ -62,9 +63,14 @@ pub spec fn keeps_exceptions(before: Stage, after: Stage) -> Bool {
   }
 }
 
+pub spec fn keeps_bridges(before: Comparison, after: Comparison) -> Bool {
+  every bridge in before.walk.twins.bridges { not before.crosses(bridge) or after.crosses(bridge) }
+}
+
 // Both the lists and "Mark as shipped" go by this step.
 fn Stage.shipping(self, difference: Difference, team: Side) -> Stage? {
   claim if result is some(next) { keeps_exceptions(self, next) }
+  claim if result is some(next) { keeps_bridges(@comparison, next.comparison) }
   claim if result is some(next) {
     @rulings.get(difference) == Ruling.correct(team.other())
       and only_changes(team, @comparison.walk.twins, next.comparison.walk.twins)
@@ -176,6 +182,10 @@ pub fn change_list(
   // The list leaves every intended exception as it is.
   claim in_turn(first, result.changes, team) is some(end) and keeps_exceptions(first, end)
 
+  // Each bridge that works now still does.
+  claim in_turn(first, result.changes, team) is some(end)
+    and keeps_bridges(comparison, end.comparison)
+
   // Once it's all carried out, the apps don't part ways on any tap that it added or redirected.
   claim if result.changes.any(it => it.status == :worked_out) {
     in_turn(first, result.changes, team) is some(end)
@@ -205,7 +215,7 @@ pub fn change_list(
   for i, finding in findings {
     invariant changes.map(it => it.finding) == findings[..i]
     invariant in_turn(start, changes, team) is some(stage) and identical(stage, now)
-    invariant keeps_exceptions(start, now)
+    invariant keeps_exceptions(start, now) and keeps_bridges(comparison, now.comparison)
     invariant every j, change in changes {
       in_turn(start, changes[..j], team) is some(turn) and is_drafted_for(change, start, turn, team)
     }
@@ -265,6 +275,7 @@ fn next_stage(
     if_first[earlier.size] is not none
       and ships_to(now, finding.difference, team, next)
       and keeps_exceptions(now, next)
+      and keeps_bridges(now.comparison, next.comparison)
       and changed_taps_work(original, next.comparison.walk.twins, team)
   }
 
@@ -406,6 +417,24 @@ pub fn change_for(
   }
 }
 
+// This is for a difference that may be an exception now. A pick would remove its bridges, so the
+// item is worked out without them, and without what lies beyond.
+pub fn change_if_picked(
+  comparison: Comparison,
+  rulings: Map<Difference, Ruling>,
+  finding: Finding,
+  team: Side,
+) -> Change {
+  twins = comparison.walk.twins
+  bridges = twins.bridges.filter(bridge => bridge.from != finding.difference)
+  if bridges.size == twins.bridges.size { return change_for(comparison, rulings, finding, team) }
+
+  unbridged = Comparison(Twins { ..twins, bridges })
+  found = unbridged.findings.first_where(it => it.difference == finding.difference)
+    else panic("no difference lies beyond its own bridge")
+  change_for(unbridged, rulings, found, team)
+}
+
 fn with_pick(
   rulings: Map<Difference, Ruling>,
   difference: Difference,
@@ -522,7 +551,12 @@ fn shipped(
   all = due(comparison, rulings, team).map(it => it.difference)
   if not all.has(difference) { return none }
   after = try mended(comparison, difference, team, all.filter(other => other != difference))
-  if undoes_an_exception(comparison, rulings, after) { none } else { after }
+  if undoes_an_exception(comparison, rulings, after) { return none }
+  if breaks_a_bridge(comparison, after) { none } else { after }
+}
+
+fn breaks_a_bridge(before: Comparison, after: Comparison) -> Bool {
+  before.walk.twins.bridges.any(bridge => before.crosses(bridge) and not after.crosses(bridge))
 }
 
 // Two differences may share a screen, so that one can't be mended without touching the other.
@@ -578,7 +612,24 @@ fn is_gone(finding: Finding, later: Comparison) -> Bool {
     return false
   }
 
-  frames.all(frame => frame.is_skipping() or twins.are_in_step(frame.pair()))
+  frames.all(frame => {
+    frame.is_skipping()
+      or twins.are_in_step(frame.pair())
+      or is_on_a_bridge(twins, finding.route, frames, frame)
+  })
+}
+
+// The route's taps may now lead to some other parting, which has the same buttons but no bridge.
+fn is_on_a_bridge(twins: Twins, route: [Move], frames: [Frame], frame: Frame) -> Bool {
+  if frame.next_move(route) is not some(:apart(_, _)) { return false }
+  if ends_apart(route[..frame.taps]) { return true }
+
+  by = frames.last_where(it => it.taps < frame.taps)?.step(route)
+  twins.bridges.any(bridge => {
+    bridge.by() == by
+      and can_cross(twins, bridge)
+      and route[frame.taps..].starts_with(bridge.moves())
+  })
 }
 
 // The sentences come from comparing the two flows, so they can't say one thing while `ship` does

@@ -3,7 +3,7 @@ import ./example { example_twins }
 import ./flow { Kind, Name }
 import ./outline { outline, screen }
 import ./random_apps { Sample }
-import ./random_banks { Draw, slipped_bank }
+import ./random_banks { Draw, slipped_bank, with_bridges_and_picks }
 import ./skipping { arrive }
 import ./twins { Twins }
 
@@ -246,6 +246,57 @@ test "nor does any change between a bank and 300 copies of it" {
   for seed in 0..300 {
     expect_warnings(following(slipped_bank(seed).project().twins, correct))
   }
+}
+
+test "today's rules hold in 600 projects with bridges, and no item breaks one" {
+  var beyond = 0
+  for seed in 0..600 {
+    project = with_bridges_and_picks(seed)
+    expect_changed_taps_to_work(project)
+    expect_warnings(project)
+    comparison = Comparison(copy project.twins)
+    for team in Side.all {
+      for change in change_list(comparison, project.rulings, team).changes {
+        var shipped = copy project
+        ship(edit shipped, change)
+        after = Comparison(shipped.twins)
+        expect project.twins.bridges.all(it => after.crosses(it) or not comparison.crosses(it))
+        if change.can_ship and change.finding.route.any(it => it is :apart(_, _)) { beyond += 1 }
+      }
+    }
+  }
+
+  expect beyond > 50
+}
+
+test "what's shown before a pick is what's shown after it, though it removes bridges" {
+  for seed in 0..300 {
+    project = with_bridges_and_picks(seed)
+    comparison = Comparison(copy project.twins)
+    for finding in comparison.findings {
+      if not project.twins.bridges.any(it => it.from == finding.difference) { continue }
+      team = Side.all[seed / 2 % 2]
+      var picked = copy project
+      picked.decide(finding.difference, Ruling.correct(team.other()))
+      after = Comparison(copy picked.twins)
+      found = after.findings.first_where(it => it.difference == finding.difference) else never
+      expect change_if_picked(comparison, project.rulings, finding, team)
+        == change_for(after, picked.rulings, found, team)
+    }
+  }
+}
+
+test "an item beyond a bridge can be taken care of by another" {
+  var twins = cases.sign_in()
+  twins.right = twins.left
+  twins.right.set_kind(0, :ordinary)
+  twins.right.set_kind(3, :ordinary)
+  for side in Side.all { twins.flow(side).link(2, "Pay now", 3) }
+  var project = cases.bridged(Project { twins }, 0, ["Look"], ["Look"])
+  comparison = Comparison(copy project.twins)
+  for finding in comparison.findings[1..] { project.rulings[finding.difference] = :correct(:left) }
+  expect change_list(comparison, project.rulings, :right).changes.map(it => it.status)
+    == [:worked_out, :covered]
 }
 
 type Retreat = back | cancel | both

@@ -1,4 +1,5 @@
 // Every difference between the two apps, each with a shortest route to it.
+import ./bridges { Bridge }
 import ./flow { Kind }
 import ./twins { Move, Pair, Side, Tap, Twins, ends_apart }
 import ./walk { Step, Walk, keeps_in_step }
@@ -102,6 +103,11 @@ pub fn Comparison.is_equivalent(self) -> Bool {
 
 pub fn Comparison.has(self, difference: Difference) -> Bool {
   @findings.any(finding => finding.difference == difference)
+}
+
+// Whether the walk went on from this bridge's end: its exception is found, and it works.
+pub fn Comparison.crosses(self, bridge: Bridge) -> Bool {
+  @walk.twins.bridges.has(bridge) and @has(bridge.from) and bridge.works(@walk.twins)
 }
 
 pub fn parting(twins: Twins, by: Step?, pair: Pair) -> Difference {

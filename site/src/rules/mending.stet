@@ -55,6 +55,7 @@ fn spoils_a_match(before: Comparison, after: Comparison) -> Bool {
 pub spec fn only_changes(team: Side, before: Twins, after: Twins) -> Bool {
   identical(after.flow(team.other()), before.flow(team.other()))
     and identical(after.pairings, before.pairings)
+    and identical(after.bridges, before.bridges)
 }
 
 // By whatever route a tap that was added or redirected is reached, the apps are in step after it.

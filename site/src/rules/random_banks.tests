@@ -5,7 +5,7 @@ import ./comparison { Comparison }
 import ./flow { Flow, Kind }
 import ./outline { notice, outline, screen }
 import ./project { Project }
-import ./random_apps { Sample }
+import ./random_apps { Sample, any_plans, tangle, with_bridges }
 import ./twins { Side, Twins }
 
 pub type Apps = small(Sample) | bank(seed: u32, has_own_titles: Bool)
@@ -32,6 +32,24 @@ pub fn Draw.project(self) -> Project {
 
 // The same draws on every run: the bank's slips, with the original picked as correct.
 pub fn slipped_bank(seed: Int) -> Draw { Draw { apps: :bank(u32(seed), seed % 2 == 1), picks: [] } }
+
+// Tangled apps for an even seed and a bank for an odd one, with bridges. Most of the other
+// differences have one app picked as correct.
+pub fn with_bridges_and_picks(seed: Int) -> Project {
+  var rng = random.new(seed)
+  var project = if seed % 2 == 0 {
+    tangle(seed).project()
+  } else {
+    with_bridges(Project { twins: slipped_bank(seed / 2).project().twins }, any_plans(edit rng))
+  }
+
+  for finding in Comparison(copy project.twins).findings {
+    if project.rulings.has(finding.difference) or rng.below(5) == 0 { continue }
+    project.rulings[finding.difference] = :correct(Side.all[rng.below(2)])
+  }
+
+  project
+}
 
 fn slipped(seed: u32, has_own_titles: Bool) -> Flow {
   var app = bank(), rng = random.new(seed)

@@ -1,16 +1,24 @@
 // A team's change list as Markdown, to paste into a ticket or to send as a file.
+import ./bridges { Bridge }
 import ./changes { change_list }
 import ./comparison { Comparison, Difference, Finding }
+import ./concerns { safeguard_concerns }
 import ./playback
 import ./project { Ruling }
 import ./twins { Side, Twins }
 import ./wording
 
-pub data Exception { finding: Finding, reason: Text }
+// The `bridges` are its working ones.
+pub data Exception { finding: Finding, reason: Text, bridges: List<Bridge> }
 
 pub fn exceptions(comparison: Comparison, rulings: Map<Difference, Ruling>) -> List<Exception> {
+  twins = comparison.walk.twins
   comparison.findings.filter_map(finding => match rulings.get(finding.difference) {
-    some(:exception(reason)) => Exception { finding, reason }
+    some(:exception(reason)) => Exception {
+      finding,
+      reason,
+      bridges: twins.bridges.keys().filter(it => it.from == finding.difference and it.works(twins)),
+    }
     else => none
   })
 }
@@ -46,10 +54,18 @@ pub fn markdown(comparison: Comparison, rulings: Map<Difference, Ruling>, team: 
 
 fn exception_entry(twins: Twins, exception: Exception, team: Side) -> Text {
   finding = exception.finding
-  """
+  entry = """
     - {wording.headline(twins, finding.difference, team: team)}
       - {wording.explanation(twins, finding.difference)}
       - To see it: {how_to_see(twins, finding, team)}
       - Reason: {exception.reason.replace("\n", " ")}
     """
+
+  ([entry] + exception.bridges.flat_map(bridge => bridge_lines(twins, bridge))).join("\n")
+}
+
+fn bridge_lines(twins: Twins, bridge: Bridge) -> List<Text> {
+  cautions = safeguard_concerns(twins, bridge).map(it => wording.concern(twins, bridge, it))
+  ["  - Bridge back into step. {wording.both_taps(twins, bridge)}"]
+    + cautions.map(caution => "    - **Caution:** {caution}")
 }

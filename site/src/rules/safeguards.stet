@@ -140,9 +140,11 @@ fn shows_other_safeguard(difference: Difference, team: Side) -> Bool {
 }
 
 // Returns the screens that a customer has come through. To go to one of those is only to give up.
+// A phone that waits on a bridge hasn't come through the screen that it waits on.
 fn way_back(twins: Twins, finding: Finding, side: Side) -> Set<ScreenId> {
   frames = playback.frames(twins, finding.route) else panic("a finding always replays")
-  Set.of(frames.filter(it => it.taps < finding.route.size).map(it => it.on(side).screen))
+  passed = frames.filter(it => it.taps < finding.route.size and it.on(side).pressed is not none)
+  Set.of(passed.map(it => it.on(side).screen))
 }
 
 fn sends_tap_round(

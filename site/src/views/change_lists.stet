@@ -11,6 +11,7 @@ import ../rules/twins { Side }
 import ../rules/wording
 import ../state
 import ./bridge_cautions { BridgeCautions }
+import ./bridge_list { BridgeCard }
 import ./skip_cautions { SkipCautions }
 
 pub view ChangeLists() {
@@ -37,6 +38,7 @@ pub view ChangeLists() {
             <Heading finding={exception.finding}/>
             <p>{wording.explanation(state.twins, exception.finding.difference)}</p>
             <p class="reason">{exception.reason}</p>
+            for bridge in exception.bridges key bridge { <BridgeCard bridge={bridge}/> }
           </article>
         }
       </section>

@@ -1,11 +1,12 @@
 import json
 import test_tabs { BrowserTab, css, in_row, open_tab }
 import ../reading {
-  excuse_card_and_loan, open_finding, open_project, open_with, phones, record_exception, tally,
+  bridges, excuse_card_and_loan, open_finding, open_project, open_with, phones, record_exception,
+  tally,
 }
 import ../rules/cases
 import ../rules/example { example_twins }
-import ../rules/outline { screen }
+import ../rules/outline { Entry, screen }
 import ../rules/project { Project }
 import ../rules/random_banks { slipped_bank }
 import ../rules/team { app_of }
@@ -393,4 +394,79 @@ test "a team with only exceptions can copy and download them, each with its own 
   expect tab.copied() == expected
   tab.click("Download the {team} list")
   expect tab.downloads()[0].text() == expected
+}
+
+test "a change beyond a bridge has the team's own route, and is forecast and shipped as usual" {
+  tab = open_project(cases.signed_in(cases.sign_in()))
+  open_finding(tab, "asks to confirm")
+  tab.click("iPhone is correct")
+  tab.click("Change lists")
+  expect tab.texts(css(".team .steps")) == ["Open the app → Sign in → Enter PIN → Pay → Next"]
+  expect tab.texts(css(".team li")) == [
+    "Add a confirmation, “Review”, where “Send” leads to “Sent” and “Edit” leads to “Amount”.",
+    "On “Amount”, make “Next” lead to “Review” instead of “Sent”.",
+  ]
+
+  expect tab.is_visible("Once the changes below are shipped, 1 difference will remain.")
+  expect bridges(tab) == ["iPhone: Look; Android: Sign in → Enter PIN"]
+  tab.click("Mark as shipped")
+  tab.click("Differences")
+  expect tab.is_visible("Not equivalent, but every difference found is intended")
+  expect tab.texts(css(".unchecked")) == ["Unchecked in Android, beyond a difference: “PIN”"]
+}
+
+test "a team's route follows a rename on a bridge" {
+  tab = open_project(cases.signed_in(cases.sign_in()))
+  open_finding(tab, "asks to confirm")
+  tab.click("iPhone is correct")
+  tab.click("Screens")
+  tab.click("PIN in Android")
+  tab.type("Name of Enter PIN", "Submit")
+  tab.press("enter")
+  tab.click("Change lists")
+  expect tab.texts(css(".team .steps")) == ["Open the app → Sign in → Submit → Pay → Next"]
+}
+
+test "each list gives an exception's working bridges, with their cautions" {
+  var project = cases.paid(cases.signed_in(cases.sign_in()))
+  project = cases.bridged(project, 0, ["Look", "Pay"], ["Sign in"])
+  tab = open_project(project)
+  tab.click("Change lists")
+  caution = "On this bridge, iPhone passes more confirmations than Android: “Review”."
+  expect bridges(tab).size == 2 and tab.texts(css(".bridge .concern")) == [caution]
+  for team in ["iPhone", "Android"] {
+    tab.click("Copy the {team} list")
+    expect (tab.copied() else "").cut_text("  - Reason: Agreed\n").1 == """
+        - Bridge back into step. iPhone: Look. Android: Sign in → Enter PIN.
+        - Bridge back into step. iPhone: Look → Pay → Next → Send. Android: Sign in → Enter PIN → Pay → Next.
+          - **Caution:** {caution}
+
+      """
+  }
+}
+
+test "a change that would break a bridge isn't worked out, until the bridge is removed" {
+  others: List<Entry> = [screen("Card", [("Freeze", "Card"), ("Back", "Home")])]
+  twins = cases.apps(
+    [
+      screen("Home", [("Cards", "Card"), ("Wallet", "Wallet")]),
+      screen("Wallet", [("Add", "Wallet"), ("Close", "Home")]),
+    ] + others,
+    [
+      screen("Home", [("Cards", "Wallet"), ("Wallet", "Wallet")]),
+      screen("Wallet", [("Add", "Wallet"), ("Close", "Home"), ("Open card", "Card")]),
+    ] + others,
+  )
+
+  tab = open_project(cases.bridged(Project { twins }, 0, [], ["Open card"]))
+  open_finding(tab, "Only Android offers “Open card”")
+  tab.click("iPhone is correct")
+  tab.click("Change lists")
+  expect tab.texts(css(".note")) == ["The page can't work out this change."]
+  expect not tab.is_visible("Mark as shipped")
+  tab.click(in_row("“Cards” leads to different screens", "Show on the phones"))
+  tab.click("Remove bridge 1")
+  tab.click("Change lists")
+  expect tab.texts(css(".team li"))
+    == ["On “Wallet”, remove “Open card”.", "Remove “Card”, which is no longer reached."]
 }

@@ -95,7 +95,7 @@ fn bears_on(suggestion: Suggestion, difference: Difference) -> Bool {
 view Choice(finding: Finding, side: Side, is_picked: Bool, on.pick) {
   // A pick here leaves the other rulings as they are, so the team's list isn't worked out again.
   live others = state.rulings.filter((difference, _) => difference != finding.difference)
-  live change = changes.change_for(state.compared, @others, finding, side.other())
+  live change = changes.change_if_picked(state.compared, @others, finding, side.other())
   live team = state.twins.flow(side.other()).name
 
   <div class="choice" class.picked={is_picked} data-side={side}>

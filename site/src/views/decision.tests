@@ -135,3 +135,15 @@ test "but it doesn't follow into another project" {
   tab.click("The example bank")
   expect not tab.is_visible("Record exception")
 }
+
+test "a pick warns beforehand of what it will do once the exception's bridge has gone" {
+  tab = open_tab("/")
+  record_exception(tab, "Agreed")
+  tab.click("Carry on from here")
+  tab.click("Verify on iPhone")
+  tab.click("Save bridge")
+  expect tab.texts(css(".caution")) == ["This weakens a safeguard in iPhone."]
+  tab.click("Android is correct")
+  expect tab.texts(css(".caution")) == ["This weakens a safeguard in iPhone."]
+  expect tab.texts(css(".edits li")).last() == "Remove “Passcode”, which is no longer reached."
+}
