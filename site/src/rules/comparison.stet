@@ -2,7 +2,7 @@
 import ./bridges { Bridge }
 import ./flow { Kind }
 import ./twins { Move, Pair, Side, Tap, Twins, ends_apart }
-import ./walk { Step, Walk, keeps_in_step }
+import ./walk { Step, Walk, ends_over, keeps_in_step }
 
 part proofs/comparison
 
@@ -71,6 +71,7 @@ pub fn Comparison.new(take twins: Twins) -> Comparison {
 
   for pair, _ in walk.visits {
     invariant every finding in findings { leads_to(walk.twins, finding.route, finding.difference) }
+    invariant every finding in findings { keeps_in_step(walk.twins, finding.route) }
     invariant reports_opening(walk.twins, findings)
     invariant every done, visit in walk.visits {
       _rest.has(done) or reports_all_at(walk.twins, findings, done, visit.taps)
@@ -120,6 +121,7 @@ pub fn parting(twins: Twins, by: Step?, pair: Pair) -> Difference {
 fn extras_at(walk: Walk, pair: Pair, side: Side) -> List<Finding> {
   proved require walk.visits.has(pair) and walk.twins.are_in_step(pair)
   claim every finding in result { leads_to(walk.twins, finding.route, finding.difference) }
+  claim every finding in result { keeps_in_step(walk.twins, finding.route) }
   claim reports_extras(walk.twins, result, pair, side, walk.visits[pair].taps)
 
   var findings = List<Finding>()
@@ -132,8 +134,9 @@ fn extras_at(walk: Walk, pair: Pair, side: Side) -> List<Finding> {
 }
 
 fn partings_from(walk: Walk, from: Pair) -> List<Finding> {
-  proved require walk.visits.has(from)
+  proved require walk.visits.has(from) and walk.twins.are_in_step(from)
   claim every finding in result { leads_to(walk.twins, finding.route, finding.difference) }
+  claim every finding in result { keeps_in_step(walk.twins, finding.route) }
   claim reports_partings(walk.twins, result, from, walk.visits[from].taps + 1)
 
   var findings = List<Finding>()
@@ -169,7 +172,7 @@ pub proof fn none_is_missed(comparison: Comparison, route: [Move], difference: D
   claim reports(comparison.findings, difference, route.size)
 
   walk.misses_nothing(comparison.walk, route)
-  if not route.is_empty() {
+  if not route.is_empty() and not ends_apart(route) {
     walk.misses_nothing(comparison.walk, route[..route.size - 1])
   }
 
@@ -183,6 +186,30 @@ pub proof fn none_is_missed(comparison: Comparison, route: [Move], difference: D
     prove reports_partings(twins, findings, from, visits[from].taps + 1)
     prove reports_parting(twins, findings, Step { from, tap }, visits[from].taps + 1)
   }
+}
+
+// More bridges never take a difference off the list, or make its route longer. So they never make
+// the flows equivalent.
+pub proof fn bridges_hide_no_difference(fewer: Comparison, more: Comparison) {
+  require has_more_bridges(fewer.walk.twins, more.walk.twins)
+  claim every finding in fewer.findings {
+    reports(more.findings, finding.difference, finding.route.size)
+  }
+
+  claim fewer.is_equivalent() or not more.is_equivalent()
+
+  prove every finding in fewer.findings {
+    reports(more.findings, finding.difference, finding.route.size)
+  } by {
+    keeps_its_route(fewer.walk.twins, more.walk.twins, finding.route)
+    keeps_its_difference(fewer.walk.twins, more.walk.twins, finding.route, finding.difference)
+    none_is_missed(more, finding.route, finding.difference)
+  }
+}
+
+pub spec fn has_more_bridges(fewer: Twins, more: Twins) -> Bool {
+  identical(more, Twins { ..fewer, bridges: more.bridges })
+    and every bridge in fewer.bridges { more.bridges.has(bridge) }
 }
 
 // This is the harm that the verdict must never do. If a tap sends a customer of either app straight
@@ -232,6 +259,7 @@ pub proof fn lists_each_parting(comparison: Comparison, route: [Move]) {
   twins = comparison.walk.twins
   pair = twins.replay(route) else return
   if keeps_in_step(twins, route) and not twins.are_in_step(pair) {
+    walk.bridges_end_in_step(twins, route)
     none_is_missed(comparison, route, parting(twins, last_step(twins, route), pair))
   }
 }

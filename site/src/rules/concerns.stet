@@ -50,34 +50,47 @@ fn lopsided_in(kind: Kind, twins: Twins, bridge: Bridge) -> List<Concern> {
 }
 
 // A broken bridge isn't crossed, so it passes nothing.
+pub spec fn is_concern(twins: Twins, bridge: Bridge, concern: Concern) -> Bool {
+  if bridge.works(twins) { is_lopsided(twins, bridge, concern) } else { concern == :broken }
+}
+
 pub fn concerns_about(twins: Twins, bridge: Bridge) -> List<Concern> {
+  claim every concern: Concern { result.has(concern) == is_concern(twins, bridge, concern) }
+
   if bridge.works(twins) { safeguard_concerns(twins, bridge) } else { [:broken] }
+}
+
+pub spec fn is_due(comparison: Comparison, caution: BridgeCaution) -> Bool {
+  (twins, bridge) = (comparison.walk.twins, caution.bridge)
+  twins.bridges.has(bridge)
+    and comparison.has(bridge.from)
+    and is_concern(twins, bridge, caution.concern)
 }
 
 // Returns the cautions that go beside this comparison's verdict, or beside a forecast of it.
 pub fn bridge_cautions(comparison: Comparison) -> List<BridgeCaution> {
-  spec twins = comparison.walk.twins
-  claim every caution: BridgeCaution {
-    (bridge, concern) = (caution.bridge, caution.concern)
-    result.has(caution)
-      == (twins.bridges.has(bridge)
-        and comparison.has(bridge.from)
-        and if bridge.works(twins) {
-          is_lopsided(twins, bridge, concern)
-        } else {
-          concern == :broken
-        })
-  }
+  claim every caution: BridgeCaution { result.has(caution) == is_due(comparison, caution) }
 
+  twins = comparison.walk.twins
   var cautions = List<BridgeCaution>()
-  for bridge in comparison.walk.twins.bridges {
-    if not comparison.has(bridge.from) { continue }
-    for concern in concerns_about(comparison.walk.twins, bridge) {
-      cautions.push(BridgeCaution { bridge, concern })
+  for bridge in twins.bridges {
+    invariant every it: BridgeCaution {
+      cautions.has(it) == (is_due(comparison, it) and not _rest.has(it.bridge))
     }
+
+    if not comparison.has(bridge.from) { continue }
+    cautions.append(cautions_about(twins, bridge))
   }
 
   cautions
+}
+
+fn cautions_about(twins: Twins, bridge: Bridge) -> List<BridgeCaution> {
+  claim every it: BridgeCaution {
+    result.has(it) == (it.bridge == bridge and is_concern(twins, bridge, it.concern))
+  }
+
+  concerns_about(twins, bridge).map(concern => BridgeCaution { bridge, concern })
 }
 
 // This is the harm that a bridge must never do. If any route at all can cross one on which an app

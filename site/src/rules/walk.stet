@@ -26,6 +26,8 @@ pub fn Way.last_step(self) -> Step? {
 
 // Returns the moves from where that tap is made, or else from the opening screens.
 pub fn Way.moves(self) -> List<Move> {
+  claim are_moves_of(self, result)
+
   var moves = List<Move>()
   if @last_step() is some(step) { moves.push(:both(step.tap)) }
   if self is :bridge(bridge) { moves.append(bridge.moves()) }
@@ -118,8 +120,14 @@ pub fn Walk.new(take twins: Twins) -> Walk {
     invariant every bridge in bridges { is_crossed_within(visits, bridge, rounds.size - 1) }
 
     taps = rounds.size
-    found =
-      explore_all(twins, rounds[taps - 1], taps, edit visits) + cross(bridges, taps, edit visits)
+    spec earlier = visits
+    var found = explore_all(twins, rounds[taps - 1], taps, edit visits)
+    proof stay_crossed(twins, bridges, earlier, visits, found, taps)
+    spec explored = visits
+    found.append(cross(twins, bridges, taps, edit visits))
+    prove only_adds(twins, earlier, visits, found, taps)
+    prove every pair, _ in earlier { is_explored(twins, explored, pair) }
+    prove every pair, _ in earlier { is_explored(twins, visits, pair) }
     proof visits_fit(twins, visits)
     empty_rounds = if found.is_empty() { empty_rounds + 1 } else { 0 }
     rounds.push(found)
@@ -129,8 +137,20 @@ pub fn Walk.new(take twins: Twins) -> Walk {
 }
 
 fn explore_all(twins: Twins, frontier: [Pair], taps: Size, edit visits: Visits) -> List<Pair> {
+  proved require is_true_to(twins, visits)
+  proved require every pair in frontier { visits.get(pair)?.taps == taps - 1 }
+  proved require every _, visit in visits { visit.taps <= taps }
+  claim is_true_to(twins, visits) and only_adds(twins, old visits, visits, result, taps)
+  claim every pair in frontier { is_explored(twins, visits, pair) }
+
   var found = List<Pair>()
-  for from in frontier { found.append(explore(twins, from, taps, edit visits)) }
+  for i, from in frontier {
+    invariant is_true_to(twins, visits) and only_adds(twins, old visits, visits, found, taps)
+    invariant every pair in frontier[..i] { is_explored(twins, visits, pair) }
+
+    found.append(explore(twins, from, taps, edit visits))
+  }
+
   found
 }
 
@@ -139,14 +159,7 @@ fn explore(twins: Twins, from: Pair, taps: Size, edit visits: Visits) -> List<Pa
   proved require is_true_to(twins, visits) and visits.get(from)?.taps == taps - 1
   proved require every _, visit in visits { visit.taps <= taps }
   claim is_true_to(twins, visits) and is_explored(twins, visits, from)
-  claim visits.size == (old visits).size + result.size
-  claim every pair, visit in old visits { visits.get(pair) == visit }
-  claim every pair, _ in visits { (old visits).has(pair) or result.has(pair) }
-  claim every pair, _ in old visits {
-    if is_explored(twins, old visits, pair) { is_explored(twins, visits, pair) }
-  }
-
-  claim every pair in result { visits.get(pair)?.taps == taps }
+  claim only_adds(twins, old visits, visits, result, taps)
 
   var found = List<Pair>()
   if not twins.are_in_step(from) { return found }
@@ -171,13 +184,33 @@ fn explore(twins: Twins, from: Pair, taps: Size, edit visits: Visits) -> List<Pa
 
 // Visits the end of each bridge that takes just so many taps to get across, and returns those that
 // hadn't been seen before.
-fn cross(bridges: [Bridge], taps: Size, edit visits: Visits) -> List<Pair> {
+fn cross(twins: Twins, bridges: [Bridge], taps: Size, edit visits: Visits) -> List<Pair> {
+  proved require is_true_to(twins, visits) and every _, visit in visits { visit.taps <= taps }
+  proved require every bridge in bridges {
+    twins.bridges.has(bridge)
+      and can_cross(twins, bridge)
+      and is_crossed_within(visits, bridge, taps - 1)
+  }
+
+  claim is_true_to(twins, visits) and only_adds(twins, old visits, visits, result, taps)
+  claim every bridge in bridges { is_crossed_within(visits, bridge, taps) }
+
   var found = List<Pair>()
-  for bridge in bridges {
+  for i, bridge in bridges {
+    invariant is_true_to(twins, visits) and visits.size == (old visits).size + found.size
+    invariant every pair, visit in old visits { visits.get(pair) == visit }
+    invariant every pair, _ in visits { (old visits).has(pair) or found.has(pair) }
+    invariant every pair in found { visits.get(pair)?.taps == taps }
+    invariant every done in bridges[..i] {
+      taps_over(old visits, done) != taps or visits.has(done.end())
+    }
+
     if taps_over(visits, bridge) != taps or visits.has(bridge.end()) { continue }
     visits[bridge.end()] = Visit { taps, way: :bridge(bridge) }
     found.push(bridge.end())
   }
+
+  proof stay_crossed(twins, bridges, old visits, visits, found, taps)
 
   found
 }
@@ -191,13 +224,27 @@ pub fn Walk.route_to(self, pair: Pair) -> List<Move> {
   var trail: List<Pair> = [pair], at = pair
   while @visits[at].way.last_step() is some(step) {
     decreases @visits[at].taps
+    invariant trail.first() == pair and trail.last() == at
+    invariant every stop in trail { @visits.has(stop) }
+    invariant every i in 1..trail.size { @visits[trail[i - 1]].way.last_step()?.from == trail[i] }
 
     at = step.from
     trail.push(at)
   }
 
   var route = List<Move>()
-  for stop in reverse trail { route.append(@visits[stop].way.moves()) }
+  for i, stop in reverse trail {
+    invariant if trail.get(i) is some(reached) {
+      is_route_to(self, route, reached)
+    } else {
+      route.is_empty()
+    }
+
+    spec shorter = route
+    route.append(@visits[stop].way.moves())
+    proof leads_on_to(self, shorter, route, stop)
+  }
+
   route
 }
 
@@ -228,8 +275,18 @@ pub spec fn ends_over(twins: Twins, route: [Move], bridge: Bridge) -> Bool {
 
 // Wherever such a route ends, the walk has been there, and in no more taps.
 pub proof fn misses_nothing(walk: Walk, route: [Move]) {
+  decreases route.size
   require keeps_in_step(walk.twins, route)
   claim if walk.twins.replay(route) is some(pair) { is_within(walk.visits, pair, route.size) }
 
-  if not route.is_empty() { misses_nothing(walk, route[..route.size - 1]) }
+  if ends_apart(route) {
+    bridge = last_bridge(walk.twins, route)
+    start = route.size - bridge.size()
+    if start > 0 { misses_nothing(walk, route[..start - 1]) }
+    replays_bridge(walk.twins, route, bridge, bridge.size())
+    prove can_cross(walk.twins, bridge)
+    prove taps_over(walk.visits, bridge) is some(taps) and taps <= route.size
+  } else if not route.is_empty() {
+    misses_nothing(walk, route[..route.size - 1])
+  }
 }

@@ -42,30 +42,77 @@ proof fn is_alike_until_a_finding(comparison: Comparison, route: [Move]) {
   spec twins = comparison.walk.twins
   claim if twins.replay(route) is some(pair) {
     (comparison.findings.first() is some(first) and first.route.size <= route.size)
-      or (keeps_in_step(twins, route) and twins.are_alike(pair))
+      or (keeps_in_step(twins, route) and twins.are_alike(pair) and not ends_apart(route))
   }
 
   if not route.is_empty() {
     is_alike_until_a_finding(comparison, route[..route.size - 1])
+    walk.taps_on_in_step(twins, route)
   }
 
   pair = twins.replay(route) else return
-  if keeps_in_step(twins, route) and not twins.are_alike(pair) {
-    none_is_missed(comparison, route, difference_at(twins, route, pair))
+  if keeps_in_step(twins, route) and not twins.are_alike(pair) and not ends_apart(route) {
+    reports_unlike_screens(comparison, route, pair)
   }
 }
 
-// Screens that aren't alike have a difference that can be named.
-spec fn difference_at(twins: Twins, route: [Move], pair: Pair) -> Difference {
-  require twins.replay(route) == pair and not twins.are_alike(pair)
-  claim leads_to(twins, route, result)
+// Screens that aren't alike have a difference that can be named, and so one that's reported.
+proof fn reports_unlike_screens(comparison: Comparison, route: [Move], pair: Pair) {
+  spec twins = comparison.walk.twins
 
-  if not twins.are_in_step(pair) { return parting(twins, last_step(twins, route), pair) }
-  (left, right) = (twins.screen(:left, pair), twins.screen(:right, pair))
-  if left.actions.keys().first_where(name => twins.is_unmatched(pair, :left, name)) is some(name) {
-    return Difference { pair, gap: :extra(:left, name) }
+  require keeps_in_step(twins, route) and not ends_apart(route)
+  require twins.replay(route) == pair and not twins.are_alike(pair)
+
+  claim any finding in comparison.findings { finding.route.size <= route.size }
+
+  if not twins.are_in_step(pair) {
+    none_is_missed(comparison, route, parting(twins, last_step(twins, route), pair))
+    return
   }
 
-  name = right.actions.keys().first_where(name => twins.is_unmatched(pair, :right, name)) else never
-  Difference { pair, gap: :extra(:right, name) }
+  is_left = any name, _ in twins.screen(:left, pair).actions {
+    twins.is_unmatched(pair, :left, name)
+  }
+
+  side: Side = if is_left { :left } else { :right }
+  name = twins.screen(side, pair).actions
+      .keys()
+      .first_where(it => twins.is_unmatched(pair, side, it))
+    else never
+  none_is_missed(comparison, route, Difference { pair, gap: :extra(side, name) })
+}
+
+// What a route does on the phones doesn't depend on which bridges there are.
+proof fn replays_alike(fewer: Twins, more: Twins, route: [Move]) {
+  require has_more_bridges(fewer, more)
+  claim more.replay(route) == fewer.replay(route)
+
+  if not route.is_empty() { replays_alike(fewer, more, route[..route.size - 1]) }
+}
+
+proof fn keeps_its_difference(fewer: Twins, more: Twins, route: [Move], difference: Difference) {
+  require has_more_bridges(fewer, more) and leads_to(fewer, route, difference)
+  claim leads_to(more, route, difference)
+
+  replays_alike(fewer, more, route)
+  if not route.is_empty() { replays_alike(fewer, more, route[..route.size - 1]) }
+}
+
+proof fn keeps_its_route(fewer: Twins, more: Twins, route: [Move]) {
+  decreases route.size
+  require has_more_bridges(fewer, more) and keeps_in_step(fewer, route)
+  claim keeps_in_step(more, route)
+
+  if ends_apart(route) {
+    bridge = walk.last_bridge(fewer, route)
+    before = route[..route.size - bridge.size()]
+    keeps_its_route(fewer, more, before)
+    keeps_its_difference(fewer, more, before, bridge.from)
+    prove ends_over(more, route, bridge)
+  } else if not route.is_empty() {
+    keeps_its_route(fewer, more, route[..route.size - 1])
+    replays_alike(fewer, more, route[..route.size - 1])
+    walk.taps_on_in_step(fewer, route)
+    walk.taps_on_in_step(more, route)
+  }
 }
