@@ -144,9 +144,8 @@ fn explore_all(twins: Twins, frontier: [Pair], taps: Size, edit visits: Visits) 
   claim every pair in frontier { is_explored(twins, visits, pair) }
 
   var found = List<Pair>()
-  for i, from in frontier {
+  for from in frontier {
     invariant is_true_to(twins, visits) and only_adds(twins, old visits, visits, found, taps)
-    invariant every pair in frontier[..i] { is_explored(twins, visits, pair) }
 
     found.append(explore(twins, from, taps, edit visits))
   }

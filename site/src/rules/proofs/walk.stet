@@ -1,4 +1,4 @@
-// Why the walk ends: each round visits a new pair of screens, and there are only so many.
+// Why the walk ends, since there are only so many pairs of screens, and why its routes replay.
 part of walk
 
 spec fn pairs_of(lefts: [Int], rights: [Int]) -> [(Int, Int)] {
@@ -37,6 +37,7 @@ spec fn only_adds(twins: Twins, before: Visits, after: Visits, found: [Pair], ta
     }
 }
 
+// A bridge that a round comes to takes more taps to get across than that round's.
 proof fn stay_crossed(
   twins: Twins,
   bridges: [Bridge],
@@ -70,6 +71,7 @@ spec fn is_route_to(walk: Walk, route: [Move], pair: Pair) -> Bool {
     and keeps_in_step(walk.twins, route)
 }
 
+// The route to a pair is the one to the pair before it, and then the moves of its way.
 proof fn leads_on_to(walk: Walk, route: [Move], longer: [Move], pair: Pair) {
   require route.size <= longer.size and longer[..route.size] == route
   require walk.visits.has(pair) and are_moves_of(walk.visits[pair].way, longer[route.size..])
@@ -124,6 +126,7 @@ pub proof fn bridges_end_in_step(twins: Twins, route: [Move]) {
   }
 }
 
+// This is the part of the definition that has no bridge, which the prover doesn't find by itself.
 pub proof fn taps_on_in_step(twins: Twins, route: [Move]) {
   claim if route.last() is some(:both(_)) {
     before = route[..route.size - 1]
@@ -132,6 +135,4 @@ pub proof fn taps_on_in_step(twins: Twins, route: [Move]) {
         and twins.replay(before) is some(pair)
         and twins.are_in_step(pair))
   }
-
-  unfold keeps_in_step(twins, route)
 }
