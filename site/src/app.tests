@@ -1,5 +1,5 @@
 import test_tabs { css, open_tab }
-import ./reading { open_with, phones }
+import ./reading { open_project, open_with, phones, press_all }
 import ./rules/cases
 import ./rules/flow { Flow }
 import ./rules/outline { outline, screen }
@@ -88,4 +88,24 @@ test "the page survives random use" {
     tab.click(name)
     tab.run_random_steps(30)
   }
+}
+
+test "with bridges too, the page fits a phone and survives random use" {
+  set_time_limit(120s)
+  tab = open_project(cases.paid(cases.signed_in(cases.sign_in())))
+  tab.resize(360, 740)
+  tab.click("Carry on from here")
+  press_all(tab, ["Look", "Pay", "Next", "Send"], ["Sign in"])
+  for name in ["Change lists", "Differences"] {
+    tab.click(name)
+    expect not tab.overflows_horizontally(css("html"))
+  }
+
+  tab.run_random_steps(30)
+}
+
+test "the help explains bridges" {
+  tab = open_tab("/")
+  tab.click("How it works")
+  expect tab.has_text(css("dialog[open]"), "save those taps as a bridge")
 }

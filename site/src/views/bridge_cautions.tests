@@ -1,7 +1,9 @@
+import json
 import test_tabs { BrowserTab, css, open_tab }
 import ../reading { bridges, differences, open_finding, open_project, press_all, record_exception }
 import ../rules/cases
 import ../rules/project { Project }
+import ../rules/random_banks { with_bridges_and_picks }
 
 with test_tabs
 
@@ -127,5 +129,27 @@ test "the forecast has the caution of a bridge that's only crossed once the chan
   tab.click("Change lists")
   expect beside(tab) == [
     "Once the changes are shipped: On this bridge, iPhone passes more identity checks than Android: “Passcode”.",
+  ]
+}
+
+// One of this project's bridges is broken already. Either list by itself leaves the others working.
+test "and of one that the two teams' lists only break together" {
+  tab = open_project(with_bridges_and_picks(8118))
+  expect beside(tab).count(it => it.contains("broken")) == 1
+  tab.click("Change lists")
+  expect beside(tab).count(it => it.contains("broken")) == 2
+  expect beside(tab).has(
+    "Once the changes are shipped: This bridge is broken, and isn't crossed. It no longer ends in step."
+  )
+}
+
+test "the cautions keep up when another tab deletes a screen that they name" {
+  var project = cases.paid(Project { twins: cases.sign_in() })
+  tab = open_project(project)
+  tab.click(each("Differences", "Change lists"))
+  project.twins.left.remove_screen(3)
+  tab.store(:local, "project", json.encode(project))
+  expect beside(tab) == [
+    "This bridge is broken, and isn't crossed. “Next” in iPhone stopped on a screen that has been deleted.",
   ]
 }

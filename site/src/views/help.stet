@@ -12,6 +12,16 @@ pub view Help(on.close) {
       "The two screens are of different kinds, or one has an action that nothing on the other is paired with. "
       "Titles aren't compared. Where the screens are mostly unlike, the walk goes no further that way, so mending one difference can uncover another."
     </p>
+    <h3>"Carrying on past an exception"</h3>
+    <p>
+      "Where the apps part ways on purpose, record an exception and press “Carry on from here”. "
+      "Tap each phone by itself until they're in step again, and save those taps as a bridge. "
+      "The walk goes on from its end, but the screens that it only goes through stay unchecked."
+    </p>
+    <p>
+      "A bridge gets a caution if one app passes more confirmations or identity checks on it. "
+      "If an edit makes one of its taps stop elsewhere, or leaves it ending out of step, it's broken, and isn't crossed."
+    </p>
     <h3>"What can be skipped"</h3>
     <p>
       "A screen that you mark as purely informational, if it has exactly one action. "
