@@ -23,15 +23,29 @@ pub fn Kind.is_safeguard(self) -> Bool {
   self is :confirmation | :identity
 }
 
-// `actions` has each action's name, and the screen that it leads to.
+// `actions` has each action's name, and the screen that it leads to. `way_back` is the one of them
+// that the analyst picked, so that the screen can be skipped by the other.
 pub data Screen {
   title: Name,
   kind: Kind = :ordinary,
   is_skippable: Bool = false,
   actions: Map<Text, ScreenId> = Map(),
+  way_back: Text? = none,
 }
   where not (is_skippable and kind.is_safeguard()),
     "is a confirmation or an identity check, so it can't be skippable"
+
+pub fn Screen.can_have_way_back(self) -> Bool { @is_skippable and @actions.size == 2 }
+
+pub fn Screen.can_go_back_by(self, name: Str) -> Bool {
+  @can_have_way_back() and @actions.has(name)
+}
+
+// A screen that loses an action loses its way back too.
+fn Screen.keeping(self, is_kept: fn(Text, ScreenId) -> Bool) -> Screen {
+  actions = @actions.filter(is_kept)
+  Screen { ..self, actions, way_back: if actions.size == @actions.size { @way_back } else { none } }
+}
 
 // An id is never given out twice, so a decision about one screen can't pass to another.
 pub type Flow {
@@ -54,7 +68,13 @@ pub type Flow {
 pub Flow is Json
 
 // An edit that's refused leaves the flow as it was.
-pub type Refusal = no_such_screen | no_such_action | name_taken | safeguard | opening_screen
+pub type Refusal =
+  | no_such_screen
+  | no_such_action
+  | name_taken
+  | safeguard
+  | opening_screen
+  | not_a_way_back
 
 pub fn Flow.new(name: Name, opening_title: Name) -> Flow {
   var screens = Map<ScreenId, Screen>()
@@ -94,7 +114,7 @@ pub fn Flow.remove_screen(edit self, id: ScreenId) {
     }
 
     if other == id { continue }
-    kept[other] = Screen { ..screen, actions: screen.actions.filter((_, to) => to != id) }
+    kept[other] = screen.keeping((_, to) => to != id)
   }
 
   @screens = kept
@@ -108,21 +128,30 @@ pub fn Flow.retitle(edit self, id: ScreenId, title: Name) {
 
 // A screen that becomes a safeguard stops being skippable.
 pub fn Flow.set_kind(edit self, id: ScreenId, kind: Kind) {
+  if kind.is_safeguard() { @set_skippable(id, false) }
   edit screen = @screens.get(id) else fail Refusal.no_such_screen
-  if kind.is_safeguard() { screen.is_skippable = false }
   screen.kind = kind
 }
 
 pub fn Flow.set_skippable(edit self, id: ScreenId, is_skippable: Bool) {
   edit screen = @screens.get(id) else fail Refusal.no_such_screen
   if is_skippable and screen.kind.is_safeguard() { fail Refusal.safeguard }
+  if is_skippable != screen.is_skippable { screen.way_back = none }
   screen.is_skippable = is_skippable
+}
+
+// With no action, the pick is cleared.
+pub fn Flow.set_way_back(edit self, id: ScreenId, action: Text?) {
+  edit screen = @screens.get(id) else fail Refusal.no_such_screen
+  if action is some(name) and not screen.can_go_back_by(name) { fail Refusal.not_a_way_back }
+  screen.way_back = action
 }
 
 // Adds the action, or changes where it leads if the screen already has it.
 pub fn Flow.link(edit self, id: ScreenId, name: Name, destination: ScreenId) {
   if not @screens.has(destination) { fail Refusal.no_such_screen }
   edit screen = @screens.get(id) else fail Refusal.no_such_screen
+  if not screen.actions.has(name) { screen.way_back = none }
   screen.actions[name] = destination
 }
 
@@ -136,7 +165,7 @@ pub fn Flow.add_action(edit self, id: ScreenId, name: Name, destination: Name) {
 
 pub fn Flow.remove_action(edit self, id: ScreenId, name: Str) {
   edit screen = @screens.get(id) else fail Refusal.no_such_screen
-  screen.actions.retain((other, _) => other != name)
+  screen = screen.keeping((other, _) => other != name)
 }
 
 // The action keeps its place among the screen's others. The page renames through renaming.stet,
@@ -153,7 +182,8 @@ pub fn Flow.rename_action(edit self, id: ScreenId, name: Text, new_name: Name) {
     actions[if other == name { new_name } else { other }] = destination
   }
 
-  @screens[id] = Screen { ..screen, actions }
+  way_back: Text? = if screen.way_back == name { Text(new_name) } else { screen.way_back }
+  @screens[id] = Screen { ..screen, actions, way_back }
 }
 
 pub fn Flow.reachable(self) -> Set<ScreenId> { @reachable_from(@start) }
@@ -198,6 +228,10 @@ pub fn Flow.flaw(self) -> Text? {
   for _, screen in @screens {
     if not titles.add(unicode.name_key(screen.title)) {
       return "{@name} has two screens titled “{screen.title}”"
+    }
+
+    if screen.way_back is some(name) and not screen.can_go_back_by(name) {
+      return "“{screen.title}” in {@name} can't have “{name}” as its way back"
     }
   }
 

@@ -75,3 +75,67 @@ test "two screens can't be given one title" {
   flow.retitle(1, "CARDS")
   expect flow.free_title("Cards") == "Cards 2" and flow.free_title("Offers") == "Offers"
 }
+
+// Cards is marked, and its "Back" is picked. Its "OK" leads on to Help.
+fn with_way_back() -> Flow {
+  var flow = small_flow()
+  flow.link(1, "OK", 2)
+  flow.set_skippable(1, true)
+  flow.set_way_back(1, "Back")
+  flow
+}
+
+test "a way back is one of a marked screen's two actions, and can be cleared" {
+  var flow = with_way_back()
+  expect flow.set_way_back(1, "Help") fails Refusal.not_a_way_back
+  expect flow.set_way_back(0, "Help") fails Refusal.not_a_way_back
+  flow.set_way_back(1, "OK")
+  expect flow.screens[1].way_back == "OK"
+  flow.set_way_back(1, none)
+  expect flow.screens[1].way_back is none
+  flow.link(1, "More", 0)
+  expect flow.set_way_back(1, "Back") fails Refusal.not_a_way_back
+}
+
+test "a way back is cleared when its screen loses its mark, or gains or loses an action" {
+  var flow = with_way_back()
+  match each(0..7) {
+    0 => flow.set_skippable(1, false)
+    1 => flow.set_kind(1, :confirmation)
+    2 => flow.link(1, "More", 0)
+    3 => flow.add_action(1, "More", "Offers")
+    4 => flow.remove_action(1, "Back")
+    5 => flow.remove_action(1, "OK")
+    else => flow.remove_screen(2)
+  }
+
+  expect flow.screens[1].way_back is none
+}
+
+test "it follows a rename of either action, and outlasts every other edit" {
+  var flow = with_way_back()
+  flow.rename_action(1, "Back", "Not now")
+  flow.rename_action(1, "OK", "Back")
+  flow.link(1, "Not now", 2)
+  flow.link(1, "Back", 0)
+  flow.remove_action(1, "Missing")
+  flow.remove_screen(flow.add_screen("Draft"))
+  flow.set_kind(1, :error)
+  flow.set_skippable(1, true)
+  flow.retitle(1, "Tips")
+  expect flow.screens[1].way_back == "Not now"
+}
+
+test "a file keeps a way back, and one that couldn't have been picked is a flaw" {
+  text = json.encode(with_way_back())
+  expect json.try_decode<Flow>(text) == with_way_back() and with_way_back().flaw() is none
+  (part, damaged) = each(
+    (`"way_back":"Back"`, `"way_back":"Help"`),
+    (`"is_skippable":true`, `"is_skippable":false`),
+    (`,"OK":2`, ""),
+    (`"OK":2`, `"OK":2,"More":0`),
+  )
+
+  expect json.decode<Flow>(text.replace(part, damaged)).flaw() is some(why)
+    and why.starts_with("“Cards” in iPhone can't have")
+}
