@@ -192,3 +192,31 @@ pub fn signed_in(twins: Twins) -> Project {
 pub fn paid(project: Project) -> Project {
   bridged(project, 0, ["Look", "Pay", "Next", "Send"], ["Sign in", "Enter PIN", "Pay", "Next"])
 }
+
+// Marks a screen, and picks its way back.
+pub fn pick_way_back(edit flow: Flow, title: Str, action: Text) {
+  id = flow.find(title) else panic("it's listed")
+  flow.set_skippable(id, true)
+  flow.set_way_back(id, action)
+}
+
+// Only iPhone has a page of tips, which is marked, but has no way back picked yet.
+pub fn tips_with_back(is_back_first: Bool = false) -> Twins {
+  tips: List<(Name, Name)> = [("Got it", "Amount"), ("Back", "Home")]
+  payment: List<Entry> = [
+    screen("Amount", [("Next", "Review"), ("Back", "Home")]),
+    screen("Review", [("Send", "Sent"), ("Edit", "Amount")], kind: :confirmation),
+    screen("Sent", [("Done", "Home")], kind: :success),
+  ]
+
+  var twins = apps(
+    [
+      screen("Home", [("Pay", "Tips")]),
+      screen("Tips", if is_back_first { tips.reversed() } else { tips }),
+    ] + payment,
+    [screen("Home", [("Pay", "Amount")])] + payment,
+  )
+
+  twins.left.set_skippable(1, true)
+  twins
+}

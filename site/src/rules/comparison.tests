@@ -2,7 +2,7 @@ import ./bridges { Bridge }
 import ./flow { Flow }
 import ./outline { notice, outline, screen }
 import ./playback
-import ./random_apps { Bridged, Sample, tangle }
+import ./random_apps { Bridged, Sample, tangle, with_ways_back }
 
 fn paying(name: Str, middle: outline.Entry) -> Flow {
   outline(name, [
@@ -49,9 +49,11 @@ test "apps that open differently differ after no taps" {
 // The model follows the brief, and calls none of the rules.
 fn model_stop(app: Flow, first: Int) -> Int {
   var passed = Set<Int>(), id = first
-  while app.screens[id].is_skippable and app.screens[id].actions.size == 1 {
+  while app.screens[id].is_skippable {
+    screen = app.screens[id]
+    [onward] = screen.actions.filter((name, _) => screen.way_back != name).values() else break
     if not passed.add(id) { return first }
-    id = app.screens[id].actions.values()[0]
+    id = onward
   }
 
   id
@@ -195,4 +197,24 @@ test "so they are in 2,000 tangled apps, where many a route goes over a bridge" 
   }
 
   expect over_bridges > 500
+}
+
+test "so they are with ways back, which no replay dismisses a screen by" {
+  var dismissed = 0
+  for seed in 0..2000 {
+    twins = with_ways_back(tangle(seed).project().twins, seed)
+    _ = expect_the_model_to_agree(twins)
+    for finding in Comparison(copy twins).findings {
+      for frame in playback.frames(twins, finding.route) else panic("a finding replays") {
+        for side in Side.all {
+          back = twins.screen(side, frame.pair()).way_back else continue
+          if not frame.on(side).is_skipped { continue }
+          expect frame.on(side).pressed != back
+          dismissed += 1
+        }
+      }
+    }
+  }
+
+  expect dismissed > 500
 }

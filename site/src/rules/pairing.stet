@@ -4,7 +4,7 @@ import ./comparison { Comparison }
 import ./skipping { arrive }
 import ./twins { Pair, Side, Tap, Twins }
 
-// Leaves out the action that dismisses a skipped screen, which needs no partner.
+// Leaves out the actions of a skipped screen, which need no partner.
 pub fn action_names(twins: Twins, side: Side) -> List<Text> {
   flow = twins.flow(side)
   var names = Set<Text>()

@@ -1,6 +1,6 @@
 // Turns a route into what the two phones show, one frame at a time, with no screen left out.
 import ./flow { Flow, ScreenId }
-import ./skipping { Arrival, arrival_after, arrive, way_onward }
+import ./skipping { Arrival, arrival_after, arrive, dismissal, way_onward }
 import ./twins { Move, Pair, Side, Twins }
 import ./walk { Step }
 
@@ -160,7 +160,7 @@ fn passing(flow: Flow, arrival: Arrival, position: Int) -> Showing {
   claim is_passing(flow, arrival, position, result)
 
   screen = arrival.skipped.get(position) else return Showing { screen: arrival.screen }
-  Showing { screen, pressed: flow.screens[screen].actions.key_at(0), is_skipped: true }
+  Showing { screen, pressed: dismissal(flow.screens[screen]), is_skipped: true }
 }
 
 // Returns all that someone holding one of the phones has to press, notices included.

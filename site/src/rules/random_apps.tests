@@ -108,3 +108,21 @@ fn any_slip(edit rng: random.Rng) -> Slip {
     else => :link(place, word, Place(rng.below(5)))
   }
 }
+
+// Marks some of the screens that have two actions, and picks either one as the way back.
+pub fn with_ways_back(take twins: Twins, seed: Int) -> Twins {
+  var rng = random.new(seed)
+  for id in 0..max(twins.left.screens.size, twins.right.screens.size) {
+    if rng.below(2) == 0 { continue }
+    position = rng.below(2)
+    for side in Side.all {
+      edit app = twins.flow(side)
+      screen = copy app.screens.get(id) else continue
+      if screen.actions.size != 2 or screen.kind.is_safeguard() or rng.below(8) == 0 { continue }
+      app.set_skippable(id, true)
+      app.set_way_back(id, screen.actions.key_at(position))
+    }
+  }
+
+  twins
+}

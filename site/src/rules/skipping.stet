@@ -1,20 +1,42 @@
 // Passing over the screens that only inform.
-import ./flow { Flow, ScreenId }
+import ./flow { Flow, Screen, ScreenId }
 
 // What a customer goes through on being sent to a screen: the ones that are passed over, in order,
 // and then the one where they stop.
 pub data Arrival { skipped: List<ScreenId>, screen: ScreenId }
 
-// Returns where a screen leads on to, if it may be passed over. One that offers a choice may not,
+// Returns the action by which a screen may be passed over. One that offers a choice has none,
 // whatever it's marked as, since there's no telling which way a customer would go.
+pub fn dismissal(screen: Screen) -> Text? {
+  claim (result is not none) == is_notice(screen)
+  claim if result is some(name) { screen.actions.has(name) and screen.way_back != name }
+
+  back = screen.way_back else {
+    if not screen.is_skippable or screen.actions.size != 1 { return none }
+    return screen.actions.key_at(0)
+  }
+
+  if not screen.can_go_back_by(back) { return none }
+  screen.actions.key_at(if screen.actions.key_at(0) == back { 1 } else { 0 })
+}
+
+// It's marked, and has exactly one action, or two of which one was picked as its way back.
+pub spec fn is_notice(screen: Screen) -> Bool {
+  screen.is_skippable and match screen.way_back {
+    none => screen.actions.size == 1
+    some(back) => screen.actions.size == 2 and screen.actions.has(back)
+  }
+}
+
+// Returns where a screen leads on to, if it may be passed over.
 pub fn way_onward(flow: Flow, id: ScreenId) -> ScreenId? {
-  claim (result is not none)
-    == (flow.screens.get(id) is some(screen) and screen.is_skippable and screen.actions.size == 1)
-  claim if result is some(next) { flow.screens[id].actions.values() == [next] }
+  claim (result is not none) == (flow.screens.get(id) is some(screen) and is_notice(screen))
+  claim if result is some(next) {
+    every name, to in flow.screens[id].actions { flow.screens[id].way_back == name or to == next }
+  }
 
   screen = try flow.screens.get(id)
-  if not screen.is_skippable or screen.actions.size != 1 { return none }
-  screen.actions.value_at(0)
+  screen.actions[try dismissal(screen)]
 }
 
 // Each of these screens may be passed over, but only on to another of them.
@@ -43,7 +65,7 @@ pub fn arrive(flow: Flow, id: ScreenId) -> Arrival {
     way_onward(flow, skipped) == (result.skipped.get(i + 1) else result.screen)
   }
 
-  // Marked screens do get skipped: nobody stops on one that has one action, except before a ring.
+  // Marked screens do get skipped: nobody stops on a notice, except before a ring.
   claim if leads_into_ring(flow, id) {
     result.skipped.is_empty()
   } else {

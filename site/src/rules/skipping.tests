@@ -41,3 +41,22 @@ test "every screen but the last can be passed over" {
   flow.set_skippable(0, true)
   expect arrive(flow, 0) == Arrival { skipped: [0, 1, 2], screen: 3 }
 }
+
+test "a screen with a way back is passed over by its other action, whichever comes first" {
+  var flow = with_two_notices()
+  flow.link(2, "Back", 0)
+  expect arrive(flow, 1) == Arrival { skipped: [1], screen: 2 }
+  flow.set_way_back(2, "Back")
+  expect arrive(flow, 1) == Arrival { skipped: [1, 2], screen: 3 }
+  flow.set_way_back(2, "Next")
+  expect arrive(flow, 1) == Arrival { skipped: [1, 2], screen: 0 }
+}
+
+test "a way back makes no ring, but the other action can" {
+  var flow = with_two_notices()
+  flow.link(2, "Back", 1)
+  flow.set_way_back(2, "Back")
+  expect arrive(flow, 1) == Arrival { skipped: [1, 2], screen: 3 }
+  flow.set_way_back(2, "Next")
+  expect arrive(flow, 1) == Arrival { skipped: [], screen: 1 }
+}
