@@ -3,7 +3,7 @@ import ./example { example_twins }
 import ./flow { Kind, Name }
 import ./outline { outline, screen }
 import ./random_apps { Sample }
-import ./random_banks { Draw, slipped_bank, with_bridges_and_picks }
+import ./random_banks { Draw, slipped_bank, with_bridges_and_picks, with_ways_back_and_picks }
 import ./skipping { arrive }
 import ./twins { Twins }
 
@@ -156,7 +156,9 @@ fn links_followed(flow: Flow, from: ScreenId?, action: Str) -> List<(ScreenId?, 
 
   var followed: List<(ScreenId?, Text, ScreenId)> = [(from, action, first)]
   for id in arrive(flow, first).skipped {
-    followed.push((id, flow.screens[id].actions.key_at(0), flow.screens[id].actions.value_at(0)))
+    for name, to in flow.screens[id].actions {
+      if flow.screens[id].way_back != name { followed.push((id, name, to)) }
+    }
   }
 
   followed
@@ -186,6 +188,10 @@ test "the apps never part ways on a tap that was just added or redirected" (draw
 
 test "nor do they in any of 300 copies of a bank" {
   for seed in 0..300 { expect_changed_taps_to_work(slipped_bank(seed).project()) }
+}
+
+test "nor in 600 projects with ways back" {
+  for seed in 0..600 { expect_changed_taps_to_work(with_ways_back_and_picks(seed)) }
 }
 
 // Returns each screen that a tap on `from` can get to without coming back through it, and whether a
@@ -339,4 +345,17 @@ test "more than nine in ten of the items for 300 copies of a bank are worked out
   }
 
   expect unknown * 10 < items
+}
+
+test "a shipped change that takes an action from a notice clears its way back" {
+  // Android's tips lead round in a ring, so they aren't skipped, and their actions are compared.
+  home = screen("Home", [("Pay", "Tips")])
+  var twins = cases.apps(
+    [home, screen("Tips", [("Again", "Tips")])],
+    [home, screen("Tips", [("Again", "Tips"), ("Back", "Home")])],
+  )
+
+  cases.pick_way_back(edit twins.right, "Tips", "Back")
+  android = with_all_shipped(following(twins, :left)).twins.right
+  expect links(android, "Tips") == ["Again: Tips"] and android.screens[1].way_back is none
 }

@@ -3,7 +3,7 @@
 import ./comparison { Comparison, Difference, has_parting_of, last_step, lists_each_parting }
 import ./flow { Flow, ScreenId }
 import ./repair { repaired }
-import ./skipping { arrive }
+import ./skipping { arrive, dismissal }
 import ./twins { Move, Side, Twins }
 import ./walk { Step, keeps_in_step }
 
@@ -87,8 +87,8 @@ pub fn parts_on_a_changed_tap(before: Flow, after: Comparison, team: Side) -> Bo
 fn is_changed(before: Flow, after: Flow, by: Step?, team: Side) -> Bool {
   first = first_screen(after, by, team) else return false
   first != first_screen(before, by, team) or arrive(after, first).skipped.any(notice => {
-    before.screens.get(notice)?.actions.get(after.screens[notice].actions.key_at(0))
-      != after.screens[notice].actions.value_at(0)
+    action = dismissal(after.screens[notice]) else never
+    before.screens.get(notice)?.actions.get(action) != after.screens[notice].actions[action]
   })
 }
 

@@ -15,6 +15,7 @@ pub type Slip =
   | unlink(Place, Word)
   | rekind(Place, Kind)
   | mark_skippable(Place)
+  | pick_way_back(Place, Word)
   | open_on(Place)
 
 pub data Sample { shared: List<Slip>, slips: List<(Side, Slip)>, pairings: List<(Word, Word)> }
@@ -36,6 +37,12 @@ fn make(edit app: Flow, slip: Slip) {
     :unlink(from, word) => app.remove_action(from, word.name)
     :rekind(id, kind) => app.set_kind(id, kind)
     :mark_skippable(id) => app.set_skippable(id, not app.screens[id].kind.is_safeguard())
+    :pick_way_back(id, word) => {
+      if app.screens[id].kind.is_safeguard() { return }
+      app.set_skippable(id, true)
+      if not app.screens[id].actions.has(word.name) { app.link(id, word.name, max(id - 1, 0)) }
+      if app.screens[id].actions.size == 2 { app.set_way_back(id, Text(word.name)) }
+    }
     :open_on(id) => app.open_on(id)
   }
 }

@@ -1,11 +1,12 @@
 // Projects for generated tests of the change lists. Beside the small apps, there's a bank of a
 // realistic size, with look-alike screens, and a copy of it with one to three slips.
 import random
+import ./cases { following }
 import ./comparison { Comparison }
 import ./flow { Flow, Kind }
 import ./outline { notice, outline, screen }
 import ./project { Project }
-import ./random_apps { Sample, any_plans, tangle, with_bridges }
+import ./random_apps { Sample, any_plans, tangle, with_bridges, with_ways_back }
 import ./twins { Side, Twins }
 
 pub type Apps = small(Sample) | bank(seed: u32, has_own_titles: Bool)
@@ -49,6 +50,13 @@ pub fn with_bridges_and_picks(seed: Int) -> Project {
   }
 
   project
+}
+
+// Tangled apps for an even seed and a bank for an odd one, with ways back, and one app picked as
+// correct throughout.
+pub fn with_ways_back_and_picks(seed: Int) -> Project {
+  twins = if seed % 2 == 0 { tangle(seed).sample.twins() } else { slipped_bank(seed / 2).project().twins }
+  following(with_ways_back(twins, seed), Side.all[seed / 4 % 2])
 }
 
 fn slipped(seed: u32, has_own_titles: Bool) -> Flow {

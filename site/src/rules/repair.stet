@@ -4,7 +4,7 @@
 // comparison has the last word on it.
 import ./comparison { Comparison, Difference }
 import ./flow { Flow, ScreenId }
-import ./skipping { arrive }
+import ./skipping { arrive, without_ways_back }
 import ./twins { Pair, Side, Twins }
 import ./walk { Step }
 
@@ -12,6 +12,9 @@ import ./walk { Step }
 // the screen of `flow` that stands for each of the model's, and `spare` are those that stand for
 // none yet but might. `unreached` are those that nothing leads to, such as one that an earlier
 // change left for a later one. `used` are those that have been matched up in this repair.
+//
+// Only `flow` has ways back. The guesses leave them out, as the comparison does, but a screen that
+// one still leads to isn't removed.
 type Repair {
   twins: Twins,
   correct: Side,
@@ -34,7 +37,7 @@ pub fn repaired(
   var repair = Repair(comparison, correct)
   {
     repair.close(difference)
-    repair.remove_cut_off(others)
+    repair.remove_cut_off(comparison.walk.twins.flow(correct.other()), others)
   } catch _ {
     panic("a repair only names screens that exist")
   }
@@ -43,7 +46,7 @@ pub fn repaired(
 }
 
 fn Repair.new(comparison: Comparison, correct: Side) -> Repair {
-  twins = comparison.walk.twins
+  twins = comparison.walk.twins.without_ways_back()
   var counterparts = Map<ScreenId, ScreenId>()
   for pair, _ in comparison.walk.visits {
     if twins.are_in_step(pair) and not counterparts.has(pair.on(correct)) {
@@ -55,7 +58,7 @@ fn Repair.new(comparison: Comparison, correct: Side) -> Repair {
     twins,
     correct,
     model: twins.flow(correct),
-    flow: twins.flow(correct.other()),
+    flow: comparison.walk.twins.flow(correct.other()),
     counterparts,
     unreached: unreached_in(twins.flow(correct.other())),
   }
@@ -75,8 +78,9 @@ fn Repair.close(edit self, difference: Difference) {
   }
 }
 
-fn Repair.remove_cut_off(edit self, others: [Difference]) {
-  cut_off = unreached_in(@flow).filter(id => not @unreached.has(id))
+fn Repair.remove_cut_off(edit self, before: Flow, others: [Difference]) {
+  already = unreached_in(before)
+  cut_off = unreached_in(@flow).filter(id => not already.has(id))
   if cut_off.is_empty() { return }
 
   var kept = Set<ScreenId>()
@@ -91,7 +95,7 @@ fn Repair.remove_cut_off(edit self, others: [Difference]) {
 
 // Returns the unreached screens that these repairs would edit or lead to, by trying them on a copy.
 fn Repair.needed_for(self, others: [Difference]) -> List<ScreenId> {
-  var trial = Repair { ..self, unreached: unreached_in(@flow), used: Set() }
+  var trial = Repair { ..self, unreached: unreached_in(without_ways_back(@flow)), used: Set() }
   for other in others {
     (wanted, shown) = (other.pair.on(@correct), other.pair.on(@correct.other()))
     trial.spare = []
@@ -168,9 +172,10 @@ fn Repair.rework(edit self, wanted: ScreenId, shown: ScreenId) {
 fn Repair.redirect(edit self, by: Step?, destination: ScreenId) {
   var link = by.map(step => (step.from.on(@correct.other()), Text(step.tap.on(@correct.other()))))
   first = if link is some((id, action)) { @flow.screens[id].actions[action] } else { @flow.start }
-  for notice in arrive(@flow, first).skipped {
-    if ways_into(@flow, notice) > 1 { break }
-    link = (notice, @flow.screens[notice].actions.key_at(0))
+  onward = without_ways_back(@flow)
+  for notice in arrive(onward, first).skipped {
+    if ways_into(onward, notice) > 1 { break }
+    link = (notice, onward.screens[notice].actions.key_at(0))
   }
 
   match link {

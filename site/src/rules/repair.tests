@@ -1,4 +1,4 @@
-import ./cases { links }
+import ./cases { apps, links, pick_way_back }
 import ./example { example_twins }
 import ./outline { notice, outline, screen }
 import ./random_apps { Sample }
@@ -104,4 +104,50 @@ test "a screen that nothing led to before the change isn't removed by it" {
   var twins = example_twins()
   draft = twins.left.add_screen("Draft")
   expect repair_first(twins, :right).screens.has(draft)
+}
+
+test "notices with ways back are kept too, and it's never a way back that leads somewhere new" {
+  amount = screen("Amount", [("Back", "Home")])
+  var twins = apps(
+    [
+      screen("Home", [("Pay", "Code")]),
+      screen("Code", [("Verify", "Amount")], kind: :identity),
+      amount,
+    ],
+    [
+      screen("Home", [("Pay", "Tips")]),
+      screen("Tips", [("Back", "Home"), ("Got it", "Fees")]),
+      screen("Fees", [("Back", "Tips"), ("OK", "Amount")]),
+      amount,
+    ],
+  )
+
+  for title in ["Tips", "Fees"] { pick_way_back(edit twins.right, title, "Back") }
+  android = repair_first(twins, :left)
+  expect links(android, "Home") == ["Pay: Tips"]
+  expect links(android, "Tips") == ["Back: Home", "Got it: Fees"]
+  expect links(android, "Fees") == ["Back: Tips", "OK: Code"]
+    and android.screens[2].way_back == "Back"
+}
+
+test "a screen that only a way back leads to isn't removed, and can be put back to use" {
+  amount = screen("Amount", [("Send", "Home")])
+  var twins = apps(
+    [screen("Home", [("Pay", "Amount"), ("Repeat", "Amount")]), amount],
+    [
+      screen("Home", [("Pay", "Purpose"), ("Repeat", "Tips")]),
+      screen("Purpose", [("Next", "Tips")]),
+      screen("Tips", [("OK", "Amount"), ("Back", "Purpose")]),
+      amount,
+    ],
+  )
+
+  pick_way_back(edit twins.right, "Tips", "Back")
+  shorter = repair_first(twins, :left)
+  expect links(shorter, "Home") == ["Pay: Amount", "Repeat: Tips"]
+  expect links(shorter, "Tips") == ["OK: Amount", "Back: Purpose"]
+
+  twins.right.retitle(1, "What's it for?")
+  longer = repair_first(Twins { left: twins.right, right: shorter }, :left)
+  expect links(longer, "Home") == ["Pay: Purpose", "Repeat: Tips"] and longer.screens.size == 4
 }

@@ -107,3 +107,15 @@ pub fn arrival_after(flow: Flow, id: ScreenId, action: Text?) -> Arrival? {
 pub fn stop_after(flow: Flow, id: ScreenId, action: Text?) -> ScreenId? {
   arrival_after(flow, id, action)?.screen
 }
+
+// Returns the app as the comparison walks it, in which each skipped screen has just one action.
+pub fn without_ways_back(flow: Flow) -> Flow {
+  var onward = copy flow
+  for id, screen in flow.screens {
+    back = screen.way_back else continue
+    if arrive(flow, id).screen == id { continue }
+    onward.remove_action(id, back) catch _ { panic("it's one of the flow's own screens") }
+  }
+
+  onward
+}
