@@ -254,6 +254,10 @@ test "nor does any change between a bank and 300 copies of it" {
   }
 }
 
+test "nor does any in 600 projects with ways back" {
+  for seed in 0..600 { expect_warnings(with_ways_back_and_picks(seed)) }
+}
+
 test "today's rules hold in 600 projects with bridges, and no item breaks one" {
   var beyond = 0
   for seed in 0..600 {

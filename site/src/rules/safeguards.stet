@@ -3,7 +3,7 @@ import ./comparison { Difference, Finding }
 import ./flow { Flow, Kind, ScreenId }
 import ./mending { first_screen }
 import ./playback
-import ./skipping { arrive }
+import ./skipping { arrive, behind_ways_back, without_ways_back }
 import ./twins { Pair, Side, Twins }
 
 part proofs/safeguards
@@ -92,10 +92,34 @@ pub fn weakens(before: Flow, after: Flow, twins: Twins, finding: Finding, team: 
   claim result or every counted: Counted { has_no_new_shortcut(before, after, counted) }
 
   if loses_safeguard(before, before, after) { return true }
-  back = way_back(twins, finding, team)
-  sends_tap_round(before, after, finding.difference, back, team)
+  back = come_through(twins, finding, team)
+  if goes_round(before, after, finding.difference, back, team) { return true }
+
+  // A way back could pass for a way round that was always there, and so hide a new one.
+  (was, now) = (without_ways_back(before), without_ways_back(after))
+  if was == before and now == after { return false }
+  goes_round(was, now, finding.difference, back, team) or strands_a_safeguard(before, after)
+}
+
+fn goes_round(
+  before: Flow,
+  after: Flow,
+  difference: Difference,
+  back: Set<ScreenId>,
+  team: Side,
+) -> Bool {
+  claim result or every counted: Counted { has_no_new_shortcut(before, after, counted) }
+
+  sends_tap_round(before, after, difference, back, team)
     or before.screens.any((id, _) => links_round(before, after, id, back))
     or Counted.all.any(counted => opens_a_way_round(before, after, counted))
+}
+
+// A safeguard that only a way back leads to is kept, but nobody has to pass it any more.
+fn strands_a_safeguard(before: Flow, after: Flow) -> Bool {
+  behind_ways_back(after)
+    .difference(behind_ways_back(before))
+    .any(id => after.screens[id].kind.is_safeguard())
 }
 
 // Whether one of the `original` app's safeguards is still there `before`, and not `after`.
@@ -129,8 +153,9 @@ pub fn is_at_stake(twins: Twins, finding: Finding, team: Side) -> Bool {
   if not shows_other_safeguard(finding.difference, team) { return false }
 
   (pair, correct) = (finding.difference.pair, team.other())
-  back = way_back(twins, finding, correct)
-  ahead = twins.flow(correct).reachable_through(pair.on(correct), id => not back.has(id))
+  back = come_through(twins, finding, correct)
+  ahead = without_ways_back(twins.flow(correct))
+    .reachable_through(pair.on(correct), id => not back.has(id))
   not ahead.any(id => twins.are_in_step(Pair.of(correct, id, pair.on(team))))
 }
 
@@ -141,7 +166,7 @@ fn shows_other_safeguard(difference: Difference, team: Side) -> Bool {
 
 // Returns the screens that a customer has come through. To go to one of those is only to give up.
 // A phone that waits on a bridge hasn't come through the screen that it waits on.
-fn way_back(twins: Twins, finding: Finding, side: Side) -> Set<ScreenId> {
+fn come_through(twins: Twins, finding: Finding, side: Side) -> Set<ScreenId> {
   frames = playback.frames(twins, finding.route) else panic("a finding always replays")
   passed = frames.filter(it => it.taps < finding.route.size and it.on(side).pressed is not none)
   Set.of(passed.map(it => it.on(side).screen))

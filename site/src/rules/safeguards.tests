@@ -1,4 +1,4 @@
-import ./cases { apps, ending, following, short_payment }
+import ./cases { apps, ending, following, pick_way_back, short_payment }
 import ./changes { change_for, change_list }
 import ./comparison { Comparison }
 import ./flow { Name }
@@ -343,4 +343,49 @@ test "so is a pick that leaves it to be cut off by an item that already warns" {
   changes = change_list(Comparison(copy twins), following(twins, :left).rulings, :right).changes
   expect changes.map(it => it.drops_safeguard) == [false, true, false]
   expect warns_last(twins, 0, :right)
+}
+
+test "a way round a check is flagged, though the notice after that check leads back to it" {
+  var left = cases.unchecked_payee(false).left
+  (code, amount, news) = (id_of(left, "Text code"), id_of(left, "Amount"), left.add_screen("News"))
+  for (from, action, to) in [(code, "Verify", news), (news, "OK", amount), (news, "Back", code)] {
+    left.link(from, action, to)
+  }
+
+  pick_way_back(edit left, "News", "Back")
+  var right = left
+  right.link(1, "Skip", amount)
+  expect warns(Twins { left, right }, :left)
+}
+
+test "so is a change that leaves a confirmation with only a way back to it" {
+  var twins = apps(
+    [screen("Home", [("News", "Home")])],
+    [
+      screen("Home", [("News", "News"), ("Freeze", "Sure?")]),
+      screen("Sure?", [("Yes", "News")], kind: :confirmation),
+      screen("News", [("OK", "Home"), ("Back", "Sure?")]),
+    ],
+  )
+
+  pick_way_back(edit twins.right, "News", "Back")
+  change = change_list(Comparison(copy twins), following(twins, :left).rulings, :right).changes[0]
+  expect change.edits == ["On “Home”, remove “Freeze”."] and change.drops_safeguard
+}
+
+test "in 2,000 projects, an item that warns when its notices have one action warns with ways back" {
+  var warnings = 0
+  for seed in 0..2000 {
+    project = random_banks.with_ways_back_and_picks(seed)
+    (comparison, plain) =
+      (Comparison(copy project.twins), Comparison(project.twins.without_ways_back()))
+    for finding in plain.findings {
+      :correct(side) = project.rulings[finding.difference] else continue
+      if not change_for(plain, Map(), finding, side.other()).drops_safeguard { continue }
+      expect change_for(comparison, Map(), finding, side.other()).drops_safeguard
+      warnings += 1
+    }
+  }
+
+  expect warnings > 100
 }

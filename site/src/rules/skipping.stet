@@ -119,3 +119,9 @@ pub fn without_ways_back(flow: Flow) -> Flow {
 
   onward
 }
+
+// Returns the screens that a customer can only get to by a skipped screen's way back. The
+// comparison never comes to those.
+pub fn behind_ways_back(flow: Flow) -> Set<ScreenId> {
+  flow.reachable().difference(without_ways_back(flow).reachable())
+}
