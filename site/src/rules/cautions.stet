@@ -1,12 +1,13 @@
 // Things about a screen that don't stop the comparison, but that may not be what the analyst meant.
 import unicode
 import ./flow { Flow, Screen, ScreenId }
-import ./skipping { arrive }
+import ./skipping { arrive, dismissal }
 import ./twins { Side, Twins }
 
 pub table Caution       | text: Str {
   unreachable           | "Nothing leads here from the opening screen, so it isn't compared."
   not_one_way           | "This isn't skipped, because it doesn't have exactly one action."
+  no_way_back           | "This isn't skipped, because it has two actions. To skip it, pick one of them as its way back."
   endless               | "This isn't skipped, because the skippable screens after it go round in a ring."
   sounds_like_safeguard | "This is skipped, but it sounds like a confirmation or an identity check. If it is one, change its kind."
 }
@@ -82,7 +83,10 @@ fn doubtful_skips_in(flow: Flow, side: Side) -> List<DoubtfulSkip> {
 fn about_skipping(flow: Flow, id: ScreenId) -> Caution? {
   screen = flow.screens[id]
   if not screen.is_skippable { return none }
-  if screen.actions.size != 1 { return :not_one_way }
+  if dismissal(screen) is none {
+    return if screen.can_have_way_back() { :no_way_back } else { :not_one_way }
+  }
+
   if arrive(flow, id).skipped.is_empty() { return :endless }
   if sounds_like_safeguard(screen) { :sounds_like_safeguard } else { none }
 }

@@ -29,3 +29,17 @@ test "a safeguard's word is heard whatever punctuation is round it" {
   flow = outline("App", [screen("Home", [("Pay", title)]), notice(title, "OK", "Home")])
   expect cautions(flow).into_list() == [(1, :sounds_like_safeguard)]
 }
+
+test "a marked screen with two actions has a caution until it's skipped" {
+  var flow = outline("App", [
+    screen("Home", [("Pay", "Tip")]),
+    screen("Tip", [("OK", "Home"), ("Again", "Tip")]),
+  ])
+
+  flow.set_skippable(1, true)
+  expect cautions(flow).into_list() == [(1, :no_way_back)]
+  flow.set_way_back(1, "OK")
+  expect cautions(flow).into_list() == [(1, :endless)]
+  flow.set_way_back(1, "Again")
+  expect cautions(flow).is_empty()
+}

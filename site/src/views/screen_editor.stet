@@ -61,6 +61,7 @@ pub view ScreenEditor(side: Side, id: ScreenId, screen: Screen) {
       <ActionRow side={side} id={id} screen={screen} action={action}/>
     }
     <NewAction side={side} id={id} screen={screen}/>
+    if screen.can_have_way_back() { <WayBack side={side} id={id} screen={screen}/> }
     if id != @flow.start {
       <div class="row">
         <button class="small ghost" on.click={state.edit_flow(side, it => it.open_on(id))}>
@@ -109,6 +110,20 @@ view ActionRow(side: Side, id: ScreenId, screen: Screen, action: Text) {
       <Icon name={icons.x}/>
     </button>
   </div>
+}
+
+// No action's name is blank, so a blank value stands for no pick.
+view WayBack(side: Side, id: ScreenId, screen: Screen) {
+  fn pick(name: Text) {
+    state.edit_flow(side, it => it.set_way_back(id, if name.is_empty() { none } else { name }))
+  }
+
+  <span class="eyebrow">"Way back"</span>
+  <select aria-label="Way back" value={screen.way_back else ""} on.change={pick(value)}>
+    <option value="">"No way back"</option>
+    for action in screen.actions.keys() { <option value={action}>{action}</option> }
+  </select>
+  <small class="muted">"If you pick one, the screen is skipped by its other action."</small>
 }
 
 view NewAction(side: Side, id: ScreenId, screen: Screen) {

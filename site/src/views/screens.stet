@@ -88,6 +88,7 @@ view Overview(flow: Flow, screen: Screen, is_start: Bool) {
     for action in screen.actions.keys() {
       <span class="way">
         <span class="app-name">{action}</span>" → {flow.screens[screen.actions[action]].title}"
+        if screen.way_back == action { " " <span class="badge">"Way back"</span> }
       </span>
     }
   </span>

@@ -1,0 +1,186 @@
+// A notice's way back, from the Screens tab to the verdict, the replay and the change lists.
+import test_tabs { BrowserTab, css, open_tab }
+import ../reading { bridges, differences, open_with, phones, press_all, record_exception }
+import ../rules/cases
+import ../rules/outline { screen }
+import ../rules/twins { Twins }
+
+with test_tabs
+
+const after_pay = "1 “Pay” leads to different screens"
+const skip_it = "Purely informational, so skip it"
+
+fn open_screen(tab: BrowserTab, place: Str) {
+  for label in ["Differences", "Screens", place] { tab.click(label) }
+}
+
+fn pick(tab: BrowserTab, place: Str, action: Str) {
+  open_screen(tab, place)
+  tab.type("Way back", action)
+}
+
+// This ends with Tips open on the Screens tab.
+fn with_back_picked(twins: Twins) -> BrowserTab {
+  tab = open_with(twins)
+  pick(tab, "Tips in iPhone", "Back")
+  tab
+}
+
+fn found(tab: BrowserTab) -> List<Text> {
+  tab.click("Differences")
+  differences(tab)
+}
+
+fn ways(tab: BrowserTab) -> List<Text> { tab.texts(css(".open .way")) }
+
+fn expect_tips_skipped(tab: BrowserTab) {
+  expect found(tab).is_empty() and tab.is_visible("The flows are equivalent")
+  expect tab.texts(css(".checked"))
+    == ["Every reachable pair of screens was checked, 4 pairs in all, and none differs."]
+  expect tab.texts(css(".left-out li")) == ["Tips Skipped"]
+}
+
+test "picking a way back skips a notice, and Undo or clearing the pick brings the difference back" {
+  tab = open_with(cases.tips_with_back())
+  expect found(tab) == [after_pay]
+  pick(tab, "Tips in iPhone", "Back")
+  expect_tips_skipped(tab)
+  tab.click("Undo")
+  expect found(tab) == [after_pay] and tab.is_disabled("Undo")
+  tab.click("Redo")
+  pick(tab, "Tips in iPhone", "No way back")
+  expect found(tab) == [after_pay]
+  tab.click("Undo")
+  expect_tips_skipped(tab)
+}
+
+test "the pick is still there after a reload, and in a saved file" {
+  tab = with_back_picked(cases.tips_with_back())
+  tab.reload()
+  expect_tips_skipped(tab)
+  tab.click("Save to a file")
+  other = open_tab("/", browser: "laptop")
+  other.add_file("flows.json", "application/json", tab.downloads()[0].text().bytes)
+  other.type(css("input[type=file]"), "flows.json")
+  expect_tips_skipped(other)
+}
+
+test "the Screens tab shows the way back, or says that one can be picked" {
+  tab = with_back_picked(cases.tips_with_back())
+  expect ways(tab) == ["Got it → Amount", "Back → Home Way back"]
+    and tab.count(css(".caution")) == 0
+  tab.click("Undo")
+  expect ways(tab) == ["Got it → Amount", "Back → Home"] and tab.value("Way back") == ""
+  expect tab.texts(css(".caution")) == [
+    "This isn't skipped, because it has two actions. To skip it, pick one of them as its way back.",
+  ]
+}
+
+test "a replay dismisses the notice by its other action, and a change list doesn't copy it" {
+  var twins = cases.tips_with_back(is_back_first: each(false, true))
+  twins.right.link(1, "Next", 3)
+  twins.right.remove_screen(2)
+  tab = with_back_picked(twins)
+  expect found(tab) == ["2 Only iPhone asks to confirm after “Next”"]
+  tab.click(css(".stop", text: "Open"))
+  tab.click("Step forward")
+  expect phones(tab) == "Tips | Amount | Skipping" and tab.texts(css(".action.next")) == ["Got it"]
+  tab.click("iPhone is correct")
+  tab.click("Change lists")
+  expect tab.texts(css("[data-side=right] li")) == [
+    "Add a confirmation, “Review”, where “Send” leads to “Sent” and “Edit” leads to “Amount”.",
+    "On “Amount”, make “Next” lead to “Review” instead of “Sent”.",
+  ]
+
+  expect tab.is_visible("Once the changes below are shipped, the flows will be equivalent.")
+}
+
+test "the pick follows a rename of either action" {
+  tab = with_back_picked(cases.tips_with_back())
+  for (name, new_name) in [("Back", "Not now"), ("Got it", "OK")] {
+    tab.type("Name of {name}", new_name)
+    tab.press("enter")
+    expect tab.value("Way back") == "Not now"
+  }
+
+  expect ways(tab) == ["OK → Amount", "Not now → Home Way back"]
+  expect_tips_skipped(tab)
+}
+
+test "a third action clears the pick, which doesn't come back by itself" {
+  tab = with_back_picked(cases.tips_with_back())
+  tab.type("New action", "Help")
+  tab.type("Where it leads", "Home")
+  tab.click("Add action")
+  expect not tab.is_visible("Way back")
+  expect tab.texts(css(".caution"))
+    == ["This isn't skipped, because it doesn't have exactly one action."]
+  expect found(tab) == [after_pay]
+  open_screen(tab, "Tips in iPhone")
+  tab.click("Remove Help")
+  expect found(tab) == [after_pay]
+  pick(tab, "Tips in iPhone", "Back")
+  expect_tips_skipped(tab)
+}
+
+test "so does unmarking the screen" {
+  tab = with_back_picked(cases.tips_with_back())
+  tab.click(skip_it)
+  expect not tab.is_visible("Way back")
+  tab.click(skip_it)
+  expect tab.value("Way back") == "" and found(tab) == [after_pay]
+}
+
+test "two notices in a row each need their own pick" {
+  var twins = cases.tips_with_back()
+  fees = twins.left.add_screen("Fees")
+  for (from, action, to) in [(1, "Got it", fees), (fees, "OK", 2), (fees, "Back", 1)] {
+    twins.left.link(from, action, to)
+  }
+
+  twins.left.set_skippable(fees, true)
+  tab = with_back_picked(twins)
+  expect found(tab) == [after_pay] and phones(tab) == "Fees | Amount | Differ"
+  pick(tab, "Fees in iPhone", "Back")
+  expect found(tab).is_empty() and tab.is_visible("The flows are equivalent")
+}
+
+test "a notice with a way back gets the caution if it sounds like a safeguard" {
+  tab = with_back_picked(cases.tips_with_back())
+  tab.type("Title", "Verify payee")
+  tab.press("enter")
+  expect found(tab).is_empty() and tab.is_visible("The flows are equivalent")
+  expect tab.texts(css(".skip-caution span")) == [
+    "“Verify payee” in iPhone is skipped, but it sounds like a confirmation or an identity check.",
+  ]
+}
+
+test "a bridge passes over a notice with a way back, and breaks when the pick is cleared" {
+  home = screen("Home", [("Refresh", "Home")])
+  var twins = cases.apps(
+    [screen("Face ID", [("Look", "Home")], kind: :identity), home],
+    [
+      screen("Welcome", [("Sign in", "PIN")]),
+      screen("PIN", [("Enter PIN", "News")], kind: :identity),
+      screen("News", [("OK", "Home"), ("Back", "PIN")]),
+      home,
+    ],
+  )
+
+  twins.right.set_skippable(2, true)
+  tab = open_with(twins)
+  pick(tab, "News in Android", "Back")
+  tab.click("Differences")
+  record_exception(tab, "Agreed")
+  tab.click("Carry on from here")
+  press_all(tab, ["Look"], ["Sign in", "Enter PIN"])
+  expect tab.count(css(".concern")) == 0
+  tab.click("Save bridge")
+  expect bridges(tab) == ["iPhone: Look; Android: Sign in → Enter PIN"]
+  expect tab.count(css(".concern")) == 0
+  pick(tab, "News in Android", "No way back")
+  tab.click("Differences")
+  expect tab.texts(css(".bridge .concern")) == [
+    "This bridge is broken, and isn't crossed. “Enter PIN” in Android no longer stops on “Home”.",
+  ]
+}
