@@ -129,6 +129,14 @@ pub fn press(side: Side, name: Str) {
   if not @frame.on(side).is_skipped { go_to_tap(@frame.taps) }
   if @frame.on(side).pressed == name { return go_to(@position + 1) }
 
+  // Any other button on a skipped screen is its way back, which no route takes.
+  if @frame.on(side).is_skipped {
+    play.stop()
+    title = state.twins.screen(side, @frame.pair()).title
+    @refusal = "“{title}” is skipped, so its way back, “{name}”, isn't followed."
+    return
+  }
+
   tap = state.twins.taps(@frame.pair()).first_where(it => it.on(side) == name) else {
     @refusal = "{state.twins.flow(side.other()).name} has nothing here that's paired with “{name}”."
     return

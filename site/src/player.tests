@@ -1,5 +1,5 @@
 import test_tabs { css, open_tab, wait }
-import ./reading { open_finding, open_project, phones }
+import ./reading { open_finding, open_project, open_with, phones }
 import ./rules/cases
 
 with test_tabs
@@ -111,4 +111,15 @@ test "a bridge can be crossed by pressing its taps, and left once it's crossed" 
   expect phones(tab) == "Home | PIN | Bridge"
   for label in ["Enter PIN on Android", "Pay on iPhone", "Back on Android"] { tab.click(label) }
   expect phones(tab) == "Home | Home | Alike" and tab.is_visible("Back to the difference")
+}
+
+test "a skipped screen's way back moves neither phone, though the other has a Back too" {
+  var twins = cases.tips_with_back()
+  cases.pick_way_back(edit twins.left, "Tips", "Back")
+  tab = open_with(twins)
+  for label in ["Pay on iPhone", "Back on iPhone"] { tab.click(label) }
+  expect phones(tab) == "Tips | Amount | Skipping" and tab.texts(css(".stop")) == ["Open", "Pay"]
+  expect tab.has_text(css(".hint"), "“Tips” is skipped, so its way back, “Back”, isn't followed.")
+  tab.click("Got it on iPhone")
+  expect phones(tab) == "Amount | Amount | Alike" and not tab.has_text(css(".hint"), "way back")
 }
