@@ -1,11 +1,12 @@
 // Things about a screen that don't stop the comparison, but that may not be what the analyst meant.
 import unicode
 import ./flow { Flow, Screen, ScreenId }
-import ./skipping { arrive, dismissal }
+import ./skipping { arrive, behind_ways_back, dismissal }
 import ./twins { Side, Twins }
 
 pub table Caution       | text: Str {
   unreachable           | "Nothing leads here from the opening screen, so it isn't compared."
+  behind_way_back       | "Only a skipped screen's way back leads here, so it isn't compared."
   not_one_way           | "This isn't skipped, because it doesn't have exactly one action."
   no_way_back           | "This isn't skipped, because it has two actions. To skip it, pick one of them as its way back."
   endless               | "This isn't skipped, because the skippable screens after it go round in a ring."
@@ -31,7 +32,7 @@ pub fn cautions(flow: Flow) -> Map<ScreenId, Caution> {
     (result.get(id) is some(:sounds_like_safeguard)) == is_doubtful_skip(flow, id)
   }
 
-  reachable = flow.reachable()
+  (reachable, behind) = (flow.reachable(), behind_ways_back(flow))
   var found = Map<ScreenId, Caution>()
   for id, _ in flow.screens {
     invariant every done: ScreenId {
@@ -43,6 +44,8 @@ pub fn cautions(flow: Flow) -> Map<ScreenId, Caution> {
       found[id] = :unreachable
     } else if about_skipping(flow, id) is some(caution) {
       found[id] = caution
+    } else if behind.has(id) {
+      found[id] = :behind_way_back
     }
   }
 
