@@ -109,3 +109,9 @@ test "the help explains bridges" {
   tab.click("How it works")
   expect tab.has_text(css("dialog[open]"), "save those taps as a bridge")
 }
+
+test "and a notice's way back" {
+  tab = open_tab("/")
+  tab.click("How it works")
+  expect tab.has_text(css("dialog[open]"), "pick one as its way back")
+}

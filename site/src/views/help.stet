@@ -27,6 +27,10 @@ pub view Help(on.close) {
       "A screen that you mark as purely informational, if it has exactly one action. "
       "A confirmation or an identity check never can be."
     </p>
+    <p>
+      "If a marked screen has two actions, such as “Got it” and “Back”, pick one as its way back, and it's skipped by the other. "
+      "Where the way back leads isn't compared. The pick is cleared if the screen loses its mark, or gains or loses an action."
+    </p>
     <h3>"When the flows are equivalent"</h3>
     <p>
       "Only when every reachable pair of screens has been checked, and none differs. "

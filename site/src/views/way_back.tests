@@ -196,3 +196,11 @@ test "a screen that only a way back leads to is named as left out, and not as be
     == ["Every reachable pair of screens was checked, 4 pairs in all, and none differs."]
   expect tab.texts(css(".left-out li")) == ["Tips Skipped", "Payees Only by a way back"]
 }
+
+test "with a way back, the Screens tab fits a phone and survives random use" {
+  set_time_limit(120s)
+  tab = with_back_picked(cases.tips_with_back())
+  tab.resize(360, 740)
+  expect not tab.overflows_horizontally(css("html"))
+  tab.run_random_steps(30)
+}
