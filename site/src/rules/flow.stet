@@ -76,6 +76,21 @@ pub type Refusal =
   | opening_screen
   | not_a_way_back
 
+// An edit picks no way back. It clears one just when that screen loses its mark, or gains or loses
+// an action.
+pub spec fn keeps_ways_back(before: Map<ScreenId, Screen>, after: Map<ScreenId, Screen>) -> Bool {
+  every id, screen in after {
+    screen.way_back
+      == if before.get(id) is some(was)
+          and screen.is_skippable == was.is_skippable
+          and screen.actions.size == was.actions.size {
+            was.way_back
+          } else {
+            none
+          }
+  }
+}
+
 pub fn Flow.new(name: Name, opening_title: Name) -> Flow {
   var screens = Map<ScreenId, Screen>()
   screens[0] = Screen { title: opening_title }
@@ -91,6 +106,7 @@ pub fn Flow.open_on(edit self, id: ScreenId) {
 
 pub fn Flow.add_screen(edit self, title: Name, kind: Kind = :ordinary) -> ScreenId {
   claim not (old @screens).has(result) and @screens.has(result)
+  claim keeps_ways_back(old @screens, @screens)
 
   id = @next_id
   @next_id += 1
@@ -100,6 +116,8 @@ pub fn Flow.add_screen(edit self, title: Name, kind: Kind = :ordinary) -> Screen
 
 // The actions that led to the screen go with it.
 pub fn Flow.remove_screen(edit self, id: ScreenId) {
+  claim keeps_ways_back(old @screens, @screens)
+
   if id == @start { fail Refusal.opening_screen }
 
   var kept = Map<ScreenId, Screen>()
@@ -113,6 +131,8 @@ pub fn Flow.remove_screen(edit self, id: ScreenId) {
       every name, _ in left.actions { not name.is_blank() }
     }
 
+    invariant keeps_ways_back(@screens, kept)
+
     if other == id { continue }
     kept[other] = screen.keeping((_, to) => to != id)
   }
@@ -121,6 +141,8 @@ pub fn Flow.remove_screen(edit self, id: ScreenId) {
 }
 
 pub fn Flow.retitle(edit self, id: ScreenId, title: Name) {
+  claim keeps_ways_back(old @screens, @screens)
+
   if @find(title) is some(other) and other != id { fail Refusal.name_taken }
   edit screen = @screens.get(id) else fail Refusal.no_such_screen
   screen.title = title
@@ -128,12 +150,16 @@ pub fn Flow.retitle(edit self, id: ScreenId, title: Name) {
 
 // A screen that becomes a safeguard stops being skippable.
 pub fn Flow.set_kind(edit self, id: ScreenId, kind: Kind) {
+  claim keeps_ways_back(old @screens, @screens)
+
   if kind.is_safeguard() { @set_skippable(id, false) }
   edit screen = @screens.get(id) else fail Refusal.no_such_screen
   screen.kind = kind
 }
 
 pub fn Flow.set_skippable(edit self, id: ScreenId, is_skippable: Bool) {
+  claim keeps_ways_back(old @screens, @screens)
+
   edit screen = @screens.get(id) else fail Refusal.no_such_screen
   if is_skippable and screen.kind.is_safeguard() { fail Refusal.safeguard }
   if is_skippable != screen.is_skippable { screen.way_back = none }
@@ -149,6 +175,8 @@ pub fn Flow.set_way_back(edit self, id: ScreenId, action: Text?) {
 
 // Adds the action, or changes where it leads if the screen already has it.
 pub fn Flow.link(edit self, id: ScreenId, name: Name, destination: ScreenId) {
+  claim keeps_ways_back(old @screens, @screens)
+
   if not @screens.has(destination) { fail Refusal.no_such_screen }
   edit screen = @screens.get(id) else fail Refusal.no_such_screen
   if not screen.actions.has(name) { screen.way_back = none }
@@ -157,6 +185,8 @@ pub fn Flow.link(edit self, id: ScreenId, name: Name, destination: ScreenId) {
 
 // A destination that the flow doesn't have yet is added, so screens can be listed as they're met.
 pub fn Flow.add_action(edit self, id: ScreenId, name: Name, destination: Name) {
+  claim keeps_ways_back(old @screens, @screens)
+
   screen = @screens.get(id) else fail Refusal.no_such_screen
   if screen.actions.has(name) { fail Refusal.name_taken }
   to = @find(destination) else @add_screen(destination)
@@ -164,6 +194,8 @@ pub fn Flow.add_action(edit self, id: ScreenId, name: Name, destination: Name) {
 }
 
 pub fn Flow.remove_action(edit self, id: ScreenId, name: Str) {
+  claim keeps_ways_back(old @screens, @screens)
+
   edit screen = @screens.get(id) else fail Refusal.no_such_screen
   screen = screen.keeping((other, _) => other != name)
 }
@@ -172,6 +204,13 @@ pub fn Flow.remove_action(edit self, id: ScreenId, name: Str) {
 // which brings the rulings, bridges and pairings along.
 pub fn Flow.rename_action(edit self, id: ScreenId, name: Text, new_name: Name) {
   claim if fails { identical(self, old self) }
+  claim if succeeds {
+    every other, was in old @screens {
+      @screens.get(other) is some(now)
+        and now.way_back
+          == if other == id and was.way_back == name { some(Text(new_name)) } else { was.way_back }
+    }
+  }
 
   screen = @screens.get(id) else fail Refusal.no_such_screen
   if not screen.actions.has(name) { fail Refusal.no_such_action }
@@ -179,12 +218,16 @@ pub fn Flow.rename_action(edit self, id: ScreenId, name: Text, new_name: Name) {
 
   var actions = Map<Text, ScreenId>()
   for other, destination in screen.actions {
+    invariant every key, to in actions { not key.is_blank() and @screens.has(to) }
+
     actions[if other == name { new_name } else { other }] = destination
   }
 
   way_back: Text? = if screen.way_back == name { Text(new_name) } else { screen.way_back }
   @screens[id] = Screen { ..screen, actions, way_back }
 }
+
+pub fn Flow.has_way_back(self) -> Bool { @screens.any((_, screen) => screen.way_back is not none) }
 
 pub fn Flow.reachable(self) -> Set<ScreenId> { @reachable_from(@start) }
 

@@ -38,7 +38,9 @@ pub spec fn is_on_route(twins: Twins, route: [Move], frame: Frame, side: Side) -
   if frame.taps > route.size { return false }
   showing = frame.on(side)
   if showing.is_skipped {
-    return way_onward(twins.flow(side), showing.screen) is not none and showing.pressed is not none
+    return way_onward(twins.flow(side), showing.screen) is not none
+      and showing.pressed is not none
+      and showing.pressed != twins.flow(side).screens[showing.screen].way_back
   }
 
   twins.replay(route[..frame.taps]) is some(pair)
@@ -100,6 +102,19 @@ pub fn frames(twins: Twins, route: [Move]) -> List<Frame>? {
         if frame.on(side).is_skipped {
           twins.flow(side).screens.get(frame.on(side).screen) is some(screen)
             and screen.kind is not :confirmation | :identity
+        }
+      }
+    }
+  }
+
+  // Nor does it ever dismiss a skipped screen by its way back.
+  claim if result is some(all) {
+    every frame in all {
+      every side: Side {
+        if frame.on(side).is_skipped {
+          twins.flow(side).screens.get(frame.on(side).screen) is some(screen)
+            and frame.on(side).pressed is some(action)
+            and screen.way_back != action
         }
       }
     }

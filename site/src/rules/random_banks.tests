@@ -55,7 +55,12 @@ pub fn with_bridges_and_picks(seed: Int) -> Project {
 // Tangled apps for an even seed and a bank for an odd one, with ways back, and one app picked as
 // correct throughout.
 pub fn with_ways_back_and_picks(seed: Int) -> Project {
-  twins = if seed % 2 == 0 { tangle(seed).sample.twins() } else { slipped_bank(seed / 2).project().twins }
+  twins = if seed % 2 == 0 {
+    tangle(seed).sample.twins()
+  } else {
+    slipped_bank(seed / 2).project().twins
+  }
+
   following(with_ways_back(twins, seed), Side.all[seed / 4 % 2])
 }
 

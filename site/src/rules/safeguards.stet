@@ -91,13 +91,18 @@ pub fn weakens(before: Flow, after: Flow, twins: Twins, finding: Finding, team: 
   // Nor is a way round one opened, even if that way has a safeguard of the other kind.
   claim result or every counted: Counted { has_no_new_shortcut(before, after, counted) }
 
+  // That holds too for a customer who takes no way back.
+  claim result or every counted: Counted {
+    has_no_new_shortcut(without_ways_back(before), without_ways_back(after), counted)
+  }
+
   if loses_safeguard(before, before, after) { return true }
   back = come_through(twins, finding, team)
   if goes_round(before, after, finding.difference, back, team) { return true }
+  if not before.has_way_back() and not after.has_way_back() { return false }
 
   // A way back could pass for a way round that was always there, and so hide a new one.
   (was, now) = (without_ways_back(before), without_ways_back(after))
-  if was == before and now == after { return false }
   goes_round(was, now, finding.difference, back, team) or strands_a_safeguard(before, after)
 }
 

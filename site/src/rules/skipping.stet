@@ -35,6 +35,11 @@ pub fn way_onward(flow: Flow, id: ScreenId) -> ScreenId? {
     every name, to in flow.screens[id].actions { flow.screens[id].way_back == name or to == next }
   }
 
+  // Until a way back is picked, only a screen's one action leads on.
+  claim if result is some(next) and flow.screens[id].way_back is none {
+    flow.screens[id].actions.values() == [next]
+  }
+
   screen = try flow.screens.get(id)
   screen.actions[try dismissal(screen)]
 }
@@ -110,8 +115,12 @@ pub fn stop_after(flow: Flow, id: ScreenId, action: Text?) -> ScreenId? {
 
 // Returns the app as the comparison walks it, in which each skipped screen has just one action.
 pub fn without_ways_back(flow: Flow) -> Flow {
+  claim flow.has_way_back() or identical(result, flow)
+
   var onward = copy flow
   for id, screen in flow.screens {
+    invariant flow.has_way_back() or identical(onward, flow)
+
     back = screen.way_back else continue
     if arrive(flow, id).screen == id { continue }
     onward.remove_action(id, back) catch _ { panic("it's one of the flow's own screens") }

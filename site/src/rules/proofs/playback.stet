@@ -14,6 +14,7 @@ spec fn is_passing(flow: Flow, arrival: Arrival, position: Int, showing: Showing
     and next_screen(flow, showing) == screen_at(arrival, position + 1)
     and showing.is_skipped == (position < arrival.skipped.size)
     and showing.is_skipped == (showing.pressed is not none)
+    and (not showing.is_skipped or showing.pressed != flow.screens.get(showing.screen)?.way_back)
 }
 
 spec fn are_notices(
