@@ -119,8 +119,6 @@ pub fn without_ways_back(flow: Flow) -> Flow {
 
   var onward = copy flow
   for id, screen in flow.screens {
-    invariant flow.has_way_back() or identical(onward, flow)
-
     back = screen.way_back else continue
     if arrive(flow, id).screen == id { continue }
     onward.remove_action(id, back) catch _ { panic("it's one of the flow's own screens") }
