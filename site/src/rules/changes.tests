@@ -363,3 +363,19 @@ test "a shipped change that takes an action from a notice clears its way back" {
   android = with_all_shipped(following(twins, :left)).twins.right
   expect links(android, "Tips") == ["Again: Tips"] and android.screens[1].way_back is none
 }
+
+test "in 600 projects, no change redirects a skipped screen's way back" {
+  for seed in 0..600 {
+    project = with_ways_back_and_picks(seed)
+    future = with_all_shipped(project).twins
+    for team in Side.all {
+      (before, after) = (project.twins.flow(team), future.flow(team))
+      expect after.flaw() is none
+      for id, was in before.screens {
+        back = was.way_back else continue
+        to = after.screens.get(id)?.actions.get(back) else continue
+        expect to == was.actions[back] or arrive(before, id).screen == id
+      }
+    }
+  }
+}
