@@ -99,3 +99,102 @@ README.md names each of these gaps, so I don't count them as bugs. I tried them,
 
 A change that copies a chain of 3,000 screens still fails, and its "iPhone is correct" button is then
 missing. One of 1,000 takes 2 seconds. No real app is likely to meet that.
+
+## 2027-01-09, a second review, at c484e4b
+
+I found three more bugs: two in the change lists, and a small one in the phone sketches. The code
+hasn't changed since the review above, so its three bugs still stand.
+
+### What I tried
+
+All of it was in Chromium, on the built page.
+
+- **What an item would do to a real app.** The first review checked that a list gives its forecast.
+  I read some 20 lists as the team would, with marked success messages, look-alike screens, and
+  titles that differ between the apps.
+- **Random use:** about 21,000 clicks and edits across the four tabs, starting from the example
+  bank, with 160 presses of "Mark as shipped" and 19 of "Save bridge". Nothing panicked. Each Undo
+  and Redo that I checked was exact, and each run's project survived a reload and a file.
+- **The forms:** leaving a name half typed, typing a destination that begins like another, unpairing
+  in a sorted table, and actions named `__proto__`, "1" or with control characters. A file with a
+  byte order mark opens. A saved project that can't be read is kept aside, and isn't overwritten.
+- **Many differences from few slips:** 160 screens with a tab bar and three wrong links gave 666
+  differences in 1,016 pairs. Opening it, picking one and changing tabs each took under a second.
+
+### Bugs, worst first
+
+Screens are ordinary unless a kind is given, and each app opens on its first.
+
+**1. A missing safeguard is added after the screen that it should guard, if that screen is skipped.**
+
+- *Input:* iPhone has Home (Pay → Amount), Amount (Send → Review, Back → Home), Review, a
+  confirmation (Confirm → Payment sent, Cancel → Amount), and Payment sent, a marked success message
+  (Done → Home). Android is the same, but it has no Review, and its "Send" leads to Payment sent.
+  Pick iPhone as correct.
+- *Right answer:* "Send" leads to Review, and "Confirm" to Payment sent, as on iPhone. That's the
+  item when neither screen is marked. A confirmation that comes after the payment guards nothing.
+- *What it did:* "Add a confirmation, “Review”, where “Confirm” leads to “Home” and “Cancel” leads
+  to “Amount”." and "On “Payment sent”, make “Done” lead to “Review” instead of “Home”." There's no
+  warning or caution. Once that's shipped, Android goes Send → Payment sent → Review, so it still
+  pays without asking, and the page says "The flows are equivalent".
+- *Likewise:* in the example bank, remove "Copy PIN", and mark "Your PIN" and "Card PIN". With
+  iPhone correct about "Show PIN", Android is told to ask for the passcode after "Hide PIN".
+- *The other way round:* with Android correct in the first input, iPhone is told to make "Send" lead
+  to Home, and to remove "Payment sent" as well as Review, though both apps have that message.
+
+**2. A new way round a safeguard has no warning, if the apps title the guarded screen differently
+and the walk hasn't matched it up.**
+
+- *Input:* in the example bank, add Quick PIN → Card PIN to Android's "Overview". At "Only Android
+  offers “Quick PIN”", pick Android as correct.
+- *Right answer:* "Weakens a safeguard". iPhone shows the PIN only after its "Passcode", and would
+  now show it without. Retitle Android's "Card PIN" as "Your PIN", and the same pick does warn.
+  Separate teams word their titles differently, and README.md says that titles aren't compared.
+- *What it did:* it told iPhone to build a second PIN screen, with no warning at the pick, on the
+  item or in the downloaded list: "Add an ordinary screen, “Card PIN”, …" and "On “Home”, add “Quick
+  PIN”, leading to “Card PIN”." README.md's cases for the warning don't cover such a copy.
+- *Likewise, for capitals alone:* Android has Home (Card → Card), Card (Show PIN → Passcode, Back →
+  Home), Passcode, an identity check (Verify → Your pin, Cancel → Card), and Your pin (Hide → Card).
+  iPhone has Home (Card → Card, Quick PIN → Your PIN), Card (Show PIN → Your PIN, Back → Home) and
+  Your PIN (Hide → Card). With iPhone correct about "Quick PIN", Android is told, with no warning,
+  to add an unguarded "Your PIN 2". The Screens tab takes those two spellings for one title.
+
+**3. A phone's buttons are squashed on a screen with many actions.**
+
+- *Input:* give Home 13 or more actions, as a menu might have, and look at the phones.
+- *Right answer:* each name sits inside its button, and the list scrolls.
+- *What it did:* the buttons shrink from 32 pixels high to 15, and each one's lower edge runs through
+  its name, which looks struck out. "only here" spills out of its button from 7 actions, or from 6
+  in a window 390 pixels wide.
+
+### For the owner to decide
+
+These follow from rules or gaps that README.md names. I tried them, and they could hurt.
+
+1. **A marked success or error message can hide opposite outcomes.** Both apps have Home (Pay →
+   Review), Review, a confirmation, and Sent, a marked success message (Done → Home). iPhone's Review
+   has Send → Sent and Cancel → Home. Android's has Send → Home and Cancel → Sent, so it pays on
+   "Cancel". The flows are called equivalent, with no caution. So they are if Android's "Cancel" is
+   right, but its "Send" ends on a marked error message. Should skipping those kinds get a caution?
+2. **A wrong guess can remove the very screen that both apps have.** iPhone has Home (Pay → Amount),
+   Amount (Next → Review, Cancel → Home) and Review, a confirmation (Send → Home). Android's "Pay"
+   first leads to Survey (Next → Amount, Cancel → Home). With iPhone correct, Android is told to keep
+   Survey and remove Amount, and the forecast is equivalence. Should the page drop a guess that
+   removes a screen whose title the correct app has?
+3. **A bridge can leave a way round the sign-in unmentioned.** iPhone has Face ID, an identity check
+   (Look → Home), and Home (Refresh → Home). Android has Welcome (Sign in → PIN, Guest → Home), PIN,
+   an identity check (Enter PIN → Home, Back → Welcome), and the same Home. Record the exception, and
+   bridge "Look" with "Sign in" and "Enter PIN". Every difference is then intended, there's no
+   caution, and only PIN is named as unchecked. Should the page name the taps that no bridge takes?
+4. **An exception for an extra action holds wherever that action leads later.** In the example bank,
+   record "Share receipt" as intended, and then make it lead to "Card PIN". It's still "Intended",
+   and no new difference is listed. Should that ask for the decision again?
+
+Three smaller things:
+
+- The downloaded Markdown doesn't escape names such as `<Payee name>` or `Card ****1234`, which a
+  ticket system may read as markup.
+- Changing a kind from Ordinary to Success by the arrow keys passes through Confirmation, which
+  silently clears the screen's mark and way back.
+- A half-typed action name is dropped if another tab removes an action above it, and the cursor is
+  then in a different action's name.
