@@ -2,7 +2,8 @@
 import test_tabs { BrowserTab, css, open_tab }
 import ../reading { bridges, differences, open_with, phones, press_all, record_exception }
 import ../rules/cases
-import ../rules/outline { screen }
+import ../rules/flow { Name }
+import ../rules/outline { Entry, screen }
 import ../rules/twins { Twins }
 
 with test_tabs
@@ -33,10 +34,14 @@ fn found(tab: BrowserTab) -> List<Text> {
 
 fn ways(tab: BrowserTab) -> List<Text> { tab.texts(css(".open .way")) }
 
-fn expect_tips_skipped(tab: BrowserTab) {
+fn expect_equivalent(tab: BrowserTab, pairs: Int) {
   expect found(tab).is_empty() and tab.is_visible("The flows are equivalent")
   expect tab.texts(css(".checked"))
-    == ["Every reachable pair of screens was checked, 4 pairs in all, and none differs."]
+    == ["Every reachable pair of screens was checked, {pairs} pairs in all, and none differs."]
+}
+
+fn expect_tips_skipped(tab: BrowserTab) {
+  expect_equivalent(tab, 4)
   expect tab.texts(css(".left-out li")) == ["Tips Skipped"]
 }
 
@@ -195,6 +200,74 @@ test "a screen that only a way back leads to is named as left out, and not as be
   expect tab.texts(css(".checked"))
     == ["Every reachable pair of screens was checked, 4 pairs in all, and none differs."]
   expect tab.texts(css(".left-out li")) == ["Tips Skipped", "Payees Only by a way back"]
+}
+
+fn showing_pin(first: Name) -> List<Entry> {
+  [
+    screen("Home", [("Show PIN", first)]),
+    screen("Passcode", [("Verify", "Your PIN")], kind: :identity),
+    screen("Your PIN", [("Hide", "Home")]),
+  ]
+}
+
+test "a notice whose way back leads on to the PIN isn't skipped, until that's sent back" {
+  tips = screen("Tips", [("Got it", "Passcode"), ("Back", "Your PIN")])
+  var twins = cases.apps(showing_pin("Passcode"), showing_pin("Tips") + [tips])
+  cases.pick_way_back(edit twins.right, "Tips", "Back")
+  tab = open_with(twins)
+  expect found(tab) == ["1 Only iPhone checks identity after “Show PIN”"]
+  expect phones(tab) == "Passcode | Tips | Differ"
+  open_screen(tab, "Tips in Android")
+  expect tab.value("Way back") == "Back"
+    and tab.texts(css(".caution")) == [
+      "This isn't skipped, because its way back doesn't lead to another screen that a customer must come through first, on every route here.",
+    ]
+
+  tab.type("Where Back leads", "Home")
+  expect tab.count(css(".caution")) == 0
+  expect_equivalent(tab, 3)
+}
+
+test "nor is one that the app opens on" {
+  tips = screen("Tips", [("Got it", "Home"), ("Back", "Your PIN")])
+  var twins = cases.apps(showing_pin("Passcode"), [tips] + showing_pin("Passcode"))
+  cases.pick_way_back(edit twins.right, "Tips", "Back")
+  expect found(open_with(twins)) == ["0 The apps open on different screens"]
+}
+
+fn showing_rates(first: Name) -> List<Entry> {
+  [
+    screen("Welcome", [("Sign in", "Face ID"), ("Rates", first)]),
+    screen("Face ID", [("Look", "Home")], kind: :identity),
+    screen("Home", [("Rates", first), ("Log out", "Welcome")]),
+    screen("Rates", [("Close", "Welcome")]),
+  ]
+}
+
+test "nor is one whose way back leads to a screen that only some routes come through" {
+  tips = screen("Tips", [("Got it", "Rates"), ("Back", "Home")])
+  var twins = cases.apps(showing_rates("Tips") + [tips], showing_rates("Rates"))
+  cases.pick_way_back(edit twins.left, "Tips", "Back")
+  tab = open_with(twins)
+  expect found(tab)
+    == ["1 “Rates” leads to different screens", "3 “Rates” leads to different screens"]
+  expect phones(tab) == "Tips | Rates | Differ"
+  tab.click(css(".finding", showing: "3"))
+  expect phones(tab) == "Tips | Rates | Differ"
+  open_screen(tab, "Tips in iPhone")
+  tab.type("Where Back leads", "Welcome")
+  expect_equivalent(tab, 4)
+}
+
+test "a way back may lead to the notice before it, or further back" {
+  var twins = cases.tips_with_back()
+  fees = twins.left.add_screen("Fees")
+  for (from, action, to) in [(1, "Got it", fees), (fees, "OK", 2), (fees, "Back", each(1, 0))] {
+    twins.left.link(from, action, to)
+  }
+
+  for title in ["Tips", "Fees"] { cases.pick_way_back(edit twins.left, title, "Back") }
+  expect_equivalent(open_with(twins), 4)
 }
 
 test "with a way back, the Screens tab fits a phone and survives random use" {
