@@ -46,12 +46,24 @@ test "apps that open differently differ after no taps" {
   expect routes(Comparison(Twins { left, right })) == [""]
 }
 
+// Tries every route from `here` that repeats no screen.
+fn model_can_avoid(app: Flow, avoided: Int, end: Int, earlier: [Int], here: Int) -> Bool {
+  if here == end { return true }
+  if here == avoided or earlier.has(here) { return false }
+  app.screens[here].actions.any((_, to) => model_can_avoid(app, avoided, end, earlier + [here], to))
+}
+
 // The model follows the brief, and calls none of the rules.
 fn model_stop(app: Flow, first: Int) -> Int {
   var passed = Set<Int>(), id = first
   while app.screens[id].is_skippable {
     screen = app.screens[id]
     [onward] = screen.actions.filter((name, _) => screen.way_back != name).values() else break
+    if screen.way_back is some(name) {
+      back = screen.actions[name]
+      if back == id or model_can_avoid(app, back, id, [], app.start) { break }
+    }
+
     if not passed.add(id) { return first }
     id = onward
   }

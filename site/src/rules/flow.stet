@@ -229,6 +229,17 @@ pub fn Flow.rename_action(edit self, id: ScreenId, name: Text, new_name: Name) {
 
 pub fn Flow.has_way_back(self) -> Bool { @screens.any((_, screen) => screen.way_back is not none) }
 
+// The screens that a customer of one app sees, in order, notices included.
+pub spec data Journey { screens: List<ScreenId> }
+
+// A customer who begins on `first` can get to `end` by going through just the `earlier` screens.
+pub spec fn Flow.has_way(self, first: ScreenId, earlier: [ScreenId], end: ScreenId) -> Bool {
+  last = earlier.last() else return end == first
+  @screens.get(last) is some(screen)
+    and screen.actions.values().has(end)
+    and @has_way(first, earlier[..earlier.size - 1], last)
+}
+
 pub fn Flow.reachable(self) -> Set<ScreenId> { @reachable_from(@start) }
 
 // Returns the screens that a customer can get to from this one, nearest first.

@@ -1,6 +1,6 @@
 // Whether a change weakens a confirmation or an identity check.
 import ./comparison { Difference, Finding }
-import ./flow { Flow, Kind, ScreenId }
+import ./flow { Flow, Journey, Kind, ScreenId }
 import ./mending { first_screen }
 import ./playback
 import ./skipping { arrive, behind_ways_back, without_ways_back }
@@ -13,9 +13,6 @@ pub spec fn keeps_safeguards(before: Flow, after: Flow) -> Bool {
     if screen.kind is :confirmation | :identity { after.screens.get(id)?.kind == screen.kind }
   }
 }
-
-// The screens that a customer of one app sees, in order, notices included.
-pub spec data Journey { screens: List<ScreenId> }
 
 // A confirmation doesn't make up for an identity check, or the other way round, so each kind is
 // counted by itself too.

@@ -1,5 +1,5 @@
 // Passing over the screens that only inform.
-import ./flow { Flow, Screen, ScreenId }
+import ./flow { Flow, Journey, Screen, ScreenId }
 
 // What a customer goes through on being sent to a screen: the ones that are passed over, in order,
 // and then the one where they stop.
@@ -25,6 +25,14 @@ pub spec fn is_notice(screen: Screen) -> Bool {
   screen.is_skippable and match screen.way_back {
     none => screen.actions.size == 1
     some(back) => screen.actions.size == 2 and screen.actions.has(back)
+  }
+}
+
+// However a customer gets to this screen from opening the app, they've already come through the
+// `earlier` one, which is another.
+pub spec fn comes_after(flow: Flow, id: ScreenId, earlier: ScreenId) -> Bool {
+  earlier != id and every way: Journey {
+    not flow.has_way(flow.start, way.screens, id) or way.screens.has(earlier)
   }
 }
 
@@ -62,6 +70,14 @@ pub fn arrive(flow: Flow, id: ScreenId) -> Arrival {
   // A confirmation or an identity check is never passed over.
   claim every skipped in result.skipped {
     flow.screens.get(skipped) is some(screen) and screen.kind is not :confirmation | :identity
+  }
+
+  // Whatever a customer presses on a screen that's passed over, they either go on as the comparison
+  // does, or return to a screen that they've already come through.
+  claim every i, skipped in result.skipped {
+    every _, to in flow.screens[skipped].actions {
+      to == (result.skipped.get(i + 1) else result.screen) or comes_after(flow, skipped, to)
+    }
   }
 
   // No screen is left out of the account: each one leads straight to the next.
