@@ -114,4 +114,5 @@ test "and a notice's way back" {
   tab = open_tab("/")
   tab.click("How it works")
   expect tab.has_text(css("dialog[open]"), "pick one as its way back")
+  expect tab.has_text(css("dialog[open]"), "that a customer must come through first")
 }

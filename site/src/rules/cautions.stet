@@ -1,14 +1,14 @@
 // Things about a screen that don't stop the comparison, but that may not be what the analyst meant.
 import unicode
 import ./flow { Flow, Screen, ScreenId }
-import ./skipping { arrive, behind_ways_back, dismissal }
+import ./skipping { arrive, can_only_go_back, dismissal }
 import ./twins { Side, Twins }
 
 pub table Caution       | text: Str {
   unreachable           | "Nothing leads here from the opening screen, so it isn't compared."
-  behind_way_back       | "Only a skipped screen's way back leads here, so it isn't compared."
   not_one_way           | "This isn't skipped, because it doesn't have exactly one action."
   no_way_back           | "This isn't skipped, because it has two actions. To skip it, pick one of them as its way back."
+  not_back              | "This isn't skipped, because its way back doesn't lead to another screen that a customer must come through first, on every route here."
   endless               | "This isn't skipped, because the skippable screens after it go round in a ring."
   sounds_like_safeguard | "This is skipped, but it sounds like a confirmation or an identity check. If it is one, change its kind."
 }
@@ -32,7 +32,7 @@ pub fn cautions(flow: Flow) -> Map<ScreenId, Caution> {
     (result.get(id) is some(:sounds_like_safeguard)) == is_doubtful_skip(flow, id)
   }
 
-  (reachable, behind) = (flow.reachable(), behind_ways_back(flow))
+  reachable = flow.reachable()
   var found = Map<ScreenId, Caution>()
   for id, _ in flow.screens {
     invariant every done: ScreenId {
@@ -44,8 +44,6 @@ pub fn cautions(flow: Flow) -> Map<ScreenId, Caution> {
       found[id] = :unreachable
     } else if about_skipping(flow, id) is some(caution) {
       found[id] = caution
-    } else if behind.has(id) {
-      found[id] = :behind_way_back
     }
   }
 
@@ -90,6 +88,7 @@ fn about_skipping(flow: Flow, id: ScreenId) -> Caution? {
     return if screen.can_have_way_back() { :no_way_back } else { :not_one_way }
   }
 
+  if not can_only_go_back(flow, id) { return :not_back }
   if arrive(flow, id).skipped.is_empty() { return :endless }
   if sounds_like_safeguard(screen) { :sounds_like_safeguard } else { none }
 }

@@ -41,5 +41,7 @@ test "a marked screen with two actions has a caution until it's skipped" {
   flow.set_way_back(1, "OK")
   expect cautions(flow).into_list() == [(1, :endless)]
   flow.set_way_back(1, "Again")
+  expect cautions(flow).into_list() == [(1, :not_back)]
+  flow.link(1, "Again", 0)
   expect cautions(flow).is_empty()
 }

@@ -2,6 +2,8 @@
 import json { Json }
 import unicode
 
+part proofs/flow
+
 pub type ScreenId = Int
 pub type Name = Text where not it.is_blank(), "can't be blank"
 
@@ -240,6 +242,21 @@ pub spec fn Flow.has_way(self, first: ScreenId, earlier: [ScreenId], end: Screen
     and @has_way(first, earlier[..earlier.size - 1], last)
 }
 
+pub spec fn Flow.avoids(
+  self,
+  first: ScreenId,
+  avoided: [ScreenId],
+  earlier: [ScreenId],
+  end: ScreenId,
+) -> Bool {
+  @has_way(first, earlier, end) and every id in avoided { id != end and not earlier.has(id) }
+}
+
+// A customer can get from `first` to `end` without coming to an `avoided` screen.
+pub spec fn Flow.can_avoid(self, first: ScreenId, avoided: [ScreenId], end: ScreenId) -> Bool {
+  any way: Journey { @avoids(first, avoided, way.screens, end) }
+}
+
 pub fn Flow.reachable(self) -> Set<ScreenId> { @reachable_from(@start) }
 
 // Returns the screens that a customer can get to from this one, nearest first.
@@ -260,6 +277,55 @@ pub fn Flow.reachable_through(
     for _, destination in @screens[id].actions {
       if found.add(destination) { queue.push_back(destination) }
     }
+  }
+
+  found
+}
+
+// Returns the screens that a customer can get to from `first`, without coming to an `avoided` one.
+pub fn Flow.reachable_without(self, first: ScreenId, avoided: [ScreenId]) -> Set<ScreenId> {
+  proved require @screens.has(first)
+  claim never panics
+  claim terminates
+  claim every id: ScreenId { result.has(id) == @can_avoid(first, avoided, id) }
+
+  // Only the flow's own screens are found, so neither the `break` nor the test of size changes the
+  // answer. They show the prover that the call returns, which the claims about replays need.
+  var found = Set<ScreenId>(), done = 0
+  if not avoided.has(first) { found.add(first) }
+  proof is_a_way(self, first, avoided, Journey { screens: [] }, first)
+  while done < found.size {
+    decreases @screens.size - done
+    invariant 0 <= done <= found.size <= @screens.size and (avoided.has(first) or found.has(first))
+    invariant every id in found { @screens.has(id) and @can_avoid(first, avoided, id) }
+    invariant every i in 0..done { is_followed(self, avoided, found, found.key_at(i)) }
+
+    id = copy found.key_at(done)
+    proof avoids_onward(self, first, avoided, id)
+    spec earlier = found
+    screen = @screens.get(id) else break
+    for _, to in screen.actions {
+      invariant earlier.size <= found.size
+        and every i in 0..earlier.size { found.key_at(i) == earlier.key_at(i) }
+      invariant found.size <= @screens.size and every seen in earlier { found.has(seen) }
+      invariant every seen in found { @screens.has(seen) and @can_avoid(first, avoided, seen) }
+      invariant every name, next in screen.actions {
+        _rest.has(name) or avoided.has(next) or found.has(next)
+      }
+
+      proof has_room(self, found, to)
+      if found.size < @screens.size and not avoided.has(to) { found.add(to) }
+    }
+
+    done += 1
+  }
+
+  prove every way: Journey {
+    every end: ScreenId {
+      found.has(end) or not @avoids(first, avoided, way.screens, end)
+    }
+  } by {
+    finds_each_end(self, first, avoided, found, way.screens)
   }
 
   found

@@ -4,7 +4,7 @@ import unicode
 import ./bridges { Bridge }
 import ./comparison { Comparison, Difference }
 import ./flow { Flow, Name, ScreenId }
-import ./skipping { arrive, without_ways_back }
+import ./skipping { arrive }
 import ./twins { Side, Twins }
 
 // Either one app is correct and the other has to change, or the difference is intended.
@@ -98,7 +98,7 @@ pub fn verdict(comparison: Comparison, rulings: Map<Difference, Ruling>) -> Verd
 pub fn unchecked_screens(comparison: Comparison, side: Side) -> List<ScreenId> {
   flow = comparison.walk.twins.flow(side)
   checked = Set.of(comparison.walk.visits.map((pair, _) => pair.on(side)))
-  reachable = without_ways_back(flow).reachable()
+  reachable = flow.reachable()
   flow.screens.keys().filter(id => {
     reachable.has(id) and not checked.has(id) and arrive(flow, id).screen == id
   })

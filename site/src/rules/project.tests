@@ -3,7 +3,6 @@ import ./cases
 import ./example { example_twins }
 import ./random_apps { tangle, with_ways_back }
 import ./report
-import ./skipping { behind_ways_back }
 
 fn ruling_on_all(comparison: Comparison, ruling: Ruling) -> Map<Difference, Ruling> {
   Map.of(comparison.findings, finding => (finding.difference, ruling))
@@ -110,19 +109,19 @@ test "a bridge is only added if it ends in step and has an exception, and only o
   expect project.twins.bridges.keys() == [bridge]
 }
 
-test "in equivalent flows, each reachable screen is checked, skipped or behind a way back" {
-  var left_out = 0
+test "in equivalent flows, each reachable screen is checked or skipped, whatever its ways back" {
+  var skipped = 0, stopped_on = 0
   for seed in 0..1000 {
     app = with_ways_back(tangle(seed).sample.twins(), seed).left
     comparison = Comparison(Twins { left: app, right: app })
     expect comparison.is_equivalent() and unchecked_screens(comparison, :left).is_empty()
     for id in app.reachable() {
-      if arrive(app, id).screen != id { continue }
       is_checked = comparison.walk.visits.any((pair, _) => pair.left == id)
-      expect is_checked != behind_ways_back(app).has(id)
-      if not is_checked { left_out += 1 }
+      expect is_checked == (arrive(app, id).screen == id)
+      if app.screens[id].way_back is none { continue }
+      if is_checked { stopped_on += 1 } else { skipped += 1 }
     }
   }
 
-  expect left_out > 50
+  expect skipped > 50 and stopped_on > 50
 }

@@ -3,7 +3,7 @@
 import random
 import ./bridges { Bridge }
 import ./comparison { Comparison }
-import ./flow { Flow, Kind }
+import ./flow { Flow, Kind, ScreenId }
 import ./project { Project }
 import ./twins { Side, Tap, Twins }
 
@@ -116,7 +116,8 @@ fn any_slip(edit rng: random.Rng) -> Slip {
   }
 }
 
-// Marks some of the screens that have two actions, and picks either one as the way back.
+// Marks some of the screens that have two actions, and picks either one as the way back. Few of
+// those really go back, so some links also get a new notice, which goes back to where the link is.
 pub fn with_ways_back(take twins: Twins, seed: Int) -> Twins {
   var rng = random.new(seed)
   for id in 0..max(twins.left.screens.size, twins.right.screens.size) {
@@ -131,5 +132,28 @@ pub fn with_ways_back(take twins: Twins, seed: Int) -> Twins {
     }
   }
 
+  for side in Side.all {
+    edit app = twins.flow(side)
+    for id, screen in copy app.screens {
+      for action, _ in screen.actions {
+        if rng.below(6) == 0 { _ = add_notice(edit app, id, action, has_way_back: true) }
+      }
+    }
+  }
+
   twins
+}
+
+// Sends a link through a new notice, and returns that.
+pub fn add_notice(edit app: Flow, from: ScreenId, action: Text, has_way_back: Bool) -> ScreenId {
+  id = app.add_screen(app.free_title("Notice"))
+  app.set_skippable(id, true)
+  app.link(id, "OK", app.screens[from].actions[action])
+  app.link(from, action, id)
+  if has_way_back {
+    app.link(id, "Go back", from)
+    app.set_way_back(id, "Go back")
+  }
+
+  id
 }

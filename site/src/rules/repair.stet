@@ -13,8 +13,8 @@ import ./walk { Step }
 // none yet but might. `unreached` are those that nothing leads to, such as one that an earlier
 // change left for a later one. `used` are those that have been matched up in this repair.
 //
-// Only `flow` has ways back. The guesses leave them out, as the comparison does, but a screen that
-// one still leads to isn't removed.
+// Only `flow` has its skipped screens' ways back. The guesses leave them out, as the comparison
+// does.
 type Repair {
   twins: Twins,
   correct: Side,
@@ -95,7 +95,7 @@ fn Repair.remove_cut_off(edit self, before: Flow, others: [Difference]) {
 
 // Returns the unreached screens that these repairs would edit or lead to, by trying them on a copy.
 fn Repair.needed_for(self, others: [Difference]) -> List<ScreenId> {
-  var trial = Repair { ..self, unreached: unreached_in(without_ways_back(@flow)), used: Set() }
+  var trial = Repair { ..self, unreached: unreached_in(@flow), used: Set() }
   for other in others {
     (wanted, shown) = (other.pair.on(@correct), other.pair.on(@correct.other()))
     trial.spare = []

@@ -3,7 +3,7 @@ import ./comparison { Difference, Finding }
 import ./flow { Flow, Journey, Kind, ScreenId }
 import ./mending { first_screen }
 import ./playback
-import ./skipping { arrive, behind_ways_back, without_ways_back }
+import ./skipping { arrive, without_ways_back }
 import ./twins { Pair, Side, Twins }
 
 part proofs/safeguards
@@ -122,6 +122,18 @@ fn strands_a_safeguard(before: Flow, after: Flow) -> Bool {
   behind_ways_back(after)
     .difference(behind_ways_back(before))
     .any(id => after.screens[id].kind.is_safeguard())
+}
+
+// Returns the screens that a customer can only get to by an action that was picked as a way back.
+// Such an action doesn't go back, so its screen isn't skipped.
+fn behind_ways_back(flow: Flow) -> Set<ScreenId> {
+  var onward = copy flow
+  for id, screen in flow.screens {
+    back = screen.way_back else continue
+    onward.remove_action(id, back) catch _ { panic("it's one of the flow's own screens") }
+  }
+
+  flow.reachable().difference(onward.reachable())
 }
 
 // Whether one of the `original` app's safeguards is still there `before`, and not `after`.

@@ -31,14 +31,35 @@ pub spec fn is_notice(screen: Screen) -> Bool {
 // However a customer gets to this screen from opening the app, they've already come through the
 // `earlier` one, which is another.
 pub spec fn comes_after(flow: Flow, id: ScreenId, earlier: ScreenId) -> Bool {
+  opaque
+
   earlier != id and every way: Journey {
     not flow.has_way(flow.start, way.screens, id) or way.screens.has(earlier)
   }
 }
 
+// Whether the action that was picked as this screen's way back, if any, really goes back. No route
+// takes a skipped screen's way back, so one that led anywhere else would go unchecked.
+pub fn can_only_go_back(flow: Flow, id: ScreenId) -> Bool {
+  require flow.screens.has(id)
+  claim result == every name, to in flow.screens[id].actions {
+    flow.screens[id].way_back != name or comes_after(flow, id, to)
+  }
+
+  screen = flow.screens[id]
+  back = screen.way_back else return true
+  earlier = screen.actions.get(back) else return true
+  if earlier == id or id == flow.start { return false }
+
+  // This is asked on every tap that leads to a notice, and most have only the one way in.
+  flow.screens.all((from, it) => from == earlier or not it.actions.any((_, to) => to == id))
+    or not flow.reachable_without(flow.start, [earlier]).has(id)
+}
+
 // Returns where a screen leads on to, if it may be passed over.
 pub fn way_onward(flow: Flow, id: ScreenId) -> ScreenId? {
-  claim (result is not none) == (flow.screens.get(id) is some(screen) and is_notice(screen))
+  claim (result is not none)
+    == (flow.screens.get(id) is some(screen) and is_notice(screen) and can_only_go_back(flow, id))
   claim if result is some(next) {
     every name, to in flow.screens[id].actions { flow.screens[id].way_back == name or to == next }
   }
@@ -49,7 +70,8 @@ pub fn way_onward(flow: Flow, id: ScreenId) -> ScreenId? {
   }
 
   screen = try flow.screens.get(id)
-  screen.actions[try dismissal(screen)]
+  onward = screen.actions[try dismissal(screen)]
+  if can_only_go_back(flow, id) { onward } else { none }
 }
 
 // Each of these screens may be passed over, but only on to another of them.
@@ -141,10 +163,4 @@ pub fn without_ways_back(flow: Flow) -> Flow {
   }
 
   onward
-}
-
-// Returns the screens that a customer can only get to by a skipped screen's way back. The
-// comparison never comes to those.
-pub fn behind_ways_back(flow: Flow) -> Set<ScreenId> {
-  flow.reachable().difference(without_ways_back(flow).reachable())
 }

@@ -49,6 +49,8 @@ test "a screen with a way back is passed over by its other action, whichever com
   flow.set_way_back(2, "Back")
   expect arrive(flow, 1) == Arrival { skipped: [1, 2], screen: 3 }
   flow.set_way_back(2, "Next")
+  expect arrive(flow, 1) == Arrival { skipped: [1], screen: 2 }
+  flow.link(2, "Next", 1)
   expect arrive(flow, 1) == Arrival { skipped: [1, 2], screen: 0 }
 }
 
@@ -57,6 +59,17 @@ test "a way back makes no ring, but the other action can" {
   flow.link(2, "Back", 1)
   flow.set_way_back(2, "Back")
   expect arrive(flow, 1) == Arrival { skipped: [1, 2], screen: 3 }
+  flow.link(2, "Next", 0)
   flow.set_way_back(2, "Next")
   expect arrive(flow, 1) == Arrival { skipped: [], screen: 1 }
+}
+
+test "a link elsewhere can stop a notice being skipped, and the pick outlasts it" {
+  var flow = with_two_notices()
+  flow.link(2, "Back", 1)
+  flow.set_way_back(2, "Back")
+  flow.link(0, "Offer", 2)
+  expect arrive(flow, 1) == Arrival { skipped: [1], screen: 2 }
+  flow.remove_action(0, "Offer")
+  expect arrive(flow, 1) == Arrival { skipped: [1, 2], screen: 3 }
 }

@@ -29,7 +29,8 @@ pub view Help(on.close) {
     </p>
     <p>
       "If a marked screen has two actions, such as “Got it” and “Back”, pick one as its way back, and it's skipped by the other. "
-      "Where the way back leads isn't compared. The pick is cleared if the screen loses its mark, or gains or loses an action."
+      "That only happens while its way back leads to another screen that a customer must come through first, on every route to it. "
+      "Which earlier screen it leads to isn't compared. The pick is cleared if the screen loses its mark, or gains or loses an action."
     </p>
     <h3>"When the flows are equivalent"</h3>
     <p>

@@ -1,5 +1,5 @@
 // The screens that a verdict of equivalence says nothing about.
-import ../rules/skipping { arrive, behind_ways_back }
+import ../rules/skipping { arrive }
 import ../rules/twins { Side }
 import ../state
 
@@ -15,10 +15,8 @@ pub view LeftOut(...section) {
 view LeftOutOf(side: Side) {
   live flow = state.twins.flow(side)
   live reachable = @flow.reachable()
-  live behind = behind_ways_back(@flow)
-  live ids = @flow.screens.keys().filter(id => {
-    not @reachable.has(id) or @behind.has(id) or arrive(@flow, id).screen != id
-  })
+  live ids =
+    @flow.screens.keys().filter(id => not @reachable.has(id) or arrive(@flow, id).screen != id)
 
   <h3 class="app-name" data-side={side}>{@flow.name}</h3>
   if @ids.is_empty() { <p class="muted">"No screens"</p> }
@@ -26,9 +24,7 @@ view LeftOutOf(side: Side) {
     for id in @ids {
       <li>
         "{@flow.screens.get(id)?.title else ""} "
-        if @behind.has(id) {
-          <span class="badge warning">"Only by a way back"</span>
-        } else if @reachable.has(id) {
+        if @reachable.has(id) {
           <span class="badge">"Skipped"</span>
         } else {
           <span class="badge warning">"Unreachable"</span>

@@ -190,16 +190,14 @@ test "a bridge passes over a notice with a way back, and breaks when the pick is
   ]
 }
 
-test "a screen that only a way back leads to is named as left out, and not as beyond a difference" {
+test "a screen that only a way back leads to is compared, since that notice isn't skipped" {
   var twins = cases.tips_with_back()
   twins.left.link(1, "Back", twins.left.add_screen("Payees"))
+  twins.right = twins.left
+  twins.right.rename("Android")
   tab = with_back_picked(twins)
-  expect tab.texts(css(".caution"))
-    == ["Only a skipped screen's way back leads here, so it isn't compared."]
-  expect found(tab).is_empty()
-  expect tab.texts(css(".checked"))
-    == ["Every reachable pair of screens was checked, 4 pairs in all, and none differs."]
-  expect tab.texts(css(".left-out li")) == ["Tips Skipped", "Payees Only by a way back"]
+  expect_equivalent(tab, 6)
+  expect tab.texts(css(".left-out li")).is_empty()
 }
 
 fn showing_pin(first: Name) -> List<Entry> {
