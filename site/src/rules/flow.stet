@@ -25,6 +25,8 @@ pub fn Kind.is_safeguard(self) -> Bool {
   self is :confirmation | :identity
 }
 
+pub fn Kind.is_outcome(self) -> Bool { self is :success | :error }
+
 // `actions` has each action's name, and the screen that it leads to. `way_back` is the one of them
 // that the analyst picked, so that the screen can be skipped by the other.
 pub data Screen {

@@ -1,7 +1,8 @@
-// Tries a proposed repair, and only lets it through if the taps that it touches then work, and no
-// screens that were alike then differ.
+// Tries a proposed repair, and only lets it through if the taps that it touches then work, their
+// skipped screens are in the right places, and no screens that were alike then differ.
 import ./comparison { Comparison, Difference, has_parting_of, last_step, lists_each_parting }
 import ./flow { Flow, ScreenId }
+import ./placing { misplaces_a_notice }
 import ./repair { repaired }
 import ./skipping { arrive, dismissal }
 import ./twins { Move, Side, Twins }
@@ -37,6 +38,7 @@ pub fn mended(
   var twins = copy comparison.walk.twins
   edit flow = twins.flow(team)
   flow = repaired(comparison, difference, team.other(), others: others)
+  if misplaces_a_notice(comparison, flow, team) { return none }
   after = Comparison(twins)
   if parts_on_a_changed_tap(comparison.walk.twins.flow(team), after, team) { return none }
   if spoils_a_match(comparison, after) { return none }

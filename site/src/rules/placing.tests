@@ -1,10 +1,10 @@
 import random
-import ./cases { apps, following, with_all_shipped }
+import ./cases { apps, following, links, with_all_shipped }
 import ./changes { Change, change_for }
 import ./comparison { Comparison }
 import ./example { example_twins }
 import ./flow { Flow, Kind, Name }
-import ./outline { Entry, notice, screen }
+import ./outline { Entry, notice, outline, screen }
 import ./twins { Side, Twins }
 
 fn first_change(twins: Twins, team: Side) -> Change {
@@ -53,6 +53,87 @@ test "a missing passcode goes in front of a skipped PIN, and its Cancel doesn't 
     "Add an identity check, “Passcode”, where “Verify” leads to “Card PIN” and “Cancel” leads to “Wallet”.",
     "On “Wallet”, make “Show PIN” lead to “Passcode” instead of “Card PIN”.",
   ]
+}
+
+test "the message goes on the button that shows it in the correct app, whichever comes first" {
+  actions: List<(Name, Name)> = [("Send", "Sent"), ("Cancel", "Home")]
+  var twins = unconfirmed(actions: each(actions, actions.reversed()))
+  twins.right.retitle(2, each("Sent", "On its way"))
+  android = with_all_shipped(following(twins, :left)).twins.right
+  expect links(android, "Review").sorted() == ["Cancel: Home", "Send: {android.screens[2].title}"]
+}
+
+test "the change isn't worked out if nothing tells Send from Cancel" {
+  expect first_change(unconfirmed(actions: [("Cancel", "Home"), ("Send", "Home")]), :right).status
+    == :unknown
+}
+
+test "nor if only Cancel stops where the skipped message does" {
+  var twins = unconfirmed(actions: [("Send", "Sent"), ("Cancel", "Home")])
+  twins.left.set_skippable(2, false)
+  twins.left.link(2, "Done", 1)
+  twins.left.retitle(2, each("Sent", "Receipt"))
+  twins.left.set_kind(2, each(Kind.success, Kind.ordinary))
+  expect first_change(twins, :right).status == :unknown
+}
+
+test "nor if the screen after a skipped one is only guessed to be the safeguard" {
+  check = screen("Check", [("OK", "Home")])
+  var twins = apps(
+    [screen("Home", [("Show PIN", "Check")]), Entry { ..check, kind: :identity }],
+    [screen("Home", [("Show PIN", "Tip")]), notice("Tip", "Got it", "Check"), check],
+  )
+
+  expect first_change(twins, :right).edits == ["Make “Check” an identity check."]
+  match each(0, 1, 2) {
+    0 => twins.right.retitle(2, "Options")
+    1 => twins.right.set_kind(1, :success)
+    else => _ = twins.left.add_screen("Tip")
+  }
+
+  expect first_change(twins, :right).status == :unknown
+}
+
+test "nor if the message goes back to the confirmation that would be removed, though that warns" {
+  var twins = unconfirmed()
+  twins.left.link(2, "Back", 3)
+  twins.left.set_way_back(2, "Back")
+  change = first_change(twins, :left)
+  expect change.status == :unknown and change.drops_safeguard
+}
+
+test "two taps that share the message both go through the confirmation, or both lose it" {
+  var twins = unconfirmed()
+  twins.left.link(0, "Repeat", 3)
+  twins.right.link(0, "Repeat", 2)
+  for (correct, first) in [(Side.left, "Review"), (Side.right, "Sent")] {
+    app = with_all_shipped(following(twins, correct)).twins.flow(correct.other())
+    expect links(app, "Home")[1] == "Repeat: {first}" and links(app, "Amount")[0] == "Next: {first}"
+    expect links(app, "Sent") == ["Done: Home"]
+  }
+}
+
+test "a check on opening goes in front of a skipped balance, which stays if it's removed" {
+  rest = [notice("Balance", "OK", "Home"), screen("Home", [("Refresh", "Home")])]
+  twins = apps([screen("Face ID", [("Look", "Balance")], kind: :identity)] + rest, rest)
+  expect first_change(twins, :right).edits
+    == ["Add an identity check, “Face ID”, where “Look” leads to “Balance”.", "Open on “Face ID”."]
+
+  expect first_change(twins, :left).edits
+    == ["Open on “Balance”.", "Remove “Face ID”, which is no longer reached."]
+}
+
+test "a wrong link to a confirmation isn't mended by showing its success message" {
+  var twins = unconfirmed()
+  twins.left.link(1, "Back", 3)
+  twins.right = outline(
+    "Android",
+    paying("Review")
+      + [review([("Send", "Sent"), ("Edit", "Amount")]), notice("Not sent", "Done", "Home")],
+  )
+  twins.right.link(1, "Back", 4)
+  expect first_change(twins, :left).edits
+    == ["On “Amount”, make “Back” lead to “Home” instead of “Review”."]
 }
 
 // One way of paying. "Go" always leads on, and on a step "Stop" gives up.
@@ -133,7 +214,9 @@ test "in 2,000 payments, an added safeguard guards each skipped screen that it s
   for seed in 0..2000 {
     (correct, own) = any_payments(seed)
     twins = apps(correct.screens(), own.screens())
-    if first_change(twins, :right).status == :unknown { continue }
+    change = first_change(twins, :right)
+    expect not change.drops_safeguard
+    if change.status == :unknown { continue }
     android = with_all_shipped(following(twins, :left)).twins.right
     skipped = own.front.map(it => it.title)
     in_front = skipped.filter(title => correct.front.any(it => it.title == title))
@@ -146,7 +229,7 @@ test "in 2,000 payments, an added safeguard guards each skipped screen that it s
     if not skipped.is_empty() { worked_out += 1 }
   }
 
-  expect worked_out > 900
+  expect worked_out > 1300
 }
 
 test "and a removed one leaves the skipped screens behind it, if the correct app has any" {
@@ -163,5 +246,5 @@ test "and a removed one leaves the skipped screens behind it, if the correct app
     if not kept.is_empty() { worked_out += 1 }
   }
 
-  expect worked_out > 700
+  expect worked_out > 1000
 }

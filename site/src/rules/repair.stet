@@ -4,6 +4,7 @@
 // comparison has the last word on it.
 import ./comparison { Comparison, Difference }
 import ./flow { Flow, ScreenId }
+import ./placing { Branch }
 import ./skipping { arrive, without_ways_back }
 import ./twins { Pair, Side, Twins }
 import ./walk { Step }
@@ -16,6 +17,7 @@ import ./walk { Step }
 // Only `flow` has its skipped screens' ways back. The guesses leave them out, as the comparison
 // does.
 type Repair {
+  comparison: read Comparison,
   twins: Twins,
   correct: Side,
   model: Flow,
@@ -55,6 +57,7 @@ fn Repair.new(comparison: Comparison, correct: Side) -> Repair {
   }
 
   Repair {
+    comparison,
     twins,
     correct,
     model: twins.flow(correct),
@@ -74,7 +77,7 @@ fn Repair.close(edit self, difference: Difference) {
   match difference.gap {
     :extra(side, action) if side == @correct => @copy_action(wanted, shown, action)
     :extra(_, action) => @flow.remove_action(shown, action)
-    :parting(by, _, _) => if @rejoin(wanted, shown) is some(id) { @redirect(by, id) }
+    :parting(by, _, _) => if @rejoin(wanted, shown) is some(id) { @redirect(difference, by, id) }
   }
 }
 
@@ -169,18 +172,46 @@ fn Repair.rework(edit self, wanted: ScreenId, shown: ScreenId) {
 }
 
 // A notice that only this way passes through is kept, and it's the notice that leads somewhere new.
-fn Repair.redirect(edit self, by: Step?, destination: ScreenId) {
+// But it only stays in front of a new safeguard if the correct app has it there.
+fn Repair.redirect(edit self, difference: Difference, by: Step?, stop: ScreenId) {
+  finding =
+    @comparison.findings.first_where(it => it.difference == difference) else panic("it was found")
+  (own, model) =
+    (Branch(@comparison, finding, @correct.other()), Branch(@comparison, finding, @correct))
+  is_guarded = own.gains_safeguard(@flow, stop)
+  destination = own.to_keep(model, @flow, stop)?.first() else stop
+
   var link = by.map(step => (step.from.on(@correct.other()), Text(step.tap.on(@correct.other()))))
-  first = if link is some((id, action)) { @flow.screens[id].actions[action] } else { @flow.start }
   onward = without_ways_back(@flow)
-  for notice in arrive(onward, first).skipped {
-    if ways_into(onward, notice) > 1 { break }
+  for i, notice in own.arrival.skipped {
+    must_move = is_guarded and not model.skips_namesake_of(@flow.screens[notice])
+    if must_move or ways_into(onward, notice) > 1 {
+      if is_guarded {
+        @put_behind(model, own.arrival.skipped[i..], own.arrival.screen)
+      }
+
+      break
+    }
+
     link = (notice, onward.screens[notice].actions.key_at(0))
   }
 
   match link {
     some((id, action)) => @flow.link(id, action, destination)
     none => @flow.open_on(destination)
+  }
+}
+
+// Sends the way past the new safeguards through these notices, which lead on to `stop`. A screen
+// that's already in use is left alone, since other taps lead to it too.
+fn Repair.put_behind(edit self, model: Branch, notices: [ScreenId], stop: ScreenId) {
+  ends = @counterparts.filter((_, id) => id == stop).keys()
+  for button in model.ways_past(ends, notices.map(id => @flow.screens[id])) {
+    id = @counterparts.get(button.screen) else continue
+    is_in_use = @twins.flow(@correct.other()).screens.has(id) and not @unreached.has(id)
+    if not is_in_use and @flow.screens[id].actions.get(button.action) == stop {
+      @flow.link(id, button.action, notices[0])
+    }
   }
 }
 

@@ -21,8 +21,8 @@ test "a screen that nothing leads to any more is removed" {
   expect links(iphone, "Passcode") == ["no such screen"]
 }
 
-test "a notice on the way to the wrong screen is kept" {
-  left = outline("iPhone", [
+test "a notice on the way to the wrong screen is kept, behind it if that's a safeguard" {
+  var left = outline("iPhone", [
     screen("Home", [("Pay", "Code")]),
     screen("Code", [("Verify", "Amount")], kind: :identity),
     screen("Amount", [("Back", "Home")]),
@@ -34,6 +34,11 @@ test "a notice on the way to the wrong screen is kept" {
     screen("How much?", [("Back", "Home")]),
   ])
 
+  guarded = repair_first(Twins { left, right }, :left)
+  expect links(guarded, "Home") == ["Pay: Code"] and links(guarded, "Code") == ["Verify: Tip"]
+  expect links(guarded, "Tip") == ["OK: How much?"]
+
+  left.set_kind(1, :ordinary)
   android = repair_first(Twins { left, right }, :left)
   expect links(android, "Home") == ["Pay: Tip"] and links(android, "Tip") == ["OK: Code"]
   expect links(android, "Code") == ["Verify: How much?"]
@@ -110,7 +115,9 @@ test "notices with ways back are kept too, and it's never a way back that leads 
   amount = screen("Amount", [("Back", "Home")])
   var twins = apps(
     [
-      screen("Home", [("Pay", "Code")]),
+      screen("Home", [("Pay", "Tips")]),
+      notice("Tips", "Got it", "Fees"),
+      notice("Fees", "OK", "Code"),
       screen("Code", [("Verify", "Amount")], kind: :identity),
       amount,
     ],

@@ -1,8 +1,10 @@
 // Whether a change weakens a confirmation or an identity check.
-import ./comparison { Difference, Finding }
+import ./comparison { Comparison, Difference, Finding }
 import ./flow { Flow, Journey, Kind, ScreenId }
 import ./mending { first_screen }
+import ./placing { misplaces_a_notice, skips_at }
 import ./playback
+import ./repair { repaired }
 import ./skipping { arrive, without_ways_back }
 import ./twins { Pair, Side, Twins }
 
@@ -164,6 +166,7 @@ pub fn in_reach(flow: Flow) -> List<ScreenId> {
 // This is for a change that can't be worked out. Whatever the team does, it has to drop the
 // safeguard that its app shows here, unless the correct app only comes to it later.
 pub fn is_at_stake(twins: Twins, finding: Finding, team: Side) -> Bool {
+  if would_weaken_but_for_a_notice(twins, finding, team) { return true }
   if not shows_other_safeguard(finding.difference, team) { return false }
 
   (pair, correct) = (finding.difference.pair, team.other())
@@ -173,6 +176,15 @@ pub fn is_at_stake(twins: Twins, finding: Finding, team: Side) -> Bool {
   not ahead.any(id => twins.are_in_step(Pair.of(correct, id, pair.on(team))))
 }
 
+// A change keeps its warning if the page can't tell where a skipped screen belongs in it.
+fn would_weaken_but_for_a_notice(twins: Twins, finding: Finding, team: Side) -> Bool {
+  if not skips_at(twins, finding) { return false }
+  comparison = Comparison(copy twins)
+  after = repaired(comparison, finding.difference, team.other())
+  misplaces_a_notice(comparison, after, team)
+    and weakens(twins.flow(team), after, twins, finding, team)
+}
+
 fn shows_other_safeguard(difference: Difference, team: Side) -> Bool {
   :parting(_, left, right) = difference.gap else return false
   left != right and (if team == :left { left } else { right }).is_safeguard()
@@ -180,7 +192,7 @@ fn shows_other_safeguard(difference: Difference, team: Side) -> Bool {
 
 // Returns the screens that a customer has come through. To go to one of those is only to give up.
 // A phone that waits on a bridge hasn't come through the screen that it waits on.
-fn come_through(twins: Twins, finding: Finding, side: Side) -> Set<ScreenId> {
+pub fn come_through(twins: Twins, finding: Finding, side: Side) -> Set<ScreenId> {
   frames = playback.frames(twins, finding.route) else panic("a finding always replays")
   passed = frames.filter(it => it.taps < finding.route.size and it.on(side).pressed is not none)
   Set.of(passed.map(it => it.on(side).screen))
