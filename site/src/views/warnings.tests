@@ -1,0 +1,62 @@
+// A new way round a safeguard, and its warning before the pick, on the item and in the list's text.
+import test_tabs { css, open_tab }
+import ../reading { open_finding, open_with }
+import ../rules/cases { apps }
+import ../rules/example { example_twins }
+import ../rules/flow { Name }
+import ../rules/outline { Entry, screen }
+import ../rules/twins { Twins }
+
+with test_tabs
+
+// Picks iPhone as correct at the first difference, which has to give Android these edits.
+fn expect_warning(twins: Twins, edits: [Text]) {
+  tab = open_with(twins)
+  expect tab.texts(css(".choice[data-side=left] .caution"))
+    == ["This weakens a safeguard in Android."]
+  tab.click("iPhone is correct")
+  tab.click("Change lists")
+  expect tab.texts(css("[data-side=right] li")) == edits and tab.is_visible("Weakens a safeguard")
+  tab.click("Copy the Android list")
+  expect tab.copied() is some(text) and text.ends_with("**This weakens a safeguard.**\n")
+  tab.click("Download the Android list")
+  expect tab.downloads()[0].text() == tab.copied()
+}
+
+test "a Skip on the sign-in check warns, though Log out leads back to that check" {
+  (on_iphone, on_android) = each(("Home", "Overview"), ("Payees", "Recipients"))
+  var twins = example_twins()
+  twins.left.add_action(0, "Skip", on_iphone)
+  expect_warning(twins, ["On “Fingerprint”, add “Skip”, leading to “{on_android}”."])
+}
+
+fn paying(cancel: Name, after_sending: List<(Name, Name)>) -> List<Entry> {
+  [
+    screen("Home", [("Pay", "Review")]),
+    screen("Review", [("Send", "Sent"), ("Cancel", cancel)], kind: :confirmation),
+    screen("Sent", [("Done", "Home")] + after_sending, kind: :success),
+  ]
+}
+
+test "so does a Cancel that's made to pay, though Pay again leads back to the confirmation" {
+  again: List<(Name, Name)> = [("Pay again", "Review")]
+  expect_warning(apps(paying("Sent", again), paying("Home", again)), [
+    "On “Review”, make “Cancel” lead to “Sent” instead of “Home”.",
+  ])
+}
+
+test "and one that led to a screen of its own" {
+  cancelled = screen("Cancelled", [("Close", "Home")])
+  expect_warning(apps(paying("Sent", []), paying("Cancelled", []) + [cancelled]), [
+    "On “Review”, make “Cancel” lead to “Sent” instead of “Cancelled”.",
+    "Remove “Cancelled”, which is no longer reached.",
+  ])
+}
+
+test "a safeguard's button that only goes back, or stays put, has no warning" {
+  tab = open_tab("/")
+  for difference in ["“Cancel” leads to different screens", "Only iPhone offers “Resend code”"] {
+    open_finding(tab, difference)
+    expect tab.count(css(".choice")) >= 2 and tab.count(css(".caution")) == 0
+  }
+}
