@@ -82,6 +82,46 @@ pub spec fn has_no_new_shortcut(before: Flow, after: Flow, counted: Counted) -> 
   }
 }
 
+// Returns a safeguard and the screens that the customer came through before they first got to it.
+fn short_of(safeguard: ScreenId, back: Set<ScreenId>) -> List<ScreenId> {
+  back.keys()[..back.position(safeguard) else back.size] + [safeguard]
+}
+
+// Another of the safeguard's buttons leads to `end`, at once or later, without coming to any of the
+// screens that are `short` of it.
+pub spec fn is_past(
+  flow: Flow,
+  safeguard: ScreenId,
+  button: Text,
+  short: [ScreenId],
+  end: ScreenId,
+) -> Bool {
+  any other, to in flow.screens[safeguard].actions {
+    other != button and flow.can_avoid(to, short, end)
+  }
+}
+
+// No button that's added to one of the app's safeguards, or redirected there, leads past it, either
+// directly or by screens that are new or skipped.
+pub spec fn keeps_buttons_short(before: Flow, after: Flow, back: Set<ScreenId>) -> Bool {
+  every id, was in before.screens {
+    if was.kind is :confirmation | :identity and after.screens.get(id) is some(now) {
+      every button, to in now.actions {
+        was.actions.get(button) == to or every way: Journey {
+          every end: ScreenId {
+            if after.has_way(to, way.screens, end)
+                and way.screens.all(
+                  it => not before.screens.has(it) or arrive(after, it).screen != it
+                ) {
+              not is_past(before, id, button, short_of(id, back), end)
+            }
+          }
+        }
+      }
+    }
+  }
+}
+
 // `before` and `after` are the team's app on either side of its change for this finding.
 pub fn weakens(before: Flow, after: Flow, twins: Twins, finding: Finding, team: Side) -> Bool {
   // No safeguard is removed, or turned into another kind of screen, without a warning.
@@ -94,6 +134,9 @@ pub fn weakens(before: Flow, after: Flow, twins: Twins, finding: Finding, team: 
   claim result or every counted: Counted {
     has_no_new_shortcut(without_ways_back(before), without_ways_back(after), counted)
   }
+
+  // Nor is a safeguard's own button sent on past it.
+  claim result or keeps_buttons_short(before, after, come_through(twins, finding, team))
 
   if loses_safeguard(before, before, after) { return true }
   back = come_through(twins, finding, team)
