@@ -295,7 +295,7 @@ pub fn Flow.reachable_without(self, first: ScreenId, avoided: [ScreenId]) -> Set
   // answer. They show the prover that the call returns, which the claims about replays need.
   var found = Set<ScreenId>(), done = 0
   if not avoided.has(first) { found.add(first) }
-  proof is_a_way(self, first, avoided, Journey { screens: [] }, first)
+  proof shows_can_avoid(self, first, avoided, Journey { screens: [] }, first)
   while done < found.size {
     decreases @screens.size - done
     invariant 0 <= done <= found.size <= @screens.size and (avoided.has(first) or found.has(first))

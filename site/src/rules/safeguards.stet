@@ -1,6 +1,6 @@
 // Whether a change weakens a confirmation or an identity check.
 import ./comparison { Comparison, Difference, Finding }
-import ./flow { Flow, Journey, Kind, ScreenId }
+import ./flow { Flow, Journey, Kind, ScreenId, shows_can_avoid }
 import ./mending { first_screen }
 import ./placing { misplaces_a_notice, skips_at }
 import ./playback
@@ -107,19 +107,36 @@ pub spec fn keeps_buttons_short(before: Flow, after: Flow, back: Set<ScreenId>) 
   every id, was in before.screens {
     if was.kind is :confirmation | :identity and after.screens.get(id) is some(now) {
       every button, to in now.actions {
-        was.actions.get(button) == to or every way: Journey {
-          every end: ScreenId {
-            if after.has_way(to, way.screens, end)
-                and way.screens.all(
-                  it => not before.screens.has(it) or arrive(after, it).screen != it
-                ) {
-              not is_past(before, id, button, short_of(id, back), end)
-            }
-          }
-        }
+        was.actions.get(button) == to
+          or stays_short(before, after, id, button, to, short_of(id, back))
       }
     }
   }
+}
+
+pub spec fn stays_short(
+  before: Flow,
+  after: Flow,
+  safeguard: ScreenId,
+  button: Text,
+  to: ScreenId,
+  short: [ScreenId],
+) -> Bool {
+  every way: Journey {
+    every end: ScreenId {
+      if after.has_way(to, way.screens, end) and are_new_or_skipped(before, after, way.screens) {
+        not is_past(before, safeguard, button, short, end)
+      }
+    }
+  }
+}
+
+pub spec fn are_new_or_skipped(before: Flow, after: Flow, ids: [ScreenId]) -> Bool {
+  every id, _ in after.screens { not ids.has(id) or is_new_or_skipped(before, after, id) }
+}
+
+fn is_new_or_skipped(before: Flow, after: Flow, id: ScreenId) -> Bool {
+  not before.screens.has(id) or arrive(after, id).screen != id
 }
 
 // `before` and `after` are the team's app on either side of its change for this finding.
@@ -156,8 +173,10 @@ fn goes_round(
   team: Side,
 ) -> Bool {
   claim result or every counted: Counted { has_no_new_shortcut(before, after, counted) }
+  claim result or keeps_buttons_short(before, after, back)
 
   sends_tap_round(before, after, difference, back, team)
+    or sends_button_past(before, after, back)
     or before.screens.any((id, _) => links_round(before, after, id, back))
     or Counted.all.any(counted => opens_a_way_round(before, after, counted))
 }
@@ -267,6 +286,67 @@ fn sends_tap_round(
   steps =
     after.reachable_through(stop, id => not back.has(id) and after.screens[id].kind != :success)
   not steps.has(safeguard) or in_front.has_any(behind)
+}
+
+fn sends_button_past(before: Flow, after: Flow, back: Set<ScreenId>) -> Bool {
+  claim result or keeps_buttons_short(before, after, back)
+
+  before.screens.any((id, was) => {
+    was.kind.is_safeguard()
+      and after.screens.get(id) is some(now)
+      and now.actions.any((button, to) => {
+        was.actions.get(button) != to
+          and leads_past(before, after, id, button, to, short_of(id, back))
+      })
+  })
+}
+
+fn leads_past(
+  before: Flow,
+  after: Flow,
+  safeguard: ScreenId,
+  button: Text,
+  to: ScreenId,
+  short: [ScreenId],
+) -> Bool {
+  require before.screens.has(safeguard) and after.screens.has(to)
+  claim result or stays_short(before, after, safeguard, button, to, short)
+
+  past = screens_past(before, safeguard, button, short)
+  stops = after.screens.keys().filter(id => not is_new_or_skipped(before, after, id))
+  steps = after.reachable_without(to, stops)
+  prove every way: Journey {
+    every end: ScreenId {
+      if after.has_way(to, way.screens, end) and are_new_or_skipped(before, after, way.screens) {
+        end == to or any step in steps { after.screens[step].actions.values().has(end) }
+      }
+    }
+  } by {
+    last_step_avoids(after, to, stops, way.screens, end)
+  }
+
+  past.has(to) or steps.any(id => after.screens[id].actions.any((_, next) => past.has(next)))
+}
+
+fn screens_past(flow: Flow, safeguard: ScreenId, button: Text, short: [ScreenId]) -> Set<ScreenId> {
+  require flow.screens.has(safeguard)
+  claim every id: ScreenId {
+    result.has(id) == is_past(flow, safeguard, button, short, id)
+  }
+
+  var past = Set<ScreenId>()
+  screen = flow.screens[safeguard]
+  for other, to in screen.actions {
+    invariant every id: ScreenId {
+      past.has(id) == any done, first in screen.actions {
+        not _rest.has(done) and done != button and flow.can_avoid(first, short, id)
+      }
+    }
+
+    if other != button { past.add_all(flow.reachable_without(to, short)) }
+  }
+
+  past
 }
 
 // Whether a screen has a new link to one that it only reached by passing a safeguard, which may be

@@ -389,3 +389,31 @@ test "in 2,000 projects, an item that warns when its notices have one action war
 
   expect warnings > 100
 }
+
+test "a button that leads past its safeguard by new screens is flagged, even by another safeguard" {
+  var bank = random_banks.slipped_bank(0).project().twins.left
+  bank.link(id_of(bank, "Home"), "Log out", bank.start)
+  var other = bank
+  step = other.add_screen("Step", kind: each(Kind.ordinary, Kind.identity))
+  other.link(bank.start, "Another way", step)
+  other.link(step, "Go on", id_of(bank, each("Home", "Chat")))
+  expect warns(Twins { left: bank, right: other }, :left)
+}
+
+test "so is one that's only seen on coming back to the safeguard" {
+  twins = apps(
+    [
+      screen("Sign in", [("Unlock", "Home")], kind: :identity),
+      screen("Home", [("Log out", "Sign in")]),
+    ],
+    [
+      screen("Sign in", [("Unlock", "Home"), ("Help", "Sign in")], kind: :identity),
+      screen("Home", [("Log out", "Locked")]),
+      screen("Locked", [("Unlock", "Home"), ("Skip", "Home")], kind: :identity),
+    ],
+  )
+
+  comparison = Comparison(twins)
+  change = change_for(comparison, Map(), comparison.findings[1], :left)
+  expect change.edits == ["On “Sign in”, add “Skip”, leading to “Home”."] and change.drops_safeguard
+}

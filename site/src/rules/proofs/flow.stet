@@ -6,7 +6,13 @@ spec fn is_followed(flow: Flow, avoided: [ScreenId], found: Set<ScreenId>, id: S
     and every _, to in screen.actions { avoided.has(to) or found.has(to) }
 }
 
-proof fn is_a_way(flow: Flow, first: ScreenId, avoided: [ScreenId], way: Journey, end: ScreenId) {
+pub proof fn shows_can_avoid(
+  flow: Flow,
+  first: ScreenId,
+  avoided: [ScreenId],
+  way: Journey,
+  end: ScreenId,
+) {
   claim flow.can_avoid(first, avoided, end) or not flow.avoids(first, avoided, way.screens, end)
 }
 
@@ -23,7 +29,7 @@ proof fn avoids_onward(flow: Flow, first: ScreenId, avoided: [ScreenId], id: Scr
       }
     }
   } by {
-    is_a_way(flow, first, avoided, Journey { screens: way.screens + [id] }, to)
+    shows_can_avoid(flow, first, avoided, Journey { screens: way.screens + [id] }, to)
   }
 }
 

@@ -75,3 +75,21 @@ proof fn reaches_onward(flow: Flow, counted: Counted, id: ScreenId, count: Int) 
     )
   }
 }
+
+proof fn last_step_avoids(
+  flow: Flow,
+  first: ScreenId,
+  avoided: [ScreenId],
+  earlier: [ScreenId],
+  end: ScreenId,
+) {
+  claim if flow.has_way(first, earlier, end)
+      and earlier.all(id => not avoided.has(id))
+      and earlier.last() is some(last) {
+    flow.can_avoid(first, avoided, last)
+  }
+
+  if earlier.last() is some(last) {
+    shows_can_avoid(flow, first, avoided, Journey { screens: earlier[..earlier.size - 1] }, last)
+  }
+}
