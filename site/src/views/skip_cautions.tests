@@ -1,8 +1,9 @@
 import test_tabs { BrowserTab, css, open_tab }
-import ../reading { open_project, open_with, record_exception }
+import ../reading { differences, open_project, open_with, record_exception }
 import ../rules/cases
 import ../rules/example { example_twins }
-import ../rules/outline { screen }
+import ../rules/flow { Kind, Name }
+import ../rules/outline { Entry, notice, screen }
 import ../rules/random_apps { Place, Sample }
 import ../rules/skipping { arrive }
 import ../rules/twins { Side, Twins }
@@ -88,6 +89,46 @@ test "the example bank has no such caution" {
   expect shown(tab).is_empty()
   tab.click("Change lists")
   expect shown(tab).is_empty()
+}
+
+fn paying(send: Name, cancel: Name, kind: Kind) -> List<Entry> {
+  [
+    screen("Home", [("Pay", "Review")]),
+    screen("Review", [("Send", send), ("Cancel", cancel)], kind: :confirmation),
+    Entry { ..notice("Sent", "Done", "Home"), kind },
+  ]
+}
+
+const not_compared = "The page doesn't compare which taps end in that outcome. Unmarking the screen would compare them."
+
+test "a skipped success or error message has a caution, and unmarking it shows who pays on Cancel" {
+  kind = each(Kind.success, Kind.error)
+  tab = open_with(cases.apps(paying("Sent", "Home", kind), paying("Home", "Sent", kind)))
+  expect tab.texts(css(".checked"))
+    == ["Every reachable pair of screens was checked, 2 pairs in all, and none differs."]
+  for label in ["Change lists", "Differences"] {
+    tab.click(label)
+    expect shown(tab) == ["iPhone", "Android"].map(app => {
+      "“Sent” in {app} is skipped, but it's {kind.phrase}. {not_compared}"
+    })
+  }
+
+  for app in ["iPhone", "Android"] {
+    tab.click("Open Sent in {app}")
+    expect tab.texts(css(".open .caution"))
+      == ["This is skipped, but it's a success or an error message. {not_compared}"]
+    tab.click("Purely informational, so skip it")
+    tab.click("Differences")
+  }
+
+  expect shown(tab).is_empty()
+  expect differences(tab)
+    == ["2 “Send” leads to different screens", "2 “Cancel” leads to different screens"]
+}
+
+test "an ordinary notice has none" {
+  tab = open_with(cases.apps(paying("Sent", "Home", :ordinary), paying("Sent", "Home", :ordinary)))
+  expect tab.is_visible("The flows are equivalent") and shown(tab).is_empty()
 }
 
 // Each screen with "code" in its title that a customer is sent to, and that's then passed over.
