@@ -59,6 +59,17 @@ pub fn doubtful_skips(twins: Twins) -> List<DoubtfulSkip> {
     result.has(skip) == is_doubtful_skip(twins.flow(skip.side), skip.id)
   }
 
+  // The comparison goes by kinds, so it never passes over any but an ordinary screen in silence.
+  claim every side: Side {
+    every id, screen in twins.flow(side).screens {
+      if screen.kind != :ordinary
+          and twins.flow(side).reachable().has(id)
+          and arrive(twins.flow(side), id).skipped.has(id) {
+        any skip in result { skip.side == side and skip.id == id }
+      }
+    }
+  }
+
   doubtful_skips_in(twins.left, :left) + doubtful_skips_in(twins.right, :right)
 }
 
