@@ -25,7 +25,8 @@ pub view Help(on.close) {
     <h3>"What can be skipped"</h3>
     <p>
       "A screen that you mark as purely informational, if it has exactly one action. "
-      "A confirmation or an identity check never can be."
+      "A confirmation or an identity check never can be. "
+      "A success or an error message can, but it gets a caution, since the page then doesn't compare which taps end in that outcome."
     </p>
     <p>
       "If a marked screen has two actions, such as “Got it” and “Back”, pick one as its way back, and it's skipped by the other. "

@@ -63,7 +63,7 @@ view AppScreens(side: Side) {
           >
             <Overview flow={@flow} screen={screen} is_start={id == @flow.start}/>
           </button>
-          if @doubts.get(id) is some(caution) {
+          for caution in Caution.all.filter(it => @doubts.has((id, it))) {
             <p class="caution"><Icon name={icons.triangle_alert}/>{caution.text}</p>
           }
           if @open_id == id { <ScreenEditor side={side} id={id} screen={screen}/> }

@@ -126,20 +126,48 @@ test "a skipped success or error message has a caution, and unmarking it shows w
     == ["2 “Send” leads to different screens", "2 “Cancel” leads to different screens"]
 }
 
+test "one that also sounds like a safeguard has both cautions" {
+  var twins = cases.skipped_passcode()
+  twins.left.set_kind(1, :success)
+  tab = open_with(twins)
+  expect shown(tab) == [
+    about_passcode,
+    "“Enter passcode” in iPhone is skipped, but it's a success message. {not_compared}",
+  ]
+  tab.click("Screens")
+  expect tab.count(css(".caution")) == 2
+}
+
+test "the forecast has one for a message that's only skipped once the changes are shipped" {
+  var twins = cases.apps(paying("Sent", "Home", :success), paying("Sent", "Home", :success))
+  twins.right.link(2, "Share", 2)
+  twins.left.set_skippable(2, false)
+  tab = open_with(twins)
+  tab.click("iPhone is correct")
+  expect shown(tab).is_empty()
+  tab.click("Change lists")
+  expect shown(tab) == [
+    "“Sent” in Android will be skipped once the changes are shipped, but it's a success message. {not_compared}",
+  ]
+}
+
 test "an ordinary notice has none" {
   tab = open_with(cases.apps(paying("Sent", "Home", :ordinary), paying("Sent", "Home", :ordinary)))
   expect tab.is_visible("The flows are equivalent") and shown(tab).is_empty()
 }
 
-// Each screen with "code" in its title that a customer is sent to, and that's then passed over.
-fn skipped_codes(twins: Twins) -> Set<Text> {
-  var names = Set<Text>()
+// Each screen that a customer is sent to, and that's then passed over. It's named once if it has
+// "code" in its title, and once if it's a success or an error message.
+fn doubts(twins: Twins) -> Set<(Text, Text)> {
+  var names = Set<(Text, Text)>()
   for side in Side.all {
     flow = twins.flow(side)
     for id in flow.reachable() {
       for skipped in arrive(flow, id).skipped {
-        title = flow.screens[skipped].title
-        if title.contains("code") { names.add("“{title}” in {flow.name}") }
+        screen = flow.screens[skipped]
+        name = "“{screen.title}” in {flow.name}"
+        if screen.title.contains("code") { names.add((name, "code")) }
+        if screen.kind is :success | :error { names.add((name, "outcome")) }
       }
     }
   }
@@ -160,19 +188,19 @@ fn with_codes(sample: Sample, places: [(Side, Place)]) -> Twins {
   twins
 }
 
-test "the verdict and the forecast name each skipped screen that sounds like a safeguard" (
+test "the verdict and the forecast name each skipped outcome, and each that sounds like a safeguard" (
   sample: Sample,
   places: List<(Side, Place)>,
   correct: Side,
 ) {
   set_time_limit(120s)
   project = cases.following(with_codes(sample, places), correct)
-  now = skipped_codes(project.twins)
-  later = skipped_codes(cases.with_all_shipped(project).twins)
+  now = doubts(project.twins)
+  later = doubts(cases.with_all_shipped(project).twins)
   tab = open_project(project)
   for (label, expected) in [("Differences", now), ("Change lists", now.union(later))] {
     tab.click(label)
     named = shown(tab).map(it => Text(it.cut_text(" is skipped").0.cut_text(" will be").0))
-    expect named.sorted() == expected.keys().sorted()
+    expect named.sorted() == expected.map(it => it.0).sorted()
   }
 }
