@@ -4,7 +4,7 @@ import ../reading { open_finding, open_with }
 import ../rules/cases { apps }
 import ../rules/example { example_twins }
 import ../rules/flow { Name }
-import ../rules/outline { Entry, screen }
+import ../rules/outline { Entry, notice, screen }
 import ../rules/twins { Twins }
 
 with test_tabs
@@ -59,4 +59,27 @@ test "a safeguard's button that only goes back, or stays put, has no warning" {
     open_finding(tab, difference)
     expect tab.count(css(".choice")) >= 2 and tab.count(css(".caution")) == 0
   }
+}
+
+fn adding_payee(cancel: Name) -> List<Entry> {
+  [
+    screen("Home", [("Choose", "Amount"), ("New payee", "Details")]),
+    screen("Details", [("Save", "Code"), ("Cancel", cancel)]),
+    screen("Code", [("Verify", "Amount")], kind: :identity),
+    screen("Amount", [("Pay", "Home")]),
+  ]
+}
+
+test "a tap that's sent round a check warns, though it's a skipped notice's link that's edited" {
+  expect_warning(
+    apps(adding_payee("Amount"), adding_payee("Note") + [notice("Note", "OK", "Home")]),
+    ["On “Note”, make “OK” lead to “Amount” instead of “Home”."],
+  )
+}
+
+test "so does a safeguard's Cancel that's made to pay by way of a notice" {
+  expect_warning(
+    apps(paying("Sent", []), paying("Not sent", []) + [notice("Not sent", "OK", "Home")]),
+    ["On “Not sent”, make “OK” lead to “Sent” instead of “Home”."],
+  )
 }
