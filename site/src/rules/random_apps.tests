@@ -144,8 +144,25 @@ pub fn with_ways_back(take twins: Twins, seed: Int) -> Twins {
   twins
 }
 
+// Sends about half of each app's links through one new notice or two, some with a way back.
+pub fn with_notices(take twins: Twins, seed: Int) -> Twins {
+  var rng = random.new(seed)
+  for side in Side.all {
+    edit app = twins.flow(side)
+    for id, screen in copy app.screens {
+      for action, _ in screen.actions {
+        if rng.below(2) == 0 { continue }
+        first = add_notice(edit app, id, action, rng.below(2) == 0)
+        if rng.below(2) == 0 { _ = add_notice(edit app, first, "OK", rng.below(2) == 0) }
+      }
+    }
+  }
+
+  twins
+}
+
 // Sends a link through a new notice, and returns that.
-pub fn add_notice(edit app: Flow, from: ScreenId, action: Text, has_way_back: Bool) -> ScreenId {
+fn add_notice(edit app: Flow, from: ScreenId, action: Text, has_way_back: Bool) -> ScreenId {
   id = app.add_screen(app.free_title("Notice"))
   app.set_skippable(id, true)
   app.link(id, "OK", app.screens[from].actions[action])

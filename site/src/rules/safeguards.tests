@@ -3,6 +3,7 @@ import ./changes { change_for, change_list }
 import ./comparison { Comparison }
 import ./flow { Name }
 import ./outline { Entry, screen }
+import ./random_apps { tangle, with_notices }
 import ./random_banks
 
 // Whether picking the other app as correct, at the first difference, warns about this team's app.
@@ -416,4 +417,48 @@ test "so is one that's only seen on coming back to the safeguard" {
   comparison = Comparison(twins)
   change = change_for(comparison, Map(), comparison.findings[1], :left)
   expect change.edits == ["On “Sign in”, add “Skip”, leading to “Home”."] and change.drops_safeguard
+}
+
+// Returns how many picks warn where no screen is marked.
+fn expect_notices_to_hide_no_warning(take twins: Twins, seed: Int) -> Int {
+  for side in Side.all {
+    for id in twins.flow(side).screens.keys() { twins.flow(side).set_skippable(id, false) }
+  }
+
+  (plain, noticed) = (Comparison(copy twins), Comparison(with_notices(twins, seed)))
+  expect noticed.findings == plain.findings
+  var warnings = 0
+  for finding in plain.findings {
+    for team in Side.all {
+      if not change_for(plain, Map(), finding, team).drops_safeguard { continue }
+      expect change_for(noticed, Map(), finding, team).drops_safeguard
+      warnings += 1
+    }
+  }
+
+  warnings
+}
+
+test "in 2,000 tangled apps, a pick that warns still does when the taps go through notices" {
+  var warnings = 0
+  for seed in 0..2000 {
+    warnings += expect_notices_to_hide_no_warning(tangle(seed).sample.twins(), seed)
+  }
+
+  expect warnings > 500
+}
+
+test "so it does for every wrong link on a bank's safeguards, and on the screens that lead to them" {
+  bank = random_banks.slipped_bank(0).project().twins.left
+  title = each("Details", "Text code", "Amount", "Review", "Card", "Passcode", "Sure?", "Settings")
+  var warnings = 0
+  for action, _ in bank.screens[id_of(bank, title)].actions {
+    for to, _ in bank.screens {
+      var other = bank
+      other.link(id_of(bank, title), action, to)
+      warnings += expect_notices_to_hide_no_warning(Twins { left: bank, right: other }, to)
+    }
+  }
+
+  expect warnings > 5
 }
