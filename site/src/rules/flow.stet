@@ -231,6 +231,8 @@ pub fn Flow.rename_action(edit self, id: ScreenId, name: Text, new_name: Name) {
   @screens[id] = Screen { ..screen, actions, way_back }
 }
 
+pub fn Flow.has_marked_screen(self) -> Bool { @screens.any((_, screen) => screen.is_skippable) }
+
 pub fn Flow.has_way_back(self) -> Bool { @screens.any((_, screen) => screen.way_back is not none) }
 
 // The screens that a customer of one app sees, in order, notices included.

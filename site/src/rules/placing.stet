@@ -168,18 +168,14 @@ pub fn misplaces_a_notice(comparison: Comparison, after: Flow, team: Side) -> Bo
   comparison.findings.any(finding => misplaces_at(comparison, finding, after, team))
 }
 
-// Whether either app skips a screen on the tap where they part ways.
-pub fn skips_at(twins: Twins, finding: Finding) -> Bool {
-  Side.all.any(
-    side => arrival_at(twins.flow(side), finding, side) is some(it) and not it.skipped.is_empty()
-  )
-}
-
 fn misplaces_at(comparison: Comparison, finding: Finding, after: Flow, team: Side) -> Bool {
-  if not skips_at(comparison.walk.twins, finding) { return false }
-  before = comparison.walk.twins.flow(team)
-  (some(was), some(now)) =
-    (arrival_at(before, finding, team), arrival_at(after, finding, team)) else return false
+  (before, model) = (comparison.walk.twins.flow(team), comparison.walk.twins.flow(team.other()))
+  (some(was), some(now), some(wanted)) = (
+    arrival_at(before, finding, team),
+    arrival_at(after, finding, team),
+    arrival_at(model, finding, team.other()),
+  ) else return false
+  if was.skipped.is_empty() and wanted.skipped.is_empty() { return false }
   if was == now and before.screens[was.screen] == after.screens[now.screen] { return false }
 
   // A notice that goes back to a safeguard isn't skipped once the tap leads straight to it.

@@ -2,10 +2,10 @@
 import ./comparison { Comparison, Difference, Finding }
 import ./flow { Flow, Journey, Kind, ScreenId, shows_can_avoid }
 import ./mending { first_screen }
-import ./placing { misplaces_a_notice, skips_at }
+import ./placing { misplaces_a_notice }
 import ./playback
 import ./repair { repaired }
-import ./skipping { arrive, without_ways_back }
+import ./skipping { arrive, straightened, without_ways_back }
 import ./twins { Pair, Side, Twins }
 
 part proofs/safeguards
@@ -158,6 +158,13 @@ pub fn weakens(before: Flow, after: Flow, twins: Twins, finding: Finding, team: 
   if loses_safeguard(before, before, after) { return true }
   back = come_through(twins, finding, team)
   if goes_round(before, after, finding.difference, back, team) { return true }
+
+  // An edit to a notice's link is a change to each tap that goes through that notice.
+  if before.has_marked_screen()
+      and goes_round(straightened(before), straightened(after), finding.difference, back, team) {
+    return true
+  }
+
   if not before.has_way_back() and not after.has_way_back() { return false }
 
   // A way back could pass for a way round that was always there, and so hide a new one.
@@ -240,7 +247,7 @@ pub fn is_at_stake(twins: Twins, finding: Finding, team: Side) -> Bool {
 
 // A change keeps its warning if the page can't tell where a skipped screen belongs in it.
 fn would_weaken_but_for_a_notice(twins: Twins, finding: Finding, team: Side) -> Bool {
-  if not skips_at(twins, finding) { return false }
+  if not twins.flow(team).has_marked_screen() { return false }
   comparison = Comparison(copy twins)
   after = repaired(comparison, finding.difference, team.other())
   misplaces_a_notice(comparison, after, team)

@@ -448,6 +448,11 @@ test "in 2,000 tangled apps, a pick that warns still does when the taps go throu
   expect warnings > 500
 }
 
+test "so it does where a notice on another tap stops the change being worked out" {
+  seed = each(2142, 8468, 9739)
+  expect expect_notices_to_hide_no_warning(tangle(seed).sample.twins(), seed) > 0
+}
+
 test "so it does for every wrong link on a bank's safeguards, and on the screens that lead to them" {
   bank = random_banks.slipped_bank(0).project().twins.left
   title = each("Details", "Text code", "Amount", "Review", "Card", "Passcode", "Sure?", "Settings")

@@ -164,3 +164,23 @@ pub fn without_ways_back(flow: Flow) -> Flow {
 
   onward
 }
+
+// Returns the app as it would be if each tap, and the opening, led straight to where it stops.
+// Nothing leads to the screens that were skipped, and none is marked.
+pub fn straightened(flow: Flow) -> Flow {
+  stops = Map.of(flow.screens.keys(), id => (id, arrive(flow, id).screen))
+  var straight = copy flow
+  {
+    straight.open_on(stops[flow.start])
+    for id, screen in flow.screens {
+      straight.set_skippable(id, false)
+      for action, to in screen.actions {
+        if stops[id] == id and stops[to] != to { straight.link(id, action, stops[to]) }
+      }
+    }
+  } catch _ {
+    panic("they're the flow's own screens")
+  }
+
+  straight
+}
