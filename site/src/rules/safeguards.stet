@@ -149,7 +149,7 @@ pub fn weakens(before: Flow, after: Flow, twins: Twins, finding: Finding, team: 
 
   // That holds too for a customer who takes no way back.
   claim result or every counted: Counted {
-    has_no_new_shortcut(without_ways_back(before), without_ways_back(after), counted)
+    has_no_new_shortcut(without_picks(before), without_picks(after), counted)
   }
 
   // Nor is a safeguard's own button sent on past it.
@@ -168,8 +168,14 @@ pub fn weakens(before: Flow, after: Flow, twins: Twins, finding: Finding, team: 
   if not before.has_way_back() and not after.has_way_back() { return false }
 
   // A way back could pass for a way round that was always there, and so hide a new one.
-  (was, now) = (without_ways_back(before), without_ways_back(after))
-  goes_round(was, now, finding.difference, back, team) or strands_a_safeguard(before, after)
+  (was, now) = (without_picks(before), without_picks(after))
+  if goes_round(was, now, finding.difference, back, team) { return true }
+
+  // A safeguard that only a way back leads to is kept, but nobody has to pass it any more.
+  stranded = before.reachable().difference(was.reachable())
+  after.reachable()
+    .difference(now.reachable())
+    .any(id => after.screens[id].kind.is_safeguard() and not stranded.has(id))
 }
 
 fn goes_round(
@@ -188,23 +194,17 @@ fn goes_round(
     or Counted.all.any(counted => opens_a_way_round(before, after, counted))
 }
 
-// A safeguard that only a way back leads to is kept, but nobody has to pass it any more.
-fn strands_a_safeguard(before: Flow, after: Flow) -> Bool {
-  behind_ways_back(after)
-    .difference(behind_ways_back(before))
-    .any(id => after.screens[id].kind.is_safeguard())
-}
+// Returns the app without any action that was picked as a way back, even one that doesn't go back.
+pub fn without_picks(flow: Flow) -> Flow {
+  claim flow.has_way_back() or identical(result, flow)
 
-// Returns the screens that a customer can only get to by an action that was picked as a way back.
-// Such an action doesn't go back, so its screen isn't skipped.
-fn behind_ways_back(flow: Flow) -> Set<ScreenId> {
   var onward = copy flow
   for id, screen in flow.screens {
     back = screen.way_back else continue
     onward.remove_action(id, back) catch _ { panic("it's one of the flow's own screens") }
   }
 
-  flow.reachable().difference(onward.reachable())
+  onward
 }
 
 // Whether one of the `original` app's safeguards is still there `before`, and not `after`.

@@ -376,7 +376,10 @@ test "so is a change that leaves a confirmation with only a way back to it" {
 
 test "in 2,000 projects, an item that warns when its notices have one action warns with ways back" {
   var warnings = 0
-  for seed in 0..2000 {
+
+  // In the last, a change leads to a notice that wasn't reached, whose way back then doesn't go
+  // back.
+  for seed in List.filled_by(2000, i => i) + [10004] {
     project = random_banks.with_ways_back_and_picks(seed)
     (comparison, plain) =
       (Comparison(copy project.twins), Comparison(project.twins.without_ways_back()))
