@@ -20,7 +20,11 @@ pub type Branch {
 
 pub fn Branch.new(comparison: Comparison, finding: Finding, side: Side) -> Branch {
   twins = comparison.walk.twins
-  in_step = comparison.walk.visits.keys().filter(pair => twins.are_in_step(pair))
+  var in_step = Set.of(comparison.walk.visits.keys())
+  for it in comparison.findings {
+    if it.difference.gap is :parting(_, _, _) { in_step.swap_remove(it.difference.pair) }
+  }
+
   Branch {
     twins: comparison.walk.twins,
     side,
@@ -37,7 +41,7 @@ fn arrival_at(flow: Flow, finding: Finding, side: Side) -> Arrival? {
 
 fn Branch.flow(self) -> read Flow { @twins.flow(@side) }
 
-pub fn Branch.skipped(self) -> List<Screen> { @arrival.skipped.map(id => @flow().screens[id]) }
+fn Branch.skipped(self) -> List<Screen> { @arrival.skipped.map(id => @flow().screens[id]) }
 
 pub fn Branch.skips_namesake_of(self, screen: Screen) -> Bool {
   @skipped().any(it => have_one_title(it, screen))
