@@ -1,6 +1,6 @@
 // Whether a change weakens a confirmation or an identity check.
 import ./comparison { Comparison, Difference, Finding }
-import ./flow { Flow, Journey, Kind, ScreenId, shows_can_avoid }
+import ./flow { Flow, Journey, Kind, ScreenId }
 import ./mending { first_screen }
 import ./placing { misplaces_a_notice }
 import ./playback

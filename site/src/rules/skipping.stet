@@ -153,6 +153,8 @@ pub fn stop_after(flow: Flow, id: ScreenId, action: Text?) -> ScreenId? {
 
 // Returns the app as the comparison walks it, in which each skipped screen has just one action.
 pub fn without_ways_back(flow: Flow) -> Flow {
+  claim flow.has_way_back() or identical(result, flow)
+
   var onward = copy flow
   for id, screen in flow.screens {
     back = screen.way_back else continue

@@ -6,7 +6,7 @@ spec fn is_followed(flow: Flow, avoided: [ScreenId], found: Set<ScreenId>, id: S
     and every _, to in screen.actions { avoided.has(to) or found.has(to) }
 }
 
-pub proof fn shows_can_avoid(
+proof fn shows_can_avoid(
   flow: Flow,
   first: ScreenId,
   avoided: [ScreenId],

@@ -88,8 +88,4 @@ proof fn last_step_avoids(
       and earlier.last() is some(last) {
     flow.can_avoid(first, avoided, last)
   }
-
-  if earlier.last() is some(last) {
-    shows_can_avoid(flow, first, avoided, Journey { screens: earlier[..earlier.size - 1] }, last)
-  }
 }
