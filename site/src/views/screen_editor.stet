@@ -123,7 +123,9 @@ view WayBack(side: Side, id: ScreenId, screen: Screen) {
     <option value="">"No way back"</option>
     for action in screen.actions.keys() { <option value={action}>{action}</option> }
   </select>
-  <small class="muted">"If you pick one, the screen is skipped by its other action."</small>
+  <small class="muted">
+    "If you pick one, and it leads back, the screen is skipped by its other action."
+  </small>
 }
 
 view NewAction(side: Side, id: ScreenId, screen: Screen) {
