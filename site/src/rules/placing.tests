@@ -55,6 +55,21 @@ test "a missing passcode goes in front of a skipped PIN, and its Cancel doesn't 
   ]
 }
 
+test "a notice stays in front of a new safeguard if the correct app has its title there, in any capitals" {
+  (title, after_sending, link) = each(
+    ("TIPS", "Sent", "On “Tips”, make “OK” lead to “Review” instead of “Sent”."),
+    ("Advice", "Tips", "On “Home”, make “Pay” lead to “Review” instead of “Tips”."),
+  )
+
+  twins = apps(
+    [screen("Home", [("Pay", title)]), notice(title, "OK", "Review")] + cases.ending(),
+    [screen("Home", [("Pay", "Tips")]), notice("Tips", "OK", "Sent")] + cases.ending()[1..],
+  )
+
+  expect first_change(twins, :right).edits
+    == ["Add a confirmation, “Review”, where “Send” leads to “{after_sending}”.", link]
+}
+
 test "the message goes on the button that shows it in the correct app, whichever comes first" {
   actions: List<(Name, Name)> = [("Send", "Sent"), ("Cancel", "Home")]
   var twins = unconfirmed(actions: each(actions, actions.reversed()))

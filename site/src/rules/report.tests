@@ -84,6 +84,20 @@ test "an old draft isn't taken for a missing screen whose actions lead elsewhere
   expect listed_edits(following(twins, :left))[0].starts_with("Add an ordinary screen, “Topics”")
 }
 
+test "an unreachable screen is put back to use by its title only if the capitals match too" {
+  var twins = apps(
+    [screen("Home", [("Refresh", "Home"), ("Help", "Help")]), screen("Help", [])],
+    [screen("Home", [("Refresh", "Home")]), screen("Help", [])],
+  )
+
+  expect listed_edits(following(twins, :left)) == ["On “Home”, add “Help”, leading to “Help”."]
+  twins.right.retitle(1, "HELP")
+  expect listed_edits(following(twins, :left)) == [
+    "Add an ordinary screen, “Help 2”, with no actions.",
+    "On “Home”, add “Help”, leading to “Help 2”.",
+  ]
+}
+
 test "an item that would undo one above it isn't worked out" {
   // Android has one screen where iPhone has two, and only one of them offers "Save".
   twins = apps(

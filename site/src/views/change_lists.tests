@@ -396,6 +396,27 @@ test "a team with only exceptions can copy and download them, each with its own 
   expect tab.downloads()[0].text() == expected
 }
 
+test "a reason of two lines is copied as one" {
+  payment: List<Entry> = [
+    screen("Home", [("Pay", "Review")]),
+    screen("Review", [("Send", "Sent"), ("Cancel", "Home")], kind: :confirmation),
+    screen("Sent", [("Done", "Home")], kind: :success),
+  ]
+
+  var twins = cases.apps(payment, payment)
+  twins.right.add_action(1, "Help", "Home")
+  tab = open_with(twins)
+  open_finding(tab, "Only Android offers “Help”")
+  record_exception(tab, "Agreed in May.\nReview in June.")
+  tab.click("Change lists")
+  for team in ["iPhone", "Android"] {
+    tab.click("Copy the {team} list")
+    expect tab.copied() is some(text)
+      and text.contains("\nNothing to change.\n")
+      and text.ends_with("\n  - Reason: Agreed in May. Review in June.\n")
+  }
+}
+
 test "a change beyond a bridge has the team's own route, and is forecast and shipped as usual" {
   tab = open_project(cases.signed_in(cases.sign_in()))
   open_finding(tab, "asks to confirm")

@@ -156,6 +156,24 @@ test "an ordinary notice has none" {
   expect tab.is_visible("The flows are equivalent") and shown(tab).is_empty()
 }
 
+test "a marked error message that nothing leads to only has the caution that it's unreachable" {
+  payment: List<Entry> = [
+    screen("Home", [("Pay", "Review")]),
+    screen("Review", [("Send", "Sent"), ("Cancel", "Home")], kind: :confirmation),
+    screen("Sent", [("Done", "Home")], kind: :success),
+  ]
+
+  failed = Entry { ..notice("Failed", "Done", "Home"), kind: :error }
+  tab = open_with(cases.apps(payment, payment + [failed]))
+  expect tab.is_visible("The flows are equivalent") and shown(tab).is_empty()
+  expect tab.texts(css(".checked"))
+    == ["Every reachable pair of screens was checked, 3 pairs in all, and none differs."]
+  expect tab.texts(css(".left-out li")) == ["Failed Unreachable"]
+  tab.click("Screens")
+  expect tab.texts(css(".caution"))
+    == ["Nothing leads here from the opening screen, so it isn't compared."]
+}
+
 // Each screen that a customer is sent to, and that's then passed over. It's named once if it has
 // "code" in its title, and once if it's a success or an error message.
 fn doubts(twins: Twins) -> Set<(Text, Text)> {

@@ -1,6 +1,6 @@
 // A new way round a safeguard, and its warning before the pick, on the item and in the list's text.
 import test_tabs { css, open_tab }
-import ../reading { open_finding, open_with }
+import ../reading { differences, open_finding, open_with }
 import ../rules/cases { apps }
 import ../rules/example { example_twins }
 import ../rules/flow { Name }
@@ -59,6 +59,32 @@ test "a safeguard's button that only goes back, or stays put, has no warning" {
     open_finding(tab, difference)
     expect tab.count(css(".choice")) >= 2 and tab.count(css(".caution")) == 0
   }
+}
+
+fn with_passcode(cancel: Name) -> List<Entry> {
+  [
+    screen("Home", [("Show PIN", "Passcode"), ("Card", "Card")]),
+    screen("Passcode", [("Verify", "Your PIN"), ("Cancel", cancel)], kind: :identity),
+    screen("Your PIN", [("Hide", "Card")]),
+    screen("Card", [("Close", "Home")]),
+  ]
+}
+
+test "a Cancel that's sent to a screen off the route warns, if Verify gets there later" {
+  expect_warning(apps(with_passcode("Card"), with_passcode("Home")), [
+    "On “Passcode”, make “Cancel” lead to “Card” instead of “Home”.",
+  ])
+}
+
+test "a Cancel that's sent back along the route has no warning, though Verify gets there later" {
+  tab = open_with(apps(with_passcode("Card"), with_passcode("Home")))
+  expect differences(tab) == ["2 “Cancel” leads to different screens"]
+  expect tab.count(css(".choice[data-side=right] .caution")) == 0
+  tab.click("Android is correct")
+  tab.click("Change lists")
+  expect tab.texts(css("[data-side=left] li"))
+    == ["On “Passcode”, make “Cancel” lead to “Home” instead of “Card”."]
+  expect not tab.is_visible("Weakens a safeguard")
 }
 
 fn adding_payee(cancel: Name) -> List<Entry> {

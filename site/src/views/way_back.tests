@@ -268,6 +268,26 @@ test "a way back may lead to the notice before it, or further back" {
   expect_equivalent(open_with(twins), 4)
 }
 
+test "a way back may return from a Signed out notice to the account, with no caution" {
+  face_id = screen("Face ID", [("Look", "Home")], kind: :identity)
+  var twins = cases.apps(
+    [
+      face_id,
+      screen("Home", [("Log out", "Signed out")]),
+      screen("Signed out", [("OK", "Face ID"), ("Back", "Home")]),
+    ],
+    [face_id, screen("Home", [("Log out", "Face ID")])],
+  )
+
+  cases.pick_way_back(edit twins.left, "Signed out", "Back")
+  tab = open_with(twins)
+  expect_equivalent(tab, 2)
+  expect tab.texts(css(".left-out li")) == ["Signed out Skipped"]
+  expect tab.count(css(".skip-caution")) == 0
+  tab.click("Screens")
+  expect tab.count(css(".caution")) == 0
+}
+
 test "with a way back, the Screens tab fits a phone and survives random use" {
   set_time_limit(120s)
   tab = with_back_picked(cases.tips_with_back())
