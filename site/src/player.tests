@@ -115,7 +115,7 @@ test "a bridge can be crossed by pressing its taps, and left once it's crossed" 
 
 test "a skipped screen's way back moves neither phone, though the other has a Back too" {
   var twins = cases.tips_with_back()
-  cases.pick_way_back(edit twins.left, "Tips", "Back")
+  cases.choose_way_back(edit twins.left, "Tips", "Back")
   tab = open_with(twins)
   for label in ["Pay on iPhone", "Back on iPhone"] { tab.click(label) }
   expect phones(tab) == "Tips | Amount | Skipping" and tab.texts(css(".stop")) == ["Open", "Pay"]

@@ -193,14 +193,14 @@ pub fn paid(project: Project) -> Project {
   bridged(project, 0, ["Look", "Pay", "Next", "Send"], ["Sign in", "Enter PIN", "Pay", "Next"])
 }
 
-// Marks a screen, and picks its way back.
-pub fn pick_way_back(edit flow: Flow, title: Str, action: Text) {
+// Marks a screen, and chooses its way back.
+pub fn choose_way_back(edit flow: Flow, title: Str, action: Text) {
   id = flow.find(title) else panic("it's listed")
   flow.set_skippable(id, true)
   flow.set_way_back(id, action)
 }
 
-// Only iPhone has a page of tips, which is marked, but has no way back picked yet.
+// Only iPhone has a page of tips, which is marked, but has no way back yet.
 pub fn tips_with_back(is_back_first: Bool = false) -> Twins {
   tips: List<(Name, Name)> = [("Got it", "Amount"), ("Back", "Home")]
   payment: List<Entry> = [

@@ -3,7 +3,7 @@ import ./example { example_twins }
 import ./flow { Kind, Name }
 import ./outline { outline, screen }
 import ./random_apps { Sample }
-import ./random_banks { Draw, slipped_bank, with_bridges_and_picks, with_ways_back_and_picks }
+import ./random_banks { Draw, slipped_bank, project_with_bridges, project_with_ways_back }
 import ./skipping { arrive }
 import ./twins { Twins }
 
@@ -191,7 +191,7 @@ test "nor do they in any of 300 copies of a bank" {
 }
 
 test "nor in 600 projects with ways back" {
-  for seed in 0..600 { expect_changed_taps_to_work(with_ways_back_and_picks(seed)) }
+  for seed in 0..600 { expect_changed_taps_to_work(project_with_ways_back(seed)) }
 }
 
 // Returns each screen that a tap on `from` can get to without coming back through it, and whether a
@@ -255,13 +255,13 @@ test "nor does any change between a bank and 300 copies of it" {
 }
 
 test "nor does any in 600 projects with ways back" {
-  for seed in 0..600 { expect_warnings(with_ways_back_and_picks(seed)) }
+  for seed in 0..600 { expect_warnings(project_with_ways_back(seed)) }
 }
 
 test "today's rules hold in 600 projects with bridges, and no item breaks one" {
   var beyond = 0
   for seed in 0..600 {
-    project = with_bridges_and_picks(seed)
+    project = project_with_bridges(seed)
     expect_changed_taps_to_work(project)
     expect_warnings(project)
     comparison = Comparison(copy project.twins)
@@ -281,7 +281,7 @@ test "today's rules hold in 600 projects with bridges, and no item breaks one" {
 
 test "what's shown before a pick is what's shown after it, though it removes bridges" {
   for seed in 0..300 {
-    project = with_bridges_and_picks(seed)
+    project = project_with_bridges(seed)
     comparison = Comparison(copy project.twins)
     for finding in comparison.findings {
       if not project.twins.bridges.any(it => it.from == finding.difference) { continue }
@@ -359,14 +359,14 @@ test "a shipped change that takes an action from a notice clears its way back" {
     [home, screen("Tips", [("Again", "Tips"), ("Back", "Home")])],
   )
 
-  cases.pick_way_back(edit twins.right, "Tips", "Back")
+  cases.choose_way_back(edit twins.right, "Tips", "Back")
   android = with_all_shipped(following(twins, :left)).twins.right
   expect links(android, "Tips") == ["Again: Tips"] and android.screens[1].way_back is none
 }
 
 test "in 600 projects, no change redirects a skipped screen's way back" {
   for seed in 0..600 {
-    project = with_ways_back_and_picks(seed)
+    project = project_with_ways_back(seed)
     future = with_all_shipped(project).twins
     for team in Side.all {
       (before, after) = (project.twins.flow(team), future.flow(team))

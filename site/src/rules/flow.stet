@@ -28,7 +28,7 @@ pub fn Kind.is_safeguard(self) -> Bool {
 pub fn Kind.is_outcome(self) -> Bool { self is :success | :error }
 
 // `actions` has each action's name, and the screen that it leads to. `way_back` is the one of them
-// that the analyst picked, so that the screen can be skipped by the other.
+// that the analyst chose, so that the screen can be skipped by the other.
 pub data Screen {
   title: Name,
   kind: Kind = :ordinary,
@@ -80,8 +80,8 @@ pub type Refusal =
   | opening_screen
   | not_a_way_back
 
-// An edit picks no way back. It clears one just when that screen loses its mark, or gains or loses
-// an action.
+// An edit chooses no way back. It clears one just when that screen loses its mark, or gains or
+// loses an action.
 pub spec fn keeps_ways_back(before: Map<ScreenId, Screen>, after: Map<ScreenId, Screen>) -> Bool {
   every id, screen in after {
     screen.way_back
@@ -170,7 +170,7 @@ pub fn Flow.set_skippable(edit self, id: ScreenId, is_skippable: Bool) {
   screen.is_skippable = is_skippable
 }
 
-// With no action, the pick is cleared.
+// With no action, the way back is cleared.
 pub fn Flow.set_way_back(edit self, id: ScreenId, action: Text?) {
   edit screen = @screens.get(id) else fail Refusal.no_such_screen
   if action is some(name) and not screen.can_go_back_by(name) { fail Refusal.not_a_way_back }

@@ -76,7 +76,7 @@ test "two screens can't be given one title" {
   expect flow.free_title("Cards") == "Cards 2" and flow.free_title("Offers") == "Offers"
 }
 
-// Cards is marked, and its "Back" is picked. Its "OK" leads on to Help.
+// Cards is marked, and its "Back" is its way back. Its "OK" leads on to Help.
 fn with_way_back() -> Flow {
   var flow = small_flow()
   flow.link(1, "OK", 2)
@@ -126,7 +126,7 @@ test "it follows a rename of either action, and outlasts every other edit" {
   expect flow.screens[1].way_back == "Not now"
 }
 
-test "a file keeps a way back, and one that couldn't have been picked is a flaw" {
+test "a file keeps a way back, and one that couldn't have been chosen is a flaw" {
   text = json.encode(with_way_back())
   expect json.try_decode<Flow>(text) == with_way_back() and with_way_back().flaw() is none
   (part, damaged) = each(

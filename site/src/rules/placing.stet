@@ -4,17 +4,17 @@ import unicode
 import ./comparison { Comparison, Finding }
 import ./flow { Flow, Screen, ScreenId }
 import ./mending { first_screen }
-import ./safeguards { come_through }
+import ./playback { earlier_screens }
 import ./skipping { Arrival, arrive, dismissal }
 import ./twins { Side, Tap, Twins }
 
-// One app's side of a tap on which the apps part ways. `back` has the screens that the customer has
-// come through, and `matched` those that the walk found a counterpart for.
+// One app's side of a tap on which the apps part ways. `earlier` has the screens that the customer
+// has come through, and `matched` those that the walk found a counterpart for.
 pub type Branch {
   twins: read Twins,
   side: Side,
   pub readonly arrival: Arrival,
-  back: Set<ScreenId>,
+  earlier: Set<ScreenId>,
   matched: Set<ScreenId>,
 }
 
@@ -29,7 +29,7 @@ pub fn Branch.new(comparison: Comparison, finding: Finding, side: Side) -> Branc
     twins: comparison.walk.twins,
     side,
     arrival: arrival_at(twins.flow(side), finding, side) else panic("the apps part ways on a tap"),
-    back: come_through(twins, finding, side),
+    earlier: earlier_screens(twins, finding.route, side),
     matched: Set.of(in_step.map(pair => pair.on(side))),
   }
 }
@@ -54,14 +54,14 @@ fn have_one_title(a: Screen, b: Screen) -> Bool {
 // A tap's steps are the screens that it goes on through, until it comes to one that both apps have
 // on some other tap. A safeguard may be a step of several taps.
 fn Branch.is_step(self, flow: Flow, id: ScreenId) -> Bool {
-  not @back.has(id) and (not @matched.has(id) or flow.screens[id].kind.is_safeguard())
+  not @earlier.has(id) and (not @matched.has(id) or flow.screens[id].kind.is_safeguard())
 }
 
 // Returns the safeguards on this tap, if it stopped on `stop` in that version of the app.
 fn Branch.safeguards(self, flow: Flow, stop: ScreenId) -> Set<ScreenId> {
   flow
     .reachable_through(stop, id => @is_step(flow, id))
-    .filter(id => flow.screens[id].kind.is_safeguard() and (id == stop or not @back.has(id)))
+    .filter(id => flow.screens[id].kind.is_safeguard() and (id == stop or not @earlier.has(id)))
 }
 
 pub fn Branch.gains_safeguard(self, after: Flow, stop: ScreenId) -> Bool {
@@ -139,10 +139,10 @@ fn Branch.likeliest(self, buttons: [Button], ends: [ScreenId], others: [Screen])
     it == only
       or it.screen != only.screen
       or it.arrival.skipped.is_empty()
-        and (@back.has(it.arrival.screen) or it.arrival.screen == it.screen)
+        and (@earlier.has(it.arrival.screen) or it.arrival.screen == it.screen)
   })
 
-  if is_only_way_on or not @back.has(only.arrival.screen) { rejoining } else { [] }
+  if is_only_way_on or not @earlier.has(only.arrival.screen) { rejoining } else { [] }
 }
 
 fn Branch.is_dismissed_like(self, own: Screen, other: Screen) -> Bool {
@@ -158,7 +158,7 @@ pub fn Branch.to_keep(self, correct: Branch, after: Flow, stop: ScreenId) -> Lis
   others = correct.skipped().filter(it => not @skips_namesake_of(it))
   if @ways_past([stop], others).first() is some(button) { return button.arrival.skipped }
 
-  ahead = after.reachable_through(stop, id => not @back.has(id))
+  ahead = after.reachable_through(stop, id => not @earlier.has(id))
   is_any_dropped = @guarded_buttons(@flow(), @arrival.screen, []).any(button => {
     not @matched.has(button.screen) and not button.arrival.skipped.all(id => ahead.has(id))
   })

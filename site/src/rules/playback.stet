@@ -182,3 +182,11 @@ fn passing(flow: Flow, arrival: Arrival, position: Int) -> Showing {
 pub fn presses(frames: [Frame], side: Side) -> List<Text> {
   frames.filter_map(frame => frame.on(side).pressed)
 }
+
+// Returns the screens that one phone has come through on a finding's route, in order.
+// A phone that waits on a bridge hasn't come through the screen that it waits on.
+pub fn earlier_screens(twins: Twins, route: [Move], side: Side) -> Set<ScreenId> {
+  all = frames(twins, route) else panic("a finding always replays")
+  passed = all.filter(it => it.taps < route.size and it.on(side).pressed is not none)
+  Set.of(passed.map(it => it.on(side).screen))
+}

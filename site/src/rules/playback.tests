@@ -59,7 +59,7 @@ test "the presses, made on one app alone, end on the reported screen" (sample: S
 
 test "a notice isn't dismissed by its way back, even one that leads to the same screen" {
   var twins = cases.tips_with_back(is_back_first: each(false, true))
-  cases.pick_way_back(edit twins.left, "Tips", "Back")
+  cases.choose_way_back(edit twins.left, "Tips", "Back")
   twins.left.link(1, "Got it", each(0, 2))
   all = frames(twins, [Move.both(Tap { left: "Pay", right: "Pay" })]) else panic("it replays")
   expect presses(all, :left) == ["Pay", "Got it"] and all.map(it => it.taps) == [0, 1, 1]

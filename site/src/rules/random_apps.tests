@@ -15,7 +15,7 @@ pub type Slip =
   | unlink(Place, Word)
   | rekind(Place, Kind)
   | mark_skippable(Place)
-  | pick_way_back(Place, Word)
+  | choose_way_back(Place, Word)
   | open_on(Place)
 
 pub data Sample { shared: List<Slip>, slips: List<(Side, Slip)>, pairings: List<(Word, Word)> }
@@ -37,7 +37,7 @@ fn make(edit app: Flow, slip: Slip) {
     :unlink(from, word) => app.remove_action(from, word.name)
     :rekind(id, kind) => app.set_kind(id, kind)
     :mark_skippable(id) => app.set_skippable(id, not app.screens[id].kind.is_safeguard())
-    :pick_way_back(id, word) => {
+    :choose_way_back(id, word) => {
       if app.screens[id].kind.is_safeguard() { return }
       app.set_skippable(id, true)
       if not app.screens[id].actions.has(word.name) { app.link(id, word.name, max(id - 1, 0)) }
@@ -116,7 +116,7 @@ fn any_slip(edit rng: random.Rng) -> Slip {
   }
 }
 
-// Marks some of the screens that have two actions, and picks either one as the way back. Few of
+// Marks some of the screens that have two actions, and makes either one the way back. Few of
 // those really go back, so some links also get a new notice, which goes back to where the link is.
 pub fn with_ways_back(take twins: Twins, seed: Int) -> Twins {
   var rng = random.new(seed)

@@ -36,7 +36,7 @@ pub fn slipped_bank(seed: Int) -> Draw { Draw { apps: :bank(u32(seed), seed % 2 
 
 // Tangled apps for an even seed and a bank for an odd one, with bridges. Most of the other
 // differences have one app picked as correct.
-pub fn with_bridges_and_picks(seed: Int) -> Project {
+pub fn project_with_bridges(seed: Int) -> Project {
   var rng = random.new(seed)
   var project = if seed % 2 == 0 {
     tangle(seed).project()
@@ -54,7 +54,7 @@ pub fn with_bridges_and_picks(seed: Int) -> Project {
 
 // Tangled apps for an even seed and a bank for an odd one, with ways back, and one app picked as
 // correct throughout.
-pub fn with_ways_back_and_picks(seed: Int) -> Project {
+pub fn project_with_ways_back(seed: Int) -> Project {
   twins = if seed % 2 == 0 {
     tangle(seed).sample.twins()
   } else {

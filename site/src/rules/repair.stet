@@ -5,7 +5,7 @@
 import ./comparison { Comparison, Difference }
 import ./flow { Flow, ScreenId }
 import ./placing { Branch }
-import ./skipping { arrive, without_ways_back }
+import ./skipping { arrive, without_skipped_ways_back }
 import ./twins { Pair, Side, Twins }
 import ./walk { Step }
 
@@ -48,7 +48,7 @@ pub fn repaired(
 }
 
 fn Repair.new(comparison: Comparison, correct: Side) -> Repair {
-  twins = comparison.walk.twins.without_ways_back()
+  twins = comparison.walk.twins.without_skipped_ways_back()
   var counterparts = Map<ScreenId, ScreenId>()
   for pair, _ in comparison.walk.visits {
     if twins.are_in_step(pair) and not counterparts.has(pair.on(correct)) {
@@ -182,7 +182,7 @@ fn Repair.redirect(edit self, difference: Difference, by: Step?, stop: ScreenId)
   destination = own.to_keep(model, @flow, stop)?.first() else stop
 
   var link = by.map(step => (step.from.on(@correct.other()), Text(step.tap.on(@correct.other()))))
-  onward = without_ways_back(@flow)
+  onward = without_skipped_ways_back(@flow)
   for i, notice in own.arrival.skipped {
     must_move = is_guarded and not model.skips_namesake_of(@flow.screens[notice])
     if must_move or ways_into(onward, notice) > 1 {

@@ -1,4 +1,4 @@
-import ./cases { apps, links, pick_way_back }
+import ./cases { apps, links, choose_way_back }
 import ./example { example_twins }
 import ./outline { notice, outline, screen }
 import ./random_apps { Sample }
@@ -129,7 +129,7 @@ test "notices with ways back are kept too, and it's never a way back that leads 
     ],
   )
 
-  for title in ["Tips", "Fees"] { pick_way_back(edit twins.right, title, "Back") }
+  for title in ["Tips", "Fees"] { choose_way_back(edit twins.right, title, "Back") }
   android = repair_first(twins, :left)
   expect links(android, "Home") == ["Pay: Tips"]
   expect links(android, "Tips") == ["Back: Home", "Got it: Fees"]
@@ -149,7 +149,7 @@ test "a screen that only a way back leads to isn't removed, and can be put back 
     ],
   )
 
-  pick_way_back(edit twins.right, "Tips", "Back")
+  choose_way_back(edit twins.right, "Tips", "Back")
   shorter = repair_first(twins, :left)
   expect links(shorter, "Home") == ["Pay: Amount", "Repeat: Tips"]
   expect links(shorter, "Tips") == ["OK: Amount", "Back: Purpose"]

@@ -2,7 +2,7 @@ import ./cases { apps, following, with_all_shipped }
 import ./changes { ship }
 import ./outline { Entry, notice, screen }
 import ./project { Project }
-import ./random_banks { Draw, slipped_bank, with_bridges_and_picks, with_ways_back_and_picks }
+import ./random_banks { Draw, slipped_bank, project_with_bridges, project_with_ways_back }
 import ./team { app_of, carry_out, read_items, screens_needed }
 import ./twins { Tap }
 
@@ -278,11 +278,11 @@ test "so does the list for each of 300 copies of a bank" {
 }
 
 test "so does the list for each of 600 projects with bridges" {
-  for seed in 0..600 { expect_lists_to_work(with_bridges_and_picks(seed)) }
+  for seed in 0..600 { expect_lists_to_work(project_with_bridges(seed)) }
 }
 
 test "so does the list for each of 600 projects with ways back" {
-  for seed in 0..600 { expect_lists_to_work(with_ways_back_and_picks(seed)) }
+  for seed in 0..600 { expect_lists_to_work(project_with_ways_back(seed)) }
 }
 
 // The page works the list out again after each item is shipped, so this takes each item from the

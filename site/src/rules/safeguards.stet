@@ -3,9 +3,9 @@ import ./comparison { Comparison, Difference, Finding }
 import ./flow { Flow, Journey, Kind, ScreenId }
 import ./mending { first_screen }
 import ./placing { misplaces_a_notice }
-import ./playback
+import ./playback { earlier_screens }
 import ./repair { repaired }
-import ./skipping { arrive, straightened, without_ways_back }
+import ./skipping { arrive, straightened, without_any_way_back, without_skipped_ways_back }
 import ./twins { Pair, Side, Twins }
 
 part proofs/safeguards
@@ -83,8 +83,8 @@ pub spec fn has_no_new_shortcut(before: Flow, after: Flow, counted: Counted) -> 
 }
 
 // Returns a safeguard and the screens that the customer came through before they first got to it.
-fn short_of(safeguard: ScreenId, back: Set<ScreenId>) -> List<ScreenId> {
-  back.keys()[..back.position(safeguard) else back.size] + [safeguard]
+fn short_of(safeguard: ScreenId, earlier: Set<ScreenId>) -> List<ScreenId> {
+  earlier.keys()[..earlier.position(safeguard) else earlier.size] + [safeguard]
 }
 
 // Another of the safeguard's buttons leads to `end`, at once or later, without coming to any of the
@@ -103,12 +103,12 @@ pub spec fn is_past(
 
 // No button that's added to one of the app's safeguards, or redirected there, leads past it, either
 // directly or by screens that are new or skipped.
-pub spec fn keeps_buttons_short(before: Flow, after: Flow, back: Set<ScreenId>) -> Bool {
+pub spec fn keeps_buttons_short(before: Flow, after: Flow, earlier: Set<ScreenId>) -> Bool {
   every id, was in before.screens {
     if was.kind is :confirmation | :identity and after.screens.get(id) is some(now) {
       every button, to in now.actions {
         was.actions.get(button) == to
-          or stays_short(before, after, id, button, to, short_of(id, back))
+          or stays_short(before, after, id, button, to, short_of(id, earlier))
       }
     }
   }
@@ -149,27 +149,27 @@ pub fn weakens(before: Flow, after: Flow, twins: Twins, finding: Finding, team: 
 
   // That holds too for a customer who takes no way back.
   claim result or every counted: Counted {
-    has_no_new_shortcut(without_picks(before), without_picks(after), counted)
+    has_no_new_shortcut(without_any_way_back(before), without_any_way_back(after), counted)
   }
 
   // Nor is a safeguard's own button sent on past it.
-  claim result or keeps_buttons_short(before, after, come_through(twins, finding, team))
+  claim result or keeps_buttons_short(before, after, earlier_screens(twins, finding.route, team))
 
   if loses_safeguard(before, before, after) { return true }
-  back = come_through(twins, finding, team)
-  if goes_round(before, after, finding.difference, back, team) { return true }
+  earlier = earlier_screens(twins, finding.route, team)
+  if goes_round(before, after, finding.difference, earlier, team) { return true }
 
   // An edit to a notice's link is a change to each tap that goes through that notice.
   if before.has_marked_screen()
-      and goes_round(straightened(before), straightened(after), finding.difference, back, team) {
+      and goes_round(straightened(before), straightened(after), finding.difference, earlier, team) {
     return true
   }
 
   if not before.has_way_back() and not after.has_way_back() { return false }
 
   // A way back could pass for a way round that was always there, and so hide a new one.
-  (was, now) = (without_picks(before), without_picks(after))
-  if goes_round(was, now, finding.difference, back, team) { return true }
+  (was, now) = (without_any_way_back(before), without_any_way_back(after))
+  if goes_round(was, now, finding.difference, earlier, team) { return true }
 
   // A safeguard that only a way back leads to is kept, but nobody has to pass it any more.
   stranded = before.reachable().difference(was.reachable())
@@ -182,29 +182,16 @@ fn goes_round(
   before: Flow,
   after: Flow,
   difference: Difference,
-  back: Set<ScreenId>,
+  earlier: Set<ScreenId>,
   team: Side,
 ) -> Bool {
   claim result or every counted: Counted { has_no_new_shortcut(before, after, counted) }
-  claim result or keeps_buttons_short(before, after, back)
+  claim result or keeps_buttons_short(before, after, earlier)
 
-  sends_tap_round(before, after, difference, back, team)
-    or sends_button_past(before, after, back)
-    or before.screens.any((id, _) => links_round(before, after, id, back))
+  sends_tap_round(before, after, difference, earlier, team)
+    or sends_button_past(before, after, earlier)
+    or before.screens.any((id, _) => links_round(before, after, id, earlier))
     or Counted.all.any(counted => opens_a_way_round(before, after, counted))
-}
-
-// Returns the app without any action that was picked as a way back, even one that doesn't go back.
-pub fn without_picks(flow: Flow) -> Flow {
-  claim flow.has_way_back() or identical(result, flow)
-
-  var onward = copy flow
-  for id, screen in flow.screens {
-    back = screen.way_back else continue
-    onward.remove_action(id, back) catch _ { panic("it's one of the flow's own screens") }
-  }
-
-  onward
 }
 
 // Whether one of the `original` app's safeguards is still there `before`, and not `after`.
@@ -239,9 +226,9 @@ pub fn is_at_stake(twins: Twins, finding: Finding, team: Side) -> Bool {
   if not shows_other_safeguard(finding.difference, team) { return false }
 
   (pair, correct) = (finding.difference.pair, team.other())
-  back = come_through(twins, finding, correct)
-  ahead = without_ways_back(twins.flow(correct))
-    .reachable_through(pair.on(correct), id => not back.has(id))
+  earlier = earlier_screens(twins, finding.route, correct)
+  ahead = without_skipped_ways_back(twins.flow(correct))
+    .reachable_through(pair.on(correct), id => not earlier.has(id))
   not ahead.any(id => twins.are_in_step(Pair.of(correct, id, pair.on(team))))
 }
 
@@ -259,19 +246,11 @@ fn shows_other_safeguard(difference: Difference, team: Side) -> Bool {
   left != right and (if team == :left { left } else { right }).is_safeguard()
 }
 
-// Returns the screens that a customer has come through. To go to one of those is only to give up.
-// A phone that waits on a bridge hasn't come through the screen that it waits on.
-pub fn come_through(twins: Twins, finding: Finding, side: Side) -> Set<ScreenId> {
-  frames = playback.frames(twins, finding.route) else panic("a finding always replays")
-  passed = frames.filter(it => it.taps < finding.route.size and it.on(side).pressed is not none)
-  Set.of(passed.map(it => it.on(side).screen))
-}
-
 fn sends_tap_round(
   before: Flow,
   after: Flow,
   difference: Difference,
-  back: Set<ScreenId>,
+  earlier: Set<ScreenId>,
   team: Side,
 ) -> Bool {
   :parting(by, _, _) = difference.gap else return false
@@ -282,28 +261,28 @@ fn sends_tap_round(
   if guarded(before, old_first, id => id != tapped_on).has(stop) { return true }
 
   // New steps can open a way round too.
-  behind = guarded(before, old_first, id => not back.has(id)).difference(back)
+  behind = guarded(before, old_first, id => not earlier.has(id)).difference(earlier)
   if past_new_steps(before, after, stop).has_any(behind) { return true }
   if not shows_other_safeguard(difference, team) { return false }
 
   // The tap led straight to a safeguard, which the customer should still have to pass. A
   // success message in front of it would mean that the deed is already done.
   safeguard = difference.pair.on(team)
-  in_front = after.reachable_through(stop, id => id != safeguard and not back.has(id))
+  in_front = after.reachable_through(stop, id => id != safeguard and not earlier.has(id))
   steps =
-    after.reachable_through(stop, id => not back.has(id) and after.screens[id].kind != :success)
+    after.reachable_through(stop, id => not earlier.has(id) and after.screens[id].kind != :success)
   not steps.has(safeguard) or in_front.has_any(behind)
 }
 
-fn sends_button_past(before: Flow, after: Flow, back: Set<ScreenId>) -> Bool {
-  claim result or keeps_buttons_short(before, after, back)
+fn sends_button_past(before: Flow, after: Flow, earlier: Set<ScreenId>) -> Bool {
+  claim result or keeps_buttons_short(before, after, earlier)
 
   before.screens.any((id, was) => {
     was.kind.is_safeguard()
       and after.screens.get(id) is some(now)
       and now.actions.any((button, to) => {
         was.actions.get(button) != to
-          and leads_past(before, after, id, button, to, short_of(id, back))
+          and leads_past(before, after, id, button, to, short_of(id, earlier))
       })
   })
 }
@@ -358,37 +337,37 @@ fn screens_past(flow: Flow, safeguard: ScreenId, button: Text, short: [ScreenId]
 
 // Whether a screen has a new link to one that it only reached by passing a safeguard, which may be
 // the screen itself.
-fn links_round(before: Flow, after: Flow, id: ScreenId, back: Set<ScreenId>) -> Bool {
+fn links_round(before: Flow, after: Flow, id: ScreenId, earlier: Set<ScreenId>) -> Bool {
   was = before.screens[id]
   now = after.screens.get(id) else return false
   now.actions.any((action, to) => {
     if was.actions.get(action) is some(old_to) {
       // A safeguard's action is taken to be the way to pass it, unless it went back.
-      is_way_to_pass =
-        was.kind.is_safeguard() and not is_short_of(before, id, arrive(before, old_to).screen, back)
+      is_way_to_pass = was.kind.is_safeguard()
+        and not is_short_of(before, id, arrive(before, old_to).screen, earlier)
       if old_to == to or is_way_to_pass { return false }
     }
 
-    past_new_steps(before, after, arrive(after, to).screen).has_any(protected(before, id, back))
+    past_new_steps(before, after, arrive(after, to).screen).has_any(protected(before, id, earlier))
   })
 }
 
 // Returns the screens that `first` only reaches by going on from a safeguard, and not back from it.
-fn protected(flow: Flow, first: ScreenId, back: Set<ScreenId>) -> Set<ScreenId> {
+fn protected(flow: Flow, first: ScreenId, earlier: Set<ScreenId>) -> Set<ScreenId> {
   open = flow.reachable_through(first, id => {
-    (id == first or not back.has(id)) and not flow.screens[id].kind.is_safeguard()
+    (id == first or not earlier.has(id)) and not flow.screens[id].kind.is_safeguard()
   })
 
   var found = Set<ScreenId>()
   for safeguard in open {
     if not flow.screens[safeguard].kind.is_safeguard() { continue }
-    if safeguard != first and back.has(safeguard) { continue }
+    if safeguard != first and earlier.has(safeguard) { continue }
     onward = flow.reachable_through(safeguard, id => {
-      id == safeguard or not is_short_of(flow, safeguard, id, back)
+      id == safeguard or not is_short_of(flow, safeguard, id, earlier)
     })
 
     for id in onward {
-      if not open.has(id) and not is_short_of(flow, safeguard, id, back) { found.add(id) }
+      if not open.has(id) and not is_short_of(flow, safeguard, id, earlier) { found.add(id) }
     }
   }
 
@@ -397,9 +376,9 @@ fn protected(flow: Flow, first: ScreenId, back: Set<ScreenId>) -> Set<ScreenId> 
 
 // A customer hasn't got past a safeguard while on it, on a screen that leads to it, or further
 // back.
-fn is_short_of(flow: Flow, safeguard: ScreenId, id: ScreenId, back: Set<ScreenId>) -> Bool {
+fn is_short_of(flow: Flow, safeguard: ScreenId, id: ScreenId, earlier: Set<ScreenId>) -> Bool {
   id == safeguard
-    or back.has(id)
+    or earlier.has(id)
     or flow.screens[id].actions.any((_, to) => arrive(flow, to).screen == safeguard)
 }
 

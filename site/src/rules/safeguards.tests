@@ -1,4 +1,4 @@
-import ./cases { apps, ending, following, pick_way_back, short_payment }
+import ./cases { apps, ending, following, choose_way_back, short_payment }
 import ./changes { change_for, change_list }
 import ./comparison { Comparison }
 import ./flow { Name }
@@ -353,7 +353,7 @@ test "a way round a check is flagged, though the notice after that check leads b
     left.link(from, action, to)
   }
 
-  pick_way_back(edit left, "News", "Back")
+  choose_way_back(edit left, "News", "Back")
   var right = left
   right.link(1, "Skip", amount)
   expect warns(Twins { left, right }, :left)
@@ -369,7 +369,7 @@ test "so is a change that leaves a confirmation with only a way back to it" {
     ],
   )
 
-  pick_way_back(edit twins.right, "News", "Back")
+  choose_way_back(edit twins.right, "News", "Back")
   change = change_list(Comparison(copy twins), following(twins, :left).rulings, :right).changes[0]
   expect change.edits == ["On “Home”, remove “Freeze”."] and change.drops_safeguard
 }
@@ -380,9 +380,9 @@ test "in 2,000 projects, an item that warns when its notices have one action war
   // In the last, a change leads to a notice that wasn't reached, whose way back then doesn't go
   // back.
   for seed in List.filled_by(2000, i => i) + [10004] {
-    project = random_banks.with_ways_back_and_picks(seed)
+    project = random_banks.project_with_ways_back(seed)
     (comparison, plain) =
-      (Comparison(copy project.twins), Comparison(project.twins.without_ways_back()))
+      (Comparison(copy project.twins), Comparison(project.twins.without_skipped_ways_back()))
     for finding in plain.findings {
       :correct(side) = project.rulings[finding.difference] else continue
       if not change_for(plain, Map(), finding, side.other()).drops_safeguard { continue }

@@ -11,20 +11,20 @@ pub fn dismissal(screen: Screen) -> Text? {
   claim (result is not none) == is_notice(screen)
   claim if result is some(name) { screen.actions.has(name) and screen.way_back != name }
 
-  back = screen.way_back else {
+  way_back = screen.way_back else {
     if not screen.is_skippable or screen.actions.size != 1 { return none }
     return screen.actions.key_at(0)
   }
 
-  if not screen.can_go_back_by(back) { return none }
-  screen.actions.key_at(if screen.actions.key_at(0) == back { 1 } else { 0 })
+  if not screen.can_go_back_by(way_back) { return none }
+  screen.actions.key_at(if screen.actions.key_at(0) == way_back { 1 } else { 0 })
 }
 
-// It's marked, and has exactly one action, or two of which one was picked as its way back.
+// It's marked, and has exactly one action, or two of which one was chosen as its way back.
 pub spec fn is_notice(screen: Screen) -> Bool {
   screen.is_skippable and match screen.way_back {
     none => screen.actions.size == 1
-    some(back) => screen.actions.size == 2 and screen.actions.has(back)
+    some(way_back) => screen.actions.size == 2 and screen.actions.has(way_back)
   }
 }
 
@@ -38,7 +38,7 @@ pub spec fn comes_after(flow: Flow, id: ScreenId, earlier: ScreenId) -> Bool {
   }
 }
 
-// Whether the action that was picked as this screen's way back, if any, really goes back. No route
+// Whether the action that was chosen as this screen's way back, if any, really goes back. No route
 // takes a skipped screen's way back, so one that led anywhere else would go unchecked.
 pub fn can_only_go_back(flow: Flow, id: ScreenId) -> Bool {
   require flow.screens.has(id)
@@ -47,8 +47,8 @@ pub fn can_only_go_back(flow: Flow, id: ScreenId) -> Bool {
   }
 
   screen = flow.screens[id]
-  back = screen.way_back else return true
-  earlier = screen.actions.get(back) else return true
+  way_back = screen.way_back else return true
+  earlier = screen.actions.get(way_back) else return true
   if earlier == id or id == flow.start { return false }
 
   // This is asked on every tap that leads to a notice, and most have only the one way in.
@@ -64,7 +64,7 @@ pub fn way_onward(flow: Flow, id: ScreenId) -> ScreenId? {
     every name, to in flow.screens[id].actions { flow.screens[id].way_back == name or to == next }
   }
 
-  // Until a way back is picked, only a screen's one action leads on.
+  // Until a way back is chosen, only a screen's one action leads on.
   claim if result is some(next) and flow.screens[id].way_back is none {
     flow.screens[id].actions.values() == [next]
   }
@@ -151,15 +151,29 @@ pub fn stop_after(flow: Flow, id: ScreenId, action: Text?) -> ScreenId? {
   arrival_after(flow, id, action)?.screen
 }
 
-// Returns the app as the comparison walks it, in which each skipped screen has just one action.
-pub fn without_ways_back(flow: Flow) -> Flow {
+// Returns the app as the comparison walks it, in which each skipped screen has just one action. A
+// screen that isn't skipped keeps both of its actions.
+pub fn without_skipped_ways_back(flow: Flow) -> Flow {
+  claim flow.has_way_back() or identical(result, flow)
+
+  without_ways_back_on(flow, id => arrive(flow, id).screen != id)
+}
+
+// This also takes the way back from a screen that isn't skipped.
+pub fn without_any_way_back(flow: Flow) -> Flow {
+  claim flow.has_way_back() or identical(result, flow)
+
+  without_ways_back_on(flow, _ => true)
+}
+
+fn without_ways_back_on(flow: Flow, loses_it: fn(ScreenId) -> Bool) -> Flow {
   claim flow.has_way_back() or identical(result, flow)
 
   var onward = copy flow
   for id, screen in flow.screens {
-    back = screen.way_back else continue
-    if arrive(flow, id).screen == id { continue }
-    onward.remove_action(id, back) catch _ { panic("it's one of the flow's own screens") }
+    way_back = screen.way_back else continue
+    if not loses_it(id) { continue }
+    onward.remove_action(id, way_back) catch _ { panic("it's one of the flow's own screens") }
   }
 
   onward

@@ -64,7 +64,7 @@ test "a way back makes no ring, but the other action can" {
   expect arrive(flow, 1) == Arrival { skipped: [], screen: 1 }
 }
 
-test "a link elsewhere can stop a notice being skipped, and the pick outlasts it" {
+test "a link elsewhere can stop a notice being skipped, and it keeps its way back" {
   var flow = with_two_notices()
   flow.link(2, "Back", 1)
   flow.set_way_back(2, "Back")

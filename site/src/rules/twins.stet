@@ -2,7 +2,7 @@
 import json { Json }
 import ./bridges { Bridge }
 import ./flow { Flow, Screen, ScreenId }
-import ./skipping { arrive, stop_after, without_ways_back }
+import ./skipping { arrive, stop_after, without_skipped_ways_back }
 
 pub type Side = left | right
 
@@ -61,8 +61,8 @@ pub fn Twins.flow(self, side: Side) -> edit Flow {
   if side == :left { @left } else { @right }
 }
 
-pub fn Twins.without_ways_back(self) -> Twins {
-  Twins { ..self, left: without_ways_back(@left), right: without_ways_back(@right) }
+pub fn Twins.without_skipped_ways_back(self) -> Twins {
+  Twins { ..self, left: without_skipped_ways_back(@left), right: without_skipped_ways_back(@right) }
 }
 
 pub fn Twins.has(self, pair: Pair) -> Bool {

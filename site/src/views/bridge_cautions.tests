@@ -3,7 +3,7 @@ import test_tabs { BrowserTab, css, open_tab }
 import ../reading { bridges, differences, open_finding, open_project, press_all, record_exception }
 import ../rules/cases
 import ../rules/project { Project }
-import ../rules/random_banks { with_bridges_and_picks }
+import ../rules/random_banks { project_with_bridges }
 
 with test_tabs
 
@@ -134,7 +134,7 @@ test "the forecast has the caution of a bridge that's only crossed once the chan
 
 // One of this project's bridges is broken already. Either list by itself leaves the others working.
 test "and of one that the two teams' lists only break together" {
-  tab = open_project(with_bridges_and_picks(8118))
+  tab = open_project(project_with_bridges(8118))
   expect beside(tab).count(it => it.contains("broken")) == 1
   tab.click("Change lists")
   expect beside(tab).count(it => it.contains("broken")) == 2

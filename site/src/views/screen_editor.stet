@@ -112,14 +112,14 @@ view ActionRow(side: Side, id: ScreenId, screen: Screen, action: Text) {
   </div>
 }
 
-// No action's name is blank, so a blank value stands for no pick.
+// No action's name is blank, so a blank value stands for no way back.
 view WayBack(side: Side, id: ScreenId, screen: Screen) {
-  fn pick(name: Text) {
+  fn choose(name: Text) {
     state.edit_flow(side, it => it.set_way_back(id, if name.is_empty() { none } else { name }))
   }
 
   <span class="eyebrow">"Way back"</span>
-  <select aria-label="Way back" value={screen.way_back else ""} on.change={pick(value)}>
+  <select aria-label="Way back" value={screen.way_back else ""} on.change={choose(value)}>
     <option value="">"No way back"</option>
     for action in screen.actions.keys() { <option value={action}>{action}</option> }
   </select>

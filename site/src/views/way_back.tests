@@ -15,15 +15,15 @@ fn open_screen(tab: BrowserTab, place: Str) {
   for label in ["Differences", "Screens", place] { tab.click(label) }
 }
 
-fn pick(tab: BrowserTab, place: Str, action: Str) {
+fn choose_way_back(tab: BrowserTab, place: Str, action: Str) {
   open_screen(tab, place)
   tab.type("Way back", action)
 }
 
 // This ends with Tips open on the Screens tab.
-fn with_back_picked(twins: Twins) -> BrowserTab {
+fn with_back_chosen(twins: Twins) -> BrowserTab {
   tab = open_with(twins)
-  pick(tab, "Tips in iPhone", "Back")
+  choose_way_back(tab, "Tips in iPhone", "Back")
   tab
 }
 
@@ -45,22 +45,22 @@ fn expect_tips_skipped(tab: BrowserTab) {
   expect tab.texts(css(".left-out li")) == ["Tips Skipped"]
 }
 
-test "picking a way back skips a notice, and Undo or clearing the pick brings the difference back" {
+test "choosing a way back skips a notice, and Undo or clearing it brings the difference back" {
   tab = open_with(cases.tips_with_back())
   expect found(tab) == [after_pay]
-  pick(tab, "Tips in iPhone", "Back")
+  choose_way_back(tab, "Tips in iPhone", "Back")
   expect_tips_skipped(tab)
   tab.click("Undo")
   expect found(tab) == [after_pay] and tab.is_disabled("Undo")
   tab.click("Redo")
-  pick(tab, "Tips in iPhone", "No way back")
+  choose_way_back(tab, "Tips in iPhone", "No way back")
   expect found(tab) == [after_pay]
   tab.click("Undo")
   expect_tips_skipped(tab)
 }
 
-test "the pick is still there after a reload, and in a saved file" {
-  tab = with_back_picked(cases.tips_with_back())
+test "a way back is still there after a reload, and in a saved file" {
+  tab = with_back_chosen(cases.tips_with_back())
   tab.reload()
   expect_tips_skipped(tab)
   tab.click("Save to a file")
@@ -70,8 +70,8 @@ test "the pick is still there after a reload, and in a saved file" {
   expect_tips_skipped(other)
 }
 
-test "the Screens tab shows the way back, or says that one can be picked" {
-  tab = with_back_picked(cases.tips_with_back())
+test "the Screens tab shows the way back, or says that one can be chosen" {
+  tab = with_back_chosen(cases.tips_with_back())
   expect ways(tab) == ["Got it → Amount", "Back → Home Way back"]
     and tab.count(css(".caution")) == 0
   tab.click("Undo")
@@ -85,7 +85,7 @@ test "a replay dismisses the notice by its other action, and a change list doesn
   var twins = cases.tips_with_back(is_back_first: each(false, true))
   twins.right.link(1, "Next", 3)
   twins.right.remove_screen(2)
-  tab = with_back_picked(twins)
+  tab = with_back_chosen(twins)
   expect found(tab) == ["2 Only iPhone asks to confirm after “Next”"]
   tab.click(css(".stop", text: "Open"))
   tab.click("Step forward")
@@ -100,8 +100,8 @@ test "a replay dismisses the notice by its other action, and a change list doesn
   expect tab.is_visible("Once the changes below are shipped, the flows will be equivalent.")
 }
 
-test "the pick follows a rename of either action" {
-  tab = with_back_picked(cases.tips_with_back())
+test "a way back follows a rename of either action" {
+  tab = with_back_chosen(cases.tips_with_back())
   for (name, new_name) in [("Back", "Not now"), ("Got it", "OK")] {
     tab.type("Name of {name}", new_name)
     tab.press("enter")
@@ -112,8 +112,8 @@ test "the pick follows a rename of either action" {
   expect_tips_skipped(tab)
 }
 
-test "a third action clears the pick, which doesn't come back by itself" {
-  tab = with_back_picked(cases.tips_with_back())
+test "a third action clears a way back, which doesn't come back by itself" {
+  tab = with_back_chosen(cases.tips_with_back())
   tab.type("New action", "Help")
   tab.type("Where it leads", "Home")
   tab.click("Add action")
@@ -124,19 +124,19 @@ test "a third action clears the pick, which doesn't come back by itself" {
   open_screen(tab, "Tips in iPhone")
   tab.click("Remove Help")
   expect found(tab) == [after_pay]
-  pick(tab, "Tips in iPhone", "Back")
+  choose_way_back(tab, "Tips in iPhone", "Back")
   expect_tips_skipped(tab)
 }
 
 test "so does unmarking the screen" {
-  tab = with_back_picked(cases.tips_with_back())
+  tab = with_back_chosen(cases.tips_with_back())
   tab.click(skip_it)
   expect not tab.is_visible("Way back")
   tab.click(skip_it)
   expect tab.value("Way back") == "" and found(tab) == [after_pay]
 }
 
-test "two notices in a row each need their own pick" {
+test "two notices in a row each need their own way back" {
   var twins = cases.tips_with_back()
   fees = twins.left.add_screen("Fees")
   for (from, action, to) in [(1, "Got it", fees), (fees, "OK", 2), (fees, "Back", 1)] {
@@ -144,14 +144,14 @@ test "two notices in a row each need their own pick" {
   }
 
   twins.left.set_skippable(fees, true)
-  tab = with_back_picked(twins)
+  tab = with_back_chosen(twins)
   expect found(tab) == [after_pay] and phones(tab) == "Fees | Amount | Differ"
-  pick(tab, "Fees in iPhone", "Back")
+  choose_way_back(tab, "Fees in iPhone", "Back")
   expect found(tab).is_empty() and tab.is_visible("The flows are equivalent")
 }
 
 test "a notice with a way back gets the caution if it sounds like a safeguard" {
-  tab = with_back_picked(cases.tips_with_back())
+  tab = with_back_chosen(cases.tips_with_back())
   tab.type("Title", "Verify payee")
   tab.press("enter")
   expect found(tab).is_empty() and tab.is_visible("The flows are equivalent")
@@ -160,7 +160,7 @@ test "a notice with a way back gets the caution if it sounds like a safeguard" {
   ]
 }
 
-test "a bridge passes over a notice with a way back, and breaks when the pick is cleared" {
+test "a bridge passes over a notice with a way back, and breaks when that way back is cleared" {
   home = screen("Home", [("Refresh", "Home")])
   var twins = cases.apps(
     [screen("Face ID", [("Look", "Home")], kind: :identity), home],
@@ -174,7 +174,7 @@ test "a bridge passes over a notice with a way back, and breaks when the pick is
 
   twins.right.set_skippable(2, true)
   tab = open_with(twins)
-  pick(tab, "News in Android", "Back")
+  choose_way_back(tab, "News in Android", "Back")
   tab.click("Differences")
   record_exception(tab, "Agreed")
   tab.click("Carry on from here")
@@ -183,7 +183,7 @@ test "a bridge passes over a notice with a way back, and breaks when the pick is
   tab.click("Save bridge")
   expect bridges(tab) == ["iPhone: Look; Android: Sign in → Enter PIN"]
   expect tab.count(css(".concern")) == 0
-  pick(tab, "News in Android", "No way back")
+  choose_way_back(tab, "News in Android", "No way back")
   tab.click("Differences")
   expect tab.texts(css(".bridge .concern")) == [
     "This bridge is broken, and isn't crossed. “Enter PIN” in Android no longer stops on “Home”.",
@@ -195,7 +195,7 @@ test "a screen that only a way back leads to is compared, since that notice isn'
   twins.left.link(1, "Back", twins.left.add_screen("Payees"))
   twins.right = twins.left
   twins.right.rename("Android")
-  tab = with_back_picked(twins)
+  tab = with_back_chosen(twins)
   expect_equivalent(tab, 6)
   expect tab.texts(css(".left-out li")).is_empty()
 }
@@ -211,7 +211,7 @@ fn showing_pin(first: Name) -> List<Entry> {
 test "a notice whose way back leads on to the PIN isn't skipped, until that's sent back" {
   tips = screen("Tips", [("Got it", "Passcode"), ("Back", "Your PIN")])
   var twins = cases.apps(showing_pin("Passcode"), showing_pin("Tips") + [tips])
-  cases.pick_way_back(edit twins.right, "Tips", "Back")
+  cases.choose_way_back(edit twins.right, "Tips", "Back")
   tab = open_with(twins)
   expect found(tab) == ["1 Only iPhone checks identity after “Show PIN”"]
   expect phones(tab) == "Passcode | Tips | Differ"
@@ -229,7 +229,7 @@ test "a notice whose way back leads on to the PIN isn't skipped, until that's se
 test "nor is one that the app opens on" {
   tips = screen("Tips", [("Got it", "Home"), ("Back", "Your PIN")])
   var twins = cases.apps(showing_pin("Passcode"), [tips] + showing_pin("Passcode"))
-  cases.pick_way_back(edit twins.right, "Tips", "Back")
+  cases.choose_way_back(edit twins.right, "Tips", "Back")
   expect found(open_with(twins)) == ["0 The apps open on different screens"]
 }
 
@@ -245,7 +245,7 @@ fn showing_rates(first: Name) -> List<Entry> {
 test "nor is one whose way back leads to a screen that only some routes come through" {
   tips = screen("Tips", [("Got it", "Rates"), ("Back", "Home")])
   var twins = cases.apps(showing_rates("Tips") + [tips], showing_rates("Rates"))
-  cases.pick_way_back(edit twins.left, "Tips", "Back")
+  cases.choose_way_back(edit twins.left, "Tips", "Back")
   tab = open_with(twins)
   expect found(tab)
     == ["1 “Rates” leads to different screens", "3 “Rates” leads to different screens"]
@@ -264,7 +264,7 @@ test "a way back may lead to the notice before it, or further back" {
     twins.left.link(from, action, to)
   }
 
-  for title in ["Tips", "Fees"] { cases.pick_way_back(edit twins.left, title, "Back") }
+  for title in ["Tips", "Fees"] { cases.choose_way_back(edit twins.left, title, "Back") }
   expect_equivalent(open_with(twins), 4)
 }
 
@@ -279,7 +279,7 @@ test "a way back may return from a Signed out notice to the account, with no cau
     [face_id, screen("Home", [("Log out", "Face ID")])],
   )
 
-  cases.pick_way_back(edit twins.left, "Signed out", "Back")
+  cases.choose_way_back(edit twins.left, "Signed out", "Back")
   tab = open_with(twins)
   expect_equivalent(tab, 2)
   expect tab.texts(css(".left-out li")) == ["Signed out Skipped"]
@@ -290,7 +290,7 @@ test "a way back may return from a Signed out notice to the account, with no cau
 
 test "with a way back, the Screens tab fits a phone and survives random use" {
   set_time_limit(120s)
-  tab = with_back_picked(cases.tips_with_back())
+  tab = with_back_chosen(cases.tips_with_back())
   tab.resize(360, 740)
   expect not tab.overflows_horizontally(css("html"))
   tab.run_random_steps(30)
