@@ -4,8 +4,9 @@ import ./flow { Flow, Screen, ScreenId }
 import ./mending { changed_taps_work, mended, only_changes, parts_on_a_changed_tap }
 import ./playback { Frame }
 import ./project { Project, Ruling }
+import ./safeguard_counts { can_reach, in_reach }
 import ./safeguards {
-  can_reach, cut_off, in_reach, is_at_stake, is_cut_off, keeps_safeguards,
+  cut_off, is_at_stake, is_cut_off, keeps_safeguards,
   keeps_safeguards_in_reach, loses_safeguard, weakens,
 }
 import ./twins { Move, Pair, Side, Twins, ends_apart }

@@ -1,55 +1,17 @@
 // Whether a change weakens a confirmation or an identity check.
 import ./comparison { Comparison, Difference, Finding }
-import ./flow { Flow, Journey, Kind, ScreenId }
+import ./flow { Flow, Journey, ScreenId }
 import ./mending { first_screen }
 import ./placing { misplaces_a_notice }
 import ./playback { earlier_screens }
 import ./repair { repaired }
+import ./safeguard_counts { Counted, can_reach, has_no_new_shortcut, in_reach, lowers_count }
 import ./skipping { arrive, straightened, without_any_way_back, without_skipped_ways_back }
 import ./twins { Pair, Side, Twins }
-
-part proofs/safeguards
 
 pub spec fn keeps_safeguards(before: Flow, after: Flow) -> Bool {
   every id, screen in before.screens {
     if screen.kind is :confirmation | :identity { after.screens.get(id)?.kind == screen.kind }
-  }
-}
-
-// A confirmation doesn't make up for an identity check, or the other way round, so each kind is
-// counted by itself too.
-pub type Counted = both | confirmations | identity_checks
-
-table is_counted(counted: Counted, kind: Kind) -> Bool {
-  :both or :confirmations   | :confirmation => true
-  :both or :identity_checks | :identity     => true
-  _                         | _             => false
-}
-
-// Returns how many safeguards a journey passes on its way from the opening screen to `end`, or none
-// if the app has no such journey.
-pub spec fn safeguards_passed(
-  flow: Flow,
-  counted: Counted,
-  earlier: [ScreenId],
-  end: ScreenId,
-) -> Int? {
-  last = earlier.last() else return if end == flow.start { 0 } else { none }
-  screen = try flow.screens.get(last)
-  if not screen.actions.values().has(end) { return none }
-  passed = try safeguards_passed(flow, counted, earlier[..earlier.size - 1], last)
-  if is_counted(counted, screen.kind) { passed + 1 } else { passed }
-}
-
-pub spec fn can_reach(flow: Flow, counted: Counted, end: ScreenId) -> Bool {
-  any way: Journey {
-    safeguards_passed(flow, counted, way.screens, end) is not none
-  }
-}
-
-pub spec fn can_reach_past(flow: Flow, counted: Counted, end: ScreenId, at_most: Int) -> Bool {
-  any way: Journey {
-    safeguards_passed(flow, counted, way.screens, end) is some(passed) and passed <= at_most
   }
 }
 
@@ -67,19 +29,6 @@ pub spec fn is_cut_off(before: Flow, after: Flow, id: ScreenId) -> Bool {
     and screen.kind is :confirmation | :identity
     and can_reach(before, :both, id)
     and not can_reach(after, :both, id)
-}
-
-// However a customer now gets to a screen that they could get to before, there was already a way
-// there that passed no more safeguards.
-pub spec fn has_no_new_shortcut(before: Flow, after: Flow, counted: Counted) -> Bool {
-  every way: Journey {
-    every end, _ in after.screens {
-      if safeguards_passed(after, counted, way.screens, end) is some(passed)
-          and can_reach(before, counted, end) {
-        can_reach_past(before, counted, end, passed)
-      }
-    }
-  }
 }
 
 // Returns a safeguard and the screens that the customer came through before they first got to it.
@@ -191,7 +140,7 @@ fn goes_round(
   sends_tap_round(before, after, difference, earlier, team)
     or sends_button_past(before, after, earlier)
     or before.screens.any((id, _) => links_round(before, after, id, earlier))
-    or Counted.all.any(counted => opens_a_way_round(before, after, counted))
+    or lowers_count(before, after)
 }
 
 // Whether one of the `original` app's safeguards is still there `before`, and not `after`.
@@ -211,12 +160,6 @@ pub fn cut_off(before: Flow, after: Flow) -> List<ScreenId> {
   before.screens.keys().filter(id => {
     before.screens[id].kind.is_safeguard() and could.has(id) and not can.has(id)
   })
-}
-
-pub fn in_reach(flow: Flow) -> List<ScreenId> {
-  claim every id: ScreenId { result.has(id) == can_reach(flow, :both, id) }
-
-  safeguards_needed(flow, :both).keys()
 }
 
 // This is for a change that can't be worked out. Whatever the team does, it has to drop the
@@ -396,68 +339,16 @@ fn guarded(flow: Flow, first: ScreenId, can_pass: fn(ScreenId) -> Bool) -> Set<S
   flow.reachable_through(first, can_pass).difference(open)
 }
 
-// A new shortcut can weaken an app without taking any screen away.
-fn opens_a_way_round(before: Flow, after: Flow, counted: Counted) -> Bool {
-  claim result or has_no_new_shortcut(before, after, counted)
-
-  needed = safeguards_needed(before, counted)
-  safeguards_needed(after, counted)
-    .any((id, count) => needed.get(id) is some(old_count) and count < old_count)
-}
-
-// Returns the fewest of the counted safeguards that come before each screen.
-fn safeguards_needed(flow: Flow, counted: Counted) -> Map<ScreenId, Int> {
-  claim every id, count in result { can_reach_past(flow, counted, id, count) }
-  claim every way: Journey {
-    every end, _ in flow.screens { is_bounded(flow, counted, result, way.screens, end) }
+proof fn last_step_avoids(
+  flow: Flow,
+  first: ScreenId,
+  avoided: [ScreenId],
+  earlier: [ScreenId],
+  end: ScreenId,
+) {
+  claim if flow.has_way(first, earlier, end)
+      and earlier.all(id => not avoided.has(id))
+      and earlier.last() is some(last) {
+    flow.can_avoid(first, avoided, last)
   }
-
-  var fewest = Map<ScreenId, Int>(), queue = Deque<ScreenId>()
-  fewest[flow.start] = 0
-  queue.push_back(flow.start)
-  proof opening_is_reached(flow, counted)
-  while queue.pop_front() is some(id) {
-    invariant fewest.get(flow.start) is some(opening) and opening <= 0
-    invariant every waiting in queue.items() { fewest.has(waiting) }
-    invariant every seen, passed in fewest {
-      flow.screens.has(seen) and can_reach_past(flow, counted, seen, passed)
-    }
-
-    invariant every seen, _ in fewest {
-      queue.items().has(seen) or is_passed_on(flow, counted, fewest, seen)
-    }
-
-    spec at_id = fewest[id]
-    screen = flow.screens[id]
-    count = fewest[id] + if is_counted(counted, screen.kind) { 1 } else { 0 }
-    proof reaches_onward(flow, counted, id, at_id)
-    for _, next in screen.actions {
-      invariant fewest.get(flow.start) is some(opening) and opening <= 0
-      invariant fewest.get(id) == at_id
-      invariant every waiting in queue.items() { fewest.has(waiting) }
-      invariant every seen, passed in fewest {
-        flow.screens.has(seen) and can_reach_past(flow, counted, seen, passed)
-      }
-
-      invariant every seen, _ in fewest {
-        seen == id or queue.items().has(seen) or is_passed_on(flow, counted, fewest, seen)
-      }
-
-      invariant every done, to in screen.actions {
-        _rest.has(done) or fewest.get(to) is some(there) and there <= count
-      }
-
-      if fewest.get(next) is some(known) and known <= count { continue }
-      fewest[next] = count
-      queue.push_back(next)
-    }
-  }
-
-  prove every way: Journey {
-    every end, _ in flow.screens { is_bounded(flow, counted, fewest, way.screens, end) }
-  } by {
-    bounds_each_journey(flow, counted, fewest, way.screens)
-  }
-
-  fewest
 }

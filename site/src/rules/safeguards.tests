@@ -1,7 +1,7 @@
 import ./cases { apps, ending, following, choose_way_back, short_payment }
 import ./changes { change_for, change_list }
 import ./comparison { Comparison }
-import ./flow { Name }
+import ./flow { Kind, Name }
 import ./outline { Entry, screen }
 import ./random_apps { tangle, with_notices }
 import ./random_banks

@@ -1,5 +1,5 @@
 // Why the counts of safeguards are the fewest that any journey passes.
-part of safeguards
+part of safeguard_counts
 
 spec fn toll(flow: Flow, counted: Counted, id: ScreenId) -> Int {
   if flow.screens.get(id) is some(screen) and is_counted(counted, screen.kind) { 1 } else { 0 }
@@ -73,19 +73,5 @@ proof fn reaches_onward(flow: Flow, counted: Counted, id: ScreenId, count: Int) 
       next,
       count + toll(flow, counted, id),
     )
-  }
-}
-
-proof fn last_step_avoids(
-  flow: Flow,
-  first: ScreenId,
-  avoided: [ScreenId],
-  earlier: [ScreenId],
-  end: ScreenId,
-) {
-  claim if flow.has_way(first, earlier, end)
-      and earlier.all(id => not avoided.has(id))
-      and earlier.last() is some(last) {
-    flow.can_avoid(first, avoided, last)
   }
 }
