@@ -6,8 +6,8 @@ import ./playback { Frame }
 import ./project { Project, Ruling }
 import ./safeguard_counts { can_reach, in_reach }
 import ./safeguards {
-  cut_off, is_at_stake, is_cut_off, keeps_safeguards,
-  keeps_safeguards_in_reach, loses_safeguard, weakens,
+  cut_off, is_at_stake, is_cut_off, keeps_safeguards, keeps_safeguards_in_reach, removes_safeguard,
+  weakens,
 }
 import ./twins { Move, Pair, Side, Twins, ends_apart }
 import ./walk { can_cross }
@@ -142,7 +142,7 @@ pub spec fn is_written_for(
       == (start.weakens(twins, finding, team)
         or (change.status == :worked_out and now.weakens(twins, finding, team))
         or (any id in change.cuts_off { not can_reach(outcome, :both, id) })
-        or (not change.can_ship and is_at_stake(twins, finding, team)))
+        or (not change.can_ship and is_at_stake(start.comparison, finding, team)))
 }
 
 pub spec fn lists_what_it_cuts_off(change: Change, start: Stage, now: Stage, team: Side) -> Bool {
@@ -207,8 +207,7 @@ pub fn change_list(
     or keeps_safeguards_in_reach(first.flow(team), result.outcome)
 
   start = Stage { comparison, rulings }
-  twins = comparison.walk.twins
-  original = twins.flow(team)
+  original = comparison.walk.twins.flow(team)
   findings = due(comparison, rulings, team)
   if_first = flows_after(start, findings, team)
 
@@ -237,7 +236,7 @@ pub fn change_list(
 
   reached = in_reach(now.flow(team))
   listed = List.filled_by(changes.size, i => {
-    settled(changes[i], if_first[i] is not none, twins, now.comparison, reached, team)
+    settled(changes[i], if_first[i] is not none, comparison, now.comparison, reached, team)
   })
 
   proof have_the_same_turns(start, changes, listed, team, listed.size)
@@ -343,12 +342,12 @@ fn draft(
 fn settled(
   change: Change,
   works_first: Bool,
-  twins: Twins,
+  at_start: Comparison,
   at_end: Comparison,
   reached: [ScreenId],
   team: Side,
 ) -> Change {
-  claim is_settled(change, works_first, twins, reached, team, result)
+  claim is_settled(change, works_first, at_start, reached, team, result)
 
   // If it's said to be taken care of, its route no longer shows that gap, on whichever screens.
   claim if result.status == :covered {
@@ -367,7 +366,8 @@ fn settled(
     status: if is_covered { :covered } else { :unknown },
     edits_if_first: change.edits_if_first,
     can_ship,
-    drops_safeguard: drops_safeguard or (not can_ship and is_at_stake(twins, change.finding, team)),
+    drops_safeguard: drops_safeguard
+      or (not can_ship and is_at_stake(at_start, change.finding, team)),
     cuts_off: change.cuts_off,
   }
 }
@@ -413,7 +413,7 @@ pub fn change_for(
   Change {
     ..change,
     drops_safeguard: list.changes.any(it => it.drops_safeguard and not warned.has(it.finding))
-      or loses_safeguard(original, without.outcome, list.outcome)
+      or removes_safeguard(original, without.outcome, list.outcome)
       or cut_off(without.outcome, list.outcome).any(id => original.screens.has(id)),
   }
 }

@@ -1,6 +1,6 @@
 // Every difference between the two apps, each with a shortest route to it.
 import ./bridges { Bridge }
-import ./flow { Kind }
+import ./flow { Kind, ScreenId }
 import ./twins { Move, Pair, Side, Tap, Twins, ends_apart }
 import ./walk { Step, Walk, ends_over, keeps_in_step }
 
@@ -11,6 +11,13 @@ part proofs/comparison
 pub type Gap = parting(by: Step?, left: Kind, right: Kind) | extra(side: Side, action: Text)
 
 pub data Difference { pair: Pair, gap: Gap }
+
+// Returns the safeguard that one app shows here, if the other shows another kind of screen.
+pub fn Difference.own_safeguard(self, side: Side) -> ScreenId? {
+  :parting(_, left, right) = @gap else return none
+  kind = if side == :left { left } else { right }
+  if left != right and kind.is_safeguard() { @pair.on(side) } else { none }
+}
 
 pub data Finding { difference: Difference, route: List<Move> }
 

@@ -177,7 +177,8 @@ test "a tap that's sent to a screen with a way round its safeguard is flagged" {
 }
 
 fn is_first_at_stake(twins: Twins) -> Bool {
-  is_at_stake(twins, Comparison(copy twins).findings[0], :right)
+  comparison = Comparison(copy twins)
+  is_at_stake(comparison, comparison.findings[0], :right)
 }
 
 test "a safeguard is at stake if the correct app only comes to it by going back" {

@@ -30,7 +30,7 @@ spec fn is_drafted_for(change: Change, start: Stage, now: Stage, team: Side) -> 
 spec fn is_settled(
   draft: Change,
   works_first: Bool,
-  twins: Twins,
+  at_start: Comparison,
   reached: [ScreenId],
   team: Side,
   change: Change,
@@ -47,7 +47,7 @@ spec fn is_settled(
     and change.drops_safeguard
       == (draft.drops_safeguard
         or (any id in draft.cuts_off { not reached.has(id) })
-        or (not change.can_ship and is_at_stake(twins, change.finding, team)))
+        or (not change.can_ship and is_at_stake(at_start, change.finding, team)))
 }
 
 spec fn is_shipped(before: Project, difference: Difference, after: Project) -> Bool {
