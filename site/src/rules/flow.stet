@@ -45,6 +45,16 @@ pub fn Screen.can_go_back_by(self, name: Str) -> Bool {
   @can_have_way_back() and @actions.has(name)
 }
 
+// Capitals don't count here, as in `Flow.find`. It's by this that the page tells where the other
+// app has a skipped screen.
+pub fn Screen.has_title_like(self, other: Screen) -> Bool {
+  unicode.name_key(@title) == unicode.name_key(other.title)
+}
+
+// Here they do count. It's by this that a repair takes one screen to stand for another, so "HELP"
+// isn't put to use as "Help".
+pub fn Screen.has_exact_title_of(self, other: Screen) -> Bool { @title == other.title }
+
 // A screen that loses an action loses its way back too.
 fn Screen.keeping(self, is_kept: fn(Text, ScreenId) -> Bool) -> Screen {
   actions = @actions.filter(is_kept)

@@ -4,7 +4,7 @@
 // comparison has the last word on it.
 import ./comparison { Comparison, Difference }
 import ./flow { Flow, ScreenId }
-import ./placing { Branch }
+import ./placing { PartingTap }
 import ./skipping { arrive, without_skipped_ways_back }
 import ./twins { Pair, Side, Twins }
 import ./walk { Step }
@@ -145,7 +145,7 @@ fn Repair.leads_alike(self, wanted: ScreenId, id: ScreenId) -> Bool {
 // Whether `shown` looks meant to be `wanted`, and not one of the screens that come after it.
 fn Repair.is_rough_copy(self, wanted: ScreenId, shown: ScreenId) -> Bool {
   if not @spare.has(shown) or @existing_counterpart(wanted) is not none { return false }
-  if @model.screens[wanted].title == @flow.screens[shown].title { return true }
+  if @model.screens[wanted].has_exact_title_of(@flow.screens[shown]) { return true }
 
   // A safeguard isn't made into a step that belongs in front of it, however many of those there
   // are.
@@ -171,42 +171,49 @@ fn Repair.rework(edit self, wanted: ScreenId, shown: ScreenId) {
   for action in @twins.unmatched(pair, @correct) { @copy_action(wanted, shown, action) }
 }
 
-// A notice that only this way passes through is kept, and it's the notice that leads somewhere new.
-// But it only stays in front of a new safeguard if the correct app has it there.
+// Makes the difference's tap lead to `stop`. If some of its notices stay in front, it's the last of
+// those that leads somewhere new.
 fn Repair.redirect(edit self, difference: Difference, by: Step?, stop: ScreenId) {
+  team = @correct.other()
   finding =
     @comparison.findings.first_where(it => it.difference == difference) else panic("it was found")
   (own, model) =
-    (Branch(@comparison, finding, @correct.other()), Branch(@comparison, finding, @correct))
-  is_guarded = own.gains_safeguard(@flow, stop)
-  destination = own.to_keep(model, @flow, stop)?.first() else stop
+    (PartingTap(@comparison, finding, team), PartingTap(@comparison, finding, @correct))
+  gains_safeguard = own.gains_safeguard(@flow, stop)
 
-  var link = by.map(step => (step.from.on(@correct.other()), Text(step.tap.on(@correct.other()))))
+  // If there's no telling which to keep, this keeps none, and `misplaces_a_notice` has the last
+  // word.
+  kept = own.notices_to_keep(model, @flow, stop) else []
+  destination = kept.first() else stop
+
+  // A notice can't stay in front if another tap shares it, since that tap would be redirected too.
+  // Nor can it stay in front of a new safeguard, unless the correct app has it there.
   onward = without_skipped_ways_back(@flow)
-  for i, notice in own.arrival.skipped {
-    must_move = is_guarded and not model.skips_namesake_of(@flow.screens[notice])
-    if must_move or ways_into(onward, notice) > 1 {
-      if is_guarded {
-        @put_behind(model, own.arrival.skipped[i..], own.arrival.screen)
-      }
+  notices = own.arrival.skipped
+  staying = notices.find_where(id => {
+    (gains_safeguard and not model.skips_title_like(@flow.screens[id])) or ways_into(onward, id) > 1
+  }) else notices.size
 
-      break
-    }
-
-    link = (notice, onward.screens[notice].actions.key_at(0))
+  if gains_safeguard and staying < notices.size {
+    @put_behind(model, notices[staying..], own.arrival.screen)
   }
 
-  match link {
-    some((id, action)) => @flow.link(id, action, destination)
-    none => @flow.open_on(destination)
+  if notices[..staying].last() is some(last) {
+    @flow.link(last, onward.screens[last].actions.key_at(0), destination)
+  } else if by is some(step) {
+    @flow.link(step.from.on(team), Text(step.tap.on(team)), destination)
+  } else {
+    @flow.open_on(destination)
   }
 }
 
 // Sends the way past the new safeguards through these notices, which lead on to `stop`. A screen
-// that's already in use is left alone, since other taps lead to it too.
-fn Repair.put_behind(edit self, model: Branch, notices: [ScreenId], stop: ScreenId) {
+// that's already in use is left alone, since other taps lead to it too. If there's no telling
+// which way that is, nothing is sent, and `misplaces_a_notice` refuses the repair.
+fn Repair.put_behind(edit self, model: PartingTap, notices: [ScreenId], stop: ScreenId) {
   ends = @counterparts.filter((_, id) => id == stop).keys()
-  for button in model.ways_past(ends, notices.map(id => @flow.screens[id])) {
+  buttons = model.buttons_past(ends, notices.map(id => @flow.screens[id])) else return
+  for button in buttons {
     id = @counterparts.get(button.screen) else continue
     is_in_use = @twins.flow(@correct.other()).screens.has(id) and not @unreached.has(id)
     if not is_in_use and @flow.screens[id].actions.get(button.action) == stop {
@@ -237,8 +244,8 @@ fn Repair.counterpart(edit self, wanted: ScreenId) -> ScreenId {
   }
 
   // One that's marked as skippable might be passed over once its actions have changed.
-  stray =
-    @namesakes(wanted).first_where(id => @unreached.has(id) and not @flow.screens[id].is_skippable)
+  stray = @with_exact_title(wanted)
+    .first_where(id => @unreached.has(id) and not @flow.screens[id].is_skippable)
   if stray is some(id) {
     @rework(wanted, id)
     return id
@@ -254,8 +261,8 @@ fn Repair.counterpart(edit self, wanted: ScreenId) -> ScreenId {
 fn Repair.existing_counterpart(self, wanted: ScreenId) -> ScreenId? {
   if @counterparts.get(wanted) is some(id) { return id }
 
-  namesake = @namesakes(wanted).first_where(id => @twins.are_in_step(@pair(wanted, id)))
-  if namesake is some(id) { return id }
+  same_title = @with_exact_title(wanted).first_where(id => @twins.are_in_step(@pair(wanted, id)))
+  if same_title is some(id) { return id }
 
   // Any two screens with little but "Back" are in step, so the closest match is the one to take.
   @spare.filter(id => @twins.are_in_step(@pair(wanted, id))).min_by(id => {
@@ -266,10 +273,11 @@ fn Repair.existing_counterpart(self, wanted: ScreenId) -> ScreenId? {
   })
 }
 
-fn Repair.namesakes(self, wanted: ScreenId) -> List<ScreenId> {
+fn Repair.with_exact_title(self, wanted: ScreenId) -> List<ScreenId> {
   before = @twins.flow(@correct.other())
   before.screens.keys().filter(id => {
-    before.screens[id].title == @model.screens[wanted].title and arrive(before, id).screen == id
+    before.screens[id].has_exact_title_of(@model.screens[wanted])
+      and arrive(before, id).screen == id
   })
 }
 

@@ -102,7 +102,12 @@ fn leads_past(
   past.has(to) or steps.any(id => after.screens[id].actions.any((_, next) => past.has(next)))
 }
 
-fn reached_by_other_buttons(flow: Flow, safeguard: ScreenId, button: Text, route: [ScreenId]) -> Set<ScreenId> {
+fn reached_by_other_buttons(
+  flow: Flow,
+  safeguard: ScreenId,
+  button: Text,
+  route: [ScreenId],
+) -> Set<ScreenId> {
   require flow.screens.has(safeguard)
   claim every id: ScreenId {
     result.has(id) == is_past(flow, safeguard, button, route, id)

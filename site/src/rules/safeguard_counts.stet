@@ -53,8 +53,8 @@ pub spec fn has_no_new_shortcut(before: Flow, after: Flow, counted: Counted) -> 
   }
 }
 
-// Whether some screen can be reached past fewer confirmations than before, fewer identity checks, or
-// fewer of the two together.
+// Whether some screen can be reached past fewer confirmations than before, fewer identity checks,
+// or fewer of the two together.
 pub fn lowers_count(before: Flow, after: Flow) -> Bool {
   claim result or every counted: Counted { has_no_new_shortcut(before, after, counted) }
 

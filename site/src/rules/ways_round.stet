@@ -33,8 +33,8 @@ pub fn opens_way_round(
   // This looks at every screen, so it also finds a shortcut that's added beside the guarded tap.
   if before.screens.any((id, _) => adds_link_round(before, after, id, earlier)) { return true }
 
-  // That can't tell which of a safeguard's buttons pass it. It misses a "Cancel" that led to a screen
-  // of its own, and takes "Skip" for a retreat if the next screen has "Log out".
+  // That can't tell which of a safeguard's buttons pass it. It misses a "Cancel" that led to a
+  // screen of its own, and takes "Skip" for a retreat if the next screen has "Log out".
   if sends_button_past(before, after, earlier) { return true }
 
   // The others begin at one screen. This counts from opening the app, so it finds a way round one
@@ -75,7 +75,8 @@ fn changed_tap(
   }
 }
 
-// The tap now leads, directly or by new steps, to a screen that it only reached through a safeguard.
+// The tap now leads, directly or by new steps, to a screen that it only reached through a
+// safeguard.
 fn sends_tap_round(before: Flow, after: Flow, tap: ChangedTap) -> Bool {
   // Where it stops, even an earlier screen counts. Only routes through the tap's own screen don't.
   only_through_safeguards(before, tap.old_first, id => id != tap.from).has(tap.stop)
@@ -151,7 +152,8 @@ fn only_onward_from_safeguards(
   found
 }
 
-// To go from a safeguard to itself, to an earlier screen or to one that leads to it isn't to pass it.
+// To go from a safeguard to itself, to an earlier screen or to one that leads to it isn't to pass
+// it.
 fn is_retreat(flow: Flow, safeguard: ScreenId, to: ScreenId, earlier: Set<ScreenId>) -> Bool {
   to == safeguard
     or earlier.has(to)

@@ -46,7 +46,7 @@ pub view WalkMap() {
     <div class="frame" style.aspect-ratio="{@width} / {@height}">
       <Zoomable label="Pairs of screens" fills most={max(4.0, F64(max(@width, @height)) / 300.0)}>
         <svg viewBox="0 0 {@width} {@height}" width={@width} height={@height}>
-          for pair in @spots.keys() key pair { <Branch pair={pair}/> }
+          for pair in @spots.keys() key pair { <PartingTap pair={pair}/> }
           for pair in @spots.keys() key pair { <PairBox pair={pair}/> }
         </svg>
       </Zoomable>
@@ -64,7 +64,7 @@ pub view WalkMap() {
   </section>
 }
 
-view Branch(pair: Pair) {
+view PartingTap(pair: Pair) {
   visit = @walk.visits.get(pair) else return
   parent = parent_of(@walk, pair) else return
   (some(from), some(to)) = (@spots.get(parent), @spots.get(pair)) else return
