@@ -1,5 +1,6 @@
 // Each team's change list, and what the apps will be like once it's carried out.
 import ./comparison { Comparison, Difference, Finding, leads_to }
+import ./edits { edits_between }
 import ./flow { Flow, Screen, ScreenId }
 import ./mending { changed_taps_work, mended, only_changes, parts_on_a_changed_tap }
 import ./playback { Frame }
@@ -12,6 +13,7 @@ import ./safeguards {
 import ./twins { Move, Pair, Side, Twins, ends_apart }
 import ./walk { can_cross }
 
+part clashes
 part proofs/changes
 
 // Whether a change has edits, and what's said in their place if it hasn't.
@@ -258,36 +260,6 @@ fn flows_after(stage: Stage, findings: [Finding], team: Side) -> List<Flow?> {
   }
 
   flows
-}
-
-// Returns where shipping an item in its turn leads, or none if it doesn't work beside the others.
-// `if_first` has the team's app after each of the list's items, if that one were shipped first.
-fn next_stage(
-  now: Stage,
-  earlier: [Change],
-  finding: Finding,
-  original: Flow,
-  if_first: [Flow?],
-  team: Side,
-) -> Stage? {
-  require earlier.size < if_first.size
-  claim if result is some(next) {
-    if_first[earlier.size] is not none
-      and ships_to(now, finding.difference, team, next)
-      and keeps_exceptions(now, next)
-      and keeps_bridges(now.comparison, next.comparison)
-      and changed_taps_work(original, next.comparison.walk.twins, team)
-  }
-
-  if if_first[earlier.size] is none { return none }
-  next = try now.shipping(finding.difference, team)
-  needed = screens_needed(now.flow(team), next.flow(team)).filter(id => original.screens.has(id))
-  could_lose_a_screen = any j, flow in if_first {
-    j != earlier.size and flow is some(other) and not needed.all(id => other.screens.has(id))
-  }
-
-  if could_lose_a_screen or undoes_any(earlier, original, next.comparison, team) { return none }
-  next
 }
 
 // Returns an item as it stands in its turn, before the rest of the list is known.
@@ -567,122 +539,6 @@ fn undoes_an_exception(
   after: Comparison,
 ) -> Bool {
   before.findings.any(finding => {
-    rulings.get(finding.difference) is some(:exception(_))
-      and not after.findings.any(it => it.difference == finding.difference)
+    rulings.get(finding.difference) is some(:exception(_)) and not after.has(finding.difference)
   })
-}
-
-// Returns the screens that a change edits, or makes a new link to.
-fn screens_needed(before: Flow, after: Flow) -> List<ScreenId> {
-  var needed: List<ScreenId> = if after.start == before.start { [] } else { [after.start] }
-  for id, screen in after.screens {
-    was: read Screen? = before.screens.get(id)
-    if was == screen { continue }
-    needed.push(id)
-    for action, to in screen.actions {
-      if was?.actions.get(action) != to { needed.push(to) }
-    }
-  }
-
-  needed
-}
-
-// An earlier change is undone if one of its edits no longer stands, if it no longer works, or if a
-// screen that it removed is added again.
-fn undoes_any(earlier: [Change], original: Flow, next: Comparison, team: Side) -> Bool {
-  claim result or changed_taps_work(original, next.walk.twins, team)
-
-  after = next.walk.twins.flow(team)
-  standing = Set.of(edits_between(original, after))
-  removed =
-    original.screens.filter((id, _) => not after.screens.has(id)).values().map(it => it.title)
-  after.screens.any((id, screen) => not original.screens.has(id) and removed.has(screen.title))
-    or parts_on_a_changed_tap(original, next, team)
-    or earlier.any(change => {
-      is_back = next.findings.any(it => it.difference == change.finding.difference)
-      change.status == :worked_out and (is_back or not change.edits.all(it => standing.has(it)))
-    })
-}
-
-// A difference isn't gone if another one now blocks its route, or has taken its place.
-fn is_gone(finding: Finding, later: Comparison) -> Bool {
-  if later.findings.any(it => it.difference == finding.difference) { return false }
-  frames = playback.frames(later.walk.twins, finding.route) else return false
-  (twins, end) = (later.walk.twins, frames[frames.size - 1].pair())
-  if finding.difference.gap is :extra(side, action) and twins.is_unmatched(end, side, action) {
-    return false
-  }
-
-  frames.all(frame => {
-    frame.is_skipping()
-      or twins.are_in_step(frame.pair())
-      or is_on_a_bridge(twins, finding.route, frames, frame)
-  })
-}
-
-// The route's taps may now lead to some other parting, which has the same buttons but no bridge.
-fn is_on_a_bridge(twins: Twins, route: [Move], frames: [Frame], frame: Frame) -> Bool {
-  if frame.next_move(route) is not some(:apart(_, _)) { return false }
-  if ends_apart(route[..frame.taps]) { return true }
-
-  by = frames.last_where(it => it.taps < frame.taps)?.step(route)
-  twins.bridges.any(bridge => {
-    bridge.by() == by
-      and can_cross(twins, bridge)
-      and route[frame.taps..].starts_with(bridge.moves())
-  })
-}
-
-// The sentences come from comparing the two flows, so they can't say one thing while `ship` does
-// another.
-fn edits_between(before: Flow, after: Flow) -> List<Text> {
-  var edits = List<Text>()
-  for id, screen in after.screens {
-    if not before.screens.has(id) { edits.push(new_screen(after, screen)) }
-  }
-
-  if after.start != before.start { edits.push("Open on “{after.screens[after.start].title}”.") }
-  for id, _ in before.screens {
-    if after.screens.has(id) { edits.append(edits_to_screen(before, after, id)) }
-  }
-
-  for id, screen in before.screens {
-    if not after.screens.has(id) {
-      edits.push("Remove “{screen.title}”, which is no longer reached.")
-    }
-  }
-
-  edits
-}
-
-fn new_screen(flow: Flow, screen: Screen) -> Text {
-  links = screen.actions.map((action, to) => "“{action}” leads to “{flow.screens[to].title}”")
-  ending = if links.is_empty() { "with no actions" } else { "where {links.join(" and ")}" }
-  "Add {screen.kind.phrase}, “{screen.title}”, {ending}."
-}
-
-fn edits_to_screen(before: Flow, after: Flow, id: ScreenId) -> List<Text> {
-  (was, now) = (before.screens[id], after.screens[id])
-  var edits = List<Text>()
-  if now.kind != was.kind { edits.push("Make “{now.title}” {now.kind.phrase}.") }
-  for action, to in now.actions {
-    destination = after.screens[to].title
-    old_to = was.actions.get(action) else {
-      edits.push("On “{now.title}”, add “{action}”, leading to “{destination}”.")
-      continue
-    }
-
-    if old_to != to {
-      old_destination = before.screens[old_to].title
-      edits.push(
-        "On “{now.title}”, make “{action}” lead to “{destination}” instead of “{old_destination}”."
-      )
-    }
-  }
-
-  for action, _ in was.actions {
-    if not now.actions.has(action) { edits.push("On “{now.title}”, remove “{action}”.") }
-  }
-
-  edits
 }

@@ -66,7 +66,7 @@ test "a repair removes the difference that it's for" (sample: Sample, correct: S
     var twins = sample.twins()
     edit flow = twins.flow(correct.other())
     flow = repaired(comparison, finding.difference, correct)
-    expect not Comparison(twins).findings.any(it => it.difference == finding.difference)
+    expect not Comparison(twins).has(finding.difference)
   }
 }
 
