@@ -10,6 +10,7 @@ import ./rules/flow { Flow, Name }
 import ./rules/pairing
 import ./rules/project { Project, Ruling }
 import ./rules/renaming { Action }
+import ./rules/stage { Stage }
 import ./rules/twins { Side, Tap }
 
 var history = undo.History<Project>.new(max_steps: 200)
@@ -26,6 +27,7 @@ pub live is_unreadable = @saved.is_unreadable
 pub live twins = @saved.value.twins
 pub live rulings = @saved.value.rulings
 pub live compared = Comparison(@twins)
+pub live stage = Stage { comparison: @compared, rulings: @rulings }
 pub live findings = @compared.findings
 pub live verdict = project.verdict(@compared, @rulings)
 pub live suggestions = pairing.suggestions(@compared)
@@ -91,7 +93,9 @@ pub fn remove_bridge(bridge: Bridge) {
   change(it => it.twins.bridges.retain(other => other != bridge))
 }
 
-pub fn ship(item: Change) -> Bool { change(it => changes.ship(edit it, item), done: "shipped") }
+pub fn ship(item: Change) -> Bool {
+  change(it => changes.mark_as_shipped(edit it, item), done: "shipped")
+}
 
 pub fn edit_flow<E>(side: Side, make_change: fn(edit Flow) fails E) -> ignorable Bool fails E {
   change(it => make_change(edit it.twins.flow(side)))

@@ -6,6 +6,7 @@ import ./flow { Flow, Name }
 import ./outline { Entry, notice, outline, screen }
 import ./project { Project, Ruling }
 import ./twins { Side, Tap, Twins }
+import ./stage { Stage }
 
 pub fn apps(iphone: [Entry], android: [Entry]) -> Twins {
   Twins { left: outline("iPhone", iphone), right: outline("Android", android) }
@@ -19,8 +20,8 @@ pub fn following(twins: Twins, correct: Side) -> Project {
 
 // The project with the apps that the page forecasts.
 pub fn with_all_shipped(project: Project) -> Project {
-  comparison = Comparison(copy project.twins)
-  lists = Side.all.map(team => change_list(comparison, project.rulings, team))
+  stage = Stage(project)
+  lists = Side.all.map(team => change_list(stage, team))
   Project { ..project, twins: forecast(project.twins, lists) }
 }
 

@@ -10,6 +10,7 @@ import ./safeguards {
   cut_off, is_at_stake, is_cut_off, keeps_safeguards, keeps_safeguards_in_reach, removes_safeguard,
   weakens,
 }
+import ./stage { Stage, keeps_bridges, keeps_exceptions }
 import ./twins { Move, Pair, Side, Twins, ends_apart }
 import ./walk { can_cross }
 
@@ -24,9 +25,9 @@ pub table Status | note: Str? {
 }
 
 // What one team has to do about one difference, once it has made the changes above this one.
-// Until it's been worked out, it has no edits. `edits_if_first` are those that `ship` would make
-// now. `cuts_off` has the safeguards that it leaves no way to, in its turn or shipped first, though
-// another item may bring them back.
+// Until it's been worked out, it has no edits. `edits_if_first` are those that `mark_as_shipped`
+// would make now. `cuts_off` has the safeguards that it leaves no way to, in its turn or shipped
+// first, though another item may bring them back.
 pub type Change {
   pub readonly finding: Finding,
   pub readonly status: Status = :unknown,
@@ -51,76 +52,41 @@ pub fn Change.differs_if_first(self, list: [Change]) -> Bool {
 // `outcome` is the team's app, once the list is carried out.
 pub data ChangeList { team: Side, changes: List<Change>, outcome: Flow }
 
-// A project and its comparison, before an item is shipped or after.
-pub data Stage { comparison: Comparison, rulings: Map<Difference, Ruling> }
-
-fn Stage.flow(self, team: Side) -> read Flow { @comparison.walk.twins.flow(team) }
-
-// Each intended exception that was found `before` is still found `after`, and is still intended.
-pub spec fn keeps_exceptions(before: Stage, after: Stage) -> Bool {
-  every finding in before.comparison.findings {
-    if before.rulings.get(finding.difference) is some(:exception(_)) {
-      after.rulings.get(finding.difference) == before.rulings.get(finding.difference)
-        and any later in after.comparison.findings { later.difference == finding.difference }
-    }
-  }
-}
-
-pub spec fn keeps_bridges(before: Comparison, after: Comparison) -> Bool {
-  every bridge in before.walk.twins.bridges { not before.crosses(bridge) or after.crosses(bridge) }
-}
-
-// Both the lists and "Mark as shipped" go by this step.
-fn Stage.shipping(self, difference: Difference, team: Side) -> Stage? {
-  claim if result is some(next) { keeps_exceptions(self, next) }
-  claim if result is some(next) { keeps_bridges(@comparison, next.comparison) }
-  claim if result is some(next) {
-    @rulings.get(difference) == Ruling.correct(team.other())
-      and only_changes(team, @comparison.walk.twins, next.comparison.walk.twins)
-      and identical(next.comparison, Comparison(next.comparison.walk.twins))
-  }
-
-  Stage {
-    comparison: try shipped(@comparison, @rulings, difference, team),
-    rulings: without_ruling(@rulings, difference),
-  }
-}
-
 // Ships each of these items that has edits, from top to bottom. It's none if one can't be shipped.
 pub spec fn in_turn(start: Stage, changes: [Change], team: Side) -> Stage? {
   last = changes.last() else return start
   before = try in_turn(start, changes[..changes.size - 1], team)
   if last.status != :worked_out { return before }
-  if before.shipping(last.finding.difference, team) is some(after) { after } else { none }
+  if before.after_change(last.finding.difference, team) is some(after) { after } else { none }
 }
 
-// Shipping the change for this finding, at this stage, weakens a safeguard.
-pub spec fn Stage.weakens(self, twins: Twins, finding: Finding, team: Side) -> Bool {
+// The change for this finding, if it's made at this stage, weakens a safeguard.
+pub spec fn weakens_at(stage: Stage, twins: Twins, finding: Finding, team: Side) -> Bool {
   opaque
 
   claim result
-    or if @shipping(finding.difference, team) is some(next) {
-      keeps_safeguards(@flow(team), next.flow(team))
+    or if stage.after_change(finding.difference, team) is some(next) {
+      keeps_safeguards(stage.flow(team), next.flow(team))
     }
 
-  shipped(@comparison, @rulings, finding.difference, team) is some(after)
-    and weakens(@flow(team), after.walk.twins.flow(team), twins, finding, team)
+  stage.after_change(finding.difference, team) is some(after)
+    and weakens(stage.flow(team), after.flow(team), twins, finding, team)
 }
 
-// Shipping the change for this finding, at this stage, leaves no way to this safeguard.
-pub spec fn Stage.cuts_off(self, finding: Finding, id: ScreenId, team: Side) -> Bool {
+// The change for this finding, if it's made at this stage, leaves no way to this safeguard.
+pub spec fn cuts_off_at(stage: Stage, finding: Finding, id: ScreenId, team: Side) -> Bool {
   opaque
 
-  shipped(@comparison, @rulings, finding.difference, team) is some(after)
-    and is_cut_off(@flow(team), after.walk.twins.flow(team), id)
+  stage.after_change(finding.difference, team) is some(after)
+    and is_cut_off(stage.flow(team), after.flow(team), id)
 }
 
-// These edits describe what shipping the change for this finding does, at this stage.
-pub spec fn Stage.has_edits(self, finding: Finding, edits: [Text], team: Side) -> Bool {
+// These edits describe what the change for this finding does, if it's made at this stage.
+pub spec fn has_edits_at(stage: Stage, finding: Finding, edits: [Text], team: Side) -> Bool {
   opaque
 
-  shipped(@comparison, @rulings, finding.difference, team) is some(after)
-    and edits == edits_between(@flow(team), after.walk.twins.flow(team))
+  stage.after_change(finding.difference, team) is some(after)
+    and edits == edits_between(stage.flow(team), after.flow(team))
 }
 
 // An item has the edits of its turn, which comes at the stage `now`. It's only offered for shipping
@@ -135,14 +101,14 @@ pub spec fn is_written_for(
   team: Side,
 ) -> Bool {
   (twins, finding) = (start.comparison.walk.twins, change.finding)
-  works_first = shipped(start.comparison, start.rulings, finding.difference, team) is not none
-  (change.status != :worked_out or now.has_edits(finding, change.edits, team))
+  works_first = start.after_change(finding.difference, team) is not none
+  (change.status != :worked_out or has_edits_at(now, finding, change.edits, team))
     and change.can_ship == (works_first and change.status != :unknown)
-    and (not change.can_ship or start.has_edits(finding, change.edits_if_first, team))
+    and (not change.can_ship or has_edits_at(start, finding, change.edits_if_first, team))
     and lists_what_it_cuts_off(change, start, now, team)
     and change.drops_safeguard
-      == (start.weakens(twins, finding, team)
-        or (change.status == :worked_out and now.weakens(twins, finding, team))
+      == (weakens_at(start, twins, finding, team)
+        or (change.status == :worked_out and weakens_at(now, twins, finding, team))
         or (any id in change.cuts_off { not can_reach(outcome, :both, id) })
         or (not change.can_ship and is_at_stake(start.comparison, finding, team)))
 }
@@ -150,74 +116,55 @@ pub spec fn is_written_for(
 pub spec fn lists_what_it_cuts_off(change: Change, start: Stage, now: Stage, team: Side) -> Bool {
   every id: ScreenId {
     change.cuts_off.has(id)
-      == (start.cuts_off(change.finding, id, team)
-        or (change.status == :worked_out and now.cuts_off(change.finding, id, team)))
+      == (cuts_off_at(start, change.finding, id, team)
+        or (change.status == :worked_out and cuts_off_at(now, change.finding, id, team)))
   }
 }
 
-// Returns the findings at which the other app was picked as correct.
-pub fn due(comparison: Comparison, rulings: Map<Difference, Ruling>, team: Side) -> List<Finding> {
-  claim every finding: Finding {
-    result.has(finding)
-      == (comparison.findings.has(finding)
-        and rulings.get(finding.difference) is some(:correct(side))
-        and side != team)
-  }
-
-  comparison.findings.filter(it => rulings.get(it.difference) == Ruling.correct(team.other()))
-}
-
-// Each item is worked out on the screens that the ones above it leave, by the same steps as `ship`.
-// Since items can be shipped in any order, it's also tried as if it came first.
-pub fn change_list(
-  comparison: Comparison,
-  rulings: Map<Difference, Ruling>,
-  team: Side,
-) -> ChangeList {
-  spec first = Stage { comparison, rulings }
-  claim result.team == team
-    and result.changes.map(it => it.finding) == due(comparison, rulings, team)
+// Each item is worked out on the screens that the ones above it leave, by the same steps as
+// `mark_as_shipped`. Since items can be shipped in any order, it's also tried as if it came first.
+pub fn change_list(start: Stage, team: Side) -> ChangeList {
+  claim result.team == team and result.changes.map(it => it.finding) == start.due(team)
 
   // The outcome is what shipping the items in order gives.
-  claim in_turn(first, result.changes, team) is some(end)
+  claim in_turn(start, result.changes, team) is some(end)
     and identical(result.outcome, end.flow(team))
 
   // The list leaves every intended exception as it is.
-  claim in_turn(first, result.changes, team) is some(end) and keeps_exceptions(first, end)
+  claim in_turn(start, result.changes, team) is some(end) and keeps_exceptions(start, end)
 
   // Each bridge that works now still does.
-  claim in_turn(first, result.changes, team) is some(end)
-    and keeps_bridges(comparison, end.comparison)
+  claim in_turn(start, result.changes, team) is some(end)
+    and keeps_bridges(start.comparison, end.comparison)
 
   // Once it's all carried out, the apps don't part ways on any tap that it added or redirected.
   claim if result.changes.any(it => it.status == :worked_out) {
-    in_turn(first, result.changes, team) is some(end)
-      and changed_taps_work(first.flow(team), end.comparison.walk.twins, team)
+    in_turn(start, result.changes, team) is some(end)
+      and changed_taps_work(start.flow(team), end.comparison.walk.twins, team)
   }
 
   // Each item's edits and warning are those of the change that shipping it makes.
   claim every i, change in result.changes {
-    in_turn(first, result.changes[..i], team) is some(turn)
-      and is_written_for(change, first, turn, result.outcome, team)
+    in_turn(start, result.changes[..i], team) is some(turn)
+      and is_written_for(change, start, turn, result.outcome, team)
   }
 
   // A team whose list has no warning ends up with every confirmation and identity check that it
   // had, and with a way to each that had one.
   claim result.changes.any(it => it.drops_safeguard)
-    or keeps_safeguards(first.flow(team), result.outcome)
+    or keeps_safeguards(start.flow(team), result.outcome)
   claim result.changes.any(it => it.drops_safeguard)
-    or keeps_safeguards_in_reach(first.flow(team), result.outcome)
+    or keeps_safeguards_in_reach(start.flow(team), result.outcome)
 
-  start = Stage { comparison, rulings }
-  original = comparison.walk.twins.flow(team)
-  findings = due(comparison, rulings, team)
+  original = start.flow(team)
+  findings = start.due(team)
   if_first = flows_after(start, findings, team)
 
   var now = copy start, changes = List<Change>()
   for i, finding in findings {
     invariant changes.map(it => it.finding) == findings[..i]
     invariant in_turn(start, changes, team) is some(stage) and identical(stage, now)
-    invariant keeps_exceptions(start, now) and keeps_bridges(comparison, now.comparison)
+    invariant keeps_exceptions(start, now) and keeps_bridges(start.comparison, now.comparison)
     invariant every j, change in changes {
       in_turn(start, changes[..j], team) is some(turn) and is_drafted_for(change, start, turn, team)
     }
@@ -238,7 +185,7 @@ pub fn change_list(
 
   reached = in_reach(now.flow(team))
   listed = List.filled_by(changes.size, i => {
-    settled(changes[i], if_first[i] is not none, comparison, now.comparison, reached, team)
+    settled(changes[i], if_first[i] is not none, start.comparison, now.comparison, reached, team)
   })
 
   proof have_the_same_turns(start, changes, listed, team, listed.size)
@@ -255,8 +202,7 @@ fn flows_after(stage: Stage, findings: [Finding], team: Side) -> List<Flow?> {
     invariant flows.size == i
       and every j in 0..i { is_flow_after(stage, findings[j], team, flows[j]) }
 
-    after = shipped(stage.comparison, stage.rulings, finding.difference, team)
-    flows.push(after.map(it => it.walk.twins.flow(team)))
+    flows.push(stage.after_change(finding.difference, team).map(it => it.flow(team)))
   }
 
   flows
@@ -346,15 +292,10 @@ fn settled(
 
 // Returns the item that the team's list has, or would have, with the other app picked as correct.
 // It also warns if it's this pick that leaves another item to drop a safeguard.
-pub fn change_for(
-  comparison: Comparison,
-  rulings: Map<Difference, Ruling>,
-  finding: Finding,
-  team: Side,
-) -> Change {
-  spec picked = Stage { comparison, rulings: with_pick(rulings, finding.difference, team) }
-  spec listed = change_list(comparison, picked.rulings, team)
-  spec unpicked = change_list(comparison, without_ruling(rulings, finding.difference), team)
+pub fn change_for(stage: Stage, finding: Finding, team: Side) -> Change {
+  spec picked = stage.with_pick(finding.difference, team)
+  spec listed = change_list(picked, team)
+  spec unpicked = change_list(stage.undecided_at(finding.difference), team)
 
   // The pick shows what its item in the list will, and warns if that does.
   claim any item in listed.changes {
@@ -363,7 +304,7 @@ pub fn change_for(
       and (result.drops_safeguard or not item.drops_safeguard)
   }
 
-  claim result.drops_safeguard or not picked.weakens(comparison.walk.twins, finding, team)
+  claim result.drops_safeguard or not weakens_at(picked, stage.comparison.walk.twins, finding, team)
   claim not result.drops_safeguard or listed.changes.any(it => it.drops_safeguard)
 
   // A pick with no warning costs the team no safeguard that its list would otherwise have kept.
@@ -374,13 +315,13 @@ pub fn change_for(
     }
   }
 
-  list = change_list(comparison, with_pick(rulings, finding.difference, team), team)
+  list = change_list(stage.with_pick(finding.difference, team), team)
   change =
     list.changes.first_where(it => it.finding == finding) else panic("a picked finding is due")
   if change.drops_safeguard or not list.changes.any(it => it.drops_safeguard) { return change }
 
-  without = change_list(comparison, without_ruling(rulings, finding.difference), team)
-  original = comparison.walk.twins.flow(team)
+  without = change_list(stage.undecided_at(finding.difference), team)
+  original = stage.flow(team)
   warned = without.changes.filter(it => it.drops_safeguard).map(it => it.finding)
   Change {
     ..change,
@@ -392,47 +333,15 @@ pub fn change_for(
 
 // This is for a difference that may be an exception now. A pick would remove its bridges, so the
 // item is worked out without them, and without what lies beyond.
-pub fn change_if_picked(
-  comparison: Comparison,
-  rulings: Map<Difference, Ruling>,
-  finding: Finding,
-  team: Side,
-) -> Change {
-  twins = comparison.walk.twins
+pub fn change_if_picked(stage: Stage, finding: Finding, team: Side) -> Change {
+  twins = stage.comparison.walk.twins
   bridges = twins.bridges.filter(bridge => bridge.from != finding.difference)
-  if bridges.size == twins.bridges.size { return change_for(comparison, rulings, finding, team) }
+  if bridges.size == twins.bridges.size { return change_for(stage, finding, team) }
 
   unbridged = Comparison(Twins { ..twins, bridges })
   found = unbridged.findings.first_where(it => it.difference == finding.difference)
     else panic("no difference lies beyond its own bridge")
-  change_for(unbridged, rulings, found, team)
-}
-
-fn with_pick(
-  rulings: Map<Difference, Ruling>,
-  difference: Difference,
-  team: Side,
-) -> Map<Difference, Ruling> {
-  claim result.get(difference) == Ruling.correct(team.other())
-  claim every other: Difference {
-    other == difference or result.get(other) == rulings.get(other)
-  }
-
-  var picked = copy rulings
-  picked[difference] = :correct(team.other())
-  picked
-}
-
-fn without_ruling(
-  rulings: Map<Difference, Ruling>,
-  difference: Difference,
-) -> Map<Difference, Ruling> {
-  claim not result.has(difference)
-  claim every other: Difference {
-    other == difference or result.get(other) == rulings.get(other)
-  }
-
-  rulings.filter((other, _) => other != difference)
+  change_for(Stage { comparison: unbridged, rulings: stage.rulings }, found, team)
 }
 
 // Returns the apps as they'll be once each team has carried out its list as it's written.
@@ -452,11 +361,15 @@ pub fn forecast(take twins: Twins, lists: [ChangeList]) -> Twins {
 }
 
 // Makes an item's change, if it's still due and can be worked out.
-pub fn ship(edit project: Project, change: Change) {
+pub fn mark_as_shipped(edit project: Project, change: Change) {
   claim if not change.can_ship { identical(project, old project) }
   claim if change.can_ship { is_shipped(old project, change.finding.difference, project) }
 
-  if change.can_ship { make_change(edit project, change.finding.difference) }
+  if not change.can_ship { return }
+  difference = change.finding.difference
+  some(:correct(side)) = project.rulings.get(difference) else return
+  next = Stage(project).after_change(difference, side.other()) else return
+  project = Project { twins: next.comparison.walk.twins, rulings: next.rulings }
 }
 
 // This makes the page's own calls, and is only here to be proved. Marking a list's items as
@@ -465,8 +378,8 @@ pub fn ship(edit project: Project, change: Change) {
 pub fn shipping_in_order_gives_the_outcome(project: Project, team: Side) -> ProofOnly<Bool> {
   claim result
 
-  start = Stage { comparison: Comparison(copy project.twins), rulings: project.rulings }
-  list = change_list(start.comparison, start.rulings, team)
+  start = Stage(project)
+  list = change_list(start, team)
   var now = copy project
   for i, change in list.changes {
     invariant in_turn(start, list.changes[..i], team) is some(stage) and is_stage_of(now, stage)
@@ -475,7 +388,7 @@ pub fn shipping_in_order_gives_the_outcome(project: Project, team: Side) -> Proo
     invariant only_changes(team, project.twins, now.twins)
 
     proof earlier_turns_succeed(start, list.changes, team, i + 1)
-    if change.status == :worked_out { ship(edit now, change) }
+    if change.status == :worked_out { mark_as_shipped(edit now, change) }
   }
 
   proof_only(
@@ -492,53 +405,16 @@ pub fn only_a_warned_item_costs_a_safeguard(
 ) -> ProofOnly<Bool> {
   claim result
 
-  start = Stage { comparison: Comparison(copy project.twins), rulings: project.rulings }
-  list = change_list(start.comparison, start.rulings, team)
+  start = Stage(project)
+  list = change_list(start, team)
   change = list.changes.get(position) else return proof_only(true)
-  prove due(start.comparison, start.rulings, team)[position] == change.finding
+  prove start.due(team)[position] == change.finding
   prove project.rulings.get(change.finding.difference) == Ruling.correct(team.other())
   var after = copy project
-  ship(edit after, change)
+  mark_as_shipped(edit after, change)
   proof_only(
     only_changes(team, project.twins, after.twins)
       and (change.drops_safeguard
         or keeps_safeguards(project.twins.flow(team), after.twins.flow(team)))
   )
-}
-
-fn make_change(edit project: Project, difference: Difference) {
-  claim is_shipped(old project, difference, project)
-
-  some(:correct(side)) = project.rulings.get(difference) else return
-  now = Stage { comparison: Comparison(copy project.twins), rulings: project.rulings }
-  next = now.shipping(difference, side.other()) else return
-  project = Project { twins: next.comparison.walk.twins, rulings: next.rulings }
-}
-
-fn shipped(
-  comparison: Comparison,
-  rulings: Map<Difference, Ruling>,
-  difference: Difference,
-  team: Side,
-) -> Comparison? {
-  all = due(comparison, rulings, team).map(it => it.difference)
-  if not all.has(difference) { return none }
-  after = try mended(comparison, difference, team, all.filter(other => other != difference))
-  if undoes_an_exception(comparison, rulings, after) { return none }
-  if breaks_a_bridge(comparison, after) { none } else { after }
-}
-
-fn breaks_a_bridge(before: Comparison, after: Comparison) -> Bool {
-  before.walk.twins.bridges.any(bridge => before.crosses(bridge) and not after.crosses(bridge))
-}
-
-// Two differences may share a screen, so that one can't be mended without touching the other.
-fn undoes_an_exception(
-  before: Comparison,
-  rulings: Map<Difference, Ruling>,
-  after: Comparison,
-) -> Bool {
-  before.findings.any(finding => {
-    rulings.get(finding.difference) is some(:exception(_)) and not after.has(finding.difference)
-  })
 }

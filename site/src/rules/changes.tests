@@ -9,7 +9,7 @@ import ./twins { Twins }
 
 fn example_change(number: Int, team: Side) -> Change {
   comparison = Comparison(example_twins())
-  change_for(comparison, Map(), comparison.findings[number], team)
+  change_for(Stage { comparison }, comparison.findings[number], team)
 }
 
 test "a change says what to add, redirect and remove" {
@@ -73,8 +73,8 @@ test "copying a shortcut round a confirmation is flagged" {
   var right = left
   right.link(0, "Quick pay", 2)
   comparison = Comparison(Twins { left, right })
-  expect change_for(comparison, Map(), comparison.findings[0], :left).drops_safeguard
-  expect not change_for(comparison, Map(), comparison.findings[0], :right).drops_safeguard
+  expect change_for(Stage { comparison }, comparison.findings[0], :left).drops_safeguard
+  expect not change_for(Stage { comparison }, comparison.findings[0], :right).drops_safeguard
 }
 
 test "following one app throughout makes the example equivalent, in two rounds" (correct: Side) {
@@ -95,16 +95,16 @@ test "shipping a change twice does nothing more" {
   var project = Project { twins: example_twins() }
   change = example_change(0, :right)
   project.rulings[change.finding.difference] = :correct(:left)
-  ship(edit project, change)
+  mark_as_shipped(edit project, change)
   once = project
-  ship(edit project, change)
+  mark_as_shipped(edit project, change)
   expect project == once and project.rulings.is_empty() and project.twins != example_twins()
 }
 
 test "a change has edits unless it says that it can't be worked out" (sample: Sample, team: Side) {
   comparison = Comparison(sample.twins())
   for finding in comparison.findings {
-    change = change_for(comparison, Map(), finding, team)
+    change = change_for(Stage { comparison }, finding, team)
     expect change.edits.is_empty() == (change.status == :unknown)
   }
 }
@@ -113,7 +113,7 @@ test "swapping an identity check for a mere confirmation is flagged" {
   var twins = example_twins()
   twins.right.set_kind(0, :confirmation)
   comparison = Comparison(twins)
-  change = change_for(comparison, Map(), comparison.findings[0], :left)
+  change = change_for(Stage { comparison }, comparison.findings[0], :left)
   expect change.edits == ["Make “Face check” a confirmation."] and change.drops_safeguard
 }
 
@@ -167,11 +167,10 @@ fn links_followed(flow: Flow, from: ScreenId?, action: Str) -> List<(ScreenId?, 
 fn expect_changed_taps_to_work(project: Project) {
   for difference, ruling in project.rulings {
     :correct(side) = ruling else continue
-    var shipped = project
-    make_change(edit shipped, difference)
     team = side.other()
-    (before, after) = (project.twins.flow(team), shipped.twins.flow(team))
-    for finding in Comparison(copy shipped.twins).findings {
+    shipped = Stage(project).after_change(difference, team) else continue
+    (before, after) = (project.twins.flow(team), shipped.flow(team))
+    for finding in Comparison(copy shipped.comparison.walk.twins).findings {
       :parting(by, _, _) = finding.difference.gap else continue
       (from, action) = (by.map(it => it.from.on(team)), by.map(it => Text(it.tap.on(team))) else "")
       for (id, name, to) in links_followed(after, from, action) {
@@ -227,17 +226,21 @@ fn expect_warnings(project: Project) {
   comparison = Comparison(copy project.twins)
   for team in Side.all {
     var in_order = project
-    for change in change_list(comparison, project.rulings, team).changes {
+    for change in change_list(Stage(project), team).changes {
       difference = change.finding.difference
       before = copy in_order.twins.flow(team)
-      if not change.edits.is_empty() { ship(edit in_order, change) }
+      if not change.edits.is_empty() { mark_as_shipped(edit in_order, change) }
       var early = project
-      ship(edit early, change)
+      mark_as_shipped(edit early, change)
       if needs_warning(before, in_order.twins.flow(team))
           or needs_warning(project.twins.flow(team), early.twins.flow(team)) {
         undecided = project.rulings.filter((other, _) => other != difference)
         expect change.drops_safeguard
-        expect change_for(comparison, undecided, change.finding, team).drops_safeguard
+        expect change_for(
+          Stage { comparison, rulings: undecided },
+          change.finding,
+          team,
+        ).drops_safeguard
       }
     }
   }
@@ -266,9 +269,9 @@ test "today's rules hold in 600 projects with bridges, and no item breaks one" {
     expect_warnings(project)
     comparison = Comparison(copy project.twins)
     for team in Side.all {
-      for change in change_list(comparison, project.rulings, team).changes {
+      for change in change_list(Stage(project), team).changes {
         var shipped = copy project
-        ship(edit shipped, change)
+        mark_as_shipped(edit shipped, change)
         after = Comparison(shipped.twins)
         expect project.twins.bridges.all(it => after.crosses(it) or not comparison.crosses(it))
         if change.can_ship and change.finding.route.any(it => it is :apart(_, _)) { beyond += 1 }
@@ -290,8 +293,8 @@ test "what's shown before a pick is what's shown after it, though it removes bri
       picked.decide(finding.difference, Ruling.correct(team.other()))
       after = Comparison(copy picked.twins)
       found = after.findings.first_where(it => it.difference == finding.difference) else never
-      expect change_if_picked(comparison, project.rulings, finding, team)
-        == change_for(after, picked.rulings, found, team)
+      expect change_if_picked(Stage(project), finding, team)
+        == change_for(Stage(picked), found, team)
     }
   }
 }
@@ -305,8 +308,7 @@ test "an item beyond a bridge can be taken care of by another" {
   var project = cases.bridged(Project { twins }, 0, ["Look"], ["Look"])
   comparison = Comparison(copy project.twins)
   for finding in comparison.findings[1..] { project.rulings[finding.difference] = :correct(:left) }
-  expect change_list(comparison, project.rulings, :right).changes.map(it => it.status)
-    == [:worked_out, :covered]
+  expect change_list(Stage(project), :right).changes.map(it => it.status) == [:worked_out, :covered]
 }
 
 type Retreat = back | cancel | both
@@ -332,7 +334,7 @@ test "steps in front of any of a bank's safeguards bring no warning" {
       }
 
       comparison = Comparison(Twins { left: longer, right: bank })
-      change = change_for(comparison, Map(), comparison.findings[0], :right)
+      change = change_for(Stage { comparison }, comparison.findings[0], :right)
       expect change.edits.size == steps + 1 and not change.drops_safeguard
     }
   }
@@ -343,7 +345,7 @@ test "more than nine in ten of the items for 300 copies of a bank are worked out
   var items = 0, unknown = 0
   for seed in 0..300 {
     project = slipped_bank(seed).project()
-    changes = change_list(Comparison(copy project.twins), project.rulings, :right).changes
+    changes = change_list(Stage(project), :right).changes
     items += changes.size
     unknown += changes.count(it => it.status == :unknown)
   }

@@ -21,7 +21,7 @@ fn next_stage(
   }
 
   if if_first[earlier.size] is none { return none }
-  next = try now.shipping(finding.difference, team)
+  next = try now.after_change(finding.difference, team)
   needed = screens_needed(now.flow(team), next.flow(team)).filter(id => original.screens.has(id))
   could_lose_a_screen = any j, flow in if_first {
     j != earlier.size and flow is some(other) and not needed.all(id => other.screens.has(id))

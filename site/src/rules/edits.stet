@@ -1,8 +1,8 @@
 // The sentences that tell a team what to change.
 import ./flow { Flow, Screen, ScreenId }
 
-// The sentences come from comparing the two flows, so they can't say one thing while `ship` does
-// another.
+// The sentences come from comparing the two flows, so they can't say one thing while
+// `mark_as_shipped` does another.
 pub fn edits_between(before: Flow, after: Flow) -> List<Text> {
   var edits = List<Text>()
   for id, screen in after.screens {

@@ -6,10 +6,11 @@ import ./example { example_twins }
 import ./flow { Flow, Kind, Name }
 import ./outline { Entry, notice, outline, screen }
 import ./twins { Side, Twins }
+import ./stage { Stage }
 
 fn first_change(twins: Twins, team: Side) -> Change {
   comparison = Comparison(copy twins)
-  change_for(comparison, Map(), comparison.findings[0], team)
+  change_for(Stage { comparison }, comparison.findings[0], team)
 }
 
 fn paying(next: Name) -> List<Entry> {

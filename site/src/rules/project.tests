@@ -3,6 +3,7 @@ import ./cases
 import ./example { example_twins }
 import ./random_apps { tangle, with_ways_back }
 import ./report
+import ./stage { Stage }
 
 fn ruling_on_all(comparison: Comparison, ruling: Ruling) -> Map<Difference, Ruling> {
   Map.of(comparison.findings, finding => (finding.difference, ruling))
@@ -74,7 +75,7 @@ const saved_file: Str = embed "saved_project.json"
 
 test "a file with every part of the format is read" {
   project = read_file(saved_file)
-  text = report.markdown(Comparison(copy project.twins), project.rulings, :right)
+  text = report.markdown(Stage(project), :right)
   expect text.contains("- [ ] On “Home”, make “Show PIN” lead to “Passcode” instead of “PIN”.")
   expect text.contains("- Only Android offers “Copy”\n") and text.ends_with("- Reason: A trial\n")
 }

@@ -4,16 +4,16 @@ import ./changes { change_list }
 import ./comparison { Comparison, Difference, Finding }
 import ./concerns { safeguard_concerns }
 import ./playback
-import ./project { Ruling }
+import ./stage { Stage }
 import ./twins { Side, Twins }
 import ./wording
 
 // The `bridges` are its working ones.
 pub data Exception { finding: Finding, reason: Text, bridges: List<Bridge> }
 
-pub fn exceptions(comparison: Comparison, rulings: Map<Difference, Ruling>) -> List<Exception> {
-  twins = comparison.walk.twins
-  comparison.findings.filter_map(finding => match rulings.get(finding.difference) {
+pub fn exceptions(stage: Stage) -> List<Exception> {
+  twins = stage.comparison.walk.twins
+  stage.comparison.findings.filter_map(finding => match stage.rulings.get(finding.difference) {
     some(:exception(reason)) => Exception {
       finding,
       reason,
@@ -29,10 +29,10 @@ pub fn how_to_see(twins: Twins, finding: Finding, team: Side) -> Text {
   (["Open the app"] + playback.presses(frames, team)).join(" → ")
 }
 
-pub fn markdown(comparison: Comparison, rulings: Map<Difference, Ruling>, team: Side) -> Text {
-  twins = comparison.walk.twins
+pub fn markdown(stage: Stage, team: Side) -> Text {
+  twins = stage.comparison.walk.twins
   var blocks: List<Text> = ["# Changes for the {twins.flow(team).name} team"]
-  changes = change_list(comparison, rulings, team).changes
+  changes = change_list(stage, team).changes
   if changes.is_empty() { blocks.push("Nothing to change.") }
   for i, change in changes {
     finding = change.finding
@@ -43,7 +43,7 @@ pub fn markdown(comparison: Comparison, rulings: Map<Difference, Ruling>, team: 
     if change.drops_safeguard { blocks.push("**This weakens a safeguard.**") }
   }
 
-  intended = exceptions(comparison, rulings)
+  intended = exceptions(stage)
   if not intended.is_empty() {
     blocks.push("## Intended exceptions, to leave as they are")
     blocks.push(intended.map(it => exception_entry(twins, it, team)).join("\n"))

@@ -1,25 +1,25 @@
 import ./cases { apps, following, with_all_shipped }
-import ./changes { ship }
+import ./changes { mark_as_shipped }
 import ./outline { Entry, notice, screen }
-import ./project { Project }
+import ./project { Project, Ruling }
 import ./random_banks { Draw, slipped_bank, project_with_bridges, project_with_ways_back }
 import ./team { app_of, carry_out, read_items, screens_needed }
 import ./twins { Tap }
 
 fn items_of(project: Project, team: Side) -> List<List<Text>> {
-  read_items(markdown(Comparison(copy project.twins), project.rulings, team))
+  read_items(markdown(Stage(project), team))
 }
 
 // The edits in Android's list, from top to bottom.
 fn listed_edits(project: Project) -> List<Text> { items_of(project, :right).flat_map(it => it) }
 
 fn expect_three_screens_in_either_order(project: Project) {
-  changes = change_list(Comparison(copy project.twins), project.rulings, :right).changes
+  changes = change_list(Stage(project), :right).changes
   for order in [changes, changes.reversed()] {
     var shipped = project
-    ship(edit shipped, order[0])
+    mark_as_shipped(edit shipped, order[0])
     expect shipped.twins.right.screens.size == 3
-    ship(edit shipped, order[1])
+    mark_as_shipped(edit shipped, order[1])
     expect shipped.twins.right.screens.size == 3 and Comparison(shipped.twins).is_equivalent()
   }
 }
@@ -121,7 +121,7 @@ test "an item that would undo one above it isn't worked out" {
 
   // Its change would work by itself, but the list doesn't say what that is.
   var shipped = copy project
-  ship(edit shipped, change_list(Comparison(twins), project.rulings, :right).changes[1])
+  mark_as_shipped(edit shipped, change_list(Stage(project), :right).changes[1])
   expect shipped == project
 }
 
@@ -145,7 +145,7 @@ test "an item isn't said to be taken care of when its tap has merely been remove
     ],
   )
 
-  list = change_list(Comparison(copy twins), without_sharing(twins).rulings, :right)
+  list = change_list(Stage(without_sharing(twins)), :right)
   expect list.changes[0].edits == ["On “Details”, remove “Save”."]
   expect list.changes[1].status == :unknown and not list.changes[1].can_ship
 }
@@ -159,7 +159,7 @@ test "nor when its route then ends on another screen that lacks the same action"
   )
 
   // The last item sends "Next" to "Tips", which has "Help" but not "Pay".
-  list = change_list(Comparison(copy twins), following(twins, :left).rulings, :right)
+  list = change_list(Stage(following(twins, :left)), :right)
   expect list.changes.map(it => wording.headline(twins, it.finding.difference))[..2]
     == ["Only iPhone offers “Pay”", "Only iPhone offers “Help”"]
   expect list.changes.map(it => it.status) == [:unknown, :covered, :worked_out]
@@ -173,7 +173,7 @@ test "an item is taken care of even if only one app has a notice on its route" {
   twins.right.link(tip, "OK", 1)
   twins.right.set_skippable(tip, true)
   twins.right.link(0, "Quick PIN", tip)
-  list = change_list(Comparison(copy twins), following(twins, :left).rulings, :right)
+  list = change_list(Stage(following(twins, :left)), :right)
   expect list.changes.map(it => it.status) == [:worked_out, :covered]
 }
 
@@ -238,7 +238,7 @@ test "a list doesn't make the very change that it says to leave alone" {
   twins.right.set_kind(1, :confirmation)
   var project = following(twins, :left)
   project.rulings[project.rulings.key_at(1)] = :exception("Agreed")
-  expect exceptions(Comparison(with_all_shipped(project).twins), project.rulings).size == 1
+  expect exceptions(Stage(with_all_shipped(project))).size == 1
 }
 
 fn expect_lists_to_work(project: Project) {
@@ -250,12 +250,12 @@ fn expect_lists_to_work(project: Project) {
     expect built == app_of(future.flow(team))
 
     var in_order = project
-    for i, change in change_list(comparison, project.rulings, team).changes {
-      if not items[i].is_empty() { ship(edit in_order, change) }
+    for i, change in change_list(Stage(project), team).changes {
+      if not items[i].is_empty() { mark_as_shipped(edit in_order, change) }
 
       // Shipped out of its turn, an item still leaves each screen that another one needs.
       var early = project
-      ship(edit early, change)
+      mark_as_shipped(edit early, change)
       (had, has) = (app_of(project.twins.flow(team)), app_of(early.twins.flow(team)))
       expect items[i].is_empty() or early.twins != project.twins
       for j, item in items {
@@ -288,12 +288,16 @@ test "so does the list for each of 600 projects with ways back" {
 // The page works the list out again after each item is shipped, so this takes each item from the
 // list of that moment. Returns how many of them had lost their "Mark as shipped" by then.
 fn ship_from_fresh_lists(project: Project, team: Side) -> Int {
-  first = change_list(Comparison(copy project.twins), project.rulings, team)
+  first = change_list(Stage(project), team)
   var now = copy project, lost = 0
   for change in first.changes.filter(it => it.status == :worked_out) {
-    fresh = change_list(Comparison(copy now.twins), now.rulings, team).changes
+    fresh = change_list(Stage(now), team).changes
     item = fresh.first_where(it => it.finding.difference == change.finding.difference)
-    if item is some(shown) and shown.can_ship { ship(edit now, shown) } else { lost += 1 }
+    if item is some(shown) and shown.can_ship {
+      mark_as_shipped(edit now, shown)
+    } else {
+      lost += 1
+    }
   }
 
   expect lost > 0 or now.twins.flow(team) == first.outcome
@@ -357,7 +361,7 @@ test "each headline in a list names an action as its team does, or as the app th
     if i % 2 == 1 { rulings[finding.difference] = :exception("Agreed") }
   }
 
-  headlines = markdown(comparison, rulings, team)
+  headlines = markdown(Stage { comparison, rulings }, team)
     .lines()
     .filter(it => it.starts_with("## ") or it.starts_with("- ") and not it.starts_with("- [ ]"))
   for line in headlines {
@@ -384,7 +388,7 @@ test "a team that follows an exception's route in its own app comes to the scree
   }
 
   app = app_of(twins.flow(team))
-  entries = markdown(comparison, rulings, team).split_text("\n- ").list()[1..]
+  entries = markdown(Stage { comparison, rulings }, team).split_text("\n- ").list()[1..]
   expect entries.size == comparison.findings.size
   for i, entry in entries {
     expect entry.contains("Agreed in {i}.") and entry.contains("Open the app")

@@ -5,11 +5,12 @@ import ./flow { Kind, Name }
 import ./outline { Entry, screen }
 import ./random_apps { tangle, with_notices }
 import ./random_banks
+import ./stage { Stage }
 
 // Whether picking the other app as correct, at the first difference, warns about this team's app.
 fn warns(twins: Twins, team: Side) -> Bool {
   comparison = Comparison(copy twins)
-  change_for(comparison, Map(), comparison.findings[0], team).drops_safeguard
+  change_for(Stage { comparison }, comparison.findings[0], team).drops_safeguard
 }
 
 test "a new step that lets a customer skip a safeguard is flagged" {
@@ -45,7 +46,7 @@ test "a change that can't be worked out is flagged only if the correct app lacks
   expect not warns(twins, :right)
   twins.left.set_kind(3, :ordinary)
   comparison = Comparison(copy twins)
-  change = change_for(comparison, Map(), comparison.findings[0], :right)
+  change = change_for(Stage { comparison }, comparison.findings[0], :right)
   expect change.status == :unknown and change.drops_safeguard
 }
 
@@ -58,11 +59,11 @@ test "a pick is flagged if it leaves a later item to remove a confirmation" {
   comparison = Comparison(copy twins)
   rulings = following(twins, :right).rulings
   expect not warns(twins, :left)
-  expect change_list(comparison, rulings, :left).changes.map(it => it.drops_safeguard)
+  expect change_list(Stage { comparison, rulings }, :left).changes.map(it => it.drops_safeguard)
     == [false, true]
   for finding in comparison.findings {
     others = rulings.filter((difference, _) => difference != finding.difference)
-    expect change_for(comparison, others, finding, :left).drops_safeguard
+    expect change_for(Stage { comparison, rulings: others }, finding, :left).drops_safeguard
   }
 }
 
@@ -73,7 +74,7 @@ test "a confirmation that one item cuts off and the next brings back isn't flagg
     [screen("Home", [("Help", "Amount"), ("Pay", "Help")])] + others,
   )
 
-  list = change_list(Comparison(copy twins), following(twins, :left).rulings, :right)
+  list = change_list(Stage(following(twins, :left)), :right)
   expect list.changes.map(it => (it.edits.size, it.drops_safeguard)) == [(1, false), (1, false)]
 }
 
@@ -100,7 +101,7 @@ fn warns_last(twins: Twins, number: Int, team: Side) -> Bool {
   finding = comparison.findings[number]
   rulings = following(twins, team.other()).rulings
   others = rulings.filter((difference, _) => difference != finding.difference)
-  change_for(comparison, others, finding, team).drops_safeguard
+  change_for(Stage { comparison, rulings: others }, finding, team).drops_safeguard
 }
 
 test "a pick is flagged if it costs a second safeguard, in an item that already drops one" {
@@ -112,7 +113,7 @@ test "a pick is flagged if it costs a second safeguard, in an item that already 
     [screen("Home", [("Stay", "Home")])],
   )
 
-  list = change_list(Comparison(copy twins), following(twins, :right).rulings, :left)
+  list = change_list(Stage(following(twins, :right)), :left)
   expect list.changes[0].edits == ["On “Home”, remove “Pay again”."]
   expect list.changes[1].edits.has("Remove “Review”, which is no longer reached.")
   expect warns_last(twins, 0, :left)
@@ -130,7 +131,7 @@ test "a pick is flagged if it moves the loss of a safeguard from one item to ano
     ],
   )
 
-  list = change_list(Comparison(copy twins), following(twins, :left).rulings, :right)
+  list = change_list(Stage(following(twins, :left)), :right)
   expect list.changes.map(it => it.drops_safeguard) == [false, true, false]
   expect warns_last(twins, 0, :right)
 }
@@ -161,7 +162,7 @@ test "an item that clashes with one above it is flagged if its safeguard is at s
     ],
   )
 
-  change = change_list(Comparison(copy twins), following(twins, :left).rulings, :right).changes[1]
+  change = change_list(Stage(following(twins, :left)), :right).changes[1]
   expect change.status == :unknown and change.drops_safeguard
 }
 
@@ -334,7 +335,7 @@ fn with_stray_code(extras: List<(Name, Name)>) -> Twins {
 
 test "an item that cuts off a safeguard is flagged, if it's only kept for one that can't be worked out" {
   twins = with_stray_code([("Quick loan", "Code")])
-  changes = change_list(Comparison(copy twins), following(twins, :left).rulings, :right).changes
+  changes = change_list(Stage(following(twins, :left)), :right).changes
   expect changes[0].edits == ["On “Home”, remove “Quick loan”."] and changes[1].status == :unknown
   expect changes.map(it => it.drops_safeguard) == [true, false]
   expect warns_last(twins, 0, :right)
@@ -342,7 +343,7 @@ test "an item that cuts off a safeguard is flagged, if it's only kept for one th
 
 test "so is a pick that leaves it to be cut off by an item that already warns" {
   twins = with_stray_code([("Quick loan", "Code"), ("Top up", "Sure?")])
-  changes = change_list(Comparison(copy twins), following(twins, :left).rulings, :right).changes
+  changes = change_list(Stage(following(twins, :left)), :right).changes
   expect changes.map(it => it.drops_safeguard) == [false, true, false]
   expect warns_last(twins, 0, :right)
 }
@@ -371,7 +372,7 @@ test "so is a change that leaves a confirmation with only a way back to it" {
   )
 
   choose_way_back(edit twins.right, "News", "Back")
-  change = change_list(Comparison(copy twins), following(twins, :left).rulings, :right).changes[0]
+  change = change_list(Stage(following(twins, :left)), :right).changes[0]
   expect change.edits == ["On “Home”, remove “Freeze”."] and change.drops_safeguard
 }
 
@@ -386,8 +387,11 @@ test "in 2,000 projects, an item that warns when its notices have one action war
       (Comparison(copy project.twins), Comparison(project.twins.without_skipped_ways_back()))
     for finding in plain.findings {
       :correct(side) = project.rulings[finding.difference] else continue
-      if not change_for(plain, Map(), finding, side.other()).drops_safeguard { continue }
-      expect change_for(comparison, Map(), finding, side.other()).drops_safeguard
+      if not change_for(Stage { comparison: plain }, finding, side.other()).drops_safeguard {
+        continue
+      }
+
+      expect change_for(Stage { comparison }, finding, side.other()).drops_safeguard
       warnings += 1
     }
   }
@@ -419,7 +423,7 @@ test "so is one that's only seen on coming back to the safeguard" {
   )
 
   comparison = Comparison(twins)
-  change = change_for(comparison, Map(), comparison.findings[1], :left)
+  change = change_for(Stage { comparison }, comparison.findings[1], :left)
   expect change.edits == ["On “Sign in”, add “Skip”, leading to “Home”."] and change.drops_safeguard
 }
 
@@ -434,8 +438,8 @@ fn expect_notices_to_hide_no_warning(take twins: Twins, seed: Int) -> Int {
   var warnings = 0
   for finding in plain.findings {
     for team in Side.all {
-      if not change_for(plain, Map(), finding, team).drops_safeguard { continue }
-      expect change_for(noticed, Map(), finding, team).drops_safeguard
+      if not change_for(Stage { comparison: plain }, finding, team).drops_safeguard { continue }
+      expect change_for(Stage { comparison: noticed }, finding, team).drops_safeguard
       warnings += 1
     }
   }

@@ -15,8 +15,8 @@ import ./bridge_list { BridgeCard }
 import ./skip_cautions { SkipCautions }
 
 pub view ChangeLists() {
-  live exceptions = report.exceptions(state.compared, state.rulings)
-  live lists = Side.all.map(team => changes.change_list(state.compared, state.rulings, team))
+  live exceptions = report.exceptions(state.stage)
+  live lists = Side.all.map(team => changes.change_list(state.stage, team))
   live future = Comparison(changes.forecast(state.twins, @lists))
 
   <div class="tab-page">
@@ -158,7 +158,7 @@ fn ship(change: Change, team: Side) {
 action copy_list(team: Side) {
   skip if running
 
-  if await Clipboard.write(report.markdown(state.compared, state.rulings, team)) {
+  if await Clipboard.write(report.markdown(state.stage, team)) {
     toasts.show("Copied.", kind: :success)
   } else {
     toasts.show("This browser wouldn't copy it. Use Download instead.", kind: :error)
@@ -166,6 +166,6 @@ action copy_list(team: Side) {
 }
 
 fn download_list(team: Side) {
-  text = report.markdown(state.compared, state.rulings, team)
+  text = report.markdown(state.stage, team)
   Files.download(File([text], "{state.twins.flow(team).name} changes.md"))
 }

@@ -7,6 +7,7 @@ import ../rules/comparison { Difference, Finding }
 import ../rules/flow { Name, read_name }
 import ../rules/pairing { Suggestion }
 import ../rules/project { Ruling }
+import ../rules/stage { Stage }
 import ../rules/twins { Side }
 import ../rules/wording
 import ../state
@@ -95,7 +96,8 @@ fn bears_on(suggestion: Suggestion, difference: Difference) -> Bool {
 view Choice(finding: Finding, side: Side, is_picked: Bool, on.pick) {
   // A pick here leaves the other rulings as they are, so the team's list isn't worked out again.
   live others = state.rulings.filter((difference, _) => difference != finding.difference)
-  live change = changes.change_if_picked(state.compared, @others, finding, side.other())
+  live stage = Stage { comparison: state.compared, rulings: @others }
+  live change = changes.change_if_picked(@stage, finding, side.other())
   live team = state.twins.flow(side.other()).name
 
   <div class="choice" class.picked={is_picked} data-side={side}>

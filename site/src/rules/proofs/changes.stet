@@ -4,27 +4,23 @@ part of changes
 spec fn ships_to(before: Stage, difference: Difference, team: Side, after: Stage) -> Bool {
   opaque
 
-  before.shipping(difference, team) is some(next)
-    and identical(next, after)
-    and shipped(before.comparison, before.rulings, difference, team) is some(compared)
-    and identical(compared, after.comparison)
+  before.after_change(difference, team) is some(next) and identical(next, after)
 }
 
 spec fn is_flow_after(stage: Stage, finding: Finding, team: Side, flow: Flow?) -> Bool {
-  after =
-    shipped(stage.comparison, stage.rulings, finding.difference, team) else return flow is none
-  flow is some(given) and identical(given, after.walk.twins.flow(team))
+  after = stage.after_change(finding.difference, team) else return flow is none
+  flow is some(given) and identical(given, after.flow(team))
 }
 
 spec fn is_drafted_for(change: Change, start: Stage, now: Stage, team: Side) -> Bool {
   (twins, finding) = (start.comparison.walk.twins, change.finding)
-  works_first = shipped(start.comparison, start.rulings, finding.difference, team) is not none
-  (change.status != :worked_out or works_first and now.has_edits(finding, change.edits, team))
-    and (not works_first or start.has_edits(finding, change.edits_if_first, team))
+  works_first = start.after_change(finding.difference, team) is not none
+  (change.status != :worked_out or works_first and has_edits_at(now, finding, change.edits, team))
+    and (not works_first or has_edits_at(start, finding, change.edits_if_first, team))
     and lists_what_it_cuts_off(change, start, now, team)
     and change.drops_safeguard
-      == (start.weakens(twins, finding, team)
-        or (change.status == :worked_out and now.weakens(twins, finding, team)))
+      == (weakens_at(start, twins, finding, team)
+        or (change.status == :worked_out and weakens_at(now, twins, finding, team)))
 }
 
 spec fn is_settled(
@@ -53,7 +49,7 @@ spec fn is_settled(
 spec fn is_shipped(before: Project, difference: Difference, after: Project) -> Bool {
   some(:correct(side)) = before.rulings.get(difference) else return identical(after, before)
   now = Stage { comparison: Comparison(before.twins), rulings: before.rulings }
-  if now.shipping(difference, side.other()) is some(next) {
+  if now.after_change(difference, side.other()) is some(next) {
     identical(after.twins, next.comparison.walk.twins) and identical(after.rulings, next.rulings)
   } else {
     identical(after, before)
