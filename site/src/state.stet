@@ -10,6 +10,7 @@ import ./rules/flow { Flow, Name }
 import ./rules/pairing
 import ./rules/project { Project, Ruling }
 import ./rules/renaming { Action }
+import ./rules/shipping
 import ./rules/stage { Stage }
 import ./rules/twins { Side, Tap }
 
@@ -94,7 +95,7 @@ pub fn remove_bridge(bridge: Bridge) {
 }
 
 pub fn ship(item: Change) -> Bool {
-  change(it => changes.mark_as_shipped(edit it, item), done: "shipped")
+  change(it => shipping.mark_as_shipped(edit it, item), done: "shipped")
 }
 
 pub fn edit_flow<E>(side: Side, make_change: fn(edit Flow) fails E) -> ignorable Bool fails E {

@@ -2,13 +2,11 @@
 import ./comparison { Comparison, Difference, Finding, leads_to }
 import ./edits { edits_between }
 import ./flow { Flow, Screen, ScreenId }
-import ./mending { changed_taps_work, mended, only_changes, parts_on_a_changed_tap }
+import ./mending { changed_taps_work, parts_on_a_changed_tap }
 import ./playback { Frame }
-import ./project { Project, Ruling }
 import ./safeguard_counts { can_reach, in_reach }
 import ./safeguards {
-  cut_off, is_at_stake, is_cut_off, keeps_safeguards, keeps_safeguards_in_reach, removes_safeguard,
-  weakens,
+  cut_off, is_at_stake, is_cut_off, keeps_safeguards, keeps_safeguards_in_reach, weakens,
 }
 import ./stage { Stage, keeps_bridges, keeps_exceptions }
 import ./twins { Move, Pair, Side, Twins, ends_apart }
@@ -48,6 +46,8 @@ pub fn Change.differs_if_first(self, list: [Change]) -> Bool {
     and not (@edits.all(sentence => @edits_if_first.has(sentence))
       and @edits_if_first.all(sentence => list.any(it => it.edits.has(sentence))))
 }
+
+pub fn Change.with_warning(self) -> Change { Change { ..self, drops_safeguard: true } }
 
 // `outcome` is the team's app, once the list is carried out.
 pub data ChangeList { team: Side, changes: List<Change>, outcome: Flow }
@@ -290,60 +290,6 @@ fn settled(
   }
 }
 
-// Returns the item that the team's list has, or would have, with the other app picked as correct.
-// It also warns if it's this pick that leaves another item to drop a safeguard.
-pub fn change_for(stage: Stage, finding: Finding, team: Side) -> Change {
-  spec picked = stage.with_pick(finding.difference, team)
-  spec listed = change_list(picked, team)
-  spec unpicked = change_list(stage.undecided_at(finding.difference), team)
-
-  // The pick shows what its item in the list will, and warns if that does.
-  claim any item in listed.changes {
-    item.finding == finding
-      and (result.status, result.edits) == (item.status, item.edits)
-      and (result.drops_safeguard or not item.drops_safeguard)
-  }
-
-  claim result.drops_safeguard or not weakens_at(picked, stage.comparison.walk.twins, finding, team)
-  claim not result.drops_safeguard or listed.changes.any(it => it.drops_safeguard)
-
-  // A pick with no warning costs the team no safeguard that its list would otherwise have kept.
-  claim result.drops_safeguard or every id, screen in picked.flow(team).screens {
-    if screen.kind is :confirmation | :identity
-        and unpicked.outcome.screens.get(id)?.kind == screen.kind {
-      listed.outcome.screens.get(id)?.kind == screen.kind
-    }
-  }
-
-  list = change_list(stage.with_pick(finding.difference, team), team)
-  change =
-    list.changes.first_where(it => it.finding == finding) else panic("a picked finding is due")
-  if change.drops_safeguard or not list.changes.any(it => it.drops_safeguard) { return change }
-
-  without = change_list(stage.undecided_at(finding.difference), team)
-  original = stage.flow(team)
-  warned = without.changes.filter(it => it.drops_safeguard).map(it => it.finding)
-  Change {
-    ..change,
-    drops_safeguard: list.changes.any(it => it.drops_safeguard and not warned.has(it.finding))
-      or removes_safeguard(original, without.outcome, list.outcome)
-      or cut_off(without.outcome, list.outcome).any(id => original.screens.has(id)),
-  }
-}
-
-// This is for a difference that may be an exception now. A pick would remove its bridges, so the
-// item is worked out without them, and without what lies beyond.
-pub fn change_if_picked(stage: Stage, finding: Finding, team: Side) -> Change {
-  twins = stage.comparison.walk.twins
-  bridges = twins.bridges.filter(bridge => bridge.from != finding.difference)
-  if bridges.size == twins.bridges.size { return change_for(stage, finding, team) }
-
-  unbridged = Comparison(Twins { ..twins, bridges })
-  found = unbridged.findings.first_where(it => it.difference == finding.difference)
-    else panic("no difference lies beyond its own bridge")
-  change_for(Stage { comparison: unbridged, rulings: stage.rulings }, found, team)
-}
-
 // Returns the apps as they'll be once each team has carried out its list as it's written.
 pub fn forecast(take twins: Twins, lists: [ChangeList]) -> Twins {
   claim every i, list in lists {
@@ -358,63 +304,4 @@ pub fn forecast(take twins: Twins, lists: [ChangeList]) -> Twins {
   }
 
   future
-}
-
-// Makes an item's change, if it's still due and can be worked out.
-pub fn mark_as_shipped(edit project: Project, change: Change) {
-  claim if not change.can_ship { identical(project, old project) }
-  claim if change.can_ship { is_shipped(old project, change.finding.difference, project) }
-
-  if not change.can_ship { return }
-  difference = change.finding.difference
-  some(:correct(side)) = project.rulings.get(difference) else return
-  next = Stage(project).after_change(difference, side.other()) else return
-  project = Project { twins: next.comparison.walk.twins, rulings: next.rulings }
-}
-
-// This makes the page's own calls, and is only here to be proved. Marking a list's items as
-// shipped, from top to bottom, leaves the team with the list's outcome, and the other app as it
-// was.
-pub fn shipping_in_order_gives_the_outcome(project: Project, team: Side) -> ProofOnly<Bool> {
-  claim result
-
-  start = Stage(project)
-  list = change_list(start, team)
-  var now = copy project
-  for i, change in list.changes {
-    invariant in_turn(start, list.changes[..i], team) is some(stage) and is_stage_of(now, stage)
-    invariant in_turn(start, list.changes[..i], team) is some(stage)
-      and identical(stage.comparison.walk.twins, now.twins)
-    invariant only_changes(team, project.twins, now.twins)
-
-    proof earlier_turns_succeed(start, list.changes, team, i + 1)
-    if change.status == :worked_out { mark_as_shipped(edit now, change) }
-  }
-
-  proof_only(
-    identical(now.twins.flow(team), list.outcome) and only_changes(team, project.twins, now.twins)
-  )
-}
-
-// This too is only here to be proved. Whichever item of a list is marked as shipped, neither app
-// loses a confirmation or an identity check unless that item has the warning.
-pub fn only_a_warned_item_costs_a_safeguard(
-  project: Project,
-  team: Side,
-  position: Int,
-) -> ProofOnly<Bool> {
-  claim result
-
-  start = Stage(project)
-  list = change_list(start, team)
-  change = list.changes.get(position) else return proof_only(true)
-  prove start.due(team)[position] == change.finding
-  prove project.rulings.get(change.finding.difference) == Ruling.correct(team.other())
-  var after = copy project
-  mark_as_shipped(edit after, change)
-  proof_only(
-    only_changes(team, project.twins, after.twins)
-      and (change.drops_safeguard
-        or keeps_safeguards(project.twins.flow(team), after.twins.flow(team)))
-  )
 }

@@ -2,8 +2,11 @@ import ./cases { following, links, with_all_shipped }
 import ./example { example_twins }
 import ./flow { Kind, Name }
 import ./outline { outline, screen }
+import ./picks { change_for, change_if_picked }
+import ./project { Project, Ruling }
 import ./random_apps { Sample }
 import ./random_banks { Draw, slipped_bank, project_with_bridges, project_with_ways_back }
+import ./shipping { mark_as_shipped }
 import ./skipping { arrive }
 import ./twins { Twins }
 

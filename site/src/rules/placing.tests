@@ -1,10 +1,11 @@
 import random
 import ./cases { apps, following, links, with_all_shipped }
-import ./changes { Change, change_for }
+import ./changes { Change }
 import ./comparison { Comparison }
 import ./example { example_twins }
 import ./flow { Flow, Kind, Name }
 import ./outline { Entry, notice, outline, screen }
+import ./picks { change_for }
 import ./twins { Side, Twins }
 import ./stage { Stage }
 

@@ -1,7 +1,7 @@
 // A team's change list as Markdown, to paste into a ticket or to send as a file.
 import ./bridges { Bridge }
 import ./changes { change_list }
-import ./comparison { Comparison, Difference, Finding }
+import ./comparison { Finding }
 import ./concerns { safeguard_concerns }
 import ./playback
 import ./stage { Stage }

@@ -1,8 +1,9 @@
 import ./cases { apps, following, with_all_shipped }
-import ./changes { mark_as_shipped }
+import ./comparison { Comparison, Difference }
 import ./outline { Entry, notice, screen }
 import ./project { Project, Ruling }
 import ./random_banks { Draw, slipped_bank, project_with_bridges, project_with_ways_back }
+import ./shipping { mark_as_shipped }
 import ./team { app_of, carry_out, read_items, screens_needed }
 import ./twins { Tap }
 

@@ -1,8 +1,9 @@
 import ./cases { apps, ending, following, choose_way_back, short_payment }
-import ./changes { change_for, change_list }
+import ./changes { change_list }
 import ./comparison { Comparison }
 import ./flow { Kind, Name }
 import ./outline { Entry, screen }
+import ./picks { change_for }
 import ./random_apps { tangle, with_notices }
 import ./random_banks
 import ./stage { Stage }

@@ -2,10 +2,10 @@
 import icons { Icon }
 import ../navigation
 import ../player
-import ../rules/changes
 import ../rules/comparison { Difference, Finding }
 import ../rules/flow { Name, read_name }
 import ../rules/pairing { Suggestion }
+import ../rules/picks { change_if_picked }
 import ../rules/project { Ruling }
 import ../rules/stage { Stage }
 import ../rules/twins { Side }
@@ -97,7 +97,7 @@ view Choice(finding: Finding, side: Side, is_picked: Bool, on.pick) {
   // A pick here leaves the other rulings as they are, so the team's list isn't worked out again.
   live others = state.rulings.filter((difference, _) => difference != finding.difference)
   live stage = Stage { comparison: state.compared, rulings: @others }
-  live change = changes.change_if_picked(@stage, finding, side.other())
+  live change = change_if_picked(@stage, finding, side.other())
   live team = state.twins.flow(side.other()).name
 
   <div class="choice" class.picked={is_picked} data-side={side}>

@@ -1,4 +1,4 @@
-// The stages that a list goes through, and why they're those that shipping its items gives.
+// The stages that a list goes through, and what's known of each item before the list is settled.
 part of changes
 
 spec fn ships_to(before: Stage, difference: Difference, team: Side, after: Stage) -> Bool {
@@ -46,16 +46,6 @@ spec fn is_settled(
         or (not change.can_ship and is_at_stake(at_start, change.finding, team)))
 }
 
-spec fn is_shipped(before: Project, difference: Difference, after: Project) -> Bool {
-  some(:correct(side)) = before.rulings.get(difference) else return identical(after, before)
-  now = Stage { comparison: Comparison(before.twins), rulings: before.rulings }
-  if now.after_change(difference, side.other()) is some(next) {
-    identical(after.twins, next.comparison.walk.twins) and identical(after.rulings, next.rulings)
-  } else {
-    identical(after, before)
-  }
-}
-
 // Only the items that have edits count.
 proof fn have_the_same_turns(start: Stage, a: [Change], b: [Change], team: Side, count: Int) {
   require 0 <= count <= a.size == b.size
@@ -69,18 +59,4 @@ proof fn have_the_same_turns(start: Stage, a: [Change], b: [Change], team: Side,
   }
 
   if count > 0 { have_the_same_turns(start, a, b, team, count - 1) }
-}
-
-proof fn earlier_turns_succeed(start: Stage, changes: [Change], team: Side, count: Int) {
-  require in_turn(start, changes, team) is not none and 0 <= count <= changes.size
-  claim in_turn(start, changes[..count], team) is not none
-
-  if count < changes.size {
-    earlier_turns_succeed(start, changes[..changes.size - 1], team, count)
-  }
-}
-
-spec fn is_stage_of(project: Project, stage: Stage) -> Bool {
-  identical(stage.comparison, Comparison(project.twins))
-    and identical(stage.rulings, project.rulings)
 }
