@@ -1,7 +1,7 @@
 // The tab where each app's screens are listed.
 import icons { Icon }
 import ../navigation
-import ../rules/cautions { Caution, cautions }
+import ../rules/screen_cautions { screen_cautions }
 import ../rules/flow { Flow, Name, Screen, ScreenId, read_name }
 import ../rules/twins { Side }
 import ../state
@@ -31,7 +31,7 @@ view AppScreens(side: Side) {
   }
 
   live flow = state.twins.flow(side)
-  live doubts = cautions(@flow)
+  live cautions = screen_cautions(@flow).group_by(it => it.0)
 
   task go_to_sought_screen {
     id = @open_id else return
@@ -63,8 +63,8 @@ view AppScreens(side: Side) {
           >
             <Overview flow={@flow} screen={screen} is_start={id == @flow.start}/>
           </button>
-          for caution in Caution.all.filter(it => @doubts.has((id, it))) {
-            <p class="caution"><Icon name={icons.triangle_alert}/>{caution.text}</p>
+          for (_, caution) in @cautions.get(id) else [] key caution {
+            <p class="caution"><Icon name={icons.triangle_alert}/>{caution.text()}</p>
           }
           if @open_id == id { <ScreenEditor side={side} id={id} screen={screen}/> }
         </li>

@@ -1,7 +1,7 @@
 // The cautions about skipped screens that go beside a verdict or a forecast.
 import icons { Icon }
 import ../navigation
-import ../rules/cautions { DoubtfulSkip, about_outcomes, doubtful_skips }
+import ../rules/screen_cautions { DoubtfulSkip, about_outcomes, doubtful_skips }
 import ../rules/twins { Twins }
 import ../state
 
@@ -35,10 +35,9 @@ view SkipCaution(twins: Twins, skip: DoubtfulSkip, verb: Str) {
     <Icon name={icons.triangle_alert} class="sign"/>
     <span>
       "“{screen.title}” in {flow.name} {verb}, but "
-      if skip.caution == :outcome {
-        "it's {screen.kind.phrase}. {about_outcomes}"
-      } else {
-        "it sounds like a confirmation or an identity check."
+      match skip.doubt {
+        :sounds_like_safeguard => "it sounds like a confirmation or an identity check."
+        :outcome => "it's {screen.kind.phrase}. {about_outcomes}"
       }
     </span>
     <button

@@ -1,7 +1,8 @@
 import ./example { example_twins }
 import ./outline { notice, outline, screen }
 
-expect cautions(example_twins().left).is_empty() and cautions(example_twins().right).is_empty()
+expect screen_cautions(example_twins().left).is_empty()
+  and screen_cautions(example_twins().right).is_empty()
 
 test "each doubtful screen gets its caution" {
   var flow = outline("App", [
@@ -13,8 +14,12 @@ test "each doubtful screen gets its caution" {
   ])
 
   flow.set_skippable(0, true)
-  expect cautions(flow).into_list()
-    == [(0, :not_one_way), (1, :sounds_like_safeguard), (2, :endless), (4, :unreachable)]
+  expect screen_cautions(flow) == [
+    (0, :not_skipped(:wrong_action_count)),
+    (1, :doubtful_skip(:sounds_like_safeguard)),
+    (2, :not_skipped(:leads_into_ring)),
+    (4, :unreachable),
+  ]
 }
 
 test "a safeguard's word is heard whatever punctuation is round it" {
@@ -27,7 +32,7 @@ test "a safeguard's word is heard whatever punctuation is round it" {
     "Face-ID",
   )
   flow = outline("App", [screen("Home", [("Pay", title)]), notice(title, "OK", "Home")])
-  expect cautions(flow).into_list() == [(1, :sounds_like_safeguard)]
+  expect screen_cautions(flow) == [(1, :doubtful_skip(:sounds_like_safeguard))]
 }
 
 test "a marked screen with two actions has a caution until it's skipped" {
@@ -37,11 +42,11 @@ test "a marked screen with two actions has a caution until it's skipped" {
   ])
 
   flow.set_skippable(1, true)
-  expect cautions(flow).into_list() == [(1, :no_way_back)]
+  expect screen_cautions(flow) == [(1, :not_skipped(:way_back_not_chosen))]
   flow.set_way_back(1, "OK")
-  expect cautions(flow).into_list() == [(1, :endless)]
+  expect screen_cautions(flow) == [(1, :not_skipped(:leads_into_ring))]
   flow.set_way_back(1, "Again")
-  expect cautions(flow).into_list() == [(1, :not_back)]
+  expect screen_cautions(flow) == [(1, :not_skipped(:way_back_goes_elsewhere))]
   flow.link(1, "Again", 0)
-  expect cautions(flow).is_empty()
+  expect screen_cautions(flow).is_empty()
 }
