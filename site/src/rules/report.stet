@@ -2,7 +2,7 @@
 import ./bridges { Bridge }
 import ./changes { change_list }
 import ./comparison { Finding }
-import ./concerns { safeguard_concerns }
+import ./bridge_cautions { safeguard_cautions }
 import ./playback
 import ./stage { Stage }
 import ./twins { Side, Twins }
@@ -65,7 +65,7 @@ fn exception_entry(twins: Twins, exception: Exception, team: Side) -> Text {
 }
 
 fn bridge_lines(twins: Twins, bridge: Bridge) -> List<Text> {
-  cautions = safeguard_concerns(twins, bridge).map(it => wording.concern(twins, bridge, it))
+  cautions = safeguard_cautions(twins, bridge).map(it => wording.bridge_caution(twins, bridge, it))
   ["  - Bridge back into step. {wording.both_taps(twins, bridge)}"]
     + cautions.map(caution => "    - **Caution:** {caution}")
 }

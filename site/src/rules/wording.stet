@@ -1,5 +1,5 @@
 // A difference or a bridge, in words.
-import ./concerns { Concern }
+import ./bridge_cautions { BridgeCaution }
 import ./bridges { Bridge }
 import ./comparison { Difference }
 import ./flow { Kind }
@@ -72,9 +72,9 @@ pub fn both_taps(twins: Twins, bridge: Bridge) -> Text {
   "{own_taps(twins, bridge, :left)}. {own_taps(twins, bridge, :right)}."
 }
 
-pub fn concern(twins: Twins, bridge: Bridge, about: Concern) -> Text {
+pub fn bridge_caution(twins: Twins, bridge: Bridge, caution: BridgeCaution) -> Text {
   :passes_more(side, kind, screens) =
-    about else return "This bridge is broken, and isn't crossed. {why_broken(twins, bridge)}"
+    caution else return "This bridge is broken, and isn't crossed. {why_broken(twins, bridge)}"
 
   (flow, other) = (twins.flow(side), twins.flow(side.other()))
   what = if kind == :identity { "identity checks" } else { "confirmations" }

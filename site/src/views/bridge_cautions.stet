@@ -2,7 +2,7 @@
 import icons { Icon }
 import ../navigation
 import ../player
-import ../rules/concerns { BridgeCaution, Concern, bridge_cautions }
+import ../rules/bridge_cautions { BridgeCaution, bridge_cautions }
 import ../rules/bridges { Bridge }
 import ../rules/comparison { Comparison }
 import ../rules/twins { Twins }
@@ -13,30 +13,35 @@ import ../state
 // or alter a screen on it, so a forecast may have more cautions.
 pub view BridgeCautions(judged: Comparison) {
   live now = bridge_cautions(state.compared)
-  live later = bridge_cautions(judged).filter(caution => not @now.has(caution))
+  live later = bridge_cautions(judged).filter(it => not @now.has(it))
 
   if not (@now.is_empty() and @later.is_empty()) {
     <ul class="cautions" aria-label="Cautions about bridges">
-      for caution in @now key caution { <Caution twins={state.twins} caution={caution}/> }
-      for caution in @later key caution {
-        <Caution twins={judged.walk.twins} caution={caution} when="Once the changes are shipped: "/>
+      for (bridge, caution) in @now key (bridge, caution) {
+        <BridgeCautionRow twins={state.twins} bridge={bridge} caution={caution}/>
+      }
+      for (bridge, caution) in @later key (bridge, caution) {
+        <BridgeCautionRow
+          twins={judged.walk.twins}
+          bridge={bridge}
+          caution={caution}
+          when="Once the changes are shipped: "
+        />
       }
     </ul>
   }
 }
 
-view Caution(twins: Twins, caution: BridgeCaution, when: Str = "") {
+view BridgeCautionRow(twins: Twins, bridge: Bridge, caution: BridgeCaution, when: Str = "") {
   fn show() {
-    player.open(caution.bridge.from)
+    player.open(bridge.from)
     navigation.show(:differences)
   }
-
-  bridge = caution.bridge
 
   <li class="bridge-caution">
     <Icon name={icons.triangle_alert} class="sign"/>
     <span>
-      <span class="concern">"{when}{wording.concern(twins, bridge, caution.concern)} "</span>
+      <span class="caution-text">"{when}{wording.bridge_caution(twins, bridge, caution)} "</span>
       <small class="muted">
         "{wording.headline(twins, bridge.from)}. {wording.both_taps(twins, bridge)}"
       </small>
@@ -47,11 +52,12 @@ view Caution(twins: Twins, caution: BridgeCaution, when: Str = "") {
   </li>
 }
 
-pub view Concerns(bridge: Bridge, concerns: [Concern]) {
-  for concern in concerns key concern {
+// These are drawn with the bridge itself.
+pub view CautionsOnBridge(bridge: Bridge, cautions: [BridgeCaution]) {
+  for caution in cautions key caution {
     <p class="on-bridge">
       <Icon name={icons.triangle_alert} class="sign"/>
-      <span class="concern">{wording.concern(state.twins, bridge, concern)}</span>
+      <span class="caution-text">{wording.bridge_caution(state.twins, bridge, caution)}</span>
     </p>
   }
 }

@@ -7,7 +7,7 @@ import ../rules/random_banks { project_with_bridges }
 
 with test_tabs
 
-fn beside(tab: BrowserTab) -> List<Text> { tab.texts(css(".bridge-caution .concern")) }
+fn beside(tab: BrowserTab) -> List<Text> { tab.texts(css(".bridge-caution .caution-text")) }
 
 // The same cautions are beside the forecast and the verdict, and with the bridge.
 fn expect_cautions(tab: BrowserTab, expected: [Text]) {
@@ -16,7 +16,7 @@ fn expect_cautions(tab: BrowserTab, expected: [Text]) {
     expect beside(tab) == expected
   }
 
-  expect tab.texts(css(".bridge .concern")) == expected
+  expect tab.texts(css(".bridge .caution-text")) == expected
 }
 
 const about_review = "On this bridge, iPhone passes more confirmations than Android: “Review”."
@@ -26,7 +26,7 @@ test "a bridge past a confirmation has a caution before it's saved, even if no r
   record_exception(tab, "Agreed")
   tab.click("Carry on from here")
   press_all(tab, ["Look", "Pay", "Next", "Send"], ["Sign in", "Enter PIN", "Pay", "Next"])
-  expect tab.texts(css(".concern")) == [about_review]
+  expect tab.texts(css(".caution-text")) == [about_review]
   tab.click("Save bridge")
   expect_cautions(tab, [about_review])
   expect tab.texts(css(".bridge-caution small")) == [
@@ -35,7 +35,7 @@ test "a bridge past a confirmation has a caution before it's saved, even if no r
 
   tab.click("Carry on from here")
   press_all(tab, ["Look"], ["Sign in", "Enter PIN"])
-  expect tab.count(css(".maker .concern")) == 0
+  expect tab.count(css(".maker .caution-text")) == 0
   tab.click("Save bridge")
   expect_cautions(tab, [about_review])
 }

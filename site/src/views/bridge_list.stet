@@ -1,12 +1,12 @@
 // The bridges that are listed with an exception.
 import ../player
-import ../rules/concerns { concerns_about }
+import ../rules/bridge_cautions as cautions { cautions_on }
 import ../rules/bridges { Bridge }
 import ../rules/comparison { Difference }
 import ../rules/twins { Side }
 import ../rules/wording
 import ../state
-import ./bridge_cautions { Concerns }
+import ./bridge_cautions { CautionsOnBridge }
 
 // This has the broken ones too, and the way to make another.
 pub view BridgesFrom(difference: Difference) {
@@ -43,6 +43,6 @@ pub view BridgeCard(bridge: Bridge, children: view()) {
     for side in Side.all {
       <p class="app-name" data-side={side}>{wording.own_taps(state.twins, bridge, side)}</p>
     }
-    <Concerns bridge={bridge} concerns={concerns_about(state.twins, bridge)}/>
+    <CautionsOnBridge bridge={bridge} cautions={cautions_on(state.twins, bridge)}/>
   </div>
 }

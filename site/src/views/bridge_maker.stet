@@ -2,13 +2,13 @@
 import icons { Icon }
 import widgets/toasts
 import ../player
-import ../rules/concerns { safeguard_concerns }
+import ../rules/bridge_cautions as cautions { safeguard_cautions }
 import ../rules/bridges { Bridge }
 import ../rules/comparison { parting }
 import ../rules/twins { Side }
 import ../rules/wording
 import ../state
-import ./bridge_cautions { Concerns }
+import ./bridge_cautions { CautionsOnBridge }
 
 pub view BridgeMaker(bridge: Bridge) {
   live can_save = bridge.works(state.twins)
@@ -24,7 +24,7 @@ pub view BridgeMaker(bridge: Bridge) {
         {wording.explanation(state.twins, parting(state.twins, none, bridge.end()))}
       }
     </p>
-    <Concerns bridge={bridge} concerns={safeguard_concerns(state.twins, bridge)}/>
+    <CautionsOnBridge bridge={bridge} cautions={safeguard_cautions(state.twins, bridge)}/>
     <div class="row">
       <button class="primary" disabled={not @can_save} on.click={save(bridge)}>
         "Save bridge"

@@ -454,7 +454,7 @@ test "each list gives an exception's working bridges, with their cautions" {
   tab = open_project(project)
   tab.click("Change lists")
   caution = "On this bridge, iPhone passes more confirmations than Android: “Review”."
-  expect bridges(tab).size == 2 and tab.texts(css(".bridge .concern")) == [caution]
+  expect bridges(tab).size == 2 and tab.texts(css(".bridge .caution-text")) == [caution]
   for team in ["iPhone", "Android"] {
     tab.click("Copy the {team} list")
     expect (tab.copied() else "").cut_text("  - Reason: Agreed\n").1 == """

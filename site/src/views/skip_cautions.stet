@@ -14,10 +14,10 @@ pub view SkipCautions(judged: Twins) {
   if not (@now.is_empty() and @later.is_empty()) {
     <ul class="cautions" aria-label="Cautions">
       for skip in @now key skip {
-        <SkipCaution twins={state.twins} skip={skip} verb="is skipped"/>
+        <SkipCautionRow twins={state.twins} skip={skip} verb="is skipped"/>
       }
       for skip in @later key skip {
-        <SkipCaution
+        <SkipCautionRow
           twins={judged}
           skip={skip}
           verb="will be skipped once the changes are shipped"
@@ -27,7 +27,7 @@ pub view SkipCautions(judged: Twins) {
   }
 }
 
-view SkipCaution(twins: Twins, skip: DoubtfulSkip, verb: Str) {
+view SkipCautionRow(twins: Twins, skip: DoubtfulSkip, verb: Str) {
   flow = twins.flow(skip.side)
   screen = flow.screens.get(skip.id) else return
 

@@ -179,13 +179,13 @@ test "a bridge passes over a notice with a way back, and breaks when that way ba
   record_exception(tab, "Agreed")
   tab.click("Carry on from here")
   press_all(tab, ["Look"], ["Sign in", "Enter PIN"])
-  expect tab.count(css(".concern")) == 0
+  expect tab.count(css(".caution-text")) == 0
   tab.click("Save bridge")
   expect bridges(tab) == ["iPhone: Look; Android: Sign in → Enter PIN"]
-  expect tab.count(css(".concern")) == 0
+  expect tab.count(css(".caution-text")) == 0
   choose_way_back(tab, "News in Android", "No way back")
   tab.click("Differences")
-  expect tab.texts(css(".bridge .concern")) == [
+  expect tab.texts(css(".bridge .caution-text")) == [
     "This bridge is broken, and isn't crossed. “Enter PIN” in Android no longer stops on “Home”.",
   ]
 }

@@ -6,9 +6,7 @@ import ./twins { Move, Side, Twins }
 import ./walk { ends_over, keeps_in_step }
 
 // In `passes_more`, the `screens` are all those of that kind that this app passes.
-pub type Concern = broken | passes_more(side: Side, kind: Kind, screens: List<ScreenId>)
-
-pub data BridgeCaution { bridge: Bridge, concern: Concern }
+pub type BridgeCaution = broken | passes_more(side: Side, kind: Kind, screens: List<ScreenId>)
 
 // Returns the screens of this kind on which one phone makes a tap. A screen that's tapped twice is
 // still only one safeguard.
@@ -28,21 +26,21 @@ pub fn passed(twins: Twins, bridge: Bridge, side: Side, kind: Kind) -> Set<Scree
   found
 }
 
-pub spec fn is_lopsided(twins: Twins, bridge: Bridge, concern: Concern) -> Bool {
-  :passes_more(side, kind, screens) = concern else return false
+pub spec fn is_lopsided(twins: Twins, bridge: Bridge, caution: BridgeCaution) -> Bool {
+  :passes_more(side, kind, screens) = caution else return false
   kind is :confirmation | :identity
     and screens == passed(twins, bridge, side, kind).keys()
     and screens.size > passed(twins, bridge, side.other(), kind).size
 }
 
 // This also serves for a bridge that's being made, and isn't in step yet.
-pub fn safeguard_concerns(twins: Twins, bridge: Bridge) -> List<Concern> {
-  claim every concern: Concern { result.has(concern) == is_lopsided(twins, bridge, concern) }
+pub fn safeguard_cautions(twins: Twins, bridge: Bridge) -> List<BridgeCaution> {
+  claim every caution: BridgeCaution { result.has(caution) == is_lopsided(twins, bridge, caution) }
 
   lopsided_in(:confirmation, twins, bridge) + lopsided_in(:identity, twins, bridge)
 }
 
-fn lopsided_in(kind: Kind, twins: Twins, bridge: Bridge) -> List<Concern> {
+fn lopsided_in(kind: Kind, twins: Twins, bridge: Bridge) -> List<BridgeCaution> {
   (left, right) = (passed(twins, bridge, :left, kind), passed(twins, bridge, :right, kind))
   if left.size > right.size { return [:passes_more(:left, kind, left.keys())] }
   if right.size > left.size { return [:passes_more(:right, kind, right.keys())] }
@@ -50,47 +48,44 @@ fn lopsided_in(kind: Kind, twins: Twins, bridge: Bridge) -> List<Concern> {
 }
 
 // A broken bridge isn't crossed, so it passes nothing.
-pub spec fn is_concern(twins: Twins, bridge: Bridge, concern: Concern) -> Bool {
-  if bridge.works(twins) { is_lopsided(twins, bridge, concern) } else { concern == :broken }
+pub spec fn has_caution(twins: Twins, bridge: Bridge, caution: BridgeCaution) -> Bool {
+  if bridge.works(twins) { is_lopsided(twins, bridge, caution) } else { caution == :broken }
 }
 
-pub fn concerns_about(twins: Twins, bridge: Bridge) -> List<Concern> {
-  claim every concern: Concern { result.has(concern) == is_concern(twins, bridge, concern) }
+pub fn cautions_on(twins: Twins, bridge: Bridge) -> List<BridgeCaution> {
+  claim every caution: BridgeCaution { result.has(caution) == has_caution(twins, bridge, caution) }
 
-  if bridge.works(twins) { safeguard_concerns(twins, bridge) } else { [:broken] }
+  if bridge.works(twins) { safeguard_cautions(twins, bridge) } else { [:broken] }
 }
 
-pub spec fn is_due(comparison: Comparison, caution: BridgeCaution) -> Bool {
-  (twins, bridge) = (comparison.walk.twins, caution.bridge)
-  twins.bridges.has(bridge)
-    and comparison.has(bridge.from)
-    and is_concern(twins, bridge, caution.concern)
+// The bridge's exception is found, and it has this caution.
+pub spec fn is_shown(comparison: Comparison, bridge: Bridge, caution: BridgeCaution) -> Bool {
+  twins = comparison.walk.twins
+  twins.bridges.has(bridge) and comparison.has(bridge.from) and has_caution(twins, bridge, caution)
 }
 
 // Returns the cautions that go beside this comparison's verdict, or beside a forecast of it.
-pub fn bridge_cautions(comparison: Comparison) -> List<BridgeCaution> {
-  claim every caution: BridgeCaution { result.has(caution) == is_due(comparison, caution) }
+pub fn bridge_cautions(comparison: Comparison) -> List<(Bridge, BridgeCaution)> {
+  claim every bridge: Bridge {
+    every caution: BridgeCaution {
+      result.has((bridge, caution)) == is_shown(comparison, bridge, caution)
+    }
+  }
 
   twins = comparison.walk.twins
-  var cautions = List<BridgeCaution>()
+  var found = List<(Bridge, BridgeCaution)>()
   for bridge in twins.bridges {
-    invariant every it: BridgeCaution {
-      cautions.has(it) == (is_due(comparison, it) and not _rest.has(it.bridge))
+    invariant every done: Bridge {
+      every caution: BridgeCaution {
+        found.has((done, caution)) == (is_shown(comparison, done, caution) and not _rest.has(done))
+      }
     }
 
     if not comparison.has(bridge.from) { continue }
-    cautions.append(cautions_about(twins, bridge))
+    found.append(cautions_on(twins, bridge).map(caution => (bridge, caution)))
   }
 
-  cautions
-}
-
-fn cautions_about(twins: Twins, bridge: Bridge) -> List<BridgeCaution> {
-  claim every it: BridgeCaution {
-    result.has(it) == (it.bridge == bridge and is_concern(twins, bridge, it.concern))
-  }
-
-  concerns_about(twins, bridge).map(concern => BridgeCaution { bridge, concern })
+  found
 }
 
 // This is the harm that a bridge must never do. If any route at all can cross one on which an app
@@ -111,7 +106,7 @@ pub proof fn no_bridge_hides_a_safeguard(
   require screens.size > passed(twins, bridge, side.other(), kind).size
 
   claim bridge_cautions(comparison)
-    .has(BridgeCaution { bridge, concern: :passes_more(side, kind, screens.keys()) })
+    .has((bridge, BridgeCaution.passes_more(side, kind, screens.keys())))
 
   none_is_missed(comparison, route[..route.size - bridge.size()], bridge.from)
 }

@@ -2,9 +2,9 @@ import ./cases
 import ./outline { screen }
 import ./project { Project }
 
-fn concerns_of(twins: Twins, iphone: [Text], android: [Text]) -> List<Concern> {
+fn cautions_of(twins: Twins, iphone: [Text], android: [Text]) -> List<BridgeCaution> {
   project = cases.bridged(Project { twins }, 0, iphone, android)
-  bridge_cautions(Comparison(project.twins)).map(it => it.concern)
+  bridge_cautions(Comparison(project.twins)).map(it => it.1)
 }
 
 test "a confirmation doesn't make up for an identity check, so each app gets a caution" {
@@ -14,7 +14,7 @@ test "a confirmation doesn't make up for an identity check, so each app gets a c
     [screen("Sure?", [("Yes", "Home")], kind: :confirmation), home],
   )
 
-  expect concerns_of(twins, ["Look"], ["Yes"])
+  expect cautions_of(twins, ["Look"], ["Yes"])
     == [:passes_more(:right, :confirmation, [0]), :passes_more(:left, :identity, [0])]
 }
 
@@ -29,12 +29,12 @@ test "two taps on one identity check don't make up for a second check" {
     ],
   )
 
-  expect concerns_of(twins, ["Resend", "Verify"], ["Enter", "Look"])
+  expect cautions_of(twins, ["Resend", "Verify"], ["Enter", "Look"])
     == [:passes_more(:right, :identity, [0, 1])]
 }
 
 test "a safeguard that a bridge only ends on isn't passed" {
   code = screen("Code", [], kind: :identity)
   twins = cases.apps([code], [screen("Welcome", [("Sign in", "Code")]), code])
-  expect concerns_of(twins, [], ["Sign in"]).is_empty()
+  expect cautions_of(twins, [], ["Sign in"]).is_empty()
 }
