@@ -1,6 +1,6 @@
 import test_tabs { css, open_tab }
 import ./reading { open_project, open_with, phones, press_all }
-import ./rules/cases
+import ./rules/cases { ring }
 import ./rules/flow { Flow }
 import ./rules/outline { outline, screen }
 import ./rules/twins { Twins }
@@ -35,11 +35,6 @@ test "the verdict that the flows are equivalent adds that titles aren't compared
     tab.click(label)
     expect not tab.is_visible("Titles aren't compared.")
   }
-}
-
-// Each screen's "Next" leads to the one after it, and the last leads back to the first.
-fn ring(name: Str, size: Int) -> Flow {
-  outline(name, List.filled_by(size, i => screen("Step {i}", [("Next", "Step {(i + 1) % size}")])))
 }
 
 test "the verdict waits for every pair, however many there are" {

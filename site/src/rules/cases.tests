@@ -1,9 +1,11 @@
-// Pairs of small apps that several tests share. iPhone is on the left.
+// Pairs of small apps that several tests share, and the ways to ask the rules about them. iPhone is
+// on the left.
 import ./bridges { Bridge }
-import ./changes { change_list, forecast }
+import ./changes { Change, change_list, forecast }
 import ./comparison { Comparison }
-import ./flow { Flow, Name }
+import ./flow { Flow, Kind, Name, ScreenId }
 import ./outline { Entry, notice, outline, screen }
+import ./picks { change_for }
 import ./project { Project, Ruling }
 import ./twins { Side, Tap, Twins }
 import ./stage { Stage }
@@ -18,6 +20,25 @@ pub fn following(twins: Twins, correct: Side) -> Project {
   Project { twins, rulings }
 }
 
+// The change that's shown for this team at one of the differences, while none is decided.
+pub fn change_at(twins: Twins, team: Side, position: Int = 0) -> Change {
+  stage = Stage(Project { twins })
+  change_for(stage, stage.comparison.findings[position], team)
+}
+
+// This team's items, once the other app is picked as correct at every difference.
+pub fn full_list(twins: Twins, team: Side) -> List<Change> {
+  change_list(Stage(following(twins, team.other())), team).changes
+}
+
+// Each difference's route, as one of the phones taps it.
+pub fn routes(twins: Twins, side: Side) -> List<Text> {
+  Comparison(copy twins).findings
+    .map(finding => finding.route.map(move => move.on(side) else "waits").join(", "))
+}
+
+pub fn id_of(flow: Flow, title: Str) -> ScreenId { flow.find(title) else panic("it's listed") }
+
 // The project with the apps that the page forecasts.
 pub fn with_all_shipped(project: Project) -> Project {
   stage = Stage(project)
@@ -30,6 +51,27 @@ pub fn links(flow: Flow, title: Str) -> List<Text> {
   found = flow.screens.values().first_where(it => it.title == title) else return ["no such screen"]
   found.actions.map((name, to) => "{name}: {flow.screens[to].title}")
 }
+
+// Each screen's "Next" leads to the one after it, and the last leads back to the first.
+pub fn ring(name: Name, size: Int) -> Flow {
+  outline(name, List.filled_by(size, i => screen("Step {i}", [("Next", "Step {(i + 1) % size}")])))
+}
+
+// Home leads to a confirmation, whose two buttons lead as given. The last screen is titled "Sent".
+pub fn paying(
+  send: Name = "Sent",
+  cancel: Name = "Home",
+  sent: Entry = screen("Sent", [("Done", "Home")], kind: :success),
+) -> List<Entry> {
+  [
+    screen("Home", [("Pay", "Review")]),
+    screen("Review", [("Send", send), ("Cancel", cancel)], kind: :confirmation),
+    sent,
+  ]
+}
+
+// A marked screen of this kind, whose "Done" leads home.
+pub fn marked(title: Name, kind: Kind) -> Entry { Entry { ..notice(title, "Done", "Home"), kind } }
 
 pub fn ending() -> List<Entry> {
   [
@@ -196,7 +238,7 @@ pub fn paid(project: Project) -> Project {
 
 // Marks a screen, and chooses its way back.
 pub fn choose_way_back(edit flow: Flow, title: Str, action: Text) {
-  id = flow.find(title) else panic("it's listed")
+  id = id_of(flow, title)
   flow.set_skippable(id, true)
   flow.set_way_back(id, action)
 }

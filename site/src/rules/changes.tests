@@ -1,4 +1,4 @@
-import ./cases { following, links, with_all_shipped }
+import ./cases { change_at, following, id_of, links, with_all_shipped }
 import ./example { example_twins }
 import ./flow { Kind, Name }
 import ./outline { outline, screen }
@@ -10,56 +10,55 @@ import ./shipping { mark_as_shipped }
 import ./skipping { arrive }
 import ./twins { Twins }
 
-fn example_change(number: Int, team: Side) -> Change {
-  comparison = Comparison(example_twins())
-  change_for(Stage { comparison }, comparison.findings[number], team)
-}
-
 test "a change says what to add, redirect and remove" {
-  expect example_change(0, :right).edits == [
+  example = example_twins()
+  expect change_at(example, :right, position: 0).edits == [
     "Add an identity check, “Passcode”, where “Verify” leads to “Card PIN” and “Cancel” leads to “Wallet”.",
     "On “Wallet”, make “Show PIN” lead to “Passcode” instead of “Card PIN”.",
   ]
 
-  expect example_change(4, :right).edits
+  expect change_at(example, :right, position: 4).edits
     == ["On “Check and send”, make “Cancel” lead to “Overview” instead of “Recipients”."]
-  expect example_change(5, :right).edits
+  expect change_at(example, :right, position: 5).edits
     == ["On “On its way”, remove “Share receipt”.", "Remove “Receipt”, which is no longer reached."]
-  expect example_change(5, :left).edits == [
+  expect change_at(example, :left, position: 5).edits == [
     "Add an ordinary screen, “Receipt”, where “Close” leads to “Payment sent”.",
     "On “Payment sent”, add “Share receipt”, leading to “Receipt”.",
   ]
 }
 
 test "each of the example's other changes is worked out too" {
-  expect example_change(0, :left).edits == [
+  example = example_twins()
+  expect change_at(example, :left, position: 0).edits == [
     "On “Your card”, make “Show PIN” lead to “Your PIN” instead of “Passcode”.",
     "Remove “Passcode”, which is no longer reached.",
   ]
 
-  expect example_change(1, :left).edits == [
+  expect change_at(example, :left, position: 1).edits == [
     "Add a confirmation, “Lock this card?”, where “Confirm” leads to “Card frozen” and “Cancel” leads to “Your card”.",
     "On “Your card”, make “Freeze” lead to “Lock this card?” instead of “Card frozen”.",
   ]
 
-  expect example_change(1, :right).edits == [
+  expect change_at(example, :right, position: 1).edits == [
     "On “Wallet”, make “Lock card” lead to “Card locked” instead of “Lock this card?”.",
     "Remove “Lock this card?”, which is no longer reached.",
   ]
 
-  expect example_change(2, :left).edits == ["On “Text code”, remove “Resend code”."]
-  expect example_change(2, :right).edits
+  expect change_at(example, :left, position: 2).edits == ["On “Text code”, remove “Resend code”."]
+  expect change_at(example, :right, position: 2).edits
     == ["On “One-time code”, add “Resend code”, leading to “One-time code”."]
-  expect example_change(3, :left).edits
+  expect change_at(example, :left, position: 3).edits
     == ["On “Text code”, add “Send again”, leading to “Text code”."]
-  expect example_change(3, :right).edits == ["On “One-time code”, remove “Send again”."]
-  expect example_change(4, :left).edits
+  expect change_at(example, :right, position: 3).edits
+    == ["On “One-time code”, remove “Send again”."]
+  expect change_at(example, :left, position: 4).edits
     == ["On “Review payment”, make “Cancel” lead to “Payees” instead of “Home”."]
 }
 
 test "a change that takes away a safeguard is flagged, and one that adds one isn't" {
+  example = example_twins()
   flags = [Side.left, Side.right].map(team => {
-    List.filled_by(6, number => example_change(number, team).drops_safeguard)
+    List.filled_by(6, number => change_at(example, team, position: number).drops_safeguard)
   })
 
   expect flags[0] == [true, false, false, false, false, false]
@@ -75,9 +74,8 @@ test "copying a shortcut round a confirmation is flagged" {
 
   var right = left
   right.link(0, "Quick pay", 2)
-  comparison = Comparison(Twins { left, right })
-  expect change_for(Stage { comparison }, comparison.findings[0], :left).drops_safeguard
-  expect not change_for(Stage { comparison }, comparison.findings[0], :right).drops_safeguard
+  expect change_at(Twins { left, right }, :left).drops_safeguard
+  expect not change_at(Twins { left, right }, :right).drops_safeguard
 }
 
 test "following one app throughout makes the example equivalent, in two rounds" (correct: Side) {
@@ -96,7 +94,7 @@ test "following one app throughout makes the example equivalent, in two rounds" 
 
 test "shipping a change twice does nothing more" {
   var project = Project { twins: example_twins() }
-  change = example_change(0, :right)
+  change = change_at(project.twins, :right)
   project.rulings[change.finding.difference] = :correct(:left)
   mark_as_shipped(edit project, change)
   once = project
@@ -115,8 +113,7 @@ test "a change has edits unless it says that it can't be worked out" (sample: Sa
 test "swapping an identity check for a mere confirmation is flagged" {
   var twins = example_twins()
   twins.right.set_kind(0, :confirmation)
-  comparison = Comparison(twins)
-  change = change_for(Stage { comparison }, comparison.findings[0], :left)
+  change = change_at(twins, :left)
   expect change.edits == ["Make “Face check” a confirmation."] and change.drops_safeguard
 }
 
@@ -226,24 +223,19 @@ fn needs_warning(before: Flow, after: Flow) -> Bool {
 }
 
 fn expect_warnings(project: Project) {
-  comparison = Comparison(copy project.twins)
+  stage = Stage(project)
   for team in Side.all {
     var in_order = project
-    for change in change_list(Stage(project), team).changes {
-      difference = change.finding.difference
+    for change in change_list(stage, team).changes {
       before = copy in_order.twins.flow(team)
       if not change.edits.is_empty() { mark_as_shipped(edit in_order, change) }
       var early = project
       mark_as_shipped(edit early, change)
       if needs_warning(before, in_order.twins.flow(team))
           or needs_warning(project.twins.flow(team), early.twins.flow(team)) {
-        undecided = project.rulings.filter((other, _) => other != difference)
+        undecided = stage.undecided_at(change.finding.difference)
         expect change.drops_safeguard
-        expect change_for(
-          Stage { comparison, rulings: undecided },
-          change.finding,
-          team,
-        ).drops_safeguard
+        expect change_for(undecided, change.finding, team).drops_safeguard
       }
     }
   }
@@ -320,8 +312,8 @@ test "steps in front of any of a bank's safeguards bring no warning" {
   retreat = each(Retreat.back, Retreat.cancel, Retreat.both)
   steps = each(1, 2)
   kind = each(Kind.ordinary, Kind.error)
-  bank = slipped_bank(0).project().twins.left
-  home = bank.find("Home") else panic("the bank has one")
+  bank = random_banks.bank()
+  home = id_of(bank, "Home")
   for id, from in bank.screens {
     for action, safeguard in from.actions {
       if not bank.screens[safeguard].kind.is_safeguard() { continue }
@@ -336,8 +328,7 @@ test "steps in front of any of a bank's safeguards bring no warning" {
         onward = "Onward"
       }
 
-      comparison = Comparison(Twins { left: longer, right: bank })
-      change = change_for(Stage { comparison }, comparison.findings[0], :right)
+      change = change_at(Twins { left: longer, right: bank }, :right)
       expect change.edits.size == steps + 1 and not change.drops_safeguard
     }
   }

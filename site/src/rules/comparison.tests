@@ -1,10 +1,11 @@
 import ./bridges { Bridge }
+import ./cases { routes }
 import ./flow { Flow }
 import ./outline { notice, outline, screen }
 import ./playback
 import ./random_apps { Bridged, Sample, tangle, with_ways_back }
 
-fn paying(name: Str, middle: outline.Entry) -> Flow {
+fn with_two_taps_to(name: Str, middle: outline.Entry) -> Flow {
   outline(name, [
     screen("Home", [("Pay", middle.title), ("Pay again", middle.title)]),
     middle,
@@ -12,30 +13,26 @@ fn paying(name: Str, middle: outline.Entry) -> Flow {
   ])
 }
 
-fn routes(comparison: Comparison) -> List<Text> {
-  comparison.findings.map(finding => finding.route.map(it => it.on(:left) else "").join(", "))
-}
-
 test "different notices make no difference" {
-  left = paying("iPhone", notice("Tip", "OK", "Sent"))
-  right = paying("Android", notice("Offer", "No thanks", "Sent"))
+  left = with_two_taps_to("iPhone", notice("Tip", "OK", "Sent"))
+  right = with_two_taps_to("Android", notice("Offer", "No thanks", "Sent"))
   expect Comparison(Twins { left, right }).is_equivalent()
 }
 
 test "each tap that gets round a confirmation is reported" {
-  left = paying("iPhone", screen("Sure?", [("OK", "Sent")], kind: :confirmation))
-  right = paying("Android", notice("Sure?", "OK", "Sent"))
+  left = with_two_taps_to("iPhone", screen("Sure?", [("OK", "Sent")], kind: :confirmation))
+  right = with_two_taps_to("Android", notice("Sure?", "OK", "Sent"))
   comparison = Comparison(Twins { left, right })
-  expect routes(comparison) == ["Pay", "Pay again"]
+  expect routes(comparison.walk.twins, :left) == ["Pay", "Pay again"]
   expect comparison.findings[0].difference.gap is :parting(_, :confirmation, :success)
 }
 
 test "the walk goes on past an action that only one app has" {
-  left = paying("iPhone", screen("Amount", [("Send", "Sent"), ("Help", "Home")]))
-  var right = paying("Android", screen("Amount", [("Send", "Sent")]))
+  left = with_two_taps_to("iPhone", screen("Amount", [("Send", "Sent"), ("Help", "Home")]))
+  var right = with_two_taps_to("Android", screen("Amount", [("Send", "Sent")]))
   right.link(2, "Share", 2)
   comparison = Comparison(Twins { left, right })
-  expect routes(comparison) == ["Pay", "Pay, Send"]
+  expect routes(comparison.walk.twins, :left) == ["Pay", "Pay, Send"]
   expect comparison.findings[0].difference.gap == :extra(:left, "Help")
   expect comparison.findings[1].difference.gap == :extra(:right, "Share")
 }
@@ -43,7 +40,7 @@ test "the walk goes on past an action that only one app has" {
 test "apps that open differently differ after no taps" {
   left = outline("iPhone", [screen("Passcode", [], kind: :identity)])
   right = outline("Android", [screen("Home", [])])
-  expect routes(Comparison(Twins { left, right })) == [""]
+  expect routes(Twins { left, right }, :left) == [""]
 }
 
 // Tries every route from `here` that repeats no screen.

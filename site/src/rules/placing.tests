@@ -1,24 +1,15 @@
 import random
-import ./cases { apps, following, links, with_all_shipped }
-import ./changes { Change }
-import ./comparison { Comparison }
+import ./cases { apps, change_at, following, id_of, links, marked, with_all_shipped }
 import ./example { example_twins }
 import ./flow { Flow, Kind, Name }
 import ./outline { Entry, notice, outline, screen }
-import ./picks { change_for }
 import ./twins { Side, Twins }
-import ./stage { Stage }
 
-fn first_change(twins: Twins, team: Side) -> Change {
-  comparison = Comparison(copy twins)
-  change_for(Stage { comparison }, comparison.findings[0], team)
-}
-
-fn paying(next: Name) -> List<Entry> {
+fn amount_then(next: Name) -> List<Entry> {
   [
     screen("Home", [("Pay", "Amount")]),
     screen("Amount", [("Next", next), ("Back", "Home")]),
-    Entry { ..notice("Sent", "Done", "Home"), kind: :success },
+    marked("Sent", :success),
   ]
 }
 
@@ -26,11 +17,11 @@ fn review(actions: List<(Name, Name)>) -> Entry { screen("Review", actions, kind
 
 // Only iPhone asks to confirm, and both apps skip their success message.
 fn unconfirmed(actions: List<(Name, Name)> = [("Send", "Sent"), ("Edit", "Amount")]) -> Twins {
-  apps(paying("Review") + [review(actions)], paying("Sent"))
+  apps(amount_then("Review") + [review(actions)], amount_then("Sent"))
 }
 
 test "a missing confirmation goes in front of a skipped success message" {
-  change = first_change(unconfirmed(), :right)
+  change = change_at(unconfirmed(), :right)
   expect not change.drops_safeguard
     and change.edits == [
       "Add a confirmation, “Review”, where “Send” leads to “Sent” and “Edit” leads to “Amount”.",
@@ -39,7 +30,7 @@ test "a missing confirmation goes in front of a skipped success message" {
 }
 
 test "removing the confirmation keeps the message, since the correct app skips one too" {
-  change = first_change(unconfirmed(), :left)
+  change = change_at(unconfirmed(), :left)
   expect change.drops_safeguard
     and change.edits == [
       "On “Amount”, make “Next” lead to “Sent” instead of “Review”.",
@@ -51,7 +42,7 @@ test "a missing passcode goes in front of a skipped PIN, and its Cancel doesn't 
   var twins = example_twins()
   twins.right.remove_action(11, "Copy PIN")
   for side in Side.all { twins.flow(side).set_skippable(11, true) }
-  expect first_change(twins, :right).edits == [
+  expect change_at(twins, :right).edits == [
     "Add an identity check, “Passcode”, where “Verify” leads to “Card PIN” and “Cancel” leads to “Wallet”.",
     "On “Wallet”, make “Show PIN” lead to “Passcode” instead of “Card PIN”.",
   ]
@@ -68,7 +59,7 @@ test "a notice stays in front of a new safeguard if the correct app has its titl
     [screen("Home", [("Pay", "Tips")]), notice("Tips", "OK", "Sent")] + cases.ending()[1..],
   )
 
-  expect first_change(twins, :right).edits
+  expect change_at(twins, :right).edits
     == ["Add a confirmation, “Review”, where “Send” leads to “{after_sending}”.", link]
 }
 
@@ -81,7 +72,7 @@ test "the message goes on the button that shows it in the correct app, whichever
 }
 
 test "the change isn't worked out if nothing tells Send from Cancel" {
-  expect first_change(unconfirmed(actions: [("Cancel", "Home"), ("Send", "Home")]), :right).status
+  expect change_at(unconfirmed(actions: [("Cancel", "Home"), ("Send", "Home")]), :right).status
     == :unknown
 }
 
@@ -91,7 +82,7 @@ test "nor if only Cancel stops where the skipped message does" {
   twins.left.link(2, "Done", 1)
   twins.left.retitle(2, each("Sent", "Receipt"))
   twins.left.set_kind(2, each(Kind.success, Kind.ordinary))
-  expect first_change(twins, :right).status == :unknown
+  expect change_at(twins, :right).status == :unknown
 }
 
 test "nor if the screen after a skipped one is only guessed to be the safeguard" {
@@ -101,21 +92,21 @@ test "nor if the screen after a skipped one is only guessed to be the safeguard"
     [screen("Home", [("Show PIN", "Tip")]), notice("Tip", "Got it", "Check"), check],
   )
 
-  expect first_change(twins, :right).edits == ["Make “Check” an identity check."]
+  expect change_at(twins, :right).edits == ["Make “Check” an identity check."]
   match each(0, 1, 2) {
     0 => twins.right.retitle(2, "Options")
     1 => twins.right.set_kind(1, :success)
     else => _ = twins.left.add_screen("Tip")
   }
 
-  expect first_change(twins, :right).status == :unknown
+  expect change_at(twins, :right).status == :unknown
 }
 
 test "nor if the message goes back to the confirmation that would be removed, though that warns" {
   var twins = unconfirmed()
   twins.left.link(2, "Back", 3)
   twins.left.set_way_back(2, "Back")
-  change = first_change(twins, :left)
+  change = change_at(twins, :left)
   expect change.status == :unknown and change.drops_safeguard
 }
 
@@ -133,10 +124,10 @@ test "two taps that share the message both go through the confirmation, or both 
 test "a check on opening goes in front of a skipped balance, which stays if it's removed" {
   rest = [notice("Balance", "OK", "Home"), screen("Home", [("Refresh", "Home")])]
   twins = apps([screen("Face ID", [("Look", "Balance")], kind: :identity)] + rest, rest)
-  expect first_change(twins, :right).edits
+  expect change_at(twins, :right).edits
     == ["Add an identity check, “Face ID”, where “Look” leads to “Balance”.", "Open on “Face ID”."]
 
-  expect first_change(twins, :left).edits
+  expect change_at(twins, :left).edits
     == ["Open on “Balance”.", "Remove “Face ID”, which is no longer reached."]
 }
 
@@ -145,11 +136,11 @@ test "a wrong link to a confirmation isn't mended by showing its success message
   twins.left.link(1, "Back", 3)
   twins.right = outline(
     "Android",
-    paying("Review")
+    amount_then("Review")
       + [review([("Send", "Sent"), ("Edit", "Amount")]), notice("Not sent", "Done", "Home")],
   )
   twins.right.link(1, "Back", 4)
-  expect first_change(twins, :left).edits
+  expect change_at(twins, :left).edits
     == ["On “Amount”, make “Back” lead to “Home” instead of “Review”."]
 }
 
@@ -217,7 +208,7 @@ fn any_payments(seed: Int) -> (Payment, Payment) {
 
 // Returns the titles that a customer sees from pressing this action, as they go on by "Go".
 fn seen(flow: Flow, title: Str, action: Text) -> List<Name> {
-  var id = flow.screens[flow.find(title) else panic("it's listed")].actions[action]
+  var id = flow.screens[id_of(flow, title)].actions[action]
   var titles = List<Name>()
   loop {
     titles.push(flow.screens[id].title)
@@ -231,7 +222,7 @@ test "in 2,000 payments, an added safeguard guards each skipped screen that it s
   for seed in 0..2000 {
     (correct, own) = any_payments(seed)
     twins = apps(correct.screens(), own.screens())
-    change = first_change(twins, :right)
+    change = change_at(twins, :right)
     expect not change.drops_safeguard
     if change.status == :unknown { continue }
     android = with_all_shipped(following(twins, :left)).twins.right
@@ -254,7 +245,7 @@ test "and a removed one leaves the skipped screens behind it, if the correct app
   for seed in 0..2000 {
     (own, correct) = any_payments(seed)
     twins = apps(own.screens(), correct.screens())
-    change = first_change(twins, :left)
+    change = change_at(twins, :left)
     expect change.drops_safeguard
     if change.status == :unknown { continue }
     iphone = with_all_shipped(following(twins, :right)).twins.left

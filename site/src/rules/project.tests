@@ -10,9 +10,7 @@ fn ruling_on_all(comparison: Comparison, ruling: Ruling) -> Map<Difference, Ruli
 }
 
 test "the example's differences are found, shortest first" {
-  routes = Comparison(example_twins()).findings
-    .map(it => it.route.map(move => move.on(:left) else "").join(", "))
-  expect routes == [
+  expect cases.routes(example_twins(), :left) == [
     "Unlock, Cards, Show PIN",
     "Unlock, Cards, Freeze",
     "Unlock, Pay someone, New payee, Continue",

@@ -23,15 +23,15 @@ pub data Sample { shared: List<Slip>, slips: List<(Side, Slip)>, pairings: List<
 pub fn Sample.twins(self) -> Twins {
   var app = Flow("App", "Screen 0")
   for id in 1..5 { app.link(id - 1, "next", app.add_screen("Screen {id}")) }
-  for slip in @shared { make(edit app, slip) }
+  for slip in @shared { make_slip(edit app, slip) }
 
   pairings = @pairings.map(((left, right)) => Tap { left: left.name, right: right.name })
   var twins = Twins { left: app, right: app, pairings: Set.of(pairings) }
-  for (side, slip) in @slips { make(edit twins.flow(side), slip) }
+  for (side, slip) in @slips { make_slip(edit twins.flow(side), slip) }
   twins
 }
 
-fn make(edit app: Flow, slip: Slip) {
+fn make_slip(edit app: Flow, slip: Slip) {
   match slip {
     :link(from, word, to) => app.link(from, word.name, to)
     :unlink(from, word) => app.remove_action(from, word.name)
@@ -78,7 +78,7 @@ pub data Bridged { sample: Sample, plans: List<Plan>, edits: List<(Side, Slip)> 
 
 pub fn Bridged.project(self) -> Project {
   var project = with_bridges(Project { twins: @sample.twins() }, @plans)
-  for (side, slip) in @edits { make(edit project.twins.flow(side), slip) }
+  for (side, slip) in @edits { make_slip(edit project.twins.flow(side), slip) }
   project
 }
 

@@ -111,7 +111,7 @@ fn leave_out(edit app: Flow, step: Int, onward: Int) {
   app.remove_screen(step)
 }
 
-fn bank() -> Flow {
+pub fn bank() -> Flow {
   outline("iPhone", [
     screen("Sign in", [("Unlock", "Home")], kind: :identity),
     screen("Home", [

@@ -1,4 +1,4 @@
-import ./cases { apps, following, with_all_shipped }
+import ./cases { apps, following, full_list, with_all_shipped }
 import ./comparison { Comparison, Difference }
 import ./outline { Entry, notice, screen }
 import ./project { Project, Ruling }
@@ -146,9 +146,9 @@ test "an item isn't said to be taken care of when its tap has merely been remove
     ],
   )
 
-  list = change_list(Stage(without_sharing(twins)), :right)
-  expect list.changes[0].edits == ["On “Details”, remove “Save”."]
-  expect list.changes[1].status == :unknown and not list.changes[1].can_ship
+  changes = change_list(Stage(without_sharing(twins)), :right).changes
+  expect changes[0].edits == ["On “Details”, remove “Save”."]
+  expect changes[1].status == :unknown and not changes[1].can_ship
 }
 
 test "nor when its route then ends on another screen that lacks the same action" {
@@ -160,10 +160,10 @@ test "nor when its route then ends on another screen that lacks the same action"
   )
 
   // The last item sends "Next" to "Tips", which has "Help" but not "Pay".
-  list = change_list(Stage(following(twins, :left)), :right)
-  expect list.changes.map(it => wording.headline(twins, it.finding.difference))[..2]
+  changes = full_list(twins, :right)
+  expect changes.map(it => wording.headline(twins, it.finding.difference))[..2]
     == ["Only iPhone offers “Pay”", "Only iPhone offers “Help”"]
-  expect list.changes.map(it => it.status) == [:unknown, :covered, :worked_out]
+  expect changes.map(it => it.status) == [:unknown, :covered, :worked_out]
 }
 
 test "an item is taken care of even if only one app has a notice on its route" {
@@ -174,8 +174,8 @@ test "an item is taken care of even if only one app has a notice on its route" {
   twins.right.link(tip, "OK", 1)
   twins.right.set_skippable(tip, true)
   twins.right.link(0, "Quick PIN", tip)
-  list = change_list(Stage(following(twins, :left)), :right)
-  expect list.changes.map(it => it.status) == [:worked_out, :covered]
+  changes = full_list(twins, :right)
+  expect changes.map(it => it.status) == [:worked_out, :covered]
 }
 
 test "an item doesn't edit a notice that another would remove if it were shipped first" {

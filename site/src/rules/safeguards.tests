@@ -1,5 +1,6 @@
-import ./cases { apps, ending, following, choose_way_back, short_payment }
-import ./changes { change_list }
+import ./cases {
+  apps, change_at, choose_way_back, ending, following, full_list, id_of, short_payment,
+}
 import ./comparison { Comparison }
 import ./flow { Kind, Name }
 import ./outline { Entry, screen }
@@ -9,24 +10,21 @@ import ./random_banks
 import ./stage { Stage }
 
 // Whether picking the other app as correct, at the first difference, warns about this team's app.
-fn warns(twins: Twins, team: Side) -> Bool {
-  comparison = Comparison(copy twins)
-  change_for(Stage { comparison }, comparison.findings[0], team).drops_safeguard
-}
+fn warns(twins: Twins, team: Side) -> Bool { change_at(twins, team).drops_safeguard }
 
 test "a new step that lets a customer skip a safeguard is flagged" {
   // "Amount" could always be reached by "Choose", so only this tap gets any weaker.
   var twins = cases.unchecked_payee(true)
-  twins.right.link(0, "New payee", twins.right.find("Text code") else panic("it's listed"))
+  twins.right.link(0, "New payee", id_of(twins.right, "Text code"))
   expect not warns(twins, :right)
-  twins.left.link(1, "Skip", twins.left.find("Amount") else panic("it's listed"))
+  twins.left.link(1, "Skip", id_of(twins.left, "Amount"))
   expect warns(twins, :right)
 }
 
 test "so is one that takes the place of the steps that led to it" {
   var twins = cases.unchecked_payee(true)
   step = twins.right.add_screen("Nickname")
-  twins.right.link(step, "Go on", twins.right.find("Amount") else panic("it's listed"))
+  twins.right.link(step, "Go on", id_of(twins.right, "Amount"))
   twins.right.link(0, "New payee", step)
   expect warns(twins, :left)
 }
@@ -46,8 +44,7 @@ test "a change that can't be worked out is flagged only if the correct app lacks
   var twins = cases.missing_purpose()
   expect not warns(twins, :right)
   twins.left.set_kind(3, :ordinary)
-  comparison = Comparison(copy twins)
-  change = change_for(Stage { comparison }, comparison.findings[0], :right)
+  change = change_at(twins, :right)
   expect change.status == :unknown and change.drops_safeguard
 }
 
@@ -57,15 +54,9 @@ test "a pick is flagged if it leaves a later item to remove a confirmation" {
     [screen("Home", [("Stay", "Home")])],
   )
 
-  comparison = Comparison(copy twins)
-  rulings = following(twins, :right).rulings
   expect not warns(twins, :left)
-  expect change_list(Stage { comparison, rulings }, :left).changes.map(it => it.drops_safeguard)
-    == [false, true]
-  for finding in comparison.findings {
-    others = rulings.filter((difference, _) => difference != finding.difference)
-    expect change_for(Stage { comparison, rulings: others }, finding, :left).drops_safeguard
-  }
+  expect full_list(twins, :left).map(it => it.drops_safeguard) == [false, true]
+  expect warns_last(twins, 0, :left) and warns_last(twins, 1, :left)
 }
 
 test "a confirmation that one item cuts off and the next brings back isn't flagged" {
@@ -75,8 +66,8 @@ test "a confirmation that one item cuts off and the next brings back isn't flagg
     [screen("Home", [("Help", "Amount"), ("Pay", "Help")])] + others,
   )
 
-  list = change_list(Stage(following(twins, :left)), :right)
-  expect list.changes.map(it => (it.edits.size, it.drops_safeguard)) == [(1, false), (1, false)]
+  changes = full_list(twins, :right)
+  expect changes.map(it => (it.edits.size, it.drops_safeguard)) == [(1, false), (1, false)]
 }
 
 test "a safeguard that only comes after the success message isn't still in the way" {
@@ -97,12 +88,10 @@ test "a safeguard that only comes after the success message isn't still in the w
 }
 
 // Whether a pick warns, when the same app is already picked as correct at every other difference.
-fn warns_last(twins: Twins, number: Int, team: Side) -> Bool {
-  comparison = Comparison(copy twins)
-  finding = comparison.findings[number]
-  rulings = following(twins, team.other()).rulings
-  others = rulings.filter((difference, _) => difference != finding.difference)
-  change_for(Stage { comparison, rulings: others }, finding, team).drops_safeguard
+fn warns_last(twins: Twins, position: Int, team: Side) -> Bool {
+  stage = Stage(following(twins, team.other()))
+  finding = stage.comparison.findings[position]
+  change_for(stage.undecided_at(finding.difference), finding, team).drops_safeguard
 }
 
 test "a pick is flagged if it costs a second safeguard, in an item that already drops one" {
@@ -114,9 +103,9 @@ test "a pick is flagged if it costs a second safeguard, in an item that already 
     [screen("Home", [("Stay", "Home")])],
   )
 
-  list = change_list(Stage(following(twins, :right)), :left)
-  expect list.changes[0].edits == ["On “Home”, remove “Pay again”."]
-  expect list.changes[1].edits.has("Remove “Review”, which is no longer reached.")
+  changes = full_list(twins, :left)
+  expect changes[0].edits == ["On “Home”, remove “Pay again”."]
+  expect changes[1].edits.has("Remove “Review”, which is no longer reached.")
   expect warns_last(twins, 0, :left)
 }
 
@@ -132,8 +121,8 @@ test "a pick is flagged if it moves the loss of a safeguard from one item to ano
     ],
   )
 
-  list = change_list(Stage(following(twins, :left)), :right)
-  expect list.changes.map(it => it.drops_safeguard) == [false, true, false]
+  changes = full_list(twins, :right)
+  expect changes.map(it => it.drops_safeguard) == [false, true, false]
   expect warns_last(twins, 0, :right)
 }
 
@@ -163,7 +152,7 @@ test "an item that clashes with one above it is flagged if its safeguard is at s
     ],
   )
 
-  change = change_list(Stage(following(twins, :left)), :right).changes[1]
+  change = full_list(twins, :right)[1]
   expect change.status == :unknown and change.drops_safeguard
 }
 
@@ -240,14 +229,14 @@ test "an added action that goes round the check for a new payee is flagged" {
   // "Amount" could always be reached by "Choose", so no screen is behind fewer safeguards.
   twins = cases.unchecked_payee(false)
   var right = twins.left
-  right.link(1, "Skip", right.find("Amount") else panic("it's listed"))
+  right.link(1, "Skip", id_of(right, "Amount"))
   expect warns(Twins { left: twins.left, right }, :left)
 }
 
 test "so is a Cancel that's sent round it" {
   twins = cases.unchecked_payee(false)
   var right = twins.left
-  right.link(1, "Cancel", right.find("Amount") else panic("it's listed"))
+  right.link(1, "Cancel", id_of(right, "Amount"))
   expect warns(Twins { left: twins.left, right }, :left)
 }
 
@@ -257,7 +246,7 @@ test "any new link round a bank's safeguard is flagged, though a menu already le
   bypass = each(Bypass.added, Bypass.added_with_a_step, Bypass.redirected)
   (form, safeguard) =
     each(("Details", "Text code"), ("Amount", "Review"), ("Card", "Passcode"), ("Card", "Sure?"))
-  var bank = random_banks.slipped_bank(0).project().twins.left
+  var bank = random_banks.bank()
   (from, past) = (id_of(bank, form), bank.screens[id_of(bank, safeguard)].actions.value_at(0))
   bank.link(id_of(bank, "Home"), "Shortcut", past)
 
@@ -276,7 +265,7 @@ test "any new link round a bank's safeguard is flagged, though a menu already le
 
 test "so is one that's added to the safeguard itself, but not a way back from it" {
   safeguard = each("Text code", "Review", "Passcode", "Sure?")
-  bank = random_banks.slipped_bank(0).project().twins.left
+  bank = random_banks.bank()
   id = id_of(bank, safeguard)
   for (to, is_weaker) in [
     (bank.screens[id].actions.value_at(0), true),
@@ -290,7 +279,7 @@ test "so is one that's added to the safeguard itself, but not a way back from it
 }
 
 test "a safeguard's Cancel that's sent on is flagged, but a step that's added after it isn't" {
-  bank = random_banks.slipped_bank(0).project().twins.left
+  bank = random_banks.bank()
   (passcode, pin) = (id_of(bank, "Passcode"), id_of(bank, "PIN"))
   var careless = bank, longer = bank
   careless.link(passcode, "Cancel", pin)
@@ -304,13 +293,11 @@ test "a safeguard's Cancel that's sent on is flagged, but a step that's added af
 
 test "a screen that a safeguard's Cancel leads to isn't taken to be behind it" {
   // The shortest route to "Passcode" is from "Settings", so "Card" isn't on it.
-  bank = random_banks.slipped_bank(0).project().twins.left
+  bank = random_banks.bank()
   var other = bank
   other.link(id_of(bank, "Settings"), "My card", id_of(bank, "Card"))
   expect not warns(Twins { left: bank, right: other }, :left)
 }
-
-fn id_of(flow: Flow, title: Str) -> ScreenId { flow.find(title) else panic("it's listed") }
 
 // Android's "Loans" goes to the list of cards, which can't be worked out. So only its `extras` lead
 // to "Code", which is kept for that item.
@@ -336,7 +323,7 @@ fn with_stray_code(extras: List<(Name, Name)>) -> Twins {
 
 test "an item that cuts off a safeguard is flagged, if it's only kept for one that can't be worked out" {
   twins = with_stray_code([("Quick loan", "Code")])
-  changes = change_list(Stage(following(twins, :left)), :right).changes
+  changes = full_list(twins, :right)
   expect changes[0].edits == ["On “Home”, remove “Quick loan”."] and changes[1].status == :unknown
   expect changes.map(it => it.drops_safeguard) == [true, false]
   expect warns_last(twins, 0, :right)
@@ -344,7 +331,7 @@ test "an item that cuts off a safeguard is flagged, if it's only kept for one th
 
 test "so is a pick that leaves it to be cut off by an item that already warns" {
   twins = with_stray_code([("Quick loan", "Code"), ("Top up", "Sure?")])
-  changes = change_list(Stage(following(twins, :left)), :right).changes
+  changes = full_list(twins, :right)
   expect changes.map(it => it.drops_safeguard) == [false, true, false]
   expect warns_last(twins, 0, :right)
 }
@@ -373,7 +360,7 @@ test "so is a change that leaves a confirmation with only a way back to it" {
   )
 
   choose_way_back(edit twins.right, "News", "Back")
-  change = change_list(Stage(following(twins, :left)), :right).changes[0]
+  change = full_list(twins, :right)[0]
   expect change.edits == ["On “Home”, remove “Freeze”."] and change.drops_safeguard
 }
 
@@ -401,7 +388,7 @@ test "in 2,000 projects, an item that warns when its notices have one action war
 }
 
 test "a button that leads past its safeguard by new screens is flagged, even by another safeguard" {
-  var bank = random_banks.slipped_bank(0).project().twins.left
+  var bank = random_banks.bank()
   bank.link(id_of(bank, "Home"), "Log out", bank.start)
   var other = bank
   step = other.add_screen("Step", kind: each(Kind.ordinary, Kind.identity))
@@ -423,8 +410,7 @@ test "so is one that's only seen on coming back to the safeguard" {
     ],
   )
 
-  comparison = Comparison(twins)
-  change = change_for(Stage { comparison }, comparison.findings[1], :left)
+  change = change_at(twins, :left, position: 1)
   expect change.edits == ["On “Sign in”, add “Skip”, leading to “Home”."] and change.drops_safeguard
 }
 
@@ -463,7 +449,7 @@ test "so it does where a notice on another tap stops the change being worked out
 }
 
 test "so it does for every wrong link on a bank's safeguards, and on the screens that lead to them" {
-  bank = random_banks.slipped_bank(0).project().twins.left
+  bank = random_banks.bank()
   title = each("Details", "Text code", "Amount", "Review", "Card", "Passcode", "Sure?", "Settings")
   var warnings = 0
   for action, _ in bank.screens[id_of(bank, title)].actions {

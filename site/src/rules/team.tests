@@ -41,7 +41,7 @@ pub fn screens_needed(sentence: Str) -> List<Text> {
 pub fn carry_out(take before: App, items: [List<Text>]) -> App {
   var app = before, touched = Set<(Text, Text)>()
   for item in items {
-    for sentence in item { expect touched.add(make(edit app, sentence, touched)) }
+    for sentence in item { expect touched.add(make_edit(edit app, sentence, touched)) }
     expect app.screens.has(app.start)
     expect app.screens.all((_, screen) => screen.actions.all((_, to) => app.screens.has(to)))
   }
@@ -50,7 +50,7 @@ pub fn carry_out(take before: App, items: [List<Text>]) -> App {
 }
 
 // Returns the title of the screen that was touched, and which part of it.
-fn make(edit app: App, sentence: Str, touched: Set<(Text, Text)>) -> (Text, Text) {
+fn make_edit(edit app: App, sentence: Str, touched: Set<(Text, Text)>) -> (Text, Text) {
   names = quoted(sentence)
   title = names[0]
   kind = Kind.all.first_where(it => sentence.contains(it.phrase)) else :ordinary

@@ -1,12 +1,7 @@
-import ./flow
+import ./cases { ring }
 import ./outline { outline, screen }
 
 fn tap(name: Str) -> Move { :both(Tap { left: name, right: name }) }
-
-// Each screen's "Next" leads to the one after it, and the last leads back to the first.
-fn ring(size: Int) -> flow.Flow {
-  outline("Ring", List.filled_by(size, i => screen("{i}", [("Next", "{(i + 1) % size}")])))
-}
 
 test "the route to a pair is the shortest, and not the first that's listed" {
   app = outline("App", [
@@ -23,7 +18,7 @@ test "the route to a pair is the shortest, and not the first that's listed" {
 }
 
 test "a screen is checked against each one that it can appear beside" {
-  walk = Walk(Twins { left: ring(70), right: ring(71) })
+  walk = Walk(Twins { left: ring("iPhone", 70), right: ring("Android", 71) })
   expect walk.visits.size == 70 * 71
   expect walk.route_to(Pair { left: 69, right: 70 }).size == 70 * 71 - 1
 }

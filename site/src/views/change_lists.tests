@@ -397,13 +397,7 @@ test "a team with only exceptions can copy and download them, each with its own 
 }
 
 test "a reason of two lines is copied as one" {
-  payment: List<Entry> = [
-    screen("Home", [("Pay", "Review")]),
-    screen("Review", [("Send", "Sent"), ("Cancel", "Home")], kind: :confirmation),
-    screen("Sent", [("Done", "Home")], kind: :success),
-  ]
-
-  var twins = cases.apps(payment, payment)
+  var twins = cases.apps(cases.paying(), cases.paying())
   twins.right.add_action(1, "Help", "Home")
   tab = open_with(twins)
   open_finding(tab, "Only Android offers “Help”")

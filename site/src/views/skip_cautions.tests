@@ -1,9 +1,9 @@
 import test_tabs { BrowserTab, css, open_tab }
 import ../reading { differences, open_project, open_with, record_exception }
-import ../rules/cases
+import ../rules/cases { marked, paying }
 import ../rules/example { example_twins }
-import ../rules/flow { Kind, Name }
-import ../rules/outline { Entry, notice, screen }
+import ../rules/flow { Kind }
+import ../rules/outline { notice, screen }
 import ../rules/random_apps { Place, Sample }
 import ../rules/skipping { arrive }
 import ../rules/twins { Side, Twins }
@@ -91,19 +91,12 @@ test "the example bank has no such caution" {
   expect shown(tab).is_empty()
 }
 
-fn paying(send: Name, cancel: Name, kind: Kind) -> List<Entry> {
-  [
-    screen("Home", [("Pay", "Review")]),
-    screen("Review", [("Send", send), ("Cancel", cancel)], kind: :confirmation),
-    Entry { ..notice("Sent", "Done", "Home"), kind },
-  ]
-}
-
 const not_compared = "The page doesn't compare which taps end in that outcome. Unmarking the screen would compare them."
 
 test "a skipped success or error message has a caution, and unmarking it shows who pays on Cancel" {
   kind = each(Kind.success, Kind.error)
-  tab = open_with(cases.apps(paying("Sent", "Home", kind), paying("Home", "Sent", kind)))
+  sent = marked("Sent", kind)
+  tab = open_with(cases.apps(paying(sent: sent), paying(send: "Home", cancel: "Sent", sent: sent)))
   expect tab.texts(css(".checked"))
     == ["Every reachable pair of screens was checked, 2 pairs in all, and none differs."]
   for label in ["Change lists", "Differences"] {
@@ -139,7 +132,8 @@ test "one that also sounds like a safeguard has both cautions" {
 }
 
 test "the forecast has one for a message that's only skipped once the changes are shipped" {
-  var twins = cases.apps(paying("Sent", "Home", :success), paying("Sent", "Home", :success))
+  payment = paying(sent: marked("Sent", :success))
+  var twins = cases.apps(payment, payment)
   twins.right.link(2, "Share", 2)
   twins.left.set_skippable(2, false)
   tab = open_with(twins)
@@ -152,19 +146,13 @@ test "the forecast has one for a message that's only skipped once the changes ar
 }
 
 test "an ordinary notice has none" {
-  tab = open_with(cases.apps(paying("Sent", "Home", :ordinary), paying("Sent", "Home", :ordinary)))
+  payment = paying(sent: marked("Sent", :ordinary))
+  tab = open_with(cases.apps(payment, payment))
   expect tab.is_visible("The flows are equivalent") and shown(tab).is_empty()
 }
 
 test "a marked error message that nothing leads to only has the caution that it's unreachable" {
-  payment: List<Entry> = [
-    screen("Home", [("Pay", "Review")]),
-    screen("Review", [("Send", "Sent"), ("Cancel", "Home")], kind: :confirmation),
-    screen("Sent", [("Done", "Home")], kind: :success),
-  ]
-
-  failed = Entry { ..notice("Failed", "Done", "Home"), kind: :error }
-  tab = open_with(cases.apps(payment, payment + [failed]))
+  tab = open_with(cases.apps(paying(), paying() + [marked("Failed", :error)]))
   expect tab.is_visible("The flows are equivalent") and shown(tab).is_empty()
   expect tab.texts(css(".checked"))
     == ["Every reachable pair of screens was checked, 3 pairs in all, and none differs."]

@@ -1,7 +1,7 @@
 // A new way round a safeguard, and its warning before the pick, on the item and in the list's text.
 import test_tabs { css, open_tab }
 import ../reading { differences, open_finding, open_with }
-import ../rules/cases { apps }
+import ../rules/cases { apps, paying }
 import ../rules/example { example_twins }
 import ../rules/flow { Name }
 import ../rules/outline { Entry, notice, screen }
@@ -30,24 +30,16 @@ test "a Skip on the sign-in check warns, though Log out leads back to that check
   expect_warning(twins, ["On “Fingerprint”, add “Skip”, leading to “{on_android}”."])
 }
 
-fn paying(cancel: Name, after_sending: List<(Name, Name)>) -> List<Entry> {
-  [
-    screen("Home", [("Pay", "Review")]),
-    screen("Review", [("Send", "Sent"), ("Cancel", cancel)], kind: :confirmation),
-    screen("Sent", [("Done", "Home")] + after_sending, kind: :success),
-  ]
-}
-
 test "so does a Cancel that's made to pay, though Pay again leads back to the confirmation" {
-  again: List<(Name, Name)> = [("Pay again", "Review")]
-  expect_warning(apps(paying("Sent", again), paying("Home", again)), [
+  sent = screen("Sent", [("Done", "Home"), ("Pay again", "Review")], kind: :success)
+  expect_warning(apps(paying(cancel: "Sent", sent: sent), paying(sent: sent)), [
     "On “Review”, make “Cancel” lead to “Sent” instead of “Home”.",
   ])
 }
 
 test "and one that led to a screen of its own" {
   cancelled = screen("Cancelled", [("Close", "Home")])
-  expect_warning(apps(paying("Sent", []), paying("Cancelled", []) + [cancelled]), [
+  expect_warning(apps(paying(cancel: "Sent"), paying(cancel: "Cancelled") + [cancelled]), [
     "On “Review”, make “Cancel” lead to “Sent” instead of “Cancelled”.",
     "Remove “Cancelled”, which is no longer reached.",
   ])
@@ -105,7 +97,7 @@ test "a tap that's sent round a check warns, though it's a skipped notice's link
 
 test "so does a safeguard's Cancel that's made to pay by way of a notice" {
   expect_warning(
-    apps(paying("Sent", []), paying("Not sent", []) + [notice("Not sent", "OK", "Home")]),
+    apps(paying(cancel: "Sent"), paying(cancel: "Not sent") + [notice("Not sent", "OK", "Home")]),
     ["On “Not sent”, make “OK” lead to “Sent” instead of “Home”."],
   )
 }
