@@ -13,12 +13,36 @@ pub fn open_project(project: Project) -> BrowserTab {
   tab
 }
 
+// Gives the page a file, as "Open a file" would.
+pub fn open_file(tab: BrowserTab, text: Str) {
+  tab.add_file("flows.json", "application/json", text.bytes)
+  tab.type(css("input[type=file]"), "flows.json")
+}
+
 // The titles on the two phones, and what the sign between them says.
 pub fn phones(tab: BrowserTab) -> Text {
   (tab.texts(css(".phone h3")) + tab.texts(css(".match"))).join(" | ")
 }
 
 pub fn open_finding(tab: BrowserTab, words: Str) { tab.click(css(".finding", showing: words)) }
+
+pub const skip_it = "Purely informational, so skip it"
+
+// Opens a screen's form, by a `place` such as "Home in iPhone". It comes by way of another tab,
+// since a click would close a form that's open already.
+pub fn open_screen(tab: BrowserTab, place: Str) {
+  for label in ["Differences", "Screens", place] { tab.click(label) }
+}
+
+// The open screen's actions, and where each leads.
+pub fn ways(tab: BrowserTab) -> List<Text> { tab.texts(css(".open .way")) }
+
+// Types in one field of a screen's form, and leaves that for the Differences tab.
+pub fn edit_screen(tab: BrowserTab, place: Str, field: Str, text: Str) {
+  open_screen(tab, place)
+  tab.type(field, text)
+  tab.click("Differences")
+}
 
 // How many differences are undecided, to change and intended.
 pub fn tally(tab: BrowserTab) -> Text { tab.texts(css(".tally dd")).join(" ") }

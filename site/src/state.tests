@@ -1,6 +1,6 @@
 import json
 import test_tabs { BrowserTab, css, open_tab }
-import ./reading { tally }
+import ./reading { open_screen, skip_it, tally }
 import ./rules/cases
 
 with test_tabs
@@ -36,8 +36,7 @@ test "nor does a new project replace them without a question" {
 
 test "deleting a screen doesn't delete another, in a project that this tab hasn't shown" {
   tab = open_tab("/")
-  tab.click("Screens")
-  tab.click("Payees in iPhone")
+  open_screen(tab, "Payees in iPhone")
   _ = save_unheard(tab, payments())
   tab.click("Delete screen")
   expect tab.is_visible("Review in iPhone")
@@ -58,7 +57,7 @@ const ways_to_save: List<List<Text>> = [
   ["Screens", "Payees in iPhone", "Remove Back"],
   ["Screens", "Payees in iPhone", "Open the app here"],
   ["Screens", "Payees in iPhone", "Delete screen"],
-  ["Screens", "Payees in iPhone", "Purely informational, so skip it"],
+  ["Screens", "Payees in iPhone", skip_it],
 ]
 
 test "no control saves over a change that this tab hasn't shown, and each says so" {
@@ -77,8 +76,7 @@ test "no control saves over a change that this tab hasn't shown, and each says s
 
 test "a title that wasn't saved isn't shown as if it were, and the next try works" {
   tab = open_tab("/")
-  tab.click("Screens")
-  tab.click("Payees in iPhone")
+  open_screen(tab, "Payees in iPhone")
   _ = save_unheard(tab, cases.following(example_twins(), :right))
   for shown in ["Payees", "People"] {
     tab.type("Title", "People")
@@ -89,8 +87,7 @@ test "a title that wasn't saved isn't shown as if it were, and the next try work
 
 test "a rename doesn't drop a ruling that this tab hasn't shown" {
   tab = open_tab("/")
-  tab.click("Screens")
-  tab.click("On its way in Android")
+  open_screen(tab, "On its way in Android")
   text = save_unheard(tab, cases.following(example_twins(), :right))
   tab.type("Name of Share receipt", "Share")
   tab.press("enter")

@@ -1,6 +1,9 @@
 import json
 import test_tabs { BrowserTab, css, open_tab }
-import ../reading { bridges, differences, open_finding, open_project, press_all, record_exception }
+import ../reading {
+  bridges, differences, edit_screen, open_finding, open_project, open_screen, press_all,
+  record_exception,
+}
 import ../rules/cases
 import ../rules/project { Project }
 import ../rules/random_banks { project_with_bridges }
@@ -55,22 +58,15 @@ test "so has one past the example's passcode, and the caution leads to it" {
   expect bridges(tab) == ["iPhone: Verify; Android stays put"]
 }
 
-fn edit_pin(tab: BrowserTab, field: Str, text: Str) {
-  tab.click("Screens")
-  tab.click("PIN in Android")
-  tab.type(field, text)
-  tab.click("Differences")
-}
-
 test "a bridge is broken while a tap stops elsewhere, and works again once that's put back" {
   tab = open_project(cases.signed_in(cases.sign_in()))
-  edit_pin(tab, "Where Enter PIN leads", "Amount")
+  edit_screen(tab, "PIN in Android", "Where Enter PIN leads", "Amount")
   expect_cautions(tab, [
     "This bridge is broken, and isn't crossed. “Enter PIN” in Android no longer stops on “Home”.",
   ])
 
   expect differences(tab).size == 1 and bridges(tab).size == 1
-  edit_pin(tab, "Where Enter PIN leads", "Home")
+  edit_screen(tab, "PIN in Android", "Where Enter PIN leads", "Home")
   expect_cautions(tab, [])
   expect differences(tab).size == 2
 }
@@ -82,7 +78,7 @@ test "a bridge works through a rename or a new notice, with no caution" {
   project.twins.right.set_skippable(tip, true)
   project.twins.right.link(1, "Enter PIN", tip)
   tab = open_project(project)
-  edit_pin(tab, "Name of Enter PIN", "Submit")
+  edit_screen(tab, "PIN in Android", "Name of Enter PIN", "Submit")
   expect_cautions(tab, [])
   expect bridges(tab) == ["iPhone: Look; Android: Sign in → Submit"]
   expect differences(tab).last() == "4 Only iPhone asks to confirm after “Next”"
@@ -108,8 +104,7 @@ test "a broken bridge's caution says if a screen has gone, or if it ends out of 
 
 test "a bridge whose exception isn't found has no caution, until it's found again" {
   tab = open_project(cases.paid(Project { twins: cases.sign_in() }))
-  tab.click("Screens")
-  tab.click("Welcome in Android")
+  open_screen(tab, "Welcome in Android")
   tab.type("Kind", "Error")
   expect_cautions(tab, [])
   tab.click("Undo")

@@ -1,8 +1,8 @@
 import json
 import test_tabs { BrowserTab, css, open_tab }
 import ../reading {
-  bridges, differences, open_finding, open_project, open_with, phones, press_all, record_exception,
-  tally,
+  bridges, differences, open_file, open_finding, open_project, open_with, phones, press_all,
+  record_exception, tally,
 }
 import ../rules/cases
 import ../rules/project { Project }
@@ -51,8 +51,7 @@ test "a bridge can only be saved in step, and the walk then finds what lay beyon
 
   tab.click("Save to a file")
   other = open_tab("/", browser: "laptop")
-  other.add_file("flows.json", "application/json", tab.downloads()[0].text().bytes)
-  other.type(css("input[type=file]"), "flows.json")
+  open_file(other, tab.downloads()[0].text())
   expect_signed_in(other)
 }
 

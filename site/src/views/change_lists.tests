@@ -1,8 +1,8 @@
 import json
 import test_tabs { BrowserTab, css, in_row, open_tab }
 import ../reading {
-  bridges, excuse_card_and_loan, open_finding, open_project, open_with, phones, record_exception,
-  tally,
+  bridges, excuse_card_and_loan, open_finding, open_project, open_screen, open_with, phones,
+  record_exception, tally,
 }
 import ../rules/cases
 import ../rules/example { example_twins }
@@ -434,8 +434,7 @@ test "a team's route follows a rename on a bridge" {
   tab = open_project(cases.signed_in(cases.sign_in()))
   open_finding(tab, "asks to confirm")
   tab.click("iPhone is correct")
-  tab.click("Screens")
-  tab.click("PIN in Android")
+  open_screen(tab, "PIN in Android")
   tab.type("Name of Enter PIN", "Submit")
   tab.press("enter")
   tab.click("Change lists")

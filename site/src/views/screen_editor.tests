@@ -1,19 +1,12 @@
 import test_tabs { BrowserTab, css, open_tab }
-import ../reading { excuse_card_and_loan, open_finding, open_with, record_exception, tally }
+import ../reading {
+  edit_screen, excuse_card_and_loan, open_finding, open_screen, open_with, record_exception, tally,
+}
 import ../rules/cases
 import ../rules/outline { screen }
 import ../rules/twins { Tap, Twins }
 
 with test_tabs
-
-// This ends on the Differences tab.
-fn rename(tab: BrowserTab, place: Str, name: Str, new_name: Str) {
-  tab.click("Screens")
-  tab.click(place)
-  tab.type("Name of {name}", new_name)
-  tab.press("enter")
-  tab.click("Differences")
-}
 
 fn pairings(tab: BrowserTab) -> List<Text> {
   tab.click("Action names")
@@ -24,7 +17,7 @@ test "an exception follows its renamed action, and one Undo takes both back" {
   tab = open_tab("/")
   open_finding(tab, "Share receipt")
   record_exception(tab, "A trial")
-  rename(tab, "On its way in Android", "Share receipt", "Share")
+  edit_screen(tab, "On its way in Android", "Name of Share receipt", "Share")
   for name in ["Share", "Share receipt"] {
     open_finding(tab, "Only Android offers “{name}”")
     expect tab.texts(css(".reason")) == ["A trial"] and tally(tab) == "5 0 1"
@@ -47,7 +40,7 @@ fn with_typo() -> Twins {
 test "mending a typo keeps two apps equivalent" {
   new_name = each("Continue", "Next")
   tab = open_with(with_typo())
-  rename(tab, "Amount in iPhone", "Contnue", new_name)
+  edit_screen(tab, "Amount in iPhone", "Name of Contnue", new_name)
   expect tab.is_visible("The flows are equivalent")
   expect pairings(tab) == if new_name == "Next" { [] } else { ["Continue = Next"] }
   tab.click("Undo")
@@ -57,7 +50,7 @@ test "mending a typo keeps two apps equivalent" {
 test "a name that's still used elsewhere keeps its partner, and shares it with the new one" {
   tab = open_tab("/")
   before = tab.texts(css(".headline"))
-  rename(tab, "Amount in iPhone", "Continue", "Proceed")
+  edit_screen(tab, "Amount in iPhone", "Name of Continue", "Proceed")
   expect tab.texts(css(".headline")) == before and before.size == 6
   expect pairings(tab).filter(it => it.ends_with("Next")) == ["Continue = Next", "Proceed = Next"]
 }
@@ -65,7 +58,7 @@ test "a name that's still used elsewhere keeps its partner, and shares it with t
 test "taking a name that the app uses elsewhere changes no pairing" {
   tab = open_tab("/")
   before = pairings(tab)
-  rename(tab, "Amount in iPhone", "Continue", "Cancel")
+  edit_screen(tab, "Amount in iPhone", "Name of Continue", "Cancel")
   expect tab.texts(css(".headline"))[0] == "“Choose payee” leads to different screens"
   expect pairings(tab) == before and before.size == 10
 }
@@ -73,7 +66,7 @@ test "taking a name that the app uses elsewhere changes no pairing" {
 test "a ruling on where a tap leads follows it, and the one on its namesake stays" {
   tab = open_with(cases.back_and_up())
   excuse_card_and_loan(tab)
-  rename(tab, "Card in Android", "Up", "Return")
+  edit_screen(tab, "Card in Android", "Name of Up", "Return")
   expect tally(tab) == "0 0 2"
   tab.click("Change lists")
   expect tab.texts(css(".reason")) == ["Cards are being redone", "Loans are closing"]
@@ -85,7 +78,7 @@ test "a half-written reason follows too, and is still there after Undo" {
   open_finding(tab, "Share receipt")
   tab.click("It's an intended exception")
   tab.type("Why is it intended?", "Agreed with")
-  rename(tab, "On its way in Android", "Share receipt", "Share")
+  edit_screen(tab, "On its way in Android", "Name of Share receipt", "Share")
   open_finding(tab, "“Share”")
   expect tab.value("Why is it intended?") == "Agreed with"
   tab.click("Undo")
@@ -97,14 +90,13 @@ test "a renamed action doesn't come by the exception of a removed one that had i
   tab = open_tab("/")
   open_finding(tab, "Share receipt")
   record_exception(tab, "A trial")
-  tab.click("Screens")
-  tab.click("On its way in Android")
+  open_screen(tab, "On its way in Android")
   tab.click("Remove Share receipt")
   tab.type("New action", "Pay again")
   tab.type("Where it leads", "Receipt")
   tab.press_in("New action", "enter")
   tab.click("Differences")
-  rename(tab, "On its way in Android", "Pay again", "Share receipt")
+  edit_screen(tab, "On its way in Android", "Name of Pay again", "Share receipt")
   expect tab.texts(css(".headline")).has("Only Android offers “Share receipt”")
   expect tally(tab) == "6 0 0"
 }

@@ -1,26 +1,16 @@
 import test_tabs { BrowserTab, css, open_tab }
-import ../reading { phones }
+import ../reading { open_screen, phones, skip_it, ways }
 
 with test_tabs
-
-fn editing(screen: Str) -> BrowserTab {
-  tab = open_tab("/")
-  tab.click("Screens")
-  tab.click(screen)
-  tab
-}
-
-fn ways(tab: BrowserTab) -> List<Text> { tab.texts(css(".open .way")) }
 
 fn headlines(tab: BrowserTab) -> List<Text> {
   tab.click("Differences")
   tab.texts(css(".headline"))
 }
 
-const skip_it = "Purely informational, so skip it"
-
 test "a notice that's no longer skipped becomes a difference" {
-  tab = editing("What's new in Android")
+  tab = open_tab("/")
+  open_screen(tab, "What's new in Android")
   tab.click(skip_it)
   expect headlines(tab) == ["“Unlock” leads to different screens"]
   expect tab.is_visible("The apps differ after 1 tap")
@@ -28,7 +18,8 @@ test "a notice that's no longer skipped becomes a difference" {
 }
 
 test "a notice that's made a confirmation stops being skipped, and can't be ticked again" {
-  tab = editing("Scam tips in iPhone")
+  tab = open_tab("/")
+  open_screen(tab, "Scam tips in iPhone")
   expect tab.is_checked(skip_it) and not tab.is_disabled(skip_it)
   tab.type("Kind", "Confirmation")
   expect not tab.is_checked(skip_it) and tab.is_disabled(skip_it)
@@ -36,21 +27,24 @@ test "a notice that's made a confirmation stops being skipped, and can't be tick
 }
 
 test "a safeguard that's passed off as a notice gets a caution" {
-  tab = editing("Face check in iPhone")
+  tab = open_tab("/")
+  open_screen(tab, "Face check in iPhone")
   tab.type("Kind", "Ordinary")
   tab.click(skip_it)
   expect tab.has_text(css(".caution"), "sounds like a confirmation or an identity check")
 }
 
 test "sending an action somewhere else mends a difference" {
-  tab = editing("Check and send in Android")
+  tab = open_tab("/")
+  open_screen(tab, "Check and send in Android")
   tab.type("Where Cancel leads", "Overview")
   expect ways(tab) == ["Confirm → On its way", "Edit → How much?", "Cancel → Overview"]
   expect headlines(tab).size == 5
 }
 
 test "a new action can lead to a new screen, but can't repeat a name" {
-  tab = editing("Your PIN in iPhone")
+  tab = open_tab("/")
+  open_screen(tab, "Your PIN in iPhone")
   tab.type("New action", "hide pin")
   tab.type("Where it leads", "New PIN")
   expect tab.is_disabled("Add action") and tab.is_visible("This screen already has that action.")
@@ -64,7 +58,8 @@ test "a new action can lead to a new screen, but can't repeat a name" {
 }
 
 test "a blank or repeated name is put back, and Undo reaches the field" {
-  tab = editing("Amount in iPhone")
+  tab = open_tab("/")
+  open_screen(tab, "Amount in iPhone")
   for typed in ["  ", "home"] {
     tab.type("Title", typed)
     tab.press("enter")
@@ -79,14 +74,16 @@ test "a blank or repeated name is put back, and Undo reaches the field" {
 }
 
 test "a title that's typed and then left is saved" {
-  tab = editing("Passcode in iPhone")
+  tab = open_tab("/")
+  open_screen(tab, "Passcode in iPhone")
   tab.type("Title", "Six digits")
   tab.click("Differences")
   expect phones(tab) == "Six digits | Card PIN | Differ"
 }
 
 test "a new screen is unreachable until the app opens on it, and can be deleted" {
-  tab = editing("Home in iPhone")
+  tab = open_tab("/")
+  open_screen(tab, "Home in iPhone")
   tab.type("New screen in iPhone", "home")
   expect tab.is_disabled("Add screen to iPhone")
   tab.type("New screen in iPhone", "Welcome")
@@ -102,15 +99,15 @@ test "a new screen is unreachable until the app opens on it, and can be deleted"
 test "deleting a screen that the phones were partway to leaves them on a real route" {
   tab = open_tab("/")
   tab.click("Step back")
-  tab.click("Screens")
-  tab.click("Your card in iPhone")
+  open_screen(tab, "Your card in iPhone")
   tab.click("Delete screen")
   expect headlines(tab)[0] == "Only Android offers “Wallet”"
   expect phones(tab) == "Home | Overview | Differ"
 }
 
 test "an app can be renamed, but not to the other's name" {
-  tab = editing("Home in iPhone")
+  tab = open_tab("/")
+  open_screen(tab, "Home in iPhone")
   tab.type("Name of the first app", "android")
   tab.press("enter")
   expect tab.is_visible("“android” is already in use.")

@@ -1,5 +1,5 @@
 import test_tabs { BrowserTab, css, open_tab }
-import ../reading { differences, open_project, open_with, record_exception }
+import ../reading { differences, open_project, open_with, record_exception, skip_it }
 import ../rules/cases { marked, paying }
 import ../rules/example { example_twins }
 import ../rules/flow { Kind }
@@ -110,7 +110,7 @@ test "a skipped success or error message has a caution, and unmarking it shows w
     tab.click("Open Sent in {app}")
     expect tab.texts(css(".open .caution"))
       == ["This is skipped, but it's a success or an error message. {not_compared}"]
-    tab.click("Purely informational, so skip it")
+    tab.click(skip_it)
     tab.click("Differences")
   }
 

@@ -1,16 +1,11 @@
 import json
 import test_tabs { BrowserTab, css, open_tab }
-import ../reading { phones, tally }
+import ../reading { open_file, phones, tally }
 import ../rules/cases
 import ../rules/example { example_twins }
 import ../rules/project { Project }
 
 with test_tabs
-
-fn open_text(tab: BrowserTab, text: Str) {
-  tab.add_file("flows.json", "application/json", text.bytes)
-  tab.type(css("input[type=file]"), "flows.json")
-}
 
 fn add_action(tab: BrowserTab, screen: Str, name: Str, destination: Str) {
   tab.click(screen)
@@ -58,7 +53,7 @@ test "a saved file opens in another browser, with its decisions" {
   saved = tab.downloads()[0]
   expect saved.name == "iPhone and Android.json"
   other = open_tab("/", browser: "laptop")
-  open_text(other, saved.text())
+  open_file(other, saved.text())
   expect tally(other) == "5 1 0"
 }
 
@@ -66,7 +61,7 @@ test "a file that marks an identity check as skippable is refused" {
   var twins = example_twins()
   twins.left.set_kind(3, :error)
   tab = open_tab("/")
-  open_text(tab, json.encode(Project { twins }).replace(`"error"`, `"identity"`))
+  open_file(tab, json.encode(Project { twins }).replace(`"error"`, `"identity"`))
   expect tab.has_text(css(".toast"), "can't be skippable") and tab.is_disabled("Undo")
 }
 
@@ -100,7 +95,7 @@ test "a verdict of equivalence names the screens that it never came to" {
 test "a file in which two of an app's screens have one title is refused" {
   tab = open_tab("/")
   text = json.encode(Project { twins: cases.swapped_links() })
-  open_text(tab, text.replace(`"title":"Help"`, `"title":"Card"`))
+  open_file(tab, text.replace(`"title":"Help"`, `"title":"Card"`))
   expect tab.has_text(css(".toast"), "iPhone has two screens titled “Card”")
   expect tab.is_disabled("Undo")
 }
@@ -108,7 +103,7 @@ test "a file in which two of an app's screens have one title is refused" {
 test "so is one that has no ids left for new screens" {
   tab = open_tab("/")
   text = json.encode(Project { twins: cases.missing_passcode() })
-  open_text(tab, text.replace(`"next_id":2`, `"next_id":9223372036854775807`))
+  open_file(tab, text.replace(`"next_id":2`, `"next_id":9223372036854775807`))
   expect tab.has_text(css(".toast"), "Android has an id that's too high")
     and tab.is_disabled("Undo")
 }
@@ -121,6 +116,6 @@ test "a file can't repeat a name that the editor would call taken" {
   )
 
   tab = open_tab("/")
-  open_text(tab, json.encode(Project { twins: example_twins() }).replace(name, repeated))
+  open_file(tab, json.encode(Project { twins: example_twins() }).replace(name, repeated))
   expect tab.count(css(".toast", showing: "can't be opened")) == 1 and tab.is_disabled("Undo")
 }

@@ -1,6 +1,9 @@
 // A notice's way back, from the Screens tab to the verdict, the replay and the change lists.
 import test_tabs { BrowserTab, css, open_tab }
-import ../reading { bridges, differences, open_with, phones, press_all, record_exception }
+import ../reading {
+  bridges, differences, edit_screen, open_file, open_screen, open_with, phones, press_all,
+  record_exception, skip_it, ways,
+}
 import ../rules/cases
 import ../rules/flow { Name }
 import ../rules/outline { Entry, screen }
@@ -9,21 +12,12 @@ import ../rules/twins { Twins }
 with test_tabs
 
 const after_pay = "1 “Pay” leads to different screens"
-const skip_it = "Purely informational, so skip it"
-
-fn open_screen(tab: BrowserTab, place: Str) {
-  for label in ["Differences", "Screens", place] { tab.click(label) }
-}
-
-fn choose_way_back(tab: BrowserTab, place: Str, action: Str) {
-  open_screen(tab, place)
-  tab.type("Way back", action)
-}
 
 // This ends with Tips open on the Screens tab.
 fn with_back_chosen(twins: Twins) -> BrowserTab {
   tab = open_with(twins)
-  choose_way_back(tab, "Tips in iPhone", "Back")
+  open_screen(tab, "Tips in iPhone")
+  tab.type("Way back", "Back")
   tab
 }
 
@@ -31,8 +25,6 @@ fn found(tab: BrowserTab) -> List<Text> {
   tab.click("Differences")
   differences(tab)
 }
-
-fn ways(tab: BrowserTab) -> List<Text> { tab.texts(css(".open .way")) }
 
 fn expect_equivalent(tab: BrowserTab, pairs: Int) {
   expect found(tab).is_empty() and tab.is_visible("The flows are equivalent")
@@ -48,12 +40,12 @@ fn expect_tips_skipped(tab: BrowserTab) {
 test "choosing a way back skips a notice, and Undo or clearing it brings the difference back" {
   tab = open_with(cases.tips_with_back())
   expect found(tab) == [after_pay]
-  choose_way_back(tab, "Tips in iPhone", "Back")
+  edit_screen(tab, "Tips in iPhone", "Way back", "Back")
   expect_tips_skipped(tab)
   tab.click("Undo")
   expect found(tab) == [after_pay] and tab.is_disabled("Undo")
   tab.click("Redo")
-  choose_way_back(tab, "Tips in iPhone", "No way back")
+  edit_screen(tab, "Tips in iPhone", "Way back", "No way back")
   expect found(tab) == [after_pay]
   tab.click("Undo")
   expect_tips_skipped(tab)
@@ -65,8 +57,7 @@ test "a way back is still there after a reload, and in a saved file" {
   expect_tips_skipped(tab)
   tab.click("Save to a file")
   other = open_tab("/", browser: "laptop")
-  other.add_file("flows.json", "application/json", tab.downloads()[0].text().bytes)
-  other.type(css("input[type=file]"), "flows.json")
+  open_file(other, tab.downloads()[0].text())
   expect_tips_skipped(other)
 }
 
@@ -124,7 +115,7 @@ test "a third action clears a way back, which doesn't come back by itself" {
   open_screen(tab, "Tips in iPhone")
   tab.click("Remove Help")
   expect found(tab) == [after_pay]
-  choose_way_back(tab, "Tips in iPhone", "Back")
+  edit_screen(tab, "Tips in iPhone", "Way back", "Back")
   expect_tips_skipped(tab)
 }
 
@@ -146,7 +137,7 @@ test "two notices in a row each need their own way back" {
   twins.left.set_skippable(fees, true)
   tab = with_back_chosen(twins)
   expect found(tab) == [after_pay] and phones(tab) == "Fees | Amount | Differ"
-  choose_way_back(tab, "Fees in iPhone", "Back")
+  edit_screen(tab, "Fees in iPhone", "Way back", "Back")
   expect found(tab).is_empty() and tab.is_visible("The flows are equivalent")
 }
 
@@ -174,8 +165,7 @@ test "a bridge passes over a notice with a way back, and breaks when that way ba
 
   twins.right.set_skippable(2, true)
   tab = open_with(twins)
-  choose_way_back(tab, "News in Android", "Back")
-  tab.click("Differences")
+  edit_screen(tab, "News in Android", "Way back", "Back")
   record_exception(tab, "Agreed")
   tab.click("Carry on from here")
   press_all(tab, ["Look"], ["Sign in", "Enter PIN"])
@@ -183,8 +173,7 @@ test "a bridge passes over a notice with a way back, and breaks when that way ba
   tab.click("Save bridge")
   expect bridges(tab) == ["iPhone: Look; Android: Sign in → Enter PIN"]
   expect tab.count(css(".caution-text")) == 0
-  choose_way_back(tab, "News in Android", "No way back")
-  tab.click("Differences")
+  edit_screen(tab, "News in Android", "Way back", "No way back")
   expect tab.texts(css(".bridge .caution-text")) == [
     "This bridge is broken, and isn't crossed. “Enter PIN” in Android no longer stops on “Home”.",
   ]
