@@ -7,6 +7,7 @@ import ./flow { Flow, Kind, Name, ScreenId }
 import ./outline { Entry, notice, outline, screen }
 import ./picks { change_for }
 import ./project { Project, Ruling }
+import ./skipping { arrive }
 import ./twins { Side, Tap, Twins }
 import ./stage { Stage }
 
@@ -262,4 +263,26 @@ pub fn tips_with_back(is_back_first: Bool = false) -> Twins {
 
   twins.left.set_skippable(1, true)
   twins
+}
+
+// Every link that a customer follows on this tap, or on opening the app, through any notices.
+pub fn links_followed(
+  flow: Flow,
+  from: ScreenId?,
+  action: Str,
+) -> List<(ScreenId?, Text, ScreenId)> {
+  first = if from is some(id) {
+    flow.screens[id].actions.get(action) else return []
+  } else {
+    flow.start
+  }
+
+  var followed: List<(ScreenId?, Text, ScreenId)> = [(from, action, first)]
+  for id in arrive(flow, first).skipped {
+    for name, to in flow.screens[id].actions {
+      if flow.screens[id].way_back != name { followed.push((id, name, to)) }
+    }
+  }
+
+  followed
 }

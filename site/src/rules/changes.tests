@@ -1,6 +1,6 @@
-import ./cases { change_at, following, id_of, links, with_all_shipped }
+import ./cases { change_at, following, links, links_followed, with_all_shipped }
 import ./example { example_twins }
-import ./flow { Kind, Name }
+import ./flow { Name }
 import ./outline { outline, screen }
 import ./picks { change_for, change_if_picked }
 import ./project { Project, Ruling }
@@ -55,29 +55,6 @@ test "each of the example's other changes is worked out too" {
     == ["On “Review payment”, make “Cancel” lead to “Payees” instead of “Home”."]
 }
 
-test "a change that takes away a safeguard is flagged, and one that adds one isn't" {
-  example = example_twins()
-  flags = [Side.left, Side.right].map(team => {
-    List.filled_by(6, number => change_at(example, team, position: number).drops_safeguard)
-  })
-
-  expect flags[0] == [true, false, false, false, false, false]
-  expect flags[1] == [false, true, false, false, false, false]
-}
-
-test "copying a shortcut round a confirmation is flagged" {
-  left = outline("iPhone", [
-    screen("Home", [("Pay", "Sure?")]),
-    screen("Sure?", [("Yes", "Sent")], kind: :confirmation),
-    screen("Sent", [], kind: :success),
-  ])
-
-  var right = left
-  right.link(0, "Quick pay", 2)
-  expect change_at(Twins { left, right }, :left).drops_safeguard
-  expect not change_at(Twins { left, right }, :right).drops_safeguard
-}
-
 test "following one app throughout makes the example equivalent, in two rounds" (correct: Side) {
   var project = Project { twins: example_twins() }, counts = List<Int>()
   for _ in 0..3 {
@@ -110,13 +87,6 @@ test "a change has edits unless it says that it can't be worked out" (sample: Sa
   }
 }
 
-test "swapping an identity check for a mere confirmation is flagged" {
-  var twins = example_twins()
-  twins.right.set_kind(0, :confirmation)
-  change = change_at(twins, :left)
-  expect change.edits == ["Make “Face check” a confirmation."] and change.drops_safeguard
-}
-
 test "an app that lacks a step of a payment can still pay afterwards" {
   android = with_all_shipped(following(cases.missing_purpose(), :left)).twins.right
   expect links(android, "Review") == ["Send: Sent"] and links(android, "Sent") == ["Done: Home"]
@@ -144,24 +114,6 @@ test "one wrong link in an app with a tab bar doesn't cost another screen its ac
   twins = Twins { left: with_tab_bar("Card"), right: with_tab_bar("Loan") }
   android = with_all_shipped(following(twins, :left)).twins.right
   expect links(android, "Loan") == ["Repay: Repaid", "Home: Home", "Help: Help"]
-}
-
-// Every link that a customer follows on this tap, or on opening the app, through any notices.
-fn links_followed(flow: Flow, from: ScreenId?, action: Str) -> List<(ScreenId?, Text, ScreenId)> {
-  first = if from is some(id) {
-    flow.screens[id].actions.get(action) else return []
-  } else {
-    flow.start
-  }
-
-  var followed: List<(ScreenId?, Text, ScreenId)> = [(from, action, first)]
-  for id in arrive(flow, first).skipped {
-    for name, to in flow.screens[id].actions {
-      if flow.screens[id].way_back != name { followed.push((id, name, to)) }
-    }
-  }
-
-  followed
 }
 
 fn expect_changed_taps_to_work(project: Project) {
@@ -193,82 +145,23 @@ test "nor in 600 projects with ways back" {
   for seed in 0..600 { expect_changed_taps_to_work(project_with_ways_back(seed)) }
 }
 
-// Returns each screen that a tap on `from` can get to without coming back through it, and whether a
-// safeguard was passed on that way.
-fn ways_on(flow: Flow, from: ScreenId, first: ScreenId) -> Set<(ScreenId, Bool)> {
-  var ways = Set.of([(first, false)]), done = 0
-  while done < ways.size {
-    (id, has_passed) = copy ways.key_at(done)
-    done += 1
-    if id == from { continue }
-    for _, to in flow.screens[id].actions {
-      ways.add((to, has_passed or flow.screens[id].kind is :confirmation | :identity))
-    }
-  }
-
-  ways
+test "in 600 projects with bridges, the apps never part ways on a tap that was just changed" {
+  for seed in 0..600 { expect_changed_taps_to_work(project_with_bridges(seed)) }
 }
 
-fn needs_warning(before: Flow, after: Flow) -> Bool {
-  before.screens.any((id, was) => {
-    now = after.screens.get(id) else return was.kind is :confirmation | :identity
-    if was.kind is :confirmation | :identity and now.kind != was.kind { return true }
-    arrive(before, id).screen == id and was.actions.any((action, old_to) => {
-      to = now.actions.get(action) else return false
-      if links_followed(before, id, action) == links_followed(after, id, action) { return false }
-      (ways, stop) = (ways_on(before, id, old_to), arrive(after, to).screen)
-      ways.has((stop, true)) and not ways.has((stop, false))
-    })
-  })
-}
-
-fn expect_warnings(project: Project) {
-  stage = Stage(project)
-  for team in Side.all {
-    var in_order = project
-    for change in change_list(stage, team).changes {
-      before = copy in_order.twins.flow(team)
-      if not change.edits.is_empty() { mark_as_shipped(edit in_order, change) }
-      var early = project
-      mark_as_shipped(edit early, change)
-      if needs_warning(before, in_order.twins.flow(team))
-          or needs_warning(project.twins.flow(team), early.twins.flow(team)) {
-        undecided = stage.undecided_at(change.finding.difference)
-        expect change.drops_safeguard
-        expect change_for(undecided, change.finding, team).drops_safeguard
-      }
-    }
-  }
-}
-
-test "no change removes a safeguard or goes round one without a warning" (draw: Draw) {
-  expect_warnings(draw.project())
-}
-
-test "nor does any change between a bank and 300 copies of it" {
-  correct = each(Side.left, Side.right)
-  for seed in 0..300 {
-    expect_warnings(following(slipped_bank(seed).project().twins, correct))
-  }
-}
-
-test "nor does any in 600 projects with ways back" {
-  for seed in 0..600 { expect_warnings(project_with_ways_back(seed)) }
-}
-
-test "today's rules hold in 600 projects with bridges, and no item breaks one" {
+test "in 600 projects with bridges, no item breaks one" {
   var beyond = 0
   for seed in 0..600 {
     project = project_with_bridges(seed)
-    expect_changed_taps_to_work(project)
-    expect_warnings(project)
-    comparison = Comparison(copy project.twins)
+    stage = Stage(project)
     for team in Side.all {
-      for change in change_list(Stage(project), team).changes {
+      for change in change_list(stage, team).changes {
         var shipped = copy project
         mark_as_shipped(edit shipped, change)
         after = Comparison(shipped.twins)
-        expect project.twins.bridges.all(it => after.crosses(it) or not comparison.crosses(it))
+        expect project.twins.bridges.all(
+          it => after.crosses(it) or not stage.comparison.crosses(it)
+        )
         if change.can_ship and change.finding.route.any(it => it is :apart(_, _)) { beyond += 1 }
       }
     }
@@ -304,34 +197,6 @@ test "an item beyond a bridge can be taken care of by another" {
   comparison = Comparison(copy project.twins)
   for finding in comparison.findings[1..] { project.rulings[finding.difference] = :correct(:left) }
   expect change_list(Stage(project), :right).changes.map(it => it.status) == [:worked_out, :covered]
-}
-
-type Retreat = back | cancel | both
-
-test "steps in front of any of a bank's safeguards bring no warning" {
-  retreat = each(Retreat.back, Retreat.cancel, Retreat.both)
-  steps = each(1, 2)
-  kind = each(Kind.ordinary, Kind.error)
-  bank = random_banks.bank()
-  home = id_of(bank, "Home")
-  for id, from in bank.screens {
-    for action, safeguard in from.actions {
-      if not bank.screens[safeguard].kind.is_safeguard() { continue }
-      var longer = bank, last = id, onward: Text = action
-      for _ in 0..steps {
-        step = longer.add_screen(longer.free_title("Step"), kind: kind)
-        longer.link(last, onward, step)
-        longer.link(step, "Onward", safeguard)
-        if retreat != :cancel { longer.link(step, "Return", last) }
-        if retreat != :back { longer.link(step, "Quit", home) }
-        last = step
-        onward = "Onward"
-      }
-
-      change = change_at(Twins { left: longer, right: bank }, :right)
-      expect change.edits.size == steps + 1 and not change.drops_safeguard
-    }
-  }
 }
 
 // A page that worked nothing out would keep every other rule here.

@@ -1,16 +1,91 @@
 import ./cases {
-  apps, change_at, choose_way_back, ending, following, full_list, id_of, short_payment,
+  apps, change_at, choose_way_back, ending, following, full_list, id_of, links_followed,
+  short_payment,
 }
+import ./changes { change_list }
 import ./comparison { Comparison }
+import ./example { example_twins }
 import ./flow { Kind, Name }
-import ./outline { Entry, screen }
+import ./outline { Entry, outline, screen }
 import ./picks { change_for }
+import ./project { Project }
 import ./random_apps { tangle, with_notices }
-import ./random_banks
+import ./random_banks { Draw, project_with_bridges, project_with_ways_back, slipped_bank }
+import ./shipping { mark_as_shipped }
+import ./skipping { arrive }
 import ./stage { Stage }
 
 // Whether picking the other app as correct, at the first difference, warns about this team's app.
 fn warns(twins: Twins, team: Side) -> Bool { change_at(twins, team).drops_safeguard }
+
+// Whether a pick warns, when the same app is already picked as correct at every other difference.
+fn warns_last(twins: Twins, position: Int, team: Side) -> Bool {
+  stage = Stage(following(twins, team.other()))
+  finding = stage.comparison.findings[position]
+  change_for(stage.undecided_at(finding.difference), finding, team).drops_safeguard
+}
+
+// Removing a safeguard, or cutting one off.
+
+test "a change that takes away a safeguard is flagged, and one that adds one isn't" {
+  example = example_twins()
+  flags = [Side.left, Side.right].map(team => {
+    List.filled_by(6, number => change_at(example, team, position: number).drops_safeguard)
+  })
+
+  expect flags[0] == [true, false, false, false, false, false]
+  expect flags[1] == [false, true, false, false, false, false]
+}
+
+test "swapping an identity check for a mere confirmation is flagged" {
+  var twins = example_twins()
+  twins.right.set_kind(0, :confirmation)
+  change = change_at(twins, :left)
+  expect change.edits == ["Make “Face check” a confirmation."] and change.drops_safeguard
+}
+
+test "a confirmation that one item cuts off and the next brings back isn't flagged" {
+  others = short_payment()[1..] + [screen("Help", [("Call", "Home")])]
+  twins = apps(
+    [screen("Home", [("Help", "Help"), ("Pay", "Amount")])] + others,
+    [screen("Home", [("Help", "Amount"), ("Pay", "Help")])] + others,
+  )
+
+  changes = full_list(twins, :right)
+  expect changes.map(it => (it.edits.size, it.drops_safeguard)) == [(1, false), (1, false)]
+}
+
+// Android's "Loans" goes to the list of cards, which can't be worked out. So only its `extras` lead
+// to "Code", which is kept for that item.
+fn with_stray_code(extras: List<(Name, Name)>) -> Twins {
+  others: List<Entry> = [
+    screen("Cards", [("Open", "Card"), ("Back", "Home")]),
+    screen("Card", [("Freeze", "Home")]),
+    screen("Code", [("Verify", "Loan")], kind: :identity),
+    screen("Loan", [("Repay", "Home")]),
+  ]
+
+  apps(
+    [
+      screen("Home", [("Cards", "Cards"), ("Loans", "Loans")]),
+      screen("Loans", [("Open", "Code"), ("Back", "Home")]),
+    ] + others,
+    [
+      screen("Home", [("Cards", "Cards"), ("Loans", "Cards")] + extras),
+      screen("Sure?", [("Yes", "Code")], kind: :confirmation),
+    ] + others,
+  )
+}
+
+test "an item that cuts off a safeguard is flagged, if it's only kept for one that can't be worked out" {
+  twins = with_stray_code([("Quick loan", "Code")])
+  changes = full_list(twins, :right)
+  expect changes[0].edits == ["On “Home”, remove “Quick loan”."] and changes[1].status == :unknown
+  expect changes.map(it => it.drops_safeguard) == [true, false]
+  expect warns_last(twins, 0, :right)
+}
+
+// Sending a tap round a safeguard, or taking it away from one.
 
 test "a new step that lets a customer skip a safeguard is flagged" {
   // "Amount" could always be reached by "Choose", so only this tap gets any weaker.
@@ -29,45 +104,15 @@ test "so is one that takes the place of the steps that led to it" {
   expect warns(twins, :left)
 }
 
-test "a safeguard is kept as it is behind two new steps, though they share its Back" {
-  var twins = cases.missing_reference()
-  date = twins.left.add_screen("Date")
-  twins.left.link(2, "Next", date)
-  for (action, to) in [("Next", 3), ("Back", 2)] { twins.left.link(date, action, to) }
-  twins.left.link(3, "Back", 1)
-  twins.right.link(2, "Back", 1)
-  expect not warns(twins, :right)
-  expect Comparison(cases.with_all_shipped(following(twins, :left)).twins).is_equivalent()
-}
-
-test "a change that can't be worked out is flagged only if the correct app lacks the safeguard" {
-  var twins = cases.missing_purpose()
-  expect not warns(twins, :right)
-  twins.left.set_kind(3, :ordinary)
-  change = change_at(twins, :right)
-  expect change.status == :unknown and change.drops_safeguard
-}
-
-test "a pick is flagged if it leaves a later item to remove a confirmation" {
+test "a tap that's sent to a screen with a way round its safeguard is flagged" {
+  // "Menu" always had that way round, so only this tap gets any weaker.
+  others = [screen("Menu", [("Check", "Review"), ("Quick pay", "Sent")])] + ending()
   twins = apps(
-    [screen("Home", [("Stay", "Home"), ("Pay", "Review"), ("Pay again", "Review")])] + ending(),
-    [screen("Home", [("Stay", "Home")])],
+    [screen("Home", [("Pay", "Menu"), ("More", "Menu")])] + others,
+    [screen("Home", [("Pay", "Review"), ("More", "Menu")])] + others,
   )
 
-  expect not warns(twins, :left)
-  expect full_list(twins, :left).map(it => it.drops_safeguard) == [false, true]
-  expect warns_last(twins, 0, :left) and warns_last(twins, 1, :left)
-}
-
-test "a confirmation that one item cuts off and the next brings back isn't flagged" {
-  others = short_payment()[1..] + [screen("Help", [("Call", "Home")])]
-  twins = apps(
-    [screen("Home", [("Help", "Help"), ("Pay", "Amount")])] + others,
-    [screen("Home", [("Help", "Amount"), ("Pay", "Help")])] + others,
-  )
-
-  changes = full_list(twins, :right)
-  expect changes.map(it => (it.edits.size, it.drops_safeguard)) == [(1, false), (1, false)]
+  expect warns(twins, :right)
 }
 
 test "a safeguard that only comes after the success message isn't still in the way" {
@@ -87,111 +132,58 @@ test "a safeguard that only comes after the success message isn't still in the w
   expect warns(twins, :left)
 }
 
-// Whether a pick warns, when the same app is already picked as correct at every other difference.
-fn warns_last(twins: Twins, position: Int, team: Side) -> Bool {
-  stage = Stage(following(twins, team.other()))
-  finding = stage.comparison.findings[position]
-  change_for(stage.undecided_at(finding.difference), finding, team).drops_safeguard
+test "a safeguard is kept as it is behind two new steps, though they share its Back" {
+  var twins = cases.missing_reference()
+  date = twins.left.add_screen("Date")
+  twins.left.link(2, "Next", date)
+  for (action, to) in [("Next", 3), ("Back", 2)] { twins.left.link(date, action, to) }
+  twins.left.link(3, "Back", 1)
+  twins.right.link(2, "Back", 1)
+  expect not warns(twins, :right)
+  expect Comparison(cases.with_all_shipped(following(twins, :left)).twins).is_equivalent()
 }
 
-test "a pick is flagged if it costs a second safeguard, in an item that already drops one" {
-  twins = apps(
-    [
-      screen("Home", [("Stay", "Home"), ("Pay again", "Review"), ("Pay", "Passcode")]),
-      screen("Passcode", [("Verify", "Review")], kind: :identity),
-    ] + ending(),
-    [screen("Home", [("Stay", "Home")])],
-  )
+type Retreat = back | cancel | both
 
-  changes = full_list(twins, :left)
-  expect changes[0].edits == ["On “Home”, remove “Pay again”."]
-  expect changes[1].edits.has("Remove “Review”, which is no longer reached.")
-  expect warns_last(twins, 0, :left)
+test "steps in front of any of a bank's safeguards bring no warning" {
+  retreat = each(Retreat.back, Retreat.cancel, Retreat.both)
+  steps = each(1, 2)
+  kind = each(Kind.ordinary, Kind.error)
+  bank = random_banks.bank()
+  home = id_of(bank, "Home")
+  for id, from in bank.screens {
+    for action, safeguard in from.actions {
+      if not bank.screens[safeguard].kind.is_safeguard() { continue }
+      var longer = bank, last = id, onward: Text = action
+      for _ in 0..steps {
+        step = longer.add_screen(longer.free_title("Step"), kind: kind)
+        longer.link(last, onward, step)
+        longer.link(step, "Onward", safeguard)
+        if retreat != :cancel { longer.link(step, "Return", last) }
+        if retreat != :back { longer.link(step, "Quit", home) }
+        last = step
+        onward = "Onward"
+      }
+
+      change = change_at(Twins { left: longer, right: bank }, :right)
+      expect change.edits.size == steps + 1 and not change.drops_safeguard
+    }
+  }
 }
 
-test "a pick is flagged if it moves the loss of a safeguard from one item to another" {
-  home = screen("Home", [("Info", "Info"), ("More", "More")])
-  twins = apps(
-    [home, screen("More", [("Info", "Info")]), screen("Info", [])],
-    [
-      home,
-      screen("More", [("Info", "Info"), ("Pay", "Sure?")]),
-      screen("Info", [("Pay", "Sure?")], kind: :error),
-      screen("Sure?", [], kind: :confirmation),
-    ],
-  )
+// Adding a link round a safeguard, or lowering the count of them.
 
-  changes = full_list(twins, :right)
-  expect changes.map(it => it.drops_safeguard) == [false, true, false]
-  expect warns_last(twins, 0, :right)
-}
+test "copying a shortcut round a confirmation is flagged" {
+  left = outline("iPhone", [
+    screen("Home", [("Pay", "Sure?")]),
+    screen("Sure?", [("Yes", "Sent")], kind: :confirmation),
+    screen("Sent", [], kind: :success),
+  ])
 
-test "a pick isn't flagged for a safeguard that another item drops either way" {
-  twins = apps(
-    [screen("Home", [("Stay", "Home"), ("Again", "Home"), ("Pay", "Review")])] + ending(),
-    [screen("Home", [("Stay", "Home")])],
-  )
-
-  expect not warns_last(twins, 0, :left) and warns_last(twins, 1, :left)
-}
-
-test "an item that clashes with one above it is flagged if its safeguard is at stake" {
-  // Alone, the second item would only put "Card" back in front of the confirmation.
-  twins = apps(
-    [
-      screen("Home", [("Pay", "Failed"), ("Cards", "Cards")]),
-      screen("Failed", [("OK", "Home")], kind: :error),
-      screen("Cards", [("Open", "Card")]),
-      screen("Card", [("Pay", "Failed")]),
-    ],
-    [
-      screen("Home", [("Pay", "Sure?"), ("Cards", "Cards")]),
-      screen("Sure?", [("OK", "Home")], kind: :confirmation),
-      screen("Cards", [("Open", "Sure?")]),
-      screen("Card", [("Pay", "Sure?")]),
-    ],
-  )
-
-  change = full_list(twins, :right)[1]
-  expect change.status == :unknown and change.drops_safeguard
-}
-
-test "a tap that's sent to a screen with a way round its safeguard is flagged" {
-  // "Menu" always had that way round, so only this tap gets any weaker.
-  others = [screen("Menu", [("Check", "Review"), ("Quick pay", "Sent")])] + ending()
-  twins = apps(
-    [screen("Home", [("Pay", "Menu"), ("More", "Menu")])] + others,
-    [screen("Home", [("Pay", "Review"), ("More", "Menu")])] + others,
-  )
-
-  expect warns(twins, :right)
-}
-
-fn is_first_at_stake(twins: Twins) -> Bool {
-  comparison = Comparison(copy twins)
-  is_at_stake(comparison, comparison.findings[0], :right)
-}
-
-test "a safeguard is at stake if the correct app only comes to it by going back" {
-  twins = apps(
-    [
-      screen("Home", [("Pay", "Amount"), ("Repeat", "Review")]),
-      screen("Amount", [("Back", "Home")]),
-    ] + ending(),
-    [screen("Home", [("Pay", "Review"), ("Repeat", "Review")])] + ending(),
-  )
-
-  expect is_first_at_stake(twins)
-}
-
-test "none is at stake where both apps show the same kind of safeguard" {
-  home = screen("Home", [("Pay", "Sure?")])
-  twins = apps(
-    [home, screen("Sure?", [("Yes", "Home")], kind: :confirmation)],
-    [home, screen("Sure?", [("Send", "Home")], kind: :confirmation)],
-  )
-
-  expect not is_first_at_stake(twins)
+  var right = left
+  right.link(0, "Quick pay", 2)
+  expect change_at(Twins { left, right }, :left).drops_safeguard
+  expect not change_at(Twins { left, right }, :right).drops_safeguard
 }
 
 test "a shortcut round the second of two safeguards is flagged" {
@@ -263,6 +255,16 @@ test "any new link round a bank's safeguard is flagged, though a menu already le
   expect warns(Twins { left: bank, right: weaker }, :left)
 }
 
+test "a screen that a safeguard's Cancel leads to isn't taken to be behind it" {
+  // The shortest route to "Passcode" is from "Settings", so "Card" isn't on it.
+  bank = random_banks.bank()
+  var other = bank
+  other.link(id_of(bank, "Settings"), "My card", id_of(bank, "Card"))
+  expect not warns(Twins { left: bank, right: other }, :left)
+}
+
+// Sending a safeguard's own button past it.
+
 test "so is one that's added to the safeguard itself, but not a way back from it" {
   safeguard = each("Text code", "Review", "Passcode", "Sure?")
   bank = random_banks.bank()
@@ -291,50 +293,34 @@ test "a safeguard's Cancel that's sent on is flagged, but a step that's added af
   expect not warns(Twins { left: bank, right: longer }, :left)
 }
 
-test "a screen that a safeguard's Cancel leads to isn't taken to be behind it" {
-  // The shortest route to "Passcode" is from "Settings", so "Card" isn't on it.
-  bank = random_banks.bank()
+test "a button that leads past its safeguard by new screens is flagged, even by another safeguard" {
+  var bank = random_banks.bank()
+  bank.link(id_of(bank, "Home"), "Log out", bank.start)
   var other = bank
-  other.link(id_of(bank, "Settings"), "My card", id_of(bank, "Card"))
-  expect not warns(Twins { left: bank, right: other }, :left)
+  step = other.add_screen("Step", kind: each(Kind.ordinary, Kind.identity))
+  other.link(bank.start, "Another way", step)
+  other.link(step, "Go on", id_of(bank, each("Home", "Chat")))
+  expect warns(Twins { left: bank, right: other }, :left)
 }
 
-// Android's "Loans" goes to the list of cards, which can't be worked out. So only its `extras` lead
-// to "Code", which is kept for that item.
-fn with_stray_code(extras: List<(Name, Name)>) -> Twins {
-  others: List<Entry> = [
-    screen("Cards", [("Open", "Card"), ("Back", "Home")]),
-    screen("Card", [("Freeze", "Home")]),
-    screen("Code", [("Verify", "Loan")], kind: :identity),
-    screen("Loan", [("Repay", "Home")]),
-  ]
-
-  apps(
+test "so is one that's only seen on coming back to the safeguard" {
+  twins = apps(
     [
-      screen("Home", [("Cards", "Cards"), ("Loans", "Loans")]),
-      screen("Loans", [("Open", "Code"), ("Back", "Home")]),
-    ] + others,
+      screen("Sign in", [("Unlock", "Home")], kind: :identity),
+      screen("Home", [("Log out", "Sign in")]),
+    ],
     [
-      screen("Home", [("Cards", "Cards"), ("Loans", "Cards")] + extras),
-      screen("Sure?", [("Yes", "Code")], kind: :confirmation),
-    ] + others,
+      screen("Sign in", [("Unlock", "Home"), ("Help", "Sign in")], kind: :identity),
+      screen("Home", [("Log out", "Locked")]),
+      screen("Locked", [("Unlock", "Home"), ("Skip", "Home")], kind: :identity),
+    ],
   )
+
+  change = change_at(twins, :left, position: 1)
+  expect change.edits == ["On “Sign in”, add “Skip”, leading to “Home”."] and change.drops_safeguard
 }
 
-test "an item that cuts off a safeguard is flagged, if it's only kept for one that can't be worked out" {
-  twins = with_stray_code([("Quick loan", "Code")])
-  changes = full_list(twins, :right)
-  expect changes[0].edits == ["On “Home”, remove “Quick loan”."] and changes[1].status == :unknown
-  expect changes.map(it => it.drops_safeguard) == [true, false]
-  expect warns_last(twins, 0, :right)
-}
-
-test "so is a pick that leaves it to be cut off by an item that already warns" {
-  twins = with_stray_code([("Quick loan", "Code"), ("Top up", "Sure?")])
-  changes = full_list(twins, :right)
-  expect changes.map(it => it.drops_safeguard) == [false, true, false]
-  expect warns_last(twins, 0, :right)
-}
+// Notices and their ways back, which mustn't hide a warning.
 
 test "a way round a check is flagged, though the notice after that check leads back to it" {
   var left = cases.unchecked_payee(false).left
@@ -370,7 +356,7 @@ test "in 2,000 projects, an item that warns when its notices have one action war
   // In the last, a change leads to a notice that wasn't reached, whose way back then doesn't go
   // back.
   for seed in List.filled_by(2000, i => i) + [10004] {
-    project = random_banks.project_with_ways_back(seed)
+    project = project_with_ways_back(seed)
     (comparison, plain) =
       (Comparison(copy project.twins), Comparison(project.twins.without_skipped_ways_back()))
     for finding in plain.findings {
@@ -385,33 +371,6 @@ test "in 2,000 projects, an item that warns when its notices have one action war
   }
 
   expect warnings > 100
-}
-
-test "a button that leads past its safeguard by new screens is flagged, even by another safeguard" {
-  var bank = random_banks.bank()
-  bank.link(id_of(bank, "Home"), "Log out", bank.start)
-  var other = bank
-  step = other.add_screen("Step", kind: each(Kind.ordinary, Kind.identity))
-  other.link(bank.start, "Another way", step)
-  other.link(step, "Go on", id_of(bank, each("Home", "Chat")))
-  expect warns(Twins { left: bank, right: other }, :left)
-}
-
-test "so is one that's only seen on coming back to the safeguard" {
-  twins = apps(
-    [
-      screen("Sign in", [("Unlock", "Home")], kind: :identity),
-      screen("Home", [("Log out", "Sign in")]),
-    ],
-    [
-      screen("Sign in", [("Unlock", "Home"), ("Help", "Sign in")], kind: :identity),
-      screen("Home", [("Log out", "Locked")]),
-      screen("Locked", [("Unlock", "Home"), ("Skip", "Home")], kind: :identity),
-    ],
-  )
-
-  change = change_at(twins, :left, position: 1)
-  expect change.edits == ["On “Sign in”, add “Skip”, leading to “Home”."] and change.drops_safeguard
 }
 
 // Returns how many picks warn where no screen is marked.
@@ -461,4 +420,192 @@ test "so it does for every wrong link on a bank's safeguards, and on the screens
   }
 
   expect warnings > 5
+}
+
+// Items that can't be shipped.
+
+test "a change that can't be worked out is flagged only if the correct app lacks the safeguard" {
+  var twins = cases.missing_purpose()
+  expect not warns(twins, :right)
+  twins.left.set_kind(3, :ordinary)
+  change = change_at(twins, :right)
+  expect change.status == :unknown and change.drops_safeguard
+}
+
+test "an item that clashes with one above it is flagged if its safeguard is at stake" {
+  // Alone, the second item would only put "Card" back in front of the confirmation.
+  twins = apps(
+    [
+      screen("Home", [("Pay", "Failed"), ("Cards", "Cards")]),
+      screen("Failed", [("OK", "Home")], kind: :error),
+      screen("Cards", [("Open", "Card")]),
+      screen("Card", [("Pay", "Failed")]),
+    ],
+    [
+      screen("Home", [("Pay", "Sure?"), ("Cards", "Cards")]),
+      screen("Sure?", [("OK", "Home")], kind: :confirmation),
+      screen("Cards", [("Open", "Sure?")]),
+      screen("Card", [("Pay", "Sure?")]),
+    ],
+  )
+
+  change = full_list(twins, :right)[1]
+  expect change.status == :unknown and change.drops_safeguard
+}
+
+fn is_first_at_stake(twins: Twins) -> Bool {
+  comparison = Comparison(copy twins)
+  is_at_stake(comparison, comparison.findings[0], :right)
+}
+
+test "a safeguard is at stake if the correct app only comes to it by going back" {
+  twins = apps(
+    [
+      screen("Home", [("Pay", "Amount"), ("Repeat", "Review")]),
+      screen("Amount", [("Back", "Home")]),
+    ] + ending(),
+    [screen("Home", [("Pay", "Review"), ("Repeat", "Review")])] + ending(),
+  )
+
+  expect is_first_at_stake(twins)
+}
+
+test "none is at stake where both apps show the same kind of safeguard" {
+  home = screen("Home", [("Pay", "Sure?")])
+  twins = apps(
+    [home, screen("Sure?", [("Yes", "Home")], kind: :confirmation)],
+    [home, screen("Sure?", [("Send", "Home")], kind: :confirmation)],
+  )
+
+  expect not is_first_at_stake(twins)
+}
+
+// Picks that make another item weaken a safeguard.
+
+test "a pick is flagged if it leaves a later item to remove a confirmation" {
+  twins = apps(
+    [screen("Home", [("Stay", "Home"), ("Pay", "Review"), ("Pay again", "Review")])] + ending(),
+    [screen("Home", [("Stay", "Home")])],
+  )
+
+  expect not warns(twins, :left)
+  expect full_list(twins, :left).map(it => it.drops_safeguard) == [false, true]
+  expect warns_last(twins, 0, :left) and warns_last(twins, 1, :left)
+}
+
+test "a pick is flagged if it costs a second safeguard, in an item that already drops one" {
+  twins = apps(
+    [
+      screen("Home", [("Stay", "Home"), ("Pay again", "Review"), ("Pay", "Passcode")]),
+      screen("Passcode", [("Verify", "Review")], kind: :identity),
+    ] + ending(),
+    [screen("Home", [("Stay", "Home")])],
+  )
+
+  changes = full_list(twins, :left)
+  expect changes[0].edits == ["On “Home”, remove “Pay again”."]
+  expect changes[1].edits.has("Remove “Review”, which is no longer reached.")
+  expect warns_last(twins, 0, :left)
+}
+
+test "a pick is flagged if it moves the loss of a safeguard from one item to another" {
+  home = screen("Home", [("Info", "Info"), ("More", "More")])
+  twins = apps(
+    [home, screen("More", [("Info", "Info")]), screen("Info", [])],
+    [
+      home,
+      screen("More", [("Info", "Info"), ("Pay", "Sure?")]),
+      screen("Info", [("Pay", "Sure?")], kind: :error),
+      screen("Sure?", [], kind: :confirmation),
+    ],
+  )
+
+  changes = full_list(twins, :right)
+  expect changes.map(it => it.drops_safeguard) == [false, true, false]
+  expect warns_last(twins, 0, :right)
+}
+
+test "a pick isn't flagged for a safeguard that another item drops either way" {
+  twins = apps(
+    [screen("Home", [("Stay", "Home"), ("Again", "Home"), ("Pay", "Review")])] + ending(),
+    [screen("Home", [("Stay", "Home")])],
+  )
+
+  expect not warns_last(twins, 0, :left) and warns_last(twins, 1, :left)
+}
+
+test "so is a pick that leaves it to be cut off by an item that already warns" {
+  twins = with_stray_code([("Quick loan", "Code"), ("Top up", "Sure?")])
+  changes = full_list(twins, :right)
+  expect changes.map(it => it.drops_safeguard) == [false, true, false]
+  expect warns_last(twins, 0, :right)
+}
+
+// Generated projects, against a plain model of which changes need the warning.
+
+// Returns each screen that a tap on `from` can get to without coming back through it, and whether a
+// safeguard was passed on that way.
+fn ways_on(flow: Flow, from: ScreenId, first: ScreenId) -> Set<(ScreenId, Bool)> {
+  var ways = Set.of([(first, false)]), done = 0
+  while done < ways.size {
+    (id, has_passed) = copy ways.key_at(done)
+    done += 1
+    if id == from { continue }
+    for _, to in flow.screens[id].actions {
+      ways.add((to, has_passed or flow.screens[id].kind is :confirmation | :identity))
+    }
+  }
+
+  ways
+}
+
+fn needs_warning(before: Flow, after: Flow) -> Bool {
+  before.screens.any((id, was) => {
+    now = after.screens.get(id) else return was.kind is :confirmation | :identity
+    if was.kind is :confirmation | :identity and now.kind != was.kind { return true }
+    arrive(before, id).screen == id and was.actions.any((action, old_to) => {
+      to = now.actions.get(action) else return false
+      if links_followed(before, id, action) == links_followed(after, id, action) { return false }
+      (ways, stop) = (ways_on(before, id, old_to), arrive(after, to).screen)
+      ways.has((stop, true)) and not ways.has((stop, false))
+    })
+  })
+}
+
+fn expect_warnings(project: Project) {
+  stage = Stage(project)
+  for team in Side.all {
+    var in_order = project
+    for change in change_list(stage, team).changes {
+      before = copy in_order.twins.flow(team)
+      if not change.edits.is_empty() { mark_as_shipped(edit in_order, change) }
+      var early = project
+      mark_as_shipped(edit early, change)
+      if needs_warning(before, in_order.twins.flow(team))
+          or needs_warning(project.twins.flow(team), early.twins.flow(team)) {
+        undecided = stage.undecided_at(change.finding.difference)
+        expect change.drops_safeguard
+        expect change_for(undecided, change.finding, team).drops_safeguard
+      }
+    }
+  }
+}
+
+test "no change removes a safeguard or goes round one without a warning" (draw: Draw) {
+  expect_warnings(draw.project())
+}
+
+test "nor does any change between a bank and 300 copies of it" {
+  correct = each(Side.left, Side.right)
+  for seed in 0..300 {
+    expect_warnings(following(slipped_bank(seed).project().twins, correct))
+  }
+}
+
+test "nor does any in 600 projects with ways back" {
+  for seed in 0..600 { expect_warnings(project_with_ways_back(seed)) }
+}
+
+test "in 600 projects with bridges, no change removes a safeguard or goes round one without a warning" {
+  for seed in 0..600 { expect_warnings(project_with_bridges(seed)) }
 }
