@@ -85,7 +85,7 @@ test "the page survives random use" {
   }
 }
 
-test "with bridges too, the page fits a phone and survives random use" {
+test "with bridges, the page fits a phone and survives random use" {
   set_time_limit(120s)
   tab = open_project(cases.paid(cases.signed_in(cases.sign_in())))
   tab.resize(360, 740)
@@ -105,7 +105,7 @@ test "the help explains bridges" {
   expect tab.has_text(css("dialog[open]"), "save those taps as a bridge")
 }
 
-test "and a notice's way back" {
+test "the help explains a notice's way back" {
   tab = open_tab("/")
   tab.click("How it works")
   expect tab.has_text(css("dialog[open]"), "pick one as its way back")

@@ -25,7 +25,7 @@ test "Undo doesn't erase rulings that this tab never heard of" {
   expect tally(tab) == "0 6 0"
 }
 
-test "nor does a new project replace them without a question" {
+test "a new project doesn't replace rulings that this tab never heard of" {
   tab = open_tab("/")
   _ = save_unheard(tab, cases.following(example_twins(), :right))
   tab.click("New")

@@ -35,7 +35,7 @@ test "a bridge isn't crossed once a tap stops elsewhere, even if the apps are in
   expect routes(project.twins, :left) == [""]
 }
 
-test "nor once it ends out of step, or a screen on it has gone" {
+test "a bridge isn't crossed once it ends out of step, or a screen on it has gone" {
   var project = cases.signed_in(cases.sign_in())
   gone = each(0..3)
   if gone == 0 {

@@ -27,7 +27,7 @@ test "a change says what to add, redirect and remove" {
   ]
 }
 
-test "each of the example's other changes is worked out too" {
+test "the example's changes about its safeguards, its code and its Cancel are worked out for either team" {
   example = example_twins()
   expect change_at(example, :left, position: 0).edits == [
     "On “Your card”, make “Show PIN” lead to “Your PIN” instead of “Passcode”.",
@@ -137,11 +137,11 @@ test "the apps never part ways on a tap that was just added or redirected" (draw
   expect_changed_taps_to_work(draw.project())
 }
 
-test "nor do they in any of 300 copies of a bank" {
+test "in 300 copies of a bank, the apps never part ways on a tap that was just changed" {
   for seed in 0..300 { expect_changed_taps_to_work(slipped_bank(seed).project()) }
 }
 
-test "nor in 600 projects with ways back" {
+test "in 600 projects with ways back, the apps never part ways on a tap that was just changed" {
   for seed in 0..600 { expect_changed_taps_to_work(project_with_ways_back(seed)) }
 }
 

@@ -199,7 +199,7 @@ test "with bridges, the differences and their lengths are a plain model's" (brid
   _ = expect_the_model_to_agree(bridged.project().twins)
 }
 
-test "so they are in 2,000 tangled apps, where many a route goes over a bridge" {
+test "in 2,000 tangled apps with bridges, the differences and their lengths are a plain model's" {
   var over_bridges = 0
   for seed in 0..2000 {
     over_bridges += expect_the_model_to_agree(tangle(seed).project().twins)
@@ -208,7 +208,7 @@ test "so they are in 2,000 tangled apps, where many a route goes over a bridge" 
   expect over_bridges > 500
 }
 
-test "so they are with ways back, which no replay dismisses a screen by" {
+test "with ways back, the differences are a plain model's, and no replay dismisses a screen by one" {
   var dismissed = 0
   for seed in 0..2000 {
     twins = with_ways_back(tangle(seed).project().twins, seed)

@@ -112,7 +112,7 @@ test "a way back is cleared when its screen loses its mark, or gains or loses an
   expect flow.screens[1].way_back is none
 }
 
-test "it follows a rename of either action, and outlasts every other edit" {
+test "a way back follows a rename of either action, and outlasts every other edit" {
   var flow = with_way_back()
   flow.rename_action(1, "Back", "Not now")
   flow.rename_action(1, "OK", "Back")

@@ -29,7 +29,7 @@ test "a missing confirmation goes in front of a skipped success message" {
     ]
 }
 
-test "removing the confirmation keeps the message, since the correct app skips one too" {
+test "removing a confirmation keeps the skipped success message, if the correct app skips one too" {
   change = change_at(unconfirmed(), :left)
   expect change.drops_safeguard
     and change.edits == [
@@ -63,7 +63,7 @@ test "a notice stays in front of a new safeguard if the correct app has its titl
     == ["Add a confirmation, “Review”, where “Send” leads to “{after_sending}”.", link]
 }
 
-test "the message goes on the button that shows it in the correct app, whichever comes first" {
+test "a skipped message goes behind the button that shows it in the correct app, whichever comes first" {
   actions: List<(Name, Name)> = [("Send", "Sent"), ("Cancel", "Home")]
   var twins = unconfirmed(actions: each(actions, actions.reversed()))
   twins.right.retitle(2, each("Sent", "On its way"))
@@ -71,12 +71,12 @@ test "the message goes on the button that shows it in the correct app, whichever
   expect links(android, "Review").sorted() == ["Cancel: Home", "Send: {android.screens[2].title}"]
 }
 
-test "the change isn't worked out if nothing tells Send from Cancel" {
+test "a missing confirmation isn't worked out if nothing tells Send from Cancel" {
   expect change_at(unconfirmed(actions: [("Cancel", "Home"), ("Send", "Home")]), :right).status
     == :unknown
 }
 
-test "nor if only Cancel stops where the skipped message does" {
+test "a missing confirmation isn't worked out if only Cancel stops where the skipped message does" {
   var twins = unconfirmed(actions: [("Send", "Sent"), ("Cancel", "Home")])
   twins.left.set_skippable(2, false)
   twins.left.link(2, "Done", 1)
@@ -85,7 +85,7 @@ test "nor if only Cancel stops where the skipped message does" {
   expect change_at(twins, :right).status == :unknown
 }
 
-test "nor if the screen after a skipped one is only guessed to be the safeguard" {
+test "a missing safeguard isn't worked out if the screen after a skipped one is only guessed to be it" {
   check = screen("Check", [("OK", "Home")])
   var twins = apps(
     [screen("Home", [("Show PIN", "Check")]), Entry { ..check, kind: :identity }],
@@ -102,7 +102,7 @@ test "nor if the screen after a skipped one is only guessed to be the safeguard"
   expect change_at(twins, :right).status == :unknown
 }
 
-test "nor if the message goes back to the confirmation that would be removed, though that warns" {
+test "removing a confirmation that a skipped message goes back to isn't worked out, but still warns" {
   var twins = unconfirmed()
   twins.left.link(2, "Back", 3)
   twins.left.set_way_back(2, "Back")
@@ -110,7 +110,7 @@ test "nor if the message goes back to the confirmation that would be removed, th
   expect change.status == :unknown and change.drops_safeguard
 }
 
-test "two taps that share the message both go through the confirmation, or both lose it" {
+test "two taps that share a skipped message both go through the confirmation, or both lose it" {
   var twins = unconfirmed()
   twins.left.link(0, "Repeat", 3)
   twins.right.link(0, "Repeat", 2)
@@ -240,7 +240,7 @@ test "in 2,000 payments, an added safeguard guards each skipped screen that it s
   expect worked_out > 1300
 }
 
-test "and a removed one leaves the skipped screens behind it, if the correct app has any" {
+test "in 2,000 payments, a removed safeguard leaves the skipped screens behind it, if the correct app has any" {
   var worked_out = 0
   for seed in 0..2000 {
     (own, correct) = any_payments(seed)

@@ -44,7 +44,10 @@ test "a route with a tap that isn't offered has no frames" {
   expect frames(example_twins(), [Move.both(Tap { left: "Cards", right: "Wallet" })]) is none
 }
 
-test "the presses, made on one app alone, end on the reported screen" (sample: Sample, side: Side) {
+test "a route's presses, made on one app alone, end on the reported screen" (
+  sample: Sample,
+  side: Side,
+) {
   twins = sample.twins()
   flow = twins.flow(side)
   for finding in Comparison(twins).findings {

@@ -64,7 +64,7 @@ fn rename_back(edit project: Project, new_name: Name) {
   rename_action(edit project, Action { side: :left, screen: 3, name: "Back" }, new_name)
 }
 
-test "a ruling that doesn't apply just now follows, and replaces an old one under the new name" {
+test "a ruling that doesn't apply just now follows a rename, and replaces an old one under the new name" {
   var project = Project { twins: cases.back_and_up() }
   with_reasons(edit project, "Agreed")
   at_card = project.rulings.key_at(0)
@@ -103,7 +103,7 @@ test "names that were only spelled alike get no pairing" {
   expect project.twins.pairings.keys() == [Tap { left: "Back", right: "Up" }]
 }
 
-test "nor do they change which bridges work, in 500 tangled apps" {
+test "in 500 tangled apps, renames change no decision, and don't change which bridges work" {
   var working = 0
   for seed in 0..500 {
     drawn = tangle(seed)

@@ -87,7 +87,7 @@ test "a notice that another way passes through is left as it is" {
   expect links(android, "Tip") == ["OK: Amount"]
 }
 
-test "so is a notice that the app opens on" {
+test "a notice that the app opens on is left as it is" {
   others = [screen("Home", [("Help", "Help")]), screen("Help", [("Call", "Home")])]
   left = outline("iPhone", others)
   var right = outline("Android", [notice("Hello", "OK", "Home")] + others)
@@ -111,7 +111,7 @@ test "a screen that nothing led to before the change isn't removed by it" {
   expect repair_first(twins, :right).screens.has(draft)
 }
 
-test "notices with ways back are kept too, and it's never a way back that leads somewhere new" {
+test "a repair keeps notices with ways back, and it's never a way back that leads somewhere new" {
   amount = screen("Amount", [("Back", "Home")])
   var twins = apps(
     [

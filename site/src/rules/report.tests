@@ -46,7 +46,7 @@ test "a screen that two items need is added once" {
   expect_three_screens_in_either_order(project)
 }
 
-test "swapped links are mended the same way when each app has its own titles" {
+test "swapped links are pointed at the right screens when each app has its own titles" {
   var twins = cases.swapped_links()
   twins.right.retitle(1, "Wallet")
   twins.right.retitle(2, "Support")
@@ -151,7 +151,7 @@ test "an item isn't said to be taken care of when its tap has merely been remove
   expect changes[1].status == :unknown and not changes[1].can_ship
 }
 
-test "nor when its route then ends on another screen that lacks the same action" {
+test "an item isn't said to be taken care of when its route then ends on another screen that lacks the same action" {
   home = screen("Home", [("Pay", "Amount"), ("Help", "Chat"), ("Next", "Tips")])
   others: List<Entry> = [screen("Tips", [("Help", "Tips")]), screen("Chat", [])]
   twins = apps(
@@ -274,15 +274,15 @@ test "a list that's carried out as written gives the app that was forecast" (dra
   expect_lists_to_work(draw.project())
 }
 
-test "so does the list for each of 300 copies of a bank" {
+test "in 300 copies of a bank, a list that's carried out gives the app that was forecast" {
   for seed in 0..300 { expect_lists_to_work(slipped_bank(seed).project()) }
 }
 
-test "so does the list for each of 600 projects with bridges" {
+test "in 600 projects with bridges, a list that's carried out gives the app that was forecast" {
   for seed in 0..600 { expect_lists_to_work(project_with_bridges(seed)) }
 }
 
-test "so does the list for each of 600 projects with ways back" {
+test "in 600 projects with ways back, a list that's carried out gives the app that was forecast" {
   for seed in 0..600 { expect_lists_to_work(project_with_ways_back(seed)) }
 }
 

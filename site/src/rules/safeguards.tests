@@ -27,7 +27,7 @@ fn warns_last(twins: Twins, position: Int, team: Side) -> Bool {
 
 // Removing a safeguard, or cutting one off.
 
-test "a change that takes away a safeguard is flagged, and one that adds one isn't" {
+test "a change that takes away a safeguard warns, and one that adds one doesn't" {
   example = example_twins()
   flags = [Side.left, Side.right].map(team => {
     List.filled_by(6, number => change_at(example, team, position: number).drops_safeguard)
@@ -37,14 +37,14 @@ test "a change that takes away a safeguard is flagged, and one that adds one isn
   expect flags[1] == [false, true, false, false, false, false]
 }
 
-test "swapping an identity check for a mere confirmation is flagged" {
+test "swapping an identity check for a mere confirmation warns" {
   var twins = example_twins()
   twins.right.set_kind(0, :confirmation)
   change = change_at(twins, :left)
   expect change.edits == ["Make “Face check” a confirmation."] and change.drops_safeguard
 }
 
-test "a confirmation that one item cuts off and the next brings back isn't flagged" {
+test "a confirmation that one item cuts off and the next brings back doesn't warn" {
   others = short_payment()[1..] + [screen("Help", [("Call", "Home")])]
   twins = apps(
     [screen("Home", [("Help", "Help"), ("Pay", "Amount")])] + others,
@@ -77,7 +77,7 @@ fn with_stray_code(extras: List<(Name, Name)>) -> Twins {
   )
 }
 
-test "an item that cuts off a safeguard is flagged, if it's only kept for one that can't be worked out" {
+test "an item that cuts off a safeguard warns, if it's only kept for one that can't be worked out" {
   twins = with_stray_code([("Quick loan", "Code")])
   changes = full_list(twins, :right)
   expect changes[0].edits == ["On “Home”, remove “Quick loan”."] and changes[1].status == :unknown
@@ -87,7 +87,7 @@ test "an item that cuts off a safeguard is flagged, if it's only kept for one th
 
 // Sending a tap round a safeguard, or taking it away from one.
 
-test "a new step that lets a customer skip a safeguard is flagged" {
+test "a new step that lets a customer skip a safeguard warns" {
   // "Amount" could always be reached by "Choose", so only this tap gets any weaker.
   var twins = cases.unchecked_payee(true)
   twins.right.link(0, "New payee", id_of(twins.right, "Text code"))
@@ -96,7 +96,7 @@ test "a new step that lets a customer skip a safeguard is flagged" {
   expect warns(twins, :right)
 }
 
-test "so is one that takes the place of the steps that led to it" {
+test "a new step that takes the place of those that led to a safeguard warns" {
   var twins = cases.unchecked_payee(true)
   step = twins.right.add_screen("Nickname")
   twins.right.link(step, "Go on", id_of(twins.right, "Amount"))
@@ -104,7 +104,7 @@ test "so is one that takes the place of the steps that led to it" {
   expect warns(twins, :left)
 }
 
-test "a tap that's sent to a screen with a way round its safeguard is flagged" {
+test "a tap that's sent to a screen with a way round its safeguard warns" {
   // "Menu" always had that way round, so only this tap gets any weaker.
   others = [screen("Menu", [("Check", "Review"), ("Quick pay", "Sent")])] + ending()
   twins = apps(
@@ -173,7 +173,7 @@ test "steps in front of any of a bank's safeguards bring no warning" {
 
 // Adding a link round a safeguard, or lowering the count of them.
 
-test "copying a shortcut round a confirmation is flagged" {
+test "copying a shortcut round a confirmation warns" {
   left = outline("iPhone", [
     screen("Home", [("Pay", "Sure?")]),
     screen("Sure?", [("Yes", "Sent")], kind: :confirmation),
@@ -186,7 +186,7 @@ test "copying a shortcut round a confirmation is flagged" {
   expect not change_at(Twins { left, right }, :right).drops_safeguard
 }
 
-test "a shortcut round the second of two safeguards is flagged" {
+test "a shortcut round the second of two safeguards warns" {
   start = screen("Sign in", [("Unlock", "Home")], kind: :identity)
   twins = apps(
     [start, screen("Home", [("Pay", "Review"), ("Quick pay", "Sent")])] + ending(),
@@ -217,7 +217,7 @@ test "a confirmation doesn't make up for the identity check that a new way goes 
   expect warns(twins, :left)
 }
 
-test "an added action that goes round the check for a new payee is flagged" {
+test "an added action that goes round the check for a new payee warns" {
   // "Amount" could always be reached by "Choose", so no screen is behind fewer safeguards.
   twins = cases.unchecked_payee(false)
   var right = twins.left
@@ -225,7 +225,7 @@ test "an added action that goes round the check for a new payee is flagged" {
   expect warns(Twins { left: twins.left, right }, :left)
 }
 
-test "so is a Cancel that's sent round it" {
+test "a Cancel that's sent round the check for a new payee warns" {
   twins = cases.unchecked_payee(false)
   var right = twins.left
   right.link(1, "Cancel", id_of(right, "Amount"))
@@ -234,7 +234,7 @@ test "so is a Cancel that's sent round it" {
 
 type Bypass = added | added_with_a_step | redirected
 
-test "any new link round a bank's safeguard is flagged, though a menu already leads past it" {
+test "any new link round a bank's safeguard warns, though a menu already leads past it" {
   bypass = each(Bypass.added, Bypass.added_with_a_step, Bypass.redirected)
   (form, safeguard) =
     each(("Details", "Text code"), ("Amount", "Review"), ("Card", "Passcode"), ("Card", "Sure?"))
@@ -265,7 +265,7 @@ test "a screen that a safeguard's Cancel leads to isn't taken to be behind it" {
 
 // Sending a safeguard's own button past it.
 
-test "so is one that's added to the safeguard itself, but not a way back from it" {
+test "a button that's added to a safeguard warns if it leads past, but not if it retreats" {
   safeguard = each("Text code", "Review", "Passcode", "Sure?")
   bank = random_banks.bank()
   id = id_of(bank, safeguard)
@@ -280,7 +280,7 @@ test "so is one that's added to the safeguard itself, but not a way back from it
   }
 }
 
-test "a safeguard's Cancel that's sent on is flagged, but a step that's added after it isn't" {
+test "a safeguard's Cancel that's sent on warns, but a step that's added after it doesn't" {
   bank = random_banks.bank()
   (passcode, pin) = (id_of(bank, "Passcode"), id_of(bank, "PIN"))
   var careless = bank, longer = bank
@@ -293,7 +293,7 @@ test "a safeguard's Cancel that's sent on is flagged, but a step that's added af
   expect not warns(Twins { left: bank, right: longer }, :left)
 }
 
-test "a button that leads past its safeguard by new screens is flagged, even by another safeguard" {
+test "a button that leads past its safeguard by new screens warns, even by another safeguard" {
   var bank = random_banks.bank()
   bank.link(id_of(bank, "Home"), "Log out", bank.start)
   var other = bank
@@ -303,7 +303,7 @@ test "a button that leads past its safeguard by new screens is flagged, even by 
   expect warns(Twins { left: bank, right: other }, :left)
 }
 
-test "so is one that's only seen on coming back to the safeguard" {
+test "a button that leads past its safeguard warns, though it's only seen on returning there" {
   twins = apps(
     [
       screen("Sign in", [("Unlock", "Home")], kind: :identity),
@@ -322,7 +322,7 @@ test "so is one that's only seen on coming back to the safeguard" {
 
 // Notices and their ways back, which mustn't hide a warning.
 
-test "a way round a check is flagged, though the notice after that check leads back to it" {
+test "a way round a check warns, though the notice after that check leads back to it" {
   var left = cases.unchecked_payee(false).left
   (code, amount, news) = (id_of(left, "Text code"), id_of(left, "Amount"), left.add_screen("News"))
   for (from, action, to) in [(code, "Verify", news), (news, "OK", amount), (news, "Back", code)] {
@@ -335,7 +335,7 @@ test "a way round a check is flagged, though the notice after that check leads b
   expect warns(Twins { left, right }, :left)
 }
 
-test "so is a change that leaves a confirmation with only a way back to it" {
+test "a change that leaves a confirmation with only a way back to it warns" {
   var twins = apps(
     [screen("Home", [("News", "Home")])],
     [
@@ -402,12 +402,12 @@ test "in 2,000 tangled apps, a pick that warns still does when the taps go throu
   expect warnings > 500
 }
 
-test "so it does where a notice on another tap stops the change being worked out" {
+test "a pick that warns still does if a notice on another tap stops its change being worked out" {
   seed = each(2142, 8468, 9739)
   expect expect_notices_to_hide_no_warning(tangle(seed).sample.twins(), seed) > 0
 }
 
-test "so it does for every wrong link on a bank's safeguards, and on the screens that lead to them" {
+test "notices hide no warning of a wrong link on a bank's safeguards, or on the screens before them" {
   bank = random_banks.bank()
   title = each("Details", "Text code", "Amount", "Review", "Card", "Passcode", "Sure?", "Settings")
   var warnings = 0
@@ -424,7 +424,7 @@ test "so it does for every wrong link on a bank's safeguards, and on the screens
 
 // Items that can't be shipped.
 
-test "a change that can't be worked out is flagged only if the correct app lacks the safeguard" {
+test "a change that can't be worked out warns only if the correct app lacks the safeguard" {
   var twins = cases.missing_purpose()
   expect not warns(twins, :right)
   twins.left.set_kind(3, :ordinary)
@@ -432,7 +432,7 @@ test "a change that can't be worked out is flagged only if the correct app lacks
   expect change.status == :unknown and change.drops_safeguard
 }
 
-test "an item that clashes with one above it is flagged if its safeguard is at stake" {
+test "an item that clashes with one above it warns if its safeguard is at stake" {
   // Alone, the second item would only put "Card" back in front of the confirmation.
   twins = apps(
     [
@@ -470,7 +470,7 @@ test "a safeguard is at stake if the correct app only comes to it by going back"
   expect is_first_at_stake(twins)
 }
 
-test "none is at stake where both apps show the same kind of safeguard" {
+test "no safeguard is at stake where both apps show one of the same kind" {
   home = screen("Home", [("Pay", "Sure?")])
   twins = apps(
     [home, screen("Sure?", [("Yes", "Home")], kind: :confirmation)],
@@ -482,7 +482,7 @@ test "none is at stake where both apps show the same kind of safeguard" {
 
 // Picks that make another item weaken a safeguard.
 
-test "a pick is flagged if it leaves a later item to remove a confirmation" {
+test "a pick warns if it leaves a later item to remove a confirmation" {
   twins = apps(
     [screen("Home", [("Stay", "Home"), ("Pay", "Review"), ("Pay again", "Review")])] + ending(),
     [screen("Home", [("Stay", "Home")])],
@@ -493,7 +493,7 @@ test "a pick is flagged if it leaves a later item to remove a confirmation" {
   expect warns_last(twins, 0, :left) and warns_last(twins, 1, :left)
 }
 
-test "a pick is flagged if it costs a second safeguard, in an item that already drops one" {
+test "a pick warns if it costs a second safeguard, in an item that already drops one" {
   twins = apps(
     [
       screen("Home", [("Stay", "Home"), ("Pay again", "Review"), ("Pay", "Passcode")]),
@@ -508,7 +508,7 @@ test "a pick is flagged if it costs a second safeguard, in an item that already 
   expect warns_last(twins, 0, :left)
 }
 
-test "a pick is flagged if it moves the loss of a safeguard from one item to another" {
+test "a pick warns if it moves the loss of a safeguard from one item to another" {
   home = screen("Home", [("Info", "Info"), ("More", "More")])
   twins = apps(
     [home, screen("More", [("Info", "Info")]), screen("Info", [])],
@@ -525,7 +525,7 @@ test "a pick is flagged if it moves the loss of a safeguard from one item to ano
   expect warns_last(twins, 0, :right)
 }
 
-test "a pick isn't flagged for a safeguard that another item drops either way" {
+test "a pick doesn't warn for a safeguard that another item drops either way" {
   twins = apps(
     [screen("Home", [("Stay", "Home"), ("Again", "Home"), ("Pay", "Review")])] + ending(),
     [screen("Home", [("Stay", "Home")])],
@@ -534,7 +534,7 @@ test "a pick isn't flagged for a safeguard that another item drops either way" {
   expect not warns_last(twins, 0, :left) and warns_last(twins, 1, :left)
 }
 
-test "so is a pick that leaves it to be cut off by an item that already warns" {
+test "a pick warns if it leaves a safeguard to be cut off by an item that already warns" {
   twins = with_stray_code([("Quick loan", "Code"), ("Top up", "Sure?")])
   changes = full_list(twins, :right)
   expect changes.map(it => it.drops_safeguard) == [false, true, false]
@@ -595,14 +595,14 @@ test "no change removes a safeguard or goes round one without a warning" (draw: 
   expect_warnings(draw.project())
 }
 
-test "nor does any change between a bank and 300 copies of it" {
+test "in 300 copies of a bank, no change removes a safeguard or goes round one without a warning" {
   correct = each(Side.left, Side.right)
   for seed in 0..300 {
     expect_warnings(following(slipped_bank(seed).project().twins, correct))
   }
 }
 
-test "nor does any in 600 projects with ways back" {
+test "in 600 projects with ways back, no change removes a safeguard or goes round one without a warning" {
   for seed in 0..600 { expect_warnings(project_with_ways_back(seed)) }
 }
 

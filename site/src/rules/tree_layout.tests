@@ -19,7 +19,7 @@ test "no two pairs overlap, whatever the limit" (sample: Sample, limit: u8) {
   expect_no_overlap(Walk(sample.twins()), limit)
 }
 
-test "nor do they beyond a bridge" {
+test "no two pairs overlap beyond a bridge" {
   for seed in 0..500 {
     expect_no_overlap(Walk(tangle(seed).project().twins), u8(1 + seed % 12))
   }

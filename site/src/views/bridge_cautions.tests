@@ -43,7 +43,7 @@ test "a bridge past a confirmation has a caution before it's saved, even if no r
   expect_cautions(tab, [about_review])
 }
 
-test "so has one past the example's passcode, and the caution leads to it" {
+test "a bridge past the example's passcode has a caution, which leads to that bridge" {
   tab = open_tab("/")
   record_exception(tab, "Agreed")
   tab.click("Carry on from here")
@@ -128,7 +128,7 @@ test "the forecast has the caution of a bridge that's only crossed once the chan
 }
 
 // One of this project's bridges is broken already. Either list by itself leaves the others working.
-test "and of one that the two teams' lists only break together" {
+test "the forecast has the caution of a bridge that the two teams' lists only break together" {
   tab = open_project(project_with_bridges(8118))
   expect beside(tab).count(it => it.contains("broken")) == 1
   tab.click("Change lists")

@@ -148,7 +148,7 @@ test "taps that aren't saved go with their exception, and don't come back with i
   }
 }
 
-test "so they do when another tab deletes a screen that they stop on" {
+test "taps that aren't saved are dropped when another tab deletes a screen that they stop on" {
   tab = carrying_on()
   press_all(tab, ["Look"], ["Sign in", "Enter PIN"])
   var other = cases.signed_in(cases.sign_in())

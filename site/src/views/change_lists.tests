@@ -192,7 +192,7 @@ test "an item that another one takes care of says so, and can be shipped in its 
   expect tab.is_visible("The flows are equivalent, so neither team has anything to do.")
 }
 
-test "one that's taken care of, but can't be worked out by itself, can't be shipped" {
+test "an item that's taken care of, but can't be worked out by itself, can't be shipped" {
   // Android goes round in a circle where iPhone has three steps.
   tab = open_with(
     cases.apps(
@@ -215,7 +215,7 @@ test "one that's taken care of, but can't be worked out by itself, can't be ship
   expect tab.count(css("button", text: "Mark as shipped")) == 1
 }
 
-test "a change that drops an identity check further on, or goes round it, has both warnings" {
+test "a change that drops an identity check further on, or goes round it, warns before the pick and in the list" {
   for can_edit_payee in [false, true] {
     tab = open_with(cases.unchecked_payee(can_edit_payee))
     expect tab.texts(css(".choice[data-side=right] .caution"))
@@ -341,7 +341,7 @@ test "a team's headlines use its own name for a tap, and the other tabs' stay" {
   expect tab.texts(css(".headline")) == [back, back] and tab.texts(css(".decision h2")) == [back]
 }
 
-test "so does a headline about the other app's safeguard, but not one about its extra action" {
+test "a headline about the other app's safeguard uses the team's name for the tap, but one about its extra action doesn't" {
   tab = open_project(cases.following(example_twins(), :right))
   tab.click("Change lists")
   expect tab.texts(css("[data-side=left] h3"))[1..4] == [

@@ -107,7 +107,7 @@ test "a half-written reason is still there after a look at the screens" {
   expect not tab.is_focused("Why is it intended?")
 }
 
-test "it outlasts every way of leaving its difference, until it's recorded or canceled" {
+test "a half-written reason outlasts every way of leaving its difference, until it's recorded or canceled" {
   away = each("Screens", "Action names", "Change lists", "another difference", "the map")
   tab = open_tab("/")
   tab.click("It's an intended exception")
@@ -126,7 +126,7 @@ test "it outlasts every way of leaving its difference, until it's recorded or ca
   expect tab.value("Why is it intended?") == ""
 }
 
-test "but it doesn't follow into another project" {
+test "a half-written reason doesn't follow into another project" {
   tab = open_tab("/")
   tab.click("It's an intended exception")
   tab.type("Why is it intended?", "Agreed with")

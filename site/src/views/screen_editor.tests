@@ -63,7 +63,7 @@ test "taking a name that the app uses elsewhere changes no pairing" {
   expect pairings(tab) == before and before.size == 10
 }
 
-test "a ruling on where a tap leads follows it, and the one on its namesake stays" {
+test "a ruling on where a tap leads follows its rename, and the one on its namesake stays" {
   tab = open_with(cases.back_and_up())
   excuse_card_and_loan(tab)
   edit_screen(tab, "Card in Android", "Name of Up", "Return")
@@ -73,7 +73,7 @@ test "a ruling on where a tap leads follows it, and the one on its namesake stay
   expect pairings(tab) == ["Back = Up", "Back = Return"]
 }
 
-test "a half-written reason follows too, and is still there after Undo" {
+test "a half-written reason follows a renamed action, and is still there after Undo" {
   tab = open_tab("/")
   open_finding(tab, "Share receipt")
   tab.click("It's an intended exception")

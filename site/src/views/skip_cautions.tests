@@ -26,7 +26,7 @@ test "the verdict has a caution for a skipped passcode, which leads to where tha
   expect tab.texts(css(".headline")) == ["Only iPhone checks identity after “Show PIN”"]
 }
 
-test "so have the other verdicts, and the forecast" {
+test "every verdict, and the forecast, has the caution for a skipped passcode" {
   var twins = cases.skipped_passcode()
   twins.right.link(0, "Help", 0)
   tab = open_with(twins)
@@ -41,7 +41,7 @@ test "so have the other verdicts, and the forecast" {
   expect shown(tab) == [about_passcode]
 }
 
-test "the forecast has one for a screen that's only skipped once the changes are shipped" {
+test "the forecast has a caution for a screen that's only skipped once the changes are shipped" {
   (home, pin) =
     (screen("Home", [("Show PIN", "Your PIN")]), screen("Your PIN", [("OK", "Your PIN")]))
   var twins = cases.apps(
@@ -67,7 +67,7 @@ test "the forecast has one for a screen that's only skipped once the changes are
   expect tab.count(css("[data-side=right] .open")) == 1 and tab.value("Title") == "Enter passcode"
 }
 
-test "a screen that's far down its list is brought into view, but only that once" {
+test "a caution's screen that's far down its list is brought into view, but only that once" {
   var twins = example_twins()
   twins.right.retitle(13, "Enter PIN")
   twins.right.set_kind(13, :ordinary)
@@ -83,7 +83,7 @@ test "a screen that's far down its list is brought into view, but only that once
   expect tab.count(css(".open")) == 0
 }
 
-test "the example bank has no such caution" {
+test "the example bank has no caution about a skipped screen" {
   tab = open_tab("/")
   tab.click("iPhone is correct")
   expect shown(tab).is_empty()
@@ -119,7 +119,7 @@ test "a skipped success or error message has a caution, and unmarking it shows w
     == ["2 “Send” leads to different screens", "2 “Cancel” leads to different screens"]
 }
 
-test "one that also sounds like a safeguard has both cautions" {
+test "a skipped success message that also sounds like a safeguard has both cautions" {
   var twins = cases.skipped_passcode()
   twins.left.set_kind(1, :success)
   tab = open_with(twins)
@@ -131,7 +131,7 @@ test "one that also sounds like a safeguard has both cautions" {
   expect tab.count(css(".caution")) == 2
 }
 
-test "the forecast has one for a message that's only skipped once the changes are shipped" {
+test "the forecast has a caution for a message that's only skipped once the changes are shipped" {
   payment = paying(sent: marked("Sent", :success))
   var twins = cases.apps(payment, payment)
   twins.right.link(2, "Share", 2)
@@ -145,7 +145,7 @@ test "the forecast has one for a message that's only skipped once the changes ar
   ]
 }
 
-test "an ordinary notice has none" {
+test "a skipped ordinary notice has no caution" {
   payment = paying(sent: marked("Sent", :ordinary))
   tab = open_with(cases.apps(payment, payment))
   expect tab.is_visible("The flows are equivalent") and shown(tab).is_empty()

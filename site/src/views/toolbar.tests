@@ -100,7 +100,7 @@ test "a file in which two of an app's screens have one title is refused" {
   expect tab.is_disabled("Undo")
 }
 
-test "so is one that has no ids left for new screens" {
+test "a file that has no ids left for new screens is refused" {
   tab = open_tab("/")
   text = json.encode(Project { twins: cases.missing_passcode() })
   open_file(tab, text.replace(`"next_id":2`, `"next_id":9223372036854775807`))

@@ -30,14 +30,14 @@ test "a Skip on the sign-in check warns, though Log out leads back to that check
   expect_warning(twins, ["On “Fingerprint”, add “Skip”, leading to “{on_android}”."])
 }
 
-test "so does a Cancel that's made to pay, though Pay again leads back to the confirmation" {
+test "a Cancel that's made to pay warns, though Pay again leads back to the confirmation" {
   sent = screen("Sent", [("Done", "Home"), ("Pay again", "Review")], kind: :success)
   expect_warning(apps(paying(cancel: "Sent", sent: sent), paying(sent: sent)), [
     "On “Review”, make “Cancel” lead to “Sent” instead of “Home”.",
   ])
 }
 
-test "and one that led to a screen of its own" {
+test "a Cancel that's made to pay warns, though it led to a screen of its own" {
   cancelled = screen("Cancelled", [("Close", "Home")])
   expect_warning(apps(paying(cancel: "Sent"), paying(cancel: "Cancelled") + [cancelled]), [
     "On “Review”, make “Cancel” lead to “Sent” instead of “Cancelled”.",
@@ -95,7 +95,7 @@ test "a tap that's sent round a check warns, though it's a skipped notice's link
   )
 }
 
-test "so does a safeguard's Cancel that's made to pay by way of a notice" {
+test "a safeguard's Cancel that's made to pay by way of a notice warns" {
   expect_warning(
     apps(paying(cancel: "Sent"), paying(cancel: "Not sent") + [notice("Not sent", "OK", "Home")]),
     ["On “Not sent”, make “OK” lead to “Sent” instead of “Home”."],

@@ -72,7 +72,7 @@ test "the Screens tab shows the way back, or says that one can be chosen" {
   ]
 }
 
-test "a replay dismisses the notice by its other action, and a change list doesn't copy it" {
+test "a replay doesn't dismiss a notice by its way back, and a change list doesn't copy that notice" {
   var twins = cases.tips_with_back(is_back_first: each(false, true))
   twins.right.link(1, "Next", 3)
   twins.right.remove_screen(2)
@@ -119,7 +119,7 @@ test "a third action clears a way back, which doesn't come back by itself" {
   expect_tips_skipped(tab)
 }
 
-test "so does unmarking the screen" {
+test "unmarking a screen clears its way back" {
   tab = with_back_chosen(cases.tips_with_back())
   tab.click(skip_it)
   expect not tab.is_visible("Way back")
@@ -215,7 +215,7 @@ test "a notice whose way back leads on to the PIN isn't skipped, until that's se
   expect_equivalent(tab, 3)
 }
 
-test "nor is one that the app opens on" {
+test "a notice with a way back isn't skipped if the app opens on it" {
   tips = screen("Tips", [("Got it", "Home"), ("Back", "Your PIN")])
   var twins = cases.apps(showing_pin("Passcode"), [tips] + showing_pin("Passcode"))
   cases.choose_way_back(edit twins.right, "Tips", "Back")
@@ -231,7 +231,7 @@ fn showing_rates(first: Name) -> List<Entry> {
   ]
 }
 
-test "nor is one whose way back leads to a screen that only some routes come through" {
+test "a notice isn't skipped if its way back leads to a screen that only some routes come through" {
   tips = screen("Tips", [("Got it", "Rates"), ("Back", "Home")])
   var twins = cases.apps(showing_rates("Tips") + [tips], showing_rates("Rates"))
   cases.choose_way_back(edit twins.left, "Tips", "Back")
