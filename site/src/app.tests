@@ -1,5 +1,5 @@
-import test_tabs { css, open_tab }
-import ./reading { open_project, open_with, phones, press_all }
+import test_tabs { css, open_tab, wait }
+import ./reading { open_finding, open_project, open_with, phones, press_all }
 import ./rules/cases { ring }
 import ./rules/flow { Flow }
 import ./rules/outline { outline, screen }
@@ -13,6 +13,31 @@ test "the first visit shows the example's shortest difference" {
   expect tab.texts(css(".finding .length b")) == ["3", "3", "4", "4", "5", "5"]
   expect tab.texts(css(".phone h3")) == ["Passcode", "Card PIN"]
   expect tab.texts(css(".match")) == ["Differ"]
+}
+
+test "the example in README.md runs as it's shown" {
+  headline = "Only iPhone checks identity after “Show PIN”"
+  tab = open_tab("/")
+  open_finding(tab, headline)
+  tab.click("Replay route")
+  expect phones(tab) == "Face check | Fingerprint | Alike"
+  wait(5s)
+  expect phones(tab) == "Passcode | Card PIN | Differ"
+  tab.click("iPhone is correct")
+  expect tab.texts(css(".choice[data-side=right] .caution"))
+    == ["This weakens a safeguard in iPhone."]
+  tab.click("Change lists")
+  expect tab.texts(css("[data-side=right] :is(h3, .steps, li)")) == [
+    headline,
+    "Open the app → Sign in → Not now → Wallet → Show PIN",
+    "Add an identity check, “Passcode”, where “Verify” leads to “Card PIN” and “Cancel” leads to “Wallet”.",
+    "On “Wallet”, make “Show PIN” lead to “Passcode” instead of “Card PIN”.",
+  ]
+
+  tab.click("Mark as shipped")
+  tab.click("Differences")
+  headlines = tab.texts(css(".headline"))
+  expect headlines.has("Only Android offers “Copy PIN”") and not headlines.has(headline)
 }
 
 test "an action that only one app has is marked on its phone" {
