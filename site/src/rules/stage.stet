@@ -85,6 +85,11 @@ pub fn Stage.with_pick(self, difference: Difference, team: Side) -> Stage {
 
 // Returns the stage with no ruling on this difference.
 pub fn Stage.undecided_at(self, difference: Difference) -> Stage {
+  claim identical(result.comparison, @comparison) and not result.rulings.has(difference)
+  claim every other: Difference {
+    other == difference or result.rulings.get(other) == @rulings.get(other)
+  }
+
   Stage { comparison: @comparison, rulings: without_ruling(@rulings, difference) }
 }
 

@@ -1,8 +1,8 @@
 // Whether a change lets a customer get round a safeguard that's still in the app.
 //
 // `before` and `after` are the team's app on either side of the change. `earlier` has the screens
-// that the customer came through on the route to the difference. To return to one of those is only
-// to give up, so it's no way round.
+// that the customer came through on the route to the difference. To return to one of those is
+// usually only to give up.
 import ./comparison { Difference }
 import ./flow { Flow, ScreenId }
 import ./mending { first_screen }

@@ -3,7 +3,7 @@ part of shipping
 
 spec fn is_shipped(before: Project, difference: Difference, after: Project) -> Bool {
   some(:correct(side)) = before.rulings.get(difference) else return identical(after, before)
-  now = Stage(before)
+  now = Stage { comparison: Comparison(before.twins), rulings: before.rulings }
   if now.after_change(difference, side.other()) is some(next) {
     identical(after.twins, next.comparison.walk.twins) and identical(after.rulings, next.rulings)
   } else {
